@@ -1,0 +1,71 @@
+# Notes
+
+## Open questions about the spec
+
+1. **May staff go ahead after the warning?** The spec has the app warn before a shallow burial closes
+   a level that a promise needs, and also says that staff can't give away a promised place. We take
+   the safer reading: the burial is refused until the holder has released a place. So if one has
+   already happened against the holder's wishes, the register can't show it until they do.
+2. **Can a release be given on paper?** Here it can't. Only the holder, signed in as themselves,
+   records a release, since one that staff typed in would prove nothing. A holder therefore needs an
+   email address.
+3. **Does an urn close the levels beneath it?** We assume not. Urn places are beside the coffin
+   shaft, and are counted separately. A coffin level is never traded for urn places.
+4. **Does a burial in a place that nobody was promised need the holder's consent?** The spec doesn't
+   ask for that, so staff record it, and the holder sees it in the grave's history.
+
+## Rules that must always hold
+
+- A level beneath a recorded burial is never counted as available, and nobody is buried in it.
+- No two people are buried in the same place, and nobody in a place that the grave doesn't have.
+- A grave never has more places promised than remain, for coffins or for urns.
+- A promised place is only lost when that person is buried, or when the holder releases it and the
+  release is recorded. Neither a shallow burial nor a change to the grave's size gets round that.
+- Only a grave's holder names the people for whom places are kept.
+- A holder sees only their own graves, and can't tell another grave from one that doesn't exist.
+- Only staff register graves and record burials. Only an admin strikes a burial out.
+- Nobody makes themselves a grave's holder, and only an admin takes a grave from its holder.
+- Every change to a grave is in its history, with who made it and when. The history is never
+  altered, and a grave is never deleted.
+
+## Other rules
+
+### Who may do what
+- **A holder** sees their graves, with the burials, promises and history of each. They keep places,
+  release them, and may decline a request for a release.
+- **Staff** see every grave. They register and amend graves, name the holder of a grave that has no
+  holder and no promises, record burials, ask holders for releases, and invite and disable holders.
+- **An admin** is staff who may also transfer a grave, strike out a burial and give roles.
+- Someone on the staff may hold their own family's grave, if a colleague names them.
+- Nobody joins by themselves. A visitor sees only the sign-in form.
+
+### Graves
+- A grave has up to 6 coffin levels and up to 12 urn places, and at least one place in all.
+- Levels are numbered from the surface down, so level 1 is the shallowest.
+- No two graves have the same plot reference, whatever its capitals or spaces.
+- A grave has one holder, or none on record. Its promises stay when it's transferred, and the former
+  holder can no longer see it.
+- An invitation can't be deleted while the person holds a grave, and a disabled account can't be
+  given one.
+
+### Promises
+- A promise is for a coffin level or an urn place, and not for a particular one. The drawing puts
+  promises in the deepest open levels, oldest first.
+- A name has one promise in a grave. A namesake is told apart by a middle name or a year of birth.
+- A promise is only fulfilled by the kind of burial that it was for. If someone who was promised a
+  coffin level is cremated, their urn takes a free place, and the holder releases the level.
+- A request for a release changes nothing until the holder answers it. Staff may withdraw one, or
+  ask again after it's declined.
+- A holder is emailed when a release is asked for, and when a grave is taken from them. The email
+  has no names in it.
+
+### Burials
+- A shallow burial that closes only levels which nobody was promised is recorded once staff confirm
+  that those will be lost.
+- A burial can't be dated in the future, nor a coffin before the one beneath it. So old burials are
+  entered deepest first.
+- Striking out is for an entry that was made in error, and needs a reason. It reopens the place, and
+  restores the promise that the burial had fulfilled. A coffin with another above it can't be struck
+  out until that one has been.
+- If a grave has changed since someone's screen showed it, their burial, strike-out or transfer is
+  stopped, and they're asked to look again.
