@@ -1,5 +1,5 @@
 // A grave as the register has it.
-import ../share/plot { Capacity, Plot }
+import ../share/ground { Capacity, Ground }
 
 // A form shows the message that follows each `where`.
 pub type Reference = Text
@@ -18,9 +18,9 @@ pub data Details {
   capacity: Capacity,
 }
 
-pub data Grave { reference: Reference, family: FamilyName, location: Location, plot: Plot }
+pub data Grave { reference: Reference, family: FamilyName, location: Location, ground: Ground }
 
 pub fn Grave.new(details: Details) -> Grave {
   Details { reference, family, location, capacity } = details
-  Grave { reference, family, location, plot: Plot { capacity } }
+  Grave { reference, family, location, ground: Ground { capacity } }
 }

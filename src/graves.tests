@@ -1,5 +1,5 @@
 import server/scenarios
-import ../share/plot { Capacity }
+import ../share/ground { Capacity }
 import ./account { joined, signed_in }
 import ./main { play }
 

@@ -1,0 +1,115 @@
+// The ground of one grave: the places that it has, who lies in them, and which can still be used.
+// The server decides by these functions and the page draws by them.
+must only panic explicitly
+
+import time
+
+// A form shows the message that follows each `where`.
+pub type LevelCount = Int where 0 <= it <= 6, "Enter from 0 to 6 coffin levels."
+pub type UrnCount = Int where 0 <= it <= 12, "Enter from 0 to 12 urn places."
+pub type PlaceNumber = Int where 1 <= it <= 12, "Choose one of the grave's places."
+
+pub type PersonName = Text
+  where not it.is_blank() and it.char_count() <= 80, "Enter a name of up to 80 characters."
+
+pub table Kind | noun: Str      | plural: Str {
+  coffin       | "coffin level" | "coffin levels"
+  urn          | "urn place"    | "urn places"
+}
+
+// Coffin levels are numbered from the surface down, so a higher number is deeper.
+pub data Place { kind: Kind, number: PlaceNumber }
+
+pub data Capacity { levels: LevelCount, urn_places: UrnCount }
+pub data Burial { key id: Int, name: PersonName, date: time.Date, place: Place }
+pub data Ground { capacity: Capacity, burials: List<Burial> = [] }
+
+const place_numbers: [PlaceNumber] = [1, 2, 3, 4, 5, 6, 7, 8, 9, 10, 11, 12]
+
+pub fn Capacity.of_kind(self, kind: Kind) -> Int {
+  if kind is :coffin { @levels } else { @urn_places }
+}
+
+pub fn Capacity.has(self, place: Place) -> Bool { place.number <= @of_kind(place.kind) }
+
+// Gives the levels from the top down, or the urn places in order.
+pub fn Capacity.places(self, kind: Kind) -> List<Place> {
+  place_numbers.map(number => Place { kind, number }).filter(place => @has(place))
+}
+
+pub fn Place.is_beneath(self, other: Place) -> Bool {
+  @kind is :coffin and other.kind is :coffin and @number > other.number
+}
+
+// Whether someone can still be buried in this place.
+pub fn Ground.is_open(self, place: Place) -> Bool {
+  claim if place.kind is :coffin {
+    result
+      == (place.number <= @capacity.levels and every burial in @burials {
+        if burial.place.kind is :coffin { place.number < burial.place.number }
+      })
+  } else {
+    result
+      == (place.number <= @capacity.urn_places
+        and every burial in @burials { burial.place != place })
+  }
+
+  @capacity.has(place)
+    and @burials.all(burial => burial.place != place and not place.is_beneath(burial.place))
+}
+
+// How many more burials of this kind the grave can take, whether or not they're promised.
+pub fn Ground.remaining(self, kind: Kind) -> Size {
+  claim result <= @capacity.of_kind(kind)
+
+  // A level beneath a burial is never counted, so only those above every coffin can be.
+  claim every burial in @burials {
+    if kind is :coffin and burial.place.kind is :coffin { result < burial.place.number }
+  }
+
+  place_numbers.count(number => @is_open(Place { kind, number }))
+}
+
+pub fn Ground.open_places(self, kind: Kind) -> List<Place> {
+  @capacity.places(kind).filter(place => @is_open(place))
+}
+
+pub fn Ground.burial_at(self, place: Place) -> Burial? {
+  @burials.first_where(burial => burial.place == place)
+}
+
+// The empty levels that a burial in this place would put out of reach.
+pub fn Ground.levels_closed_by(self, place: Place) -> List<Place> {
+  @open_places(:coffin).filter(level => level.is_beneath(place))
+}
+
+pub fn Ground.with_burial(self, burial: Burial) -> Ground {
+  Ground { capacity: @capacity, burials: @burials + [burial] }
+}
+
+// A coffin leaves every level above it, and no others. It takes no urn place.
+pub proof fn coffin_leaves_the_levels_above(ground: Ground, burial: Burial) {
+  require burial.place.kind is :coffin and ground.is_open(burial.place)
+  claim ground.with_burial(burial).remaining(:coffin) == burial.place.number - 1
+  claim ground.with_burial(burial).remaining(:urn) == ground.remaining(:urn)
+}
+
+// An urn takes its own place, and closes nothing.
+pub proof fn urn_takes_one_place(ground: Ground, burial: Burial) {
+  require burial.place.kind is :urn and ground.is_open(burial.place)
+  claim ground.with_burial(burial).remaining(:urn) == ground.remaining(:urn) - 1
+  claim ground.with_burial(burial).remaining(:coffin) == ground.remaining(:coffin)
+
+  after = ground.with_burial(burial)
+  count_differs_at(
+    place_numbers,
+    burial.place.number - 1,
+    number => ground.is_open(Place { kind: :urn, number }),
+    number => after.is_open(Place { kind: :urn, number }),
+  )
+}
+
+pub proof fn unused_grave_has_every_place(capacity: Capacity) {
+  claim Ground { capacity }.remaining(:coffin) == capacity.levels
+  claim Ground { capacity }.remaining(:urn) == capacity.urn_places
+}
