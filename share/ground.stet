@@ -12,16 +12,34 @@ pub type PlaceNumber = Int where 1 <= it <= 12, "Choose one of the grave's place
 pub type PersonName = Text
   where not it.is_blank() and it.char_count() <= 80, "Enter a name of up to 80 characters."
 
+pub type Note = Text where it.char_count() <= 300, "Keep this to 300 characters."
+
 pub table Kind | noun: Str      | plural: Str {
   coffin       | "coffin level" | "coffin levels"
   urn          | "urn place"    | "urn places"
+}
+
+pub fn Kind.counted(self, count: Int) -> Text {
+  "{count} {if count == 1 { @noun } else { @plural }}"
 }
 
 // Coffin levels are numbered from the surface down, so a higher number is deeper.
 pub data Place { kind: Kind, number: PlaceNumber }
 
 pub data Capacity { levels: LevelCount, urn_places: UrnCount }
-pub data Burial { key id: Int, name: PersonName, date: time.Date, place: Place }
+
+// A promise is for a kind of place, since nobody knows who will be buried first.
+pub data Promise { key id: Int, name: PersonName, note: Note, kind: Kind }
+
+// `promise` is the one that the burial fulfilled, if there was one.
+pub data Burial {
+  key id: Int,
+  name: PersonName,
+  date: time.Date,
+  place: Place,
+  promise: Promise? = none,
+}
+
 pub data Ground { capacity: Capacity, burials: List<Burial> = [] }
 
 const place_numbers: [PlaceNumber] = [1, 2, 3, 4, 5, 6, 7, 8, 9, 10, 11, 12]
@@ -35,6 +53,10 @@ pub fn Capacity.has(self, place: Place) -> Bool { place.number <= @of_kind(place
 // Gives the levels from the top down, or the urn places in order.
 pub fn Capacity.places(self, kind: Kind) -> List<Place> {
   place_numbers.map(number => Place { kind, number }).filter(place => @has(place))
+}
+
+pub fn Place.label(self) -> Text {
+  if @kind is :coffin { "level {@number}" } else { "urn place {@number}" }
 }
 
 pub fn Place.is_beneath(self, other: Place) -> Bool {
@@ -87,18 +109,16 @@ pub fn Ground.with_burial(self, burial: Burial) -> Ground {
   Ground { capacity: @capacity, burials: @burials + [burial] }
 }
 
-// A coffin leaves every level above it, and no others. It takes no urn place.
+// A coffin leaves every level above it, and no others.
 pub proof fn coffin_leaves_the_levels_above(ground: Ground, burial: Burial) {
   require burial.place.kind is :coffin and ground.is_open(burial.place)
   claim ground.with_burial(burial).remaining(:coffin) == burial.place.number - 1
-  claim ground.with_burial(burial).remaining(:urn) == ground.remaining(:urn)
 }
 
-// An urn takes its own place, and closes nothing.
+// An urn takes its own place, and no other.
 pub proof fn urn_takes_one_place(ground: Ground, burial: Burial) {
   require burial.place.kind is :urn and ground.is_open(burial.place)
   claim ground.with_burial(burial).remaining(:urn) == ground.remaining(:urn) - 1
-  claim ground.with_burial(burial).remaining(:coffin) == ground.remaining(:coffin)
 
   after = ground.with_burial(burial)
   count_differs_at(
@@ -106,6 +126,19 @@ pub proof fn urn_takes_one_place(ground: Ground, burial: Burial) {
     burial.place.number - 1,
     number => ground.is_open(Place { kind: :urn, number }),
     number => after.is_open(Place { kind: :urn, number }),
+  )
+}
+
+// A coffin takes no urn place, and an urn closes no level.
+pub proof fn other_kind_is_untouched(ground: Ground, burial: Burial) {
+  spec kind = if burial.place.kind is :coffin { Kind.urn } else { Kind.coffin }
+  claim ground.with_burial(burial).remaining(kind) == ground.remaining(kind)
+
+  after = ground.with_burial(burial)
+  count_same(
+    place_numbers,
+    number => ground.is_open(Place { kind, number }),
+    number => after.is_open(Place { kind, number }),
   )
 }
 

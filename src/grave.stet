@@ -1,5 +1,6 @@
 // A grave as the register has it.
-import ../share/ground { Capacity, Ground }
+import ../share/ground { Capacity }
+import ../share/plot { Plot }
 
 // A form shows the message that follows each `where`.
 pub type Reference = Text
@@ -18,9 +19,9 @@ pub data Details {
   capacity: Capacity,
 }
 
-pub data Grave { reference: Reference, family: FamilyName, location: Location, ground: Ground }
+pub data Grave { reference: Reference, family: FamilyName, location: Location, plot: Plot }
 
 pub fn Grave.new(details: Details) -> Grave {
   Details { reference, family, location, capacity } = details
-  Grave { reference, family, location, ground: Ground { capacity } }
+  Grave { reference, family, location, plot: Plot(capacity) }
 }

@@ -1,0 +1,63 @@
+import ./ground { day, level, urn_place }
+
+const may = Promise { id: 1, name: "May", note: "", kind: :coffin }
+const tom = Promise { id: 2, name: "Tom", note: "", kind: :coffin }
+const ida = Promise { id: 3, name: "Ida", note: "", kind: :urn }
+
+// Three levels and one urn place, with levels kept for May and Tom, and the urn place for Ida.
+fn sample_plot() -> Plot {
+  Plot(Capacity { levels: 3, urn_places: 1 }).with_promise(may).with_promise(tom).with_promise(ida)
+}
+
+fn burial_of(promise: Promise?, place: Place) -> Burial {
+  Burial { id: 9, name: promise?.name else "A cousin", date: day("2020-05-01"), place, promise }
+}
+
+test "a promise can't exceed what remains" {
+  plot = sample_plot()
+  expect plot.free(:coffin) == 1 and plot.free(:urn) == 0
+  expect plot.with_promise(Promise { ..ida, id: 4 }) fails e
+    and e.message == "There's no urn place left to promise in this grave."
+  expect plot.with_burial(burial_of(may, level(2))).with_promise(Promise { ..may, id: 4 }) fails _
+}
+
+test "a shallow burial may close a spare level, but not one that a promise needs" {
+  plot = sample_plot()
+  expect plot.forecast(burial_of(may, level(2)))
+    == Forecast { closed_levels: [level(3)], remaining: 1, promised: 1 }
+  expect plot.with_burial(burial_of(may, level(2))).promises == [tom, ida]
+  expect plot.forecast(burial_of(none, level(1))).shortfall() == 2
+  expect plot.with_burial(burial_of(may, level(1))) fails e
+    and e.message.contains("release it first")
+  expect plot.without_promise(tom).with_burial(burial_of(may, level(1))).promises == [ida]
+}
+
+test "a promised place can't go to someone else" {
+  plot = sample_plot()
+  expect plot.with_burial(burial_of(none, urn_place(1))) fails _
+  expect plot.with_burial(Burial { ..burial_of(ida, urn_place(1)), name: "A cousin" }) fails _
+  expect plot.with_burial(burial_of(ida, level(3))) fails _
+}
+
+test "a grave can't shrink past a burial or a promise" {
+  plot = sample_plot()
+  expect plot.with_capacity(Capacity { levels: 2, urn_places: 1 }).free(:coffin) == 0
+  expect plot.with_capacity(Capacity { levels: 1, urn_places: 1 }) fails _
+  expect plot.with_capacity(Capacity { levels: 3, urn_places: 0 }) fails _
+  expect plot.with_burial(burial_of(may, level(3)))
+      .with_capacity(Capacity { levels: 2, urn_places: 1 }) fails e
+    and e.message == "May is buried in level 3, so that has to stay."
+}
+
+test "deepening a grave adds nothing beneath a burial" {
+  plot = sample_plot().with_burial(burial_of(may, level(3)))
+  expect plot.with_capacity(Capacity { levels: 6, urn_places: 1 }).ground.remaining(:coffin) == 2
+}
+
+test "striking out goes from the top, and restores the promise" {
+  (lower, upper) = (burial_of(may, level(3)), burial_of(tom, level(2)))
+  plot = sample_plot().with_burial(lower).with_burial(upper)
+  expect plot.without_burial(lower) fails e and e.message.contains("above this one")
+  restored = plot.without_burial(upper).without_burial(lower)
+  expect restored.promises == [ida, tom, may] and restored.ground == sample_plot().ground
+}
