@@ -1,13 +1,17 @@
+import calls { Seen }
 import server/access_test { Customer }
 import server/scenarios { anonymous }
 import server/two_worlds
 import ./account { joined, signed_in }
+import ./cemetery { details }
+import ./grave { Details }
 import ./main { play }
 import ./people { invited }
+import ./graves
+import ./holders
 
 // This fails if a user can see or change what's another's, or use what's only for staff. It finds
-// each export by itself, so keep it when you replace the example. If the app is meant to share
-// something, list that here.
+// each export by itself.
 test "each route keeps users apart" with scenarios {
   set_time_limit(5m)
   access_test.run(play, set_up_users, [
@@ -17,8 +21,7 @@ test "each route keeps users apart" with scenarios {
 }
 
 // The test above lets a `:shared` route send anything. This one plays a scene twice, changing only
-// a secret, and fails if any route then sends an outsider something different. Copy it for each
-// thing that your app hides, such as a private title or a bid.
+// a secret, and fails if any route then sends an outsider something different.
 test "only staff can tell what a member's email address is" with scenarios {
   set_time_limit(5m)
   two_worlds.run(play, worlds => {
@@ -41,14 +44,20 @@ const only_for_admins = """
 // This is called for each of two users, on one server. If the test can't make an export work, it
 // prints a line to add here, and a release waits for that.
 fn set_up_users(name: Str) -> Customer {
-  (user, signed_out, admin) = (joined(name), joined("old-{name}"), signed_in("admin"))
+  ((holder, holder_id), signed_out, admin) =
+    (invited(name), joined("old-{name}"), signed_in("admin"))
   expect signed_out.post("/_calls/sign_out", "").status() == 204
   ((clerk, _), (leaver, leaver_id)) =
     (invited("clerk-{name}", :staff), invited("left-{name}", :staff))
+  id = clerk.send(Server.graves.register(Details { ..details(name, 3, 2), family: name }))
+  clerk.send(Server.holders.change(id, Seen.of(1), holder_id, ""))
+
   Customer {
-    people: [user],
+    people: [holder],
     staff: [copy admin, copy clerk],  // They may see every user's data.
-    staff_only: ["/_calls/people/*", "/_calls/graves/register"],
+    staff_only: [
+      "/_calls/people/*", "/_calls/graves/register", "/_calls/graves/amend", "/_calls/holders/*",
+    ],
     refused: [(signed_out, "/_calls/account/my_name"), (clerk, only_for_admins)],
     leavers: [(leaver, admin.new_call(Server.people.set_disabled(leaver_id, true)))],
   }

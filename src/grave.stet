@@ -1,4 +1,5 @@
 // A grave as the register has it.
+import unicode
 import ../share/ground { Capacity }
 import ../share/plot { Plot }
 
@@ -11,7 +12,7 @@ pub type FamilyName = Text
 
 pub type Location = Text where it.char_count() <= 120, "Keep the location to 120 characters."
 
-// What staff enter when they register a grave.
+// What staff enter when they register or amend a grave.
 pub data Details {
   reference: Reference,
   family: FamilyName,
@@ -19,9 +20,33 @@ pub data Details {
   capacity: Capacity,
 }
 
-pub data Grave { reference: Reference, family: FamilyName, location: Location, plot: Plot }
+// `revision` is the number of entries in the grave's history.
+pub data Grave {
+  reference: Reference,
+  family: FamilyName,
+  location: Location,
+  plot: Plot,
+  revision: Int = 0,
+}
 
 pub fn Grave.new(details: Details) -> Grave {
   Details { reference, family, location, capacity } = details
   Grave { reference, family, location, plot: Plot(capacity) }
 }
+
+pub fn Grave.details(self) -> Details {
+  Details {
+    reference: @reference,
+    family: @family,
+    location: @location,
+    capacity: @plot.ground.capacity,
+  }
+}
+
+pub fn Grave.with_details(self, details: Details) -> Grave {
+  Details { reference, family, location, capacity } = details
+  Grave { ..self, reference, family, location, plot: @plot.with_capacity(capacity) }
+}
+
+// References are the same if they differ only in capitals and spaces, as "B 12" and "b12" do.
+pub fn reference_key(reference: Str) -> Text { unicode.name_key(reference).replace(" ", "") }

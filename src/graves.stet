@@ -1,12 +1,77 @@
-// Registering a grave.
-import server/backend { Staff, Tx }
-import server/private_rows { Private }
+// Registering a grave, amending it and looking at it.
+import calls { Edit }
+import server/backend { Staff, Tx, User }
+import ../share/plot { Plot }
+import ./access { Action, Visible }
+import ./account
 import ./grave { Details, Grave }
+import ./history { Event }
 import ./state { State }
+
+pub data ShownGrave {
+  key id: Text,
+  revision: Int,
+  details: Details,
+  plot: Plot,
+  holder: Text?,
+  allowed: List<Action>,
+}
+
+pub data ShownEntry { at: Moment, author: Text, event: Event }
+
+fn shown(db: State, user: User, seen: Visible) -> ShownGrave {
+  ShownGrave {
+    id: seen.id,
+    revision: seen.grave.revision,
+    details: seen.grave.details(),
+    plot: seen.grave.plot,
+    holder: db.holders.get(seen.id).map(holder_id => account.name_of(db, holder_id)),
+    allowed: access.allowed(db, access.reader(user), seen),
+  }
+}
+
+export query one(user: User, db: State, id: Text) -> ShownGrave {
+  shown(db, user, access.visible(db, access.reader(user), id))
+}
+
+export query mine(user: User, db: State) -> List<ShownGrave> {
+  access.own_graves(db, access.reader(user)).map(seen => shown(db, user, seen))
+}
+
+export query history_of(user: User, db: State, id: Text) -> List<ShownEntry> {
+  entries = access.visible(db, access.reader(user), id).history(db)
+  entries.map(entry => ShownEntry { at: entry.at, author: entry.author, event: entry.event })
+}
 
 // Returns the new grave's id.
 export mutation register(_: Staff, edit db: State, edit tx: Tx, details: Details) -> Text {
   id = tx.new_id()
-  db.graves.insert(id, Private(id, Grave(details)))
+  if db.graves.has(id) { panic("a new id has no grave") }
+  check_reference(db, id, details.reference)
+  db.save(tx, id, Grave(details), :registered(details))
   id
+}
+
+export mutation amend(
+  _: Staff,
+  edit db: State,
+  edit tx: Tx,
+  id: Text,
+  change: Edit<Details>,
+) -> Details {
+  saved = access.grave_to(:amend, db, tx, id)
+  details = change.over(saved.details())
+  if details != saved.details() {
+    check_reference(db, id, details.reference)
+    db.save(tx, id, saved.with_details(details), :amended(was: saved.details(), now: details))
+  }
+
+  details
+}
+
+fn check_reference(db: State, id: Str, reference: Str) {
+  if db.graves.find(it => it.reference, grave.reference_key(reference)) is some((other_id, _))
+      and other_id != id {
+    fail calls.invalid("Another grave has that reference.", field: "reference")
+  }
 }

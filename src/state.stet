@@ -1,13 +1,17 @@
-// What the server saves, and the rules that it follows. Rows are held in memory, and each change is
-// synced to a log on disk before the reply is sent.
+// What the server saves. Rows are held in memory, and each change is synced to a log on disk before
+// the reply is sent. state_rules.stet has the rules that every change has to follow.
+part state_rules
+
 import server/members
 import server/private_rows { Private }
-import server/saved_state
+import server/saved_state { Tx }
 import server/store
+import ../share/ground { Promise }
 import ./grave { Grave }
+import ./history { Entry, Event }
 import ./roles { Role }
 
-// A form shows the message that follows each `where`.
+// A form shows the message that follows the `where`.
 pub type UserName = Text
   where not it.is_blank() and it.char_count() <= 100, "Enter a name of up to 100 characters."
 
@@ -15,10 +19,31 @@ pub type UserName = Text
 pub type State {
   // By user id. Show these to others, and not email addresses.
   pub names: store.Table<Text, UserName> = store.Table(),
-  pub graves: store.Table<Text, Private<Grave>> = store.Table(),  // by id
+  pub graves: store.Table<Text, Private<Grave>, store.InMemory, GraveIndexes> = store.Table(),
+
+  // The user id of each grave's holder, by the grave's id.
+  pub holders: store.Table<Text, Text, store.InMemory, HolderIndexes> = store.Table(),
+
+  // By the grave's id, and the revision that the change gave it.
+  pub history: store.Table<(Text, Int), Private<Entry>> = store.Table(),
 }
 
 pub State is store.Tables
+
+pub data GraveIndexes { reference: store.Index<Text> }
+
+pub GraveIndexes is store.Indexes<Text, Private<Grave>> {
+  fn add_keys(edit self, _id: Text, row: Private<Grave>) {
+    key = grave.reference_key(row.read_for_index(@reference).reference)
+    @reference.add_unique(key)
+  }
+}
+
+pub data HolderIndexes { holder: store.Index<Text> }
+
+pub HolderIndexes is store.Indexes<Text, Text> {
+  fn add_keys(edit self, _grave_id: Text, holder_id: Text) { @holder.add(holder_id) }
+}
 
 pub const database = saved_state.Database<State>.new()
 
@@ -27,30 +52,26 @@ pub const store_options: saved_state.Options = saved_state.Options {
   members: members.Options {
     token_transport: :cookie,
     names: :confirmed_emails,
-    // So that an admin who leaves can be removed by another. Any admin can then demote or disable
-    // the rest, so say that in your README.
-    top_role: Role.admin.rank(),
+    top_role: Role.admin.rank(),  // so that an admin who leaves can be removed by another
   },
 }
 
-pub State is saved_state.Stored {
-  keeps_members = true
-  keeps_jobs = true
-  staff_role = Role.staff.rank()  // The lowest rank for an export that takes `Staff`.
+pub fn State.is_holder(self, user_id: Str, grave_id: Str) -> Bool {
+  // The rules and access.stet both call this, so only this claim would notice a mistake in it.
+  claim result == (@holders.row(grave_id) == user_id)
 
-  // This runs after every change, whichever mutation, job or sign-up made it. If a rule is broken,
-  // nothing is saved.
-  fn rules(before: State, after: State, edit tx: saved_state.Tx) {
-    // A new table won't compile until it's listed here. Give it a rule, or write `name: _`.
-    State { names, graves } = after
+  @holders.get(grave_id) == user_id
+}
 
-    only_own_name = names.all_changes(before.names, (member_id, _, _) => member_id == tx.user_id)
-    tx.guard_rule(
-      "only staff can set someone else's name",
-      only_own_name or tx.role >= Role.staff.rank(),
-    )
-
-    by_staff = graves.all_changes(before.graves, (_, _, _) => tx.role >= Role.staff.rank())
-    tx.guard_rule("only staff register a grave", by_staff)
-  }
+// Saves a grave as its next revision, with an entry in its history that says what happened.
+pub fn State.save(edit self, tx: Tx, id: Str, changed: Grave, event: Event) {
+  revision = changed.revision + 1
+  author = @names.get(tx.user_id) else ""
+  @graves.put(id, Private(id, Grave { ..changed, revision }))
+  @history.insert((id, revision), Private(id, Entry {
+    at: tx.now,
+    author_id: tx.user_id,
+    author,
+    event,
+  }))
 }

@@ -1,17 +1,83 @@
 // These tests break each rule in `State.rules` on purpose. The mutations never do, so nothing else
-// would notice if a rule were weakened or removed. The same works for a rule that you add.
+// would notice if a rule were weakened or removed.
+import ./cemetery { details }
 
-// Returns whether the rules let `user_id` make this edit.
-fn is_allowed(user_id: Str, role: Int = 0, make_edit: fn(edit State)) -> Bool {
-  before = State {}
-  var after = copy before, tx = saved_state.fake_tx(user_id, Moment.epoch(), role)
-  make_edit(edit after)
+const any_event = Event.holder_changed(name: none, reason: "")
+
+// Ann holds the grave "hale", and nobody holds "spare".
+fn sample_state() -> State {
+  var sample = State {}
+  tx = saved_state.fake_tx("sam", Moment.epoch())
+  sample.save(tx, "hale", Grave(details("A 1", 3, 2)), any_event)
+  sample.save(tx, "spare", Grave(details("A 2", 3, 2)), any_event)
+  sample.holders.put("hale", "ann")
+  sample
+}
+
+fn role_of(user_id: Str) -> Role {
+  match user_id {
+    "admin" => :admin
+    "sam" => :staff
+    else => :member
+  }
+}
+
+// Returns the name of the rule that stops this edit, or "" if it's allowed.
+fn broken_by(user_id: Str, make_edit: fn(edit State, Tx)) -> Text {
+  before = sample_state()
+  var after = copy before
+  var tx = saved_state.fake_tx(user_id, Moment.epoch(), role_of(user_id).rank())
+  make_edit(edit after, tx)
   saved_state.run_rules(before, after, edit tx)
-  tx.broken_rule is none  // It's an Error, whose text() is the rule's message, or else its name.
+  tx.broken_rule.map(rule => "{rule.text()}") else ""
+}
+
+fn stored(current: State, id: Str) -> Grave {
+  opened(current.graves.get(id)) else panic("no such grave")
+}
+
+fn give(edit current: State, tx: Tx, id: Str, holder_id: Str) {
+  current.holders.put(id, holder_id)
+  current.save(tx, id, stored(current, id), any_event)
 }
 
 test "only staff can set someone else's name" {
-  expect is_allowed("ann", current => current.names.put("ann", "Ann"))
-  expect not is_allowed("bo", current => current.names.put("ann", "Ann"))
-  expect is_allowed("bo", Role.staff.rank(), current => current.names.put("ann", "Ann"))
+  expect broken_by(each("ann", "sam"), (current, _) => current.names.put("ann", "Ann")) == ""
+  expect broken_by("bo", (current, _) => current.names.put("ann", "Ann")) != ""
+}
+
+test "only staff register or amend a grave" {
+  (user_id, id) = (each("sam", "ann"), each("hale", "new"))
+  deeper = Grave { ..Grave(details("A 3", 4, 2)), revision: 1 }
+  rule = broken_by(user_id, (current, tx) => current.save(tx, id, deeper, any_event))
+  expect rule == if user_id == "sam" { "" } else { "only staff register or amend a grave" }
+}
+
+test "only an admin transfers a grave, and nobody takes one for themselves" {
+  expect broken_by("admin", (current, tx) => give(edit current, tx, "hale", "bo")) == ""
+  expect broken_by("sam", (current, tx) => give(edit current, tx, "spare", "bo")) == ""
+  (user_id, id, holder_id) = each(
+    ("sam", "hale", "bo"),
+    ("ann", "hale", "bo"),
+    ("ann", "spare", "bo"),
+    ("sam", "spare", "sam"),
+    ("admin", "hale", "admin"),
+  )
+  expect broken_by(user_id, (current, tx) => give(edit current, tx, id, holder_id))
+    .contains("only an admin transfers")
+}
+
+test "every change to a grave is in its history, and no grave is deleted" {
+  renamed = Private("hale", Grave { ..stored(sample_state(), "hale"), family: "Hall" })
+  expect broken_by("admin", (current, _) => current.graves.put("hale", renamed))
+    .contains("in its history")
+  expect broken_by("admin", (current, _) => current.graves.remove("spare"))
+    .contains("in its history")
+  expect broken_by("admin", (current, _) => current.holders.put("hale", "bo"))
+    .contains("in its history")
+}
+
+test "the history is never altered" {
+  expect broken_by("admin", (current, _) => current.history.remove(("hale", 1)))
+    == "the history is never altered"
 }

@@ -1,0 +1,85 @@
+// Who may see and do what. Queries and mutations get their graves from here, and don't test the
+// user themselves.
+import calls
+import server/backend { Tx, User }
+import server/private_rows { Reader }
+import ./grave { Grave }
+import ./history { Entry }
+import ./roles { Role }
+import ./state { State }
+
+// Who is asking. Only this module can make one, so nobody can ask as someone else.
+pub check Caller { pub readonly id: Text, rank: Int }
+
+pub fn reader(user: User) -> Caller { Caller { id: user.id, rank: user.role } }
+pub fn writer(tx: Tx) -> Caller { Caller { id: tx.user_id, rank: tx.role } }
+
+fn Caller.is_at_least(self, role: Role) -> Bool { @rank >= role.rank() }
+
+// ## Seeing a grave
+
+// A grave that the caller may see, and with it the means to read its history.
+pub check Visible { pub readonly id: Text, pub readonly grave: Grave, reader: Reader }
+
+// Someone else's grave gets the same answer as one that doesn't exist.
+pub fn visible(db: State, caller: Caller, id: Str) -> Visible {
+  claim if succeeds {
+    caller.rank >= Role.staff.rank() or db.holders.row(id) == caller.id
+  }
+
+  claim if succeeds { result.id == id and result.reader.owner == id }
+
+  if not caller.is_at_least(:staff) and not db.is_holder(caller.id, id) { fail no_such_grave() }
+  stored = db.graves.get(id) else fail no_such_grave()
+  key = private_rows.read_as(id)
+  grave = stored.read(key) else panic("a grave's row is owned by its id")
+  Visible { id, grave, reader: key }
+}
+
+fn no_such_grave() -> calls.CallError {
+  calls.not_found("That grave isn't in the register, or isn't one of yours.")
+}
+
+// Gives the newest entry first.
+pub fn Visible.history(self, db: State) -> List<Entry> {
+  db.history.all().under(@id).reversed().values().filter_map(row => copy row.read(@reader))
+}
+
+pub fn own_graves(db: State, caller: Caller) -> List<Visible> {
+  db.holders.all_with_key(it => it.holder, caller.id).keys().map(id => visible(db, caller, id))
+}
+
+// ## Changing a grave
+
+pub type Action = amend | change_holder
+
+// Returns why the caller may not do this to a grave, or none if they may.
+fn refusal(db: State, caller: Caller, id: Str, grave: Grave, action: Action) -> Str? {
+  if not caller.is_at_least(:staff) { return "Only the cemetery's staff can do that." }
+  is_unclaimed = not db.holders.has(id) and grave.plot.promises.is_empty()
+  if action is :change_holder and not is_unclaimed and not caller.is_at_least(:admin) {
+    return "Only an admin can transfer a grave."
+  }
+
+  none
+}
+
+// The page offers only these, so it has no tests of its own to get wrong.
+pub fn allowed(db: State, caller: Caller, seen: Visible) -> List<Action> {
+  Action.all.filter(action => refusal(db, caller, seen.id, seen.grave, action) is none)
+}
+
+// Returns the grave if the caller may do `action` to it. Otherwise the page shows why they may not.
+pub fn grave_to(action: Action, db: State, tx: Tx, id: Str) -> Grave {
+  caller = writer(tx)
+  grave = copy visible(db, caller, id).grave
+  if refusal(db, caller, id, grave, action) is some(reason) { fail calls.forbidden(reason) }
+  grave
+}
+
+// Staff who could make themselves the holder could then release anyone's place.
+pub fn check_new_holder(tx: Tx, holder_id: Str) {
+  if holder_id == tx.user_id {
+    fail calls.forbidden("You can't make yourself a grave's holder. Ask a colleague.")
+  }
+}

@@ -1,0 +1,30 @@
+// The people and the grave that most scenes begin with, and the calls that they make.
+import calls { ExportCall, Seen }
+import server/scenarios { TestClient }
+import ../share/ground { Capacity }
+import ./account { signed_in }
+import ./grave { Details }
+import ./graves { ShownGrave }
+import ./holders
+import ./people { invited }
+
+// Sam is on the staff. Ann holds the grave `id`, which has three levels and two urn places.
+pub data Cemetery { admin: TestClient, sam: TestClient, ann: TestClient, ann_id: Text, id: Text }
+
+pub fn open_cemetery() -> Cemetery {
+  ((sam, _), (ann, ann_id)) = (invited("sam", :staff), invited("ann"))
+  id = sam.send(Server.graves.register(details("A 1", 3, 2)))
+  cemetery = Cemetery { admin: signed_in("admin"), sam, ann, ann_id, id }
+  sam.send(cemetery.giving_to(ann_id))
+  cemetery
+}
+
+pub fn details(reference: Str, levels: Int, urn_places: Int) -> Details {
+  Details { reference, family: "Hale", location: "", capacity: Capacity { levels, urn_places } }
+}
+
+pub fn Cemetery.grave(self) -> ShownGrave { @sam.send(Server.graves.one(@id)) }
+
+pub fn Cemetery.giving_to(self, holder_id: Text?, reason: Str = "By deed") -> ExportCall<()> {
+  Server.holders.change(@id, Seen.of(@grave().revision), holder_id, reason)
+}

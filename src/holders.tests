@@ -1,0 +1,46 @@
+import server/scenarios
+import ./cemetery { open_cemetery }
+import ./main { play }
+import ./people { id_of, invited }
+import ./graves
+
+with scenarios
+
+test "only an admin transfers a grave, with a reason, and its former holder then can't see it" {
+  play(() => {
+    (c, (bo, bo_id)) = (open_cemetery(), invited("bo"))
+    expect c.sam.send(c.giving_to(bo_id)) fails e
+      and e.message == "Only an admin can transfer a grave."
+    expect c.ann.send(c.giving_to(bo_id)) fails e and e.kind is :forbidden
+    expect c.admin.send(c.giving_to(bo_id, reason: " ")) fails e and e.message.contains("Say why")
+
+    from_old_screen = c.giving_to(none)
+    c.admin.send(c.giving_to(bo_id))
+    expect c.admin.send(from_old_screen) fails e and e.code == "changed_elsewhere"
+    expect bo.send(Server.graves.one(c.id)).holder == "bo"
+    expect c.ann.send(Server.graves.one(c.id)) fails e and e.kind is :not_found
+  })
+}
+
+test "nobody makes themselves the holder, or gives a grave to someone who can't sign in" {
+  play(() => {
+    (c, (_, bo_id)) = (open_cemetery(), invited("bo"))
+    c.sam.send(Server.people.set_disabled(bo_id, true))
+    expect c.admin.send(c.giving_to(id_of(c.admin, "admin"))) fails e
+      and e.message.contains("Ask a colleague")
+    expect c.admin.send(c.giving_to(each(copy bo_id, "nobody"))) fails e
+      and e.message.contains("disabled or deleted")
+  })
+}
+
+test "an invitation isn't deleted while that person holds a grave" {
+  play(() => {
+    c = open_cemetery()
+    c.sam.send(Server.people.invite("bo", "bo@example.com", :member))
+    bo_id = id_of(c.sam, "bo")
+    c.admin.send(c.giving_to(bo_id))
+    expect c.sam.send(Server.people.withdraw(bo_id)) fails e and e.message.contains("hold a grave")
+    c.admin.send(c.giving_to(none))
+    c.sam.send(Server.people.withdraw(bo_id))
+  })
+}
