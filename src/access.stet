@@ -51,17 +51,27 @@ pub fn own_graves(db: State, caller: Caller) -> List<Visible> {
 
 // ## Changing a grave
 
-pub type Action = amend | change_holder
+pub type Action = promise | release | amend | change_holder
+
+// Who has the right to an action.
+type Right = holder | staff | admin
+
+// A grave is unclaimed if it has no holder and no promises.
+table right_to(action: Action, is_unclaimed: Bool) -> Right {
+  :promise or :release | _     => :holder
+  :amend               | _     => :staff
+  :change_holder       | true  => :staff
+  :change_holder       | false => :admin
+}
 
 // Returns why the caller may not do this to a grave, or none if they may.
 fn refusal(db: State, caller: Caller, id: Str, grave: Grave, action: Action) -> Str? {
-  if not caller.is_at_least(:staff) { return "Only the cemetery's staff can do that." }
-  is_unclaimed = not db.holders.has(id) and grave.plot.promises.is_empty()
-  if action is :change_holder and not is_unclaimed and not caller.is_at_least(:admin) {
-    return "Only an admin can transfer a grave."
+  match right_to(action, not db.holders.has(id) and grave.plot.promises.is_empty()) {
+    :holder if not db.is_holder(caller.id, id) => "Only the grave's holder can do that."
+    :staff if not caller.is_at_least(:staff) => "Only the cemetery's staff can do that."
+    :admin if not caller.is_at_least(:admin) => "Only an admin can do that."
+    else => none
   }
-
-  none
 }
 
 // The page offers only these, so it has no tests of its own to get wrong.

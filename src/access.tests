@@ -9,6 +9,7 @@ import ./main { play }
 import ./people { invited }
 import ./graves
 import ./holders
+import ./promises
 
 // This fails if a user can see or change what's another's, or use what's only for staff. It finds
 // each export by itself.
@@ -51,6 +52,7 @@ fn set_up_users(name: Str) -> Customer {
     (invited("clerk-{name}", :staff), invited("left-{name}", :staff))
   id = clerk.send(Server.graves.register(Details { ..details(name, 3, 2), family: name }))
   clerk.send(Server.holders.change(id, Seen.of(1), holder_id, ""))
+  holder.send(Server.promises.keep(id, "May {name}", "", :coffin))
 
   Customer {
     people: [holder],

@@ -1,12 +1,13 @@
 // The people and the grave that most scenes begin with, and the calls that they make.
 import calls { ExportCall, Seen }
 import server/scenarios { TestClient }
-import ../share/ground { Capacity }
+import ../share/ground { Capacity, Kind, Promise }
 import ./account { signed_in }
 import ./grave { Details }
 import ./graves { ShownGrave }
 import ./holders
 import ./people { invited }
+import ./promises
 
 // Sam is on the staff. Ann holds the grave `id`, which has three levels and two urn places.
 pub data Cemetery { admin: TestClient, sam: TestClient, ann: TestClient, ann_id: Text, id: Text }
@@ -28,3 +29,11 @@ pub fn Cemetery.grave(self) -> ShownGrave { @sam.send(Server.graves.one(@id)) }
 pub fn Cemetery.giving_to(self, holder_id: Text?, reason: Str = "By deed") -> ExportCall<()> {
   Server.holders.change(@id, Seen.of(@grave().revision), holder_id, reason)
 }
+
+// Has Ann keep a place.
+pub fn Cemetery.keep(self, name: Str, kind: Kind) -> Promise {
+  @ann.send(Server.promises.keep(@id, name, "", kind))
+  @grave().plot.promises.last() else panic("it was just kept")
+}
+
+pub fn Cemetery.promised_names(self) -> List<Text> { @grave().plot.promises.map(it => it.name) }

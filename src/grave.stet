@@ -34,6 +34,9 @@ pub fn Grave.new(details: Details) -> Grave {
   Grave { reference, family, location, plot: Plot(capacity) }
 }
 
+// A promise or a burial takes its id from the revision that adds it.
+pub fn Grave.next_id(self) -> Int { @revision + 1 }
+
 pub fn Grave.details(self) -> Details {
   Details {
     reference: @reference,

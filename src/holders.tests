@@ -9,8 +9,7 @@ with scenarios
 test "only an admin transfers a grave, with a reason, and its former holder then can't see it" {
   play(() => {
     (c, (bo, bo_id)) = (open_cemetery(), invited("bo"))
-    expect c.sam.send(c.giving_to(bo_id)) fails e
-      and e.message == "Only an admin can transfer a grave."
+    expect c.sam.send(c.giving_to(bo_id)) fails e and e.message == "Only an admin can do that."
     expect c.ann.send(c.giving_to(bo_id)) fails e and e.kind is :forbidden
     expect c.admin.send(c.giving_to(bo_id, reason: " ")) fails e and e.message.contains("Say why")
 

@@ -1,14 +1,18 @@
 // These tests break each rule in `State.rules` on purpose. The mutations never do, so nothing else
 // would notice if a rule were weakened or removed.
+import ../share/plot { Plot }
 import ./cemetery { details }
 
 const any_event = Event.holder_changed(name: none, reason: "")
 
-// Ann holds the grave "hale", and nobody holds "spare".
+const may = Promise { id: 1, name: "May", note: "", kind: :coffin }
+
+// Ann holds the grave "hale", where a level is kept for May. Nobody holds "spare".
 fn sample_state() -> State {
   var sample = State {}
   tx = saved_state.fake_tx("sam", Moment.epoch())
-  sample.save(tx, "hale", Grave(details("A 1", 3, 2)), any_event)
+  hale = Grave(details("A 1", 3, 2))
+  sample.save(tx, "hale", Grave { ..hale, plot: hale.plot.with_promise(may) }, any_event)
   sample.save(tx, "spare", Grave(details("A 2", 3, 2)), any_event)
   sample.holders.put("hale", "ann")
   sample
@@ -41,16 +45,43 @@ fn give(edit current: State, tx: Tx, id: Str, holder_id: Str) {
   current.save(tx, id, stored(current, id), any_event)
 }
 
+fn set_promises(edit current: State, tx: Tx, promises: List<Promise>, event: Event) {
+  hale = stored(current, "hale")
+  current.save(tx, "hale", Grave { ..hale, plot: Plot { ..hale.plot, promises } }, event)
+}
+
 test "only staff can set someone else's name" {
   expect broken_by(each("ann", "sam"), (current, _) => current.names.put("ann", "Ann")) == ""
   expect broken_by("bo", (current, _) => current.names.put("ann", "Ann")) != ""
 }
 
 test "only staff register or amend a grave" {
-  (user_id, id) = (each("sam", "ann"), each("hale", "new"))
+  (user_id, id) = (each("sam", "ann"), each("spare", "new"))
   deeper = Grave { ..Grave(details("A 3", 4, 2)), revision: 1 }
   rule = broken_by(user_id, (current, tx) => current.save(tx, id, deeper, any_event))
   expect rule == if user_id == "sam" { "" } else { "only staff register or amend a grave" }
+}
+
+test "only the holder promises a place" {
+  (user_id, tom) = (each("ann", "bo", "admin"), Promise { ..may, id: 2, name: "Tom" })
+  rule =
+    broken_by(user_id, (current, tx) => set_promises(edit current, tx, [may, tom], :promised(tom)))
+  expect rule == if user_id == "ann" { "" } else { "only the holder promises a place" }
+}
+
+test "a promised place isn't given away without the holder's recorded release" {
+  release = Event.released(promise: may, note: "")
+  expect broken_by("ann", (current, tx) => set_promises(edit current, tx, [], release)) == ""
+
+  other_release = Event.released(promise: Promise { ..may, id: 2 }, note: "")
+  (user_id, event) = each(
+    ("admin", copy release),
+    ("bo", copy release),
+    ("ann", any_event),
+    ("ann", copy other_release),
+  )
+  expect broken_by(user_id, (current, tx) => set_promises(edit current, tx, [], event))
+    .contains("recorded release")
 }
 
 test "only an admin transfers a grave, and nobody takes one for themselves" {

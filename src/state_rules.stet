@@ -20,6 +20,15 @@ pub State is saved_state.Stored {
     )
     proved require details
 
+    made = tx.keeps_rule("only the holder promises a place", has_fair_promises(before, after, tx))
+    proved require made
+
+    kept = tx.keeps_rule(
+      "a promised place isn't given away without the holder's recorded release",
+      keeps_promises(before, after, tx),
+    )
+    proved require kept
+
     transfers = tx.keeps_rule(
       "only an admin transfers a grave, and nobody takes one for themselves",
       has_fair_transfers(before, after, tx),
@@ -45,6 +54,24 @@ fn keeps_details(before: State, after: State) -> Bool {
     before.graves,
     (_, was, now) => opened(was)?.details() == opened(now)?.details(),
   )
+}
+
+fn has_fair_promises(before: State, after: State, tx: Tx) -> Bool {
+  after.graves.all_changes(before.graves, (id, was, now) => {
+    before.is_holder(tx.user_id, id)
+      or promises_in(now).all(promise => promises_in(was).has(promise))
+  })
+}
+
+fn keeps_promises(before: State, after: State, tx: Tx) -> Bool {
+  after.graves.all_changes(before.graves, (id, was, now) => {
+    promises_in(was).all(promise => {
+      is_released = before.is_holder(tx.user_id, id)
+        and new_entry(before, after, id)?.event is some(:released(released, _))
+        and released == promise
+      promises_in(now).has(promise) or is_released
+    })
+  })
 }
 
 fn has_fair_transfers(before: State, after: State, tx: Tx) -> Bool {

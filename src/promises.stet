@@ -1,0 +1,36 @@
+// A holder keeps a place for someone, or releases one.
+import calls
+import unicode
+import server/backend { Tx }
+import ../share/ground { Kind, Note, PersonName, Promise }
+import ./access
+import ./grave { Grave }
+import ./state { State }
+
+export mutation keep(
+  edit db: State,
+  edit tx: Tx,
+  id: Text,
+  name: PersonName,
+  note: Note,
+  kind: Kind,
+) {
+  saved = access.grave_to(:promise, db, tx, id)
+  if saved.plot.promises.any(other => unicode.name_key(other.name) == unicode.name_key(name)) {
+    fail calls.invalid(
+      "A place is already kept for that name. If this is someone else, add a middle name or a year of birth.",
+      field: "name",
+    )
+  }
+
+  promise = Promise { id: saved.next_id(), name, note, kind }
+  db.save(tx, id, Grave { ..saved, plot: saved.plot.with_promise(promise) }, :promised(promise))
+}
+
+// A promise is never edited, so its id is enough to say which one the holder saw.
+export mutation release(edit db: State, edit tx: Tx, id: Text, promise_id: Int, note: Note) {
+  saved = access.grave_to(:release, db, tx, id)
+  promise = saved.plot.promise(promise_id)
+  plot = saved.plot.without_promise(promise)
+  db.save(tx, id, Grave { ..saved, plot }, :released(promise: promise, note: note))
+}
