@@ -2,6 +2,7 @@
 // The server decides by these functions and the page draws by them.
 must only panic explicitly
 
+import calls
 import time
 
 // A form shows the message that follows each `where`.
@@ -82,18 +83,44 @@ pub fn Ground.is_open(self, place: Place) -> Bool {
 
 // How many more burials of this kind the grave can take, whether or not they're promised.
 pub fn Ground.remaining(self, kind: Kind) -> Size {
-  claim result <= @capacity.of_kind(kind)
+  claim result == @open_count(kind)
 
-  // A level beneath a burial is never counted, so only those above every coffin can be.
-  claim every burial in @burials {
-    if kind is :coffin and burial.place.kind is :coffin { result < burial.place.number }
+  var count: Size = 0
+  for i, number in place_numbers {
+    invariant count == place_numbers[..i].count(it => @is_open(Place { kind, number: it }))
+
+    if @is_open(Place { kind, number }) { count += 1 }
   }
 
+  count
+}
+
+// Most proofs only need to know that the same ground gives the same count. The loop above and
+// `opaque` keep them from going through all twelve places each time.
+spec fn Ground.open_count(self, kind: Kind) -> Int {
+  opaque
   place_numbers.count(number => @is_open(Place { kind, number }))
 }
 
 pub fn Ground.open_places(self, kind: Kind) -> List<Place> {
   @capacity.places(kind).filter(place => @is_open(place))
+}
+
+pub fn Ground.burial(self, id: Int) -> Burial {
+  @burials.first_where(burial => burial.id == id)
+    else fail calls.invalid("That burial has been struck out.")
+}
+
+// Whether the person who was promised a place lies in one of that kind.
+pub fn Ground.fulfills(self, promise: Promise) -> Bool {
+  @burials.any(burial => {
+    burial.promise == promise and burial.name == promise.name and burial.place.kind == promise.kind
+  })
+}
+
+// Whether every place that had been used still is.
+pub fn Ground.keeps_places_of(self, earlier: Ground) -> Bool {
+  earlier.burials.all(burial => @burials.any(it => it.place == burial.place))
 }
 
 pub fn Ground.burial_at(self, place: Place) -> Burial? {
@@ -107,6 +134,12 @@ pub fn Ground.levels_closed_by(self, place: Place) -> List<Place> {
 
 pub fn Ground.with_burial(self, burial: Burial) -> Ground {
   Ground { capacity: @capacity, burials: @burials + [burial] }
+}
+
+// A level beneath a burial is never counted, so only those above every coffin can be.
+pub proof fn nothing_remains_beneath(ground: Ground, burial: Burial) {
+  require ground.burials.has(burial) and burial.place.kind is :coffin
+  claim ground.remaining(:coffin) < burial.place.number
 }
 
 // A coffin leaves every level above it, and no others.

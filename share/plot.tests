@@ -23,10 +23,10 @@ test "a promise can't exceed what remains" {
 
 test "a shallow burial may close a spare level, but not one that a promise needs" {
   plot = sample_plot()
-  expect plot.forecast(burial_of(may, level(2)))
-    == Forecast { closed_levels: [level(3)], remaining: 1, promised: 1 }
+  forecast = plot.forecast(burial_of(may, level(2)))
+  expect forecast.closed_levels == [level(3)] and forecast.shortfall == 0
   expect plot.with_burial(burial_of(may, level(2))).promises == [tom, ida]
-  expect plot.forecast(burial_of(none, level(1))).shortfall() == 2
+  expect plot.forecast(burial_of(none, level(1))).shortfall == 2
   expect plot.with_burial(burial_of(may, level(1))) fails e
     and e.message.contains("release it first")
   expect plot.without_promise(tom).with_burial(burial_of(may, level(1))).promises == [ida]

@@ -51,17 +51,25 @@ pub fn own_graves(db: State, caller: Caller) -> List<Visible> {
 
 // ## Changing a grave
 
-pub type Action = promise | release | amend | change_holder
+pub type Action =
+  | promise
+  | release
+  | amend
+  | change_holder
+  | record_burial
+  | correct_burial
+  | strike_out
 
 // Who has the right to an action.
 type Right = holder | staff | admin
 
 // A grave is unclaimed if it has no holder and no promises.
 table right_to(action: Action, is_unclaimed: Bool) -> Right {
-  :promise or :release | _     => :holder
-  :amend               | _     => :staff
-  :change_holder       | true  => :staff
-  :change_holder       | false => :admin
+  :promise or :release                        | _     => :holder
+  :amend or :record_burial or :correct_burial | _     => :staff
+  :strike_out                                 | _     => :admin
+  :change_holder                              | true  => :staff
+  :change_holder                              | false => :admin
 }
 
 // Returns why the caller may not do this to a grave, or none if they may.

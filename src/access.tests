@@ -2,8 +2,10 @@ import calls { Seen }
 import server/access_test { Customer }
 import server/scenarios { anonymous }
 import server/two_worlds
+import ../share/ground { level }
 import ./account { joined, signed_in }
-import ./cemetery { details }
+import ./burials
+import ./cemetery { burial_of, details }
 import ./grave { Details }
 import ./main { play }
 import ./people { invited }
@@ -52,6 +54,7 @@ fn set_up_users(name: Str) -> Customer {
     (invited("clerk-{name}", :staff), invited("left-{name}", :staff))
   id = clerk.send(Server.graves.register(Details { ..details(name, 3, 2), family: name }))
   clerk.send(Server.holders.change(id, Seen.of(1), holder_id, ""))
+  clerk.send(Server.burials.record(id, Seen.of(2), burial_of("Joe {name}", level(3))))
   holder.send(Server.promises.keep(id, "May {name}", "", :coffin))
 
   Customer {
@@ -59,6 +62,7 @@ fn set_up_users(name: Str) -> Customer {
     staff: [copy admin, copy clerk],  // They may see every user's data.
     staff_only: [
       "/_calls/people/*", "/_calls/graves/register", "/_calls/graves/amend", "/_calls/holders/*",
+      "/_calls/burials/*",
     ],
     refused: [(signed_out, "/_calls/account/my_name"), (clerk, only_for_admins)],
     leavers: [(leaver, admin.new_call(Server.people.set_disabled(leaver_id, true)))],

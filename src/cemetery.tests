@@ -1,8 +1,9 @@
 // The people and the grave that most scenes begin with, and the calls that they make.
 import calls { ExportCall, Seen }
 import server/scenarios { TestClient }
-import ../share/ground { Capacity, Kind, Promise }
+import ../share/ground { Capacity, Kind, Place, Promise, day }
 import ./account { signed_in }
+import ./burials { NewBurial }
 import ./grave { Details }
 import ./graves { ShownGrave }
 import ./holders
@@ -37,3 +38,15 @@ pub fn Cemetery.keep(self, name: Str, kind: Kind) -> Promise {
 }
 
 pub fn Cemetery.promised_names(self) -> List<Text> { @grave().plot.promises.map(it => it.name) }
+
+pub fn burial_of(name: Str, place: Place, date: Str = "2020-05-01") -> NewBurial {
+  NewBurial { name, date: day(date), place, promise_id: none, accepts_closing: true }
+}
+
+pub fn promised_burial(promise: Promise, place: Place) -> NewBurial {
+  NewBurial { ..burial_of(promise.name, place), promise_id: promise.id }
+}
+
+pub fn Cemetery.burying(self, burial: NewBurial) -> ExportCall<()> {
+  Server.burials.record(@id, Seen.of(@grave().revision), burial)
+}

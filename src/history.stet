@@ -1,5 +1,5 @@
 // What a grave's history is made of. An entry has people's names as they were at the time.
-import ../share/ground { Note, Promise }
+import ../share/ground { Burial, Note, Promise }
 import ./grave { Details }
 
 pub type Event =
@@ -8,5 +8,8 @@ pub type Event =
   | holder_changed(name: Text?, reason: Note)
   | promised(Promise)
   | released(promise: Promise, note: Note)
+  | buried(burial: Burial, levels_closed: Int)
+  | corrected(was: Burial, now: Burial)
+  | struck_out(burial: Burial, reason: Note)
 
 pub data Entry { at: Moment, author_id: Text, author: Text, event: Event }

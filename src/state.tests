@@ -1,19 +1,21 @@
 // These tests break each rule in `State.rules` on purpose. The mutations never do, so nothing else
 // would notice if a rule were weakened or removed.
-import ../share/plot { Plot }
+import ../share/ground { Burial, Ground, Place, Promise, day, level }
 import ./cemetery { details }
 
 const any_event = Event.holder_changed(name: none, reason: "")
 
 const may = Promise { id: 1, name: "May", note: "", kind: :coffin }
 
-// Ann holds the grave "hale", where a level is kept for May. Nobody holds "spare".
+// Ann holds the grave "hale", where a level is kept for May. Nobody holds "spare", where Joe
+// lies in level 2.
 fn sample_state() -> State {
   var sample = State {}
   tx = saved_state.fake_tx("sam", Moment.epoch())
   hale = Grave(details("A 1", 3, 2))
   sample.save(tx, "hale", Grave { ..hale, plot: hale.plot.with_promise(may) }, any_event)
   sample.save(tx, "spare", Grave(details("A 2", 3, 2)), any_event)
+  set_burials(edit sample, tx, [level(2)])
   sample.holders.put("hale", "ann")
   sample
 }
@@ -50,16 +52,32 @@ fn set_promises(edit current: State, tx: Tx, promises: List<Promise>, event: Eve
   current.save(tx, "hale", Grave { ..hale, plot: Plot { ..hale.plot, promises } }, event)
 }
 
+fn set_burials(edit current: State, tx: Tx, places: [Place]) {
+  spare = stored(current, "spare")
+  burials = places.map(place => Burial { id: 1, name: "Joe", date: day("1990-01-01"), place })
+  plot = Plot { ground: Ground { ..spare.plot.ground, burials } }
+  current.save(tx, "spare", Grave { ..spare, plot }, any_event)
+}
+
 test "only staff can set someone else's name" {
   expect broken_by(each("ann", "sam"), (current, _) => current.names.put("ann", "Ann")) == ""
   expect broken_by("bo", (current, _) => current.names.put("ann", "Ann")) != ""
 }
 
 test "only staff register or amend a grave" {
-  (user_id, id) = (each("sam", "ann"), each("spare", "new"))
-  deeper = Grave { ..Grave(details("A 3", 4, 2)), revision: 1 }
-  rule = broken_by(user_id, (current, tx) => current.save(tx, id, deeper, any_event))
+  user_id = each("sam", "ann")
+  (id, changed) = each(
+    ("new", Grave(details("A 3", 4, 2))),
+    ("hale", Grave { ..stored(sample_state(), "hale"), family: "Hall" }),
+  )
+  rule = broken_by(user_id, (current, tx) => current.save(tx, id, changed, any_event))
   expect rule == if user_id == "sam" { "" } else { "only staff register or amend a grave" }
+}
+
+test "a new grave is empty" {
+  used = Grave { ..stored(sample_state(), each("hale", "spare")), reference: "A 3" }
+  expect broken_by("admin", (current, tx) => current.save(tx, "new", used, any_event))
+    == "a new grave is empty"
 }
 
 test "only the holder promises a place" {
@@ -82,6 +100,30 @@ test "a promised place isn't given away without the holder's recorded release" {
   )
   expect broken_by(user_id, (current, tx) => set_promises(edit current, tx, [], event))
     .contains("recorded release")
+}
+
+test "a promise isn't fulfilled by burying someone else" {
+  (name, hale) = (each("May", "Joe"), stored(sample_state(), "hale"))
+  burial = Burial { id: 2, name, date: day("1990-01-01"), place: level(3), promise: may }
+  changed = Grave { ..hale, plot: Plot { ground: hale.plot.ground.with_burial(burial) } }
+  rule = broken_by("sam", (current, tx) => current.save(tx, "hale", changed, any_event))
+  expect if name == "May" { rule == "" } else { rule.contains("recorded release") }
+}
+
+test "nobody is buried in a place that's taken, or beneath a burial" {
+  expect broken_by("sam", (current, tx) => set_burials(edit current, tx, [level(2), level(1)]))
+    == ""
+  place = each(level(2), level(3))
+  expect broken_by("admin", (current, tx) => set_burials(edit current, tx, [level(2), place]))
+    .contains("beneath a burial")
+}
+
+test "only staff record a burial, and only an admin strikes one out" {
+  expect broken_by("ann", (current, tx) => set_burials(edit current, tx, [level(2), level(1)]))
+    .contains("only staff record")
+  expect broken_by("sam", (current, tx) => set_burials(edit current, tx, []))
+    .contains("only an admin")
+  expect broken_by("admin", (current, tx) => set_burials(edit current, tx, [])) == ""
 }
 
 test "only an admin transfers a grave, and nobody takes one for themselves" {
@@ -111,4 +153,17 @@ test "every change to a grave is in its history, and no grave is deleted" {
 test "the history is never altered" {
   expect broken_by("admin", (current, _) => current.history.remove(("hale", 1)))
     == "the history is never altered"
+}
+
+test "no more places are promised than remain" {
+  four = [1, 2, 3, 4].map(id => Promise { ..may, id })
+  rule = broken_by("ann", (current, tx) => set_promises(edit current, tx, four, any_event))
+  expect rule == "no more places are promised than remain"
+}
+
+test "every burial is in a place that the grave has" {
+  var shallower = stored(sample_state(), "spare")
+  shallower.plot.ground.capacity.levels = 1
+  rule = broken_by("admin", (current, tx) => current.save(tx, "spare", shallower, any_event))
+  expect rule == "every burial is in a place that the grave has"
 }

@@ -20,6 +20,9 @@ pub State is saved_state.Stored {
     )
     proved require details
 
+    empty = tx.keeps_rule("a new grave is empty", begins_empty(before, after))
+    proved require empty
+
     made = tx.keeps_rule("only the holder promises a place", has_fair_promises(before, after, tx))
     proved require made
 
@@ -28,6 +31,22 @@ pub State is saved_state.Stored {
       keeps_promises(before, after, tx),
     )
     proved require kept
+
+    placed = tx.keeps_rule(
+      "nobody is buried in a place that's taken, or beneath a burial",
+      uses_open_places(before, after),
+    )
+    proved require placed
+
+    recorders =
+      tx.keeps_rule("only staff record a burial", is_staff(tx) or keeps_ground(before, after))
+    proved require recorders
+
+    in_place = tx.keeps_rule(
+      "only an admin strikes a burial out",
+      is_admin(tx) or keeps_burials_in_place(before, after),
+    )
+    proved require in_place
 
     transfers = tx.keeps_rule(
       "only an admin transfers a grave, and nobody takes one for themselves",
@@ -47,36 +66,82 @@ pub State is saved_state.Stored {
     )
     proved require unaltered
   }
+
+  // These are true of every grave, so a release also tests them on the rows that it starts with.
+  fn invariants(before: State, after: State, edit checks: saved_state.Checks) {
+    room = checks.keeps_rule(
+      "no more places are promised than remain",
+      stays_true(before, after, plot => plot.has_room_for_promises()),
+    )
+    proved require room
+
+    inside = stays_true(
+      before,
+      after,
+      plot => plot.ground.burials.all(it => plot.ground.capacity.has(it.place)),
+    )
+    checks.guard_rule("every burial is in a place that the grave has", inside)
+  }
 }
 
 fn keeps_details(before: State, after: State) -> Bool {
-  after.graves.all_changes(
-    before.graves,
-    (_, was, now) => opened(was)?.details() == opened(now)?.details(),
-  )
-}
-
-fn has_fair_promises(before: State, after: State, tx: Tx) -> Bool {
-  after.graves.all_changes(before.graves, (id, was, now) => {
-    before.is_holder(tx.user_id, id)
-      or promises_in(now).all(promise => promises_in(was).has(promise))
+  every_new_grave(before, after, _ => false) and every_edit(before, after, (_, was, now) => {
+    (was.reference, was.family, was.location) == (now.reference, now.family, now.location)
+      and was.plot.ground.capacity == now.plot.ground.capacity
   })
 }
 
-fn keeps_promises(before: State, after: State, tx: Tx) -> Bool {
-  after.graves.all_changes(before.graves, (id, was, now) => {
-    promises_in(was).all(promise => {
-      is_released = before.is_holder(tx.user_id, id)
-        and new_entry(before, after, id)?.event is some(:released(released, _))
-        and released == promise
-      promises_in(now).has(promise) or is_released
+fn begins_empty(before: State, after: State) -> Bool {
+  every_new_grave(
+    before,
+    after,
+    grave => grave.plot.promises.is_empty() and grave.plot.ground.burials.is_empty(),
+  )
+}
+
+// A promise also comes back when the burial that had fulfilled it is struck out.
+fn has_fair_promises(before: State, after: State, tx: Tx) -> Bool {
+  every_edit(before, after, (id, was, now) => {
+    before.is_holder(tx.user_id, id) or now.plot.promises.all(promise => {
+      was.plot.promises.has(promise)
+        or (is_admin(tx) and was.plot.ground.burials.any(it => it.promise == promise))
     })
   })
 }
 
+fn keeps_promises(before: State, after: State, tx: Tx) -> Bool {
+  every_edit(before, after, (id, was, now) => {
+    now.plot.honors(was.plot, none)
+      or (before.is_holder(tx.user_id, id)
+        and new_entry(before, after, id)?.event is some(:released(promise, _))
+        and now.plot.honors(was.plot, promise))
+  })
+}
+
+// A change that adds a burial adds just one, in a place that was open. Any other uses no new place.
+fn uses_open_places(before: State, after: State) -> Bool {
+  every_edit(before, after, (_, was, now) => {
+    (earlier, later) = (was.plot.ground.burials, now.plot.ground.burials)
+    if later.size > earlier.size {
+      added = later[earlier.size]
+      later == earlier + [added] and was.plot.ground.is_open(added.place)
+    } else {
+      later.all(burial => earlier.any(it => it.place == burial.place))
+    }
+  })
+}
+
+fn keeps_ground(before: State, after: State) -> Bool {
+  every_edit(before, after, (_, was, now) => was.plot.ground == now.plot.ground)
+}
+
+fn keeps_burials_in_place(before: State, after: State) -> Bool {
+  every_edit(before, after, (_, was, now) => now.plot.ground.keeps_places_of(was.plot.ground))
+}
+
 fn has_fair_transfers(before: State, after: State, tx: Tx) -> Bool {
   after.holders.all_changes(before.holders, (id, was, now) => {
-    is_unclaimed = was is none and promises_in(before.graves.get(id)).is_empty()
+    is_unclaimed = was is none and opened(before.graves.get(id))?.plot.promises.is_empty() != false
     now != tx.user_id and (is_admin(tx) or (is_staff(tx) and is_unclaimed))
   })
 }
@@ -103,7 +168,26 @@ fn opened<T: Copy + Owned>(stored: Private<T>?) -> T? {
   copy row.read(private_rows.read_as(row.owner))
 }
 
-fn promises_in(stored: Private<Grave>?) -> List<Promise> { opened(stored)?.plot.promises else [] }
+fn every_new_grave(before: State, after: State, holds: fn(Grave) -> Bool) -> Bool {
+  after.graves.all_changes(before.graves, (_, was, now) => {
+    was is not none or (opened(now) is some(grave) and holds(grave))
+  })
+}
+
+// Tests each grave that has been edited, by its id, as it was and as it is now.
+fn every_edit(before: State, after: State, holds: fn(Str, Grave, Grave) -> Bool) -> Bool {
+  after.graves.all_changes(before.graves, (id, old_row, new_row) => {
+    was = opened(old_row) else return true
+    now = opened(new_row) else return true
+    holds(id, was, now)
+  })
+}
+
+// Whether this is true of each new grave, and is still true of each edited one.
+fn stays_true(before: State, after: State, holds: fn(Plot) -> Bool) -> Bool {
+  every_new_grave(before, after, grave => holds(grave.plot))
+    and every_edit(before, after, (_, was, now) => holds(now.plot) or not holds(was.plot))
+}
 
 // The entry that this change has added for a grave's latest revision.
 fn new_entry(before: State, after: State, id: Str) -> Entry? {

@@ -1,0 +1,123 @@
+// Staff record a burial, and put right one that was entered wrongly.
+import calls { Edit, Seen }
+import time
+import server/backend { Now, ServerZone, Staff, Tx }
+import ../share/ground { Burial, Ground, Note, PersonName, Place }
+import ./access
+import ./grave { Grave }
+import ./state { State }
+
+// `promise_id` is the promise that the burial fulfills, if there is one. `accepts_closing` says
+// that staff have been warned of the empty levels that it closes.
+pub data NewBurial {
+  name: PersonName,
+  date: time.Date,
+  place: Place,
+  promise_id: Int?,
+  accepts_closing: Bool,
+}
+
+// What can be corrected without striking a burial out.
+pub data Particulars { name: PersonName, date: time.Date }
+
+// The date at the cemetery.
+export query today(_: Staff, now: Now, zone: ServerZone) -> time.Date { zone.to_local(now).date }
+
+// The warning that staff saw was worked out from `revision`, so it has to be the latest.
+export mutation record(
+  _: Staff,
+  edit db: State,
+  edit tx: Tx,
+  zone: ServerZone,
+  id: Text,
+  revision: Seen<Int>,
+  entered: NewBurial,
+) {
+  saved = access.grave_to(:record_burial, db, tx, id)
+  revision.check_unchanged(saved.revision)
+
+  NewBurial { name, date, place, promise_id, accepts_closing } = entered
+  promise = promise_id.map(it => saved.plot.promise(it))
+  burial = Burial { id: saved.next_id(), name, date, place, promise }
+  plot = saved.plot.with_burial(burial)
+  check_date(saved.plot.ground, burial, zone.to_local(tx.now).date)
+
+  levels_closed = saved.plot.ground.levels_closed_by(place).size
+  if levels_closed > 0 and not accepts_closing {
+    fail calls.invalid(
+      "Confirm that the empty levels beneath this one will be lost.",
+      field: "accepts_closing",
+    )
+  }
+
+  db.save(tx, id, Grave { ..saved, plot }, :buried(burial: burial, levels_closed: levels_closed))
+}
+
+export mutation correct(
+  _: Staff,
+  edit db: State,
+  edit tx: Tx,
+  zone: ServerZone,
+  id: Text,
+  burial_id: Int,
+  change: Edit<Particulars>,
+) -> Particulars {
+  saved = access.grave_to(:correct_burial, db, tx, id)
+  was = saved.plot.ground.burial(burial_id)
+  typed = change.over(Particulars { name: was.name, date: was.date })
+  if was.promise is not none and typed.name != was.name {
+    fail calls.invalid("This place was promised to {was.name}, so the name can't change.")
+  }
+
+  now = Burial { ..was, name: typed.name, date: typed.date }
+  if now != was {
+    check_date(saved.plot.ground, now, zone.to_local(tx.now).date)
+    plot = saved.plot.with_correction(was, now)
+    db.save(tx, id, Grave { ..saved, plot }, :corrected(was: was, now: now))
+  }
+
+  typed
+}
+
+export mutation strike_out(
+  _: Staff,
+  edit db: State,
+  edit tx: Tx,
+  id: Text,
+  revision: Seen<Int>,
+  burial_id: Int,
+  reason: Note,
+) {
+  saved = access.grave_to(:strike_out, db, tx, id)
+  revision.check_unchanged(saved.revision)
+  if reason.is_blank() {
+    fail calls.invalid("Say why this entry is wrong.", field: "reason")
+  }
+
+  burial = saved.plot.ground.burial(burial_id)
+  plot = saved.plot.without_burial(burial)
+  db.save(tx, id, Grave { ..saved, plot }, :struck_out(burial: burial, reason: reason))
+}
+
+// Coffins lie in the order that they were buried, so a date out of that order is a slip.
+fn check_date(ground: Ground, burial: Burial, today: time.Date) {
+  if burial.date > today {
+    fail calls.invalid(
+      "That date is in the future. Record a burial once it has taken place.",
+      field: "date",
+    )
+  }
+
+  for other in ground.burials {
+    if other.place.is_beneath(burial.place) and other.date > burial.date {
+      fail calls.invalid(
+        "That's before the burial of {other.name}, who lies beneath.",
+        field: "date",
+      )
+    }
+
+    if burial.place.is_beneath(other.place) and other.date < burial.date {
+      fail calls.invalid("That's after the burial of {other.name}, who lies above.", field: "date")
+    }
+  }
+}

@@ -1,0 +1,141 @@
+import tasks
+import server/scenarios
+import ../share/ground { day, level, urn_place }
+import ./cemetery { burial_of, open_cemetery, promised_burial }
+import ./main { play }
+import ./promises
+import ./graves
+
+with scenarios
+
+test "a promised burial uses up the promise, and only staff record one" {
+  play(() => {
+    c = open_cemetery()
+    (may, _) = (c.keep("May", :coffin), c.keep("Tom", :coffin))
+    burying = c.burying(promised_burial(may, level(3)))
+    expect c.ann.send(burying) fails e and e.kind is :forbidden
+    c.sam.send(burying)
+    expect c.promised_names() == ["Tom"] and c.grave().plot.ground.remaining(:coffin) == 2
+    expect c.sam.send(c.burying(promised_burial(may, level(2)))) fails e
+      and e.message == "That place is no longer being kept."
+  })
+}
+
+test "a shallow burial has to be confirmed, and nobody is buried beneath it" {
+  play(() => {
+    c = open_cemetery()
+    shallow = burial_of("Joe", level(2))
+    expect c.sam.send(c.burying(NewBurial { ..shallow, accepts_closing: false })) fails e
+      and e.message.contains("will be lost")
+    c.sam.send(c.burying(shallow))
+    expect c.sam.send(
+      c.burying(burial_of("Kit", each(level(2), level(3), level(4), urn_place(3))))
+    ) fails e and e.message.contains("isn't available")
+  })
+}
+
+test "a promised place goes to someone else only after the holder has released it" {
+  play(() => {
+    c = open_cemetery()
+    may = c.keep("May", :coffin)
+    expect c.admin.send(c.burying(burial_of("Joe", level(1)))) fails e
+      and e.message
+        == "That would take away a promised coffin level. The holder has to release it first."
+    in_her_name = NewBurial { ..promised_burial(may, level(1)), name: "Joe" }
+    expect c.admin.send(c.burying(in_her_name)) fails e and e.message.contains("promised to them")
+
+    c.ann.send(Server.promises.release(c.id, may.id, ""))
+    c.sam.send(c.burying(burial_of("Joe", level(1))))
+  })
+}
+
+test "a burial isn't dated in the future, or before the one beneath it" {
+  play(() => {
+    c = open_cemetery()
+    c.sam.send(c.burying(burial_of("Joe", level(3), date: "2001-06-15")))
+    expect c.sam.send(c.burying(burial_of("Kit", level(2), date: "2027-03-02"))) fails e
+      and e.message.contains("in the future")
+    expect c.sam.send(c.burying(burial_of("Kit", level(2), date: "2001-06-14"))) fails e
+      and e.message == "That's before the burial of Joe, who lies beneath."
+    c.sam.send(c.burying(burial_of("Lou", urn_place(1), date: "1950-01-01")))
+    c.sam.send(c.burying(burial_of("Kit", level(2), date: each("2001-06-15", "2027-03-01"))))
+  })
+}
+
+test "a burial is stopped if the grave has changed since the warning was read" {
+  play(() => {
+    c = open_cemetery()
+    from_old_screen = c.burying(burial_of("Joe", level(2)))
+    _ = c.keep("May", :coffin)
+    expect c.sam.send(from_old_screen) fails e and e.code == "changed_elsewhere"
+  })
+}
+
+test "when a promise and a burial race for the last level, only one gets it" {
+  play(() => {
+    simulate(only: [], () => {
+      c = open_cemetery()
+      c.sam.send(c.burying(burial_of("Joe", level(2))))
+      burying = c.burying(burial_of("Kit", level(1)))
+      replies = tasks.map_index(3, i => match i {
+        0 => c.ann.post_call(Server.promises.keep(c.id, "May", "", :coffin))
+        1 => c.sam.post_call(burying)
+        else => c.admin.post_call(burying)
+      })
+
+      plot = copy c.grave().plot
+      expect replies.count(reply => reply.status() == 200) == 1
+      expect plot.promises.size + plot.ground.burials.size == 2
+    })
+  })
+}
+
+test "a burial is recorded once, even if the server crashes or its disk fails" {
+  play(() => {
+    c = open_cemetery()
+    burying = c.burying(promised_burial(c.keep("May", :coffin), level(3)))
+    same_call = c.sam.with_header("idempotency-key", "first-burial")
+    _ = simulate(() => same_call.post_call(burying))
+    same_call.send(burying)
+    expect c.grave().plot.ground.burials.size == 1 and c.promised_names().is_empty()
+    expect c.ann.send(Server.graves.history_of(c.id)).size == 4
+  })
+}
+
+test "staff correct a name or a date, but can't give a promised burial another name" {
+  play(() => {
+    c = open_cemetery()
+    c.sam.send(c.burying(burial_of("Jo", level(3))))
+    c.sam.send(c.burying(promised_burial(c.keep("May", :coffin), level(2))))
+    [joe, may] = c.grave().plot.ground.burials else panic("there are two")
+
+    expect c.ann.send(correcting(c.id, joe, "Joe", "1999-01-01")) fails e and e.kind is :forbidden
+    expect c.sam.send(correcting(c.id, joe, "Joe", "2026-01-01")) fails e
+      and e.message.contains("who lies above")
+    expect c.sam.send(correcting(c.id, may, "Kit", "2020-05-01")) fails e
+      and e.message.contains("promised to May")
+    _ = c.sam.send(correcting(c.id, joe, "Joe", "1999-01-01"))
+    expect c.grave().plot.ground.burials
+      == [Burial { ..joe, name: "Joe", date: day("1999-01-01") }, may]
+  })
+}
+
+fn correcting(id: Str, burial: Burial, name: Str, date: Str) -> calls.ExportCall<Particulars> {
+  was = Particulars { name: burial.name, date: burial.date }
+  Server.burials.correct(id, burial.id, Edit.of(was, Particulars { name, date: day(date) }))
+}
+
+test "only an admin strikes a burial out, which reopens the levels and restores the promise" {
+  play(() => {
+    c = open_cemetery()
+    c.sam.send(c.burying(promised_burial(c.keep("May", :coffin), level(1))))
+    (seen, burial_id) = (Seen.of(c.grave().revision), c.grave().plot.ground.burials[0].id)
+    striking = Server.burials.strike_out(c.id, seen, burial_id, "Wrong grave")
+
+    expect c.sam.send(striking) fails e and e.message == "Only an admin can do that."
+    expect c.admin.send(Server.burials.strike_out(c.id, seen, burial_id, "")) fails e
+      and e.message.contains("Say why")
+    c.admin.send(striking)
+    expect c.promised_names() == ["May"] and c.grave().plot.ground.remaining(:coffin) == 3
+  })
+}
