@@ -1,7 +1,7 @@
 // Who may see and do what. Queries and mutations get their graves from here, and don't test the
 // user themselves.
 import calls
-import server/backend { Tx, User }
+import server/backend { Staff, Tx, User }
 import server/private_rows { Reader }
 import ./grave { Grave }
 import ./history { Entry }
@@ -47,6 +47,11 @@ pub fn Visible.history(self, db: State) -> List<Entry> {
 
 pub fn own_graves(db: State, caller: Caller) -> List<Visible> {
   db.holders.all_with_key(it => it.holder, caller.id).keys().map(id => visible(db, caller, id))
+}
+
+pub fn all_graves(db: State, staff: Staff) -> List<Visible> {
+  caller = Caller { id: staff.id, rank: staff.role }
+  db.graves.all().keys().map(id => visible(db, caller, id))
 }
 
 // ## Changing a grave

@@ -25,7 +25,7 @@ fn shown(db: State, user: User, seen: Visible) -> ShownGrave {
     revision: seen.grave.revision,
     details: seen.grave.details(),
     plot: seen.grave.plot,
-    holder: db.holders.get(seen.id).map(holder_id => account.name_of(db, holder_id)),
+    holder: account.holder_name(db, seen.id),
     allowed: access.allowed(db, access.reader(user), seen),
   }
 }

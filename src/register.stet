@@ -1,0 +1,106 @@
+// The staff's list of every grave, which they search and sort a page at a time.
+import fields
+import text_search
+import extra/data_table { Query, ServerPage }
+import extra/text_order
+import server/backend { Staff }
+import ../share/section { Use }
+import ./access { Visible }
+import ./account
+import ./grave { Grave }
+import ./state { State }
+
+pub table Status | label: Str {
+  has_room       | "Has room"
+  all_promised   | "All promised"
+  full           | "Full"
+}
+
+// `people` is everyone who lies in the grave or has a place kept there.
+pub data Row {
+  id: Text,
+  reference: Text,
+  family: Text,
+  location: Text,
+  holder: Text,
+  people: List<Text>,
+  levels: List<Use>,
+  urns: List<Use>,
+  status: Status,
+}
+
+pub Row is fields.Fields
+
+pub fn Row.count(self, use: Use) -> Int { (@levels + @urns).count(it => it == use) }
+
+// These count the whole register, whatever is being searched for.
+pub data Totals { graves: Int, free_levels: Int, free_urn_places: Int, promised: Int }
+
+pub data Listing { page: ServerPage<Row>, totals: Totals }
+
+export query list(staff: Staff, db: State, query: Query) -> Listing {
+  var rows = access.all_graves(db, staff).map(seen => row_for(db, seen))
+  totals = totals_of(rows)
+
+  (words, statuses) = (query.search_words(), query.filter_values("status"))
+  rows.retain(
+    row => has_words(row, words) and (statuses.is_empty() or statuses.has(row.status.name))
+  )
+  sort(edit rows, query.order("reference"))
+  Listing { page: query.page_of(rows), totals }
+}
+
+fn row_for(db: State, seen: Visible) -> Row {
+  plot = seen.grave.plot
+  Row {
+    id: seen.id,
+    reference: seen.grave.reference,
+    family: seen.grave.family,
+    location: seen.grave.location,
+    holder: account.holder_name(db, seen.id) else "",
+    people: plot.ground.burials.map(it => Text(it.name)) + plot.promises.map(it => Text(it.name)),
+    levels: section.slots(plot, :coffin).map(slot => slot.use),
+    urns: section.slots(plot, :urn).map(slot => slot.use),
+    status: status_of(seen.grave),
+  }
+}
+
+fn status_of(grave: Grave) -> Status {
+  if grave.plot.free(:coffin) + grave.plot.free(:urn) > 0 { return :has_room }
+  if grave.plot.promises.is_empty() { :full } else { :all_promised }
+}
+
+fn totals_of(rows: [Row]) -> Totals {
+  Totals {
+    graves: rows.size,
+    free_levels: rows.sum(row => free_in(row.levels)),
+    free_urn_places: rows.sum(row => free_in(row.urns)),
+    promised: rows.sum(row => row.count(:kept)),
+  }
+}
+
+fn free_in(places: [Use]) -> Int { places.count(use => use is :free) }
+
+fn has_words(row: Row, words: [Text]) -> Bool {
+  if words.is_empty() { return true }
+  compact = grave.reference_key(row.reference)
+  text = text_search.fold(
+    "{row.reference} {compact} {row.family} {row.location} {row.holder} {row.people.join(" ")}"
+  )
+  words.all(word => text.contains(word))
+}
+
+// Rows that tie stay in the order of their references.
+fn sort(edit rows: List<Row>, order: data_table.Sort) {
+  text_order.sort_by(edit rows, row => row.reference)
+  match order.field {
+    "family" => text_order.sort_by(edit rows, row => row.family)
+    "holder" => text_order.sort_by(edit rows, row => row.holder)
+    "levels" => rows.sort_by(row => free_in(row.levels))
+    "urns" => rows.sort_by(row => free_in(row.urns))
+    "status" => rows.sort_by(row => Int(row.status))
+    else => {}
+  }
+
+  if order.is_descending { rows.reverse() }
+}
