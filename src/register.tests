@@ -1,4 +1,5 @@
-import server/scenarios
+import test_tabs { css }
+import server/scenarios { becomes_true }
 import ../share/ground { level, urn_place }
 import ./cemetery { Cemetery, burial_of, details, open_cemetery }
 import ./grave { Details }
@@ -41,5 +42,45 @@ test "the totals leave out closed and promised places, and ignore the search" {
   play(() => {
     totals = three_graves().sam.send(Server.register.list(Query { search: "young" })).totals
     expect totals == Totals { graves: 3, free_levels: 4, free_urn_places: 3, promised: 1 }
+  })
+}
+
+// ## Through the page
+
+test "staff see each grave's free places and the totals, and can search" with test_tabs {
+  play(() => {
+    tab = three_graves().sam.open_tab("/")
+    expect tab.texts(css(".stats dd")) == ["3", "1", "4", "3"]
+    expect tab.texts(css("tbody .places"))
+      == ["0 of 3 free", "2 of 2 free", "None", "0 of 1 free", "4 of 4 free", "1 of 1 free"]
+    expect tab.texts(css("tbody .badge")) == ["Has room", "Full", "Has room"]
+    expect tab.count(css("tbody .mark.closed")) == 1 and tab.count(css("tbody .mark.kept")) == 1
+
+    tab.type(css("input[type=search]"), "marsh")
+    expect becomes_true(5s, () => tab.texts(css("tbody a")) == ["A 1"])
+    expect tab.is_visible("Zoë Marsh")
+  })
+}
+
+test "staff register a grave, and are told what's wrong with their first tries" with test_tabs {
+  play(() => {
+    c = open_cemetery()
+    tab = c.sam.open_tab("/")
+    tab.click("Register a grave")
+    tab.type("Plot reference", "a 1")
+    tab.type("Family name", "Okafor")
+    tab.type("Coffin levels", "7")
+    tab.type("Urn places", "2")
+    tab.click("Register")
+    expect tab.is_visible("Enter from 0 to 6 coffin levels.")
+    tab.type("Coffin levels", "4")
+    tab.click("Register")
+    expect tab.has_text(css("dialog"), "Another grave has that reference.")
+
+    tab.type("Plot reference", "B 1")
+    tab.set_network(:lost_reply(1))
+    tab.click("Register")
+    expect becomes_true(45s, () => tab.address().starts_with("/graves/"))
+    expect references(c, Query {}) == ["A 1", "B 1"]
   })
 }

@@ -1,10 +1,32 @@
-// The first screen.
+// The first screen. Staff see the register.
+import extra/data_table { Query }
 import ../../src/account
-import ./layout { Layout }
+import ./layout { Shell }
+import ./register_table { Register }
 
-view HomeScreen() at "/" in Layout {
-  live name = await Server.account.my_name()
+// The register's search and order are kept in the address, so Back returns to the same rows.
+view HomeScreen(
+  edit search: Text = "",
+  edit filter: Text = "",
+  edit sort: Text = "",
+  edit page: Int = 1,
+  edit page_size: Int = 25,
+) at "/" in Shell {
+  live is_staff = await Server.account.is_staff()
+  live query = Query {
+    search: @search,
+    filter: @filter,
+    sort: @sort,
+    page: @page,
+    page_size: @page_size,
+  }
 
-  <h1><a href="/account">{@name}</a></h1>
-  <button on.click={Server.sign_out("/")}>"Sign out"</button>
+  <main class="flow">
+    if @is_staff {
+      <Register
+        query={@query}
+        on.query={(@search, @filter, @sort, @page, @page_size) = value.parts()}
+      />
+    }
+  </main>
 }

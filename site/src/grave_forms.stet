@@ -1,0 +1,48 @@
+// The form in which staff register a grave.
+import editing { Draft }
+import router
+import widgets/dialog
+import ../../src/grave { Details }
+import ../../src/graves
+import ./layout { Field }
+
+pub view NewGraveDialog(on.close) {
+  var draft = Draft<Details>.blank()
+
+  <dialog.Dialog aria-label="Register a grave" on.close={on.close()}>
+    <form
+      edits={edit @draft}
+      key={1}
+      on.submit={
+        id = await Server.graves.register(form)
+        router.push("/graves/{id}")
+      }
+    >
+      <h2>"Register a grave"</h2>
+      <GraveFields details={edit @draft}/>
+      <footer>
+        <button type="button" on.click={on.close()}>"Cancel"</button>
+        <button class="primary">"Register"</button>
+      </footer>
+    </form>
+  </dialog.Dialog>
+}
+
+view GraveFields(edit details: Draft<Details>) {
+  <div class="pair">
+    <Field
+      label="Plot reference"
+      value={edit @details.reference}
+      placeholder="B 14"
+      required
+      autofocus
+    />
+    <Field label="Family name" value={edit @details.family} required/>
+  </div>
+  <Field label="Location (optional)" value={edit @details.location}/>
+  <div class="pair">
+    <Field label="Coffin levels" type="number" value={edit @details.capacity.levels} required/>
+    <Field label="Urn places" type="number" value={edit @details.capacity.urn_places} required/>
+  </div>
+  <p class="muted">"Count every place that the grave has, including those already used."</p>
+}
