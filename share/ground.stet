@@ -15,14 +15,12 @@ pub type PersonName = Text
 
 pub type Note = Text where it.char_count() <= 300, "Keep this to 300 characters."
 
-pub table Kind | noun: Str      | plural: Str {
-  coffin       | "coffin level" | "coffin levels"
-  urn          | "urn place"    | "urn places"
+pub table Kind | noun: Str      | one: Str         | title: Str {
+  coffin       | "coffin level" | "a coffin level" | "Coffin level"
+  urn          | "urn place"    | "an urn place"   | "Urn place"
 }
 
-pub fn Kind.counted(self, count: Int) -> Text {
-  "{count} {if count == 1 { @noun } else { @plural }}"
-}
+pub fn Kind.counted(self, count: Int) -> Text { count.with_noun(@noun, "{@noun}s") }
 
 // Coffin levels are numbered from the surface down, so a higher number is deeper.
 pub data Place { kind: Kind, number: PlaceNumber }

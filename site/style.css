@@ -14,7 +14,8 @@
   --closed: repeating-linear-gradient(135deg, #8d8377 0 2px, #b9b0a3 2px 7px);
 }
 
-h1, h2, .brand { font-family: var(--font-heading) }
+h1, h2, .brand { font-family: var(--font-heading); letter-spacing: 0 }
+h2 { font-size: 1.3rem }
 main { overflow-wrap: break-word }
 dialog:not(.sign-in-again) { width: min(32rem, 100% - 2rem) }
 
@@ -31,3 +32,21 @@ dialog:not(.sign-in-again) { width: min(32rem, 100% - 2rem) }
 fieldset[name=code] { display: contents }
 
 .pair { display: grid; grid-template-columns: 1fr 1fr; gap: 1rem; align-items: start }
+
+/* A grave's drawing, with what's said about it alongside, or below on a narrow screen. */
+.beside-drawing { display: grid; grid-template-columns: minmax(0, 1fr); gap: 2rem 2.5rem; align-items: start }
+.beside-drawing > .stack:last-child { --gap: 1.75rem }
+.beside-drawing section { display: grid; gap: 0.5rem }
+.beside-drawing section > header { display: flex; align-items: center; justify-content: space-between; gap: 1rem }
+
+@media (min-width: 56rem) {
+  .beside-drawing { grid-template-columns: minmax(0, 5fr) minmax(0, 6fr) }
+}
+
+@media (min-width: 56rem) and (min-height: 48rem) {
+  .beside-drawing > aside { position: sticky; top: 4.5rem }
+}
+
+@media print {
+  main :is(button, .button) { display: none }
+}

@@ -1,6 +1,8 @@
+import test_tabs { css }
 import server/scenarios { anonymous }
+import ../share/ground { level, urn_place }
 import ./account { joined }
-import ./cemetery { details, open_cemetery }
+import ./cemetery { burial_of, details, open_cemetery, promised_burial }
 import ./main { play }
 
 with scenarios
@@ -43,5 +45,52 @@ test "a holder sees their own graves, and can't tell another from one that doesn
       and e.message == "That grave isn't in the register, or isn't one of yours."
     expect bo.send(Server.graves.history_of(id)) fails e and e.kind is :not_found
     expect anonymous().send(Server.graves.one(id)) fails e and e.kind is :signed_out
+  })
+}
+
+// ## Through the page
+
+test "a grave's drawing, figures, lists and history say what has happened" with test_tabs {
+  play(() => {
+    c = open_cemetery()
+    _ = c.sam.send(Server.graves.amend(c.id, Edit.of(details("A 1", 3, 2), details("A 1", 5, 3))))
+    c.sam.send(c.burying(burial_of("Joe", level(5), date: "1988-11-02")))
+    c.sam.send(c.burying(promised_burial(c.keep("May", :coffin), level(3))))
+    c.sam.send(c.burying(burial_of("Lou", urn_place(1), date: "1999-01-31")))
+    (_, _) = (c.keep("Tom", :coffin), c.keep("Ida", :urn))
+
+    tab = c.ann.open_tab("/")
+    tab.click("Open grave A 1")
+    expect tab.texts(css(".level"))
+      == ["1 Free", "2 Kept for Tom", "3 May 2020", "4 Closed off", "5 Joe 1988"]
+    expect tab.texts(css(".urn")) == ["1 Lou 1999", "2 Kept for Ida", "3 Free"]
+    expect tab.texts(css(".stats dd"))
+      == ["2 of 5", "1 kept, 1 free · 1 closed off", "2 of 3", "1 kept, 1 free"]
+    expect tab.texts(css(".promises li > div")) == ["Tom Coffin level", "Ida Urn place"]
+    expect tab.texts(css(".burials small")) == [
+      "Buried on November 2, 1988 in level 5",
+      "Buried on January 31, 1999 in urn place 1",
+      "Buried on May 1, 2020 in level 3, as promised",
+    ]
+    expect tab.texts(css(".history p")) == [
+      "The holder kept an urn place for Ida.",
+      "The holder kept a coffin level for Tom.",
+      "Lou was buried in urn place 1 on Jan 31, 1999.",
+      "May was buried in level 3 on May 1, 2020, which closed off 1 level.",
+      "The holder kept a coffin level for May.",
+      "Joe was buried in level 5 on Nov 2, 1988.",
+      "Amended from A 1 (Hale, 3 coffin levels and 2 urn places) to A 1 (Hale, 5 coffin levels and 3 urn places).",
+      "ann became the holder.",
+      "Registered with 3 coffin levels and 2 urn places.",
+    ]
+  })
+}
+
+test "someone who holds no grave is told so, and can't open another's" with test_tabs {
+  play(() => {
+    (c, tab) = (open_cemetery(), joined("bo").open_tab("/"))
+    expect tab.has_text(css("main"), "No grave is in your name yet.")
+    tab.visit("/graves/{c.id}")
+    expect tab.is_visible("That grave isn't in the register, or isn't one of yours.")
   })
 }

@@ -1,7 +1,9 @@
-// The first screen. Staff see the register.
+// The first screen. Staff see the register, and holders their own graves.
 import extra/data_table { Query }
 import ../../src/account
+import ../../src/graves
 import ./layout { Shell }
+import ./own_graves { OwnGraves }
 import ./register_table { Register }
 
 // The register's search and order are kept in the address, so Back returns to the same rows.
@@ -13,6 +15,7 @@ view HomeScreen(
   edit page_size: Int = 25,
 ) at "/" in Shell {
   live is_staff = await Server.account.is_staff()
+  live own_graves = await Server.graves.mine()
   live query = Query {
     search: @search,
     filter: @filter,
@@ -27,6 +30,13 @@ view HomeScreen(
         query={@query}
         on.query={(@search, @filter, @sort, @page, @page_size) = value.parts()}
       />
+    }
+    if not @is_staff or not @own_graves.is_empty() {
+      <hgroup>
+        <h1>"Your family's graves"</h1>
+        <p>"As the holder, you decide for whom places are kept. Only you can release one."</p>
+      </hgroup>
+      <OwnGraves graves={@own_graves}/>
     }
   </main>
 }

@@ -1,0 +1,53 @@
+// One grave: its drawing, what remains, its promises, its burials and its history.
+import icons { Icon }
+import ../../src/graves { ShownGrave }
+import ./burial_list { Burials }
+import ./drawing { Drawing }
+import ./history_list { History }
+import ./layout { Shell }
+import ./marks { Legend }
+import ./promise_list { Promises }
+import ./remains { Remains }
+
+view GraveScreen(id: Text) at "/graves/{id}" in Shell {
+  live grave = await Server.graves.one(id)
+  live entries = await Server.graves.history_of(id)
+
+  <title>"{@grave.details.family}, {@grave.details.reference}"</title>
+  <main class="flow">
+    <header>
+      <GraveTitle grave={@grave}/>
+      <button class="ghost wide-only" on.click={Window.print()}>
+        <Icon name={icons.printer}/>"Print"
+      </button>
+    </header>
+    <div class="beside-drawing">
+      <aside class="stack">
+        <Drawing details={@grave.details} plot={@grave.plot}/>
+        <Legend/>
+        if @grave.plot.ground.capacity.levels > 1 {
+          <small class="muted">
+            "A coffin closes every level beneath it, so the deepest is used first. A promise is for a level, and not for a particular one."
+          </small>
+        }
+      </aside>
+      <div class="stack">
+        <Remains plot={@grave.plot}/>
+        <Promises grave={@grave}/>
+        <Burials grave={@grave}/>
+        <History entries={@entries}/>
+      </div>
+    </div>
+  </main>
+}
+
+view GraveTitle(grave: ShownGrave) {
+  <hgroup>
+    <h1>"{grave.details.family} family grave"</h1>
+    <p>
+      "Plot {grave.details.reference} · "
+      if not grave.details.location.is_blank() { "{grave.details.location} · " }
+      if grave.holder is some(name) { "Held by {name}" } else { "No holder on record" }
+    </p>
+  </hgroup>
+}

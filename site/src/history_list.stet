@@ -1,0 +1,56 @@
+// A grave's history, with each entry as a sentence.
+import locale
+import ../../share/ground { Burial, Kind }
+import ../../src/grave { Details }
+import ../../src/graves { ShownEntry }
+import ../../src/history { Event }
+
+pub view History(entries: [ShownEntry]) {
+  <section>
+    <h2>"History"</h2>
+    <ol class="history">
+      for i, entry in entries key entries.size - i {
+        <li>
+          <p>{sentence(entry.event)}</p>
+          if remark(entry.event) is some(words) and not words.is_blank() { <q>{words}</q> }
+          <small class="muted">"{entry.author}, {locale.date_time(entry.at)}"</small>
+        </li>
+      }
+    </ol>
+  </section>
+}
+
+fn sentence(event: Event) -> Text {
+  match event {
+    :registered(details) => "Registered with {size_of(details)}."
+    :amended(was, now) => "Amended from {summary(was)} to {summary(now)}."
+    :holder_changed(some(name), _) => "{name} became the holder."
+    :holder_changed(none, _) => "The grave was left with no holder on record."
+    :promised(promise) => "The holder kept {promise.kind.one} for {promise.name}."
+    :released(promise, _) => "The holder released the {promise.kind.noun} kept for {promise.name}."
+    :buried(burial, 0) => "{burial.name} was buried in {where_and_when(burial)}."
+    :buried(burial, closed) => "{burial.name} was buried in {where_and_when(burial)}, which closed off {closed.with_noun("level", "levels")}."
+    :corrected(was, now) => "The burial of {was.name} on {locale.date(was.date)} was corrected to {now.name} on {locale.date(now.date)}."
+    :struck_out(burial, _) =>
+      "The burial of {burial.name} in {burial.place.label()} was struck out."
+  }
+}
+
+// What its author wrote with an event, in their own words.
+fn remark(event: Event) -> Text? {
+  match event {
+    :holder_changed(_, words) | :released(_, words) | :struck_out(_, words) => Text(words)
+    else => none
+  }
+}
+
+fn size_of(details: Details) -> Text {
+  "{Kind.coffin.counted(details.capacity.levels)} and {Kind.urn.counted(details.capacity.urn_places)}"
+}
+
+fn summary(details: Details) -> Text {
+  place = if details.location.is_blank() { "" } else { ", {details.location}" }
+  "{details.reference} ({details.family}{place}, {size_of(details)})"
+}
+
+fn where_and_when(burial: Burial) -> Text { "{burial.place.label()} on {locale.date(burial.date)}" }
