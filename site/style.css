@@ -50,3 +50,9 @@ fieldset[name=code] { display: contents }
 @media print {
   main :is(button, .button) { display: none }
 }
+
+/* Radio buttons that each have a name and a line of explanation. */
+.choices { display: grid; gap: 0.4rem }
+.choices > label { padding: 0.55rem 0.75rem; border: 1px solid var(--border); border-radius: var(--radius); background: var(--card) }
+.choices > label:has(:checked) { border-color: var(--primary-text); box-shadow: 0 0 0 1px var(--primary-text) }
+.choices > label > span { display: flex; flex: 1; flex-wrap: wrap; align-items: baseline; justify-content: space-between; gap: 0 1rem }

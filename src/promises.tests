@@ -1,7 +1,9 @@
 import tasks
-import server/scenarios { kill, start }
+import test_tabs { css }
+import server/scenarios { becomes_true, kill, start, wait }
+import ../share/ground { level }
 import ./account { joined }
-import ./cemetery { open_cemetery }
+import ./cemetery { burial_of, open_cemetery }
 import ./main { play }
 import ./people { invited }
 import ./graves
@@ -85,5 +87,63 @@ test "a promise is kept once, even if it's sent again after the server is killed
     start([])
     same_call.send(Server.promises.keep(c.id, "May", "", :coffin))
     expect c.promised_names() == ["May"]
+  })
+}
+
+// ## Through the page
+
+test "a holder keeps a place and releases it, and staff see both without asking" with test_tabs {
+  play(() => {
+    c = open_cemetery()
+    (tab, office) = (c.ann.open_tab("/graves/{c.id}"), c.sam.open_tab("/graves/{c.id}"))
+    tab.click("Keep a place")
+    tab.type("Their full name", "May")
+    tab.type("Who they are (optional)", "My sister")
+    tab.click("Urn place")
+    tab.click("Keep this place")
+    expect tab.texts(css(".promises li > div")) == ["May Urn place · My sister"]
+    expect becomes_true(15s, () => office.texts(css(".urn")) == ["1 Kept for May", "2 Free"])
+    expect not office.is_visible("Keep a place") and not office.is_visible("Release")
+
+    tab.click("Release the place for May")
+    tab.click("Cancel")
+    expect c.promised_names() == ["May"]
+    tab.click("Release the place for May")
+    tab.type("A note for the record (optional)", "She has a grave of her own")
+    tab.click("Release this place")
+    expect tab.is_visible("No place is being kept for anyone.")
+    expect tab.is_visible("Your release has been recorded.")
+    expect becomes_true(
+      15s,
+      () => office.is_visible("The holder released the urn place kept for May."),
+    )
+    expect office.is_visible("She has a grave of her own")
+  })
+}
+
+test "a holder whose form was open during a burial is told that the level has gone" with test_tabs {
+  play(() => {
+    c = open_cemetery()
+    tab = c.ann.open_tab("/graves/{c.id}")
+    tab.click("Keep a place")
+    tab.type("Their full name", "May")
+    c.sam.send(c.burying(burial_of("Joe", level(1))))
+    wait(15s)
+    tab.click("Keep this place")
+    expect tab.has_text(css("dialog"), "There's no coffin level left to promise in this grave.")
+    expect tab.value("Their full name") == "May" and c.promised_names().is_empty()
+  })
+}
+
+test "a place is kept once, whatever the network does" with test_tabs {
+  play(() => {
+    c = open_cemetery()
+    tab = c.ann.open_tab("/graves/{c.id}")
+    tab.click("Keep a place")
+    tab.type("Their full name", "May")
+    tab.set_network(each(:lost_request(1), :lost_reply(1), :repeat(5s)))
+    tab.click("Keep this place")
+    wait(45s)
+    expect c.promised_names() == ["May"] and tab.count(css("dialog")) == 0
   })
 }

@@ -4,6 +4,7 @@ import router
 import widgets/dialog
 import ../../src/grave { Details }
 import ../../src/graves
+import ./form_parts { Buttons }
 import ./layout { Field }
 
 pub view NewGraveDialog(on.close) {
@@ -20,10 +21,7 @@ pub view NewGraveDialog(on.close) {
     >
       <h2>"Register a grave"</h2>
       <GraveFields details={edit @draft}/>
-      <footer>
-        <button type="button" on.click={on.close()}>"Cancel"</button>
-        <button class="primary">"Register"</button>
-      </footer>
+      <Buttons accept="Register" on.cancel={on.close()}/>
     </form>
   </dialog.Dialog>
 }

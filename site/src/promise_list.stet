@@ -1,18 +1,41 @@
 // The people for whom places are kept in a grave.
+import icons { Icon }
 import ../../share/ground { Promise }
 import ../../src/graves { ShownGrave }
+import ./promise_forms { KeepDialog, ReleaseDialog }
 
 pub view Promises(grave: ShownGrave) {
+  live has_room = grave.plot.free(:coffin) + grave.plot.free(:urn) > 0
+  var is_keeping = false
+
   <section>
-    <header><h2>"Places kept"</h2></header>
-    if grave.plot.promises.is_empty() { <p class="muted">"No place is being kept for anyone."</p> }
-    <ul class="list promises">
-      for promise in grave.plot.promises { <PromiseRow promise={promise}/> }
-    </ul>
+    <header>
+      <h2>"Places kept"</h2>
+      if grave.allowed.has(:promise) and @has_room {
+        <button class="primary" on.click={@is_keeping = true}>
+          <Icon name={icons.plus}/>"Keep a place"
+        </button>
+      }
+    </header>
+    if grave.plot.promises.is_empty() {
+      <p class="muted">"No place is being kept for anyone."</p>
+    } else {
+      <ul class="list promises">
+        for promise in grave.plot.promises { <PromiseRow grave={grave} promise={promise}/> }
+      </ul>
+    }
+    if grave.allowed.has(:promise) and not @has_room {
+      <p class="muted">"There's no free place left to promise."</p>
+    }
+    if @is_keeping {
+      <KeepDialog key={grave.id} grave={grave} on.close={@is_keeping = false}/>
+    }
   </section>
 }
 
-view PromiseRow(promise: Promise) {
+view PromiseRow(grave: ShownGrave, promise: Promise) {
+  var is_releasing = false
+
   <li>
     <div>
       {promise.name}
@@ -21,5 +44,17 @@ view PromiseRow(promise: Promise) {
         if not promise.note.is_blank() { " · {promise.note}" }
       </small>
     </div>
+    if grave.allowed.has(:release) {
+      <button
+        class="small"
+        aria-label="Release the place for {promise.name}"
+        on.click={@is_releasing = true}
+      >
+        "Release"
+      </button>
+    }
+    if @is_releasing {
+      <ReleaseDialog grave_id={grave.id} promise={promise} on.close={@is_releasing = false}/>
+    }
   </li>
 }
