@@ -58,6 +58,10 @@ pub fn Place.label(self) -> Text {
   if @kind is :coffin { "level {@number}" } else { "urn place {@number}" }
 }
 
+pub fn Place.title(self) -> Text {
+  if @kind is :coffin { "Level {@number}" } else { "Urn place {@number}" }
+}
+
 pub fn Place.is_beneath(self, other: Place) -> Bool {
   @kind is :coffin and other.kind is :coffin and @number > other.number
 }
@@ -99,6 +103,8 @@ spec fn Ground.open_count(self, kind: Kind) -> Int {
   opaque
   place_numbers.count(number => @is_open(Place { kind, number }))
 }
+
+pub fn Ground.is_full(self) -> Bool { @remaining(:coffin) + @remaining(:urn) == 0 }
 
 pub fn Ground.open_places(self, kind: Kind) -> List<Place> {
   @capacity.places(kind).filter(place => @is_open(place))

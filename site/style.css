@@ -56,3 +56,4 @@ fieldset[name=code] { display: contents }
 .choices > label { padding: 0.55rem 0.75rem; border: 1px solid var(--border); border-radius: var(--radius); background: var(--card) }
 .choices > label:has(:checked) { border-color: var(--primary-text); box-shadow: 0 0 0 1px var(--primary-text) }
 .choices > label > span { display: flex; flex: 1; flex-wrap: wrap; align-items: baseline; justify-content: space-between; gap: 0 1rem }
+.choices.compact { grid-template-columns: repeat(auto-fill, minmax(9.5rem, 1fr)) }

@@ -1,5 +1,6 @@
 import tasks
-import server/scenarios
+import test_tabs { css }
+import server/scenarios { becomes_true, wait }
 import ../share/ground { day, level, urn_place }
 import ./cemetery { burial_of, open_cemetery, promised_burial }
 import ./main { play }
@@ -137,5 +138,102 @@ test "only an admin strikes a burial out, which reopens the levels and restores 
       and e.message.contains("Say why")
     c.admin.send(striking)
     expect c.promised_names() == ["May"] and c.grave().plot.ground.remaining(:coffin) == 3
+  })
+}
+
+// ## Through the page
+
+test "staff are offered the deepest level, and the drawing shows the burial first" with test_tabs {
+  play(() => {
+    c = open_cemetery()
+    (_, _) = (c.keep("May", :coffin), c.keep("Tom", :coffin))
+    tab = c.sam.open_tab("/graves/{c.id}")
+    tab.click("Record a burial")
+    expect tab.is_disabled("Record this burial")
+    tab.click("Tom Coffin level kept")
+    expect tab.texts(css(".places label")) == [
+      "Level 3 Deepest, so nothing is lost",
+      "Level 2 Closes off 1 spare level",
+      "Level 1 Needs the holder's release",
+    ]
+    expect tab.texts(css(".level")) == ["1 Free", "2 Kept for May", "3 Tom This burial"]
+    expect tab.count(css(".alert")) == 0
+
+    tab.type("Date of burial", "2027-03-02")
+    tab.click("Record this burial")
+    expect tab.has_text(css("form"), "That date is in the future.")
+    tab.type("Date of burial", "2027-02-26")
+    tab.click("Record this burial")
+    expect tab.is_visible("Buried on February 26, 2027 in level 3, as promised")
+    expect c.promised_names() == ["May"]
+  })
+}
+
+test "staff are warned before a shallow burial breaks a promise, until it's released"
+    with test_tabs {
+  play(() => {
+    c = open_cemetery()
+    (may, tom, _) = (c.keep("May", :coffin), c.keep("Tom", :coffin), c.keep("Ida", :urn))
+    tab = c.sam.open_tab("/graves/{c.id}/burial")
+    tab.click("Someone else, in a coffin level 1 free")
+    tab.type("Their full name", "Joe")
+    tab.click("Level 1 Needs the holder's release")
+    expect tab.texts(css(".alert p")) == [
+      "A burial in level 1 closes off levels 2 and 3. The grave would have 0 coffin levels left, with 2 still kept for May and Tom.",
+      "It can't be recorded until ann has released 2 places.",
+    ]
+    expect tab.texts(css(".level"))
+      == ["1 Joe This burial", "2 Would be closed off", "3 Would be closed off"]
+    expect tab.is_disabled("Record this burial")
+
+    for promise in [may, tom] { c.ann.send(Server.promises.release(c.id, promise.id, "")) }
+    expect becomes_true(15s, () => tab.is_visible("This isn't the deepest level"))
+  })
+}
+
+test "staff confirm that spare depth will be lost, for each level that they try" with test_tabs {
+  play(() => {
+    c = open_cemetery()
+    tab = c.sam.open_tab("/graves/{c.id}/burial")
+    tab.click("Someone else, in a coffin level 3 free")
+    tab.type("Their full name", "Joe")
+    tab.click("Level 2 Closes off 1 spare level")
+    tab.click("I understand that this depth will be lost")
+    tab.click("Level 1 Closes off 2 spare levels")
+    tab.click("Record this burial")
+    expect tab.has_text(css("form"), "Confirm that the empty levels beneath this one will be lost.")
+
+    tab.click("I understand that this depth will be lost")
+    tab.click("Record this burial")
+    expect tab.texts(css(".level")) == ["1 Joe 2027", "2 Closed off", "3 Closed off"]
+    expect tab.texts(css(".stats dd"))
+      == ["0 of 3", "None left · 2 closed off", "2 of 2", "0 kept, 2 free"]
+  })
+}
+
+test "a form that a colleague's burial has moved to another place isn't sent unread"
+    with test_tabs {
+  play(() => {
+    c = open_cemetery()
+    tab = c.sam.open_tab("/graves/{c.id}/burial")
+    tab.click("Someone else, in an urn place 2 free")
+    tab.type("Their full name", "Joe")
+    c.admin.send(c.burying(burial_of("Kit", urn_place(1))))
+    wait(15s)
+    tab.click("Record this burial")
+    expect tab.has_text(css("body"), "has changed since")
+      and c.grave().plot.ground.burials.size == 1
+    tab.click("Record this burial")
+    expect tab.texts(css(".urn")) == ["1 Kit 2020", "2 Joe 2027"]
+  })
+}
+
+test "a holder isn't offered the burial form, and can't open it" with test_tabs {
+  play(() => {
+    c = open_cemetery()
+    tab = c.ann.open_tab("/graves/{c.id}")
+    expect not tab.is_visible("Record a burial")
+    tab.visit("/graves/{c.id}/burial")
+    expect tab.is_visible("Go to the first page") and tab.count(css("form")) == 0
   })
 }

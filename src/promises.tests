@@ -99,7 +99,7 @@ test "a holder keeps a place and releases it, and staff see both without asking"
     tab.click("Keep a place")
     tab.type("Their full name", "May")
     tab.type("Who they are (optional)", "My sister")
-    tab.click("Urn place")
+    tab.click("Urn place 2 free")
     tab.click("Keep this place")
     expect tab.texts(css(".promises li > div")) == ["May Urn place · My sister"]
     expect becomes_true(15s, () => office.texts(css(".urn")) == ["1 Kept for May", "2 Free"])

@@ -1,9 +1,9 @@
-// The parts that the dialogs' forms share.
+// The parts that the forms share.
 
-pub view Buttons(accept: Str, is_destructive: Bool = false, on.cancel) {
+pub view Buttons(accept: Str, is_destructive: Bool = false, is_disabled: Bool = false, on.cancel) {
   <footer>
     <button type="button" on.click={on.cancel()}>"Cancel"</button>
-    <button class={if is_destructive { "danger" } else { "primary" }}>
+    <button class={if is_destructive { "danger" } else { "primary" }} disabled={is_disabled}>
       {accept}
     </button>
   </footer>
@@ -12,4 +12,12 @@ pub view Buttons(accept: Str, is_destructive: Bool = false, on.cancel) {
 // A few sentences that go in the grave's history.
 pub view NoteField(label: Str, ...textarea) {
   <div><label>{label} <textarea rows="2" ...></textarea></label></div>
+}
+
+// A radio button, for a fieldset that has the class `choices`.
+pub view Choice(label: Str, detail: Str, ...input) {
+  <label>
+    <input type="radio" .../>
+    <span><span>{label}</span><small>" {detail}"</small></span>
+  </label>
 }

@@ -20,6 +20,9 @@ view GraveScreen(id: Text) at "/graves/{id}" in Shell {
       <button class="ghost wide-only" on.click={Window.print()}>
         <Icon name={icons.printer}/>"Print"
       </button>
+      if @grave.allowed.has(:record_burial) and not @grave.plot.ground.is_full() {
+        <a class="button primary" href="/graves/{id}/burial">"Record a burial"</a>
+      }
     </header>
     <div class="beside-drawing">
       <aside class="stack">

@@ -4,7 +4,7 @@ import widgets/toasts
 import ../../share/ground { Kind, Promise }
 import ../../src/graves { ShownGrave }
 import ../../src/promises
-import ./form_parts { Buttons, NoteField }
+import ./form_parts { Buttons, Choice, NoteField }
 import ./layout { Field }
 
 pub view KeepDialog(grave: ShownGrave, on.close) {
@@ -32,17 +32,14 @@ pub view KeepDialog(grave: ShownGrave, on.close) {
       <fieldset name="kind" class="choices">
         <legend>"Kind of place"</legend>
         for kind in @kinds {
-          <label>
-            <input
-              type="radio"
-              name="kind"
-              value={kind}
-              aria-label={kind.title}
-              checked={@first_free == kind}
-              required
-            />
-            <span>{kind.title} <small>" {grave.plot.free(kind)} free"</small></span>
-          </label>
+          <Choice
+            label={kind.title}
+            detail="{grave.plot.free(kind)} free"
+            name="kind"
+            value={kind}
+            checked={@first_free == kind}
+            required
+          />
         }
       </fieldset>
       <p class="muted">

@@ -1,0 +1,2 @@
+.warning-box { display: grid; gap: 0.5rem }
+.warning-box p { margin: 0 }

@@ -1,0 +1,46 @@
+// What staff are told before a burial closes a level off or takes a promised place.
+import ../../share/ground { Place }
+import ../../share/plot { Forecast }
+import ../../src/graves { ShownGrave }
+
+// For a burial that can't be recorded until the holder has released a place.
+pub view PromiseWarning(grave: ShownGrave, place: Place, forecast: Forecast) {
+  live waiting = forecast.after.promises.filter(promise => promise.kind == place.kind)
+  live left = forecast.after.ground.remaining(place.kind)
+
+  <div class="alert danger warning-box" role="alert">
+    <strong>"This would break a promise"</strong>
+    <p>
+      if not forecast.closed_levels.is_empty() { "{closes_off(place, forecast)} " }
+      "The grave would have {place.kind.counted(@left)} left, with {@waiting.size} still kept for {in_words(@waiting.map(it => Text(it.name)))}."
+    </p>
+    <p>
+      "It can't be recorded until {grave.holder else "a holder"} has released {forecast.shortfall.with_noun("place", "places")}."
+    </p>
+  </div>
+}
+
+// For a burial that only closes levels which nobody was promised.
+pub view ClosingWarning(place: Place, forecast: Forecast) {
+  <div class="alert warning warning-box" role="alert">
+    <strong>"This isn't the deepest level"</strong>
+    <p>
+      "{closes_off(place, forecast)} Every promise can still be kept, but the family loses that room for good."
+    </p>
+    <label>
+      <input type="checkbox" name="accepts_closing"/>"I understand that this depth will be lost"
+    </label>
+  </div>
+}
+
+fn closes_off(place: Place, forecast: Forecast) -> Text {
+  numbers = forecast.closed_levels.map(level => "{level.number}")
+  "A burial in {place.label()} closes off {if numbers.size == 1 { "level" } else { "levels" }} {in_words(numbers)}."
+}
+
+fn in_words(items: [Text]) -> Text {
+  if items.size < 2 { return items.join("") }
+  "{items[..items.size - 1].join(", ")} and {items[items.size - 1]}"
+}
+
+expect in_words(["May", "Tom", "Ida"]) == "May, Tom and Ida"
