@@ -12,6 +12,7 @@ import ./people { invited }
 import ./graves
 import ./holders
 import ./promises
+import ./requests
 
 // This fails if a user can see or change what's another's, or use what's only for staff. It finds
 // each export by itself.
@@ -56,13 +57,16 @@ fn set_up_users(name: Str) -> Customer {
   clerk.send(Server.holders.change(id, Seen.of(1), holder_id, ""))
   clerk.send(Server.burials.record(id, Seen.of(2), burial_of("Joe {name}", level(3))))
   holder.send(Server.promises.keep(id, "May {name}", "", :coffin))
+  promise_id = holder.send(Server.graves.one(id)).plot.promises[0].id
+  clerk.send(Server.requests.ask(id, promise_id, "For {name}"))
 
   Customer {
     people: [holder],
     staff: [copy admin, copy clerk],  // They may see every user's data.
     staff_only: [
       "/_calls/people/*", "/_calls/graves/register", "/_calls/graves/amend", "/_calls/holders/*",
-      "/_calls/burials/*", "/_calls/register/*",
+      "/_calls/burials/*", "/_calls/register/*", "/_calls/requests/ask",
+      "/_calls/requests/withdraw",
     ],
     refused: [(signed_out, "/_calls/account/my_name"), (clerk, only_for_admins)],
     leavers: [(leaver, admin.new_call(Server.people.set_disabled(leaver_id, true)))],

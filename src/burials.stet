@@ -4,7 +4,6 @@ import time
 import server/backend { Now, ServerZone, Staff, Tx }
 import ../share/ground { Burial, Ground, Note, PersonName, Place }
 import ./access
-import ./grave { Grave }
 import ./state { State }
 
 // `promise_id` is the promise that the burial fulfills, if there is one. `accepts_closing` says
@@ -50,7 +49,7 @@ export mutation record(
     )
   }
 
-  db.save(tx, id, Grave { ..saved, plot }, :buried(burial: burial, levels_closed: levels_closed))
+  db.save(tx, id, saved.with_plot(plot), :buried(burial: burial, levels_closed: levels_closed))
 }
 
 export mutation correct(
@@ -73,7 +72,7 @@ export mutation correct(
   if now != was {
     check_date(saved.plot.ground, now, zone.to_local(tx.now).date)
     plot = saved.plot.with_correction(was, now)
-    db.save(tx, id, Grave { ..saved, plot }, :corrected(was: was, now: now))
+    db.save(tx, id, saved.with_plot(plot), :corrected(was: was, now: now))
   }
 
   typed
@@ -96,7 +95,7 @@ export mutation strike_out(
 
   burial = saved.plot.ground.burial(burial_id)
   plot = saved.plot.without_burial(burial)
-  db.save(tx, id, Grave { ..saved, plot }, :struck_out(burial: burial, reason: reason))
+  db.save(tx, id, saved.with_plot(plot), :struck_out(burial: burial, reason: reason))
 }
 
 // Coffins lie in the order that they were buried, so a date out of that order is a slip.

@@ -1,6 +1,6 @@
 // A grave as the register has it.
 import unicode
-import ../share/ground { Capacity }
+import ../share/ground { Capacity, Note }
 import ../share/plot { Plot }
 
 // A form shows the message that follows each `where`.
@@ -20,12 +20,16 @@ pub data Details {
   capacity: Capacity,
 }
 
+// The staff's request that the holder release a promise. A promise has one at most.
+pub data Request { key id: Int, promise_id: Int, reason: Note, is_declined: Bool = false }
+
 // `revision` is the number of entries in the grave's history.
 pub data Grave {
   reference: Reference,
   family: FamilyName,
   location: Location,
   plot: Plot,
+  requests: List<Request> = [],
   revision: Int = 0,
 }
 
@@ -34,7 +38,7 @@ pub fn Grave.new(details: Details) -> Grave {
   Grave { reference, family, location, plot: Plot(capacity) }
 }
 
-// A promise or a burial takes its id from the revision that adds it.
+// A promise, a burial or a request takes its id from the revision that adds it.
 pub fn Grave.next_id(self) -> Int { @revision + 1 }
 
 pub fn Grave.details(self) -> Details {
@@ -44,6 +48,12 @@ pub fn Grave.details(self) -> Details {
     location: @location,
     capacity: @plot.ground.capacity,
   }
+}
+
+// A request goes when its promise does.
+pub fn Grave.with_plot(self, plot: Plot) -> Grave {
+  requests = @requests.filter(request => plot.promises.any(it => it.id == request.promise_id))
+  Grave { ..self, plot, requests }
 }
 
 pub fn Grave.with_details(self, details: Details) -> Grave {

@@ -4,7 +4,7 @@ import server/backend { Staff, Tx, User }
 import ../share/plot { Plot }
 import ./access { Action, Visible }
 import ./account
-import ./grave { Details, Grave }
+import ./grave { Details, Grave, Request }
 import ./history { Event }
 import ./state { State }
 
@@ -13,6 +13,7 @@ pub data ShownGrave {
   revision: Int,
   details: Details,
   plot: Plot,
+  requests: List<Request>,
   holder: Text?,
   allowed: List<Action>,
 }
@@ -25,6 +26,7 @@ fn shown(db: State, user: User, seen: Visible) -> ShownGrave {
     revision: seen.grave.revision,
     details: seen.grave.details(),
     plot: seen.grave.plot,
+    requests: seen.grave.requests,
     holder: account.holder_name(db, seen.id),
     allowed: access.allowed(db, access.reader(user), seen),
   }

@@ -8,6 +8,9 @@ pub type Event =
   | holder_changed(name: Text?, reason: Note)
   | promised(Promise)
   | released(promise: Promise, note: Note)
+  | release_asked(promise: Promise, reason: Note)
+  | request_withdrawn(Promise)
+  | request_declined(Promise)
   | buried(burial: Burial, levels_closed: Int)
   | corrected(was: Burial, now: Burial)
   | struck_out(burial: Burial, reason: Note)

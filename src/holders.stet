@@ -4,6 +4,7 @@ import server/backend { Staff, Tx }
 import ../share/ground { Note }
 import ./access
 import ./account
+import ./holder_mail
 import ./state { State }
 
 // With no `holder_id`, the grave is left with no holder on record.
@@ -18,11 +19,12 @@ export mutation change(
 ) {
   grave = access.grave_to(:change_holder, db, tx, id)
   revision.check_unchanged(grave.revision)
-  if holder_id == db.holders.get(id) {
+  former_id = db.holders.get(id)
+  if holder_id == former_id {
     fail calls.invalid("Choose a new holder.", field: "holder_id")
   }
 
-  if db.holders.has(id) and reason.is_blank() {
+  if former_id is not none and reason.is_blank() {
     fail calls.invalid("Say why the grave is leaving its holder.", field: "reason")
   }
 
@@ -36,6 +38,7 @@ export mutation change(
 
   name = holder_id.map(new_holder => account.name_of(db, new_holder))
   db.save(tx, id, grave, :holder_changed(name: name, reason: reason))
+  if former_id is some(former) { holder_mail.queue(edit tx, former, id, :transferred) }
 }
 
 fn check_can_sign_in(tx: Tx, member_id: Str) {

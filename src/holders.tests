@@ -1,4 +1,4 @@
-import server/scenarios
+import server/scenarios { becomes_true, checkpoint }
 import ./cemetery { open_cemetery }
 import ./main { play }
 import ./people { id_of, invited }
@@ -13,8 +13,9 @@ test "only an admin transfers a grave, with a reason, and its former holder then
     expect c.ann.send(c.giving_to(bo_id)) fails e and e.kind is :forbidden
     expect c.admin.send(c.giving_to(bo_id, reason: " ")) fails e and e.message.contains("Say why")
 
-    from_old_screen = c.giving_to(none)
+    (from_old_screen, since) = (c.giving_to(none), checkpoint())
     c.admin.send(c.giving_to(bo_id))
+    expect becomes_true(20s, () => since.outgoing_calls("MAIL ann@example.com").size == 1)
     expect c.admin.send(from_old_screen) fails e and e.code == "changed_elsewhere"
     expect bo.send(Server.graves.one(c.id)).holder == "bo"
     expect c.ann.send(Server.graves.one(c.id)) fails e and e.kind is :not_found

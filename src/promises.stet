@@ -4,7 +4,6 @@ import unicode
 import server/backend { Tx }
 import ../share/ground { Kind, Note, PersonName, Promise }
 import ./access
-import ./grave { Grave }
 import ./state { State }
 
 export mutation keep(
@@ -24,7 +23,7 @@ export mutation keep(
   }
 
   promise = Promise { id: saved.next_id(), name, note, kind }
-  db.save(tx, id, Grave { ..saved, plot: saved.plot.with_promise(promise) }, :promised(promise))
+  db.save(tx, id, saved.with_plot(saved.plot.with_promise(promise)), :promised(promise))
 }
 
 // A promise is never edited, so its id is enough to say which one the holder saw.
@@ -32,5 +31,5 @@ export mutation release(edit db: State, edit tx: Tx, id: Text, promise_id: Int, 
   saved = access.grave_to(:release, db, tx, id)
   promise = saved.plot.promise(promise_id)
   plot = saved.plot.without_promise(promise)
-  db.save(tx, id, Grave { ..saved, plot }, :released(promise: promise, note: note))
+  db.save(tx, id, saved.with_plot(plot), :released(promise: promise, note: note))
 }

@@ -11,6 +11,7 @@ import ./grave { Grave }
 import ./state { State }
 
 pub table Status | label: Str {
+  release_asked  | "Awaiting holder"
   has_room       | "Has room"
   all_promised   | "All promised"
   full           | "Full"
@@ -66,6 +67,7 @@ fn row_for(db: State, seen: Visible) -> Row {
 }
 
 fn status_of(grave: Grave) -> Status {
+  if grave.requests.any(request => not request.is_declined) { return :release_asked }
   if grave.plot.free(:coffin) + grave.plot.free(:urn) > 0 { return :has_room }
   if grave.plot.promises.is_empty() { :full } else { :all_promised }
 }

@@ -5,10 +5,12 @@ import ./account
 import ./account_mail
 import ./burials
 import ./graves
+import ./holder_mail
 import ./holders
 import ./people
 import ./promises
 import ./register
+import ./requests
 import ./reset
 import ./state { database }
 
@@ -28,10 +30,12 @@ pub fn add(edit router: backend.Router) {
   people.add_routes(edit router)
   promises.add_routes(edit router)
   register.add_routes(edit router)
+  requests.add_routes(edit router)
   reset.add_routes(edit router)
   backend.add_sign_out(edit router, database)
   router.background(() => account_mail.send_codes(database))
   router.background(() => account_mail.send_links(database))
+  router.background(() => holder_mail.send_queued())
 }
 
 // Says who sent each request.

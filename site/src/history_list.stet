@@ -28,6 +28,12 @@ fn sentence(event: Event) -> Text {
     :holder_changed(none, _) => "The grave was left with no holder on record."
     :promised(promise) => "The holder kept {promise.kind.one} for {promise.name}."
     :released(promise, _) => "The holder released the {promise.kind.noun} kept for {promise.name}."
+    :release_asked(promise, _) =>
+      "The holder was asked to release the place kept for {promise.name}."
+    :request_withdrawn(promise) =>
+      "The request about the place kept for {promise.name} was withdrawn."
+    :request_declined(promise) =>
+      "The holder declined to release the place kept for {promise.name}."
     :buried(burial, 0) => "{burial.name} was buried in {where_and_when(burial)}."
     :buried(burial, closed) => "{burial.name} was buried in {where_and_when(burial)}, which closed off {closed.with_noun("level", "levels")}."
     :corrected(was, now) => "The burial of {was.name} on {locale.date(was.date)} was corrected to {now.name} on {locale.date(now.date)}."
@@ -39,7 +45,10 @@ fn sentence(event: Event) -> Text {
 // What its author wrote with an event, in their own words.
 fn remark(event: Event) -> Text? {
   match event {
-    :holder_changed(_, words) | :released(_, words) | :struck_out(_, words) => Text(words)
+    :holder_changed(_, words)
+      | :released(_, words)
+      | :release_asked(_, words)
+      | :struck_out(_, words) => Text(words)
     else => none
   }
 }

@@ -73,7 +73,13 @@ view Cell(row: Row, field: Str, words: [Text]) {
     }
     "levels" => <Places uses={row.levels} is_stacked={true}/>
     "urns" => <Places uses={row.urns} is_stacked={false}/>
-    else => <span class="badge" class.success={row.status is :has_room}>{row.status.label}</span>
+    else => <span
+      class="badge"
+      class.warning={row.status is :release_asked}
+      class.success={row.status is :has_room}
+    >
+      {row.status.label}
+    </span>
   }
 }
 

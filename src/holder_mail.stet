@@ -1,0 +1,60 @@
+// The mail that tells a holder about their grave. It names nobody, since a mailbox may be shared.
+import error
+import json { Json }
+import smtp
+import server/backend { Tx }
+import server/jobs
+import server/mail
+import ./mail_settings { Mailer }
+import ./state { database }
+
+pub table Topic | subject: Str {
+  release_asked | "A question about your family grave"
+  transferred   | "A grave is no longer in your name"
+}
+
+Topic is Json { is_saved = true }
+
+data Notice { member_id: Text, grave_id: Text, topic: Topic }
+Notice is Json { is_saved = true }
+
+data Notices {}
+
+Notices is jobs.Queue {
+  name = "holder-mail"
+  Value = Notice
+}
+
+// The mail is sent once this change has been saved.
+pub inline fn queue(edit tx: Tx, member_id: Str, grave_id: Str, topic: Topic) {
+  Notices {}.add(edit tx, member_id, Notice { member_id, grave_id, topic })
+}
+
+// Sends the queued mail until the server stops. account_mail logs what's wrong with the settings.
+pub fn send_queued() {
+  (mailer, site_url) = (mail_settings.mailer(), mail_settings.site_url()) catch _ { return }
+  Notices {}.run_calls(database, :one_peer, job => send(mailer, site_url, job.value))
+}
+
+// If this fails, it's called again later.
+fn send(mailer: Mailer, site_url: Href, notice: Notice) {
+  member = database.members().get(notice.member_id) else return
+  address =
+    smtp.Address.parse_international(member.name) else fail jobs.give_up(error.other("bad address"))
+  message = smtp.Mail {
+    sender: smtp.Mailbox { name: "", address: mailer.sender },
+    to: [smtp.Mailbox { name: "", address }],
+    subject: notice.topic.subject,
+    text: text_of(site_url, notice),
+  }
+
+  with mail.Transport = mailer.relay { jobs.require_sent(mail.try_send("", message)) }
+}
+
+fn text_of(site_url: Href, notice: Notice) -> Text {
+  link: Href = "{site_url}/graves/{notice.grave_id}"
+  match notice.topic {
+    :release_asked => "The cemetery office asks whether you would release a place that you've kept. Nothing changes unless you agree. You can read why, and answer, here:\n\n{link}\n"
+    :transferred => "The cemetery office has recorded that you're no longer the holder of a family grave. If you didn't expect this, please contact the office.\n"
+  }
+}

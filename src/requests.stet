@@ -1,0 +1,52 @@
+// Staff ask a holder to release a place. The holder answers by releasing it, in promises.stet, or
+// by declining.
+import calls
+import server/backend { Staff, Tx }
+import ../share/ground { Note }
+import ./access
+import ./grave { Grave, Request }
+import ./holder_mail
+import ./state { State }
+
+export mutation ask(
+  _: Staff,
+  edit db: State,
+  edit tx: Tx,
+  id: Text,
+  promise_id: Int,
+  reason: Note,
+) {
+  var changed = access.grave_to(:ask_for_release, db, tx, id)
+  promise = copy changed.plot.promise(promise_id)
+  holder_id = db.holders.get(id) else fail calls.invalid("This grave has no holder to ask.")
+  if reason.is_blank() {
+    fail calls.invalid("Tell the holder why you're asking.", field: "reason")
+  }
+
+  if changed.requests.any(it => it.promise_id == promise_id and not it.is_declined) {
+    fail calls.invalid("The holder has already been asked about this place.")
+  }
+
+  changed.requests.retain(it => it.promise_id != promise_id)
+  changed.requests.push(Request { id: changed.next_id(), promise_id, reason })
+  db.save(tx, id, changed, :release_asked(promise: promise, reason: reason))
+  holder_mail.queue(edit tx, holder_id, id, :release_asked)
+}
+
+export mutation withdraw(_: Staff, edit db: State, edit tx: Tx, id: Text, request_id: Int) {
+  var changed = access.grave_to(:ask_for_release, db, tx, id)
+  request = changed.requests.remove(find_waiting(changed, request_id))
+  db.save(tx, id, changed, :request_withdrawn(changed.plot.promise(request.promise_id)))
+}
+
+export mutation decline(edit db: State, edit tx: Tx, id: Text, request_id: Int) {
+  var changed = access.grave_to(:release, db, tx, id)
+  at = find_waiting(changed, request_id)
+  changed.requests[at].is_declined = true
+  db.save(tx, id, changed, :request_declined(changed.plot.promise(changed.requests[at].promise_id)))
+}
+
+fn find_waiting(grave: Grave, request_id: Int) -> Size {
+  grave.requests.find_where(it => it.id == request_id and not it.is_declined)
+    else fail calls.invalid("That request has already been answered or withdrawn.")
+}
