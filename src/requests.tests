@@ -1,3 +1,4 @@
+import test_tabs { css }
 import server/scenarios { checkpoint, becomes_true, last_as_reply }
 import ../share/ground { Promise, level }
 import ./account { joined }
@@ -67,5 +68,59 @@ test "a request ends with its promise, by a release or a burial" {
     expect c.grave().requests.map(it => it.id) == [for_tom]
     c.sam.send(c.burying(promised_burial(tom, level(3))))
     expect c.grave().requests.is_empty()
+  })
+}
+
+// ## Through the page
+
+test "staff ask from the warning, the holder releases, and the burial goes ahead" with test_tabs {
+  play(() => {
+    c = open_cemetery()
+    (_, _) = (c.keep("May", :coffin), c.keep("Tom", :coffin))
+    office = c.sam.open_tab("/graves/{c.id}/burial")
+    office.click("May Coffin level kept")
+    office.click("Level 1 Needs the holder's release")
+    office.click("Ask to release the place for Tom")
+    office.type(css("textarea"), "There's rock below the first level")
+    office.click("Send the request")
+    expect office.is_visible("Asked about Tom") and office.is_disabled("Record this burial")
+    expect c.sam.open_tab("/").texts(css("tbody .badge")) == ["Awaiting holder"]
+
+    home = c.ann.open_tab("/")
+    expect home.has_text(css(".alert"), "has asked you to release a place")
+    home.click("Open grave A 1")
+    expect home.has_text(css(".request"), "There's rock below the first level")
+    home.click("Release the place for Tom")
+    home.click("Release this place")
+
+    // The grave has changed since Sam first saw it, so the first press is stopped.
+    expect becomes_true(15s, () => office.is_visible("This isn't the deepest level"))
+    office.click("I understand that this depth will be lost")
+    office.click("Record this burial")
+    office.click("Record this burial")
+    expect office.texts(css(".level")) == ["1 May 2027", "2 Closed off", "3 Closed off"]
+  })
+}
+
+test "a holder declines, and staff can ask again and then withdraw" with test_tabs {
+  play(() => {
+    c = open_cemetery()
+    _ = asked(c, c.keep("May", :coffin))
+    home = c.ann.open_tab("/graves/{c.id}")
+    expect not home.is_visible("Withdraw the request")
+    home.click("Decline the request about May")
+
+    office = c.sam.open_tab("/graves/{c.id}")
+    expect office.has_text(css(".request"), "The holder declined to release this place.")
+    office.click("Ask to release the place for May")
+    office.type(css("textarea"), "Would you think again?")
+    office.click("Send the request")
+    office.click("Withdraw the request about May")
+    expect office.count(css(".request")) == 0 and c.promised_names() == ["May"]
+    expect office.texts(css(".history p"))[..3] == [
+      "The request about the place kept for May was withdrawn.",
+      "The holder was asked to release the place kept for May.",
+      "The holder declined to release the place kept for May.",
+    ]
   })
 }

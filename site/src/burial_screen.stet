@@ -68,11 +68,12 @@ view BurialForm(grave: ShownGrave, today: time.Date) {
       if @planned is some(planned) {
         <PlaceChoices plot={grave.plot} planned={planned} on.pick={@picked = value}/>
       }
+      if @place is some(place) and @forecast is some(forecast) and forecast.shortfall > 0 {
+        <PromiseWarning grave={grave} place={place} forecast={forecast}/>
+      }
       <form on.submit={await record(form)}>
         if @place is some(place) and @forecast is some(forecast) {
-          if forecast.shortfall > 0 {
-            <PromiseWarning grave={grave} place={place} forecast={forecast}/>
-          } else if not forecast.closed_levels.is_empty() {
+          if forecast.shortfall == 0 and not forecast.closed_levels.is_empty() {
             <ClosingWarning key={place.number} place={place} forecast={forecast}/>
           }
           if @promise is some(promise) {

@@ -2,6 +2,7 @@
 import ../../share/ground { Place }
 import ../../share/plot { Forecast }
 import ../../src/graves { ShownGrave }
+import ./request_parts { AskButton, request_about }
 
 // For a burial that can't be recorded until the holder has released a place.
 pub view PromiseWarning(grave: ShownGrave, place: Place, forecast: Forecast) {
@@ -17,6 +18,16 @@ pub view PromiseWarning(grave: ShownGrave, place: Place, forecast: Forecast) {
     <p>
       "It can't be recorded until {grave.holder else "a holder"} has released {forecast.shortfall.with_noun("place", "places")}."
     </p>
+    <div class="row">
+      for promise in @waiting {
+        <AskButton grave={grave} promise={promise} label="Ask about {promise.name}"/>
+        if request_about(grave, promise) is some(request) {
+          <span class="badge">
+            "{if request.is_declined { "Declined for" } else { "Asked about" }} {promise.name}"
+          </span>
+        }
+      }
+    </div>
   </div>
 }
 

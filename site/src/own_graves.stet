@@ -25,6 +25,11 @@ view GraveCard(grave: ShownGrave) {
           if not grave.details.location.is_blank() { " · {grave.details.location}" }
         </p>
       </hgroup>
+      if grave.requests.any(request => not request.is_declined) {
+        <p class="alert warning">
+          "The cemetery office has asked you to release a place. Open this grave to read why, and to answer."
+        </p>
+      }
       <Remains plot={grave.plot}/>
       <p>
         if @names.is_empty() {

@@ -3,6 +3,7 @@ import icons { Icon }
 import ../../share/ground { Promise }
 import ../../src/graves { ShownGrave }
 import ./promise_forms { KeepDialog, ReleaseDialog }
+import ./request_parts { AskButton, RequestNote, request_about }
 
 pub view Promises(grave: ShownGrave) {
   live has_room = grave.plot.free(:coffin) + grave.plot.free(:urn) > 0
@@ -52,6 +53,10 @@ view PromiseRow(grave: ShownGrave, promise: Promise) {
       >
         "Release"
       </button>
+    }
+    <AskButton grave={grave} promise={promise} label="Ask to release"/>
+    if request_about(grave, promise) is some(request) {
+      <RequestNote grave={grave} request={request} name={promise.name}/>
     }
     if @is_releasing {
       <ReleaseDialog grave_id={grave.id} promise={promise} on.close={@is_releasing = false}/>

@@ -1,0 +1,2 @@
+/* A request takes a line of its own, below its promise. */
+.promises > li { flex-wrap: wrap }
