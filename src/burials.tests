@@ -237,3 +237,27 @@ test "a holder isn't offered the burial form, and can't open it" with test_tabs 
     expect tab.is_visible("Go to the first page") and tab.count(css("form")) == 0
   })
 }
+
+test "staff correct a burial, and an admin strikes it out" with test_tabs {
+  play(() => {
+    c = open_cemetery()
+    c.sam.send(c.burying(burial_of("Jo", level(1))))
+    tab = c.sam.open_tab("/graves/{c.id}")
+    expect not tab.is_visible("Strike out")
+    tab.click("Correct the burial of Jo")
+    tab.type("Their full name", "Joe")
+    tab.type("Date of burial", "2002-05-01")
+    tab.click("Save")
+    expect tab.texts(css(".level"))[0] == "1 Joe 2002"
+
+    office = c.admin.open_tab("/graves/{c.id}")
+    office.click("Strike out the burial of Joe")
+    office.type(css("textarea"), "He is in A 11")
+    office.click("Strike it out")
+    expect office.texts(css(".level")) == ["1 Free", "2 Free", "3 Free"]
+    expect office.texts(css(".history p"))[..2] == [
+      "The burial of Joe in level 1 was struck out.",
+      "The burial of Jo on May 1, 2020 was corrected to Joe on May 1, 2002.",
+    ]
+  })
+}

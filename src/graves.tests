@@ -94,3 +94,19 @@ test "someone who holds no grave is told so, and can't open another's" with test
     expect tab.is_visible("That grave isn't in the register, or isn't one of yours.")
   })
 }
+
+test "staff can't amend a promised place away" with test_tabs {
+  play(() => {
+    c = open_cemetery()
+    _ = c.keep("Ida", :urn)
+    tab = c.sam.open_tab("/graves/{c.id}")
+    tab.click("Amend")
+    tab.type("Urn places", "0")
+    tab.click("Save")
+    expect tab.has_text(css("dialog"), "That would take away a promised urn place.")
+    tab.type("Urn places", "1")
+    tab.click("Save")
+    expect tab.texts(css(".urn")) == ["1 Kept for Ida"]
+    expect not c.ann.open_tab("/graves/{c.id}").is_visible("Amend")
+  })
+}

@@ -1,3 +1,4 @@
+import test_tabs { css }
 import server/scenarios { becomes_true, checkpoint }
 import ./cemetery { open_cemetery }
 import ./main { play }
@@ -42,5 +43,33 @@ test "an invitation isn't deleted while that person holds a grave" {
     expect c.sam.send(Server.people.withdraw(bo_id)) fails e and e.message.contains("hold a grave")
     c.admin.send(c.giving_to(none))
     c.sam.send(Server.people.withdraw(bo_id))
+  })
+}
+
+// ## Through the page
+
+test "an admin takes a grave from its holder, whose screen loses it, and staff name another"
+    with test_tabs {
+  play(() => {
+    (c, _) = (open_cemetery(), invited("bo"))
+    (home, clerk, office) = (
+      c.ann.open_tab("/graves/{c.id}"),
+      c.sam.open_tab("/graves/{c.id}"),
+      c.admin.open_tab("/graves/{c.id}"),
+    )
+    expect not clerk.is_visible("Transfer")
+    office.click("Transfer")
+    office.click("There's no new holder yet")
+    office.type(css("textarea"), "Ann has given it up")
+    office.click("Record the holder")
+    expect office.is_visible("Plot A 1 · No holder on record")
+    expect becomes_true(15s, () => home.count(css(".drawing")) == 0)
+
+    expect becomes_true(15s, () => clerk.is_visible("Name the holder"))
+    clerk.click("Name the holder")
+    clerk.type("New holder", "bo")
+    clerk.click("bo (bo@example.com)")
+    clerk.click("Record the holder")
+    expect clerk.is_visible("Plot A 1 · Held by bo")
   })
 }

@@ -1,9 +1,9 @@
-// The form in which staff register a grave.
+// The forms in which staff register a grave and amend one.
 import editing { Draft }
 import router
 import widgets/dialog
 import ../../src/grave { Details }
-import ../../src/graves
+import ../../src/graves { ShownGrave }
 import ./form_parts { Buttons }
 import ./layout { Field }
 
@@ -22,6 +22,25 @@ pub view NewGraveDialog(on.close) {
       <h2>"Register a grave"</h2>
       <GraveFields details={edit @draft}/>
       <Buttons accept="Register" on.cancel={on.close()}/>
+    </form>
+  </dialog.Dialog>
+}
+
+pub view AmendDialog(grave: ShownGrave, on.close) {
+  var draft = Draft.of(grave.details)
+
+  <dialog.Dialog aria-label="Amend this grave" on.close={on.close()}>
+    <form
+      edits={edit @draft}
+      key={grave.id}
+      on.submit={
+        await Server.graves.amend(grave.id, form)
+        await on.close()
+      }
+    >
+      <h2>"Amend this grave"</h2>
+      <GraveFields details={edit @draft}/>
+      <Buttons accept="Save" on.cancel={on.close()}/>
     </form>
   </dialog.Dialog>
 }

@@ -3,7 +3,9 @@ import icons { Icon }
 import ../../src/graves { ShownGrave }
 import ./burial_list { Burials }
 import ./drawing { Drawing }
+import ./grave_forms { AmendDialog }
 import ./history_list { History }
+import ./holder_form { HolderDialog }
 import ./layout { Shell }
 import ./marks { Legend }
 import ./promise_list { Promises }
@@ -17,12 +19,7 @@ view GraveScreen(id: Text) at "/graves/{id}" in Shell {
   <main class="flow">
     <header>
       <GraveTitle grave={@grave}/>
-      <button class="ghost wide-only" on.click={Window.print()}>
-        <Icon name={icons.printer}/>"Print"
-      </button>
-      if @grave.allowed.has(:record_burial) and not @grave.plot.ground.is_full() {
-        <a class="button primary" href="/graves/{id}/burial">"Record a burial"</a>
-      }
+      <Toolbar grave={@grave}/>
     </header>
     <div class="beside-drawing">
       <aside class="stack">
@@ -53,4 +50,35 @@ view GraveTitle(grave: ShownGrave) {
       if grave.holder is some(name) { "Held by {name}" } else { "No holder on record" }
     </p>
   </hgroup>
+}
+
+view Toolbar(grave: ShownGrave) {
+  var is_amending = false
+  var is_changing_holder = false
+
+  <div class="row">
+    <button class="ghost wide-only" on.click={Window.print()}>
+      <Icon name={icons.printer}/>"Print"
+    </button>
+    if grave.allowed.has(:amend) {
+      <button class="ghost" on.click={@is_amending = true}>
+        <Icon name={icons.pencil}/>"Amend"
+      </button>
+    }
+    if grave.allowed.has(:change_holder) {
+      <button class.ghost={grave.holder is not none} on.click={@is_changing_holder = true}>
+        <Icon name={icons.user_round}/>
+        if grave.holder is none { "Name the holder" } else { "Transfer" }
+      </button>
+    }
+    if grave.allowed.has(:record_burial) and not grave.plot.ground.is_full() {
+      <a class="button primary" href="/graves/{grave.id}/burial">"Record a burial"</a>
+    }
+  </div>
+  if @is_amending {
+    <AmendDialog grave={grave} on.close={@is_amending = false}/>
+  }
+  if @is_changing_holder {
+    <HolderDialog grave={grave} on.close={@is_changing_holder = false}/>
+  }
 }
