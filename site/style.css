@@ -18,9 +18,11 @@ h1, h2, .brand { font-family: var(--font-heading); letter-spacing: 0 }
 h2 { font-size: 1.3rem }
 main { overflow-wrap: break-word }
 dialog:not(.sign-in-again) { width: min(32rem, 100% - 2rem) }
+dialog form > p { margin-block: 0 }
+dialog input[role=combobox] { width: 100% }
 
 .lobby { max-width: 26rem; padding-block: 10vh 2rem }
-.lobby > hgroup { text-align: center; justify-items: center }
+.lobby > hgroup { align-items: center; text-align: center }
 .lobby > hgroup svg { width: 2.75rem; height: 2.75rem; color: var(--primary-text) }
 
 .sign-in { width: 100%; margin-inline: auto }

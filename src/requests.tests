@@ -107,8 +107,9 @@ test "a holder declines, and staff can ask again and then withdraw" with test_ta
     c = open_cemetery()
     _ = asked(c, c.keep("May", :coffin))
     home = c.ann.open_tab("/graves/{c.id}")
-    expect not home.is_visible("Withdraw the request")
+    expect home.is_visible("Read why, and answer.") and not home.is_visible("Withdraw the request")
     home.click("Decline the request about May")
+    expect not home.is_visible("Read why, and answer.")
 
     office = c.sam.open_tab("/graves/{c.id}")
     expect office.has_text(css(".request"), "The holder declined to release this place.")

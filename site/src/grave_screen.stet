@@ -10,6 +10,7 @@ import ./layout { Shell }
 import ./marks { Legend }
 import ./promise_list { Promises }
 import ./remains { Remains }
+import ./request_parts { is_awaiting_holder }
 
 view GraveScreen(id: Text) at "/graves/{id}" in Shell {
   live grave = await Server.graves.one(id)
@@ -21,13 +22,22 @@ view GraveScreen(id: Text) at "/graves/{id}" in Shell {
       <GraveTitle grave={@grave}/>
       <Toolbar grave={@grave}/>
     </header>
+    // A holder who follows the email's link on a phone would otherwise see only the drawing.
+    if @grave.allowed.has(:release) and is_awaiting_holder(@grave) {
+      <p class="alert warning">
+        <span>
+          "The cemetery office has asked you to release a place. "
+          <a href="#places-kept">"Read why, and answer."</a>
+        </span>
+      </p>
+    }
     <div class="beside-drawing">
       <aside class="stack">
         <Drawing details={@grave.details} plot={@grave.plot}/>
         <Legend/>
         if @grave.plot.ground.capacity.levels > 1 {
           <small class="muted">
-            "A coffin closes every level beneath it, so the deepest is used first. A promise is for a level, and not for a particular one."
+            "A coffin closes every level beneath it, so the deepest is used first. A promise isn't tied to the level that it's drawn in."
           </small>
         }
       </aside>

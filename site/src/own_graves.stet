@@ -2,6 +2,7 @@
 import ../../src/graves { ShownGrave }
 import ./drawing { Drawing }
 import ./remains { Remains }
+import ./request_parts { is_awaiting_holder }
 
 pub view OwnGraves(graves: [ShownGrave]) {
   if graves.is_empty() {
@@ -25,7 +26,7 @@ view GraveCard(grave: ShownGrave) {
           if not grave.details.location.is_blank() { " · {grave.details.location}" }
         </p>
       </hgroup>
-      if grave.requests.any(request => not request.is_declined) {
+      if is_awaiting_holder(grave) {
         <p class="alert warning">
           "The cemetery office has asked you to release a place. Open this grave to read why, and to answer."
         </p>

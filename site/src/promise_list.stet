@@ -9,7 +9,7 @@ pub view Promises(grave: ShownGrave) {
   live has_room = grave.plot.free(:coffin) + grave.plot.free(:urn) > 0
   var is_keeping = false
 
-  <section>
+  <section id="places-kept">
     <header>
       <h2>"Places kept"</h2>
       if grave.allowed.has(:promise) and @has_room {

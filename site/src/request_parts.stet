@@ -11,6 +11,10 @@ pub fn request_about(grave: ShownGrave, promise: Promise) -> Request? {
   grave.requests.first_where(request => request.promise_id == promise.id)
 }
 
+pub fn is_awaiting_holder(grave: ShownGrave) -> Bool {
+  grave.requests.any(request => not request.is_declined)
+}
+
 // This draws nothing if the person can't ask, or if the holder has yet to answer.
 pub view AskButton(grave: ShownGrave, promise: Promise, label: Str) {
   live is_waiting = request_about(grave, promise)?.is_declined == false
