@@ -61,3 +61,44 @@ test "striking out goes from the top, and restores the promise" {
   restored = plot.without_burial(upper).without_burial(lower)
   expect restored.promises == [ida, tom, may] and restored.ground == sample_plot().ground
 }
+
+// ## Against a plain model
+
+type Depth = Int where 1 <= it <= 5
+type Step = keep | release | bury(level: Depth, was_promised: Bool)
+
+// The model of a grave's coffins is just two numbers: how deep it can be dug, and how many are
+// kept.
+test "any run of promises, releases and burials agrees with a plain model" (steps: List<Step>) {
+  var plot = Plot(Capacity { levels: 4, urn_places: 0 }), depth = 4, kept = 0
+  for id, step in steps {
+    var (new_depth, new_kept, is_possible) = (depth, kept, true)
+    match step {
+      :keep => new_kept += 1
+      :release => new_kept = max(0, kept - 1)
+      :bury(number, was_promised) => {
+        (new_depth, is_possible) = (number - 1, number <= depth)
+        if was_promised { new_kept = max(0, kept - 1) }
+      }
+    }
+
+    if is_possible and new_kept <= new_depth {
+      plot = after_step(plot, id, step)
+      (depth, kept) = (new_depth, new_kept)
+    } else {
+      expect after_step(plot, id, step) fails _
+    }
+
+    expect plot.ground.remaining(:coffin) == depth and plot.free(:coffin) == depth - kept
+  }
+}
+
+fn after_step(plot: Plot, id: Int, step: Step) -> Plot {
+  oldest = plot.promises.first()
+  match step {
+    :keep => plot.with_promise(Promise { ..may, id })
+    :release => plot.without_promise(oldest)
+    :bury(number, was_promised) =>
+      plot.with_burial(burial_of(if was_promised { oldest } else { none }, level(number)))
+  }
+}

@@ -1,11 +1,12 @@
 import calls { Seen }
 import server/access_test { Customer }
+import server/request_search
 import server/scenarios { anonymous }
 import server/two_worlds
 import ../share/ground { level }
 import ./account { joined, signed_in }
 import ./burials
-import ./cemetery { burial_of, details }
+import ./cemetery { burial_of, details, open_cemetery }
 import ./grave { Details }
 import ./main { play }
 import ./people { invited }
@@ -36,7 +37,34 @@ test "only staff can tell what a member's email address is" with scenarios {
       () => admin.post_call(Server.people.invite("Ann", "ann@example.com", :member)),
       () => admin.post_call(Server.people.invite("Ann", "amy@example.com", :member)),
     )
+
+    expect bo.send(Server.requests.withdraw("a-grave", 1)) fails e and e.kind is :forbidden
   })
+}
+
+test "another holder can't tell that a place has been kept in a grave" with scenarios {
+  set_time_limit(5m)
+  two_worlds.run(play, worlds => {
+    (c, (bo, bo_id)) = (open_cemetery(), invited("bo"))
+    own_id = c.sam.send(Server.graves.register(details("B 1", 2, 0)))
+    c.sam.send(Server.holders.change(own_id, Seen.of(1), bo_id, ""))
+    _ = worlds.secretly(
+      owner: c.ann,
+      outsiders: [bo, anonymous()],
+      () => c.ann.post_call(Server.promises.keep(c.id, "May", "My sister", :coffin)),
+    )
+
+    expect bo.send(Server.promises.keep(c.id, "May", "", :coffin)) fails e and e.kind is :not_found
+    expect bo.send(Server.promises.release(c.id, 3, "")) fails e and e.kind is :not_found
+    expect bo.send(Server.requests.decline(c.id, 3)) fails e and e.kind is :not_found
+    expect bo.send(Server.requests.withdraw(c.id, 3)) fails e and e.kind is :forbidden
+  })
+}
+
+test "no request breaks a rule, or makes the server panic" (seed: request_search.Seed)
+    with scenarios {
+  set_time_limit(10m)
+  request_search.run(play, seed, set_up_users)
 }
 
 // List what a lower role may use after `except`, so that a route that's added later is refused too.
@@ -59,6 +87,8 @@ fn set_up_users(name: Str) -> Customer {
   holder.send(Server.promises.keep(id, "May {name}", "", :coffin))
   promise_id = holder.send(Server.graves.one(id)).plot.promises[0].id
   clerk.send(Server.requests.ask(id, promise_id, "For {name}"))
+  holder.send(Server.requests.decline(id, holder.send(Server.graves.one(id)).requests[0].id))
+  clerk.send(Server.requests.ask(id, promise_id, "Again for {name}"))
 
   Customer {
     people: [holder],

@@ -1,6 +1,11 @@
 // Scenes run the real main on a simulated network, disk and clock.
+import test_tabs { open_tab }
 import server/scenarios
+import ../share/ground { level }
 import ./account { joined }  // so that stet eval has it
+import ./cemetery { details, open_cemetery, promised_burial }
+import ./requests
+import ./graves
 
 // Starts the server and runs a scene. Put any settings that the server needs here, as in "LIMIT=5".
 pub fn play(scene: fn()) {
@@ -13,4 +18,25 @@ pub fn play(scene: fn()) {
   ]
 
   scenarios.run(main, settings: settings, scene)
+}
+
+test "the server starts with no settings and no data, and lets nobody in"
+    with scenarios, test_tabs {
+  scenarios.run(main, () => {
+    tab = open_tab("/")
+    expect tab.is_visible("Sign in") and not tab.is_visible("Create an account")
+  })
+}
+
+test "a grave and its history are the same after a restart" with scenarios {
+  play(() => {
+    c = open_cemetery()
+    c.sam.send(c.burying(promised_burial(c.keep("May", :coffin), level(2))))
+    c.sam.send(Server.requests.ask(c.id, c.keep("Tom", :coffin).id, "Is he sure?"))
+    (grave, entries) = (c.grave(), c.ann.send(Server.graves.history_of(c.id)))
+    scenarios.kill()
+    scenarios.start([])
+    expect c.grave() == grave and c.ann.send(Server.graves.history_of(c.id)) == entries
+    expect c.sam.send(Server.graves.register(details("a1", 1, 0))) fails e and e.kind is :invalid
+  })
 }
