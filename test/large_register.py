@@ -1,0 +1,77 @@
+#!/usr/bin/env python3
+"""Fills the built server with a large cemetery's graves, and checks the register's answers."""
+import http.client
+import json
+import os
+import subprocess
+import tempfile
+import time
+from concurrent.futures import ThreadPoolExecutor
+
+GRAVES = 10_000
+CLERKS = 8
+PORT = int(os.environ["PORT"])
+ADMIN = {"email": "admin@example.com", "password": "a-long-password"}
+
+
+class Clerk:
+    def __init__(self, cookie=""):
+        self.connection = http.client.HTTPConnection("127.0.0.1", PORT, timeout=60)
+        self.cookie = cookie
+
+    def call(self, export, **arguments):
+        headers = {"content-type": "application/json", "cookie": self.cookie}
+        self.connection.request("POST", f"/_calls/{export}", json.dumps(arguments), headers)
+        reply = self.connection.getresponse()
+        body = reply.read()
+        assert reply.status == 200, (export, reply.status, body)
+        if cookies := reply.headers.get_all("set-cookie"):
+            self.cookie = "; ".join(cookie.split(";")[0] for cookie in cookies)
+        return json.loads(body)
+
+
+def signed_in():
+    """Waits for the server to start, and returns the admin's cookie."""
+    for _ in range(300):
+        try:
+            clerk = Clerk()
+            clerk.call("account/sign_in", **ADMIN)
+            return clerk.cookie
+        except ConnectionRefusedError:
+            time.sleep(0.1)
+    raise TimeoutError("the server didn't start")
+
+
+def register_share(cookie, first):
+    clerk = Clerk(cookie)
+    for number in range(first, GRAVES, CLERKS):
+        capacity = {"levels": 6, "urn_places": 12}
+        details = {"reference": f"A {number}", "family": f"Family{number}x", "location": ""}
+        clerk.call("graves/register", details={**details, "capacity": capacity})
+
+
+def check_register():
+    cookie = signed_in()
+    with ThreadPoolExecutor(CLERKS) as pool:
+        list(pool.map(lambda first: register_share(cookie, first), range(CLERKS)))
+
+    clerk, began = Clerk(cookie), time.monotonic()
+    listing = clerk.call("register/list", query={"sort": "-reference"})
+    print(f"Listing {GRAVES} graves took {time.monotonic() - began:.2f} s.")
+    assert listing["page"]["rows"][0]["reference"] == f"A {GRAVES - 1}"
+    assert listing["totals"]["free_levels"] == 6 * GRAVES
+
+    found = clerk.call("register/list", query={"search": "family4321x"})
+    assert [row["reference"] for row in found["page"]["rows"]] == ["A 4321"]
+
+
+with tempfile.TemporaryDirectory() as folder:
+    settings = {"DATA": f"{folder}/data", "ADMIN_EMAIL": ADMIN["email"], "ADMIN_PASSWORD": ADMIN["password"]}
+    server = subprocess.Popen(
+        [os.environ["PROGRAM"]], env={**os.environ, **settings}, stdout=subprocess.DEVNULL, stderr=subprocess.DEVNULL
+    )
+    try:
+        check_register()
+    finally:
+        server.terminate()
+        server.wait()
