@@ -228,6 +228,19 @@ test "a form that a colleague's burial has moved to another place isn't sent unr
   })
 }
 
+test "staff who type a promised person's name are told that it won't use their place"
+    with test_tabs {
+  play(() => {
+    c = open_cemetery()
+    _ = c.keep("May Hale", :coffin)
+    tab = c.sam.open_tab("/graves/{c.id}/burial")
+    tab.click("Someone else, in a coffin level 2 free")
+    expect not tab.has_text(css("form"), "A place is kept under this name.")
+    tab.type("Their full name", "may hale")
+    expect tab.has_text(css("form"), "A place is kept under this name.")
+  })
+}
+
 test "a holder isn't offered the burial form, and can't open it" with test_tabs {
   play(() => {
     c = open_cemetery()

@@ -60,6 +60,7 @@ test "a grave's drawing, figures, lists and history say what has happened" with 
     (_, _) = (c.keep("Tom", :coffin), c.keep("Ida", :urn))
 
     tab = c.ann.open_tab("/")
+    expect tab.is_visible("Kept for: Tom, Ida.") and tab.is_visible("2 of 5")
     tab.click("Open grave A 1")
     expect tab.texts(css(".level"))
       == ["1 Free", "2 Kept for Tom", "3 May 2020", "4 Closed off", "5 Joe 1988"]

@@ -45,6 +45,15 @@ test "the totals leave out closed and promised places, and ignore the search" {
   })
 }
 
+test "a grave whose last places are promised isn't called full" {
+  play(() => {
+    c = three_graves()
+    (_, _) = (c.keep("Ida", :urn), c.keep("Kit", :urn))
+    expect references(c, Query { filter: "status:all_promised" }) == ["A 1"]
+    expect references(c, Query { filter: "status:has_room" }) == ["A 10"]
+  })
+}
+
 // ## Through the page
 
 test "staff see each grave's free places and the totals, and can search" with test_tabs {
