@@ -18,6 +18,18 @@ pub fn Plot.has_room_for_promises(self) -> Bool {
   @promised(:coffin) <= @ground.remaining(:coffin) and @promised(:urn) <= @ground.remaining(:urn)
 }
 
+// The server's rule and the code both go by has_room_for_promises, so this says what it has to
+// mean. Above all, nobody is promised a level that could only be reached by lifting a coffin.
+pub proof fn promises_can_be_kept(plot: Plot, kind: Kind, burial: Burial) {
+  require plot.has_room_for_promises()
+
+  spec promised = plot.promises.count(promise => promise.kind == kind)
+  claim promised <= plot.ground.remaining(kind)
+  claim if kind is :coffin and burial.place.kind is :coffin and plot.ground.burials.has(burial) {
+    promised < burial.place.number
+  }
+}
+
 // Whether each of the earlier promises is still kept, has been fulfilled, or is the one released.
 // Only claims and the server's rules call this, so it's a second opinion on the code below.
 pub fn Plot.honors(self, earlier: Plot, released: Promise?) -> Bool {

@@ -8,7 +8,7 @@ import ./history { Entry }
 import ./roles { Role }
 import ./state { State }
 
-// Who is asking. Only this module can make one, so nobody can ask as someone else.
+// Who is asking. Only this module can make one.
 pub check Caller { pub readonly id: Text, rank: Int }
 
 pub fn reader(user: User) -> Caller { Caller { id: user.id, rank: user.role } }
