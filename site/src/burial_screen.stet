@@ -71,6 +71,7 @@ view BurialForm(grave: ShownGrave, today: time.Date) {
       if @place is some(place) and @forecast is some(forecast) and forecast.shortfall > 0 {
         <PromiseWarning grave={grave} place={place} forecast={forecast}/>
       }
+      // allow(unchecked-edit): This adds a burial, and only suggests a name and today's date.
       <form on.submit={await record(form)}>
         if @place is some(place) and @forecast is some(forecast) {
           if forecast.shortfall == 0 and not forecast.closed_levels.is_empty() {

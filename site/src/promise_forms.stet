@@ -14,6 +14,7 @@ pub view KeepDialog(grave: ShownGrave, on.close) {
   var first_free = Kind.all.first_where(kind => grave.plot.free(kind) > 0)
 
   <dialog.Dialog aria-label="Keep a place" on.close={on.close()}>
+    // allow(unchecked-edit): This adds a promise, and only suggests a kind that has room.
     <form
       on.submit={
         await Server.promises.keep(grave.id, form)
