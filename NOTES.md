@@ -34,7 +34,8 @@
 - **A holder** sees their graves, with the burials, promises and history of each. They keep places,
   release them, and may decline a request for a release.
 - **Staff** see every grave. They register and amend graves, name the holder of a grave that has no
-  holder and no promises, record burials, ask holders for releases, and invite and disable holders.
+  holder and no promises, record and correct burials, ask holders for releases, and invite and
+  disable holders.
 - **An admin** is staff who may also transfer a grave, strike out a burial and give roles.
 - Someone on the staff may hold their own family's grave, if a colleague names them.
 - Nobody joins by themselves. A visitor sees only the sign-in form.
@@ -43,15 +44,18 @@
 - A grave has up to 6 coffin levels and up to 12 urn places, and at least one place in all.
 - Levels are numbered from the surface down, so level 1 is the shallowest.
 - No two graves have the same plot reference, whatever its capitals or spaces.
-- A grave has one holder, or none on record. Its promises stay when it's transferred, and the former
-  holder can no longer see it.
+- A grave's size can be amended, but not so that a burial or a promise loses its place.
+- A grave has one holder, or none on record. A transfer needs a reason. The promises stay, the new
+  holder sees the whole history, and the former one sees nothing.
+- The register's totals count only free places, which are neither closed off nor promised.
 - An invitation can't be deleted while the person holds a grave, and a disabled account can't be
   given one.
 
 ### Promises
 - A promise is for a coffin level or an urn place, and not for a particular one. The drawing puts
-  promises in the deepest open levels, oldest first.
-- A name has one promise in a grave. A namesake is told apart by a middle name or a year of birth.
+  promises in the deepest open levels, in the order that they're listed.
+- A holder can't keep a second place in a grave under the same name. A namesake is told apart by a
+  middle name or a year of birth.
 - A promise is only fulfilled by the kind of burial that it was for. If someone who was promised a
   coffin level is cremated, their urn takes a free place, and the holder releases the level.
 - A request for a release changes nothing until the holder answers it. Staff may withdraw one, or
@@ -64,6 +68,8 @@
   that those will be lost.
 - A burial can't be dated in the future, nor a coffin before the one beneath it. So old burials are
   entered deepest first.
+- Staff may correct a burial's date, and its name unless it fulfilled a promise. Its place can't be
+  corrected, so that takes a strike-out.
 - Striking out is for an entry that was made in error, and needs a reason. It reopens the place, and
   restores the promise that the burial had fulfilled. A coffin with another above it can't be struck
   out until that one has been.
