@@ -51,7 +51,10 @@ pub fn Capacity.has(self, place: Place) -> Bool { place.number <= @of_kind(place
 
 // Gives the levels from the top down, or the urn places in order.
 pub fn Capacity.places(self, kind: Kind) -> List<Place> {
-  place_numbers.map(number => Place { kind, number }).filter(place => @has(place))
+  claim result.size == @of_kind(kind)
+  claim every i, place in result { place.kind == kind and place.number == i + 1 }
+
+  place_numbers[..@of_kind(kind)].map(number => Place { kind, number })
 }
 
 pub fn Place.label(self) -> Text {
@@ -106,8 +109,33 @@ spec fn Ground.open_count(self, kind: Kind) -> Int {
 
 pub fn Ground.is_full(self) -> Bool { @remaining(:coffin) + @remaining(:urn) == 0 }
 
+// Gives each place that's counted as remaining, from the top down.
 pub fn Ground.open_places(self, kind: Kind) -> List<Place> {
-  @capacity.places(kind).filter(place => @is_open(place))
+  claim result.size == @remaining(kind)
+  claim every place: Place {
+    result.has(place) == (place.kind == kind and @is_open(place))
+  }
+
+  claim every i in 0..result.size {
+    every j in 0..i { result[j].number < result[i].number }
+  }
+
+  var open = List<Place>()
+  for i, number in place_numbers {
+    invariant open.size == place_numbers[..i].count(it => @is_open(Place { kind, number: it }))
+    invariant every place: Place {
+      open.has(place) == (place.kind == kind and place.number <= i and @is_open(place))
+    }
+
+    invariant every place in open { place.number <= i }
+    invariant every k in 0..open.size {
+      every j in 0..k { open[j].number < open[k].number }
+    }
+
+    if @is_open(Place { kind, number }) { open.push(Place { kind, number }) }
+  }
+
+  open
 }
 
 pub fn Ground.burial(self, id: Int) -> Burial {
@@ -182,4 +210,32 @@ pub proof fn other_kind_is_untouched(ground: Ground, burial: Burial) {
 pub proof fn unused_grave_has_every_place(capacity: Capacity) {
   claim Ground { capacity }.remaining(:coffin) == capacity.levels
   claim Ground { capacity }.remaining(:urn) == capacity.urn_places
+}
+
+// Staff are told of exactly the places that a burial would put out of reach, apart from its own.
+pub proof fn closed_levels_are_exact(ground: Ground, burial: Burial, place: Place) {
+  spec is_lost = ground.is_open(place) and not ground.with_burial(burial).is_open(place)
+  claim ground.levels_closed_by(burial.place).has(place) == (is_lost and place != burial.place)
+
+  filter_is(ground.open_places(:coffin), level => level.is_beneath(burial.place))
+  prove ground.with_burial(burial).is_open(place)
+    == (ground.is_open(place) and place != burial.place and not place.is_beneath(burial.place))
+}
+
+// A burial costs its own place and the levels that staff are told of, and no more.
+pub proof fn no_depth_is_lost_unannounced(ground: Ground, burial: Burial) {
+  require ground.is_open(burial.place)
+
+  spec kind = burial.place.kind
+  claim ground.levels_closed_by(burial.place).size
+    == ground.remaining(kind) - ground.with_burial(burial).remaining(kind) - 1
+
+  open = ground.open_places(:coffin)
+  if kind is :coffin {
+    coffin_leaves_the_levels_above(ground, burial)
+    prove open.size <= 6
+    prove every i, level in open { level.kind is :coffin and level.number == i + 1 }
+  } else {
+    urn_takes_one_place(ground, burial)
+  }
 }

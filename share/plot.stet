@@ -86,6 +86,17 @@ pub fn Plot.without_promise(self, released: Promise?) -> Plot {
 pub data Forecast { after: Plot, closed_levels: List<Place>, shortfall: Int }
 
 pub fn Plot.forecast(self, burial: Burial) -> Forecast {
+  claim result.closed_levels == @ground.levels_closed_by(burial.place)
+  claim result.after == @after(burial)
+
+  // The holder is asked for no more releases than are needed.
+  spec kind = burial.place.kind
+  claim result.shortfall == max(
+    0,
+    @promises.count(it => it.kind == kind and burial.promise != it)
+      - @ground.with_burial(burial).remaining(kind),
+  )
+
   after = @after(burial)
   shortfall = max(0, -after.free(burial.place.kind))
   Forecast { after, closed_levels: @ground.levels_closed_by(burial.place), shortfall }
@@ -122,6 +133,21 @@ pub fn Plot.with_burial(self, burial: Burial) -> Plot {
   }
 
   @after(burial).checked()
+}
+
+// A burial in an open place is accepted exactly when there's no warning of a shortfall, and then
+// leaves the grave as it was forecast.
+pub proof fn burial_goes_as_forecast(plot: Plot, burial: Burial) {
+  require plot.has_room_for_promises() and plot.ground.is_open(burial.place)
+  require if burial.promise is some(promise) {
+    promise.name == burial.name and promise.kind == burial.place.kind
+  }
+
+  spec forecast = plot.forecast(burial)
+  claim if forecast.shortfall == 0 { plot.with_burial(burial) == forecast.after }
+  claim if plot.with_burial(burial) returns _ { forecast.shortfall == 0 }
+
+  warning_is_exact(plot, burial)
 }
 
 pub fn Plot.with_correction(self, was: Burial, now: Burial) -> Plot {

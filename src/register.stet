@@ -4,6 +4,8 @@ import text_search
 import extra/data_table { Query, ServerPage }
 import extra/text_order
 import server/backend { Staff }
+import ../share/ground { Kind }
+import ../share/plot { Plot }
 import ../share/section { Use }
 import ./access { Visible }
 import ./account
@@ -40,8 +42,7 @@ pub data Totals { graves: Int, free_levels: Int, free_urn_places: Int, promised:
 pub data Listing { page: ServerPage<Row>, totals: Totals }
 
 export query list(staff: Staff, db: State, query: Query) -> Listing {
-  var rows = access.all_graves(db, staff).map(seen => row_for(db, seen))
-  totals = totals_of(rows)
+  var (rows, totals) = survey(db, access.all_graves(db, staff))
 
   (words, statuses) = (query.search_words(), query.filter_values("status"))
   rows.retain(
@@ -51,7 +52,35 @@ export query list(staff: Staff, db: State, query: Query) -> Listing {
   Listing { page: query.page_of(rows), totals }
 }
 
+// Gives a row for each of these graves, and their totals.
+fn survey(db: State, graves: [Visible]) -> (List<Row>, Totals) {
+  claim result.1.graves == graves.size
+  claim result.1.free_levels == graves.sum(seen => free_places(seen.grave.plot, :coffin))
+  claim result.1.free_urn_places == graves.sum(seen => free_places(seen.grave.plot, :urn))
+  claim result.1.promised == graves.sum(seen => kept_places(seen.grave.plot))
+
+  rows = graves.map(seen => row_for(db, seen))
+  totals = totals_of(rows)
+  (rows, totals)
+}
+
+// The places that remain, and that nobody has been promised.
+spec fn free_places(plot: Plot, kind: Kind) -> Int {
+  max(0, plot.ground.remaining(kind) - plot.promised(kind))
+}
+
+spec fn kept_places(plot: Plot) -> Int {
+  min(plot.promised(:coffin), plot.ground.remaining(:coffin))
+    + min(plot.promised(:urn), plot.ground.remaining(:urn))
+}
+
 fn row_for(db: State, seen: Visible) -> Row {
+  claim result.levels.count(use => use is :free) == free_places(seen.grave.plot, :coffin)
+  claim result.urns.count(use => use is :free) == free_places(seen.grave.plot, :urn)
+  claim result.count(:kept) == kept_places(seen.grave.plot)
+  claim result.levels == section.slots(seen.grave.plot, :coffin).map(slot => slot.use)
+  claim result.urns == section.slots(seen.grave.plot, :urn).map(slot => slot.use)
+
   plot = seen.grave.plot
   Row {
     id: seen.id,
