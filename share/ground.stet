@@ -155,6 +155,22 @@ pub fn Ground.keeps_places_of(self, earlier: Ground) -> Bool {
   earlier.burials.all(burial => @burials.any(it => it.place == burial.place))
 }
 
+// Whether each burial is one of the earlier ones, in the same place and tied to the same promise.
+pub fn Ground.moves_nobody_in(self, earlier: Ground) -> Bool {
+  @burials.all(burial => earlier.burials.any(it => {
+    it.id == burial.id and it.place == burial.place and it.promise == burial.promise
+  }))
+}
+
+// Whether each burial is in a place of its own, and not beneath one that was recorded before it.
+pub fn lie_in_order(burials: [Burial]) -> Bool {
+  every i, later in burials {
+    every j in 0..i {
+      later.place != burials[j].place and not later.place.is_beneath(burials[j].place)
+    }
+  }
+}
+
 pub fn Ground.burial_at(self, place: Place) -> Burial? {
   @burials.first_where(burial => burial.place == place)
 }
@@ -237,5 +253,16 @@ pub proof fn no_depth_is_lost_unannounced(ground: Ground, burial: Burial) {
     prove every i, level in open { level.kind is :coffin and level.number == i + 1 }
   } else {
     urn_takes_one_place(ground, burial)
+  }
+}
+
+pub proof fn order_survives_removal(burials: [Burial], struck: Burial) {
+  claim if lie_in_order(burials) { lie_in_order(burials.filter(burial => burial != struck)) }
+
+  if burials.last() is some(last) {
+    earlier = burials[..burials.size - 1]
+    order_survives_removal(earlier, struck)
+    filter_join(earlier, [last], burial => burial != struck)
+    filter_is(earlier, burial => burial != struck)
   }
 }

@@ -151,8 +151,14 @@ pub proof fn burial_goes_as_forecast(plot: Plot, burial: Burial) {
 }
 
 pub fn Plot.with_correction(self, was: Burial, now: Burial) -> Plot {
-  require was.place == now.place
-  claim if succeeds { result.ground.keeps_places_of(@ground) }
+  require was.id == now.id and was.place == now.place and was.promise == now.promise
+  claim if succeeds {
+    result.ground.keeps_places_of(@ground) and result.ground.moves_nobody_in(@ground)
+  }
+
+  claim if succeeds and ground.lie_in_order(@ground.burials) {
+    ground.lie_in_order(result.ground.burials)
+  }
 
   burials = @ground.burials.map(burial => if burial == was { copy now } else { copy burial })
   Plot { ..self, ground: Ground { ..@ground, burials } }.checked()
@@ -160,12 +166,17 @@ pub fn Plot.with_correction(self, was: Burial, now: Burial) -> Plot {
 
 // Undoes a burial that was recorded in error, and restores the promise that it had fulfilled.
 pub fn Plot.without_burial(self, struck: Burial) -> Plot {
+  claim if succeeds and ground.lie_in_order(@ground.burials) {
+    ground.lie_in_order(result.ground.burials)
+  }
+
   if @ground.burials.any(other => struck.place.is_beneath(other.place)) {
     fail calls.invalid("There's a burial above this one, which has to be struck out first.")
   }
 
   var plot = copy self
-  plot.ground.burials.retain(burial => burial != struck)
+  plot.ground.burials = @ground.burials.filter(burial => burial != struck)
+  proof ground.order_survives_removal(@ground.burials, struck)
   if struck.promise is some(promise) { plot.promises.push(promise) }
   plot.checked()
 }

@@ -6,6 +6,7 @@ import server/members
 import server/private_rows { Private }
 import server/saved_state { Tx }
 import server/store
+import ../share/ground
 import ../share/plot { Plot }
 import ./grave { Grave }
 import ./history { Entry, Event }

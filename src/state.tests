@@ -30,7 +30,10 @@ fn role_of(user_id: Str) -> Role {
 
 // Returns the name of the rule that stops this edit, or "" if it's allowed.
 fn broken_by(user_id: Str, make_edit: fn(edit State, Tx)) -> Text {
-  before = sample_state()
+  broken_from(sample_state(), user_id, make_edit)
+}
+
+fn broken_from(before: State, user_id: Str, make_edit: fn(edit State, Tx)) -> Text {
   var after = copy before
   var tx = saved_state.fake_tx(user_id, Moment.epoch(), role_of(user_id).rank())
   make_edit(edit after, tx)
@@ -108,6 +111,93 @@ test "a promise isn't fulfilled by burying someone else" {
   changed = Grave { ..hale, plot: Plot { ground: hale.plot.ground.with_burial(burial) } }
   rule = broken_by("sam", (current, tx) => current.save(tx, "hale", changed, any_event))
   expect if name == "May" { rule == "" } else { rule.contains("recorded release") }
+}
+
+const joe = Burial { id: 2, name: "Joe", date: day("1990-01-01"), place: level(3) }
+
+const may_buried = Burial {
+  id: 3,
+  name: "May",
+  date: day("2020-05-01"),
+  place: level(2),
+  promise: may,
+}
+
+// The promises and burials of Ann's grave.
+data Contents { promises: List<Promise> = [], burials: List<Burial> = [] }
+
+fn fill(edit current: State, tx: Tx, contents: Contents, event: Event) {
+  var hale = stored(current, "hale")
+  hale.plot.promises = contents.promises
+  hale.plot.ground.burials = contents.burials
+  current.save(tx, "hale", hale, event)
+}
+
+// Returns the rule that stops an admin from making this change to Ann's grave.
+fn broken_between(was: Contents, now: Contents, event: Event) -> Text {
+  var before = sample_state()
+  fill(edit before, saved_state.fake_tx("sam", Moment.epoch()), was, any_event)
+  broken_from(before, "admin", (current, tx) => fill(edit current, tx, now, event))
+}
+
+test "a correction can't give a promised burial another name, or drop its promise" {
+  was = Contents { burials: [may_buried] }
+  redated = Burial { ..may_buried, date: day("2020-06-01") }
+  expect broken_between(
+    was,
+    Contents { burials: [redated] },
+    :corrected(was: may_buried, now: redated),
+  ) == ""
+
+  now = each(
+    Burial { ..may_buried, name: "Kit" },
+    Burial { ..may_buried, promise: none },
+    Burial { ..may_buried, name: "Kit", promise: Promise { ..may, name: "Kit" } },
+  )
+  expect broken_between(was, Contents { burials: [now] }, :corrected(was: may_buried, now: now))
+    .contains("buried as promised")
+}
+
+test "a strike-out has to restore the promise" {
+  (was, event) =
+    (Contents { burials: [may_buried] }, Event.struck_out(burial: may_buried, reason: ""))
+  expect broken_between(was, Contents { promises: [may] }, event) == ""
+  expect broken_between(was, Contents {}, event).contains("gets their promise back")
+}
+
+test "a burial only fulfills a promise that was being kept, and uses it up" {
+  (kept, event) = (Contents { promises: [may] }, Event.buried(burial: may_buried, levels_closed: 1))
+  expect broken_between(kept, Contents { burials: [may_buried] }, event) == ""
+  expect broken_between(Contents {}, Contents { burials: [may_buried] }, event)
+    .contains("was being kept")
+  expect broken_between(kept, Contents { ..kept, burials: [may_buried] }, event)
+    .contains("was being kept")
+}
+
+test "a promise can't be ended by pinning it on an old burial" {
+  relabeled = Burial { ..joe, name: "May", promise: may }
+  (was, now) = (Contents { promises: [may], burials: [joe] }, Contents { burials: [relabeled] })
+  expect broken_between(was, now, :corrected(was: joe, now: relabeled))
+    == "a burial's place and promise never change"
+}
+
+test "a burial isn't moved, even by an admin" {
+  kit = Burial { ..joe, id: 3, name: "Kit", place: level(2) }
+  moved = Burial { ..kit, place: each(level(1), level(3)) }
+  burials: List<Burial> =
+    each([joe, copy moved], [copy moved], [Burial { ..joe, place: level(2) }, copy moved])
+  expect broken_between(
+    Contents { burials: [joe, kit] },
+    Contents { burials },
+    :corrected(was: kit, now: moved),
+  ) == "a burial's place and promise never change"
+}
+
+test "no two people lie in one place, and nobody beneath an earlier burial" {
+  kit = Burial { ..joe, id: 3, name: "Kit", place: level(2) }
+  burials: List<Burial> = each([joe, Burial { ..joe, name: "Kit" }], [copy kit, joe])
+  expect broken_between(Contents { burials: [joe, kit] }, Contents { burials }, any_event)
+    .contains("no two people")
 }
 
 test "nobody is buried in a place that's taken, or beneath a burial" {

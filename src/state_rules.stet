@@ -32,11 +32,27 @@ pub State is saved_state.Stored {
     )
     proved require kept
 
+    fulfilled = tx.keeps_rule(
+      "someone buried as promised keeps their place, or gets their promise back",
+      keeps_fulfilled_promises(before, after),
+    )
+    proved require fulfilled
+
+    claimed = tx.keeps_rule(
+      "a burial only fulfills a promise that was being kept for that person",
+      fulfills_kept_promises(before, after),
+    )
+    proved require claimed
+
     placed = tx.keeps_rule(
       "nobody is buried in a place that's taken, or beneath a burial",
       uses_open_places(before, after),
     )
     proved require placed
+
+    unmoved =
+      tx.keeps_rule("a burial's place and promise never change", moves_no_burial(before, after))
+    proved require unmoved
 
     recorders =
       tx.keeps_rule("only staff record a burial", is_staff(tx) or keeps_ground(before, after))
@@ -75,12 +91,21 @@ pub State is saved_state.Stored {
     )
     proved require room
 
-    inside = stays_true(
-      before,
-      after,
-      plot => plot.ground.burials.all(it => plot.ground.capacity.has(it.place)),
+    inside = checks.keeps_rule(
+      "every burial is in a place that the grave has",
+      stays_true(
+        before,
+        after,
+        plot => plot.ground.burials.all(it => plot.ground.capacity.has(it.place)),
+      ),
     )
-    checks.guard_rule("every burial is in a place that the grave has", inside)
+    proved require inside
+
+    apart = checks.keeps_rule(
+      "no two people lie in one place, and nobody beneath an earlier burial",
+      stays_true(before, after, plot => ground.lie_in_order(plot.ground.burials)),
+    )
+    proved require apart
   }
 }
 
@@ -118,16 +143,41 @@ fn keeps_promises(before: State, after: State, tx: Tx) -> Bool {
   })
 }
 
-// A change that adds a burial adds just one, in a place that was open. Any other uses no new place.
+// Without this, a correction or a strike-out could give a promised place away with no release.
+fn keeps_fulfilled_promises(before: State, after: State) -> Bool {
+  every_edit(before, after, (_, was, now) => was.plot.ground.burials.all(burial => {
+    promise = burial.promise else return true
+    now.plot.promises.has(promise) or now.plot.ground.burials.any(it => {
+      it.promise == promise and it.name == burial.name and it.place == burial.place
+    })
+  }))
+}
+
+// Without this, staff could invent a promise for a strike-out to restore.
+fn fulfills_kept_promises(before: State, after: State) -> Bool {
+  every_edit(before, after, (_, was, now) => {
+    added = now.plot.ground.burials.get(was.plot.ground.burials.size) else return true
+    promise = added.promise else return true
+    was.plot.promises.has(promise)
+      and not now.plot.promises.has(promise)
+      and (added.name, added.place.kind) == (promise.name, promise.kind)
+  })
+}
+
+// A change that adds a burial adds just one, in a place that was open, and leaves the rest alone.
 fn uses_open_places(before: State, after: State) -> Bool {
   every_edit(before, after, (_, was, now) => {
     (earlier, later) = (was.plot.ground.burials, now.plot.ground.burials)
-    if later.size > earlier.size {
-      added = later[earlier.size]
-      later == earlier + [added] and was.plot.ground.is_open(added.place)
-    } else {
-      later.all(burial => earlier.any(it => it.place == burial.place))
-    }
+    added = later.get(earlier.size) else return true
+    later == earlier + [added] and was.plot.ground.is_open(added.place)
+  })
+}
+
+// Any other change leaves each burial that stays where it was, and tied to the same promise.
+fn moves_no_burial(before: State, after: State) -> Bool {
+  every_edit(before, after, (_, was, now) => {
+    (earlier, later) = (was.plot.ground, now.plot.ground)
+    later.burials.size > earlier.burials.size or later.moves_nobody_in(earlier)
   })
 }
 
