@@ -42,7 +42,12 @@ export mutation withdraw(_: Staff, edit db: State, edit tx: Tx, id: Text, reques
 export mutation decline(edit db: State, edit tx: Tx, id: Text, request_id: Int) {
   var changed = access.grave_to(:release, db, tx, id)
   at = find_waiting(changed, request_id)
+  spec asked = changed.requests
   changed.requests[at].is_declined = true
+  prove every i, request in asked {
+    changed.requests[i] == if i == at { Request { ..request, is_declined: true } } else { request }
+  }
+
   db.save(tx, id, changed, :request_declined(changed.plot.promise(changed.requests[at].promise_id)))
 }
 

@@ -8,7 +8,7 @@ import server/saved_state { Tx }
 import server/store
 import ../share/ground
 import ../share/plot { Plot }
-import ./grave { Grave }
+import ./grave { Grave, Request }
 import ./history { Entry, Event }
 import ./roles { Role }
 

@@ -81,6 +81,10 @@ test "a new grave is empty" {
   used = Grave { ..stored(sample_state(), each("hale", "spare")), reference: "A 3" }
   expect broken_by("admin", (current, tx) => current.save(tx, "new", used, any_event))
     == "a new grave is empty"
+
+  with_request = Grave { ..Grave(details("A 3", 3, 2)), requests: [declined] }
+  expect broken_by("admin", (current, tx) => current.save(tx, "new", with_request, any_event))
+    == "a new grave is empty"
 }
 
 test "only the holder promises a place" {
@@ -228,6 +232,49 @@ test "only an admin transfers a grave, and nobody takes one for themselves" {
   )
   expect broken_by(user_id, (current, tx) => give(edit current, tx, id, holder_id))
     .contains("only an admin transfers")
+}
+
+const waiting = Request { id: 2, promise_id: 1, reason: "Rock" }
+const declined = Request { ..waiting, is_declined: true }
+
+fn set_requests(edit current: State, tx: Tx, requests: List<Request>, event: Event) {
+  current.save(tx, "hale", Grave { ..stored(current, "hale"), requests }, event)
+}
+
+// Returns the rule that stops this change to the requests about May's place.
+fn broken_by_requests(user_id: Str, was: List<Request>, now: List<Request>, event: Event) -> Text {
+  var before = sample_state()
+  set_requests(edit before, saved_state.fake_tx("sam", Moment.epoch()), was, any_event)
+  broken_from(before, user_id, (current, tx) => set_requests(edit current, tx, now, event))
+}
+
+test "only staff ask for a release, and only about a place that's kept" {
+  asking = Event.release_asked(promise: may, reason: "Rock")
+  expect broken_by_requests("sam", [], [waiting], asking) == ""
+  expect broken_by_requests("ann", [], [waiting], asking).contains("only staff ask")
+  expect broken_by_requests("sam", [], [Request { ..waiting, promise_id: 9 }], asking)
+    .contains("only staff ask")
+}
+
+test "only the holder declines, and only what was asked" {
+  declining = Event.request_declined(may)
+  expect broken_by_requests("ann", [waiting], [declined], declining) == ""
+  expect broken_by_requests(each("admin", "bo"), [waiting], [declined], declining)
+    .contains("only the holder declines")
+  expect broken_by_requests("ann", [], [declined], declining).contains("only the holder declines")
+}
+
+test "only staff withdraw a request, and they can't erase a refusal without asking again" {
+  (withdrawing, again) = (Event.request_withdrawn(may), Request { ..waiting, id: 3 })
+  expect broken_by_requests("sam", [waiting], [], withdrawing) == ""
+  expect broken_by_requests("ann", [waiting], [], withdrawing).contains("a request stands")
+  expect broken_by_requests("admin", [declined], [], withdrawing).contains("a request stands")
+  expect broken_by_requests(
+    "sam",
+    [declined],
+    [again],
+    :release_asked(promise: may, reason: "Rock"),
+  ) == ""
 }
 
 test "every change to a grave is in its history, and no grave is deleted" {

@@ -70,6 +70,18 @@ pub State is saved_state.Stored {
     )
     proved require transfers
 
+    asked = tx.keeps_rule(
+      "only staff ask for a release, and only the holder declines",
+      has_fair_requests(before, after, tx),
+    )
+    proved require asked
+
+    standing = tx.keeps_rule(
+      "a request stands until it's answered or withdrawn, and a refusal until staff ask again",
+      keeps_requests(before, after, tx),
+    )
+    proved require standing
+
     recorded = tx.keeps_rule(
       "every change to a grave is in its history, and no grave is deleted",
       is_recorded(before, after, tx),
@@ -120,7 +132,9 @@ fn begins_empty(before: State, after: State) -> Bool {
   every_new_grave(
     before,
     after,
-    grave => grave.plot.promises.is_empty() and grave.plot.ground.burials.is_empty(),
+    grave => grave.plot.promises.is_empty()
+      and grave.plot.ground.burials.is_empty()
+      and grave.requests.is_empty(),
   )
 }
 
@@ -194,6 +208,32 @@ fn has_fair_transfers(before: State, after: State, tx: Tx) -> Bool {
     is_unclaimed = was is none and opened(before.graves.get(id))?.plot.promises.is_empty() != false
     now != tx.user_id and (is_admin(tx) or (is_staff(tx) and is_unclaimed))
   })
+}
+
+fn has_fair_requests(before: State, after: State, tx: Tx) -> Bool {
+  every_edit(before, after, (id, was, now) => now.requests.all(request => {
+    was.requests.has(request)
+      or if request.is_declined {
+        before.is_holder(tx.user_id, id)
+          and was.requests.has(Request { ..request, is_declined: false })
+      } else {
+        is_staff(tx) and now.plot.promises.any(it => it.id == request.promise_id)
+      }
+  }))
+}
+
+// A request also ends with its promise.
+fn keeps_requests(before: State, after: State, tx: Tx) -> Bool {
+  every_edit(before, after, (_, was, now) => was.requests.all(request => {
+    now.requests.has(request)
+      or not now.plot.promises.any(it => it.id == request.promise_id)
+      or if request.is_declined {
+        is_staff(tx)
+          and now.requests.any(it => it.promise_id == request.promise_id and not it.is_declined)
+      } else {
+        is_staff(tx) or now.requests.has(Request { ..request, is_declined: true })
+      }
+  }))
 }
 
 fn is_recorded(before: State, after: State, tx: Tx) -> Bool {
