@@ -109,16 +109,8 @@ spec fn Ground.open_count(self, kind: Kind) -> Int {
 
 pub fn Ground.is_full(self) -> Bool { @remaining(:coffin) + @remaining(:urn) == 0 }
 
-// Gives each place that's counted as remaining, from the top down.
 pub fn Ground.open_places(self, kind: Kind) -> List<Place> {
-  claim result.size == @remaining(kind)
-  claim every place: Place {
-    result.has(place) == (place.kind == kind and @is_open(place))
-  }
-
-  claim every i in 0..result.size {
-    every j in 0..i { result[j].number < result[i].number }
-  }
+  claim @are_open_places(result, kind)
 
   var open = List<Place>()
   for i, number in place_numbers {
@@ -136,6 +128,19 @@ pub fn Ground.open_places(self, kind: Kind) -> List<Place> {
   }
 
   open
+}
+
+// Whether this lists each place that's counted as remaining, and no other, in order. It's opaque
+// so that the proofs of the server's rules aren't slowed by it.
+pub spec fn Ground.are_open_places(self, places: [Place], kind: Kind) -> Bool {
+  opaque
+  places.size == @remaining(kind)
+    and every place: Place {
+      places.has(place) == (place.kind == kind and @is_open(place))
+    }
+    and every i in 0..places.size {
+      every j in 0..i { places[j].number < places[i].number }
+    }
 }
 
 pub fn Ground.burial(self, id: Int) -> Burial {
@@ -162,8 +167,25 @@ pub fn Ground.moves_nobody_in(self, earlier: Ground) -> Bool {
   }))
 }
 
+pub fn Ground.has_place_for_each(self) -> Bool { @burials.all(it => @capacity.has(it.place)) }
+
 // Whether each burial is in a place of its own, and not beneath one that was recorded before it.
 pub fn lie_in_order(burials: [Burial]) -> Bool {
+  claim result == are_in_order(burials)
+
+  for i, later in burials {
+    invariant are_in_order(burials[..i])
+
+    if burials[..i].any(it => later.place == it.place or later.place.is_beneath(it.place)) {
+      return false
+    }
+  }
+
+  true
+}
+
+pub spec fn are_in_order(burials: [Burial]) -> Bool {
+  opaque
   every i, later in burials {
     every j in 0..i {
       later.place != burials[j].place and not later.place.is_beneath(burials[j].place)
@@ -257,7 +279,7 @@ pub proof fn no_depth_is_lost_unannounced(ground: Ground, burial: Burial) {
 }
 
 pub proof fn order_survives_removal(burials: [Burial], struck: Burial) {
-  claim if lie_in_order(burials) { lie_in_order(burials.filter(burial => burial != struck)) }
+  claim if are_in_order(burials) { are_in_order(burials.filter(burial => burial != struck)) }
 
   if burials.last() is some(last) {
     earlier = burials[..burials.size - 1]

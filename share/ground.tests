@@ -37,3 +37,10 @@ test "what remains is what a gravedigger would find" (ground: Ground) {
   expect ground.remaining(:coffin) == depth and ground.open_places(:coffin).size == depth
   expect ground.remaining(:urn) == empty_urn_places
 }
+
+test "burials lie in order only if each has its own place, above the earlier coffins" {
+  expect lie_in_order(ground_with([level(4), urn_place(2), level(2), urn_place(3)]).burials)
+  used: List<Place> =
+    each([level(2), level(3)], [level(2), level(2)], [urn_place(1), level(1), urn_place(1)])
+  expect not lie_in_order(ground_with(used).burials)
+}

@@ -115,8 +115,17 @@ pub proof fn warning_is_exact(plot: Plot, burial: Burial) {
 }
 
 pub fn Plot.with_burial(self, burial: Burial) -> Plot {
-  claim if succeeds { identical(result.ground, @ground.with_burial(burial)) }
+  claim if succeeds {
+    result.ground.capacity == @ground.capacity
+      and result.ground.burials == @ground.burials + [burial]
+      and result.promises == @promises.filter(it => some(it) != burial.promise)
+  }
+
   claim if succeeds { result.has_room_for_promises() }
+
+  claim if succeeds and ground.are_in_order(@ground.burials) {
+    ground.are_in_order(result.ground.burials)
+  }
 
   // Nobody else loses their place.
   claim if succeeds {
@@ -156,8 +165,10 @@ pub fn Plot.with_correction(self, was: Burial, now: Burial) -> Plot {
     result.ground.keeps_places_of(@ground) and result.ground.moves_nobody_in(@ground)
   }
 
-  claim if succeeds and ground.lie_in_order(@ground.burials) {
-    ground.lie_in_order(result.ground.burials)
+  claim if succeeds { result.has_room_for_promises() }
+  claim if succeeds and @ground.has_place_for_each() { result.ground.has_place_for_each() }
+  claim if succeeds and ground.are_in_order(@ground.burials) {
+    ground.are_in_order(result.ground.burials)
   }
 
   burials = @ground.burials.map(burial => if burial == was { copy now } else { copy burial })
@@ -166,8 +177,8 @@ pub fn Plot.with_correction(self, was: Burial, now: Burial) -> Plot {
 
 // Undoes a burial that was recorded in error, and restores the promise that it had fulfilled.
 pub fn Plot.without_burial(self, struck: Burial) -> Plot {
-  claim if succeeds and ground.lie_in_order(@ground.burials) {
-    ground.lie_in_order(result.ground.burials)
+  claim if succeeds and ground.are_in_order(@ground.burials) {
+    ground.are_in_order(result.ground.burials)
   }
 
   if @ground.burials.any(other => struck.place.is_beneath(other.place)) {

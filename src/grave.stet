@@ -50,10 +50,19 @@ pub fn Grave.details(self) -> Details {
   }
 }
 
-// A request goes when its promise does.
 pub fn Grave.with_plot(self, plot: Plot) -> Grave {
-  requests = @requests.filter(request => plot.promises.any(it => it.id == request.promise_id))
-  Grave { ..self, plot, requests }
+  Grave { ..self, plot, requests: @requests_left_by(plot) }
+}
+
+// A request goes when its promise does.
+pub fn Grave.requests_left_by(self, plot: Plot) -> List<Request> {
+  @requests.filter(request => plot.promises.any(it => it.id == request.promise_id))
+}
+
+// The store's rules go by requests_left_by too, so this says what it has to mean.
+pub proof fn request_lasts_as_long_as_its_promise(grave: Grave, plot: Plot, request: Request) {
+  spec is_kept = any promise in plot.promises { promise.id == request.promise_id }
+  claim grave.requests_left_by(plot).has(request) == (grave.requests.has(request) and is_kept)
 }
 
 pub fn Grave.with_details(self, details: Details) -> Grave {

@@ -1,6 +1,8 @@
 // What the server saves. Rows are held in memory, and each change is synced to a log on disk before
-// the reply is sent. state_rules.stet has the rules that every change has to follow.
+// the reply is sent. state_rules.stet has the rules that every change has to follow, and
+// history_rules.stet spells out those about the history.
 part state_rules
+part history_rules
 
 import server/members
 import server/private_rows { Private }

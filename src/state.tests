@@ -3,6 +3,7 @@
 import ../share/ground { Burial, Ground, Place, Promise, day, level }
 import ./cemetery { details }
 
+// For setting up, and for changes that an earlier rule stops. An allowed one needs a true event.
 const any_event = Event.holder_changed(name: none, reason: "")
 
 const may = Promise { id: 1, name: "May", note: "", kind: :coffin }
@@ -17,6 +18,7 @@ fn sample_state() -> State {
   sample.save(tx, "spare", Grave(details("A 2", 3, 2)), any_event)
   set_burials(edit sample, tx, [level(2)])
   sample.holders.put("hale", "ann")
+  for name in ["ann", "bo", "sam", "admin"] { sample.names.put(name, name) }
   sample
 }
 
@@ -47,7 +49,7 @@ fn stored(current: State, id: Str) -> Grave {
 
 fn give(edit current: State, tx: Tx, id: Str, holder_id: Str) {
   current.holders.put(id, holder_id)
-  current.save(tx, id, stored(current, id), any_event)
+  current.save(tx, id, stored(current, id), :holder_changed(name: holder_id, reason: ""))
 }
 
 fn set_promises(edit current: State, tx: Tx, promises: List<Promise>, event: Event) {
@@ -59,7 +61,13 @@ fn set_burials(edit current: State, tx: Tx, places: [Place]) {
   spare = stored(current, "spare")
   burials = places.map(place => Burial { id: 1, name: "Joe", date: day("1990-01-01"), place })
   plot = Plot { ground: Ground { ..spare.plot.ground, burials } }
-  current.save(tx, "spare", Grave { ..spare, plot }, any_event)
+  event: Event = if burials.last() is some(last) {
+    :buried(burial: last, levels_closed: 0)
+  } else {
+    :struck_out(burial: spare.plot.ground.burials[0], reason: "")
+  }
+
+  current.save(tx, "spare", Grave { ..spare, plot }, event)
 }
 
 test "only staff can set someone else's name" {
@@ -69,11 +77,13 @@ test "only staff can set someone else's name" {
 
 test "only staff register or amend a grave" {
   user_id = each("sam", "ann")
-  (id, changed) = each(
-    ("new", Grave(details("A 3", 4, 2))),
-    ("hale", Grave { ..stored(sample_state(), "hale"), family: "Hall" }),
+  hale = stored(sample_state(), "hale")
+  renamed = Grave { ..hale, family: "Hall" }
+  (id, changed, event) = each(
+    ("new", Grave(details("A 3", 4, 2)), Event.registered(details("A 3", 4, 2))),
+    ("hale", copy renamed, Event.amended(was: hale.details(), now: renamed.details())),
   )
-  rule = broken_by(user_id, (current, tx) => current.save(tx, id, changed, any_event))
+  rule = broken_by(user_id, (current, tx) => current.save(tx, id, changed, event))
   expect rule == if user_id == "sam" { "" } else { "only staff register or amend a grave" }
 }
 
@@ -113,7 +123,8 @@ test "a promise isn't fulfilled by burying someone else" {
   (name, hale) = (each("May", "Joe"), stored(sample_state(), "hale"))
   burial = Burial { id: 2, name, date: day("1990-01-01"), place: level(3), promise: may }
   changed = Grave { ..hale, plot: Plot { ground: hale.plot.ground.with_burial(burial) } }
-  rule = broken_by("sam", (current, tx) => current.save(tx, "hale", changed, any_event))
+  event = Event.buried(burial: burial, levels_closed: 0)
+  rule = broken_by("sam", (current, tx) => current.save(tx, "hale", changed, event))
   expect if name == "May" { rule == "" } else { rule.contains("recorded release") }
 }
 
@@ -197,11 +208,11 @@ test "a burial isn't moved, even by an admin" {
   ) == "a burial's place and promise never change"
 }
 
-test "no two people lie in one place, and nobody beneath an earlier burial" {
-  kit = Burial { ..joe, id: 3, name: "Kit", place: level(2) }
-  burials: List<Burial> = each([joe, Burial { ..joe, name: "Kit" }], [copy kit, joe])
-  expect broken_between(Contents { burials: [joe, kit] }, Contents { burials }, any_event)
-    .contains("no two people")
+test "no two people lie in one place" {
+  (kit, twin) =
+    (Burial { ..joe, id: 3, name: "Kit", place: level(2) }, Burial { ..joe, name: "Kit" })
+  (was, now) = (Contents { burials: [joe, kit] }, Contents { burials: [joe, twin] })
+  expect broken_between(was, now, :corrected(was: kit, now: twin)).contains("no two people")
 }
 
 test "nobody is buried in a place that's taken, or beneath a burial" {
@@ -234,7 +245,7 @@ test "only an admin transfers a grave, and nobody takes one for themselves" {
     .contains("only an admin transfers")
 }
 
-const waiting = Request { id: 2, promise_id: 1, reason: "Rock" }
+const waiting = Request { id: 3, promise_id: 1, reason: "Rock" }
 const declined = Request { ..waiting, is_declined: true }
 
 fn set_requests(edit current: State, tx: Tx, requests: List<Request>, event: Event) {
@@ -265,14 +276,14 @@ test "only the holder declines, and only what was asked" {
 }
 
 test "only staff withdraw a request, and they can't erase a refusal without asking again" {
-  (withdrawing, again) = (Event.request_withdrawn(may), Request { ..waiting, id: 3 })
+  withdrawing = Event.request_withdrawn(may)
   expect broken_by_requests("sam", [waiting], [], withdrawing) == ""
   expect broken_by_requests("ann", [waiting], [], withdrawing).contains("a request stands")
   expect broken_by_requests("admin", [declined], [], withdrawing).contains("a request stands")
   expect broken_by_requests(
     "sam",
     [declined],
-    [again],
+    [waiting],
     :release_asked(promise: may, reason: "Rock"),
   ) == ""
 }
@@ -294,13 +305,144 @@ test "the history is never altered" {
 
 test "no more places are promised than remain" {
   four = [1, 2, 3, 4].map(id => Promise { ..may, id })
-  rule = broken_by("ann", (current, tx) => set_promises(edit current, tx, four, any_event))
+  var before = sample_state()
+  set_promises(edit before, saved_state.fake_tx("ann", Moment.epoch()), four[..3], any_event)
+  rule = broken_from(
+    before,
+    "ann",
+    (current, tx) => set_promises(edit current, tx, four, :promised(four[3])),
+  )
   expect rule == "no more places are promised than remain"
 }
 
 test "every burial is in a place that the grave has" {
   var shallower = stored(sample_state(), "spare")
   shallower.plot.ground.capacity.levels = 1
-  rule = broken_by("admin", (current, tx) => current.save(tx, "spare", shallower, any_event))
+  event = Event.amended(was: details("A 2", 3, 2), now: shallower.details())
+  rule = broken_by("admin", (current, tx) => current.save(tx, "spare", shallower, event))
   expect rule == "every burial is in a place that the grave has"
+}
+
+// ## What the history says
+
+test "an entry can't be added with no change, or under another name or time" {
+  true_entry = Entry {
+    at: Moment.epoch(),
+    author_id: "ann",
+    author: "ann",
+    event: :released(promise: may, note: ""),
+  }
+
+  expect broken_by(
+    "ann",
+    (current, _) => current.history.insert(("hale", 2), Private("hale", true_entry)),
+  ).contains("each entry is of a change")
+
+  (row, is_true) = each(
+    (Private("hale", copy true_entry), true),
+    (Private("hale", Entry { ..true_entry, author: "sam" }), false),
+    (Private("hale", Entry { ..true_entry, at: Moment.epoch() + 1h }), false),
+    (Private("spare", copy true_entry), false),
+  )
+  rule = broken_by("ann", (current, tx) => {
+    set_promises(edit current, tx, [], true_entry.event)
+    current.history.put(("hale", 2), row)
+  })
+
+  expect if is_true { rule == "" } else { rule.contains("each entry is of a change") }
+}
+
+test "a revision isn't skipped" {
+  skipping = Grave { ..stored(sample_state(), "hale"), requests: [waiting], revision: 5 }
+  expect broken_by("sam", (current, tx) => current.save(tx, "hale", skipping, any_event))
+    .contains("each entry is of a change")
+}
+
+test "the history says how a grave was registered and amended" {
+  (first, hale) = (details("A 3", 4, 2), stored(sample_state(), "hale"))
+  (id, changed, event) = each(
+    ("new", Grave(first), Event.registered(details("A 3", 3, 2))),
+    ("new", Grave(first), Event.amended(was: first, now: first)),
+    ("hale", copy hale, Event.registered(hale.details())),
+  )
+  expect broken_by("sam", (current, tx) => current.save(tx, id, changed, event))
+    == "a grave's history begins with what was registered"
+}
+
+test "an amendment's entry has the details as they were and as they are" {
+  hale = stored(sample_state(), "hale")
+  (renamed, other) = (Grave { ..hale, family: "Hall" }, details("A 3", 4, 2))
+  event = each(
+    Event.amended(was: other, now: renamed.details()),
+    Event.amended(was: hale.details(), now: other),
+    Event.request_withdrawn(may),
+  )
+  expect broken_by("sam", (current, tx) => current.save(tx, "hale", renamed, event))
+    == "the history says how the details changed"
+}
+
+test "the history names each new holder" {
+  (holder_id, name) = each(("bo", some("sam")), ("bo", none), ("ann", some("ann")))
+  rule = broken_by("admin", (current, tx) => {
+    current.holders.put("hale", holder_id)
+    current.save(
+      tx,
+      "hale",
+      stored(current, "hale"),
+      :holder_changed(name: name.map(it => Text(it)), reason: ""),
+    )
+  })
+
+  expect rule == "the history names each new holder"
+}
+
+test "the history says how the promises changed" {
+  tom = Promise { ..may, id: 2, name: "Tom" }
+  (has_tom, event) = each(
+    (true, Event.promised(Promise { ..tom, name: "Kit" })),
+    (true, Event.request_declined(may)),
+    (false, Event.promised(tom)),
+    (false, Event.released(promise: may, note: "")),
+    (false, Event.released(promise: tom, note: "")),
+  )
+  promises: List<Promise> = if has_tom { [may, tom] } else { [may] }
+  expect broken_by("ann", (current, tx) => set_promises(edit current, tx, promises, event))
+    == "the history says how the promises changed"
+}
+
+test "the history says how the burials changed, and how much depth was lost" {
+  (kit, shallow) = (Burial { ..joe, name: "Kit" }, Burial { ..joe, place: level(1) })
+  (was, now, event) = each(
+    (Contents {}, Contents { burials: [joe] }, Event.buried(burial: kit, levels_closed: 0)),
+    (Contents {}, Contents { burials: [shallow] }, Event.buried(burial: shallow, levels_closed: 0)),
+    (Contents {}, Contents { burials: [joe] }, Event.request_withdrawn(may)),
+    (Contents { burials: [joe] }, Contents { burials: [kit] }, Event.corrected(was: joe, now: joe)),
+    (Contents { burials: [kit] }, Contents { burials: [kit] }, Event.corrected(was: joe, now: kit)),
+    (Contents { burials: [joe] }, Contents {}, Event.struck_out(burial: kit, reason: "")),
+    (
+      Contents { burials: [joe] },
+      Contents { burials: [joe] },
+      Event.struck_out(burial: joe, reason: ""),
+    ),
+  )
+  expect broken_between(was, now, event) == "the history says how the burials changed"
+}
+
+test "the history says how the requests changed" {
+  rule = "the history says how the requests changed"
+  (tom, hale) = (Promise { ..may, id: 2, name: "Tom" }, details("A 1", 3, 2))
+  expect broken_by_requests("sam", [], [waiting], :release_asked(promise: may, reason: "Flooding"))
+    == rule
+  expect broken_by_requests("sam", [waiting], [waiting], :request_declined(may)) == rule
+  expect broken_by_requests(
+    "sam",
+    [waiting],
+    [],
+    each(
+      Event.request_declined(may),
+      Event.request_withdrawn(tom),
+      Event.amended(was: hale, now: hale),
+    ),
+  ) == rule
+  expect broken_by_requests("ann", [waiting], [declined], :request_withdrawn(may)) == rule
 }

@@ -88,6 +88,46 @@ pub State is saved_state.Stored {
     )
     proved require recorded
 
+    genuine = tx.keeps_rule(
+      "each entry is of a change, with its real author and time",
+      has_genuine_entries(before, after, tx),
+    )
+    proved require genuine
+
+    told_new = tx.keeps_rule(
+      "a grave's history begins with what was registered",
+      tells_of_new_graves(before, after),
+    )
+    proved require told_new
+
+    told_details = tx.keeps_rule(
+      "the history says how the details changed",
+      every_entry(before, after, tells_of_details),
+    )
+    proved require told_details
+
+    told_holders =
+      tx.keeps_rule("the history names each new holder", tells_of_holders(before, after))
+    proved require told_holders
+
+    told_promises = tx.keeps_rule(
+      "the history says how the promises changed",
+      every_entry(before, after, tells_of_promises),
+    )
+    proved require told_promises
+
+    told_burials = tx.keeps_rule(
+      "the history says how the burials changed",
+      every_entry(before, after, tells_of_burials),
+    )
+    proved require told_burials
+
+    told_requests = tx.keeps_rule(
+      "the history says how the requests changed",
+      every_entry(before, after, tells_of_requests),
+    )
+    proved require told_requests
+
     unaltered = tx.keeps_rule(
       "the history is never altered",
       history.all_old_rows(before.history, _ => false),
@@ -105,11 +145,7 @@ pub State is saved_state.Stored {
 
     inside = checks.keeps_rule(
       "every burial is in a place that the grave has",
-      stays_true(
-        before,
-        after,
-        plot => plot.ground.burials.all(it => plot.ground.capacity.has(it.place)),
-      ),
+      stays_true(before, after, plot => plot.ground.has_place_for_each()),
     )
     proved require inside
 
@@ -224,9 +260,8 @@ fn has_fair_requests(before: State, after: State, tx: Tx) -> Bool {
 
 // A request also ends with its promise.
 fn keeps_requests(before: State, after: State, tx: Tx) -> Bool {
-  every_edit(before, after, (_, was, now) => was.requests.all(request => {
+  every_edit(before, after, (_, was, now) => was.requests_left_by(now.plot).all(request => {
     now.requests.has(request)
-      or not now.plot.promises.any(it => it.id == request.promise_id)
       or if request.is_declined {
         is_staff(tx)
           and now.requests.any(it => it.promise_id == request.promise_id and not it.is_declined)
@@ -234,17 +269,6 @@ fn keeps_requests(before: State, after: State, tx: Tx) -> Bool {
         is_staff(tx) or now.requests.has(Request { ..request, is_declined: true })
       }
   }))
-}
-
-fn is_recorded(before: State, after: State, tx: Tx) -> Bool {
-  after.graves.all_changes(
-    before.graves,
-    (id, _, _) => new_entry(before, after, id)?.author_id == tx.user_id,
-  )
-    and after.holders.all_changes(
-      before.holders,
-      (id, _, _) => new_entry(before, after, id)?.event is some(:holder_changed(..)),
-    )
 }
 
 // ## What the rules look at
@@ -277,10 +301,4 @@ fn every_edit(before: State, after: State, holds: fn(Str, Grave, Grave) -> Bool)
 fn stays_true(before: State, after: State, holds: fn(Plot) -> Bool) -> Bool {
   every_new_grave(before, after, grave => holds(grave.plot))
     and every_edit(before, after, (_, was, now) => holds(now.plot) or not holds(was.plot))
-}
-
-// The entry that this change has added for a grave's latest revision.
-fn new_entry(before: State, after: State, id: Str) -> Entry? {
-  revision = (try opened(after.graves.get(id))).revision
-  if before.history.has((id, revision)) { none } else { opened(after.history.get((id, revision))) }
 }
