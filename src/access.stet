@@ -50,6 +50,8 @@ pub fn own_graves(db: State, caller: Caller) -> List<Visible> {
 }
 
 pub fn all_graves(db: State, staff: Staff) -> List<Visible> {
+  claim if succeeds { result.map(seen => seen.id) == db.graves.all().keys() }
+
   caller = Caller { id: staff.id, rank: staff.role }
   db.graves.all().keys().map(id => visible(db, caller, id))
 }

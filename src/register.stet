@@ -42,6 +42,8 @@ pub data Totals { graves: Int, free_levels: Int, free_urn_places: Int, promised:
 pub data Listing { page: ServerPage<Row>, totals: Totals }
 
 export query list(staff: Staff, db: State, query: Query) -> Listing {
+  claim if succeeds { result.totals == survey(db, access.all_graves(db, staff)).1 }
+
   var (rows, totals) = survey(db, access.all_graves(db, staff))
 
   (words, statuses) = (query.search_words(), query.filter_values("status"))
