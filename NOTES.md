@@ -55,7 +55,7 @@
 - A promise is for a coffin level or an urn place, and not for a particular one. The drawing puts
   promises in the deepest open levels, in the order that they're listed.
 - A holder can't keep a second place in a grave under the same name. A namesake is told apart by a
-  middle name or a year of birth.
+  middle name or a year of birth. A strike-out restores its promise even if that name is in use.
 - A promise is only fulfilled by the kind of burial that it was for. If someone who was promised a
   coffin level is cremated, their urn takes a free place, and the holder releases the level.
 - A request for a release changes nothing until the holder answers it. Staff may withdraw one, or
