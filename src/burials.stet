@@ -52,6 +52,23 @@ export mutation record(
   db.save(tx, id, saved.with_plot(plot), :buried(burial: burial, levels_closed: levels_closed))
 }
 
+// Proves that no depth is lost unless staff have confirmed it. Nothing calls this.
+pub fn unconfirmed_burial_closes_nothing(
+  staff: Staff,
+  edit db: State,
+  edit tx: Tx,
+  zone: ServerZone,
+  id: Text,
+  revision: Seen<Int>,
+  entered: NewBurial,
+) -> Bool fails nothing {
+  claim result
+
+  saved = access.grave_to(:record_burial, db, tx, id) catch _ { return true }
+  record(staff, edit db, edit tx, zone, id, revision, entered) catch _ { return true }
+  entered.accepts_closing or saved.plot.ground.levels_closed_by(entered.place).is_empty()
+}
+
 export mutation correct(
   _: Staff,
   edit db: State,

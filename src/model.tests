@@ -6,7 +6,6 @@ import ../share/ground { Kind, Place, day }
 import ./burials { NewBurial, Particulars }
 import ./cemetery { Cemetery, details, open_cemetery }
 import ./graves
-import ./holders
 import ./main { play }
 import ./promises
 import ./requests

@@ -44,6 +44,8 @@ export mutation decline(edit db: State, edit tx: Tx, id: Text, request_id: Int) 
   at = find_waiting(changed, request_id)
   spec asked = changed.requests
   changed.requests[at].is_declined = true
+
+  // The proofs of the store's rules need to be told that the other requests stay as they were.
   prove every i, request in asked {
     changed.requests[i] == if i == at { Request { ..request, is_declined: true } } else { request }
   }
