@@ -119,11 +119,6 @@ pub fn Ground.open_places(self, kind: Kind) -> List<Place> {
       open.has(place) == (place.kind == kind and place.number <= i and @is_open(place))
     }
 
-    invariant every place in open { place.number <= i }
-    invariant every k in 0..open.size {
-      every j in 0..k { open[j].number < open[k].number }
-    }
-
     if @is_open(Place { kind, number }) { open.push(Place { kind, number }) }
   }
 
@@ -174,8 +169,6 @@ pub fn lie_in_order(burials: [Burial]) -> Bool {
   claim result == are_in_order(burials)
 
   for i, later in burials {
-    invariant are_in_order(burials[..i])
-
     if burials[..i].any(it => later.place == it.place or later.place.is_beneath(it.place)) {
       return false
     }
@@ -184,6 +177,7 @@ pub fn lie_in_order(burials: [Burial]) -> Bool {
   true
 }
 
+// The same rule for claims. As with open_count, `opaque` and the loop above keep proofs small.
 pub spec fn are_in_order(burials: [Burial]) -> Bool {
   opaque
   every i, later in burials {
@@ -254,10 +248,6 @@ pub proof fn unused_grave_has_every_place(capacity: Capacity) {
 pub proof fn closed_levels_are_exact(ground: Ground, burial: Burial, place: Place) {
   spec is_lost = ground.is_open(place) and not ground.with_burial(burial).is_open(place)
   claim ground.levels_closed_by(burial.place).has(place) == (is_lost and place != burial.place)
-
-  filter_is(ground.open_places(:coffin), level => level.is_beneath(burial.place))
-  prove ground.with_burial(burial).is_open(place)
-    == (ground.is_open(place) and place != burial.place and not place.is_beneath(burial.place))
 }
 
 // A burial costs its own place and the levels that staff are told of, and no more.
@@ -275,16 +265,5 @@ pub proof fn no_depth_is_lost_unannounced(ground: Ground, burial: Burial) {
     prove every i, level in open { level.kind is :coffin and level.number == i + 1 }
   } else {
     urn_takes_one_place(ground, burial)
-  }
-}
-
-pub proof fn order_survives_removal(burials: [Burial], struck: Burial) {
-  claim if are_in_order(burials) { are_in_order(burials.filter(burial => burial != struck)) }
-
-  if burials.last() is some(last) {
-    earlier = burials[..burials.size - 1]
-    order_survives_removal(earlier, struck)
-    filter_join(earlier, [last], burial => burial != struck)
-    filter_is(earlier, burial => burial != struck)
   }
 }

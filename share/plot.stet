@@ -187,7 +187,6 @@ pub fn Plot.without_burial(self, struck: Burial) -> Plot {
 
   var plot = copy self
   plot.ground.burials = @ground.burials.filter(burial => burial != struck)
-  proof ground.order_survives_removal(@ground.burials, struck)
   if struck.promise is some(promise) { plot.promises.push(promise) }
   plot.checked()
 }

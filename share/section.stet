@@ -144,8 +144,4 @@ pub proof fn first_choice_loses_no_depth(plot: Plot, kind: Kind) {
   claim if order_of_use(plot, kind).first() is some(place) {
     plot.ground.levels_closed_by(place).is_empty()
   }
-
-  if order_of_use(plot, kind).first() is some(place) {
-    filter_none(plot.ground.open_places(:coffin), level => level.is_beneath(place))
-  }
 }
