@@ -20,13 +20,13 @@
 - No two people are buried in the same place, and nobody in a place that the grave doesn't have.
 - A grave never has more places promised than remain, for coffins or for urns.
 - A promised place is only lost when that person is buried, or when the holder releases it and the
-  release is recorded. Neither a shallow burial nor a change to the grave's size gets round that.
-- Only a grave's holder names the people for whom places are kept.
+  release is recorded. No shallow burial, change of size, correction or strike-out gets round that.
+- Only a grave's holder names the people for whom places are kept, or declines to release one.
 - A holder sees only their own graves, and can't tell another grave from one that doesn't exist.
 - Only staff register graves and record burials. Only an admin strikes a burial out.
 - Nobody makes themselves a grave's holder, and only an admin takes a grave from its holder.
-- Every change to a grave is in its history, with who made it and when. The history is never
-  altered, and a grave is never deleted.
+- Every change to a grave is in its history, which says what changed, who did it and when. The
+  history is never altered, and a grave is never deleted.
 
 ## Other rules
 

@@ -10,36 +10,58 @@ NOTES.md has the rules, who may do what, and four open questions for the owner.
 
 Open http://127.0.0.1:8081 and sign in as that admin. Register a grave, invite a relative under People, and name them as its holder. `stet run` prints each email, so you can follow the invitation's link yourself. With no settings the server starts too, but nobody can sign in. It needs Node 22.15 or later.
 
-    stet prove              # proves the claims, in a minute or two
+    stet prove              # proves the claims, in a few minutes
     stet test --scripts     # runs the tests, and the scripts in test/, one of which needs Python 3
     stet accept             # records the saved types, after they change
 
 ## What's proved, and what's only tested
 
+### What remains in a grave
 These are proved of the counting that the server and the page share:
 - A level beneath a recorded burial is never counted as remaining. A coffin leaves exactly the levels above it, and an urn takes one urn place and no level.
 - There's room for a new promise exactly when fewer places of its kind are promised than remain.
-- The forecast behind the warning shows a shortfall exactly when a burial would leave too few places for the promises. The warning's words and the drawing are only tested.
+- The drawing is given every place once, and just those that remain as free or kept. It has as many of each as the figures say, and every promise by name.
+- The burial form is given exactly the places that remain, deepest level first, and that one closes nothing off.
+- The forecast behind the warning names exactly the levels that a burial would close, and how many releases it needs. If it needs none, the grave has room for that burial, and ends up as forecast.
 
+On the server, it's proved that no burial closes a level unless staff have confirmed it. The register's rows have the drawing's places, and its totals add up the free and promised places of every grave.
+
+These proofs stop at the values. That the page passes in the right grave, and turns the answers into the right words and shapes, is only tested.
+
+### Every change
 These are proved for every change that the server can make, and checked again as each is saved:
-- No grave comes to have more places promised than remain. Burials and amendments keep this by testing their own result, so for those it's a check on every call.
-- A place stops being kept only when a burial is recorded in that person's name, or when the holder's own release goes in the history.
-- Only the holder promises a place, though an admin's strike-out restores one.
-- No burial is added in a place that's taken, or beneath another.
+- No grave comes to have more places promised than remain. Burials, corrections, strike-outs and amendments keep this by testing their own result, so for those it's a check on every call.
+- A place stops being kept only when a new burial is recorded in that person's name, or when the holder's own release goes in the history.
+- Someone who was buried as promised keeps their name and their place in the register. If that entry is struck out, their promise comes back.
+- Only the holder promises a place, though an admin's strike-out restores one. A burial can only fulfill a promise that was being kept.
+- No burial is added in a place that's taken, or beneath another, and none is moved. No two people come to share a place, and nobody to lie in one that the grave doesn't have.
 - Only staff register or amend a grave or record a burial, and only an admin strikes one out.
+- Only staff ask for a release or withdraw a request, and only the holder declines one. A refusal stands until staff ask again, or the promise ends.
 - Only an admin takes a grave from its holder, and nobody makes their own account the holder.
-- Every change to a grave adds an entry to its history, in its author's name. No entry is altered, and no grave is deleted. Apart from releases, what the entries say is only tested.
+- Every change to a grave adds one entry to its history, with its author and time, and there are no other entries. The entry says what happened to the grave's details, holder, promises, burials and requests, and nothing else happened to them. That it has the reason or note that was typed is only tested.
+- No entry is altered, and no grave is deleted.
 
-It's also proved that the one function which opens a saved grave for a query refuses anyone but its holder and staff. That each query passes it the real caller, and that nothing else gives a grave away, is only tested.
+That only staff set someone else's name, and that no two graves share a reference, are checked as each change is saved, and aren't proved. The proofs are about this build's changes. Graves that an earlier build saved are checked when this one first starts, but only for their room for promises and where their burials lie.
 
-The rest is only tested too: that fair requests succeed and do what was asked, the rules about dates and corrections, the confirmation of lost depth, the register's search and totals, mail, and all of the page. The tests include races, lost replies, crashes and 10,000 graves. The proofs trust Stet's store and its sign-in.
+### Who sees what
+These are proved of the calls that a holder can make about graves, for anyone who isn't on the staff:
+- Asking for someone else's grave or its history gets exactly the refusal that an empty register would give. So does trying to keep, release or decline a place in it. That goes for a former holder too.
+- A holder's list has each grave that they hold, and no other.
+- What they're shown of their own grave and its history doesn't depend on any other grave.
+
+Apart from the store's rules and its index of references, only one function can open a saved grave, and it's proved to refuse anyone but its holder and staff.
+
+src/privacy.stet names the calls that these proofs cover, so a new one has to be added there. That no other route gives anything away, including the staff's, is only tested: by playing scenes with and without a grave, a promise, a burial, a request or a release, and with two different transfers. Nothing checks how long a reply takes, or whether the signal that refreshes open screens tells a holder that something has changed somewhere.
+
+### Only tested
+The rest is only tested: that fair requests succeed and do what was asked, the rules about dates and namesakes, that coffins are struck out from the top, the register's search and statuses, accounts, mail, and all of the page. The tests compare the server with a plain model, and include races, lost replies, crashes and 10,000 graves. The proofs trust Stet's store and its sign-in.
 
 The app can't tell that two accounts are one person. A dishonest admin could transfer a grave to a second account of their own, and release its places. That would be in the history, and the former holder is emailed. Any admin can demote or disable another. The first is called "Admin" in the history, so use it to invite the others by name.
 
 ## Where things are
 
 - share/ has the counting: ground.stet for places and burials, plot.stet for promises, and section.stet for the drawing.
-- src/ is the server. state.stet has the data, state_rules.stet the rules, and access.stet who may do what.
+- src/ is the server. state.stet has the data, state_rules.stet and history_rules.stet the rules, and access.stet who may do what. privacy.stet has the proofs of who sees what.
 - site/ is the page, which starts in site/src/app.stet. It uses Stet's look, data tables, dialogs, toasts and searchable select. It leaves out the tabs, so that a grave reads and prints as one page.
 
 ## Putting it online
