@@ -24,7 +24,7 @@ These are proved of the counting that the server and the page share:
 - The burial form is given exactly the places that remain, deepest level first, and that one closes nothing off.
 - The forecast behind the warning names exactly the levels that a burial would close, and how many releases it needs. If it needs none, the grave has room for that burial, and ends up as forecast.
 
-On the server, it's proved that no burial closes a level unless staff have confirmed it. The register's rows have the drawing's places, and its totals add up the free and promised places of every grave.
+On the server, it's proved that recording a burial closes no level unless staff have confirmed it. The register's rows have the drawing's places, and its totals add up the free and promised places of every grave.
 
 These proofs stop at the values. That the page passes in the right grave, and turns the answers into the right words and shapes, is only tested.
 
@@ -51,7 +51,7 @@ These are proved of the calls that a holder can make about graves, for anyone wh
 
 Apart from the store's rules and its index of references, only one function can open a saved grave, and it's proved to refuse anyone but its holder and staff.
 
-src/privacy.stet names the calls that these proofs cover, so a new one has to be added there. That no other route gives anything away, including the staff's, is only tested: by playing scenes with and without a grave, a promise, a burial, a request or a release, and with two different transfers. Nothing checks how long a reply takes, or whether the signal that refreshes open screens tells a holder that something has changed somewhere.
+src/privacy.stet names the calls that these proofs cover, so a new one has to be added there. That no other route gives anything away, including the staff's, is only tested: by playing scenes with and without a grave, a promise, a burial, a request or a release, and with two different transfers. Nothing checks what the timing of a reply gives away. An open screen is refreshed by running the same queries as its user, which is left to Stet.
 
 ### Only tested
 The rest is only tested: that fair requests succeed and do what was asked, the rules about dates and namesakes, that coffins are struck out from the top, the register's search and statuses, accounts, mail, and all of the page. The tests compare the server with a plain model, and include races, lost replies, crashes and 10,000 graves. The proofs trust Stet's store and its sign-in.
