@@ -232,11 +232,11 @@ test "staff who type a promised person's name are told that it won't use their p
     with test_tabs {
   play(() => {
     c = open_cemetery()
-    _ = c.keep("May Hale", :coffin)
+    _ = c.keep(each("May O'Neill", "May  O’Neill"), :coffin)
     tab = c.sam.open_tab("/graves/{c.id}/burial")
     tab.click("Someone else, in a coffin level 2 free")
     expect not tab.has_text(css("form"), "A place is kept under this name.")
-    tab.type("Their full name", "may hale")
+    tab.type("Their full name", "may o'neill")
     expect tab.has_text(css("form"), "A place is kept under this name.")
   })
 }

@@ -18,6 +18,13 @@ test "only staff register a grave, which needs a place and a reference of its ow
   })
 }
 
+test "a reference that's pasted with a no-break space doesn't register the grave again" {
+  play(() => {
+    expect open_cemetery().sam.send(Server.graves.register(details("A\u{a0}1", 3, 2))) fails e
+      and e.message == "Another grave has that reference."
+  })
+}
+
 test "staff amend a grave, but not over a colleague's change" {
   play(() => {
     c = open_cemetery()

@@ -38,6 +38,16 @@ test "two places aren't kept under one name" {
   })
 }
 
+test "a doubled space or a phone's apostrophe doesn't make a new name" {
+  play(() => {
+    c = open_cemetery()
+    _ = c.keep("May O'Neill", :coffin)
+    name = each("May  O'Neill", "May O’Neill")
+    expect c.ann.send(Server.promises.keep(c.id, name, "", :urn)) fails e
+      and e.message.contains("already kept")
+  })
+}
+
 test "neither staff nor a stranger can keep or release a place" {
   play(() => {
     (c, bo) = (open_cemetery(), joined("bo"))
