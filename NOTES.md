@@ -43,7 +43,8 @@
 ### Graves
 - A grave has up to 6 coffin levels and up to 12 urn places, and at least one place in all.
 - Levels are numbered from the surface down, so level 1 is the shallowest.
-- No two graves have the same plot reference, whatever its capitals or spaces.
+- No two graves have the same plot reference, whatever its capitals, spaces or invisible
+  characters.
 - A grave's size can be amended, but not so that a burial or a promise loses its place.
 - A grave has one holder, or none on record. A transfer needs a reason. The promises stay, the new
   holder sees the whole history, and the former one sees nothing.
@@ -54,8 +55,9 @@
 ### Promises
 - A promise is for a coffin level or an urn place, and not for a particular one. The drawing puts
   promises in the deepest open levels, in the order that they're listed.
-- A holder can't keep a second place in a grave under the same name. A namesake is told apart by a
-  middle name or a year of birth. A strike-out restores its promise even if that name is in use.
+- A holder can't keep a second place in a grave under the same name, whatever its capitals, spacing
+  or apostrophes. A namesake is told apart by a middle name or a year of birth. A strike-out restores
+  its promise even if that name is in use.
 - A promise is only fulfilled by the kind of burial that it was for. If someone who was promised a
   coffin level is cremated, their urn takes a free place, and the holder releases the level.
 - A request for a release changes nothing until the holder answers it. Staff may withdraw one, or

@@ -41,7 +41,7 @@ These are proved for every change that the server can make, and checked again as
 - Every change to a grave adds one entry to its history, with its author and time, and there are no other entries. The entry says what happened to the grave's details, holder, promises, burials and requests, and nothing else happened to them. That it has the reason or note that was typed is only tested.
 - No entry is altered, and no grave is deleted.
 
-That only staff set someone else's name, and that no two graves share a reference, are checked as each change is saved, and aren't proved. The proofs are about this build's changes. Graves that an earlier build saved are checked when this one first starts, but only for their room for promises and where their burials lie.
+That only staff set someone else's name, and that no grave is given another's reference, are checked as each change is saved, and aren't proved. The proofs are about this build's changes. Graves that an earlier build saved are checked when this one first starts, but only for their room for promises and where their burials lie.
 
 ### Who sees what
 These are proved of the calls that a holder can make about graves, for anyone who isn't on the staff:
@@ -60,7 +60,7 @@ The app can't tell that two accounts are one person. A dishonest admin could tra
 
 ## Where things are
 
-- share/ has the counting: ground.stet for places and burials, plot.stet for promises, and section.stet for the drawing.
+- share/ has the counting: ground.stet for places and burials, plot.stet for promises, and section.stet for the drawing. spelling.stet says when two names are the same.
 - src/ is the server. state.stet has the data, state_rules.stet and history_rules.stet the rules, and access.stet who may do what. privacy.stet has the proofs of who sees what.
 - site/ is the page, which starts in site/src/app.stet. It uses Stet's look, data tables, dialogs, toasts and searchable select. It leaves out the tabs, so that a grave reads and prints as one page.
 

@@ -1,7 +1,7 @@
 // A grave as the register has it.
-import unicode
 import ../share/ground { Capacity, Note }
 import ../share/plot { Plot }
+import ../share/spelling
 
 // A form shows the message that follows each `where`.
 pub type Reference = Text
@@ -71,4 +71,4 @@ pub fn Grave.with_details(self, details: Details) -> Grave {
 }
 
 // References are the same if they differ only in capitals and spaces, as "B 12" and "b12" do.
-pub fn reference_key(reference: Str) -> Text { unicode.name_key(reference).replace(" ", "") }
+pub fn reference_key(reference: Str) -> Text { spelling.name_key(reference).replace(" ", "") }

@@ -72,8 +72,8 @@ export mutation amend(
 }
 
 fn check_reference(db: State, id: Str, reference: Str) {
-  if db.graves.find(it => it.reference, grave.reference_key(reference)) is some((other_id, _))
-      and other_id != id {
+  sharing = db.graves.all_with_key(it => it.reference, grave.reference_key(reference)).keys()
+  if sharing.any(other_id => other_id != id) {
     fail calls.invalid("Another grave has that reference.", field: "reference")
   }
 }

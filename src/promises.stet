@@ -1,8 +1,8 @@
 // A holder keeps a place for someone, or releases one.
 import calls
-import unicode
 import server/backend { Tx }
 import ../share/ground { Kind, Note, PersonName, Promise }
+import ../share/spelling
 import ./access
 import ./state { State }
 
@@ -15,7 +15,7 @@ export mutation keep(
   kind: Kind,
 ) {
   saved = access.grave_to(:promise, db, tx, id)
-  if saved.plot.promises.any(other => unicode.name_key(other.name) == unicode.name_key(name)) {
+  if saved.plot.promises.any(other => spelling.is_same_name(other.name, name)) {
     fail calls.invalid(
       "A place is already kept for that name. If this is someone else, add a middle name or a year of birth.",
       field: "name",

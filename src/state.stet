@@ -35,10 +35,12 @@ pub State is store.Tables
 
 pub data GraveIndexes { reference: store.Index<Text> }
 
+// A rule keeps new references unique. With `add_unique`, the server wouldn't start if an earlier
+// build had saved two that now count as the same.
 pub GraveIndexes is store.Indexes<Text, Private<Grave>> {
   fn add_keys(edit self, _id: Text, row: Private<Grave>) {
     key = grave.reference_key(row.read_for_index(@reference).reference)
-    @reference.add_unique(key)
+    @reference.add(key)
   }
 }
 

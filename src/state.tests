@@ -87,6 +87,25 @@ test "only staff register or amend a grave" {
   expect rule == if user_id == "sam" { "" } else { "only staff register or amend a grave" }
 }
 
+test "no grave is given another's reference" {
+  (spare, twin) = (stored(sample_state(), "spare"), details("a1", 3, 2))
+  (id, changed, event) = each(
+    ("new", Grave(twin), Event.registered(twin)),
+    ("spare", spare.with_details(twin), Event.amended(was: spare.details(), now: twin)),
+  )
+  expect broken_by("admin", (current, tx) => current.save(tx, id, changed, event))
+    == "no grave is given another's reference"
+}
+
+test "two graves that an earlier build gave one reference can be used, and told apart" {
+  var twins = sample_state()
+  twin = Grave { ..stored(twins, "spare"), reference: "A\u{a0}1" }
+  twins.graves.put("spare", Private("spare", twin))
+  amended = each(Grave { ..twin, family: "Hall" }, Grave { ..twin, reference: "A 1 (void)" })
+  event = Event.amended(was: twin.details(), now: amended.details())
+  expect broken_from(twins, "sam", (current, tx) => current.save(tx, "spare", amended, event)) == ""
+}
+
 test "a new grave is empty" {
   used = Grave { ..stored(sample_state(), each("hale", "spare")), reference: "A 3" }
   expect broken_by("admin", (current, tx) => current.save(tx, "new", used, any_event))

@@ -14,6 +14,8 @@ pub State is saved_state.Stored {
     only_own_name = names.all_changes(before.names, (member_id, _, _) => member_id == tx.user_id)
     tx.guard_rule("only staff can set someone else's name", only_own_name or is_staff(tx))
 
+    tx.guard_rule("no grave is given another's reference", has_own_references(before, after))
+
     details = tx.keeps_rule(
       "only staff register or amend a grave",
       is_staff(tx) or keeps_details(before, after),
@@ -155,6 +157,14 @@ pub State is saved_state.Stored {
     )
     proved require apart
   }
+}
+
+fn has_own_references(before: State, after: State) -> Bool {
+  after.graves.all_new_values(
+    before.graves,
+    row => grave.reference_key(opened(row)?.reference else ""),
+    key => after.graves.count_by(it => it.reference, key) == 1,
+  )
 }
 
 fn keeps_details(before: State, after: State) -> Bool {

@@ -1,12 +1,12 @@
 // Where staff try a burial in each open place, see what it would do, and record it.
 import calls
 import router
-import text_search
 import time
 import widgets/toasts
 import ../../share/ground { Burial, Kind, PersonName, Place, Promise }
 import ../../share/plot { Plot }
 import ../../share/section
+import ../../share/spelling
 import ../../src/burials { NewBurial }
 import ../../src/graves { ShownGrave }
 import ./burial_warning { ClosingWarning, PromiseWarning }
@@ -108,9 +108,7 @@ fn trial(promise: Promise?, typed_name: Str, date: time.Date, place: Place) -> B
 }
 
 fn namesake_hint(plot: Plot, typed_name: Str) -> Str {
-  is_promised =
-    plot.promises.any(it => text_search.equals_no_case(it.name.trim(), typed_name.trim()))
-  if is_promised {
+  if plot.promises.any(it => spelling.is_same_name(it.name, typed_name)) {
     "A place is kept under this name. Entering them here won't use it."
   } else {
     ""
