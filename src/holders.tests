@@ -46,6 +46,17 @@ test "an invitation isn't deleted while that person holds a grave" {
   })
 }
 
+test "a second invitation to a holder's address doesn't put their grave in another name" {
+  play(() => {
+    c = open_cemetery()
+    c.sam.send(Server.people.invite("Bo Hale", "bo@example.com", :member))
+    c.admin.send(c.giving_to(id_of(c.sam, "bo")))
+    expect c.sam.send(Server.people.invite("Cy Marsh", "bo@example.com", :member)) fails e
+      and e.message.contains("Bo Hale, who holds a grave")
+    expect c.grave().holder == "Bo Hale"
+  })
+}
+
 // ## Through the page
 
 test "an admin takes a grave from its holder, whose screen loses it, and staff name another"
