@@ -71,8 +71,14 @@ fn set_burials(edit current: State, tx: Tx, places: [Place]) {
 }
 
 test "only staff can set someone else's name" {
-  expect broken_by(each("ann", "sam"), (current, _) => current.names.put("ann", "Ann")) == ""
-  expect broken_by("bo", (current, _) => current.names.put("ann", "Ann")) != ""
+  expect broken_by(each("bo", "sam"), (current, _) => current.names.put("bo", "Bo")) == ""
+  expect broken_by("ann", (current, _) => current.names.put("bo", "Bo")) != ""
+}
+
+test "a holder's name doesn't change" {
+  (user_id, rule) = (each("ann", "sam", "admin"), "a holder's name doesn't change")
+  expect broken_by(user_id, (current, _) => current.names.put("ann", "Cy")) == rule
+  expect broken_by(user_id, (current, _) => current.names.remove("ann")) == rule
 }
 
 test "only staff register or amend a grave" {

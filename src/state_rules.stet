@@ -72,6 +72,9 @@ pub State is saved_state.Stored {
     )
     proved require transfers
 
+    named = tx.keeps_rule("a holder's name doesn't change", keeps_holders_names(before, after))
+    proved require named
+
     asked = tx.keeps_rule(
       "only staff ask for a release, and only the holder declines",
       has_fair_requests(before, after, tx),
@@ -253,6 +256,13 @@ fn has_fair_transfers(before: State, after: State, tx: Tx) -> Bool {
   after.holders.all_changes(before.holders, (id, was, now) => {
     is_unclaimed = was is none and opened(before.graves.get(id))?.plot.promises.is_empty() != false
     now != tx.user_id and (is_admin(tx) or (is_staff(tx) and is_unclaimed))
+  })
+}
+
+// People know a holder by name, so a new one would be a transfer that no history tells of.
+fn keeps_holders_names(before: State, after: State) -> Bool {
+  after.names.all_changes(before.names, (member_id, was, now) => {
+    was is none or was == now or before.holders.count_by(it => it.holder, member_id) == 0
   })
 }
 
