@@ -25,6 +25,7 @@
 - A holder sees only their own graves, and can't tell another grave from one that doesn't exist.
 - Only staff register graves and record burials. Only an admin strikes a burial out.
 - Nobody makes themselves a grave's holder, and only an admin takes a grave from its holder.
+- A person's name doesn't change while they hold a grave.
 - Every change to a grave is in its history, which says what changed, who did it and when. The
   history is never altered, and a grave is never deleted.
 
@@ -49,8 +50,8 @@
 - A grave has one holder, or none on record. A transfer needs a reason. The promises stay, the new
   holder sees the whole history, and the former one sees nothing.
 - The register's totals count only free places, which are neither closed off nor promised.
-- An invitation can't be deleted while the person holds a grave, and a disabled account can't be
-  given one.
+- While someone holds a grave, their invitation can be sent again, but not deleted or put in another
+  name. A disabled account can't be given a grave.
 
 ### Promises
 - A promise is for a coffin level or an urn place, and not for a particular one. The drawing puts

@@ -37,7 +37,7 @@ These are proved for every change that the server can make, and checked again as
 - No burial is added in a place that's taken, or beneath another, and none is moved. No two people come to share a place, and nobody to lie in one that the grave doesn't have.
 - Only staff register or amend a grave or record a burial, and only an admin strikes one out.
 - Only staff ask for a release or withdraw a request, and only the holder declines one. A refusal stands until staff ask again, or the promise ends.
-- Only an admin takes a grave from its holder, and nobody makes their own account the holder.
+- Only an admin takes a grave from its holder, and nobody makes their own account the holder. A holder's name doesn't change.
 - Every change to a grave adds one entry to its history, with its author and time, and there are no other entries. The entry says what happened to the grave's details, holder, promises, burials and requests, and nothing else happened to them. That it has the reason or note that was typed is only tested.
 - No entry is altered, and no grave is deleted.
 

@@ -1,9 +1,11 @@
 import test_tabs { css }
-import server/scenarios { becomes_true, checkpoint }
+import server/scenarios { anonymous, becomes_true, checkpoint, wait }
+import ./account { mailed_code, signed_in }
 import ./cemetery { open_cemetery }
 import ./main { play }
 import ./people { id_of, invited }
 import ./graves
+import ./reset
 
 with scenarios
 
@@ -54,6 +56,21 @@ test "a second invitation to a holder's address doesn't put their grave in anoth
     expect c.sam.send(Server.people.invite("Cy Marsh", "bo@example.com", :member)) fails e
       and e.message.contains("Bo Hale, who holds a grave")
     expect c.grave().holder == "Bo Hale"
+  })
+}
+
+test "a holder can be invited again, and anyone else's invitation can be corrected" {
+  play(() => {
+    c = open_cemetery()
+    c.sam.send(Server.people.invite("Bo Hall", "bo@example.com", :member))
+    c.sam.send(Server.people.invite("Bo Hale", "bo@example.com", :member))
+    c.admin.send(c.giving_to(id_of(c.sam, "bo")))
+    wait(200h)
+
+    since = checkpoint()
+    c.sam.send(Server.people.invite("bo  hale", "bo@example.com", :member))
+    anonymous().send(Server.reset.set_password(mailed_code("bo", since), "a-password"))
+    expect signed_in("bo").send(Server.graves.one(c.id)).holder == "Bo Hale"
   })
 }
 

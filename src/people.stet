@@ -9,6 +9,7 @@ import fields
 import server/backend { After, Staff, Tx }
 import server/members
 import server/password_reset
+import ../share/spelling
 import ./account
 import ./account { UserName }
 import ./account_mail
@@ -72,7 +73,22 @@ Invitation is backend.Change {
     if @role is not :member { roles.check_at_least(staff.role, :admin) }
     member = password_reset.invite(edit tx, @email, members.as_staff(staff), database)
     members.set_role(edit tx, member.id, @role.rank(), members.as_staff(staff), database)
-    db.names.put(member.id, @name)
+    if graves_held(db, member.id) == 0 {
+      db.names.put(member.id, @name)
+    } else {
+      check_is_holders_name(db, member.id, @name)
+    }
+  }
+}
+
+// A holder can be invited again, but another name would pass their graves to someone else.
+fn check_is_holders_name(db: State, id: Str, typed: Str) {
+  name = account.name_of(db, id)
+  if not spelling.is_same_name(name, typed) {
+    fail calls.invalid(
+      "That address was given for {name}, who holds a grave. To invite them again, enter that name.",
+      field: "email",
+    )
   }
 }
 
