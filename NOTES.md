@@ -49,6 +49,7 @@
 - A grave's size can be amended, but not so that a burial or a promise loses its place.
 - A grave has one holder, or none on record. A transfer needs a reason. The promises stay, the new
   holder sees the whole history, and the former one sees nothing.
+- A grave's history is shown and printed 200 entries at a time.
 - The register's totals count only free places, which are neither closed off nor promised.
 - While someone holds a grave, their invitation can be sent again, but not deleted or put in another
   name. A disabled account can't be given a grave.
@@ -59,6 +60,8 @@
 - A holder can't keep a second place in a grave under the same name, whatever its capitals, spacing
   or apostrophes. A namesake is told apart by a middle name or a year of birth. A strike-out restores
   its promise even if that name is in use.
+- No place can be kept in a grave that has changed 200 times in the last 24 hours, so that nobody
+  can fill the server with history. That never holds up a release or a burial.
 - A promise is only fulfilled by the kind of burial that it was for. If someone who was promised a
   coffin level is cremated, their urn takes a free place, and the holder releases the level.
 - A request for a release changes nothing until the holder answers it. Staff may withdraw one, or

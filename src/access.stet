@@ -40,9 +40,21 @@ fn no_such_grave() -> calls.CallError {
   calls.not_found("That grave isn't in the register, or isn't one of yours.")
 }
 
-// Gives the newest entry first.
-pub fn Visible.history(self, db: State) -> List<Entry> {
-  db.history.all().under(@id).reversed().values().filter_map(row => copy row.read(@reader))
+// The entry for the change that made this revision.
+pub fn Visible.entry(self, db: State, revision: Int) -> Entry? {
+  row = try db.history.get((@id, revision))
+  copy row.read(@reader)
+}
+
+// Gives a page of entries, newest first, after leaving out the `skipped` newest.
+pub fn Visible.history(self, db: State, skipped: Size) -> List<Entry> {
+  claim result.size <= history.entries_per_page
+
+  newest = @grave.revision - skipped
+  List.filled_by(
+    newest.clamp(0, history.entries_per_page),
+    i => @entry(db, newest - i) else panic("each revision has an entry"),
+  )
 }
 
 pub fn own_graves(db: State, caller: Caller) -> List<Visible> {

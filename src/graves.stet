@@ -40,8 +40,8 @@ export query mine(user: User, db: State) -> List<ShownGrave> {
   access.own_graves(db, access.reader(user)).map(seen => shown(db, user, seen))
 }
 
-export query history_of(user: User, db: State, id: Text) -> List<ShownEntry> {
-  entries = access.visible(db, access.reader(user), id).history(db)
+export query history_of(user: User, db: State, id: Text, skipped: Size = 0) -> List<ShownEntry> {
+  entries = access.visible(db, access.reader(user), id).history(db, skipped)
   entries.map(entry => ShownEntry { at: entry.at, author: entry.author, event: entry.event })
 }
 

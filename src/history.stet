@@ -2,6 +2,9 @@
 import ../share/ground { Burial, Note, Promise }
 import ./grave { Details }
 
+// An ordinary grave's whole history fits on one page.
+pub const entries_per_page = 200
+
 pub type Event =
   | registered(Details)
   | amended(was: Details, now: Details)

@@ -1,10 +1,13 @@
 // The history is never shortened, so these see that nobody can make it a burden.
+import calls { Edit }
+import test_tabs { css }
 import server/scenarios { wait }
-import ../share/ground { Kind }
-import ./cemetery { Cemetery, open_cemetery }
+import ../share/ground { Kind, level }
+import ./cemetery { Cemetery, burial_of, details, open_cemetery }
 import ./graves
 import ./main { play }
 import ./promises
+import ./requests
 
 with scenarios
 
@@ -46,5 +49,65 @@ test "whatever a holder does, the history grows slowly and a reply stays small" 
       expect c.admin.send(Server.graves.history_of(c.id)).size <= 200
       wait(24h)
     }
+  })
+}
+
+test "the largest grave can be promised, released and promised again in a day" {
+  play(() => {
+    c = open_cemetery()
+    _ = c.sam.send(Server.graves.amend(c.id, Edit.of(details("A 1", 3, 2), details("A 1", 6, 12))))
+    for _ in 0..3 {
+      for i in 0..18 {
+        _ = c.keep("Child {i}", if i < 6 { :coffin } else { :urn })
+      }
+
+      for promise in c.grave().plot.promises {
+        c.sam.send(Server.requests.ask(c.id, promise.id, "Rock"))
+        c.ann.send(Server.promises.release(c.id, promise.id, ""))
+      }
+    }
+  })
+}
+
+// Leaves 201 entries, and a place kept for Tom.
+fn busy_cemetery() -> Cemetery {
+  c = open_cemetery()
+  tom = c.keep("Tom", :coffin)
+  for _ in 0..98 {
+    c.ann.send(Server.promises.release(c.id, c.keep("May", :urn).id, ""))
+  }
+
+  c.sam.send(Server.requests.ask(c.id, tom.id, "Rock"))
+  c.ann.send(Server.requests.decline(c.id, c.grave().requests[0].id))
+  c
+}
+
+test "a busy day holds up only new promises, and only until the next" {
+  play(() => {
+    c = busy_cemetery()
+    c.ann.send(Server.promises.release(c.id, c.grave().plot.promises[0].id, ""))
+    c.sam.send(c.burying(burial_of("Joe", level(3))))
+    wait(23h)
+    expect c.ann.send(Server.promises.keep(c.id, "Ida", "", :urn)) fails e
+      and e.message.contains("try again tomorrow")
+    wait(1h)
+    _ = c.keep("Ida", :urn)
+  })
+}
+
+test "a long history is read a page at a time, back to its first entry" with test_tabs {
+  play(() => {
+    c = busy_cemetery()
+    expect c.ann.send(Server.graves.history_of(c.id, 5_000)).is_empty()
+    tab = c.ann.open_tab("/graves/{c.id}")
+    newest = tab.texts(css(".history p"))
+    expect newest.size == 200 and newest[199] == "ann became the holder."
+    expect newest[0] == "The holder declined to release the place kept for Tom."
+
+    tab.click("Earlier entries")
+    expect tab.texts(css(".history p")) == ["Registered with 3 coffin levels and 2 urn places."]
+    expect tab.is_disabled("Earlier entries")
+    tab.click("Newest entries")
+    expect tab.texts(css(".history p")) == newest
   })
 }

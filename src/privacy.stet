@@ -1,10 +1,8 @@
 // Proves that the queries tell someone who isn't on the staff only about the graves that they hold.
 // Nothing calls this code. Each proof calls the exports themselves, with the signed-in user.
 import server/backend { Tx, User }
-import server/private_rows { Private }
 import ../share/ground { Kind, Note, PersonName }
 import ./graves
-import ./history { Entry }
 import ./promises
 import ./requests
 import ./state { State }
@@ -21,16 +19,20 @@ fn is_outsider(db: State, user_id: Str, rank: Int, id: Str) -> Bool {
 }
 
 // Someone else's grave gets the very refusal that an empty register would give, whatever is in it.
-pub fn other_grave_seems_not_to_exist(db: State, user: User, id: Text) -> ProofOnly<Bool>
-    fails nothing {
+pub fn other_grave_seems_not_to_exist(
+  db: State,
+  user: User,
+  id: Text,
+  skipped: Size,
+) -> ProofOnly<Bool> fails nothing {
   claim result
 
   if not is_outsider(db, user.id, user.role, id) { return proof_only(true) }
   empty = State {}
   grave = outcome(() => graves.one(user, db, id))
   no_grave = outcome(() => graves.one(user, empty, id))
-  entries = outcome(() => graves.history_of(user, db, id))
-  no_entries = outcome(() => graves.history_of(user, empty, id))
+  entries = outcome(() => graves.history_of(user, db, id, skipped))
+  no_entries = outcome(() => graves.history_of(user, empty, id, skipped))
   proof_only(
     grave is :refused(_)
       and identical(grave, no_grave)
@@ -85,21 +87,23 @@ pub fn own_history_tells_of_no_other(
   other: State,
   user: User,
   id: Text,
+  skipped: Size,
 ) -> ProofOnly<Bool> fails nothing {
   claim result
 
-  reply = outcome(() => graves.history_of(user, db, id))
-  other_reply = outcome(() => graves.history_of(user, other, id))
-  (rows, other_rows) = (entries_under(db, id), entries_under(other, id))
+  reply = outcome(() => graves.history_of(user, db, id, skipped))
+  other_reply = outcome(() => graves.history_of(user, other, id, skipped))
   proof_only(
-    if agree_on(db, other, user, id) and identical(rows, other_rows) {
+    if agree_on(db, other, user, id) and agree_on_history(db, other, id) {
       identical(reply, other_reply)
     }
   )
 }
 
-fn entries_under(db: State, id: Str) -> List<Private<Entry>> {
-  db.history.all().under(id).reversed().values()
+spec fn agree_on_history(db: State, other: State, id: Str) -> Bool {
+  every revision: Int {
+    identical(db.history.row((id, revision)), other.history.row((id, revision)))
+  }
 }
 
 // What someone who isn't on the staff can ask to have done to a grave.

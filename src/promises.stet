@@ -6,6 +6,8 @@ import ../share/spelling
 import ./access
 import ./state { State }
 
+const most_changes_in_a_day = 200
+
 export mutation keep(
   edit db: State,
   edit tx: Tx,
@@ -22,8 +24,19 @@ export mutation keep(
     )
   }
 
+  check_pace(db, tx, id)
   promise = Promise { id: saved.next_id(), name, note, kind }
   db.save(tx, id, saved.with_plot(saved.plot.with_promise(promise)), :promised(promise))
+}
+
+// The history is kept for good, so without this, one holder could fill the server by keeping and
+// releasing a place. A release is never held up, since there can only be one for each promise.
+fn check_pace(db: State, tx: Tx, id: Str) {
+  seen = access.visible(db, access.writer(tx), id)
+  if seen.entry(db, seen.grave.next_id() - most_changes_in_a_day) is some(entry)
+      and entry.at > tx.now - 24h {
+    fail calls.invalid("This grave has been changed very often today. Please try again tomorrow.")
+  }
 }
 
 // A promise is never edited, so its id is enough to say which one the holder saw.

@@ -12,9 +12,10 @@ import ./promise_list { Promises }
 import ./remains { Remains }
 import ./request_parts { is_awaiting_holder }
 
-view GraveScreen(id: Text) at "/graves/{id}" in Shell {
+// `skipped` is how many of the history's newest entries to leave out.
+view GraveScreen(id: Text, edit skipped: Size = 0) at "/graves/{id}" in Shell {
   live grave = await Server.graves.one(id)
-  live entries = await Server.graves.history_of(id)
+  live entries = await Server.graves.history_of(id, @skipped)
 
   <title>"{@grave.details.family}, {@grave.details.reference}"</title>
   <main class="flow">
@@ -45,7 +46,7 @@ view GraveScreen(id: Text) at "/graves/{id}" in Shell {
         <Remains plot={@grave.plot}/>
         <Promises grave={@grave}/>
         <Burials grave={@grave}/>
-        <History entries={@entries}/>
+        <History entries={@entries} skipped={edit @skipped}/>
       </div>
     </div>
   </main>

@@ -5,7 +5,9 @@ import ../../src/grave { Details }
 import ../../src/graves { ShownEntry }
 import ../../src/history { Event }
 
-pub view History(entries: [ShownEntry]) {
+pub view History(entries: [ShownEntry], edit skipped: Size) {
+  live has_earlier = entries.last() is some(oldest) and oldest.event is not :registered(_)
+
   <section>
     <h2>"History"</h2>
     <ol class="history">
@@ -17,6 +19,14 @@ pub view History(entries: [ShownEntry]) {
         </li>
       }
     </ol>
+    if @skipped > 0 or @has_earlier {
+      <div class="row">
+        <button disabled={@skipped == 0} on.click={@skipped = 0}>"Newest entries"</button>
+        <button disabled={not @has_earlier} on.click={@skipped += entries.size}>
+          "Earlier entries"
+        </button>
+      </div>
+    }
   </section>
 }
 
