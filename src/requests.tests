@@ -4,6 +4,7 @@ import ../share/ground { Promise, level }
 import ./account { joined }
 import ./cemetery { Cemetery, open_cemetery, promised_burial }
 import ./main { play }
+import ./people { invited }
 import ./promises
 
 with scenarios
@@ -68,6 +69,17 @@ test "a request ends with its promise, by a release or a burial" {
     expect c.grave().requests.map(it => it.id) == [for_tom]
     c.sam.send(c.burying(promised_burial(tom, level(3))))
     expect c.grave().requests.is_empty()
+  })
+}
+
+test "someone who takes over a grave is mailed about a request that's waiting" {
+  play(() => {
+    (c, (_, bo_id)) = (open_cemetery(), invited("bo"))
+    (_, since) = (asked(c, c.keep("May", :coffin)), checkpoint())
+    c.admin.send(c.giving_to(bo_id, reason: "Ann has died"))
+    expect becomes_true(20s, () => since.outgoing_calls("MAIL bo@example.com").size == 1)
+    expect last_as_reply(since.outgoing_calls("MAIL bo@example.com")).body
+      .contains("/graves/{c.id}")
   })
 }
 
