@@ -1,5 +1,5 @@
 import test_tabs { css }
-import server/scenarios { checkpoint, becomes_true, last_as_reply }
+import server/scenarios { checkpoint, becomes_true, last_as_reply, wait }
 import ../share/ground { Promise, level }
 import ./account { joined }
 import ./cemetery { Cemetery, open_cemetery, promised_burial }
@@ -81,6 +81,48 @@ test "someone who takes over a grave is mailed about a request that's waiting" {
     expect last_as_reply(since.outgoing_calls("MAIL bo@example.com")).body
       .contains("/graves/{c.id}")
   })
+}
+
+type Relative = ann | bo
+type Step = ask | withdraw | decline | transfer(Relative?)
+type Steps = List<Step> where it.size <= 12
+
+// Each step is sent whether or not it can succeed. Few would matter without a request to begin
+// with.
+test "a holder is mailed exactly when a request comes to wait for them" (steps: Steps) {
+  set_time_limit(5m)
+  play(() => {
+    (c, (bo, bo_id)) = (open_cemetery(), invited("bo"))
+    may = c.keep("May", :coffin)
+    for step in [Step.ask] + steps {
+      (was_awaited, since) = (awaited(c), checkpoint())
+      request_id = c.grave().requests.first()?.id else 0
+      holder = if c.grave().holder == "bo" { copy bo } else { copy c.ann }
+      _ = match step {
+        :ask => c.sam.post_call(Server.requests.ask(c.id, may.id, "Rock"))
+        :withdraw => c.sam.post_call(Server.requests.withdraw(c.id, request_id))
+        :decline => holder.post_call(Server.requests.decline(c.id, request_id))
+        :transfer(to) => c.admin.post_call(c.giving_to(to.map(it => if it is :bo {
+          copy bo_id
+        } else {
+          copy c.ann_id
+        })))
+      }
+
+      wait(20s)
+      for name in ["ann", "bo"] {
+        mails = since.outgoing_calls("MAIL {name}@example.com")
+        is_asked = not mails.is_empty() and last_as_reply(mails).body.contains("/graves/{c.id}")
+        expect is_asked == (awaited(c) == name and was_awaited != name)
+      }
+    }
+  })
+}
+
+// The name of the holder whose answer staff are waiting for.
+fn awaited(c: Cemetery) -> Text? {
+  shown = c.grave()
+  if shown.requests.any(it => not it.is_declined) { shown.holder } else { none }
 }
 
 // ## Through the page
