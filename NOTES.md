@@ -66,8 +66,8 @@
   coffin level is cremated, their urn takes a free place, and the holder releases the level.
 - A request for a release changes nothing until the holder answers it. Staff may withdraw one, or
   ask again after it's declined.
-- A holder is emailed when a release is asked for, and when a grave is taken from them. The email
-  has no names in it.
+- A holder is emailed when a release is asked for, when they take over a grave with a request
+  waiting, and when a grave is taken from them. The email has no names in it.
 
 ### Burials
 - A shallow burial that closes only levels which nobody was promised is recorded once staff confirm

@@ -54,6 +54,8 @@ pub fn Grave.with_plot(self, plot: Plot) -> Grave {
   Grave { ..self, plot, requests: @requests_left_by(plot) }
 }
 
+pub fn Grave.is_awaiting_holder(self) -> Bool { @requests.any(request => not request.is_declined) }
+
 // A request goes when its promise does.
 pub fn Grave.requests_left_by(self, plot: Plot) -> List<Request> {
   @requests.filter(request => plot.promises.any(it => it.id == request.promise_id))

@@ -54,7 +54,7 @@ fn send(mailer: Mailer, site_url: Href, notice: Notice) {
 fn text_of(site_url: Href, notice: Notice) -> Text {
   link: Href = "{site_url}/graves/{notice.grave_id}"
   match notice.topic {
-    :release_asked => "The cemetery office asks whether you would release a place that you've kept. Nothing changes unless you agree. You can read why, and answer, here:\n\n{link}\n"
+    :release_asked => "The cemetery office asks whether you would release a place that's kept in your family's grave. Nothing changes unless you agree. You can read why, and answer, here:\n\n{link}\n"
     :transferred => "The cemetery office has recorded that you're no longer the holder of a family grave. If you didn't expect this, please contact the office.\n"
   }
 }

@@ -39,6 +39,9 @@ export mutation change(
   name = holder_id.map(new_holder => account.name_of(db, new_holder))
   db.save(tx, id, grave, :holder_changed(name: name, reason: reason))
   if former_id is some(former) { holder_mail.queue(edit tx, former, id, :transferred) }
+  if holder_id is some(successor) and grave.is_awaiting_holder() {
+    holder_mail.queue(edit tx, successor, id, :release_asked)
+  }
 }
 
 fn check_can_sign_in(tx: Tx, member_id: Str) {

@@ -98,7 +98,7 @@ fn row_for(db: State, seen: Visible) -> Row {
 }
 
 fn status_of(grave: Grave) -> Status {
-  if grave.requests.any(request => not request.is_declined) { return :release_asked }
+  if grave.is_awaiting_holder() { return :release_asked }
   if grave.plot.free(:coffin) + grave.plot.free(:urn) > 0 { return :has_room }
   if grave.plot.promises.is_empty() { :full } else { :all_promised }
 }
