@@ -1,8 +1,13 @@
 // These need a real browser's layout, so they only run with `stet test --browser`.
+import calls { Edit }
 import test_tabs { browser_only, css }
 import server/scenarios
-import ./cemetery { open_cemetery }
+import ../share/ground { level }
+import ./cemetery { burial_of, details, open_cemetery }
+import ./grave { Details }
+import ./graves
 import ./main { play }
+import ./promises
 import ./requests
 
 with scenarios, test_tabs
@@ -25,6 +30,31 @@ test "a link in a reason and a long name don't run off a phone's screen" {
       tab.click("Level 1 Needs the holder's release")
     }
 
+    expect not tab.overflows_horizontally(css("html"))
+  })
+}
+
+test "no screen runs off a phone, even if every text is one word of the greatest length" {
+  browser_only()
+  play(() => {
+    (c, word) = (open_cemetery(), "W".repeat(300))
+    longest = Details { ..details(word[..20], 3, 2), family: word[..60], location: word[..120] }
+    _ = c.sam.send(Server.graves.amend(c.id, Edit.of(c.grave().details, longest)))
+    c.sam.send(c.burying(burial_of(word[..80], level(3))))
+    c.ann.send(Server.promises.keep(c.id, word[..80], word, :coffin))
+    c.sam.send(Server.requests.ask(c.id, c.grave().plot.promises[0].id, word))
+    _ = c.keep(word[..79], :coffin)
+
+    (who, path) = each(
+      (copy c.ann, ""),
+      (copy c.ann, "graves/{c.id}"),
+      (copy c.admin, ""),
+      (copy c.admin, "graves/{c.id}"),
+      (copy c.admin, "graves/{c.id}/burial"),
+    )
+    tab = who.open_tab("/{path}")
+    tab.resize(390, 800)
+    if path.ends_with("burial") { tab.click("Someone else, in a coffin level 0 free") }
     expect not tab.overflows_horizontally(css("html"))
   })
 }
