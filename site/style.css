@@ -17,6 +17,12 @@
 h1, h2, .brand { font-family: var(--font-heading); letter-spacing: 0 }
 h2 { font-size: 1.3rem }
 main { overflow-wrap: break-word }
+
+/* These hold what people have typed. `anywhere` also stops a long word from widening a grid. */
+main :is(h1, h2, p, q, li > div), .choices span { overflow-wrap: anywhere }
+.warning-box :is(button, .badge) { max-width: 100%; height: auto; white-space: normal; overflow-wrap: anywhere }
+.list small { white-space: normal }
+
 dialog:not(.sign-in-again) { width: min(32rem, 100% - 2rem) }
 dialog form > p { margin-block: 0 }
 dialog input[role=combobox] { width: 100% }
