@@ -13,6 +13,27 @@
    shaft, and are counted separately. A coffin level is never traded for urn places.
 4. **Does a burial in a place that nobody was promised need the holder's consent?** The spec doesn't
    ask for that, so staff record it, and the holder sees it in the grave's history.
+5. **Should a transfer need a second person, or a wait?** Today one admin can invite a second
+   address of their own under the holder's name, transfer the grave to it, release a place and
+   transfer it back. The history shows names and not addresses, so the release reads as the real
+   holder's. The only warning is an email to that holder, and the transfer doesn't wait for it.
+6. **Should the holder be told of an amendment or a burial, or have to agree?** They're only in the
+   history. So staff can get round a promise with a false record: by adding a level that isn't
+   there, by giving the grave another reference and registering the old one afresh, or by recording
+   a burial in the promised person's name.
+7. **May a burial that's dated before a promise fulfill it?** It can, since a burial may be entered
+   late. But staff who enter a grandmother's burial of 1931, and pick her living namesake, end that
+   promise with no warning. Only an admin's strike-out brings it back.
+8. **Should replacing a burial's name need an admin, or a reason?** Staff can correct a burial that
+   wasn't promised into another person's altogether. The history keeps both names.
+9. **What should a strike-out do if the holder has kept a new place under the same name?** It
+   restores the old promise too, since it may be a namesake's. If it isn't, that person has two
+   places until the holder releases one.
+10. **What should happen to a request that nobody can answer?** Staff can ask a holder whose account
+    is disabled, and a request outlasts its holder. It then says "Awaiting holder" until it's
+    withdrawn or someone can answer. A refusal passes to the next holder too.
+11. **Do the spaces in a reference ever matter?** We assume not, so a cemetery that numbers by row
+    and plot can't have both "A 1 11" and "A 11 1", and has to write "A 1/11".
 
 ## Rules that must always hold
 

@@ -2,7 +2,7 @@
 
 A cemetery's register of the places promised in family graves. Staff record graves and burials, and each grave's holder names the people for whom places are kept. The app draws every grave in section and shows what remains. Before a shallow burial, it shows which levels would be closed off. If a promise needs one of them, the burial waits until the holder has released it.
 
-NOTES.md has the rules, who may do what, and four open questions for the owner.
+NOTES.md has the rules, who may do what, and the open questions for the owner.
 
 ## Starting it
 
@@ -10,9 +10,10 @@ NOTES.md has the rules, who may do what, and four open questions for the owner.
 
 Open http://127.0.0.1:8081 and sign in as that admin. Register a grave, invite a relative under People, and name them as its holder. `stet run` prints each email, so you can follow the invitation's link yourself. With no settings the server starts too, but nobody can sign in. It needs Node 22.15 or later.
 
-    stet prove              # proves the claims, in a few minutes
-    stet test --scripts     # runs the tests, and the scripts in test/, one of which needs Python 3
-    stet accept             # records the saved types, after they change
+    stet prove                            # proves the claims, in a few minutes
+    stet test --scripts                   # runs the tests, and the scripts in test/, one of which needs Python 3
+    stet test --browser src/phone.tests   # checks the layout on a phone, in Chromium
+    stet accept                           # records the saved types, after they change
 
 ## What's proved, and what's only tested
 
@@ -31,7 +32,7 @@ These proofs stop at the values. That the page passes in the right grave, and tu
 ### Every change
 These are proved for every change that the server can make, and checked again as each is saved:
 - No grave comes to have more places promised than remain. Burials, corrections, strike-outs and amendments keep this by testing their own result, so for those it's a check on every call.
-- A place stops being kept only when a new burial is recorded in that person's name, or when the holder's own release goes in the history.
+- A place stops being kept only when a new burial is recorded in that person's name, whatever its date, or when the holder's own release goes in the history.
 - Someone who was buried as promised keeps their name and their place in the register. If that entry is struck out, their promise comes back.
 - Only the holder promises a place, though an admin's strike-out restores one. A burial can only fulfill a promise that was being kept.
 - No burial is added in a place that's taken, or beneath another, and none is moved. No two people come to share a place, and nobody to lie in one that the grave doesn't have.
@@ -54,9 +55,14 @@ Apart from the store's rules and its index of references, only one function can 
 src/privacy.stet names the calls that these proofs cover, so a new one has to be added there. That no other route gives anything away, including the staff's, is only tested: by playing scenes with and without a grave, a promise, a burial, a request or a release, and with two different transfers. Nothing checks what the timing of a reply gives away. An open screen is refreshed by running the same queries as its user, which is left to Stet.
 
 ### Only tested
-The rest is only tested: that fair requests succeed and do what was asked, the rules about dates and namesakes, that coffins are struck out from the top, the register's search and statuses, accounts, mail, and all of the page. The tests compare the server with a plain model, and include races, lost replies, crashes and 10,000 graves. The proofs trust Stet's store and its sign-in.
+The rest is only tested: that fair requests succeed and do what was asked, the rules about dates and namesakes, which references count as the same, the daily limit on promises, that the history's pages leave nothing out, that coffins are struck out from the top, the register's search and statuses, accounts, mail, and all of the page. The tests compare the server with a plain model, and include races, lost replies, crashes and 10,000 graves. The proofs trust Stet's store and its sign-in.
 
-The app can't tell that two accounts are one person. A dishonest admin could transfer a grave to a second account of their own, and release its places. That would be in the history, and the former holder is emailed. Any admin can demote or disable another. The first is called "Admin" in the history, so use it to invite the others by name.
+### What the app can't know
+The proofs are about the register, and not the ground. Staff who record a false size, reference or burial can get round a promise. That's in the history, but the holder isn't emailed.
+
+Nor can the app tell that two accounts are one person. A dishonest admin could transfer a grave to a second account of their own, and release its places. The history would show the transfer, but under whatever name they gave that account, which could be the real holder's. The former holder is emailed, unless mail is down for three days.
+
+Any admin can demote or disable another. The first is called "Admin" in the history, so use it to invite the others by name.
 
 ## Where things are
 

@@ -123,7 +123,7 @@ fn has_words(row: Row, words: [Text]) -> Bool {
   words.all(word => text.contains(word))
 }
 
-// Rows that tie stay in the order of their references.
+// Rows that tie go by their references, in the same direction.
 fn sort(edit rows: List<Row>, order: data_table.Sort) {
   text_order.sort_by(edit rows, row => row.reference)
   match order.field {
