@@ -1,6 +1,7 @@
 // The people and the grave that most scenes begin with, and the calls that they make.
 import calls { ExportCall, Seen }
-import server/scenarios { TestClient }
+import time
+import server/scenarios { TestClient, checkpoint, move_clock }
 import ../share/ground { Capacity, Kind, Place, Promise, day }
 import ./account { signed_in }
 import ./burials { NewBurial }
@@ -10,12 +11,12 @@ import ./holders
 import ./people { invited }
 import ./promises
 
-// Sam is on the staff. Ann holds the grave `id`, which has three levels and two urn places.
+// Sam is on the staff. Ann holds the grave `id`, which usually has three levels and two urn places.
 pub data Cemetery { admin: TestClient, sam: TestClient, ann: TestClient, ann_id: Text, id: Text }
 
-pub fn open_cemetery() -> Cemetery {
+pub fn open_cemetery(grave: Details = details("A 1", 3, 2)) -> Cemetery {
   ((sam, _), (ann, ann_id)) = (invited("sam", :staff), invited("ann"))
-  id = sam.send(Server.graves.register(details("A 1", 3, 2)))
+  id = sam.send(Server.graves.register(grave))
   cemetery = Cemetery { admin: signed_in("admin"), sam, ann, ann_id, id }
   sam.send(cemetery.giving_to(ann_id))
   cemetery
@@ -43,10 +44,16 @@ pub fn burial_of(name: Str, place: Place, date: Str = "2020-05-01") -> NewBurial
   NewBurial { name, date: day(date), place, promise_id: none, accepts_closing: true }
 }
 
-pub fn promised_burial(promise: Promise, place: Place) -> NewBurial {
-  NewBurial { ..burial_of(promise.name, place), promise_id: promise.id }
+pub fn promised_burial(promise: Promise, place: Place, date: Str = "2020-05-01") -> NewBurial {
+  NewBurial { ..burial_of(promise.name, place, date: date), promise_id: promise.id }
 }
 
 pub fn Cemetery.burying(self, burial: NewBurial) -> ExportCall<()> {
   Server.burials.record(@id, Seen.of(@grave().revision), burial)
+}
+
+// Moves the server's clock to a time such as "2027-01-10T09:00:00Z".
+pub fn set_clock(to: Str) {
+  moment = time.parse(to) else panic("that isn't a time")
+  move_clock(Duration.from_ms(moment.ms() - checkpoint().at))
 }
