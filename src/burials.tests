@@ -121,7 +121,7 @@ test "staff correct a name or a date, but can't give a promised burial another n
   })
 }
 
-fn correcting(id: Str, burial: Burial, name: Str, date: Str) -> calls.ExportCall<Particulars> {
+pub fn correcting(id: Str, burial: Burial, name: Str, date: Str) -> calls.ExportCall<Particulars> {
   was = Particulars { name: burial.name, date: burial.date }
   Server.burials.correct(id, burial.id, Edit.of(was, Particulars { name, date: day(date) }))
 }

@@ -15,6 +15,7 @@ import server/saved_state
 import ./access
 import ./people
 import ./privacy  // for its proofs
+import ./promise_dates  // for its proof
 import ./routes
 import ./state { database }
 

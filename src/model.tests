@@ -1,11 +1,12 @@
 // The store's rules would also hold of a server that refused everything. So this plays generated
 // steps against the real server and a plain model of NOTES.md, and expects the same answers.
 import calls { Edit, Seen }
-import server/scenarios { Reply }
-import ../share/ground { Kind, Place, day }
+import time
+import server/scenarios { Reply, move_clock }
+import ../share/ground { Kind, Place, Promise, day }
 import ./burials { NewBurial, Particulars }
 import ./cemetery { Cemetery, details, open_cemetery }
-import ./graves
+import ./graves { ShownEntry }
 import ./main { play }
 import ./promises
 import ./requests
@@ -14,7 +15,7 @@ import ./requests
 type Person = may | tom | ida
 type Number = Int where 1 <= it <= 3
 type PlaceCount = Int where 0 <= it <= 3
-type Year = Int where 2001 <= it <= 2003
+type DaysAgo = Int where 0 <= it <= 2
 
 type Step =
   | keep(Person, Kind)
@@ -22,16 +23,19 @@ type Step =
   | ask(Person)
   | withdraw(Person)
   | decline(Person)
-  | bury(who: Person, kind: Kind, number: Number, year: Year, is_confirmed: Bool)
-  | correct(which: Number, who: Person, year: Year)
+  | bury(who: Person, kind: Kind, number: Number, days_ago: DaysAgo, is_confirmed: Bool)
+  | correct(which: Number, who: Person, days_ago: DaysAgo)
   | strike_out(which: Number)
   | resize(levels: PlaceCount, urn_places: PlaceCount)
+  | next_day
 
 type Steps = List<Step> where it.size <= 30
 
 type Asking = not_asked | waiting | declined
-data Kept { who: Person, kind: Kind, asking: Asking = :not_asked }
-data Buried { who: Person, kind: Kind, number: Int, year: Int, was_promised: Bool }
+
+// Days are counted from the one on which a scene starts.
+data Kept { who: Person, kind: Kind, since: Int, asking: Asking = :not_asked }
+data Buried { who: Person, kind: Kind, number: Int, on: Int, kept_since: Int? }
 
 data Model {
   levels: Int = 3,
@@ -51,12 +55,13 @@ fn Model.makes_sense(self) -> Bool {
     and Kind.all.all(kind => @kept.count(it => it.kind == kind) <= @left(kind))
     and every i, later in @buried {
       later.number <= (if later.kind is :urn { @urn_places } else { @levels })
+        and later.on >= (later.kept_since else later.on)
         and every earlier in @buried[..i] {
           earlier.kind != later.kind
             or if later.kind is :urn {
               later.number != earlier.number
             } else {
-              later.number < earlier.number and later.year >= earlier.year
+              later.number < earlier.number and later.on >= earlier.on
             }
         }
     }
@@ -65,12 +70,12 @@ fn Model.makes_sense(self) -> Bool {
 fn Model.position(self, who: Person) -> Size? { @kept.find_where(it => it.who == who) }
 
 // Returns none if the step has to be refused.
-fn Model.after(self, step: Step) -> Model? {
+fn Model.after(self, step: Step, today: Int) -> Model? {
   var next = copy self
   match step {
     :keep(who, kind) => {
       if @position(who) is not none { return none }
-      next.kept.push(Kept { who, kind })
+      next.kept.push(Kept { who, kind, since: today })
     }
     :release(who) => _ = next.kept.remove(try @position(who))
     :ask(who) | :withdraw(who) | :decline(who) => {
@@ -82,31 +87,35 @@ fn Model.after(self, step: Step) -> Model? {
         else => :not_asked
       }
     }
-    :bury(who, kind, number, year, is_confirmed) => {
+    :bury(who, kind, number, days_ago, is_confirmed) => {
       if kind is :coffin and number < @left(:coffin) and not is_confirmed { return none }
       at = @kept.find_where(it => it.who == who and it.kind == kind)
+      kept_since = at.map(found => @kept[found].since)
       if at is some(found) { _ = next.kept.remove(found) }
-      next.buried.push(Buried { who, kind, number, year, was_promised: at is not none })
+      next.buried.push(Buried { who, kind, number, on: today - days_ago, kept_since })
     }
-    :correct(which, who, year) => {
+    :correct(which, who, days_ago) => {
       was = try @buried.get(which - 1)
-      if was.was_promised and was.who != who { return none }
-      next.buried[which - 1] = Buried { ..was, who, year }
+      if was.kept_since is not none and was.who != who { return none }
+      next.buried[which - 1] = Buried { ..was, who, on: today - days_ago }
     }
     :strike_out(which) => {
       was = try @buried.get(which - 1)
       if was.kind is :coffin and was.number != @left(:coffin) + 1 { return none }
       _ = next.buried.remove(which - 1)
-      if was.was_promised { next.kept.push(Kept { who: was.who, kind: was.kind }) }
+      if was.kept_since is some(since) {
+        next.kept.push(Kept { who: was.who, kind: was.kind, since })
+      }
     }
     :resize(levels, urn_places) => (next.levels, next.urn_places) = (levels, urn_places)
+    :next_day => {}
   }
 
   if next.makes_sense() { next } else { none }
 }
 
 // Sends a step as the person who has the right to it. Something that isn't there gets the id 0.
-fn send(c: Cemetery, step: Step) -> Reply {
+fn send(c: Cemetery, step: Step, today: Int) -> Reply {
   shown = c.grave()
   (kept, buried, seen) = (shown.plot.promises, shown.plot.ground.burials, Seen.of(shown.revision))
   (promise_id, request_id) = match step {
@@ -123,18 +132,18 @@ fn send(c: Cemetery, step: Step) -> Reply {
     :ask(_) => c.sam.post_call(Server.requests.ask(c.id, promise_id, "Rock"))
     :withdraw(_) => c.sam.post_call(Server.requests.withdraw(c.id, request_id))
     :decline(_) => c.ann.post_call(Server.requests.decline(c.id, request_id))
-    :bury(who, kind, number, year, is_confirmed) => c.sam.post_call(
+    :bury(who, kind, number, days_ago, is_confirmed) => c.sam.post_call(
       Server.burials.record(c.id, seen, NewBurial {
         name: who.name,
-        date: day("{year}-05-01"),
+        date: date_of(today - days_ago),
         place: Place { kind, number },
         promise_id: kept.first_where(it => it.name == who.name and it.kind == kind)?.id,
         accepts_closing: is_confirmed,
       })
     )
-    :correct(which, who, year) => {
+    :correct(which, who, days_ago) => {
       (burial, now) =
-        (buried.get(which - 1), Particulars { name: who.name, date: day("{year}-05-01") })
+        (buried.get(which - 1), Particulars { name: who.name, date: date_of(today - days_ago) })
       was = burial.map(it => Particulars { name: it.name, date: it.date }) else now
       c.sam.post_call(Server.burials.correct(c.id, burial?.id else 0, Edit.of(was, now)))
     }
@@ -144,12 +153,14 @@ fn send(c: Cemetery, step: Step) -> Reply {
     :resize(levels, urn_places) => c.sam.post_call(
       Server.graves.amend(c.id, Edit.of(shown.details, details("A 1", levels, urn_places)))
     )
+    :next_day => panic("nobody sends that")
   }
 }
 
 // Reads the grave as its holder is shown it.
 fn as_model(c: Cemetery) -> Model {
   shown = c.ann.send(Server.graves.one(c.id))
+  entries = c.ann.send(Server.graves.history_of(c.id))
   kept = shown.plot.promises.map(promise => {
     request = shown.requests.first_where(it => it.promise_id == promise.id)
     asking: Asking = match request?.is_declined {
@@ -158,15 +169,20 @@ fn as_model(c: Cemetery) -> Model {
       some(true) => :declined
     }
 
-    Kept { who: person(promise.name), kind: promise.kind, asking }
+    Kept {
+      who: person(promise.name),
+      kind: promise.kind,
+      since: day_kept(entries, promise),
+      asking,
+    }
   })
 
   buried = shown.plot.ground.burials.map(it => Buried {
     who: person(it.name),
     kind: it.place.kind,
     number: it.place.number,
-    year: Int(it.date.year),
-    was_promised: it.promise is not none,
+    on: time.days_between(date_of(0), it.date),
+    kept_since: it.promise.map(promise => day_kept(entries, promise)),
   })
 
   Model {
@@ -177,19 +193,32 @@ fn as_model(c: Cemetery) -> Model {
   }
 }
 
+fn day_kept(entries: [ShownEntry], promise: Promise) -> Int {
+  entry = entries.first_where(it => it.event == :promised(promise)) else panic("it has no entry")
+  time.days_between(date_of(0), time.date(entry.at))
+}
+
+fn date_of(number: Int) -> time.Date { day("2027-03-01").plus_days(number) else panic("too far") }
+
 fn person(name: Str) -> Person { Person.from_name(name) else panic("nobody has that name") }
 
 // Returns the grave as the steps leave it, and how many of them changed it.
 fn compare(steps: [Step]) -> (Model, Int) {
   c = open_cemetery()
-  var model = Model {}, changes = 0
+  var model = Model {}, changes = 0, today = 0
   for step in steps {
-    next = model.after(step) else {
-      expect send(c, step).status() == 400 and as_model(c) == model
+    if step is :next_day {
+      move_clock(24h)
+      today += 1
       continue
     }
 
-    expect send(c, step).status() == 200 and as_model(c) == next
+    next = model.after(step, today) else {
+      expect send(c, step, today).status() == 400 and as_model(c) == model
+      continue
+    }
+
+    expect send(c, step, today).status() == 200 and as_model(c) == next
     if next != model { changes += 1 }
     model = next
   }
@@ -214,15 +243,17 @@ test "every kind of step is accepted, and a strike-out restores a promise beside
       :withdraw(:may),
       :ask(:may),
       :decline(:may),
-      :bury(who: :may, kind: :coffin, number: 2, year: 2002, is_confirmed: true),
-      :correct(which: 1, who: :may, year: 2001),
+      :next_day,
+      :bury(who: :may, kind: :coffin, number: 2, days_ago: 0, is_confirmed: true),
+      :correct(which: 1, who: :may, days_ago: 1),
       :keep(:may, :coffin),
       :keep(:ida, :urn),
       :release(:ida),
       :resize(levels: 2, urn_places: 0),
       :strike_out(which: 1),
     ])
-    may = Kept { who: :may, kind: :coffin }
-    expect last == Model { levels: 2, urn_places: 0, kept: [may, may] } and changes == 12
+    may = Kept { who: :may, kind: :coffin, since: 0 }
+    expect last == Model { levels: 2, urn_places: 0, kept: [Kept { ..may, since: 1 }, may] }
+      and changes == 12
   })
 }
