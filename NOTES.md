@@ -42,6 +42,7 @@
 - A grave never has more places promised than remain, for coffins or for urns.
 - A promised place is only lost when that person is buried, or when the holder releases it and the
   release is recorded. No shallow burial, change of size, correction or strike-out gets round that.
+- No burial that's recorded or corrected fulfills a promise that was made on a later day.
 - Only a grave's holder names the people for whom places are kept, or declines to release one.
 - A holder sees only their own graves, and can't tell another grave from one that doesn't exist.
 - Only staff register graves and record burials. Only an admin strikes a burial out.
@@ -95,6 +96,11 @@
   that those will be lost.
 - A burial can't be dated in the future, nor a coffin before the one beneath it. So old burials are
   entered deepest first.
+- A promised burial can be dated the day of its promise, at the cemetery, or later. The refusal
+  gives that day, and says to enter a namesake as someone else. A promise that a strike-out restores
+  keeps its first day.
+- A burial that's already saved with a date before its promise stays as it is. It can only be
+  corrected to that day or later, so a namesake's takes a strike-out.
 - Staff may correct a burial's date, and its name unless it fulfilled a promise. Its place can't be
   corrected, so that takes a strike-out.
 - Striking out is for an entry that was made in error, and needs a reason. It reopens the place, and

@@ -39,6 +39,7 @@ export mutation record(
   promise = promise_id.map(it => saved.plot.promise(it))
   burial = Burial { id: saved.next_id(), name, date, place, promise }
   plot = saved.plot.with_burial(burial)
+  check_promise_day(db, tx, zone, id, burial)
   check_date(saved.plot.ground, burial, zone.to_local(tx.now).date)
 
   levels_closed = saved.plot.ground.levels_closed_by(place).size
@@ -87,6 +88,7 @@ export mutation correct(
 
   now = Burial { ..was, name: typed.name, date: typed.date }
   if now != was {
+    check_promise_day(db, tx, zone, id, now)
     check_date(saved.plot.ground, now, zone.to_local(tx.now).date)
     plot = saved.plot.with_correction(was, now)
     db.save(tx, id, saved.with_plot(plot), :corrected(was: was, now: now))
@@ -113,6 +115,21 @@ export mutation strike_out(
   burial = saved.plot.ground.burial(burial_id)
   plot = saved.plot.without_burial(burial)
   db.save(tx, id, saved.with_plot(plot), :struck_out(burial: burial, reason: reason))
+}
+
+// Nobody keeps a place for someone who is already buried, so an earlier burial is a namesake's. A
+// promise's id is the revision that made it, which a strike-out doesn't change.
+fn check_promise_day(db: State, tx: Tx, zone: ServerZone, id: Str, burial: Burial) {
+  promise = burial.promise else return
+  made = access.visible(db, access.writer(tx), id).entry(db, promise.id)
+    else panic("each revision has an entry")
+  if made.event != :promised(promise) { panic("a promise's id is the revision that made it") }
+  if burial.date < zone.to_local(made.at).date {
+    fail calls.invalid(
+      "That's before this place was promised, on {zone.format("%-d %B %Y", made.at)}. If this is a namesake, enter them as someone else.",
+      field: "date",
+    )
+  }
 }
 
 // Coffins lie in the order that they were buried, so a date out of that order is a slip.

@@ -2,7 +2,7 @@ import tasks
 import test_tabs { css }
 import server/scenarios { becomes_true, wait }
 import ../share/ground { day, level, urn_place }
-import ./cemetery { burial_of, open_cemetery, promised_burial }
+import ./cemetery { burial_of, open_cemetery, promised_burial, set_clock }
 import ./main { play }
 import ./promises
 import ./graves
@@ -109,11 +109,12 @@ test "staff correct a name or a date, but can't give a promised burial another n
     c.sam.send(c.burying(burial_of("Jo", level(3))))
     c.sam.send(c.burying(promised_burial(c.keep("May", :coffin), level(2))))
     [joe, may] = c.grave().plot.ground.burials else panic("there are two")
+    set_clock("2027-03-02T09:00:00Z")
 
     expect c.ann.send(correcting(c.id, joe, "Joe", "1999-01-01")) fails e and e.kind is :forbidden
-    expect c.sam.send(correcting(c.id, joe, "Joe", "2026-01-01")) fails e
+    expect c.sam.send(correcting(c.id, joe, "Joe", "2027-03-02")) fails e
       and e.message.contains("who lies above")
-    expect c.sam.send(correcting(c.id, may, "Kit", "2020-05-01")) fails e
+    expect c.sam.send(correcting(c.id, may, "Kit", "2027-03-01")) fails e
       and e.message.contains("promised to May")
     _ = c.sam.send(correcting(c.id, joe, "Joe", "1999-01-01"))
     expect c.grave().plot.ground.burials
@@ -145,8 +146,10 @@ test "only an admin strikes a burial out, which reopens the levels and restores 
 
 test "staff are offered the deepest level, and the drawing shows the burial first" with test_tabs {
   play(() => {
+    set_clock("2027-02-22T09:00:00Z")
     c = open_cemetery()
     (_, _) = (c.keep("May", :coffin), c.keep("Tom", :coffin))
+    set_clock("2027-03-01T09:00:00Z")
     tab = c.sam.open_tab("/graves/{c.id}")
     tab.click("Record a burial")
     expect tab.is_disabled("Record this burial")

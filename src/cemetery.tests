@@ -44,7 +44,8 @@ pub fn burial_of(name: Str, place: Place, date: Str = "2020-05-01") -> NewBurial
   NewBurial { name, date: day(date), place, promise_id: none, accepts_closing: true }
 }
 
-pub fn promised_burial(promise: Promise, place: Place, date: Str = "2020-05-01") -> NewBurial {
+// It's dated the day on which a scene starts, unless it says otherwise.
+pub fn promised_burial(promise: Promise, place: Place, date: Str = "2027-03-01") -> NewBurial {
   NewBurial { ..burial_of(promise.name, place, date: date), promise_id: promise.id }
 }
 

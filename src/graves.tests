@@ -70,7 +70,7 @@ test "a grave's drawing, figures, lists and history say what has happened" with 
     expect tab.is_visible("Kept for: Tom, Ida.") and tab.is_visible("2 of 5")
     tab.click("Open grave A 1")
     expect tab.texts(css(".level"))
-      == ["1 Free", "2 Kept for Tom", "3 May 2020", "4 Closed off", "5 Joe 1988"]
+      == ["1 Free", "2 Kept for Tom", "3 May 2027", "4 Closed off", "5 Joe 1988"]
     expect tab.texts(css(".urn")) == ["1 Lou 1999", "2 Kept for Ida", "3 Free"]
     expect tab.texts(css(".stats dd"))
       == ["2 of 5", "1 kept, 1 free · 1 closed off", "2 of 3", "1 kept, 1 free"]
@@ -78,13 +78,13 @@ test "a grave's drawing, figures, lists and history say what has happened" with 
     expect tab.texts(css(".burials small")) == [
       "Buried on November 2, 1988 in level 5",
       "Buried on January 31, 1999 in urn place 1",
-      "Buried on May 1, 2020 in level 3, as promised",
+      "Buried on March 1, 2027 in level 3, as promised",
     ]
     expect tab.texts(css(".history p")) == [
       "The holder kept an urn place for Ida.",
       "The holder kept a coffin level for Tom.",
       "Lou was buried in urn place 1 on Jan 31, 1999.",
-      "May was buried in level 3 on May 1, 2020, which closed off 1 level.",
+      "May was buried in level 3 on Mar 1, 2027, which closed off 1 level.",
       "The holder kept a coffin level for May.",
       "Joe was buried in level 5 on Nov 2, 1988.",
       "Amended from A 1 (Hale, 3 coffin levels and 2 urn places) to A 1 (Hale, 5 coffin levels and 3 urn places).",

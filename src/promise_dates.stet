@@ -2,47 +2,57 @@
 // depends on the cemetery's time zone, which the store's rules can't see. Nothing calls this code.
 import calls { Edit, Seen }
 import server/backend { ServerZone, Staff, Tx }
-import ./access
+import ./access { Caller }
 import ./burials { NewBurial, Particulars }
 import ./state { State }
 
-// The calls that give a burial its date.
-pub type Dating =
-  | record(revision: Seen<Int>, entered: NewBurial)
-  | correct(burial_id: Int, change: Edit<Particulars>)
-
-fn attempt(staff: Staff, edit db: State, edit tx: Tx, zone: ServerZone, id: Text, dating: Dating) {
-  match dating {
-    :record(revision, entered) =>
-      burials.record(staff, edit db, edit tx, zone, id, revision, entered)
-    :correct(burial_id, change) =>
-      _ = burials.correct(staff, edit db, edit tx, zone, id, burial_id, change)
-  }
+// Whether each burial that's new or altered is dated no earlier than the entry for its promise.
+fn keeps_to_promise_days(
+  before: State,
+  after: State,
+  caller: Caller,
+  zone: ServerZone,
+  id: Str,
+) -> Bool fails nothing {
+  was = access.visible(before, caller, id) catch _ { return false }
+  now = access.visible(after, caller, id) catch _ { return false }
+  now.grave.plot.ground.burials.all(burial => {
+    promise = burial.promise else return true
+    was.grave.plot.ground.burials.has(burial)
+      or (was.entry(before, promise.id) is some(made)
+        and made.event == :promised(promise)
+        and zone.to_local(made.at).date <= burial.date)
+  })
 }
 
-pub fn no_burial_is_dated_before_its_promise(
+pub fn record_keeps_to_promise_days(
   staff: Staff,
   edit db: State,
   edit tx: Tx,
   zone: ServerZone,
   id: Text,
-  dating: Dating,
-) -> ProofOnly<Bool> fails nothing {
+  revision: Seen<Int>,
+  entered: NewBurial,
+) -> Bool fails nothing {
   claim result
 
-  (earlier, caller) = (copy db, access.writer(tx))
-  attempt(staff, edit db, edit tx, zone, id, dating) catch _ { return proof_only(true) }
-  (was, now) = (access.visible(earlier, caller, id), access.visible(db, caller, id)) catch _ {
-    return proof_only(false)
-  }
+  (before, caller) = (copy db, access.writer(tx))
+  burials.record(staff, edit db, edit tx, zone, id, revision, entered) catch _ { return true }
+  keeps_to_promise_days(before, db, caller, zone, id)
+}
 
-  proof_only(
-    every burial in now.grave.plot.ground.burials {
-      if burial.promise is some(promise) and not was.grave.plot.ground.burials.has(burial) {
-        was.entry(earlier, promise.id) is some(made)
-          and made.event == :promised(promise)
-          and zone.to_local(made.at).date <= burial.date
-      }
-    }
-  )
+pub fn correction_keeps_to_promise_days(
+  staff: Staff,
+  edit db: State,
+  edit tx: Tx,
+  zone: ServerZone,
+  id: Text,
+  burial_id: Int,
+  change: Edit<Particulars>,
+) -> Bool fails nothing {
+  claim result
+
+  (before, caller) = (copy db, access.writer(tx))
+  _ = burials.correct(staff, edit db, edit tx, zone, id, burial_id, change) catch _ { return true }
+  keeps_to_promise_days(before, db, caller, zone, id)
 }

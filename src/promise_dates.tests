@@ -1,4 +1,5 @@
 // A burial can't fulfill a promise that was made on a later day.
+import test_tabs { css }
 import time
 import server/scenarios { start }
 import ../share/ground { day, level, urn_place }
@@ -26,6 +27,53 @@ test "a grandmother's burial doesn't use up the place that's kept for her namesa
 
     c.sam.send(c.burying(burial_of("Mary Hale", level(2), date: "1931-03-14")))
     expect c.grave().plot.promises == [mary] and c.grave().plot.ground.remaining(:coffin) == 1
+  })
+}
+
+test "neither a correction nor a strike-out changes a promise's first day" {
+  play(() => {
+    set_clock("2027-01-10T09:00:00Z")
+    c = open_cemetery(grave: details("A 1", 2, 0))
+    on_first_day = promised_burial(c.keep("Mary Hale", :coffin), level(2), date: "2027-01-10")
+    set_clock("2027-01-12T09:00:00Z")
+    c.sam.send(c.burying(on_first_day))
+    burial = copy c.grave().plot.ground.burials[0]
+    expect c.sam.send(correcting(c.id, burial, "Mary Hale", "2027-01-09")) fails e
+      and e.message.contains("10 January 2027")
+    _ = c.sam.send(correcting(c.id, burial, "Mary Hale", "2027-01-11"))
+
+    set_clock("2027-01-20T09:00:00Z")
+    strike_out_latest(c)
+    c.sam.send(c.burying(on_first_day))
+  })
+}
+
+test "a promise's day is the cemetery's, in summer time too" {
+  play(() => {
+    start(["TZ=Europe/London"])
+    set_clock("2027-07-01T23:30:00Z")
+    c = open_cemetery(grave: details("A 1", 2, 0))
+    mary = c.keep("Mary Hale", :coffin)
+    set_clock("2027-07-02T14:00:00Z")
+    expect c.sam.send(c.burying(promised_burial(mary, level(2), date: "2027-07-01"))) fails e
+      and e.message.contains("on 2 July 2027")
+    c.sam.send(c.burying(promised_burial(mary, level(2), date: "2027-07-02")))
+  })
+}
+
+// A change of zone leaves what an earlier build could save: a burial dated before its promise.
+test "a burial that's already before its promise stays, and can only be corrected to a day that fits" {
+  play(() => {
+    set_clock("2027-07-01T23:30:00Z")
+    c = open_cemetery()
+    c.sam.send(c.burying(promised_burial(c.keep("May", :coffin), level(3), date: "2027-07-01")))
+    early = copy c.grave().plot.ground.burials[0]
+    start(["TZ=Europe/London"])
+    c.sam.send(c.burying(burial_of("Joe", urn_place(1))))
+    _ = c.sam.send(correcting(c.id, early, "May", "2027-07-01"))
+    expect c.sam.send(correcting(c.id, early, "May", "2027-06-30")) fails e and e.field == "date"
+    expect c.grave().plot.ground.burials[0] == early
+    _ = c.sam.send(correcting(c.id, early, "May", "2027-07-02"))
   })
 }
 
@@ -66,4 +114,26 @@ fn strike_out_latest(c: Cemetery) {
   shown = c.grave()
   burial = shown.plot.ground.burials.last() else panic("nobody is buried")
   c.admin.send(Server.burials.strike_out(c.id, Seen.of(shown.revision), burial.id, "A slip"))
+}
+
+// ## Through the page
+
+test "both forms give the promise's day at the date" with test_tabs {
+  play(() => {
+    c = open_cemetery()
+    _ = c.keep("Mary Hale", :coffin)
+    refusal = "That's before this place was promised, on 1 March 2027. If this is a namesake, enter them as someone else."
+    tab = c.sam.open_tab("/graves/{c.id}/burial")
+    tab.click("Mary Hale Coffin level kept")
+    tab.type("Date of burial", "1931-03-14")
+    tab.click("Record this burial")
+    expect tab.is_visible(refusal) and tab.attribute("Date of burial", "aria-invalid") == "true"
+
+    tab.type("Date of burial", "2027-03-01")
+    tab.click("Record this burial")
+    tab.click("Correct the burial of Mary Hale")
+    tab.type("Date of burial", "1931-03-14")
+    tab.click("Save")
+    expect tab.is_visible(refusal) and tab.attribute("Date of burial", "aria-invalid") == "true"
+  })
 }
