@@ -1,7 +1,7 @@
 // The people and the grave that most scenes begin with, and the calls that they make.
 import calls { ExportCall, Seen }
 import time
-import server/scenarios { TestClient, checkpoint, move_clock }
+import server/scenarios { Checkpoint, OutgoingCall, TestClient, checkpoint, move_clock, wait }
 import ../share/ground { Capacity, Kind, Place, Promise, day }
 import ./account { signed_in }
 import ./burials { NewBurial }
@@ -57,4 +57,10 @@ pub fn Cemetery.burying(self, burial: NewBurial) -> ExportCall<()> {
 pub fn set_clock(to: Str) {
   moment = time.parse(to) else panic("that isn't a time")
   move_clock(Duration.from_ms(moment.ms() - checkpoint().at))
+}
+
+// Lets the queued mail go out, and returns all that this person has been sent.
+pub fn mail_to(name: Str, since: Checkpoint) -> List<OutgoingCall> {
+  wait(5s)
+  since.outgoing_calls("MAIL {name}@example.com")
 }
