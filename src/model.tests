@@ -2,10 +2,11 @@
 // steps against the real server and a plain model of NOTES.md, and expects the same answers.
 import calls { Edit, Seen }
 import time
-import server/scenarios { Reply, move_clock }
-import ../share/ground { Kind, Place, Promise, day }
+import server/scenarios { Reply, checkpoint, move_clock }
+import ../share/ground { Capacity, Kind, Place, Promise, day }
 import ./burials { NewBurial, Particulars }
-import ./cemetery { Cemetery, details, open_cemetery }
+import ./cemetery { Cemetery, details, mail_to, open_cemetery }
+import ./grave { Details }
 import ./graves { ShownEntry }
 import ./main { play }
 import ./promises
@@ -27,6 +28,7 @@ type Step =
   | correct(which: Number, who: Person, days_ago: DaysAgo)
   | strike_out(which: Number)
   | resize(levels: PlaceCount, urn_places: PlaceCount)
+  | relabel(reference: Number, location: Number)
   | next_day
 
 type Steps = List<Step> where it.size <= 30
@@ -38,6 +40,8 @@ data Kept { who: Person, kind: Kind, since: Int, asking: Asking = :not_asked }
 data Buried { who: Person, kind: Kind, number: Int, on: Int, kept_since: Int? }
 
 data Model {
+  reference: Int = 1,
+  location: Int = 1,
   levels: Int = 3,
   urn_places: Int = 2,
   kept: List<Kept> = [],
@@ -108,10 +112,16 @@ fn Model.after(self, step: Step, today: Int) -> Model? {
       }
     }
     :resize(levels, urn_places) => (next.levels, next.urn_places) = (levels, urn_places)
+    :relabel(reference, location) => (next.reference, next.location) = (reference, location)
     :next_day => {}
   }
 
   if next.makes_sense() { next } else { none }
+}
+
+// The holder is mailed when any of this changes.
+fn Model.watched(self) -> (Int, Int, Int, List<Buried>) {
+  (@reference, @levels, @urn_places, @buried)
 }
 
 // Sends a step as the person who has the right to it. Something that isn't there gets the id 0.
@@ -150,9 +160,14 @@ fn send(c: Cemetery, step: Step, today: Int) -> Reply {
     :strike_out(which) => c.admin.post_call(
       Server.burials.strike_out(c.id, seen, buried.get(which - 1)?.id else 0, "A slip")
     )
-    :resize(levels, urn_places) => c.sam.post_call(
-      Server.graves.amend(c.id, Edit.of(shown.details, details("A 1", levels, urn_places)))
-    )
+    :resize(levels, urn_places) => {
+      resized = Details { ..shown.details, capacity: Capacity { levels, urn_places } }
+      c.sam.post_call(Server.graves.amend(c.id, Edit.of(shown.details, resized)))
+    }
+    :relabel(reference, location) => {
+      relabeled = Details { ..shown.details, reference: "{reference}", location: "{location}" }
+      c.sam.post_call(Server.graves.amend(c.id, Edit.of(shown.details, relabeled)))
+    }
     :next_day => panic("nobody sends that")
   }
 }
@@ -186,6 +201,8 @@ fn as_model(c: Cemetery) -> Model {
   })
 
   Model {
+    reference: shown.details.reference.to_int() else panic("it's a number"),
+    location: shown.details.location.to_int() else panic("it's a number"),
     levels: shown.details.capacity.levels,
     urn_places: shown.details.capacity.urn_places,
     kept,
@@ -204,7 +221,7 @@ fn person(name: Str) -> Person { Person.from_name(name) else panic("nobody has t
 
 // Returns the grave as the steps leave it, and how many of them changed it.
 fn compare(steps: [Step]) -> (Model, Int) {
-  c = open_cemetery()
+  c = open_cemetery(grave: Details { ..details("1", 3, 2), location: "1" })
   var model = Model {}, changes = 0, today = 0
   for step in steps {
     if step is :next_day {
@@ -213,12 +230,16 @@ fn compare(steps: [Step]) -> (Model, Int) {
       continue
     }
 
+    since = checkpoint()
     next = model.after(step, today) else {
       expect send(c, step, today).status() == 400 and as_model(c) == model
+      expect mail_to("ann", since).is_empty()
       continue
     }
 
     expect send(c, step, today).status() == 200 and as_model(c) == next
+    is_mailed = step is :ask(_) or next.watched() != model.watched()
+    expect mail_to("ann", since).size == if is_mailed { 1 } else { 0 }
     if next != model { changes += 1 }
     model = next
   }
@@ -250,10 +271,17 @@ test "every kind of step is accepted, and a strike-out restores a promise beside
       :keep(:ida, :urn),
       :release(:ida),
       :resize(levels: 2, urn_places: 0),
+      :relabel(reference: 1, location: 2),
+      :relabel(reference: 2, location: 2),
       :strike_out(which: 1),
     ])
     may = Kept { who: :may, kind: :coffin, since: 0 }
-    expect last == Model { levels: 2, urn_places: 0, kept: [Kept { ..may, since: 1 }, may] }
-      and changes == 12
+    expect last == Model {
+      reference: 2,
+      location: 2,
+      levels: 2,
+      urn_places: 0,
+      kept: [Kept { ..may, since: 1 }, may],
+    } and changes == 14
   })
 }

@@ -28,7 +28,7 @@ pub fn other_grave_seems_not_to_exist(
   claim result
 
   if not is_outsider(db, user.id, user.role, id) { return proof_only(true) }
-  empty = State {}
+  empty = State.empty()
   grave = outcome(() => graves.one(user, db, id))
   no_grave = outcome(() => graves.one(user, empty, id))
   entries = outcome(() => graves.history_of(user, db, id, skipped))
@@ -130,7 +130,7 @@ pub fn write_to_other_grave_tells_nothing(
   claim result
 
   if not is_outsider(db, tx.user_id, tx.role, id) { return proof_only(true) }
-  var empty = State {}
+  var empty = State.empty()
   reply = outcome(() => attempt(edit db, edit tx, id, write))
 
   // allow(lost-edit): Only the reply is compared.

@@ -12,26 +12,30 @@ import ../share/ground
 import ../share/plot { Plot }
 import ./grave { Grave, Request }
 import ./history { Entry, Event }
+import ./holder_mail
 import ./roles { Role }
 
 // A form shows the message that follows the `where`.
 pub type UserName = Text
   where not it.is_blank() and it.char_count() <= 100, "Enter a name of up to 100 characters."
 
-// A private row's owner is the id of its grave. Only access.stet and the rules can look inside one.
+// A private row's owner is the id of its grave. Only access.stet and the rules can look inside one,
+// and only `save` writes one.
 pub type State {
   // By user id. Show these to others, and not email addresses.
   pub names: store.Table<Text, UserName> = store.Table(),
-  pub graves: store.Table<Text, Private<Grave>, store.InMemory, GraveIndexes> = store.Table(),
+  pub readonly graves: store.Table<Text, Private<Grave>, store.InMemory, GraveIndexes> = store.Table(),
 
   // The user id of each grave's holder, by the grave's id.
   pub holders: store.Table<Text, Text, store.InMemory, HolderIndexes> = store.Table(),
 
   // By the grave's id, and the revision that the change gave it.
-  pub history: store.Table<(Text, Int), Private<Entry>> = store.Table(),
+  pub readonly history: store.Table<(Text, Int), Private<Entry>> = store.Table(),
 }
 
 pub State is store.Tables
+
+pub fn State.empty() -> State { State {} }
 
 pub data GraveIndexes { reference: store.Index<Text> }
 
@@ -79,4 +83,16 @@ pub fn State.save(edit self, tx: Tx, id: Str, changed: Grave, event: Event) {
     author,
     event,
   }))
+}
+
+// Proves that a grave's burials, size and reference never change without a mail to its holder. The
+// rules refuse an event that doesn't tell of the change. Nothing calls this.
+pub fn save_mails_the_holder(edit db: State, edit tx: Tx, id: Str, was: Grave, now: Grave, event: Event) {
+  spec is_told = tells_of_details(event, was, now) and tells_of_burials(event, was, now)
+  spec has_changed = was.plot.ground != now.plot.ground or was.reference != now.reference
+  claim if is_told and has_changed and (old db).holders.row(id) is some(holder_id) {
+    holder_mail.queue(member_id: holder_id, grave_id: id) called
+  }
+
+  db.save(tx, id, now, event)
 }
