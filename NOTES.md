@@ -44,6 +44,8 @@
   release is recorded. No shallow burial, change of size, correction or strike-out gets round that.
 - No burial that's recorded or corrected fulfills a promise that was made on a later day.
 - Only a grave's holder names the people for whom places are kept, or declines to release one.
+- A grave's burials, size and reference never change without an email being queued for its holder,
+  if it has one.
 - A holder sees only their own graves, and can't tell another grave from one that doesn't exist.
 - Only staff register graves and record burials. Only an admin strikes a burial out.
 - Nobody makes themselves a grave's holder, and only an admin takes a grave from its holder.
@@ -88,8 +90,6 @@
   coffin level is cremated, their urn takes a free place, and the holder releases the level.
 - A request for a release changes nothing until the holder answers it. Staff may withdraw one, or
   ask again after it's declined.
-- A holder is emailed when a release is asked for, when they take over a grave with a request
-  waiting, and when a grave is taken from them. The email has no names in it.
 
 ### Burials
 - A shallow burial that closes only levels which nobody was promised is recorded once staff confirm
@@ -108,3 +108,15 @@
   out until that one has been.
 - If a grave has changed since someone's screen showed it, their burial, strike-out or transfer is
   stopped, and they're asked to look again.
+
+### Email to a holder
+- A holder is emailed when a release is asked for, when they take over a grave with a request
+  waiting, and when a grave is taken from them. No email has names in it.
+- They're emailed once for each burial that's recorded, corrected or struck out, and each amendment
+  of the reference or the size. Its subject is "The record of your family grave has changed". It
+  links to the grave, and says to contact the office if the change is unexpected.
+- There's none for a change that's refused or changes nothing, or for an amendment of just the
+  family name or the location.
+- It goes to whoever held the grave at the change, even if their account is disabled.
+- Mail being down never holds up a change. An email is tried for three days, unless the relay
+  refuses it or the person's invitation is deleted.

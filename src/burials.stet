@@ -50,7 +50,7 @@ export mutation record(
     )
   }
 
-  db.save(tx, id, saved.with_plot(plot), :buried(burial: burial, levels_closed: levels_closed))
+  db.save(edit tx, id, saved.with_plot(plot), :buried(burial: burial, levels_closed: levels_closed))
 }
 
 // Proves that no depth is lost unless staff have confirmed it. Nothing calls this.
@@ -91,7 +91,7 @@ export mutation correct(
     check_promise_day(db, tx, zone, id, now)
     check_date(saved.plot.ground, now, zone.to_local(tx.now).date)
     plot = saved.plot.with_correction(was, now)
-    db.save(tx, id, saved.with_plot(plot), :corrected(was: was, now: now))
+    db.save(edit tx, id, saved.with_plot(plot), :corrected(was: was, now: now))
   }
 
   typed
@@ -114,7 +114,7 @@ export mutation strike_out(
 
   burial = saved.plot.ground.burial(burial_id)
   plot = saved.plot.without_burial(burial)
-  db.save(tx, id, saved.with_plot(plot), :struck_out(burial: burial, reason: reason))
+  db.save(edit tx, id, saved.with_plot(plot), :struck_out(burial: burial, reason: reason))
 }
 
 // Nobody keeps a place for someone who is already buried, so an earlier burial is a namesake's. A

@@ -50,7 +50,7 @@ export mutation register(_: Staff, edit db: State, edit tx: Tx, details: Details
   id = tx.new_id()
   if db.graves.has(id) { panic("a new id has no grave") }
   check_reference(db, id, details.reference)
-  db.save(tx, id, Grave(details), :registered(details))
+  db.save(edit tx, id, Grave(details), :registered(details))
   id
 }
 
@@ -65,7 +65,7 @@ export mutation amend(
   details = change.over(saved.details())
   if details != saved.details() {
     check_reference(db, id, details.reference)
-    db.save(tx, id, saved.with_details(details), :amended(was: saved.details(), now: details))
+    db.save(edit tx, id, saved.with_details(details), :amended(was: saved.details(), now: details))
   }
 
   details

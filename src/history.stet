@@ -19,3 +19,12 @@ pub type Event =
   | struck_out(burial: Burial, reason: Note)
 
 pub data Entry { at: Moment, author_id: Text, author: Text, event: Event }
+
+// Whether it changes a grave's burials, size or reference. A false one could get round a promise.
+pub fn Event.changes_record(self) -> Bool {
+  match self {
+    :buried(..) | :corrected(..) | :struck_out(..) => true
+    :amended(was, now) => was.reference != now.reference or was.capacity != now.capacity
+    else => false
+  }
+}

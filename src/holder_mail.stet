@@ -8,9 +8,10 @@ import server/mail
 import ./mail_settings { Mailer }
 import ./state { database }
 
-pub table Topic | subject: Str {
-  release_asked | "A question about your family grave"
-  transferred   | "A grave is no longer in your name"
+pub table Topic  | subject: Str {
+  release_asked  | "A question about your family grave"
+  transferred    | "A grave is no longer in your name"
+  record_changed | "The record of your family grave has changed"
 }
 
 Topic is Json { is_saved = true }
@@ -56,5 +57,6 @@ fn text_of(site_url: Href, notice: Notice) -> Text {
   match notice.topic {
     :release_asked => "The cemetery office asks whether you would release a place that's kept in your family's grave. Nothing changes unless you agree. You can read why, and answer, here:\n\n{link}\n"
     :transferred => "The cemetery office has recorded that you're no longer the holder of a family grave. If you didn't expect this, please contact the office.\n"
+    :record_changed => "The cemetery office has changed the record of your family's grave: its burials, its size or its reference. The grave's history says what changed:\n\n{link}\n\nIf you didn't expect this, please contact the office.\n"
   }
 }

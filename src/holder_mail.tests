@@ -1,11 +1,13 @@
 import calls { Edit }
-import server/scenarios { checkpoint }
+import tasks
+import server/scenarios { checkpoint, kill, set_peer, start, wait }
 import ../share/ground { level }
 import ./burials { correcting }
 import ./cemetery { Cemetery, burial_of, details, mail_to, open_cemetery }
 import ./grave { Details }
 import ./graves
 import ./main { play }
+import ./people { invited }
 
 with scenarios
 
@@ -36,5 +38,58 @@ test "a holder is mailed about a new size, a burial and a new reference, with no
     unheld = Cemetery { ..c, id: c.sam.send(Server.graves.register(details("B 6", 2, 0))) }
     c.sam.send(unheld.burying(burial_of("Kit", level(2))))
     expect mail_to("ann", since).size == 3 and since.outgoing_calls("MAIL").size == 3
+  })
+}
+
+test "a burial is saved at once while mail is down, and its mail outlasts a restart" {
+  play(() => {
+    c = open_cemetery()
+    set_peer("smtp", each(:down, :stall))
+    since = checkpoint()
+    c.sam.send(c.burying(burial_of("Joe", level(3))))
+    expect checkpoint().at - since.at < 1_000 and c.grave().plot.ground.burials.size == 1
+    wait(5m)
+    kill()
+    start([])
+
+    set_peer("smtp", :ok)
+    back = checkpoint()
+    wait(15m)
+    expect mail_to("ann", back).size == 1
+  })
+}
+
+test "the mail goes to whoever held the grave at the change, even if they're disabled" {
+  play(() => {
+    (c, (_, bo_id)) = (open_cemetery(), invited("bo"))
+    c.sam.send(Server.people.set_disabled(c.ann_id, true))
+    set_peer("smtp", :down)
+    since = checkpoint()
+    c.sam.send(c.burying(burial_of("Joe", level(3))))
+    c.admin.send(c.giving_to(bo_id))
+    set_peer("smtp", :ok)
+    wait(1m)
+    expect mail_to("bo", since).is_empty()
+    expect mail_to("ann", since).map(it => it.header("subject")).sorted()
+      == ["A grave is no longer in your name", "The record of your family grave has changed"]
+  })
+}
+
+test "when two of the staff send the same burial at once, the holder is mailed once" {
+  play(() => {
+    c = open_cemetery()
+    (burying, since) = (c.burying(burial_of("Joe", level(3))), checkpoint())
+    _ = simulate(only: [], () => tasks.map([copy c.sam, copy c.admin], it => it.post_call(burying)))
+    expect mail_to("ann", since).size == 1
+  })
+}
+
+test "a burial is mailed if it's saved, even if the server crashes or its disk fails" {
+  play(() => {
+    c = open_cemetery()
+    (burying, since) = (c.burying(burial_of("Joe", level(3))), checkpoint())
+    _ = simulate(() => c.sam.post_call(burying))
+    wait(1m)
+    expect mail_to("ann", since).is_empty() == c.grave().plot.ground.burials.is_empty()
   })
 }

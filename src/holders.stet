@@ -37,7 +37,7 @@ export mutation change(
   }
 
   name = holder_id.map(new_holder => account.name_of(db, new_holder))
-  db.save(tx, id, grave, :holder_changed(name: name, reason: reason))
+  db.save(edit tx, id, grave, :holder_changed(name: name, reason: reason))
   if former_id is some(former) { holder_mail.queue(edit tx, former, id, :transferred) }
   if holder_id is some(successor) and grave.is_awaiting_holder() {
     holder_mail.queue(edit tx, successor, id, :release_asked)

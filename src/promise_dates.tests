@@ -1,10 +1,12 @@
 // A burial can't fulfill a promise that was made on a later day.
 import test_tabs { css }
 import time
-import server/scenarios { start }
+import server/scenarios { checkpoint, start }
 import ../share/ground { day, level, urn_place }
 import ./burials { correcting }
-import ./cemetery { Cemetery, burial_of, details, open_cemetery, promised_burial, set_clock }
+import ./cemetery {
+  Cemetery, burial_of, details, mail_to, open_cemetery, promised_burial, set_clock,
+}
 import ./graves
 import ./main { play }
 
@@ -17,6 +19,7 @@ test "a grandmother's burial doesn't use up the place that's kept for her namesa
     mary = c.keep("Mary Hale", :coffin)
     set_clock("2027-01-12T09:00:00Z")
     (grave, entries) = (c.grave(), c.sam.send(Server.graves.history_of(c.id)))
+    since = checkpoint()
     for date in ["1931-03-14", "2027-01-09"] {
       expect c.sam.send(c.burying(promised_burial(mary, level(2), date: date))) fails e
         and e.message.contains("10 January 2027")
@@ -24,9 +27,11 @@ test "a grandmother's burial doesn't use up the place that's kept for her namesa
     }
 
     expect c.grave() == grave and c.sam.send(Server.graves.history_of(c.id)) == entries
+    expect mail_to("ann", since).is_empty()
 
     c.sam.send(c.burying(burial_of("Mary Hale", level(2), date: "1931-03-14")))
     expect c.grave().plot.promises == [mary] and c.grave().plot.ground.remaining(:coffin) == 1
+    expect mail_to("ann", since).size == 1
   })
 }
 
@@ -36,6 +41,7 @@ test "neither a correction nor a strike-out changes a promise's first day" {
     c = open_cemetery(grave: details("A 1", 2, 0))
     on_first_day = promised_burial(c.keep("Mary Hale", :coffin), level(2), date: "2027-01-10")
     set_clock("2027-01-12T09:00:00Z")
+    since = checkpoint()
     c.sam.send(c.burying(on_first_day))
     burial = copy c.grave().plot.ground.burials[0]
     expect c.sam.send(correcting(c.id, burial, "Mary Hale", "2027-01-09")) fails e
@@ -45,6 +51,7 @@ test "neither a correction nor a strike-out changes a promise's first day" {
     set_clock("2027-01-20T09:00:00Z")
     strike_out_latest(c)
     c.sam.send(c.burying(on_first_day))
+    expect mail_to("ann", since).size == 4
   })
 }
 

@@ -26,7 +26,7 @@ export mutation keep(
 
   check_pace(db, tx, id)
   promise = Promise { id: saved.next_id(), name, note, kind }
-  db.save(tx, id, saved.with_plot(saved.plot.with_promise(promise)), :promised(promise))
+  db.save(edit tx, id, saved.with_plot(saved.plot.with_promise(promise)), :promised(promise))
 }
 
 // The history is kept for good, so without this, one holder could fill the server by keeping and
@@ -44,5 +44,5 @@ export mutation release(edit db: State, edit tx: Tx, id: Text, promise_id: Int, 
   saved = access.grave_to(:release, db, tx, id)
   promise = saved.plot.promise(promise_id)
   plot = saved.plot.without_promise(promise)
-  db.save(tx, id, saved.with_plot(plot), :released(promise: promise, note: note))
+  db.save(edit tx, id, saved.with_plot(plot), :released(promise: promise, note: note))
 }

@@ -29,14 +29,14 @@ export mutation ask(
 
   changed.requests.retain(it => it.promise_id != promise_id)
   changed.requests.push(Request { id: changed.next_id(), promise_id, reason })
-  db.save(tx, id, changed, :release_asked(promise: promise, reason: reason))
+  db.save(edit tx, id, changed, :release_asked(promise: promise, reason: reason))
   holder_mail.queue(edit tx, holder_id, id, :release_asked)
 }
 
 export mutation withdraw(_: Staff, edit db: State, edit tx: Tx, id: Text, request_id: Int) {
   var changed = access.grave_to(:ask_for_release, db, tx, id)
   request = changed.requests.remove(find_waiting(changed, request_id))
-  db.save(tx, id, changed, :request_withdrawn(changed.plot.promise(request.promise_id)))
+  db.save(edit tx, id, changed, :request_withdrawn(changed.plot.promise(request.promise_id)))
 }
 
 export mutation decline(edit db: State, edit tx: Tx, id: Text, request_id: Int) {
@@ -50,7 +50,12 @@ export mutation decline(edit db: State, edit tx: Tx, id: Text, request_id: Int) 
     changed.requests[i] == if i == at { Request { ..request, is_declined: true } } else { request }
   }
 
-  db.save(tx, id, changed, :request_declined(changed.plot.promise(changed.requests[at].promise_id)))
+  db.save(
+    edit tx,
+    id,
+    changed,
+    :request_declined(changed.plot.promise(changed.requests[at].promise_id)),
+  )
 }
 
 fn find_waiting(grave: Grave, request_id: Int) -> Size {

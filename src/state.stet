@@ -24,7 +24,8 @@ pub type UserName = Text
 pub type State {
   // By user id. Show these to others, and not email addresses.
   pub names: store.Table<Text, UserName> = store.Table(),
-  pub readonly graves: store.Table<Text, Private<Grave>, store.InMemory, GraveIndexes> = store.Table(),
+  pub readonly graves: store.Table<Text, Private<Grave>, store.InMemory, GraveIndexes> =
+    store.Table(),
 
   // The user id of each grave's holder, by the grave's id.
   pub holders: store.Table<Text, Text, store.InMemory, HolderIndexes> = store.Table(),
@@ -72,8 +73,13 @@ pub fn State.is_holder(self, user_id: Str, grave_id: Str) -> Bool {
   @holders.get(grave_id) == user_id
 }
 
-// Saves a grave as its next revision, with an entry in its history that says what happened.
-pub fn State.save(edit self, tx: Tx, id: Str, changed: Grave, event: Event) {
+// Saves a grave as its next revision, with an entry in its history that says what happened. If
+// the holder has to hear of that, it queues their mail.
+pub fn State.save(edit self, edit tx: Tx, id: Str, changed: Grave, event: Event) {
+  if event.changes_record() and @holders.get(id) is some(holder_id) {
+    holder_mail.queue(edit tx, holder_id, id, :record_changed)
+  }
+
   revision = changed.revision + 1
   author = @names.get(tx.user_id) else ""
   @graves.put(id, Private(id, Grave { ..changed, revision }))
@@ -87,12 +93,19 @@ pub fn State.save(edit self, tx: Tx, id: Str, changed: Grave, event: Event) {
 
 // Proves that a grave's burials, size and reference never change without a mail to its holder. The
 // rules refuse an event that doesn't tell of the change. Nothing calls this.
-pub fn save_mails_the_holder(edit db: State, edit tx: Tx, id: Str, was: Grave, now: Grave, event: Event) {
+pub fn save_mails_the_holder(
+  edit db: State,
+  edit tx: Tx,
+  id: Str,
+  was: Grave,
+  now: Grave,
+  event: Event,
+) {
   spec is_told = tells_of_details(event, was, now) and tells_of_burials(event, was, now)
   spec has_changed = was.plot.ground != now.plot.ground or was.reference != now.reference
   claim if is_told and has_changed and (old db).holders.row(id) is some(holder_id) {
-    holder_mail.queue(member_id: holder_id, grave_id: id) called
+    holder_mail.queue(member_id: holder_id, grave_id: id, topic: :record_changed) called
   }
 
-  db.save(tx, id, now, event)
+  db.save(edit tx, id, now, event)
 }

@@ -12,11 +12,11 @@ const may = Promise { id: 1, name: "May", note: "", kind: :coffin }
 // lies in level 2.
 fn sample_state() -> State {
   var sample = State {}
-  tx = saved_state.fake_tx("sam", Moment.epoch())
+  var tx = saved_state.fake_tx("sam", Moment.epoch())
   hale = Grave(details("A 1", 3, 2))
-  sample.save(tx, "hale", Grave { ..hale, plot: hale.plot.with_promise(may) }, any_event)
-  sample.save(tx, "spare", Grave(details("A 2", 3, 2)), any_event)
-  set_burials(edit sample, tx, [level(2)])
+  sample.save(edit tx, "hale", Grave { ..hale, plot: hale.plot.with_promise(may) }, any_event)
+  sample.save(edit tx, "spare", Grave(details("A 2", 3, 2)), any_event)
+  set_burials(edit sample, edit tx, [level(2)])
   sample.holders.put("hale", "ann")
   for name in ["ann", "bo", "sam", "admin"] { sample.names.put(name, name) }
   sample
@@ -31,14 +31,14 @@ fn role_of(user_id: Str) -> Role {
 }
 
 // Returns the name of the rule that stops this edit, or "" if it's allowed.
-fn broken_by(user_id: Str, make_edit: fn(edit State, Tx)) -> Text {
+fn broken_by(user_id: Str, make_edit: fn(edit State, edit Tx)) -> Text {
   broken_from(sample_state(), user_id, make_edit)
 }
 
-fn broken_from(before: State, user_id: Str, make_edit: fn(edit State, Tx)) -> Text {
+fn broken_from(before: State, user_id: Str, make_edit: fn(edit State, edit Tx)) -> Text {
   var after = copy before
   var tx = saved_state.fake_tx(user_id, Moment.epoch(), role_of(user_id).rank())
-  make_edit(edit after, tx)
+  make_edit(edit after, edit tx)
   saved_state.run_rules(before, after, edit tx)
   tx.broken_rule.map(rule => "{rule.text()}") else ""
 }
@@ -47,17 +47,17 @@ fn stored(current: State, id: Str) -> Grave {
   opened(current.graves.get(id)) else panic("no such grave")
 }
 
-fn give(edit current: State, tx: Tx, id: Str, holder_id: Str) {
+fn give(edit current: State, edit tx: Tx, id: Str, holder_id: Str) {
   current.holders.put(id, holder_id)
-  current.save(tx, id, stored(current, id), :holder_changed(name: holder_id, reason: ""))
+  current.save(edit tx, id, stored(current, id), :holder_changed(name: holder_id, reason: ""))
 }
 
-fn set_promises(edit current: State, tx: Tx, promises: List<Promise>, event: Event) {
+fn set_promises(edit current: State, edit tx: Tx, promises: List<Promise>, event: Event) {
   hale = stored(current, "hale")
-  current.save(tx, "hale", Grave { ..hale, plot: Plot { ..hale.plot, promises } }, event)
+  current.save(edit tx, "hale", Grave { ..hale, plot: Plot { ..hale.plot, promises } }, event)
 }
 
-fn set_burials(edit current: State, tx: Tx, places: [Place]) {
+fn set_burials(edit current: State, edit tx: Tx, places: [Place]) {
   spare = stored(current, "spare")
   burials = places.map(place => Burial { id: 1, name: "Joe", date: day("1990-01-01"), place })
   plot = Plot { ground: Ground { ..spare.plot.ground, burials } }
@@ -67,7 +67,7 @@ fn set_burials(edit current: State, tx: Tx, places: [Place]) {
     :struck_out(burial: spare.plot.ground.burials[0], reason: "")
   }
 
-  current.save(tx, "spare", Grave { ..spare, plot }, event)
+  current.save(edit tx, "spare", Grave { ..spare, plot }, event)
 }
 
 test "only staff can set someone else's name" {
@@ -89,7 +89,7 @@ test "only staff register or amend a grave" {
     ("new", Grave(details("A 3", 4, 2)), Event.registered(details("A 3", 4, 2))),
     ("hale", copy renamed, Event.amended(was: hale.details(), now: renamed.details())),
   )
-  rule = broken_by(user_id, (current, tx) => current.save(tx, id, changed, event))
+  rule = broken_by(user_id, (current, tx) => current.save(edit tx, id, changed, event))
   expect rule == if user_id == "sam" { "" } else { "only staff register or amend a grave" }
 }
 
@@ -99,7 +99,7 @@ test "no grave is given another's reference" {
     ("new", Grave(twin), Event.registered(twin)),
     ("spare", spare.with_details(twin), Event.amended(was: spare.details(), now: twin)),
   )
-  expect broken_by("admin", (current, tx) => current.save(tx, id, changed, event))
+  expect broken_by("admin", (current, tx) => current.save(edit tx, id, changed, event))
     == "no grave is given another's reference"
 }
 
@@ -109,29 +109,32 @@ test "two graves that an earlier build gave one reference can be used, and told 
   twins.graves.put("spare", Private("spare", twin))
   amended = each(Grave { ..twin, family: "Hall" }, Grave { ..twin, reference: "A 1 (void)" })
   event = Event.amended(was: twin.details(), now: amended.details())
-  expect broken_from(twins, "sam", (current, tx) => current.save(tx, "spare", amended, event)) == ""
+  expect broken_from(twins, "sam", (current, tx) => current.save(edit tx, "spare", amended, event))
+    == ""
 }
 
 test "a new grave is empty" {
   used = Grave { ..stored(sample_state(), each("hale", "spare")), reference: "A 3" }
-  expect broken_by("admin", (current, tx) => current.save(tx, "new", used, any_event))
+  expect broken_by("admin", (current, tx) => current.save(edit tx, "new", used, any_event))
     == "a new grave is empty"
 
   with_request = Grave { ..Grave(details("A 3", 3, 2)), requests: [declined] }
-  expect broken_by("admin", (current, tx) => current.save(tx, "new", with_request, any_event))
+  expect broken_by("admin", (current, tx) => current.save(edit tx, "new", with_request, any_event))
     == "a new grave is empty"
 }
 
 test "only the holder promises a place" {
   (user_id, tom) = (each("ann", "bo", "admin"), Promise { ..may, id: 2, name: "Tom" })
-  rule =
-    broken_by(user_id, (current, tx) => set_promises(edit current, tx, [may, tom], :promised(tom)))
+  rule = broken_by(
+    user_id,
+    (current, tx) => set_promises(edit current, edit tx, [may, tom], :promised(tom)),
+  )
   expect rule == if user_id == "ann" { "" } else { "only the holder promises a place" }
 }
 
 test "a promised place isn't given away without the holder's recorded release" {
   release = Event.released(promise: may, note: "")
-  expect broken_by("ann", (current, tx) => set_promises(edit current, tx, [], release)) == ""
+  expect broken_by("ann", (current, tx) => set_promises(edit current, edit tx, [], release)) == ""
 
   other_release = Event.released(promise: Promise { ..may, id: 2 }, note: "")
   (user_id, event) = each(
@@ -140,7 +143,7 @@ test "a promised place isn't given away without the holder's recorded release" {
     ("ann", any_event),
     ("ann", copy other_release),
   )
-  expect broken_by(user_id, (current, tx) => set_promises(edit current, tx, [], event))
+  expect broken_by(user_id, (current, tx) => set_promises(edit current, edit tx, [], event))
     .contains("recorded release")
 }
 
@@ -149,7 +152,7 @@ test "a promise isn't fulfilled by burying someone else" {
   burial = Burial { id: 2, name, date: day("1990-01-01"), place: level(3), promise: may }
   changed = Grave { ..hale, plot: Plot { ground: hale.plot.ground.with_burial(burial) } }
   event = Event.buried(burial: burial, levels_closed: 0)
-  rule = broken_by("sam", (current, tx) => current.save(tx, "hale", changed, event))
+  rule = broken_by("sam", (current, tx) => current.save(edit tx, "hale", changed, event))
   expect if name == "May" { rule == "" } else { rule.contains("recorded release") }
 }
 
@@ -166,18 +169,19 @@ const may_buried = Burial {
 // The promises and burials of Ann's grave.
 data Contents { promises: List<Promise> = [], burials: List<Burial> = [] }
 
-fn fill(edit current: State, tx: Tx, contents: Contents, event: Event) {
+fn fill(edit current: State, edit tx: Tx, contents: Contents, event: Event) {
   var hale = stored(current, "hale")
   hale.plot.promises = contents.promises
   hale.plot.ground.burials = contents.burials
-  current.save(tx, "hale", hale, event)
+  current.save(edit tx, "hale", hale, event)
 }
 
 // Returns the rule that stops an admin from making this change to Ann's grave.
 fn broken_between(was: Contents, now: Contents, event: Event) -> Text {
   var before = sample_state()
-  fill(edit before, saved_state.fake_tx("sam", Moment.epoch()), was, any_event)
-  broken_from(before, "admin", (current, tx) => fill(edit current, tx, now, event))
+  var setup = saved_state.fake_tx("sam", Moment.epoch())
+  fill(edit before, edit setup, was, any_event)
+  broken_from(before, "admin", (current, tx) => fill(edit current, edit tx, now, event))
 }
 
 test "a correction can't give a promised burial another name, or drop its promise" {
@@ -241,24 +245,24 @@ test "no two people lie in one place" {
 }
 
 test "nobody is buried in a place that's taken, or beneath a burial" {
-  expect broken_by("sam", (current, tx) => set_burials(edit current, tx, [level(2), level(1)]))
+  expect broken_by("sam", (current, tx) => set_burials(edit current, edit tx, [level(2), level(1)]))
     == ""
   place = each(level(2), level(3))
-  expect broken_by("admin", (current, tx) => set_burials(edit current, tx, [level(2), place]))
+  expect broken_by("admin", (current, tx) => set_burials(edit current, edit tx, [level(2), place]))
     .contains("beneath a burial")
 }
 
 test "only staff record a burial, and only an admin strikes one out" {
-  expect broken_by("ann", (current, tx) => set_burials(edit current, tx, [level(2), level(1)]))
+  expect broken_by("ann", (current, tx) => set_burials(edit current, edit tx, [level(2), level(1)]))
     .contains("only staff record")
-  expect broken_by("sam", (current, tx) => set_burials(edit current, tx, []))
+  expect broken_by("sam", (current, tx) => set_burials(edit current, edit tx, []))
     .contains("only an admin")
-  expect broken_by("admin", (current, tx) => set_burials(edit current, tx, [])) == ""
+  expect broken_by("admin", (current, tx) => set_burials(edit current, edit tx, [])) == ""
 }
 
 test "only an admin transfers a grave, and nobody takes one for themselves" {
-  expect broken_by("admin", (current, tx) => give(edit current, tx, "hale", "bo")) == ""
-  expect broken_by("sam", (current, tx) => give(edit current, tx, "spare", "bo")) == ""
+  expect broken_by("admin", (current, tx) => give(edit current, edit tx, "hale", "bo")) == ""
+  expect broken_by("sam", (current, tx) => give(edit current, edit tx, "spare", "bo")) == ""
   (user_id, id, holder_id) = each(
     ("sam", "hale", "bo"),
     ("ann", "hale", "bo"),
@@ -266,22 +270,23 @@ test "only an admin transfers a grave, and nobody takes one for themselves" {
     ("sam", "spare", "sam"),
     ("admin", "hale", "admin"),
   )
-  expect broken_by(user_id, (current, tx) => give(edit current, tx, id, holder_id))
+  expect broken_by(user_id, (current, tx) => give(edit current, edit tx, id, holder_id))
     .contains("only an admin transfers")
 }
 
 const waiting = Request { id: 3, promise_id: 1, reason: "Rock" }
 const declined = Request { ..waiting, is_declined: true }
 
-fn set_requests(edit current: State, tx: Tx, requests: List<Request>, event: Event) {
-  current.save(tx, "hale", Grave { ..stored(current, "hale"), requests }, event)
+fn set_requests(edit current: State, edit tx: Tx, requests: List<Request>, event: Event) {
+  current.save(edit tx, "hale", Grave { ..stored(current, "hale"), requests }, event)
 }
 
 // Returns the rule that stops this change to the requests about May's place.
 fn broken_by_requests(user_id: Str, was: List<Request>, now: List<Request>, event: Event) -> Text {
   var before = sample_state()
-  set_requests(edit before, saved_state.fake_tx("sam", Moment.epoch()), was, any_event)
-  broken_from(before, user_id, (current, tx) => set_requests(edit current, tx, now, event))
+  var setup = saved_state.fake_tx("sam", Moment.epoch())
+  set_requests(edit before, edit setup, was, any_event)
+  broken_from(before, user_id, (current, tx) => set_requests(edit current, edit tx, now, event))
 }
 
 test "only staff ask for a release, and only about a place that's kept" {
@@ -331,11 +336,12 @@ test "the history is never altered" {
 test "no more places are promised than remain" {
   four = [1, 2, 3, 4].map(id => Promise { ..may, id })
   var before = sample_state()
-  set_promises(edit before, saved_state.fake_tx("ann", Moment.epoch()), four[..3], any_event)
+  var setup = saved_state.fake_tx("ann", Moment.epoch())
+  set_promises(edit before, edit setup, four[..3], any_event)
   rule = broken_from(
     before,
     "ann",
-    (current, tx) => set_promises(edit current, tx, four, :promised(four[3])),
+    (current, tx) => set_promises(edit current, edit tx, four, :promised(four[3])),
   )
   expect rule == "no more places are promised than remain"
 }
@@ -344,7 +350,7 @@ test "every burial is in a place that the grave has" {
   var shallower = stored(sample_state(), "spare")
   shallower.plot.ground.capacity.levels = 1
   event = Event.amended(was: details("A 2", 3, 2), now: shallower.details())
-  rule = broken_by("admin", (current, tx) => current.save(tx, "spare", shallower, event))
+  rule = broken_by("admin", (current, tx) => current.save(edit tx, "spare", shallower, event))
   expect rule == "every burial is in a place that the grave has"
 }
 
@@ -370,7 +376,7 @@ test "an entry can't be added with no change, or under another name or time" {
     (Private("spare", copy true_entry), false),
   )
   rule = broken_by("ann", (current, tx) => {
-    set_promises(edit current, tx, [], true_entry.event)
+    set_promises(edit current, edit tx, [], true_entry.event)
     current.history.put(("hale", 2), row)
   })
 
@@ -379,7 +385,7 @@ test "an entry can't be added with no change, or under another name or time" {
 
 test "a revision isn't skipped" {
   skipping = Grave { ..stored(sample_state(), "hale"), requests: [waiting], revision: 5 }
-  expect broken_by("sam", (current, tx) => current.save(tx, "hale", skipping, any_event))
+  expect broken_by("sam", (current, tx) => current.save(edit tx, "hale", skipping, any_event))
     .contains("each entry is of a change")
 }
 
@@ -390,7 +396,7 @@ test "the history says how a grave was registered and amended" {
     ("new", Grave(first), Event.amended(was: first, now: first)),
     ("hale", copy hale, Event.registered(hale.details())),
   )
-  expect broken_by("sam", (current, tx) => current.save(tx, id, changed, event))
+  expect broken_by("sam", (current, tx) => current.save(edit tx, id, changed, event))
     == "a grave's history begins with what was registered"
 }
 
@@ -402,7 +408,7 @@ test "an amendment's entry has the details as they were and as they are" {
     Event.amended(was: hale.details(), now: other),
     Event.request_withdrawn(may),
   )
-  expect broken_by("sam", (current, tx) => current.save(tx, "hale", renamed, event))
+  expect broken_by("sam", (current, tx) => current.save(edit tx, "hale", renamed, event))
     == "the history says how the details changed"
 }
 
@@ -411,7 +417,7 @@ test "the history names each new holder" {
   rule = broken_by("admin", (current, tx) => {
     current.holders.put("hale", holder_id)
     current.save(
-      tx,
+      edit tx,
       "hale",
       stored(current, "hale"),
       :holder_changed(name: name.map(it => Text(it)), reason: ""),
@@ -431,7 +437,7 @@ test "the history says how the promises changed" {
     (false, Event.released(promise: tom, note: "")),
   )
   promises: List<Promise> = if has_tom { [may, tom] } else { [may] }
-  expect broken_by("ann", (current, tx) => set_promises(edit current, tx, promises, event))
+  expect broken_by("ann", (current, tx) => set_promises(edit current, edit tx, promises, event))
     == "the history says how the promises changed"
 }
 
