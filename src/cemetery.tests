@@ -14,8 +14,8 @@ import ./promises
 // Sam is on the staff. Ann holds the grave `id`, which usually has three levels and two urn places.
 pub data Cemetery { admin: TestClient, sam: TestClient, ann: TestClient, ann_id: Text, id: Text }
 
-pub fn open_cemetery(grave: Details = details("A 1", 3, 2)) -> Cemetery {
-  ((sam, _), (ann, ann_id)) = (invited("sam", :staff), invited("ann"))
+pub fn open_cemetery(grave: Details = details("A 1", 3, 2), holder_name: Str = "ann") -> Cemetery {
+  ((sam, _), (ann, ann_id)) = (invited("sam", :staff), invited("ann", shown_as: holder_name))
   id = sam.send(Server.graves.register(grave))
   cemetery = Cemetery { admin: signed_in("admin"), sam, ann, ann_id, id }
   sam.send(cemetery.giving_to(ann_id))
