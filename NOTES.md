@@ -47,6 +47,7 @@
 - A grave's burials, size and reference never change without an email being queued for its holder,
   if it has one.
 - A holder sees only their own graves, and can't tell another grave from one that doesn't exist.
+- The app shows nobody outside the staff another person's email address.
 - Only staff register graves and record burials. Only an admin strikes a burial out.
 - Nobody makes themselves a grave's holder, and only an admin takes a grave from its holder.
 - A person's name doesn't change while they hold a grave.
@@ -74,6 +75,9 @@
 - A grave has one holder, or none on record. A transfer needs a reason. The promises stay, the new
   holder sees the whole history, and the former one sees nothing.
 - A grave's history is shown and printed 200 entries at a time.
+- The history puts "(you)" after the author of each entry that the reader's own account made, and
+  shows staff each author's email address. If someone else's name has "(you)" in it, it's followed
+  by "(another account)".
 - The register's totals count only free places, which are neither closed off nor promised.
 - While someone holds a grave, their invitation can be sent again, but not deleted or put in another
   name. A disabled account can't be given a grave.

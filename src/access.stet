@@ -2,6 +2,7 @@
 // user themselves.
 import calls
 import server/backend { Staff, Tx, User }
+import server/members { Members }
 import server/private_rows { Reader }
 import ./grave { Grave }
 import ./history { Entry }
@@ -66,6 +67,11 @@ pub fn all_graves(db: State, staff: Staff) -> List<Visible> {
 
   caller = Caller { id: staff.id, rank: staff.role }
   db.graves.all().keys().map(id => visible(db, caller, id))
+}
+
+// Only staff are shown anyone's email address.
+pub fn email_of(accounts: Members, caller: Caller, member_id: Str) -> Text? {
+  if caller.is_at_least(:staff) { accounts.get(member_id)?.name } else { none }
 }
 
 // ## Changing a grave

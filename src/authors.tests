@@ -1,10 +1,10 @@
 // Two accounts can have one name, so the history has to tell them apart.
 import test_tabs { BrowserTab, css }
-import server/scenarios
+import server/scenarios { becomes_true }
 import ../share/spelling
 import ./cemetery { details, open_cemetery }
 import ./main { play }
-import ./people { invited }
+import ./people { id_of, invited }
 import ./promises
 import ./roles { Role }
 
@@ -104,4 +104,15 @@ fn check_authors(tab: BrowserTab, reader: Str, is_staff: Bool, made_by: [Text]) 
   }
 
   tab.close()
+}
+
+test "an open history gains each new entry, and keeps the address of someone who has left" {
+  play(() => {
+    c = open_cemetery()
+    office = c.admin.open_tab("/graves/{c.id}")
+    c.admin.send(Server.people.set_disabled(id_of(c.admin, "sam"), true))
+    c.ann.send(Server.promises.keep(c.id, "Mary", "", :coffin))
+    expected: List<Text> = ["ann, ann@example.com", "sam, sam@example.com", "sam, sam@example.com"]
+    expect becomes_true(15s, () => authors(office) == expected)
+  })
 }

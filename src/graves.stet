@@ -1,12 +1,14 @@
 // Registering a grave, amending it and looking at it.
 import calls { Edit }
 import server/backend { Staff, Tx, User }
+import server/http
+import server/members { Members }
 import ../share/plot { Plot }
 import ./access { Action, Visible }
 import ./account
 import ./grave { Details, Grave, Request }
 import ./history { Event }
-import ./state { State }
+import ./state { database, State }
 
 pub data ShownGrave {
   key id: Text,
@@ -18,7 +20,9 @@ pub data ShownGrave {
   allowed: List<Action>,
 }
 
-pub data ShownEntry { at: Moment, author: Text, event: Event }
+// Two accounts can have one name, so `is_own` says that the reader's made this entry, and staff get
+// the author's address.
+pub data ShownEntry { at: Moment, author: Text, is_own: Bool, author_email: Text?, event: Event }
 
 fn shown(db: State, user: User, seen: Visible) -> ShownGrave {
   ShownGrave {
@@ -40,9 +44,22 @@ export query mine(user: User, db: State) -> List<ShownGrave> {
   access.own_graves(db, access.reader(user)).map(seen => shown(db, user, seen))
 }
 
-export query history_of(user: User, db: State, id: Text, skipped: Size = 0) -> List<ShownEntry> {
-  entries = access.visible(db, access.reader(user), id).history(db, skipped)
-  entries.map(entry => ShownEntry { at: entry.at, author: entry.author, event: entry.event })
+// A query that takes `db` can't read the accounts. Add nothing here, since privacy.stet's proofs
+// begin at shown_history.
+export query history_of(user: User, request: http.Request, id: Text, skipped: Size = 0) -> List<ShownEntry> {
+  accounts = database.members()
+  database.read(request, db => shown_history(user, db, accounts, id, skipped))
+}
+
+pub fn shown_history(user: User, db: State, accounts: Members, id: Str, skipped: Size) -> List<ShownEntry> {
+  caller = access.reader(user)
+  access.visible(db, caller, id).history(db, skipped).map(entry => ShownEntry {
+    at: entry.at,
+    author: entry.author,
+    is_own: entry.author_id == user.id,
+    author_email: access.email_of(accounts, caller, entry.author_id),
+    event: entry.event,
+  })
 }
 
 // Returns the new grave's id.

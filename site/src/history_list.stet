@@ -1,6 +1,7 @@
 // A grave's history, with each entry as a sentence.
 import locale
 import ../../share/ground { Burial, Kind }
+import ../../share/spelling
 import ../../src/grave { Details }
 import ../../src/graves { ShownEntry }
 import ../../src/history { Event }
@@ -15,7 +16,7 @@ pub view History(entries: [ShownEntry], edit skipped: Size) {
         <li>
           <p>{sentence(entry.event)}</p>
           if remark(entry.event) is some(words) and not words.is_blank() { <q>{words}</q> }
-          <small class="muted">"{entry.author}, {locale.date_time(entry.at)}"</small>
+          <Byline entry={entry}/>
         </li>
       }
     </ol>
@@ -28,6 +29,22 @@ pub view History(entries: [ShownEntry], edit skipped: Size) {
       </div>
     }
   </section>
+}
+
+// An admin chooses each account's name, so a name mustn't be able to pass for the mark, or turn
+// round the text that follows it.
+view Byline(entry: ShownEntry) {
+  <small class="muted">
+    <bdi>{entry.author}</bdi>
+    if entry.is_own {
+      " "
+      <strong class="badge">"(you)"</strong>
+    } else if spelling.name_key(entry.author).replace(" ", "").contains("(you)") {
+      " (another account)"
+    }
+    if entry.author_email is some(email) { ", {email}" }
+    ", {locale.date_time(entry.at)}"
+  </small>
 }
 
 fn sentence(event: Event) -> Text {
