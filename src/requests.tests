@@ -2,7 +2,8 @@ import test_tabs { css }
 import server/scenarios { checkpoint, becomes_true, last_as_reply, wait }
 import ../share/ground { Promise, level }
 import ./account { joined }
-import ./cemetery { Cemetery, open_cemetery, promised_burial }
+import ./cemetery { Cemetery, burial_of, details, mail_to, open_cemetery, promised_burial }
+import ./graves
 import ./main { play }
 import ./people { invited }
 import ./promises
@@ -80,6 +81,26 @@ test "someone who takes over a grave is mailed about a request that's waiting" {
     expect becomes_true(20s, () => since.outgoing_calls("MAIL bo@example.com").size == 1)
     expect last_as_reply(since.outgoing_calls("MAIL bo@example.com")).body
       .contains("/graves/{c.id}")
+  })
+}
+
+test "staff can't ask a holder whose account is disabled, until it's enabled" {
+  play(() => {
+    c = open_cemetery(grave: details("A 1", 2, 0))
+    mary = c.keep("Mary", :coffin)
+    c.sam.send(Server.people.set_disabled(c.ann_id, true))
+    (entries, since) = (c.sam.send(Server.graves.history_of(c.id)), checkpoint())
+    expect c.sam.send(Server.requests.ask(c.id, mary.id, "Rock")) fails e
+      and e.message.contains("has to be enabled, or the grave transferred")
+    expect c.sam.send(Server.graves.history_of(c.id)) == entries
+      and mail_to("ann", since).is_empty()
+
+    c.sam.send(c.burying(burial_of("Joe Stranger", level(2))))
+    expect mail_to("ann", since).size == 1
+    c.sam.send(Server.people.set_disabled(c.ann_id, false))
+    _ = asked(c, mary)
+    expect mail_to("ann", since).map(it => it.header("subject"))
+      == ["The record of your family grave has changed", "A question about your family grave"]
   })
 }
 
