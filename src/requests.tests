@@ -1,11 +1,11 @@
 import test_tabs { css }
-import server/scenarios { checkpoint, becomes_true, last_as_reply, wait }
+import server/scenarios { anonymous, checkpoint, becomes_true, last_as_reply, wait }
 import ../share/ground { Promise, level }
-import ./account { joined }
+import ./account { joined, signed_in }
 import ./cemetery { Cemetery, burial_of, details, mail_to, open_cemetery, promised_burial }
 import ./graves
 import ./main { play }
-import ./people { invited }
+import ./people { id_of, invited }
 import ./promises
 
 with scenarios
@@ -105,39 +105,52 @@ test "staff can't ask a holder whose account is disabled, until it's enabled" {
 }
 
 type Relative = ann | bo
-type Step = ask | withdraw | decline | transfer(Relative?)
+type Step = ask | withdraw | decline | transfer(Relative?) | set_disabled(Relative, Bool)
 type Steps = List<Step> where it.size <= 12
 
 // Each step is sent whether or not it can succeed. Few would matter without a request to begin
 // with.
-test "a holder is mailed exactly when a request comes to wait for them" (steps: Steps) {
+test "a holder is mailed exactly when a request comes to wait for them, and can then answer it" (
+  steps: Steps,
+) {
   set_time_limit(5m)
   play(() => {
-    (c, (bo, bo_id)) = (open_cemetery(), invited("bo"))
+    (c, (_, bo_id)) = (open_cemetery(), invited("bo"))
     may = c.keep("May", :coffin)
     for step in [Step.ask] + steps {
       (was_awaited, since) = (awaited(c), checkpoint())
       request_id = c.grave().requests.first()?.id else 0
-      holder = if c.grave().holder == "bo" { copy bo } else { copy c.ann }
-      _ = match step {
+      holder = c.grave().holder else "ann"
+      reply = match step {
         :ask => c.sam.post_call(Server.requests.ask(c.id, may.id, "Rock"))
         :withdraw => c.sam.post_call(Server.requests.withdraw(c.id, request_id))
-        :decline => holder.post_call(Server.requests.decline(c.id, request_id))
+        :decline => {
+          if not can_sign_in(holder) { continue }
+          signed_in(holder).post_call(Server.requests.decline(c.id, request_id))
+        }
         :transfer(to) => c.admin.post_call(c.giving_to(to.map(it => if it is :bo {
           copy bo_id
         } else {
           copy c.ann_id
         })))
+        :set_disabled(who, is_disabled) =>
+          c.sam.post_call(Server.people.set_disabled(id_of(c.sam, who.name), is_disabled))
       }
 
+      expect reply.status() != 500
       wait(20s)
       for name in ["ann", "bo"] {
         mails = since.outgoing_calls("MAIL {name}@example.com")
         is_asked = not mails.is_empty() and last_as_reply(mails).body.contains("/graves/{c.id}")
         expect is_asked == (awaited(c) == name and was_awaited != name)
+        expect not is_asked or can_sign_in(name)
       }
     }
   })
+}
+
+fn can_sign_in(name: Str) -> Bool {
+  anonymous().post_call(Server.account.sign_in("{name}@example.com", "a-password")).status() == 200
 }
 
 // The name of the holder whose answer staff are waiting for.

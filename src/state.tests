@@ -297,6 +297,30 @@ test "only staff ask for a release, and only about a place that's kept" {
     .contains("only staff ask")
 }
 
+test "a disabled account is never asked for a release, or given a grave" {
+  (is_disabled, is_transfer) = (each(false, true), each(false, true))
+  var before = sample_state(), tx = saved_state.fake_tx("admin", Moment.epoch(), Role.admin.rank())
+  cy = members.add_account(edit tx, "cy@example.com", members.no_password(), database)
+  if is_disabled {
+    members.disable(edit tx, cy.id, members.allowed_by_app(), database)
+  }
+
+  before.names.put(cy.id, cy.id)
+  if not is_transfer { before.holders.put("hale", cy.id) }
+
+  var after = copy before
+  if is_transfer {
+    give(edit after, edit tx, "hale", cy.id)
+  } else {
+    request = Request { ..waiting, id: 2 }
+    set_requests(edit after, edit tx, [request], :release_asked(promise: may, reason: "Rock"))
+  }
+
+  saved_state.run_rules(before, after, edit tx)
+  expect tx.broken_rule.map(rule => "{rule.text()}".contains("disabled account"))
+    == if is_disabled { some(true) } else { none }
+}
+
 test "only the holder declines, and only what was asked" {
   declining = Event.request_declined(may)
   expect broken_by_requests("ann", [waiting], [declined], declining) == ""

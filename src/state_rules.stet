@@ -81,6 +81,12 @@ pub State is saved_state.Stored {
     )
     proved require asked
 
+    answerable = tx.keeps_rule(
+      "a disabled account is never asked for a release, or given a grave",
+      asks_nobody_disabled(before, after, tx),
+    )
+    proved require answerable
+
     standing = tx.keeps_rule(
       "a request stands until it's answered or withdrawn, and a refusal until staff ask again",
       keeps_requests(before, after, tx),
@@ -276,6 +282,15 @@ fn has_fair_requests(before: State, after: State, tx: Tx) -> Bool {
         is_staff(tx) and now.plot.promises.any(it => it.id == request.promise_id)
       }
   }))
+}
+
+// Either could leave a funeral waiting on someone who can't answer.
+fn asks_nobody_disabled(before: State, after: State, tx: Tx) -> Bool {
+  after.history.all_changes(before.history, (key, _, row) => {
+    some(:release_asked(..) | :holder_changed(..)) = opened(row)?.event else return true
+    holder_id = after.holders.get(key.0) else return true
+    tx.members.get(holder_id)?.disabled != true
+  })
 }
 
 // A request also ends with its promise.
