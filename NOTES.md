@@ -94,6 +94,8 @@
   coffin level is cremated, their urn takes a free place, and the holder releases the level.
 - A request for a release changes nothing until the holder answers it. Staff may withdraw one, or
   ask again after it's declined.
+- A holder whose account is disabled can't be asked. Staff are told that it has to be enabled, or
+  the grave transferred.
 
 ### Burials
 - A shallow burial that closes only levels which nobody was promised is recorded once staff confirm

@@ -19,6 +19,12 @@ export mutation ask(
   var changed = access.grave_to(:ask_for_release, db, tx, id)
   promise = copy changed.plot.promise(promise_id)
   holder_id = db.holders.get(id) else fail calls.invalid("This grave has no holder to ask.")
+  if tx.members.get(holder_id)?.disabled == true {
+    fail calls.invalid(
+      "The holder's account is disabled, so they can't answer. It has to be enabled, or the grave transferred."
+    )
+  }
+
   if reason.is_blank() {
     fail calls.invalid("Tell the holder why you're asking.", field: "reason")
   }

@@ -213,3 +213,17 @@ test "a holder declines, and staff can ask again and then withdraw" with test_ta
     ]
   })
 }
+
+test "staff who ask a disabled holder are told what to do" with test_tabs {
+  play(() => {
+    c = open_cemetery()
+    _ = c.keep("May", :coffin)
+    c.sam.send(Server.people.set_disabled(c.ann_id, true))
+    office = c.sam.open_tab("/graves/{c.id}")
+    office.click("Ask to release the place for May")
+    office.type(css("textarea"), "There's rock below the first level")
+    office.click("Send the request")
+    expect office.has_text(css("dialog"), "It has to be enabled, or the grave transferred.")
+    expect office.count(css(".request")) == 0
+  })
+}
