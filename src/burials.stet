@@ -4,6 +4,7 @@ import time
 import server/backend { Now, ServerZone, Staff, Tx }
 import ../share/ground { Burial, Ground, Note, PersonName, Place }
 import ./access
+import ./history { Event }
 import ./state { State }
 
 // `promise_id` is the promise that the burial fulfills, if there is one. `accepts_closing` says
@@ -32,14 +33,23 @@ export mutation record(
   revision: Seen<Int>,
   entered: NewBurial,
 ) {
+  // No depth is lost unless staff have confirmed it. The store's rules see that `closed` is right.
+  claim before State.save(_, _, _, _, event) {
+    event is :buried(_, closed) and (closed == 0 or entered.accepts_closing)
+  }
+
+  claim before State.save(_, _, grave_id, _, event) {
+    keeps_to_promise_day(old db, old tx, zone, grave_id, event)
+  }
+
   saved = access.grave_to(:record_burial, db, tx, id)
   revision.check_unchanged(saved.revision)
 
   NewBurial { name, date, place, promise_id, accepts_closing } = entered
   promise = promise_id.map(it => saved.plot.promise(it))
   burial = Burial { id: saved.next_id(), name, date, place, promise }
-  plot = saved.plot.with_burial(burial)
   check_promise_day(db, tx, zone, id, burial)
+  plot = saved.plot.with_burial(burial)
   check_date(saved.plot.ground, burial, zone.to_local(tx.now).date)
 
   levels_closed = saved.plot.ground.levels_closed_by(place).size
@@ -53,23 +63,6 @@ export mutation record(
   db.save(edit tx, id, saved.with_plot(plot), :buried(burial: burial, levels_closed: levels_closed))
 }
 
-// Proves that no depth is lost unless staff have confirmed it. Nothing calls this.
-pub fn unconfirmed_burial_closes_nothing(
-  staff: Staff,
-  edit db: State,
-  edit tx: Tx,
-  zone: ServerZone,
-  id: Text,
-  revision: Seen<Int>,
-  entered: NewBurial,
-) -> Bool fails nothing {
-  claim result
-
-  saved = access.grave_to(:record_burial, db, tx, id) catch _ { return true }
-  record(staff, edit db, edit tx, zone, id, revision, entered) catch _ { return true }
-  entered.accepts_closing or saved.plot.ground.levels_closed_by(entered.place).is_empty()
-}
-
 export mutation correct(
   _: Staff,
   edit db: State,
@@ -79,6 +72,10 @@ export mutation correct(
   burial_id: Int,
   change: Edit<Particulars>,
 ) -> Particulars {
+  claim before State.save(_, _, grave_id, _, event) {
+    keeps_to_promise_day(old db, old tx, zone, grave_id, event)
+  }
+
   saved = access.grave_to(:correct_burial, db, tx, id)
   was = saved.plot.ground.burial(burial_id)
   typed = change.over(Particulars { name: was.name, date: was.date })
@@ -115,6 +112,17 @@ export mutation strike_out(
   burial = saved.plot.ground.burial(burial_id)
   plot = saved.plot.without_burial(burial)
   db.save(edit tx, id, saved.with_plot(plot), :struck_out(burial: burial, reason: reason))
+}
+
+// Whether this event's burial is dated no earlier than the entry for its promise. The store's rules
+// see that an event tells of all that changed, but they can't see the cemetery's time zone.
+spec fn keeps_to_promise_day(db: State, tx: Tx, zone: ServerZone, id: Str, event: Event) -> Bool {
+  (:buried(burial, _) | :corrected(_, burial)) = event else return true
+  promise = burial.promise else return true
+  access.visible(db, access.writer(tx), id) returns seen
+    and seen.entry(db, promise.id) is some(made)
+    and made.event == :promised(promise)
+    and zone.to_local(made.at).date <= burial.date
 }
 
 // Nobody keeps a place for someone who is already buried, so an earlier burial is a namesake's. A

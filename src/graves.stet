@@ -46,12 +46,23 @@ export query mine(user: User, db: State) -> List<ShownGrave> {
 
 // A query that takes `db` can't read the accounts. Add nothing here, since privacy.stet's proofs
 // begin at shown_history.
-export query history_of(user: User, request: http.Request, id: Text, skipped: Size = 0) -> List<ShownEntry> {
+export query history_of(
+  user: User,
+  request: http.Request,
+  id: Text,
+  skipped: Size = 0,
+) -> List<ShownEntry> {
   accounts = database.members()
   database.read(request, db => shown_history(user, db, accounts, id, skipped))
 }
 
-pub fn shown_history(user: User, db: State, accounts: Members, id: Str, skipped: Size) -> List<ShownEntry> {
+pub fn shown_history(
+  user: User,
+  db: State,
+  accounts: Members,
+  id: Str,
+  skipped: Size,
+) -> List<ShownEntry> {
   caller = access.reader(user)
   access.visible(db, caller, id).history(db, skipped).map(entry => ShownEntry {
     at: entry.at,

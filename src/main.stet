@@ -14,8 +14,7 @@ import server/private_rows
 import server/saved_state
 import ./access
 import ./people
-import ./privacy        // for its proofs
-import ./promise_dates  // for its proofs
+import ./privacy  // for its proofs
 import ./routes
 import ./state { database }
 

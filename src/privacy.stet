@@ -110,7 +110,8 @@ spec fn agree_on_history(db: State, other: State, id: Str) -> Bool {
   }
 }
 
-// Addresses are only in the accounts, and the history that a holder is sent doesn't depend on those.
+// Addresses are only in the accounts, and the history that a holder is sent doesn't depend on
+// those.
 pub fn history_tells_of_no_address(
   db: State,
   accounts: Members,

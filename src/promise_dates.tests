@@ -1,5 +1,6 @@
 // A burial can't fulfill a promise that was made on a later day.
-import test_tabs { css }
+import calls { Seen }
+import test_tabs
 import time
 import server/scenarios { checkpoint, start }
 import ../share/ground { day, level, urn_place }

@@ -76,10 +76,6 @@ pub fn State.is_holder(self, user_id: Str, grave_id: Str) -> Bool {
 // Saves a grave as its next revision, with an entry in its history that says what happened. If
 // the holder has to hear of that, it queues their mail.
 pub fn State.save(edit self, edit tx: Tx, id: Str, changed: Grave, event: Event) {
-  if event.changes_record() and @holders.get(id) is some(holder_id) {
-    holder_mail.queue(edit tx, holder_id, id, :record_changed)
-  }
-
   revision = changed.revision + 1
   author = @names.get(tx.user_id) else ""
   @graves.put(id, Private(id, Grave { ..changed, revision }))
@@ -89,6 +85,10 @@ pub fn State.save(edit self, edit tx: Tx, id: Str, changed: Grave, event: Event)
     author,
     event,
   }))
+
+  if event.changes_record() and @holders.get(id) is some(holder_id) {
+    holder_mail.queue(edit tx, holder_id, id, :record_changed)
+  }
 }
 
 // Proves that a grave's burials, size and reference never change without a mail to its holder. The
