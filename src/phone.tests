@@ -7,6 +7,7 @@ import ./cemetery { burial_of, details, open_cemetery }
 import ./grave { Details }
 import ./graves
 import ./main { play }
+import ./people { invited }
 import ./promises
 import ./requests
 
@@ -55,6 +56,18 @@ test "no screen runs off a phone, even if every text is one word of the greatest
     tab = who.open_tab("/{path}")
     tab.resize(390, 800)
     if path.ends_with("burial") { tab.click("Someone else, in a coffin level 0 free") }
+    expect not tab.overflows_horizontally(css("html"))
+  })
+}
+
+test "a long name and address in the history don't run off a phone" {
+  browser_only()
+  play(() => {
+    c = open_cemetery()
+    (clerk, _) = invited("w".repeat(64), :staff, shown_as: "W".repeat(100))
+    clerk.send(c.burying(burial_of("Joe", level(3))))
+    tab = clerk.open_tab("/graves/{c.id}")
+    tab.resize(390, 800)
     expect not tab.overflows_horizontally(css("html"))
   })
 }

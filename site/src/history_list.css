@@ -3,6 +3,7 @@
 .history li:last-child { border-color: transparent }
 .history p { margin: 0 }
 .history q { font-style: italic }
+.history small { overflow-wrap: anywhere }
 
 .history li::before {
   content: "";
