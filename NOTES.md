@@ -1,40 +1,5 @@
 # Notes
 
-## Open questions about the spec
-
-1. **May staff go ahead after the warning?** The spec has the app warn before a shallow burial closes
-   a level that a promise needs, and also says that staff can't give away a promised place. We take
-   the safer reading: the burial is refused until the holder has released a place. So if one has
-   already happened against the holder's wishes, the register can't show it until they do.
-2. **Can a release be given on paper?** Here it can't. Only the holder, signed in as themselves,
-   records a release, since one that staff typed in would prove nothing. A holder therefore needs an
-   email address.
-3. **Does an urn close the levels beneath it?** We assume not. Urn places are beside the coffin
-   shaft, and are counted separately. A coffin level is never traded for urn places.
-4. **Does a burial in a place that nobody was promised need the holder's consent?** The spec doesn't
-   ask for that, so staff record it, and the holder sees it in the grave's history.
-5. **Should a transfer need a second person, or a wait?** Today one admin can invite a second
-   address of their own under the holder's name, transfer the grave to it, release a place and
-   transfer it back. The history shows names and not addresses, so the release reads as the real
-   holder's. The only warning is an email to that holder, and the transfer doesn't wait for it.
-6. **Should the holder be told of an amendment or a burial, or have to agree?** They're only in the
-   history. So staff can get round a promise with a false record: by adding a level that isn't
-   there, by giving the grave another reference and registering the old one afresh, or by recording
-   a burial in the promised person's name.
-7. **May a burial that's dated before a promise fulfill it?** It can, since a burial may be entered
-   late. But staff who enter a grandmother's burial of 1931, and pick her living namesake, end that
-   promise with no warning. Only an admin's strike-out brings it back.
-8. **Should replacing a burial's name need an admin, or a reason?** Staff can correct a burial that
-   wasn't promised into another person's altogether. The history keeps both names.
-9. **What should a strike-out do if the holder has kept a new place under the same name?** It
-   restores the old promise too, since it may be a namesake's. If it isn't, that person has two
-   places until the holder releases one.
-10. **What should happen to a request that nobody can answer?** Staff can ask a holder whose account
-    is disabled, and a request outlasts its holder. It then says "Awaiting holder" until it's
-    withdrawn or someone can answer. A refusal passes to the next holder too.
-11. **Do the spaces in a reference ever matter?** We assume not, so a cemetery that numbers by row
-    and plot can't have both "A 1 11" and "A 11 1", and has to write "A 1/11".
-
 ## Rules that must always hold
 
 - A level beneath a recorded burial is never counted as available, and nobody is buried in it.
@@ -64,16 +29,20 @@
   disable holders.
 - **An admin** is staff who may also transfer a grave, strike out a burial and give roles.
 - Someone on the staff may hold their own family's grave, if a colleague names them.
+- Only the holder, signed in as themselves, records a release. None is taken on paper, so a holder
+  needs an email address.
 - Nobody joins by themselves. A visitor sees only the sign-in form.
 
 ### Graves
 - A grave has up to 6 coffin levels and up to 12 urn places, and at least one place in all.
 - Levels are numbered from the surface down, so level 1 is the shallowest.
+- An urn closes no level. Urn places are counted separately, and a level is never traded for them.
 - No two graves have the same plot reference, whatever its capitals, spaces or invisible
-  characters.
+  characters. So "A 1 11" and "A 11 1" count as one, and a row and plot are written "A 1/11".
 - A grave's size can be amended, but not so that a burial or a promise loses its place.
-- A grave has one holder, or none on record. A transfer needs a reason. The promises stay, the new
-  holder sees the whole history, and the former one sees nothing.
+- A grave has one holder, or none on record. A transfer needs a reason, but no second person and no
+  wait. The promises stay, as does a waiting request or a refusal. The new holder sees the whole
+  history, and the former one sees nothing.
 - A grave's history is shown and printed 200 entries at a time.
 - The history puts "(you)" after the author of each entry that the reader's own account made, and
   shows staff each author's email address. If someone else's name has "(you)" in it, it's followed
@@ -87,7 +56,7 @@
   promises in the deepest open levels, in the order that they're listed.
 - A holder can't keep a second place in a grave under the same name, whatever its capitals, spacing
   or apostrophes. A namesake is told apart by a middle name or a year of birth. A strike-out restores
-  its promise even if that name is in use.
+  its promise even if that name is in use, so one person can have two places until one is released.
 - No place can be kept in a grave that has changed 200 times in the last 24 hours, so that nobody
   can fill the server with history. That never holds up a release or a burial.
 - A promise is only fulfilled by the kind of burial that it was for. If someone who was promised a
@@ -98,8 +67,11 @@
   the grave transferred.
 
 ### Burials
+- A shallow burial that closes a level which a promise needs is refused until the holder has
+  released a place, even if it has already happened.
 - A shallow burial that closes only levels which nobody was promised is recorded once staff confirm
   that those will be lost.
+- The holder is told of a burial in a free place, or of an amendment, and needn't agree to it.
 - A burial can't be dated in the future, nor a coffin before the one beneath it. So old burials are
   entered deepest first.
 - A promised burial can be dated the day of its promise, at the cemetery, or later. The refusal
@@ -107,8 +79,8 @@
   keeps its first day.
 - A burial that's already saved with a date before its promise stays as it is. It can only be
   corrected to that day or later, so a namesake's takes a strike-out.
-- Staff may correct a burial's date, and its name unless it fulfilled a promise. Its place can't be
-  corrected, so that takes a strike-out.
+- Staff may correct a burial's date, and its name unless it fulfilled a promise. That needs no admin
+  and no reason. Its place can't be corrected, so that takes a strike-out.
 - Striking out is for an entry that was made in error, and needs a reason. It reopens the place, and
   restores the promise that the burial had fulfilled. A coffin with another above it can't be struck
   out until that one has been.

@@ -2,7 +2,7 @@
 
 A cemetery's register of the places promised in family graves. Staff record graves and burials, and each grave's holder names the people for whom places are kept. The app draws every grave in section and shows what remains. Before a shallow burial, it shows which levels would be closed off. If a promise needs one of them, the burial waits until the holder has released it.
 
-NOTES.md has the rules, who may do what, and the open questions for the owner.
+NOTES.md has the rules, and who may do what.
 
 ## Starting it
 
@@ -32,35 +32,44 @@ These proofs stop at the values. That the page passes in the right grave, and tu
 ### Every change
 These are proved for every change that the server can make, and checked again as each is saved:
 - No grave comes to have more places promised than remain. Burials, corrections, strike-outs and amendments keep this by testing their own result, so for those it's a check on every call.
-- A place stops being kept only when a new burial is recorded in that person's name, whatever its date, or when the holder's own release goes in the history.
+- A place stops being kept only when a new burial is recorded in that person's name, or when the holder's own release goes in the history.
 - Someone who was buried as promised keeps their name and their place in the register. If that entry is struck out, their promise comes back.
 - Only the holder promises a place, though an admin's strike-out restores one. A burial can only fulfill a promise that was being kept.
 - No burial is added in a place that's taken, or beneath another, and none is moved. No two people come to share a place, and nobody to lie in one that the grave doesn't have.
 - Only staff register or amend a grave or record a burial, and only an admin strikes one out.
 - Only staff ask for a release or withdraw a request, and only the holder declines one. A refusal stands until staff ask again, or the promise ends.
+- A disabled account is never asked for a release, or given a grave.
 - Only an admin takes a grave from its holder, and nobody makes their own account the holder. A holder's name doesn't change.
 - Every change to a grave adds one entry to its history, with its author and time, and there are no other entries. The entry says what happened to the grave's details, holder, promises, burials and requests, and nothing else happened to them. That it has the reason or note that was typed is only tested.
 - No entry is altered, and no grave is deleted.
 
 That only staff set someone else's name, and that no grave is given another's reference, are checked as each change is saved, and aren't proved. The proofs are about this build's changes. Graves that an earlier build saved are checked when this one first starts, but only for their room for promises and where their burials lie.
 
+### Dates and mail
+These are proved, but aren't checked again as a change is saved:
+- Recording or correcting a burial never saves one that's dated before the day, in the server's time zone, when the history says that its promise was made. The store's rules can't see the zone, so this is proved of those two calls, and a new one would need the same claim. That the same day is accepted is only tested.
+- A grave's burials, size and reference never change without the email about it being queued for its holder, if it has one. That there's just one, that other changes get none, what it says and that it's delivered are only tested.
+
 ### Who sees what
 These are proved of the calls that a holder can make about graves, for anyone who isn't on the staff:
 - Asking for someone else's grave or its history gets exactly the refusal that an empty register would give. So does trying to keep, release or decline a place in it. That goes for a former holder too.
 - A holder's list has each grave that they hold, and no other.
 - What they're shown of their own grave and its history doesn't depend on any other grave.
+- The history that they're sent doesn't depend on the accounts, which is where email addresses are kept.
 
 Apart from the store's rules and its index of references, only one function can open a saved grave, and it's proved to refuse anyone but its holder and staff.
 
-src/privacy.stet names the calls that these proofs cover, so a new one has to be added there. That no other route gives anything away, including the staff's, is only tested: by playing scenes with and without a grave, a promise, a burial, a request or a release, and with two different transfers. Nothing checks what the timing of a reply gives away. An open screen is refreshed by running the same queries as its user, which is left to Stet.
+src/privacy.stet names the calls that these proofs cover, so a new one has to be added there. For the history, they begin at the function that its call hands the register and the accounts to. That no other route gives anything away, including the staff's, is only tested: by playing scenes with and without a grave, a promise, a burial, a request or a release, and with two different transfers. Nothing checks what the timing of a reply gives away. An open screen is refreshed by running the same queries as its user, which is left to Stet.
 
 ### Only tested
-The rest is only tested: that fair requests succeed and do what was asked, the rules about dates and namesakes, which references count as the same, the daily limit on promises, that the history's pages leave nothing out, that coffins are struck out from the top, the register's search and statuses, accounts, mail, and all of the page. The tests compare the server with a plain model, and include races, lost replies, crashes and 10,000 graves. The proofs trust Stet's store and its sign-in.
+The rest is only tested: that fair requests succeed and do what was asked, the other rules about dates and namesakes, which references count as the same, the daily limit on promises, that the history's pages leave nothing out, its "(you)" and the addresses that staff see there, that coffins are struck out from the top, the register's search and statuses, accounts, the rest of the mail, and all of the page. The tests compare the server with a plain model, and include races, lost replies, crashes and 10,000 graves. The proofs trust Stet's store and its sign-in.
 
 ### What the app can't know
-The proofs are about the register, and not the ground. Staff who record a false size, reference or burial can get round a promise. That's in the history, but the holder isn't emailed.
+The proofs are about the register, and not the ground. Staff who record a false size, reference, burial or date can get round a promise. That's in the history, and the holder is emailed, but the app can't know that they've read it. An email is given up if the relay refuses it or is down for three days, and a crash can send one twice.
 
-Nor can the app tell that two accounts are one person. A dishonest admin could transfer a grave to a second account of their own, and release its places. The history would show the transfer, but under whatever name they gave that account, which could be the real holder's. The former holder is emailed, unless mail is down for three days.
+Nor can the app tell that two accounts are one person. A dishonest admin could transfer a grave to a second account of their own, and release its places. They could give that account the real holder's name. The former holder is emailed, and if they get the grave back, the release has no "(you)" beside it. Staff see the other account's address. All of that needs someone to look.
+
+Nor does it look for email addresses in what people type. One that's put in a name, a note or a reason is shown to the holder as it was written.
 
 Any admin can demote or disable another. The first is called "Admin" in the history, so use it to invite the others by name.
 
@@ -78,5 +87,5 @@ For a hosting service, run `stet release --verify --target x86_64-linux-gnu` and
 - STET_BEHIND_PROXY=https says that a proxy in front of it handles TLS. With no proxy, as on a local network, set it to `none`. Passwords and cookies then travel unencrypted.
 - DATA is the folder that it saves in, which has to be on a disk that lasts. After the first start, set DATA_THERE=1, so that it won't start empty if that disk is missing. Back it up with `out/backup --from FOLDER --to NEW_FOLDER`, and never with cp.
 - ADMIN_EMAIL and ADMIN_PASSWORD add an admin. Use an address that's yours, since its mail can reset the password. If no admin can sign in, a new address adds another.
-- TZ is the cemetery's time zone, such as Europe/London. It decides what today's date is, and so which burials are in the future.
-- SMTP is the mail relay's HOST:PORT, and SMTP_LOGIN is user:password@HOST if it needs a login. MAIL_FROM is the sender's address, and SITE_URL is where a mail's links lead. Nobody can be invited without mail.
+- TZ is the cemetery's time zone, such as Europe/London. It decides what today's date is, and so which burials are in the future, and on which day each promise was made.
+- SMTP is the mail relay's HOST:PORT, and SMTP_LOGIN is user:password@HOST if it needs a login. MAIL_FROM is the sender's address, and SITE_URL is where a mail's links lead. Without mail, nobody can be invited, and no holder is told of a change.
