@@ -55,8 +55,9 @@
 - A promise is for a coffin level or an urn place, and not for a particular one. The drawing puts
   promises in the deepest open levels, in the order that they're listed.
 - A holder can't keep a second place in a grave under the same name, whatever its capitals, spacing
-  or apostrophes. A namesake is told apart by a middle name or a year of birth. A strike-out restores
-  its promise even if that name is in use, so one person can have two places until one is released.
+  or apostrophes. A namesake is told apart by a middle name or a year of birth. A strike-out
+  restores its promise even if that name is in use, so one person can have two places until the
+  holder releases one.
 - No place can be kept in a grave that has changed 200 times in the last 24 hours, so that nobody
   can fill the server with history. That never holds up a release or a burial.
 - A promise is only fulfilled by the kind of burial that it was for. If someone who was promised a

@@ -48,7 +48,7 @@ That only staff set someone else's name, and that no grave is given another's re
 ### Dates and mail
 These are proved, but aren't checked again as a change is saved:
 - Recording or correcting a burial never saves one that's dated before the day, in the server's time zone, when the history says that its promise was made. The store's rules can't see the zone, so this is proved of those two calls, and a new one would need the same claim. That the same day is accepted is only tested.
-- A grave's burials, size and reference never change without the email about it being queued for its holder, if it has one. That there's just one, that other changes get none, what it says and that it's delivered are only tested.
+- A grave's burials, size and reference never change without the email about it being queued for its holder, if it has one. This is proved of the one function that saves a grave, and no other module can write one. That there's just one email, that other changes get none, what it says and that it's delivered are only tested.
 
 ### Who sees what
 These are proved of the calls that a holder can make about graves, for anyone who isn't on the staff:
