@@ -1,5 +1,16 @@
 # Notes
 
+## Open questions
+
+- **Can an overdue booking be changed without moving it?** For now it can: only a new date has to be
+  from today to 365 days ahead. Otherwise a misspelled name couldn't be put right on a funeral that
+  has taken place.
+- **Should lost depth be confirmed only once?** For now staff confirm it when they book, at each
+  change and again when they record. A strike-out or an amendment can open a level beneath a
+  booking, and nobody has then agreed to lose it.
+- **Does a grave whose last free place is booked need a status of its own?** For now the register
+  calls it "All promised", since it has no room and isn't full yet.
+
 ## Rules that must always hold
 
 - A level beneath a recorded burial is never counted as available, and nobody is buried in it.
@@ -8,12 +19,16 @@
 - A promised place is only lost when that person is buried, or when the holder releases it and the
   release is recorded. No shallow burial, change of size, correction or strike-out gets round that.
 - No burial that's recorded or corrected fulfills a promise that was made on a later day.
+- Once its day has come, every booked funeral can be recorded as booked, with room left for every
+  other promise.
+- Booking, changing or cancelling a funeral never costs anyone a promised place.
 - Only a grave's holder names the people for whom places are kept, or declines to release one.
 - A grave's burials, size and reference never change without an email being queued for its holder,
   if it has one.
 - A holder sees only their own graves, and can't tell another grave from one that doesn't exist.
+- A holder learns nothing of a funeral in anyone else's grave.
 - The app shows nobody outside the staff another person's email address.
-- Only staff register graves and record burials. Only an admin strikes a burial out.
+- Only staff register graves, book funerals and record burials. Only an admin strikes a burial out.
 - Nobody makes themselves a grave's holder, and only an admin takes a grave from its holder.
 - A person's name doesn't change while they hold a grave.
 - Every change to a grave is in its history, which says what changed, who did it and when. The
@@ -22,11 +37,12 @@
 ## Other rules
 
 ### Who may do what
-- **A holder** sees their graves, with the burials, promises and history of each. They keep places,
-  release them, and may decline a request for a release.
+- **A holder** sees their graves, with the burials, bookings, promises and history of each. They keep
+  places, release them, and may decline a request for a release.
 - **Staff** see every grave. They register and amend graves, name the holder of a grave that has no
-  holder and no promises, record and correct burials, ask holders for releases, and invite and
-  disable holders.
+  holder and no promises, book, change and cancel funerals, record and correct burials, ask
+  holders for releases, and invite and disable holders. Only they see the diary and the digging
+  orders.
 - **An admin** is staff who may also transfer a grave, strike out a burial and give roles.
 - Someone on the staff may hold their own family's grave, if a colleague names them.
 - Only the holder, signed in as themselves, records a release. None is taken on paper, so a holder
@@ -39,21 +55,22 @@
 - An urn closes no level. Urn places are counted separately, and a level is never traded for them.
 - No two graves have the same plot reference, whatever its capitals, spaces or invisible
   characters. So "A 1 11" and "A 11 1" count as one, and a row and plot are written "A 1/11".
-- A grave's size can be amended, but not so that a burial or a promise loses its place.
+- A grave's size can be amended, but not so that a burial, a booking or a promise loses its place.
 - A grave has one holder, or none on record. A transfer needs a reason, but no second person and no
-  wait. The promises stay, as does a waiting request or a refusal. The new holder sees the whole
-  history, and the former one sees nothing.
+  wait. The promises and bookings stay, as does a waiting request or a refusal. The new holder sees
+  the whole history, and the former one sees nothing.
 - A grave's history is shown and printed 200 entries at a time.
 - The history puts "(you)" after the author of each entry that the reader's own account made, and
   shows staff each author's email address. If someone else's name has "(you)" in it, it's followed
   by "(another account)".
-- The register's totals count only free places, which are neither closed off nor promised.
+- The register's totals count only free places, which aren't closed off, promised, booked or beneath
+  a booked coffin. A booked promise still counts among the places promised.
 - While someone holds a grave, their invitation can be sent again, but not deleted or put in another
   name. A disabled account can't be given a grave.
 
 ### Promises
 - A promise is for a coffin level or an urn place, and not for a particular one. The drawing puts
-  promises in the deepest open levels, in the order that they're listed.
+  promises in the deepest levels that the bookings leave open, in the order that they're listed.
 - A holder can't keep a second place in a grave under the same name, whatever its capitals, spacing
   or apostrophes. A namesake is told apart by a middle name or a year of birth. A strike-out
   restores its promise even if that name is in use, so one person can have two places until the
@@ -86,7 +103,31 @@
   restores the promise that the burial had fulfilled. A coffin with another above it can't be struck
   out until that one has been.
 - If a grave has changed since someone's screen showed it, their burial, strike-out or transfer is
-  stopped, and they're asked to look again.
+  stopped, and they're asked to look again. So is a booking, or a change or cancellation of one.
+
+### Funerals
+- A funeral is booked for a promised person or someone else, with a place, a date, a time and an
+  optional note. The date is from today to 365 days ahead, at the cemetery.
+- A booking has a burial's warnings and refusals, counting the grave's other bookings as buried. A
+  grave may have one coffin booked, and several urns. Two funerals may be at the same time.
+- Staff may change the date, time, place, note or an unpromised name, or cancel with a reason. An
+  unpromised funeral may move between a coffin level and an urn place. A change that changes nothing
+  has no entry in the history.
+- A promise, burial, correction, strike-out or amendment is refused if a booked funeral then couldn't
+  be recorded in its place, on its date, with room for the other promises. The refusal names the
+  funeral. So a coffin can be recorded beneath a booked one, if it's dated no later than that.
+- A booking never lapses. It ends when it's cancelled, or when the burial is recorded from it. That
+  burial's date and place may differ, under the usual rules, and its name may not.
+- Striking out a burial doesn't bring back the booking that it was recorded from.
+- A booked promise stays kept until the burial is recorded, which has to be from its booking, and is
+  still kept after a cancellation. While it's booked, the holder can't release it and is told to
+  contact the office, and staff can't ask for its release.
+- A waiting request has to be withdrawn before its promise is booked. A declined one needn't be.
+- A booked place is drawn as "Booked", and the levels beneath it as "Will be closed off". Both count
+  as remaining, and neither as free. The holder sees each booking's time and note.
+- The diary has every booking, in order of date, time and then plot. One whose day has passed is
+  marked "Not yet recorded".
+- A digging order prints on one page. For a coffin, it gives the nearest burial beneath.
 
 ### Email to a holder
 - A holder is emailed when a release is asked for, when they take over a grave with a request
@@ -94,6 +135,11 @@
 - They're emailed once for each burial that's recorded, corrected or struck out, and each amendment
   of the reference or the size. Its subject is "The record of your family grave has changed". It
   links to the grave, and says to contact the office if the change is unexpected.
+- They're emailed once for each funeral that's booked, changed or cancelled, and needn't agree. Its
+  subject is "A funeral in your family grave". It says which of the three happened, and links to the
+  grave. Recording the burial sends only the usual email.
+- Someone who takes over a grave with bookings gets one such email, saying that a funeral is booked.
+  So does a grave's first holder.
 - There's none for a change that's refused or changes nothing, or for an amendment of just the
   family name or the location.
 - It goes to whoever held the grave at the change, even if their account is disabled.
