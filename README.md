@@ -59,7 +59,7 @@ These are proved of the calls that a holder can make about graves, for anyone wh
 
 Apart from the store's rules and its index of references, only one function can open a saved grave, and it's proved to refuse anyone but its holder and staff.
 
-src/privacy.stet names the calls that these proofs cover, so a new one has to be added there. For the history, they begin at the function that its call hands the register and the accounts to. That no other route gives anything away, including the staff's, is only tested: by playing scenes with and without a grave, a promise, a burial, a request or a release, and with two different transfers. Nothing checks what the timing of a reply gives away. An open screen is refreshed by running the same queries as its user, which is left to Stet.
+src/privacy.stet names the calls that these proofs cover, so a new one has to be added there. Each proof covers the whole of its call. Staff get the addresses in a history by a call of their own. That no other route gives anything away, including the staff's, is only tested: by playing scenes with and without a grave, a promise, a burial, a request or a release, and with two different transfers. Nothing checks what the timing of a reply gives away. An open screen is refreshed by running the same queries as its user, which is left to Stet.
 
 ### Only tested
 The rest is only tested: that fair requests succeed and do what was asked, the other rules about dates and namesakes, which references count as the same, the daily limit on promises, that the history's pages leave nothing out, its "(you)" and the addresses that staff see there, that coffins are struck out from the top, the register's search and statuses, accounts, the rest of the mail, and all of the page. The tests compare the server with a plain model, and include races, lost replies, crashes and 10,000 graves. The proofs trust Stet's store and its sign-in.

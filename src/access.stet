@@ -2,7 +2,6 @@
 // user themselves.
 import calls
 import server/backend { Staff, Tx, User }
-import server/members { Members }
 import server/private_rows { Reader }
 import ./grave { Grave }
 import ./history { Entry }
@@ -13,6 +12,7 @@ import ./state { State }
 pub check Caller { pub readonly id: Text, rank: Int }
 
 pub fn reader(user: User) -> Caller { Caller { id: user.id, rank: user.role } }
+pub fn of_staff(staff: Staff) -> Caller { Caller { id: staff.id, rank: staff.role } }
 pub fn writer(tx: Tx) -> Caller { Caller { id: tx.user_id, rank: tx.role } }
 
 fn Caller.is_at_least(self, role: Role) -> Bool { @rank >= role.rank() }
@@ -47,14 +47,15 @@ pub fn Visible.entry(self, db: State, revision: Int) -> Entry? {
   copy row.read(@reader)
 }
 
-// Gives a page of entries, newest first, after leaving out the `skipped` newest.
-pub fn Visible.history(self, db: State, skipped: Size) -> List<Entry> {
+// Gives a page of entries with their revisions, newest first, after leaving out the `skipped`
+// newest.
+pub fn Visible.history(self, db: State, skipped: Size) -> List<(Int, Entry)> {
   claim result.size <= history.entries_per_page
 
   newest = @grave.revision - skipped
   List.filled_by(
     newest.clamp(0, history.entries_per_page),
-    i => @entry(db, newest - i) else panic("each revision has an entry"),
+    i => (newest - i, @entry(db, newest - i) else panic("each revision has an entry")),
   )
 }
 
@@ -65,13 +66,8 @@ pub fn own_graves(db: State, caller: Caller) -> List<Visible> {
 pub fn all_graves(db: State, staff: Staff) -> List<Visible> {
   claim if succeeds { result.map(seen => seen.id) == db.graves.all().keys() }
 
-  caller = Caller { id: staff.id, rank: staff.role }
+  caller = of_staff(staff)
   db.graves.all().keys().map(id => visible(db, caller, id))
-}
-
-// Only staff are shown anyone's email address.
-pub fn email_of(accounts: Members, caller: Caller, member_id: Str) -> Text? {
-  if caller.is_at_least(:staff) { accounts.get(member_id)?.name } else { none }
 }
 
 // ## Changing a grave

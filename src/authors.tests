@@ -7,6 +7,7 @@ import ./main { play }
 import ./people { id_of, invited }
 import ./promises
 import ./roles { Role }
+import ./graves
 
 with scenarios, test_tabs
 
@@ -28,6 +29,8 @@ test "a release from another account in the holder's name doesn't read as theirs
     expect ["other", "sam", "admin"].all(
       it => not home.received_text().contains("{it}@example.com")
     )
+
+    expect c.ann.send(Server.graves.author_emails(c.id)) fails e and e.kind is :forbidden
 
     office = c.sam.open_tab("/graves/{c.id}")
     expect authors(office) == [

@@ -2,7 +2,6 @@
 import calls { Edit }
 import server/backend { Staff, Tx, User }
 import server/http
-import server/members { Members }
 import ../share/plot { Plot }
 import ./access { Action, Visible }
 import ./account
@@ -20,9 +19,9 @@ pub data ShownGrave {
   allowed: List<Action>,
 }
 
-// Two accounts can have one name, so `is_own` says that the reader's made this entry, and staff get
-// the author's address.
-pub data ShownEntry { at: Moment, author: Text, is_own: Bool, author_email: Text?, event: Event }
+// Two accounts can have one name, so `is_own` says that the reader's made this entry, and staff can
+// ask for the author's address.
+pub data ShownEntry { revision: Int, at: Moment, author: Text, is_own: Bool, event: Event }
 
 fn shown(db: State, user: User, seen: Visible) -> ShownGrave {
   ShownGrave {
@@ -44,32 +43,34 @@ export query mine(user: User, db: State) -> List<ShownGrave> {
   access.own_graves(db, access.reader(user)).map(seen => shown(db, user, seen))
 }
 
-// A query that takes `db` can't read the accounts. Add nothing here, since privacy.stet's proofs
-// begin at shown_history.
-export query history_of(
-  user: User,
+export query history_of(user: User, db: State, id: Text, skipped: Size = 0) -> List<ShownEntry> {
+  access.visible(db, access.reader(user), id)
+    .history(db, skipped)
+    .map(((revision, entry)) => ShownEntry {
+      revision,
+      at: entry.at,
+      author: entry.author,
+      is_own: entry.author_id == user.id,
+      event: entry.event,
+    })
+}
+
+// The authors' addresses for a page of the history, by revision. No proof can follow a query that
+// reads the accounts, so this is kept apart from the call that a holder makes.
+export query author_emails(
+  staff: Staff,
   request: http.Request,
   id: Text,
   skipped: Size = 0,
-) -> List<ShownEntry> {
+) -> Map<Int, Text> {
   accounts = database.members()
-  database.read(request, db => shown_history(user, db, accounts, id, skipped))
-}
+  database.read(request, db => {
+    var emails = Map<Int, Text>()
+    for (revision, entry) in access.visible(db, access.of_staff(staff), id).history(db, skipped) {
+      if accounts.get(entry.author_id) is some(author) { emails[revision] = author.name }
+    }
 
-pub fn shown_history(
-  user: User,
-  db: State,
-  accounts: Members,
-  id: Str,
-  skipped: Size,
-) -> List<ShownEntry> {
-  caller = access.reader(user)
-  access.visible(db, caller, id).history(db, skipped).map(entry => ShownEntry {
-    at: entry.at,
-    author: entry.author,
-    is_own: entry.author_id == user.id,
-    author_email: access.email_of(accounts, caller, entry.author_id),
-    event: entry.event,
+    emails
   })
 }
 

@@ -111,3 +111,13 @@ test "a long history is read a page at a time, back to its first entry" with tes
     expect tab.texts(css(".history p")) == newest
   })
 }
+
+test "staff are shown the authors' addresses on each page of a long history" with test_tabs {
+  play(() => {
+    c = busy_cemetery()
+    tab = c.admin.open_tab("/graves/{c.id}")
+    expect tab.texts(css(".history small"))[0].starts_with("ann, ann@example.com")
+    tab.click("Earlier entries")
+    expect tab.texts(css(".history small"))[0].starts_with("sam, sam@example.com")
+  })
+}

@@ -1,8 +1,6 @@
 // Proves that the queries tell someone who isn't on the staff only about the graves that they hold.
-// Nothing calls this code. Each proof calls the exports themselves, with the signed-in user, apart
-// from history_of, which only hands the register and the accounts to shown_history.
+// Nothing calls this code. Each proof calls the exports themselves, with the signed-in user.
 import server/backend { Tx, User }
-import server/members { Members }
 import ../share/ground { Kind, Note, PersonName }
 import ./graves
 import ./promises
@@ -23,7 +21,6 @@ fn is_outsider(db: State, user_id: Str, rank: Int, id: Str) -> Bool {
 // Someone else's grave gets the very refusal that an empty register would give, whatever is in it.
 pub fn other_grave_seems_not_to_exist(
   db: State,
-  accounts: Members,
   user: User,
   id: Text,
   skipped: Size,
@@ -34,8 +31,8 @@ pub fn other_grave_seems_not_to_exist(
   empty = State.empty()
   grave = outcome(() => graves.one(user, db, id))
   no_grave = outcome(() => graves.one(user, empty, id))
-  entries = outcome(() => graves.shown_history(user, db, accounts, id, skipped))
-  no_entries = outcome(() => graves.shown_history(user, empty, accounts, id, skipped))
+  entries = outcome(() => graves.history_of(user, db, id, skipped))
+  no_entries = outcome(() => graves.history_of(user, empty, id, skipped))
   proof_only(
     grave is :refused(_)
       and identical(grave, no_grave)
@@ -85,18 +82,18 @@ pub fn list_has_just_own_graves(db: State, user: User) -> ProofOnly<Bool> fails 
 }
 
 // A grave's history is the same in any two registers that have the same entries under that grave.
+// So it doesn't depend on the accounts either, which is where email addresses are kept.
 pub fn own_history_tells_of_no_other(
   db: State,
   other: State,
-  accounts: Members,
   user: User,
   id: Text,
   skipped: Size,
 ) -> ProofOnly<Bool> fails nothing {
   claim result
 
-  reply = outcome(() => graves.shown_history(user, db, accounts, id, skipped))
-  other_reply = outcome(() => graves.shown_history(user, other, accounts, id, skipped))
+  reply = outcome(() => graves.history_of(user, db, id, skipped))
+  other_reply = outcome(() => graves.history_of(user, other, id, skipped))
   proof_only(
     if agree_on(db, other, user, id) and agree_on_history(db, other, id) {
       identical(reply, other_reply)
@@ -108,23 +105,6 @@ spec fn agree_on_history(db: State, other: State, id: Str) -> Bool {
   every revision: Int {
     identical(db.history.row((id, revision)), other.history.row((id, revision)))
   }
-}
-
-// Addresses are only in the accounts, and the history that a holder is sent doesn't depend on
-// those.
-pub fn history_tells_of_no_address(
-  db: State,
-  accounts: Members,
-  other_accounts: Members,
-  user: User,
-  id: Text,
-  skipped: Size,
-) -> ProofOnly<Bool> fails nothing {
-  claim result
-
-  reply = outcome(() => graves.shown_history(user, db, accounts, id, skipped))
-  other_reply = outcome(() => graves.shown_history(user, db, other_accounts, id, skipped))
-  proof_only(if user.role < 1 { identical(reply, other_reply) })
 }
 
 // What someone who isn't on the staff can ask to have done to a grave.

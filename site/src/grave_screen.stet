@@ -1,10 +1,11 @@
 // One grave: its drawing, what remains, its promises, its burials and its history.
 import icons { Icon }
+import ../../src/account
 import ../../src/graves { ShownGrave }
 import ./burial_list { Burials }
 import ./drawing { Drawing }
 import ./grave_forms { AmendDialog }
-import ./history_list { History }
+import ./history_list { History, StaffHistory }
 import ./holder_form { HolderDialog }
 import ./layout { Shell }
 import ./marks { Legend }
@@ -15,6 +16,7 @@ import ./request_parts { is_awaiting_holder }
 // `skipped` is how many of the history's newest entries to leave out.
 view GraveScreen(id: Text, edit skipped: Size = 0) at "/graves/{id}" in Shell {
   live grave = await Server.graves.one(id)
+  live is_staff = await Server.account.is_staff()
   live entries = await Server.graves.history_of(id, @skipped)
 
   <title>"{@grave.details.family}, {@grave.details.reference}"</title>
@@ -46,7 +48,11 @@ view GraveScreen(id: Text, edit skipped: Size = 0) at "/graves/{id}" in Shell {
         <Remains plot={@grave.plot}/>
         <Promises grave={@grave}/>
         <Burials grave={@grave}/>
-        <History entries={@entries} skipped={edit @skipped}/>
+        if @is_staff {
+          <StaffHistory grave_id={id} entries={@entries} skipped={edit @skipped}/>
+        } else {
+          <History entries={@entries} skipped={edit @skipped}/>
+        }
       </div>
     </div>
   </main>

@@ -6,17 +6,24 @@ import ../../src/grave { Details }
 import ../../src/graves { ShownEntry }
 import ../../src/history { Event }
 
-pub view History(entries: [ShownEntry], edit skipped: Size) {
+// Only staff are shown each author's address.
+pub view StaffHistory(grave_id: Text, entries: [ShownEntry], edit skipped: Size) {
+  live emails = Server.graves.author_emails(grave_id, @skipped)
+
+  <History entries={entries} emails={@emails} skipped={edit @skipped}/>
+}
+
+pub view History(entries: [ShownEntry], emails: Map<Int, Text>? = none, edit skipped: Size) {
   live has_earlier = entries.last() is some(oldest) and oldest.event is not :registered(_)
 
   <section>
     <h2>"History"</h2>
     <ol class="history">
-      for i, entry in entries key entries.size - i {
+      for entry in entries key entry.revision {
         <li>
           <p>{sentence(entry.event)}</p>
           if remark(entry.event) is some(words) and not words.is_blank() { <q>{words}</q> }
-          <Byline entry={entry}/>
+          <Byline entry={entry} author_email={emails?.get(entry.revision)}/>
         </li>
       }
     </ol>
@@ -33,7 +40,7 @@ pub view History(entries: [ShownEntry], edit skipped: Size) {
 
 // An admin chooses each account's name, so a name mustn't be able to pass for the mark, or turn
 // round the text that follows it.
-view Byline(entry: ShownEntry) {
+view Byline(entry: ShownEntry, author_email: Text?) {
   <small class="muted">
     <bdi>{entry.author}</bdi>
     if entry.is_own {
@@ -42,7 +49,7 @@ view Byline(entry: ShownEntry) {
     } else if spelling.name_key(entry.author).replace(" ", "").contains("(you)") {
       " (another account)"
     }
-    if entry.author_email is some(email) { ", {email}" }
+    if author_email is some(email) { ", {email}" }
     ", {locale.date_time(entry.at)}"
   </small>
 }
