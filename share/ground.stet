@@ -30,18 +30,19 @@ pub data Capacity { levels: LevelCount, urn_places: UrnCount }
 // A promise is for a kind of place, since nobody knows who will be buried first.
 pub data Promise { key id: Int, name: PersonName, note: Note, kind: Kind }
 
-// `promise` is the one that the burial fulfilled, if there was one.
+// `promise` is the one that the burial fulfilled, and `booking_id` the booking that it ended.
 pub data Burial {
   key id: Int,
   name: PersonName,
   date: time.Date,
   place: Place,
   promise: Promise? = none,
+  booking_id: Int? = none,
 }
 
 pub data Ground { capacity: Capacity, burials: List<Burial> = [] }
 
-const place_numbers: [PlaceNumber] = [1, 2, 3, 4, 5, 6, 7, 8, 9, 10, 11, 12]
+pub const place_numbers: [PlaceNumber] = [1, 2, 3, 4, 5, 6, 7, 8, 9, 10, 11, 12]
 
 pub fn Capacity.of_kind(self, kind: Kind) -> Int {
   if kind is :coffin { @levels } else { @urn_places }

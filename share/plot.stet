@@ -1,9 +1,13 @@
-// A grave's ground together with the promises that it has to honor. Each change gives a new Plot,
-// or is refused in words for the person who asked.
-import calls
-import ./ground { Burial, Capacity, Ground, Kind, Place, Promise }
+// A grave's ground together with the promises and bookings that it has to honor. Each change gives
+// a new Plot, or is refused in words for the person who asked.
+part bookings
 
-pub data Plot { ground: Ground, promises: List<Promise> = [] }
+import calls
+import time
+import zone
+import ./ground { Burial, Capacity, Ground, Kind, Note, PersonName, Place, Promise, place_numbers }
+
+pub data Plot { ground: Ground, promises: List<Promise> = [], bookings: List<Booking> = [] }
 
 pub fn Plot.new(capacity: Capacity) -> Plot {
   Plot { ground: Ground { capacity } }.with_capacity(capacity)
@@ -11,8 +15,8 @@ pub fn Plot.new(capacity: Capacity) -> Plot {
 
 pub fn Plot.promised(self, kind: Kind) -> Size { @promises.count(promise => promise.kind == kind) }
 
-// How many places remain that nobody has been promised.
-pub fn Plot.free(self, kind: Kind) -> Int { @ground.remaining(kind) - @promised(kind) }
+// How many places remain that no promise or booking needs.
+pub fn Plot.free(self, kind: Kind) -> Int { @left(kind) - @unbooked(kind) }
 
 pub fn Plot.has_room_for_promises(self) -> Bool {
   @promised(:coffin) <= @ground.remaining(:coffin) and @promised(:urn) <= @ground.remaining(:urn)
@@ -38,19 +42,22 @@ pub fn Plot.honors(self, earlier: Plot, released: Promise?) -> Bool {
   })
 }
 
-// Refuses a plot that has no room for its promises.
+// Refuses a plot that has no room for its promises, or would stop a booked funeral.
 fn Plot.checked(take self) -> Plot {
-  claim succeeds == @has_room_for_promises()
+  claim succeeds == (@has_room_for_promises() and @can_record_all())
   claim if succeeds { identical(result, self) }
 
-  if not @has_room_for_promises() {
-    kind: Kind = if @free(:coffin) < 0 { :coffin } else { :urn }
-    fail calls.invalid(
-      "That would take away a promised {kind.noun}. The holder has to release it first."
-    )
+  if not (@has_room_for_promises() and @holds_bookings()) { fail calls.invalid(@refusal()) }
+  self
+}
+
+fn Plot.refusal(self) -> Text {
+  if @stopped_funeral() is some(booking) {
+    return "That would stop {booking.label()} from being recorded as it's booked."
   }
 
-  self
+  kind: Kind = if @free(:coffin) < 0 { :coffin } else { :urn }
+  "That would take away a promised {kind.noun}{@counting_funerals(kind)}. The holder has to release it first."
 }
 
 // ## Promises
@@ -61,29 +68,45 @@ pub fn Plot.promise(self, id: Int) -> Promise {
 }
 
 pub fn Plot.with_promise(self, promise: Promise) -> Plot {
-  claim succeeds
-    == (@promises.count(it => it.kind == promise.kind) < @ground.remaining(promise.kind))
   claim if succeeds {
-    result.promises == @promises + [promise] and result.ground == @ground
+    result.promises == @promises + [promise]
+      and result.ground == @ground
+      and result.bookings == @bookings
   }
+
+  claim if succeeds { result.has_room_for_promises() and result.can_record_all() }
 
   if @free(promise.kind) <= 0 {
-    fail calls.invalid("There's no {promise.kind.noun} left to promise in this grave.")
+    fail calls.invalid(
+      "There's no {promise.kind.noun} left to promise in this grave{@counting_funerals(promise.kind)}."
+    )
   }
 
-  Plot { ground: @ground, promises: @promises + [promise] }
+  Plot { ..self, promises: @promises + [promise] }.checked()
+}
+
+// A new promise is accepted exactly when the bookings leave a place for it beside the others.
+pub proof fn promise_needs_a_free_place(plot: Plot, promise: Promise) {
+  require plot.holds_bookings() and not plot.promises.has(promise)
+
+  spec has_room = plot.unbooked(promise.kind) < plot.left(promise.kind)
+  claim if has_room { plot.with_promise(promise).promises.has(promise) }
+  claim if plot.with_promise(promise) returns _ { has_room }
 }
 
 pub fn Plot.without_promise(self, released: Promise?) -> Plot {
   claim result.honors(self, released)
 
-  Plot { ground: @ground, promises: @promises.filter(promise => some(promise) != released) }
+  Plot { ..self, promises: @promises.filter(promise => some(promise) != released) }
 }
 
 // ## Burials
 
-// What a burial would do. `shortfall` is how many promises the holder would have to release first.
-pub data Forecast { after: Plot, closed_levels: List<Place>, shortfall: Int }
+// What a burial would do. `shortfall` is how many promises the holder would have to release first,
+// and `stopped` is a booked funeral that couldn't then be recorded.
+pub data Forecast { after: Plot, closed_levels: List<Place>, shortfall: Int, stopped: Booking? }
+
+pub fn Forecast.is_clear(self) -> Bool { @shortfall == 0 and @stopped is none }
 
 pub fn Plot.forecast(self, burial: Burial) -> Forecast {
   claim result.closed_levels == @ground.levels_closed_by(burial.place)
@@ -91,27 +114,38 @@ pub fn Plot.forecast(self, burial: Burial) -> Forecast {
 
   // The holder is asked for no more releases than are needed.
   spec kind = burial.place.kind
-  claim result.shortfall == max(
-    0,
-    @promises.count(it => it.kind == kind and burial.promise != it)
-      - @ground.with_burial(burial).remaining(kind),
-  )
+  claim result.shortfall == max(0, result.after.unbooked(kind) - result.after.left(kind))
 
   after = @after(burial)
-  shortfall = max(0, -after.free(burial.place.kind))
-  Forecast { after, closed_levels: @ground.levels_closed_by(burial.place), shortfall }
+  Forecast {
+    closed_levels: @ground.levels_closed_by(burial.place),
+    shortfall: max(0, -after.free(burial.place.kind)),
+    stopped: after.stopped_funeral(),
+    after,
+  }
 }
 
 fn Plot.after(self, burial: Burial) -> Plot {
-  Plot { ..@without_promise(burial.promise), ground: @ground.with_burial(burial) }
+  Plot {
+    ground: @ground.with_burial(burial),
+    promises: @without_promise(burial.promise).promises,
+    bookings: @without_booking(burial.booking_id).bookings,
+  }
 }
 
-// Staff are warned of a shortfall exactly when a burial would leave no room for a promise.
-pub proof fn warning_is_exact(plot: Plot, burial: Burial) {
-  require plot.has_room_for_promises()
-  claim (plot.forecast(burial).shortfall == 0) == plot.after(burial).has_room_for_promises()
+// Whether a burial is of the person that its booking was for, if it ends one.
+fn Plot.is_as_named(self, burial: Burial) -> Bool {
+  id = burial.booking_id else return true
+  @bookings.any(it => it.id == id and it.name == burial.name and it.promise == burial.promise)
+}
 
-  ground.other_kind_is_untouched(plot.ground, burial)
+// Staff are warned exactly when a burial would leave no room for a promise, or stop a funeral.
+pub proof fn warning_is_exact(plot: Plot, burial: Burial) {
+  require plot.holds_bookings() and plot.is_as_named(burial)
+
+  spec after = plot.after(burial)
+  claim plot.forecast(burial).is_clear()
+    == (after.has_room_for_promises() and after.holds_bookings())
 }
 
 pub fn Plot.with_burial(self, burial: Burial) -> Plot {
@@ -121,7 +155,7 @@ pub fn Plot.with_burial(self, burial: Burial) -> Plot {
       and result.promises == @promises.filter(it => some(it) != burial.promise)
   }
 
-  claim if succeeds { result.has_room_for_promises() }
+  claim if succeeds { result.has_room_for_promises() and result.can_record_all() }
 
   claim if succeeds and ground.are_in_order(@ground.burials) {
     ground.are_in_order(result.ground.burials)
@@ -141,20 +175,24 @@ pub fn Plot.with_burial(self, burial: Burial) -> Plot {
     fail calls.invalid("That isn't the place that was promised to them.")
   }
 
+  if not @is_as_named(burial) {
+    fail calls.invalid("That funeral is no longer booked for them.")
+  }
+
   @after(burial).checked()
 }
 
-// A burial in an open place is accepted exactly when there's no warning of a shortfall, and then
-// leaves the grave as it was forecast.
+// A burial in an open place is accepted exactly when there's no warning, and then leaves
+// the grave as it was forecast.
 pub proof fn burial_goes_as_forecast(plot: Plot, burial: Burial) {
-  require plot.has_room_for_promises() and plot.ground.is_open(burial.place)
+  require plot.holds_bookings() and plot.is_as_named(burial) and plot.ground.is_open(burial.place)
   require if burial.promise is some(promise) {
     promise.name == burial.name and promise.kind == burial.place.kind
   }
 
   spec forecast = plot.forecast(burial)
-  claim if forecast.shortfall == 0 { plot.with_burial(burial) == forecast.after }
-  claim if plot.with_burial(burial) returns _ { forecast.shortfall == 0 }
+  claim if forecast.is_clear() { plot.with_burial(burial) == forecast.after }
+  claim if plot.with_burial(burial) returns _ { forecast.is_clear() }
 
   warning_is_exact(plot, burial)
 }
@@ -165,7 +203,7 @@ pub fn Plot.with_correction(self, was: Burial, now: Burial) -> Plot {
     result.ground.keeps_places_of(@ground) and result.ground.moves_nobody_in(@ground)
   }
 
-  claim if succeeds { result.has_room_for_promises() }
+  claim if succeeds { result.has_room_for_promises() and result.can_record_all() }
   claim if succeeds and @ground.has_place_for_each() { result.ground.has_place_for_each() }
   claim if succeeds and ground.are_in_order(@ground.burials) {
     ground.are_in_order(result.ground.burials)

@@ -102,3 +102,59 @@ fn after_step(plot: Plot, id: Int, step: Step) -> Plot {
       plot.with_burial(burial_of(if was_promised { oldest } else { none }, level(number)))
   }
 }
+
+// ## Bookings
+
+pub fn booking_of(id: Int, name: PersonName, place: Place, promise: Promise? = none) -> Booking {
+  eleven = time.TimeOfDay.of(11, 0, 0) else panic("that's a time")
+  Booking { id, name, date: day("2027-01-15"), time: eleven, place, promise }
+}
+
+const joes_funeral = "the funeral of Joe (level 3, 15 January 2027)"
+
+test "a booked place remains, but isn't free, and nor are the levels beneath it" {
+  plot = Plot(Capacity { levels: 4, urn_places: 0 })
+    .with_promise(may)
+    .with_booking(booking_of(4, "Joe", level(3)))
+  expect plot.ground.remaining(:coffin) == 4 and plot.free(:coffin) == 1
+  expect plot.without_booking(4).free(:coffin) == 3
+}
+
+test "a booked promise stays kept, and needs no second place" {
+  plot = sample_plot().with_booking(booking_of(4, "May", level(3), promise: may))
+  expect plot.promises == [may, tom, ida] and plot.free(:coffin) == 1
+  expect plot.without_booking(4) == sample_plot()
+}
+
+test "a booking is refused as its burial would be, counting the others as buried" {
+  expect sample_plot().with_booking(booking_of(4, "Joe", each(level(2), urn_place(1)))) fails e
+    and e.message.contains("release it first")
+  expect sample_plot().with_booking(booking_of(4, "Joe", level(4))) fails e
+    and e.message.contains("isn't available")
+  expect sample_plot().with_booking(booking_of(4, "Joe", level(3), promise: may)) fails e
+    and e.message.contains("promised to them")
+
+  plot = sample_plot().with_booking(booking_of(4, "Joe", level(3)))
+  expect plot.with_booking(booking_of(5, "May", level(2), promise: may)) fails e
+    and e.message == "A grave can have only one coffin booked, and this has {joes_funeral}."
+}
+
+test "whatever would stop a booked funeral is refused by its name" {
+  plot = sample_plot().with_booking(booking_of(4, "Joe", level(3)))
+  expect plot.with_promise(Promise { ..may, id: 5 }) fails e and e.message.contains(joes_funeral)
+  expect plot.with_burial(burial_of(may, each(level(2), level(3)))) fails e
+    and e.message.contains(joes_funeral)
+  expect plot.with_capacity(Capacity { levels: 2, urn_places: 1 }) fails e
+    and e.message.contains(joes_funeral)
+  expect plot.with_burial(burial_of(ida, urn_place(1))).bookings == plot.bookings
+}
+
+test "a burial ends its own booking, and only if it's of that person" {
+  booking = booking_of(4, "May", level(3), promise: may)
+  plot = sample_plot().with_booking(booking)
+  moved = plot.with_burial(Burial { ..booking.burial(), place: each(level(2), level(3)) })
+  expect moved.bookings.is_empty() and moved.promises == [tom, ida]
+  expect plot.with_burial(Burial { ..burial_of(tom, level(3)), booking_id: 4 }) fails e
+    and e.message.contains("no longer booked for them")
+  expect plot.forecast(burial_of(may, level(3))).stopped == booking
+}
