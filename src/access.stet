@@ -81,6 +81,7 @@ pub type Action =
   | correct_burial
   | strike_out
   | ask_for_release
+  | book_funeral
 
 // Who has the right to an action.
 type Right = holder | staff | admin
@@ -89,7 +90,7 @@ type Right = holder | staff | admin
 table right_to(action: Action, is_unclaimed: Bool) -> Right {
   :promise or :release                        | _     => :holder
   :amend or :record_burial or :correct_burial | _     => :staff
-  :ask_for_release                            | _     => :staff
+  :ask_for_release or :book_funeral           | _     => :staff
   :strike_out                                 | _     => :admin
   :change_holder                              | true  => :staff
   :change_holder                              | false => :admin

@@ -3,10 +3,11 @@ import server/access_test { Customer }
 import server/request_search
 import server/scenarios { anonymous }
 import server/two_worlds
-import ../share/ground { level }
+import ../share/ground { level, urn_place }
 import ./account { joined, signed_in }
 import ./burials
-import ./cemetery { burial_of, details, open_cemetery }
+import ./cemetery { burial_of, details, funeral_of, open_cemetery }
+import ./funerals
 import ./grave { Details }
 import ./main { play }
 import ./people { invited }
@@ -89,6 +90,8 @@ fn set_up_users(name: Str) -> Customer {
   clerk.send(Server.requests.ask(id, promise_id, "For {name}"))
   holder.send(Server.requests.decline(id, holder.send(Server.graves.one(id)).requests[0].id))
   clerk.send(Server.requests.ask(id, promise_id, "Again for {name}"))
+  funeral = funeral_of("Kit {name}", urn_place(1), date: "2027-03-05")
+  clerk.send(Server.funerals.book(id, Seen.of(7), none, funeral))
 
   Customer {
     people: [holder],
@@ -96,7 +99,7 @@ fn set_up_users(name: Str) -> Customer {
     staff_only: [
       "/_calls/people/*", "/_calls/graves/register", "/_calls/graves/amend", "/_calls/holders/*",
       "/_calls/burials/*", "/_calls/register/*", "/_calls/requests/ask",
-      "/_calls/requests/withdraw", "/_calls/graves/author_emails",
+      "/_calls/requests/withdraw", "/_calls/graves/author_emails", "/_calls/funerals/*",
     ],
     refused: [(signed_out, "/_calls/account/my_name"), (clerk, only_for_admins)],
     leavers: [(leaver, admin.new_call(Server.people.set_disabled(leaver_id, true)))],

@@ -53,13 +53,7 @@ export mutation record(
   check_date(saved.plot.ground, burial, zone.to_local(tx.now).date)
 
   levels_closed = saved.plot.ground.levels_closed_by(place).size
-  if levels_closed > 0 and not accepts_closing {
-    fail calls.invalid(
-      "Confirm that the empty levels beneath this one will be lost.",
-      field: "accepts_closing",
-    )
-  }
-
+  check_closing(levels_closed, accepts_closing)
   db.save(edit tx, id, saved.with_plot(plot), :buried(burial: burial, levels_closed: levels_closed))
 }
 
@@ -114,10 +108,31 @@ export mutation strike_out(
   db.save(edit tx, id, saved.with_plot(plot), :struck_out(burial: burial, reason: reason))
 }
 
-// Whether this event's burial is dated no earlier than the entry for its promise. The store's rules
-// see that an event tells of all that changed, but they can't see the cemetery's time zone.
-spec fn keeps_to_promise_day(db: State, tx: Tx, zone: ServerZone, id: Str, event: Event) -> Bool {
-  (:buried(burial, _) | :corrected(_, burial)) = event else return true
+pub fn check_closing(levels_closed: Int, accepts_closing: Bool) {
+  if levels_closed > 0 and not accepts_closing {
+    fail calls.invalid(
+      "Confirm that the empty levels beneath this one will be lost.",
+      field: "accepts_closing",
+    )
+  }
+}
+
+// Whether this event's burial or funeral is dated no earlier than the entry for its promise. The
+// store's rules see that an event tells of all that changed, but they can't see the cemetery's time
+// zone.
+pub spec fn keeps_to_promise_day(
+  db: State,
+  tx: Tx,
+  zone: ServerZone,
+  id: Str,
+  event: Event,
+) -> Bool {
+  burial = match event {
+    :buried(it, _) | :corrected(_, it) => it
+    :booked(booking) | :booking_changed(_, booking) => booking.burial()
+    else => return true
+  }
+
   promise = burial.promise else return true
   access.visible(db, access.writer(tx), id) returns seen
     and seen.entry(db, promise.id) is some(made)
@@ -127,7 +142,7 @@ spec fn keeps_to_promise_day(db: State, tx: Tx, zone: ServerZone, id: Str, event
 
 // Nobody keeps a place for someone who is already buried, so an earlier burial is a namesake's. A
 // promise's id is the revision that made it, which a strike-out doesn't change.
-fn check_promise_day(db: State, tx: Tx, zone: ServerZone, id: Str, burial: Burial) {
+pub fn check_promise_day(db: State, tx: Tx, zone: ServerZone, id: Str, burial: Burial) {
   promise = burial.promise else return
   made = access.visible(db, access.writer(tx), id).entry(db, promise.id)
     else panic("each revision has an entry")

@@ -3,8 +3,10 @@ import calls { ExportCall, Seen }
 import time
 import server/scenarios { Checkpoint, OutgoingCall, TestClient, checkpoint, move_clock, wait }
 import ../share/ground { Capacity, Kind, Place, Promise, day }
+import ../share/plot { Booking }
 import ./account { signed_in }
 import ./burials { NewBurial }
+import ./funerals { Arrangements }
 import ./grave { Details }
 import ./graves { ShownGrave }
 import ./holders
@@ -51,6 +53,56 @@ pub fn promised_burial(promise: Promise, place: Place, date: Str = "2027-03-01")
 
 pub fn Cemetery.burying(self, burial: NewBurial) -> ExportCall<()> {
   Server.burials.record(@id, Seen.of(@grave().revision), burial)
+}
+
+// The scenes about funerals begin on Monday 11 January 2027, with a level kept for each of `kept`.
+pub fn open_in_january(levels: Int, kept: [Str] = [], urn_places: Int = 0) -> Cemetery {
+  set_clock("2027-01-11T09:00:00Z")
+  c = open_cemetery(grave: details("A 1", levels, urn_places))
+  for name in kept { _ = c.keep(name, :coffin) }
+  c
+}
+
+// Registers another grave, which Ann holds too.
+pub fn Cemetery.with_grave(self, grave: Details) -> Cemetery {
+  other = Cemetery { ..self, id: @sam.send(Server.graves.register(grave)) }
+  @sam.send(other.giving_to(@ann_id))
+  other
+}
+
+pub fn Cemetery.promise_to(self, name: Str) -> Promise {
+  @grave().plot.promises.first_where(it => it.name == name) else panic("no place is kept for them")
+}
+
+pub fn funeral_of(
+  name: Str,
+  place: Place,
+  date: Str = "2027-01-15",
+  at: Str = "11:00",
+) -> Arrangements {
+  of_day = time.TimeOfDay.parse(at) else panic("that isn't a time")
+  Arrangements { name, date: day(date), time: of_day, place, note: "", accepts_closing: true }
+}
+
+// It's for the promise in that name, if there is one.
+pub fn Cemetery.booking(self, funeral: Arrangements) -> ExportCall<()> {
+  grave = @grave()
+  promise_id = grave.plot.promises.first_where(it => it.name == funeral.name)?.id
+  Server.funerals.book(@id, Seen.of(grave.revision), promise_id, funeral)
+}
+
+// Has Sam book a funeral.
+pub fn Cemetery.book(self, funeral: Arrangements) -> Booking {
+  @sam.send(@booking(funeral))
+  @grave().plot.bookings.last() else panic("it was just booked")
+}
+
+pub fn Cemetery.changing(self, booking: Booking, to: Arrangements) -> ExportCall<()> {
+  Server.funerals.change(@id, Seen.of(@grave().revision), booking.id, to)
+}
+
+pub fn Cemetery.cancelling(self, booking: Booking, reason: Str = "Put off") -> ExportCall<()> {
+  Server.funerals.cancel(@id, Seen.of(@grave().revision), booking.id, reason)
 }
 
 // Moves the server's clock to a time such as "2027-01-10T09:00:00Z".

@@ -1,5 +1,6 @@
 // What a grave's history is made of. An entry has people's names as they were at the time.
 import ../share/ground { Burial, Note, Promise }
+import ../share/plot { Booking }
 import ./grave { Details }
 
 // An ordinary grave's whole history fits on one page.
@@ -17,6 +18,9 @@ pub type Event =
   | buried(burial: Burial, levels_closed: Int)
   | corrected(was: Burial, now: Burial)
   | struck_out(burial: Burial, reason: Note)
+  | booked(Booking)
+  | booking_changed(was: Booking, now: Booking)
+  | booking_cancelled(booking: Booking, reason: Note)
 
 pub data Entry { at: Moment, author_id: Text, author: Text, event: Event }
 

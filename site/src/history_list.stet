@@ -1,6 +1,7 @@
 // A grave's history, with each entry as a sentence.
 import locale
 import ../../share/ground { Burial, Kind }
+import ../../share/plot { Booking }
 import ../../share/spelling
 import ../../src/grave { Details }
 import ../../src/graves { ShownEntry }
@@ -73,6 +74,13 @@ fn sentence(event: Event) -> Text {
     :corrected(was, now) => "The burial of {was.name} on {locale.date(was.date)} was corrected to {now.name} on {locale.date(now.date)}."
     :struck_out(burial, _) =>
       "The burial of {burial.name} in {burial.place.label()} was struck out."
+    :booked(booking) => "A funeral was booked for {funeral(booking)}."
+    :booking_changed(was, now) => if funeral(was) == funeral(now) {
+      "The note about the funeral of {now.name} was changed."
+    } else {
+      "The funeral of {funeral(was)} was changed to {funeral(now)}."
+    }
+    :booking_cancelled(booking, _) => "The funeral of {funeral(booking)} was cancelled."
   }
 }
 
@@ -82,7 +90,9 @@ fn remark(event: Event) -> Text? {
     :holder_changed(_, words)
       | :released(_, words)
       | :release_asked(_, words)
-      | :struck_out(_, words) => Text(words)
+      | :struck_out(_, words)
+      | :booking_cancelled(_, words) => Text(words)
+    :booked(booking) | :booking_changed(_, booking) => Text(booking.note)
     else => none
   }
 }
@@ -97,3 +107,7 @@ fn summary(details: Details) -> Text {
 }
 
 fn where_and_when(burial: Burial) -> Text { "{burial.place.label()} on {locale.date(burial.date)}" }
+
+fn funeral(booking: Booking) -> Text {
+  "{booking.name} in {where_and_when(booking.burial())} at {locale.time(booking.time)}"
+}

@@ -1,0 +1,112 @@
+// Staff book a funeral, change it or cancel it. They record its burial in burials.stet.
+import calls { Seen }
+import time
+import server/backend { ServerZone, Staff, Tx }
+import ../share/ground { Note, PersonName, Place, Promise }
+import ../share/plot { Booking }
+import ./access
+import ./burials { keeps_to_promise_day }
+import ./state { State }
+
+const most_days_ahead = 365
+
+// `accepts_closing` says that staff have been warned of the empty levels that the burial will
+// close.
+pub data Arrangements {
+  name: PersonName,
+  date: time.Date,
+  time: time.TimeOfDay,
+  place: Place,
+  note: Note,
+  accepts_closing: Bool,
+}
+
+fn Arrangements.booking(self, id: Int, promise: Promise?) -> Booking {
+  Booking { id, name: @name, date: @date, time: @time, place: @place, note: @note, promise }
+}
+
+// `promise_id` is the promise that the burial will fulfill, if there is one.
+export mutation book(
+  _: Staff,
+  edit db: State,
+  edit tx: Tx,
+  zone: ServerZone,
+  id: Text,
+  revision: Seen<Int>,
+  promise_id: Int?,
+  entered: Arrangements,
+) {
+  claim before State.save(_, _, grave_id, _, event) {
+    keeps_to_promise_day(old db, old tx, zone, grave_id, event)
+  }
+
+  saved = access.grave_to(:book_funeral, db, tx, id)
+  revision.check_unchanged(saved.revision)
+
+  booking = entered.booking(saved.next_id(), promise_id.map(it => saved.plot.promise(it)))
+  check_notice(booking.date, zone.to_local(tx.now).date)
+  burials.check_promise_day(db, tx, zone, id, booking.burial())
+  plot = saved.plot.with_booking(booking)
+  burials.check_closing(plot.ground.levels_closed_by(booking.place).size, entered.accepts_closing)
+  db.save(edit tx, id, saved.with_plot(plot), :booked(booking))
+}
+
+export mutation change(
+  _: Staff,
+  edit db: State,
+  edit tx: Tx,
+  zone: ServerZone,
+  id: Text,
+  revision: Seen<Int>,
+  booking_id: Int,
+  entered: Arrangements,
+) {
+  claim before State.save(_, _, grave_id, _, event) {
+    keeps_to_promise_day(old db, old tx, zone, grave_id, event)
+  }
+
+  saved = access.grave_to(:book_funeral, db, tx, id)
+  revision.check_unchanged(saved.revision)
+
+  was = saved.plot.booking(booking_id)
+  now = entered.booking(was.id, was.promise)
+  if now == was { return }
+  if was.promise is not none and now.name != was.name {
+    fail calls.invalid("This place was promised to {was.name}, so the name can't change.")
+  }
+
+  // A booking never lapses, so it may keep a date that has passed.
+  if now.date != was.date { check_notice(now.date, zone.to_local(tx.now).date) }
+  burials.check_promise_day(db, tx, zone, id, now.burial())
+  plot = saved.plot.without_booking(was.id).with_booking(now)
+  burials.check_closing(plot.ground.levels_closed_by(now.place).size, entered.accepts_closing)
+  db.save(edit tx, id, saved.with_plot(plot), :booking_changed(was: was, now: now))
+}
+
+export mutation cancel(
+  _: Staff,
+  edit db: State,
+  edit tx: Tx,
+  id: Text,
+  revision: Seen<Int>,
+  booking_id: Int,
+  reason: Note,
+) {
+  saved = access.grave_to(:book_funeral, db, tx, id)
+  revision.check_unchanged(saved.revision)
+  if reason.is_blank() {
+    fail calls.invalid("Say why the funeral is cancelled.", field: "reason")
+  }
+
+  booking = saved.plot.booking(booking_id)
+  plot = saved.plot.without_booking(booking.id)
+  db.save(edit tx, id, saved.with_plot(plot), :booking_cancelled(booking: booking, reason: reason))
+}
+
+fn check_notice(date: time.Date, today: time.Date) {
+  claim succeeds == (today.day_number() <= date.day_number() <= today.day_number() + 365)
+
+  if not (0 <= time.days_between(today, date) <= most_days_ahead) {
+    fail calls.invalid("Choose a date from today to {most_days_ahead} days ahead.", field: "date")
+  }
+}
