@@ -94,6 +94,20 @@ pub proof fn promise_needs_a_free_place(plot: Plot, promise: Promise) {
   claim if plot.with_promise(promise) returns _ { has_room }
 }
 
+pub fn Plot.with_release(self, promise: Promise) -> Plot {
+  claim succeeds == not @is_booked(promise)
+  claim if succeeds { result == @without_promise(promise) }
+  claim if succeeds and @can_record_all() { result.can_record_all() }
+
+  if @is_booked(promise) {
+    fail calls.invalid(
+      "A funeral is booked for {promise.name}, so this place can't be released. Please contact the office."
+    )
+  }
+
+  @without_promise(promise)
+}
+
 pub fn Plot.without_promise(self, released: Promise?) -> Plot {
   claim result.honors(self, released)
 

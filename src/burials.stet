@@ -7,13 +7,15 @@ import ./access
 import ./history { Event }
 import ./state { State }
 
-// `promise_id` is the promise that the burial fulfills, if there is one. `accepts_closing` says
-// that staff have been warned of the empty levels that it closes.
+// `promise_id` is the promise that the burial fulfills, if there is one, and `booking_id` the
+// booking that it ends. `accepts_closing` says that staff have been warned of the empty levels that
+// it closes.
 pub data NewBurial {
   name: PersonName,
   date: time.Date,
   place: Place,
   promise_id: Int?,
+  booking_id: Int? = none,
   accepts_closing: Bool,
 }
 
@@ -45,9 +47,9 @@ export mutation record(
   saved = access.grave_to(:record_burial, db, tx, id)
   revision.check_unchanged(saved.revision)
 
-  NewBurial { name, date, place, promise_id, accepts_closing } = entered
+  NewBurial { name, date, place, promise_id, booking_id, accepts_closing } = entered
   promise = promise_id.map(it => saved.plot.promise(it))
-  burial = Burial { id: saved.next_id(), name, date, place, promise }
+  burial = Burial { id: saved.next_id(), name, date, place, promise, booking_id }
   check_promise_day(db, tx, zone, id, burial)
   plot = saved.plot.with_burial(burial)
   check_date(saved.plot.ground, burial, zone.to_local(tx.now).date)

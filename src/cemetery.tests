@@ -101,6 +101,14 @@ pub fn Cemetery.changing(self, booking: Booking, to: Arrangements) -> ExportCall
   Server.funerals.change(@id, Seen.of(@grave().revision), booking.id, to)
 }
 
+pub fn as_booked(booking: Booking) -> NewBurial {
+  NewBurial {
+    ..burial_of(booking.name, booking.place, date: "{booking.date}"),
+    promise_id: booking.promise?.id,
+    booking_id: booking.id,
+  }
+}
+
 pub fn Cemetery.cancelling(self, booking: Booking, reason: Str = "Put off") -> ExportCall<()> {
   Server.funerals.cancel(@id, Seen.of(@grave().revision), booking.id, reason)
 }

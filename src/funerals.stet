@@ -44,6 +44,12 @@ export mutation book(
   revision.check_unchanged(saved.revision)
 
   booking = entered.booking(saved.next_id(), promise_id.map(it => saved.plot.promise(it)))
+  if promise_id is some(kept) and saved.is_awaiting_release_of(kept) {
+    fail calls.invalid(
+      "The holder has been asked to release this place. Withdraw that request first."
+    )
+  }
+
   check_notice(booking.date, zone.to_local(tx.now).date)
   burials.check_promise_day(db, tx, zone, id, booking.burial())
   plot = saved.plot.with_booking(booking)

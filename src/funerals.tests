@@ -2,13 +2,14 @@ import calls { Edit }
 import tasks
 import server/scenarios { kill, start }
 import ../share/ground { level, urn_place }
-import ./burials { correcting }
+import ./burials { NewBurial, correcting }
 import ./cemetery {
-  Cemetery, burial_of, details, funeral_of, open_in_january, promised_burial, set_clock,
+  Cemetery, as_booked, burial_of, details, funeral_of, open_in_january, promised_burial, set_clock,
 }
 import ./graves
 import ./main { play }
 import ./promises
+import ./requests
 
 with scenarios
 
@@ -171,5 +172,95 @@ test "when a promise, a booking and a burial race for the last level, only one g
 
     plot = copy c.grave().plot
     expect plot.promises.size + plot.bookings.size + plot.ground.burials.size == 1
+  })
+}
+
+// ## A booked promise
+
+test "a booked promise can't be released or asked about, and outlasts a cancellation" {
+  play(() => {
+    c = open_in_january(2, kept: ["May", "Tom"])
+    (may, funeral) = (c.promise_to("May"), funeral_of("May", level(2)))
+    (asking, releasing) =
+      (Server.requests.ask(c.id, may.id, "Rock"), Server.promises.release(c.id, may.id, ""))
+    c.sam.send(asking)
+    expect c.sam.send(c.booking(funeral)) fails e and e.message.contains("Withdraw that request")
+    c.sam.send(Server.requests.withdraw(c.id, c.grave().requests[0].id))
+    booking = c.book(funeral)
+
+    expect c.ann.send(releasing) fails e and e.message.contains("contact the office")
+    expect c.sam.send(asking) fails e and e.message.contains("A funeral is booked for May")
+    expect c.sam.send(c.booking(funeral_of("Tom", level(1)))) fails e
+      and e.message.contains("only one coffin")
+    expect c.sam.send(c.cancelling(booking, reason: " ")) fails e and e.field == "reason"
+
+    c.sam.send(c.changing(booking, funeral))
+    c.sam.send(c.cancelling(booking))
+    expect c.promised_names() == ["May", "Tom"]
+    expect c.ann.send(Server.graves.history_of(c.id))[..3].map(it => it.event) == [
+      :booking_cancelled(booking: booking, reason: "Put off"),
+      :booked(booking),
+      :request_withdrawn(may),
+    ]
+    c.ann.send(releasing)
+  })
+}
+
+test "a request that was declined doesn't hold up a booking, and still stands" {
+  play(() => {
+    c = open_in_january(2, kept: ["May"])
+    c.sam.send(Server.requests.ask(c.id, c.promise_to("May").id, "Rock"))
+    c.ann.send(Server.requests.decline(c.id, c.grave().requests[0].id))
+    _ = c.book(funeral_of("May", level(2)))
+    expect c.grave().requests[0].is_declined
+  })
+}
+
+// ## Recording
+
+test "a funeral is recorded from its booking once its day has come, which ends the booking" {
+  play(() => {
+    c = open_in_january(2, kept: ["May"])
+    booking = c.book(funeral_of(each("Joe Stranger", "May"), level(2)))
+    set_clock("2027-01-14T23:59:00Z")
+    expect c.sam.send(c.burying(as_booked(booking))) fails e and e.message.contains("in the future")
+
+    set_clock("2027-01-15T00:01:00Z")
+    expect c.sam.send(c.burying(NewBurial { ..as_booked(booking), booking_id: none })) fails e
+      and e.message.contains("the funeral of {booking.name}")
+    c.sam.send(c.burying(as_booked(booking)))
+    plot = copy c.grave().plot
+    expect plot.bookings.is_empty() and plot.ground.burials.map(it => it.name) == [booking.name]
+    expect plot.promises.is_empty() == (booking.name == "May")
+    expect c.sam.send(c.burying(NewBurial { ..as_booked(booking), place: level(1) })) fails _
+  })
+}
+
+test "a burial that's moved to a shallower level follows the usual rules, or the booking stays" {
+  play(() => {
+    c = open_in_january(3, kept: ["May", "Tom"])
+    joe = c.book(funeral_of("Joe", level(3)))
+    set_clock("2027-01-15T11:00:00Z")
+    shallower = NewBurial { ..as_booked(joe), place: level(2) }
+    expect c.sam.send(c.burying(shallower)) fails e and e.message.contains("release it first")
+    expect c.grave().plot.bookings == [joe]
+
+    c.ann.send(Server.promises.release(c.id, c.promise_to("Tom").id, ""))
+    expect c.sam.send(c.burying(NewBurial { ..shallower, accepts_closing: false })) fails e
+      and e.message.contains("will be lost")
+    c.sam.send(c.burying(shallower))
+    expect c.grave().plot.bookings.is_empty() and c.promised_names() == ["May"]
+    expect c.grave().plot.ground.open_places(:coffin) == [level(1)]
+  })
+}
+
+test "a crash never leaves a funeral both booked and buried, or neither" {
+  play(() => {
+    c = open_in_january(2, kept: ["May"])
+    burying = c.burying(as_booked(c.book(funeral_of("May", level(2), date: "2027-01-11"))))
+    _ = simulate(() => c.sam.post_call(burying))
+    plot = copy c.grave().plot
+    expect plot.bookings.size + plot.ground.burials.size == 1
+    expect plot.promises.size == plot.bookings.size
   })
 }

@@ -56,6 +56,10 @@ pub fn Grave.with_plot(self, plot: Plot) -> Grave {
 
 pub fn Grave.is_awaiting_holder(self) -> Bool { @requests.any(request => not request.is_declined) }
 
+pub fn Grave.is_awaiting_release_of(self, promise_id: Int) -> Bool {
+  @requests.any(request => request.promise_id == promise_id and not request.is_declined)
+}
+
 // A request goes when its promise does.
 pub fn Grave.requests_left_by(self, plot: Plot) -> List<Request> {
   @requests.filter(request => plot.promises.any(it => it.id == request.promise_id))

@@ -43,6 +43,6 @@ fn check_pace(db: State, tx: Tx, id: Str) {
 export mutation release(edit db: State, edit tx: Tx, id: Text, promise_id: Int, note: Note) {
   saved = access.grave_to(:release, db, tx, id)
   promise = saved.plot.promise(promise_id)
-  plot = saved.plot.without_promise(promise)
+  plot = saved.plot.with_release(promise)
   db.save(edit tx, id, saved.with_plot(plot), :released(promise: promise, note: note))
 }

@@ -18,6 +18,10 @@ export mutation ask(
 ) {
   var changed = access.grave_to(:ask_for_release, db, tx, id)
   promise = copy changed.plot.promise(promise_id)
+  if changed.plot.bookings.any(it => it.promise?.id == promise_id) {
+    fail calls.invalid("A funeral is booked for {promise.name}, so this place can't be released.")
+  }
+
   holder_id = db.holders.get(id) else fail calls.invalid("This grave has no holder to ask.")
   if tx.members.get(holder_id)?.disabled == true {
     fail calls.invalid(
@@ -29,7 +33,7 @@ export mutation ask(
     fail calls.invalid("Tell the holder why you're asking.", field: "reason")
   }
 
-  if changed.requests.any(it => it.promise_id == promise_id and not it.is_declined) {
+  if changed.is_awaiting_release_of(promise_id) {
     fail calls.invalid("The holder has already been asked about this place.")
   }
 
