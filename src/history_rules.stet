@@ -117,6 +117,26 @@ fn tells_of_requests(event: Event, was: Grave, now: Grave) -> Bool {
   }
 }
 
+// So a booking never lapses. It only ends by a cancellation, or by that person's burial.
+fn tells_of_bookings(event: Event, was: Grave, now: Grave) -> Bool {
+  (earlier, later) = (was.plot.bookings, now.plot.bookings)
+  match event {
+    :booked(booking) => later == earlier + [booking]
+    :booking_changed(former, booking) => earlier.has(former)
+      and (booking.id, booking.promise) == (former.id, former.promise)
+      and later == earlier.filter(it => it.id != former.id) + [booking]
+    :booking_cancelled(booking, _) =>
+      earlier.has(booking) and later == earlier.filter(it => it.id != booking.id)
+    :buried(burial, _) => if burial.booking_id is some(id) {
+      earlier.any(it => it.id == id and it.name == burial.name and it.promise == burial.promise)
+        and later == earlier.filter(it => it.id != id)
+    } else {
+      later == earlier
+    }
+    else => later == earlier
+  }
+}
+
 // The entry that this change has added for a grave's latest revision.
 fn new_entry(before: State, after: State, id: Str) -> Entry? {
   revision = (try opened(after.graves.get(id))).revision

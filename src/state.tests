@@ -1,6 +1,7 @@
 // These tests break each rule in `State.rules` on purpose. The mutations never do, so nothing else
 // would notice if a rule were weakened or removed.
 import ../share/ground { Burial, Ground, Place, Promise, day, level }
+import ../share/plot { Booking, booking_of }
 import ./cemetery { details }
 
 // For setting up, and for changes that an earlier rule stops. An allowed one needs a true event.
@@ -118,6 +119,11 @@ test "a new grave is empty" {
   expect broken_by("admin", (current, tx) => current.save(edit tx, "new", used, any_event))
     == "a new grave is empty"
 
+  var with_booking = Grave(details("A 3", 3, 2))
+  with_booking.plot.bookings.push(booking_of(1, "Joe", level(3)))
+  expect broken_by("admin", (current, tx) => current.save(edit tx, "new", with_booking, any_event))
+    == "a new grave is empty"
+
   with_request = Grave { ..Grave(details("A 3", 3, 2)), requests: [declined] }
   expect broken_by("admin", (current, tx) => current.save(edit tx, "new", with_request, any_event))
     == "a new grave is empty"
@@ -166,22 +172,29 @@ const may_buried = Burial {
   promise: may,
 }
 
-// The promises and burials of Ann's grave.
-data Contents { promises: List<Promise> = [], burials: List<Burial> = [] }
+// What's in Ann's grave.
+data Contents {
+  promises: List<Promise> = [],
+  burials: List<Burial> = [],
+  bookings: List<Booking> = [],
+  requests: List<Request> = [],
+}
 
 fn fill(edit current: State, edit tx: Tx, contents: Contents, event: Event) {
   var hale = stored(current, "hale")
   hale.plot.promises = contents.promises
   hale.plot.ground.burials = contents.burials
+  hale.plot.bookings = contents.bookings
+  hale.requests = contents.requests
   current.save(edit tx, "hale", hale, event)
 }
 
-// Returns the rule that stops an admin from making this change to Ann's grave.
-fn broken_between(was: Contents, now: Contents, event: Event) -> Text {
+// Returns the rule that stops this change to Ann's grave.
+fn broken_between(was: Contents, now: Contents, event: Event, by: Str = "admin") -> Text {
   var before = sample_state()
   var setup = saved_state.fake_tx("sam", Moment.epoch())
   fill(edit before, edit setup, was, any_event)
-  broken_from(before, "admin", (current, tx) => fill(edit current, edit tx, now, event))
+  broken_from(before, by, (current, tx) => fill(edit current, edit tx, now, event))
 }
 
 test "a correction can't give a promised burial another name, or drop its promise" {
@@ -378,7 +391,75 @@ test "every burial is in a place that the grave has" {
   expect rule == "every burial is in a place that the grave has"
 }
 
+// ## Bookings
+
+const kits = booking_of(4, "Kit", level(2))
+const mays = booking_of(5, "May", level(3), promise: may)
+
+test "only staff book, change or cancel a funeral" {
+  (booked, later) = (Contents { bookings: [kits] }, Booking { ..kits, date: day("2027-02-01") })
+  (was, now, event) = each(
+    (Contents {}, copy booked, Event.booked(kits)),
+    (copy booked, Contents { bookings: [later] }, Event.booking_changed(was: kits, now: later)),
+    (copy booked, Contents {}, Event.booking_cancelled(booking: kits, reason: "")),
+  )
+  expect broken_between(was, now, event, by: "sam") == ""
+  expect broken_between(was, now, event, by: "ann").contains("only staff book")
+}
+
+test "no funeral is booked that couldn't be recorded, or that would cost a promise" {
+  (was, booking) = each(
+    (Contents {}, Booking { ..kits, place: level(4) }),
+    (Contents { burials: [joe] }, Booking { ..kits, place: level(3) }),
+    (Contents { burials: [joe] }, Booking { ..kits, date: day("1989-12-31") }),
+    (Contents { promises: [may] }, Booking { ..kits, place: level(1) }),
+    (Contents { promises: [may] }, Booking { ..mays, name: "Kit" }),
+    (Contents { promises: [may], bookings: [mays] }, copy kits),
+    (Contents {}, copy mays),
+  )
+  now = Contents { ..was, bookings: was.bookings + [booking] }
+  expect broken_between(was, now, :booked(booking)).contains("every booked funeral")
+}
+
+test "no other change stops a booked funeral" {
+  was = Contents { promises: [may], bookings: [Booking { ..mays, place: level(1) }] }
+  (tom, late) = (Promise { ..may, id: 2, name: "Tom" }, Burial { ..joe, date: day("2027-01-16") })
+  (user_id, now, event) = each(
+    ("ann", Contents { ..was, promises: [may, tom] }, Event.promised(tom)),
+    ("ann", Contents { ..was, promises: [] }, Event.released(promise: may, note: "")),
+    ("sam", Contents { ..was, burials: [late] }, Event.buried(burial: late, levels_closed: 0)),
+  )
+  expect broken_between(was, now, event, by: user_id).contains("every booked funeral")
+}
+
+test "no request waits on a place whose funeral is booked" {
+  both = Contents { promises: [may], bookings: [mays], requests: [waiting] }
+  (was, event) = each(
+    (Contents { ..both, bookings: [] }, Event.booked(mays)),
+    (Contents { ..both, requests: [] }, Event.release_asked(promise: may, reason: "Rock")),
+  )
+  expect broken_between(was, both, event).contains("no request waits")
+}
+
 // ## What the history says
+
+test "the history says how the bookings changed, so none ends unless it's cancelled or buried" {
+  (lous, other) = (Booking { ..kits, name: "Lou" }, Burial { ..joe, booking_id: kits.id })
+  (now, event) = each(
+    (Contents {}, Event.amended(was: details("A 1", 3, 2), now: details("A 1", 3, 2))),
+    (Contents {}, Event.booking_cancelled(booking: lous, reason: "")),
+    (Contents { burials: [joe] }, Event.buried(burial: joe, levels_closed: 0)),
+    (Contents { burials: [other] }, Event.buried(burial: other, levels_closed: 0)),
+    (Contents { bookings: [lous] }, Event.booked(lous)),
+    (Contents { bookings: [lous] }, Event.booking_changed(was: kits, now: kits)),
+    (Contents { bookings: [kits] }, Event.booking_cancelled(booking: kits, reason: "")),
+  )
+  expect broken_between(
+    Contents { promises: [may], bookings: [kits] },
+    Contents { ..now, promises: [may] },
+    event,
+  ) == "the history says how the bookings changed"
+}
 
 test "an entry can't be added with no change, or under another name or time" {
   true_entry = Entry {

@@ -66,6 +66,12 @@ pub State is saved_state.Stored {
     )
     proved require in_place
 
+    bookers = tx.keeps_rule(
+      "only staff book, change or cancel a funeral",
+      is_staff(tx) or keeps_bookings(before, after),
+    )
+    proved require bookers
+
     transfers = tx.keeps_rule(
       "only an admin transfers a grave, and nobody takes one for themselves",
       has_fair_transfers(before, after, tx),
@@ -86,6 +92,16 @@ pub State is saved_state.Stored {
       asks_nobody_disabled(before, after, tx),
     )
     proved require answerable
+
+    unasked = tx.keeps_rule(
+      "no request waits on a place whose funeral is booked",
+      every_edit(
+        before,
+        after,
+        (_, was, now) => asks_about_no_booking(now) or not asks_about_no_booking(was),
+      ),
+    )
+    proved require unasked
 
     standing = tx.keeps_rule(
       "a request stands until it's answered or withdrawn, and a refusal until staff ask again",
@@ -139,6 +155,12 @@ pub State is saved_state.Stored {
     )
     proved require told_requests
 
+    told_bookings = tx.keeps_rule(
+      "the history says how the bookings changed",
+      every_entry(before, after, tells_of_bookings),
+    )
+    proved require told_bookings
+
     unaltered = tx.keeps_rule(
       "the history is never altered",
       history.all_old_rows(before.history, _ => false),
@@ -165,6 +187,12 @@ pub State is saved_state.Stored {
       stays_true(before, after, plot => ground.lie_in_order(plot.ground.burials)),
     )
     proved require apart
+
+    held = checks.keeps_rule(
+      "every booked funeral can be recorded as booked, with room for the other promises",
+      stays_true(before, after, plot => plot.holds_bookings()),
+    )
+    proved require held
   }
 }
 
@@ -189,6 +217,7 @@ fn begins_empty(before: State, after: State) -> Bool {
     after,
     grave => grave.plot.promises.is_empty()
       and grave.plot.ground.burials.is_empty()
+      and grave.plot.bookings.is_empty()
       and grave.requests.is_empty(),
   )
 }
@@ -258,6 +287,10 @@ fn keeps_burials_in_place(before: State, after: State) -> Bool {
   every_edit(before, after, (_, was, now) => now.plot.ground.keeps_places_of(was.plot.ground))
 }
 
+fn keeps_bookings(before: State, after: State) -> Bool {
+  every_edit(before, after, (_, was, now) => was.plot.bookings == now.plot.bookings)
+}
+
 fn has_fair_transfers(before: State, after: State, tx: Tx) -> Bool {
   after.holders.all_changes(before.holders, (id, was, now) => {
     is_unclaimed = was is none and opened(before.graves.get(id))?.plot.promises.is_empty() != false
@@ -291,6 +324,13 @@ fn asks_nobody_disabled(before: State, after: State, tx: Tx) -> Bool {
     holder_id = after.holders.get(key.0) else return true
     tx.members.get(holder_id)?.disabled != true
   })
+}
+
+// The holder couldn't agree to it.
+fn asks_about_no_booking(grave: Grave) -> Bool {
+  grave.plot.bookings.all(booking => grave.requests.all(request => {
+    request.is_declined or booking.promise?.id != request.promise_id
+  }))
 }
 
 // A request also ends with its promise.
