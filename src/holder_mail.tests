@@ -1,9 +1,12 @@
 import calls { Edit }
 import tasks
 import server/scenarios { checkpoint, kill, set_peer, start, wait }
-import ../share/ground { level }
+import ../share/ground { level, urn_place }
 import ./burials { correcting }
-import ./cemetery { Cemetery, burial_of, details, mail_to, open_cemetery }
+import ./cemetery {
+  Cemetery, as_booked, burial_of, details, funeral_of, mail_to, open_cemetery, open_in_january,
+  set_clock,
+}
 import ./grave { Details }
 import ./graves
 import ./main { play }
@@ -91,5 +94,66 @@ test "a burial is mailed if it's saved, even if the server crashes or its disk f
     _ = simulate(() => c.sam.post_call(burying))
     wait(1m)
     expect mail_to("ann", since).is_empty() == c.grave().plot.ground.burials.is_empty()
+  })
+}
+
+// ## Funerals
+
+test "a holder is mailed once as a funeral is booked, changed and cancelled, with no names" {
+  play(() => {
+    (c, since) = (open_in_january(2, kept: ["Mary"]), checkpoint())
+    joe = c.book(funeral_of("Joe Stranger", level(2)))
+    c.sam.send(c.changing(joe, funeral_of("Joe Stranger", level(2))))
+    expect c.sam.send(c.booking(funeral_of("Mary", level(1)))) fails _
+    expect mail_to("ann", since).size == 1
+
+    c.sam.send(c.changing(joe, funeral_of("Joe Stranger", level(2), at: "14:00")))
+    expect mail_to("ann", since).size == 2
+    c.sam.send(c.cancelling(joe, reason: "Joe goes elsewhere"))
+    mails = mail_to("ann", since)
+    expect mails.size == 3
+    for i, sent in mails {
+      expect sent.header("subject") == "A funeral in your family grave"
+      expect sent.body.contains(["has booked", "has changed", "has cancelled"][i])
+      expect sent.body.contains("https://app.example/graves/{c.id}")
+      expect ["Mary", "Joe", "Stranger", "Hale"].all(name => not sent.contains(name))
+    }
+  })
+}
+
+test "recording a booked funeral sends only the usual mail" {
+  play(() => {
+    c = open_in_january(2, kept: ["May"])
+    joe = c.book(funeral_of("Joe Stranger", level(2)))
+    wait(5s)
+    set_clock("2027-01-15T12:00:00Z")
+    since = checkpoint()
+    c.sam.send(c.burying(as_booked(joe)))
+    expect mail_to("ann", since).map(it => it.header("subject"))
+      == ["The record of your family grave has changed"]
+  })
+}
+
+test "bookings survive a transfer, and the new holder gets one mail about them" {
+  play(() => {
+    (c, (bo, bo_id)) = (open_in_january(1, urn_places: 2), invited("bo"))
+    _ = c.keep("Ida", :urn)
+    bookings = [("Joe", level(1)), ("Kit", urn_place(1)), ("Ida", urn_place(2))].map(
+      ((name, place)) => c.book(funeral_of(name, place))
+    )
+    wait(5s)
+    since = checkpoint()
+    c.admin.send(c.giving_to(bo_id))
+
+    expect bo.send(Server.graves.one(c.id)).plot.bookings == bookings
+    [sent] = mail_to("bo", since) else panic("Bo gets just one")
+    expect sent.header("subject") == "A funeral in your family grave"
+    expect sent.body.contains("a funeral is booked") and sent.body.contains("/graves/{c.id}")
+
+    expect c.ann.send(Server.graves.mine()).is_empty()
+    expect c.ann.send(Server.graves.one(c.id)) fails e and e.kind is :not_found
+    c.sam.send(c.cancelling(bookings[0]))
+    expect mail_to("ann", since).map(it => it.header("subject"))
+      == ["A grave is no longer in your name"]
   })
 }

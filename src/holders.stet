@@ -42,6 +42,10 @@ export mutation change(
   if holder_id is some(successor) and grave.is_awaiting_holder() {
     holder_mail.queue(edit tx, successor, id, :release_asked)
   }
+
+  if holder_id is some(successor) and not grave.plot.bookings.is_empty() {
+    holder_mail.queue(edit tx, successor, id, :funeral_taken_over)
+  }
 }
 
 fn check_can_sign_in(tx: Tx, member_id: Str) {

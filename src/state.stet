@@ -86,13 +86,13 @@ pub fn State.save(edit self, edit tx: Tx, id: Str, changed: Grave, event: Event)
     event,
   }))
 
-  if event.changes_record() and @holders.get(id) is some(holder_id) {
-    holder_mail.queue(edit tx, holder_id, id, :record_changed)
+  if holder_mail.topic_of(event) is some(topic) and @holders.get(id) is some(holder_id) {
+    holder_mail.queue(edit tx, holder_id, id, topic)
   }
 }
 
-// Proves that a grave's burials, size and reference never change without a mail to its holder. The
-// rules refuse an event that doesn't tell of the change. Nothing calls this.
+// Proves that a grave's burials, size, reference and bookings never change without a mail to its
+// holder. The rules refuse an event that doesn't tell of the change. Nothing calls this.
 pub fn save_mails_the_holder(
   edit db: State,
   edit tx: Tx,
@@ -105,6 +105,16 @@ pub fn save_mails_the_holder(
   spec has_changed = was.plot.ground != now.plot.ground or was.reference != now.reference
   claim if is_told and has_changed and (old db).holders.row(id) is some(holder_id) {
     holder_mail.queue(member_id: holder_id, grave_id: id, topic: :record_changed) called
+  }
+
+  // A burial that ends a booking gets only the mail above.
+  spec is_rebooked = tells_of_bookings(event, was, now) and was.plot.bookings != now.plot.bookings
+  claim if is_rebooked
+      and event is not :buried(..)
+      and (old db).holders.row(id) is some(holder_id) {
+    holder_mail.queue(member_id: holder_id, grave_id: id, topic: :funeral_booked) called
+      or holder_mail.queue(member_id: holder_id, grave_id: id, topic: :funeral_changed) called
+      or holder_mail.queue(member_id: holder_id, grave_id: id, topic: :funeral_cancelled) called
   }
 
   db.save(edit tx, id, now, event)
