@@ -1,32 +1,35 @@
 // What each of a grave's places is used for, as the drawings show it.
-import ./ground { Ground, Kind, Place, Promise }
+import time
+import ./ground { Kind, Place, Promise }
 import ./plot { Plot }
 
 pub table Use | label: Str {
   free        | "Free"
   kept        | "Kept"
+  booked      | "Booked"
   buried      | "Burial"
+  closing     | "Will be closed off"
   closed      | "Closed off"
 }
 
-// `name` is who lies in the place or whom it's kept for, and `year` is that of a burial.
-pub data Slot { place: Place, use: Use, name: Text = "", year: Int? = none }
+// `name` is who lies in the place, or whom it's kept or booked for. `date` is that of the burial.
+pub data Slot { place: Place, use: Use, name: Text = "", date: time.Date? = none }
 
 // Gives the levels from the top down, or the urn places in order.
 pub fn slots(plot: Plot, kind: Kind) -> List<Slot> {
   claim result.size == plot.ground.capacity.of_kind(kind)
   claim every i, slot in result { slot.place.kind == kind and slot.place.number == i + 1 }
 
-  // Only a place that can still be used is drawn as free or kept, and the figures agree.
+  // Only a place that can still be used is drawn as one, and the figures agree.
   claim every slot in result {
-    (slot.use is :free | :kept) == plot.ground.is_open(slot.place)
+    (slot.use is :free | :kept | :booked | :closing) == plot.ground.is_open(slot.place)
   }
 
-  spec promised = plot.promises.count(promise => promise.kind == kind)
-  claim result.count(slot => slot.use is :kept) == min(promised, plot.ground.remaining(kind))
-  claim result.count(slot => slot.use is :free) == max(0, plot.ground.remaining(kind) - promised)
+  claim every slot in result { (slot.use is :free | :kept) == plot.is_left(slot.place) }
+  claim result.count(slot => slot.use is :kept) == min(plot.unbooked(kind), plot.left(kind))
+  claim result.count(slot => slot.use is :free) == max(0, plot.left(kind) - plot.unbooked(kind))
 
-  // Each name is that of whoever lies in the place, or of someone for whom one is kept.
+  // Each name is that of whoever lies in the place, or of someone for whom one is kept or booked.
   claim every slot in result {
     if slot.use is :buried {
       any burial in plot.ground.burials { burial.place == slot.place and burial.name == slot.name }
@@ -41,33 +44,52 @@ pub fn slots(plot: Plot, kind: Kind) -> List<Slot> {
     }
   }
 
-  // No promise is left out of the drawing.
-  claim if plot.has_room_for_promises() {
-    every promise in plot.promises {
-      if promise.kind == kind {
-        any slot in result { slot.use is :kept and slot.name == promise.name }
+  claim every slot in result {
+    if slot.use is :booked {
+      any booking in plot.bookings {
+        booking.place == slot.place and booking.name == slot.name and slot.date == booking.date
       }
     }
   }
 
-  usable = order_of_use(plot, kind)
-  promises = plot.promises.filter(promise => promise.kind == kind)
-  places = plot.ground.capacity.places(kind)
-  drawn = places.map(place => slot_at(plot.ground, usable, promises, place))
+  // No booking or promise is left out of the drawing.
+  claim if plot.can_record_all() {
+    every booking in plot.bookings {
+      if booking.place.kind == kind {
+        any slot in result {
+          slot.use is :booked and slot.place == booking.place and slot.name == booking.name
+        }
+      }
+    }
+  }
 
-  proof filter_is(plot.promises, promise => promise.kind == kind)
+  claim if plot.can_record_all() {
+    every promise in plot.promises {
+      if promise.kind == kind {
+        any slot in result { slot.use is :kept | :booked and slot.name == promise.name }
+      }
+    }
+  }
+
+  rest = plot.as_booked()
+  usable = order_of_use(rest, kind)
+  promises = rest.promises.filter(promise => promise.kind == kind)
+  places = plot.ground.capacity.places(kind)
+  drawn = places.map(place => slot_at(plot, usable, promises, place))
+
+  proof filter_is(rest.promises, promise => promise.kind == kind)
   prove every place in usable { places[place.number - 1] == place }
   spec kept = min(promises.size, usable.size)
   proof turns_are_counted(places, usable, 0, kept)
   proof turns_are_counted(places, usable, kept, usable.size)
   proof count_same(
     places,
-    place => slot_at(plot.ground, usable, promises, place).use is :kept,
+    place => slot_at(plot, usable, promises, place).use is :kept,
     place => has_turn(usable, place, 0, kept),
   )
   proof count_same(
     places,
-    place => slot_at(plot.ground, usable, promises, place).use is :free,
+    place => slot_at(plot, usable, promises, place).use is :free,
     place => has_turn(usable, place, kept, usable.size),
   )
   prove every turn in 0..kept {
@@ -79,12 +101,17 @@ pub fn slots(plot: Plot, kind: Kind) -> List<Slot> {
 }
 
 // The first promise is drawn in the first usable place, and so on.
-fn slot_at(ground: Ground, usable: [Place], promises: [Promise], place: Place) -> Slot {
-  if ground.burial_at(place) is some(burial) {
-    return Slot { place, use: :buried, name: burial.name, year: Int(burial.date.year) }
+fn slot_at(plot: Plot, usable: [Place], promises: [Promise], place: Place) -> Slot {
+  if plot.ground.burial_at(place) is some(burial) {
+    return Slot { place, use: :buried, name: burial.name, date: burial.date }
   }
 
-  turn = usable.find(place) else return Slot { place, use: :closed }
+  if not plot.ground.is_open(place) { return Slot { place, use: :closed } }
+  if plot.bookings.first_where(it => it.place == place) is some(booking) {
+    return Slot { place, use: :booked, name: booking.name, date: booking.date }
+  }
+
+  turn = usable.find(place) else return Slot { place, use: :closing }
   promise = promises.get(turn) else return Slot { place, use: :free }
   Slot { place, use: :kept, name: promise.name }
 }

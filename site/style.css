@@ -10,7 +10,9 @@
   /* What a place is used for has the same color wherever it's drawn. */
   --buried: #4a3728;
   --kept: #e2b04e;
+  --booked: #a9c9e4;
   --free: #f7f3e8;
+  --closing: repeating-linear-gradient(135deg, #5d84a8 0 2px, #d5e3ee 2px 7px);
   --closed: repeating-linear-gradient(135deg, #8d8377 0 2px, #b9b0a3 2px 7px);
 }
 

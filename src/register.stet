@@ -29,12 +29,11 @@ pub data Row {
   people: List<Text>,
   levels: List<Use>,
   urns: List<Use>,
+  promised: Size,
   status: Status,
 }
 
 pub Row is fields.Fields
-
-pub fn Row.count(self, use: Use) -> Int { (@levels + @urns).count(it => it == use) }
 
 // These count the whole register, whatever is being searched for.
 pub data Totals { graves: Int, free_levels: Int, free_urn_places: Int, promised: Int }
@@ -59,27 +58,20 @@ fn survey(db: State, graves: [Visible]) -> (List<Row>, Totals) {
   claim result.1.graves == graves.size
   claim result.1.free_levels == graves.sum(seen => free_places(seen.grave.plot, :coffin))
   claim result.1.free_urn_places == graves.sum(seen => free_places(seen.grave.plot, :urn))
-  claim result.1.promised == graves.sum(seen => kept_places(seen.grave.plot))
+  claim result.1.promised == graves.sum(seen => seen.grave.plot.promises.size)
 
   rows = graves.map(seen => row_for(db, seen))
   totals = totals_of(rows)
   (rows, totals)
 }
 
-// The places that remain, and that nobody has been promised.
-spec fn free_places(plot: Plot, kind: Kind) -> Int {
-  max(0, plot.ground.remaining(kind) - plot.promised(kind))
-}
-
-spec fn kept_places(plot: Plot) -> Int {
-  min(plot.promised(:coffin), plot.ground.remaining(:coffin))
-    + min(plot.promised(:urn), plot.ground.remaining(:urn))
-}
+// The places that remain, and that no promise or booking needs.
+spec fn free_places(plot: Plot, kind: Kind) -> Int { max(0, plot.left(kind) - plot.unbooked(kind)) }
 
 fn row_for(db: State, seen: Visible) -> Row {
   claim result.levels.count(use => use is :free) == free_places(seen.grave.plot, :coffin)
   claim result.urns.count(use => use is :free) == free_places(seen.grave.plot, :urn)
-  claim result.count(:kept) == kept_places(seen.grave.plot)
+  claim result.promised == seen.grave.plot.promises.size
   claim result.levels == section.slots(seen.grave.plot, :coffin).map(slot => slot.use)
   claim result.urns == section.slots(seen.grave.plot, :urn).map(slot => slot.use)
 
@@ -93,6 +85,7 @@ fn row_for(db: State, seen: Visible) -> Row {
     people: plot.ground.burials.map(it => Text(it.name)) + plot.promises.map(it => Text(it.name)),
     levels: section.slots(plot, :coffin).map(slot => slot.use),
     urns: section.slots(plot, :urn).map(slot => slot.use),
+    promised: plot.promises.size,
     status: status_of(seen.grave),
   }
 }
@@ -100,7 +93,7 @@ fn row_for(db: State, seen: Visible) -> Row {
 fn status_of(grave: Grave) -> Status {
   if grave.is_awaiting_holder() { return :release_asked }
   if grave.plot.free(:coffin) + grave.plot.free(:urn) > 0 { return :has_room }
-  if grave.plot.promises.is_empty() { :full } else { :all_promised }
+  if grave.plot.ground.is_full() { :full } else { :all_promised }
 }
 
 fn totals_of(rows: [Row]) -> Totals {
@@ -108,7 +101,7 @@ fn totals_of(rows: [Row]) -> Totals {
     graves: rows.size,
     free_levels: rows.sum(row => free_in(row.levels)),
     free_urn_places: rows.sum(row => free_in(row.urns)),
-    promised: rows.sum(row => row.count(:kept)),
+    promised: rows.sum(row => row.promised),
   }
 }
 

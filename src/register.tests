@@ -1,7 +1,7 @@
 import test_tabs { css }
 import server/scenarios { becomes_true }
 import ../share/ground { level, urn_place }
-import ./cemetery { Cemetery, burial_of, details, open_cemetery }
+import ./cemetery { Cemetery, burial_of, details, funeral_of, open_cemetery, open_in_january }
 import ./grave { Details }
 import ./graves
 import ./main { play }
@@ -51,6 +51,24 @@ test "a grave whose last places are promised isn't called full" {
     (_, _) = (c.keep("Ida", :urn), c.keep("Kit", :urn))
     expect references(c, Query { filter: "status:all_promised" }) == ["A 1"]
     expect references(c, Query { filter: "status:has_room" }) == ["A 10"]
+  })
+}
+
+test "a booked place and the levels beneath it aren't free, and a booked promise still counts" {
+  play(() => {
+    c = open_in_january(2, kept: ["May"])
+    totals = Totals { graves: 1, free_levels: 1, free_urn_places: 0, promised: 1 }
+    expect c.sam.send(Server.register.list(Query {})).totals == totals
+    _ = c.book(each(funeral_of("Joe Stranger", level(2)), funeral_of("May", level(1))))
+    expect c.sam.send(Server.register.list(Query {})).totals == Totals { ..totals, free_levels: 0 }
+  })
+}
+
+test "a grave whose last place is booked has no room, but isn't called full" {
+  play(() => {
+    c = open_in_january(1)
+    _ = c.book(funeral_of("Joe", level(1)))
+    expect references(c, Query { filter: "status:all_promised" }) == ["A 1"]
   })
 }
 

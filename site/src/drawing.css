@@ -98,13 +98,15 @@ path { vector-effect: non-scaling-stroke }
 
 .free path { fill: var(--free); stroke: #8d8377; stroke-dasharray: 4 3 }
 .kept path { fill: var(--kept); stroke: #8f6614 }
+.booked path { fill: var(--booked); stroke: #35597a }
 .buried path { fill: var(--buried); stroke: #2b2118 }
 .buried .chamber, .buried .vessel { color: #fbf7ee }
 .closed .chamber { background: var(--closed) }
-.closed .words { padding: 0.25rem 0.6rem; border-radius: 1rem; background: #efe9df }
+.closing .chamber { background: var(--closing) }
+:is(.closed, .closing) .words { padding: 0.25rem 0.6rem; border-radius: 1rem; background: #efe9df }
 .planned path { fill: #2f5d43; stroke: #fff; stroke-width: 2 }
-.closing .chamber { background: repeating-linear-gradient(135deg, #b5412f 0 2px, #e5b3a3 2px 7px) }
-.closing .words { background: #fff; color: #942d1d }
+.would-close .chamber { background: repeating-linear-gradient(135deg, #b5412f 0 2px, #e5b3a3 2px 7px) }
+.would-close .words { background: #fff; color: #942d1d }
 
 @media (max-width: 30rem) {
   .drawing { font-size: 0.78rem }

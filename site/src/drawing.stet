@@ -1,5 +1,6 @@
 // A grave drawn in section: the headstone, the shaft with its coffin levels, and the urn places
 // beside it. It's made of lists, so it reads as well as it looks.
+import locale
 import ../../share/ground { Place }
 import ../../share/plot { Plot }
 import ../../share/section { Slot }
@@ -40,10 +41,10 @@ pub view Drawing(details: Details, plot: Plot, planned: Place? = none, closing: 
 }
 
 view Level(slot: Slot, is_planned: Bool, is_closing: Bool) {
-  <li class="level {slot.use.name}" class.planned={is_planned} class.closing={is_closing}>
+  <li class="level {slot.use.name}" class.planned={is_planned} class.would-close={is_closing}>
     <span class="place-number">"{slot.place.number} "</span>
     <div class="chamber">
-      if slot.use is not :closed {
+      if slot.use is not :closed | :closing {
         <svg viewBox="0 0 200 50" preserveAspectRatio="none" aria-hidden="true">
           <path d="M2 10 L48 2 L198 8 L198 42 L48 48 L2 40 Z"/>
         </svg>
@@ -74,6 +75,12 @@ view Words(slot: Slot, is_planned: Bool) {
     match slot.use {
       :free => "Free"
       :closed => <b>"Closed off"</b>
+      :closing => <b>"Will be closed off"</b>
+      :booked => {
+        <small>"Booked for "</small>
+        <b>{slot.name}</b>
+        if slot.date is some(date) { <small>" {locale.date(date)}"</small> }
+      }
       :kept => {
         <small>"Kept for "</small>
         <b>{slot.name}</b>
@@ -82,8 +89,8 @@ view Words(slot: Slot, is_planned: Bool) {
         <b>{slot.name}</b>
         if is_planned {
           <small>" This burial"</small>
-        } else if slot.year is some(year) {
-          <small>" {year}"</small>
+        } else if slot.date is some(date) {
+          <small>" {date.year}"</small>
         }
       }
     }

@@ -9,7 +9,9 @@
 
 .free { background: var(--free) }
 .kept { background: var(--kept); border-color: #a87a1f }
+.booked { background: var(--booked); border-color: #35597a }
 .buried { background: var(--buried); border-color: #6f5b49 }
+.closing { background: var(--closing) }
 .closed { background: var(--closed) }
 
 .legend { display: flex; flex-wrap: wrap; gap: 0.25rem 1.25rem; padding: 0; color: var(--muted-foreground); font-size: 0.875rem }

@@ -19,12 +19,21 @@ pub view Remains(plot: Plot) {
 
 // Says how what remains is shared out, as in "1 kept, 2 free", and whether any depth was lost.
 fn breakdown(plot: Plot, kind: Kind) -> Text {
-  closed = section.slots(plot, kind).count(slot => slot.use is :closed)
-  left = if plot.ground.remaining(kind) == 0 {
+  uses = section.slots(plot, kind).map(slot => slot.use)
+  (booked, closing, closed) = (
+    uses.count(it => it is :booked),
+    uses.count(it => it is :closing),
+    uses.count(it => it is :closed),
+  )
+
+  var words: Text = if plot.ground.remaining(kind) == 0 {
     "None left"
   } else {
-    "{plot.promised(kind)} kept, {plot.free(kind)} free"
+    "{plot.unbooked(kind)} kept, {plot.free(kind)} free"
   }
 
-  if closed == 0 { left } else { "{left} · {closed} closed off" }
+  if booked > 0 { words = "{booked} booked, {words}" }
+  if closing > 0 { words += " · {closing} will be closed off" }
+  if closed > 0 { words += " · {closed} closed off" }
+  words
 }
