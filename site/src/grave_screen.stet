@@ -1,7 +1,8 @@
-// One grave: its drawing, what remains, its promises, its burials and its history.
+// One grave: its drawing, what remains, its bookings, its promises, its burials and its history.
 import icons { Icon }
 import ../../src/account
 import ../../src/graves { ShownGrave }
+import ./booking_list { Bookings }
 import ./burial_list { Burials }
 import ./drawing { Drawing }
 import ./grave_forms { AmendDialog }
@@ -46,6 +47,7 @@ view GraveScreen(id: Text, edit skipped: Size = 0) at "/graves/{id}" in Shell {
       </aside>
       <div class="stack">
         <Remains plot={@grave.plot}/>
+        <Bookings grave={@grave}/>
         <Promises grave={@grave}/>
         <Burials grave={@grave}/>
         if @is_staff {

@@ -2,6 +2,7 @@
 import icons { Icon }
 import ../../share/ground { Promise }
 import ../../src/graves { ShownGrave }
+import ./booking_list { counting }
 import ./promise_forms { KeepDialog, ReleaseDialog }
 import ./request_parts { AskButton, RequestNote, request_about }
 
@@ -26,7 +27,7 @@ pub view Promises(grave: ShownGrave) {
       </ul>
     }
     if grave.allowed.has(:promise) and not @has_room {
-      <p class="muted">"There's no free place left to promise."</p>
+      <p class="muted">"There's no free place left to promise{counting(grave.plot.bookings)}."</p>
     }
     if @is_keeping {
       <KeepDialog key={grave.id} grave={grave} on.close={@is_keeping = false}/>
@@ -35,6 +36,7 @@ pub view Promises(grave: ShownGrave) {
 }
 
 view PromiseRow(grave: ShownGrave, promise: Promise) {
+  live is_booked = grave.plot.is_booked(promise)
   var is_releasing = false
 
   <li>
@@ -44,8 +46,14 @@ view PromiseRow(grave: ShownGrave, promise: Promise) {
         {promise.kind.title}
         if not promise.note.is_blank() { " · {promise.note}" }
       </small>
+      if @is_booked {
+        <small>
+          "Their funeral is booked, so this place can't be released."
+          if grave.allowed.has(:release) { " Please contact the office if that's wrong." }
+        </small>
+      }
     </div>
-    if grave.allowed.has(:release) {
+    if grave.allowed.has(:release) and not @is_booked {
       <button
         class="small"
         aria-label="Release the place for {promise.name}"

@@ -15,12 +15,16 @@ pub fn is_awaiting_holder(grave: ShownGrave) -> Bool {
   grave.requests.any(request => not request.is_declined)
 }
 
-// This draws nothing if the person can't ask, or if the holder has yet to answer.
+// This draws nothing if the person can't ask, if the holder has yet to answer, or if the funeral is
+// booked.
 pub view AskButton(grave: ShownGrave, promise: Promise, label: Str) {
   live is_waiting = request_about(grave, promise)?.is_declined == false
   var is_asking = false
 
-  if grave.allowed.has(:ask_for_release) and grave.holder is not none and not @is_waiting {
+  if grave.allowed.has(:ask_for_release)
+      and grave.holder is not none
+      and not @is_waiting
+      and not grave.plot.is_booked(promise) {
     <button
       class="small"
       aria-label="Ask to release the place for {promise.name}"

@@ -1,0 +1,93 @@
+// The funerals that are booked in a grave.
+import calls
+import locale
+import widgets/dialog
+import widgets/toasts
+import ../../share/plot { Booking }
+import ../../src/funerals
+import ../../src/graves { ShownGrave }
+import ./form_parts { NoteField }
+
+pub fn when(booking: Booking) -> Text {
+  "{locale.date(booking.date, :long)} at {locale.time(booking.time)}"
+}
+
+// Ends a sentence about the room that's left, by naming any funerals that take some of it.
+pub fn counting(bookings: [Booking]) -> Text {
+  funerals = bookings.map(booking => "the funeral of {booking.name}")
+  if funerals.is_empty() { "" } else { ", counting {funerals.join(" and ")}" }
+}
+
+// Most graves have none, and then this draws nothing.
+pub view Bookings(grave: ShownGrave) {
+  live bookings = grave.plot.bookings.sorted_by(booking => (booking.date, booking.time, booking.id))
+
+  if not @bookings.is_empty() {
+    <section>
+      <h2>"Funerals booked"</h2>
+      <ul class="list bookings">
+        for booking in @bookings { <BookingRow grave={grave} booking={booking}/> }
+      </ul>
+    </section>
+  }
+}
+
+view BookingRow(grave: ShownGrave, booking: Booking) {
+  var is_cancelling = false
+
+  <li>
+    <div>
+      {booking.name}
+      <small>
+        "{when(booking)}, in {booking.place.label()}"
+        if booking.promise is not none { ", as promised" }
+      </small>
+      if not booking.note.is_blank() { <q>{booking.note}</q> }
+    </div>
+    if grave.allowed.has(:book_funeral) {
+      <div class="row">
+        <button
+          class="small ghost"
+          aria-label="Cancel the funeral of {booking.name}"
+          on.click={@is_cancelling = true}
+        >
+          "Cancel"
+        </button>
+      </div>
+    }
+    if @is_cancelling {
+      <CancelDialog grave={grave} booking={booking} on.close={@is_cancelling = false}/>
+    }
+  </li>
+}
+
+view CancelDialog(grave: ShownGrave, booking: Booking, on.close) {
+  live decision = calls.deciding_on(grave.revision)
+
+  <dialog.Dialog aria-label="Cancel a funeral" on.close={on.close()}>
+    <form
+      on.submit={
+        await Server.funerals.cancel(grave.id, @decision.seen, booking.id, form)
+        toasts.show("The funeral has been cancelled.", kind: :success)
+        await on.close()
+      }
+    >
+      <h2>"Cancel the funeral of {booking.name}?"</h2>
+      <p>
+        "It's booked for {when(booking)}, in {booking.place.label()}."
+        if booking.promise is not none { " A place will still be kept for them." }
+      </p>
+      <NoteField
+        label="Why is it cancelled? The holder will read this."
+        name="reason"
+        required
+        autofocus
+      />
+      // A button that said just "Cancel" could mean either of these.
+      <footer>
+        <button type="button" on.click={on.close()}>"Keep the booking"</button>
+        <button class="danger">"Cancel the funeral"</button>
+      </footer>
+    </form>
+  </dialog.Dialog>
+}
