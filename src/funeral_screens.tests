@@ -1,10 +1,11 @@
 // What staff and holders see of a funeral, and the forms that book and record one.
 import test_tabs { css }
-import server/scenarios
+import server/scenarios { becomes_true }
 import ../share/ground { level, urn_place }
-import ./cemetery { funeral_of, open_in_january }
+import ./cemetery { funeral_of, open_in_january, set_clock }
 import ./funerals { Arrangements }
 import ./main { play }
+import ./promises
 
 with scenarios, test_tabs
 
@@ -85,5 +86,89 @@ test "staff cancel a funeral with a reason, and the history tells of each step" 
       "A funeral was booked for May in level 2 on Jan 15, 2027 at 11:00 AM.",
     ]
     expect tab.texts(css(".history q"))[..2] == ["The coroner needs longer", "Wicker coffin"]
+  })
+}
+
+// ## Recording
+
+test "staff record a burial from its booking, on a form that's filled in" {
+  play(() => {
+    c = open_in_january(2, kept: ["May"])
+    _ = c.book(funeral_of("Joe Stranger", level(2)))
+    set_clock("2027-01-14T09:00:00Z")
+    tab = c.sam.open_tab("/graves/{c.id}")
+    tab.click("Record the burial of Joe Stranger")
+    expect tab.value("Date of burial") == "2027-01-15"
+    expect tab.texts(css(".level")) == ["1 Kept for May", "2 Joe Stranger This burial"]
+    tab.click("Record this burial")
+    expect tab.has_text(css("form"), "That date is in the future.")
+
+    set_clock("2027-01-15T12:00:00Z")
+    tab.click("Record this burial")
+    expect tab.is_visible("Buried on January 15, 2027 in level 2")
+    expect not tab.is_visible("Funerals booked")
+  })
+}
+
+test "a burial that's moved from its booked level is warned about like any other" {
+  play(() => {
+    c = open_in_january(3, kept: ["May", "Tom"])
+    joe = c.book(funeral_of("Joe", level(3)))
+    set_clock("2027-01-15T09:00:00Z")
+    tab = c.sam.open_tab("/graves/{c.id}/funerals/{joe.id}/burial")
+    tab.click("Level 2 Needs the holder's release")
+    expect tab.is_disabled("Record this burial") and tab.is_visible("Ask about Tom")
+
+    c.ann.send(Server.promises.release(c.id, c.promise_to("Tom").id, ""))
+    expect becomes_true(15s, () => tab.is_visible("This isn't the deepest level"))
+    tab.click("I understand that this depth will be lost")
+    tab.click("Record this burial")
+    expect tab.has_text(css("body"), "has changed since")
+    tab.click("Record this burial")
+    expect tab.texts(css(".level")) == ["1 Kept for May", "2 Joe 2027", "3 Closed off"]
+
+    tab.visit("/graves/{c.id}/funerals/{joe.id}/burial")
+    expect tab.is_visible("That funeral is no longer booked")
+  })
+}
+
+test "the burial form names the funeral that a burial would stop" {
+  play(() => {
+    c = open_in_january(2, kept: ["May"], urn_places: 2)
+    (ida, _) = (c.keep("Ida", :urn), c.book(funeral_of("Joe", level(2))))
+    _ = c.book(funeral_of(ida.name, urn_place(1)))
+    tab = c.sam.open_tab("/graves/{c.id}/burial")
+    tab.click("May Coffin level kept")
+    for choice in ["Level 1 Clashes with a booked funeral", "Level 2 Booked"] {
+      tab.click(choice)
+      expect tab.texts(css(".alert p"))
+        == ["The funeral of Joe is booked for January 15, 2027 at 11:00 AM, in level 2."]
+      expect tab.is_disabled("Record this burial")
+    }
+
+    tab.click("Someone else, in an urn place 1 free")
+    tab.type("Their full name", "joe")
+    expect tab.texts(css(".urn")) == ["1 Booked for Ida Jan 15, 2027", "2 joe This burial"]
+    expect tab.has_text(css("form"), "A funeral is booked under this name.")
+
+    tab.click("Ida Funeral booked")
+    tab.click("Record the burial from that booking.")
+    expect tab.is_visible("Record the burial of Ida")
+  })
+}
+
+test "an old burial is recorded beneath an overdue booking, once its date is entered" {
+  play(() => {
+    c = open_in_january(3)
+    _ = c.book(funeral_of("Joe", level(2), date: "2027-01-12"))
+    set_clock("2027-01-14T09:00:00Z")
+    tab = c.sam.open_tab("/graves/{c.id}/burial")
+    tab.click("Someone else, in a coffin level 1 free")
+    tab.type("Their full name", "Walter")
+    tab.type("Date of burial", "2027-01-13")
+    expect tab.is_visible("A burial beneath it can't have a later date.")
+    tab.type("Date of burial", "1950-05-03")
+    tab.click("Record this burial")
+    expect tab.texts(css(".level")) == ["1 Free", "2 Booked for Joe Jan 12, 2027", "3 Walter 1950"]
   })
 }

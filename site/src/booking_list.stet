@@ -46,6 +46,13 @@ view BookingRow(grave: ShownGrave, booking: Booking) {
     </div>
     if grave.allowed.has(:book_funeral) {
       <div class="row">
+        <a
+          class="button small"
+          href="/graves/{grave.id}/funerals/{booking.id}/burial"
+          aria-label="Record the burial of {booking.name}"
+        >
+          "Record the burial"
+        </a>
         <button
           class="small ghost"
           aria-label="Cancel the funeral of {booking.name}"
@@ -90,4 +97,10 @@ view CancelDialog(grave: ShownGrave, booking: Booking, on.close) {
       </footer>
     </form>
   </dialog.Dialog>
+}
+
+// This takes a form's place once its booking has ended.
+pub view NoLongerBooked(grave_id: Text) {
+  <h1>"That funeral is no longer booked"</h1>
+  <p>"It has been recorded or cancelled. " <a href="/graves/{grave_id}">"Go to the grave."</a></p>
 }

@@ -1,19 +1,22 @@
-// What staff are told before a burial closes a level off or takes a promised place.
-import ../../share/ground { Place }
-import ../../share/plot { Forecast }
+// What staff are told before a burial closes a level off, takes a promised place or stops a
+// booked funeral.
+import ../../share/ground { Place, Promise }
+import ../../share/plot { Booking, Forecast }
 import ../../src/graves { ShownGrave }
+import ./booking_list { counting, when }
 import ./request_parts { AskButton, request_about }
 
 // For a burial that can't be recorded until the holder has released a place.
 pub view PromiseWarning(grave: ShownGrave, place: Place, forecast: Forecast) {
-  live waiting = forecast.after.promises.filter(promise => promise.kind == place.kind)
-  live left = forecast.after.ground.remaining(place.kind)
+  live waiting = forecast.after.as_booked().promises.filter(promise => promise.kind == place.kind)
+  live left = forecast.after.left(place.kind)
+  live funerals = forecast.after.bookings.filter(booking => booking.place.kind == place.kind)
 
   <div class="alert danger warning-box" role="alert">
     <strong>"This would break a promise"</strong>
     <p>
       if not forecast.closed_levels.is_empty() { "{closes_off(place, forecast)} " }
-      "The grave would have {place.kind.counted(@left)} left, with {@waiting.size} still kept for {in_words(@waiting.map(it => Text(it.name)))}."
+      "The grave would have {place.kind.counted(@left)} left{counting(@funerals)}, with {@waiting.size} still kept for {in_words(@waiting.map(it => Text(it.name)))}."
     </p>
     <p>
       "It can't be recorded until {grave.holder else "a holder"} has released {forecast.shortfall.with_noun("place", "places")}."
@@ -28,6 +31,25 @@ pub view PromiseWarning(grave: ShownGrave, place: Place, forecast: Forecast) {
         }
       }
     </div>
+  </div>
+}
+
+// For a burial that can't go ahead while this funeral is booked.
+pub view BookingWarning(grave: ShownGrave, place: Place, promise: Promise?, booking: Booking) {
+  <div class="alert danger warning-box" role="alert">
+    <strong>"This clashes with a booked funeral"</strong>
+    <p>
+      "The funeral of {booking.name} is booked for {when(booking)}, in {booking.place.label()}."
+    </p>
+    if promise is not none and promise == booking.promise {
+      <p>
+        <a href="/graves/{grave.id}/funerals/{booking.id}/burial">
+          "Record the burial from that booking."
+        </a>
+      </p>
+    } else if place.is_beneath(booking.place) {
+      <p>"A burial beneath it can't have a later date."</p>
+    }
   </div>
 }
 
