@@ -1,6 +1,6 @@
 // What staff and holders see of a funeral, and the forms that book and record one.
 import test_tabs { css }
-import server/scenarios { becomes_true }
+import server/scenarios { becomes_true, wait }
 import ../share/ground { level, urn_place }
 import ./cemetery { funeral_of, open_in_january, set_clock }
 import ./funerals { Arrangements }
@@ -86,6 +86,110 @@ test "staff cancel a funeral with a reason, and the history tells of each step" 
       "A funeral was booked for May in level 2 on Jan 15, 2027 at 11:00 AM.",
     ]
     expect tab.texts(css(".history q"))[..2] == ["The coroner needs longer", "Wicker coffin"]
+  })
+}
+
+// ## Booking
+
+test "staff book a funeral, and see it in the drawing first" {
+  play(() => {
+    c = open_in_january(2, kept: ["May"])
+    tab = c.sam.open_tab("/graves/{c.id}")
+    tab.click("Book a funeral")
+    tab.click("Someone else, in a coffin level 1 free")
+    tab.type("Their full name", "Joe Stranger")
+    expect tab.texts(css(".level")) == ["1 Kept for May", "2 Booked for Joe Stranger This funeral"]
+    tab.type("Date", "2027-01-10")
+    tab.type("Time", "11:00")
+    tab.type(css("textarea"), "Oversize coffin")
+    tab.click("Book this funeral")
+    expect tab.has_text(css("form"), "Choose a date from today to 365 days ahead.")
+    tab.type("Date", "2027-01-15")
+    tab.click("Book this funeral")
+    expect tab.texts(css(".bookings :is(small, q)"))
+      == ["January 15, 2027 at 11:00 AM, in level 2", "Oversize coffin"]
+
+    tab.click("Book a funeral")
+    tab.click("May Coffin level kept")
+    expect tab.is_visible("A grave can have only one coffin booked at a time.")
+    expect tab.is_disabled("Book this funeral")
+  })
+}
+
+test "a shallow booking offers to ask for a release, needs confirming, and can be moved deeper" {
+  play(() => {
+    c = open_in_january(2, kept: ["May", "Tom"])
+    tab = c.sam.open_tab("/graves/{c.id}/funeral")
+    tab.click("May Coffin level kept")
+    tab.click("Level 1 Needs the holder's release")
+    expect tab.texts(css(".alert p")) == [
+      "A burial in level 1 closes off level 2. The grave would have 0 coffin levels left, with 1 still kept for Tom.",
+      "It can't be booked until ann has released 1 place.",
+    ]
+    expect tab.texts(css(".alert button")) == ["Ask about Tom"]
+      and tab.is_disabled("Book this funeral")
+
+    c.ann.send(Server.promises.release(c.id, c.promise_to("Tom").id, ""))
+    tab.reload()
+    tab.click("May Coffin level kept")
+    tab.click("Level 1 Closes off 1 spare level")
+    tab.type("Date", "2027-01-15")
+    tab.type("Time", "11:00")
+    tab.click("Book this funeral")
+    expect tab.has_text(css("form"), "Confirm that the empty levels beneath this one will be lost.")
+    tab.click("I understand that this depth will be lost")
+    tab.click("Book this funeral")
+    expect tab.texts(css(".level")) == ["1 Booked for May Jan 15, 2027", "2 Will be closed off"]
+
+    tab.click("Change the funeral of May")
+    expect (tab.value("Date"), tab.value("Time")) == ("2027-01-15", "11:00")
+    tab.click("Level 2 Deepest, so nothing is lost")
+    tab.click("Save the booking")
+    expect tab.texts(css(".level")) == ["1 Free", "2 Booked for May Jan 15, 2027"]
+  })
+}
+
+test "a booking that's saved unchanged from its form stays just as it was" {
+  play(() => {
+    c = open_in_january(2, urn_places: 2)
+    joe = c.book(Arrangements {
+      ..funeral_of("Joe", each(level(1), urn_place(2))),
+      note: "One\nTwo",
+    })
+
+    grave = c.grave()
+    tab = c.sam.open_tab("/graves/{c.id}/funerals/{joe.id}")
+    tab.click("Save the booking")
+    expect tab.address() == "/graves/{c.id}" and c.grave() == grave
+  })
+}
+
+test "a colleague's change stops a save once, and isn't then undone" {
+  play(() => {
+    c = open_in_january(1, urn_places: 1)
+    jo = c.book(funeral_of("Jo", level(1)))
+    tab = c.sam.open_tab("/graves/{c.id}/funerals/{jo.id}")
+    tab.type("Their full name", "Joe")
+    tab.click("Urn place")
+    c.admin.send(c.changing(jo, funeral_of("Jo", level(1), at: "14:00")))
+    wait(15s)
+    tab.click("Save the booking")
+    expect tab.has_text(css("body"), "has changed since")
+    tab.click("Save the booking")
+    expect tab.is_visible("January 15, 2027 at 2:00 PM, in urn place 1")
+    expect c.grave().plot.bookings[0].name == "Joe"
+  })
+}
+
+test "a holder isn't offered the forms about a funeral, and can't open them" {
+  play(() => {
+    c = open_in_january(2)
+    joe = c.book(funeral_of("Joe", level(2)))
+    tab = c.ann.open_tab("/graves/{c.id}")
+    expect not tab.is_visible("Book a funeral")
+    path = each("funeral", "funerals/{joe.id}", "funerals/{joe.id}/burial")
+    tab.visit("/graves/{c.id}/{path}")
+    expect tab.is_visible("Go to the first page") and tab.count(css("form")) == 0
   })
 }
 

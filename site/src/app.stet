@@ -3,6 +3,7 @@ import calls { CallError }
 import site
 import ./layout { Layout, Lobby }
 import ./account_screen
+import ./booking_screen
 import ./burial_screen
 import ./grave_screen
 import ./home_screen

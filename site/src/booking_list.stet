@@ -53,6 +53,13 @@ view BookingRow(grave: ShownGrave, booking: Booking) {
         >
           "Record the burial"
         </a>
+        <a
+          class="button small ghost"
+          href="/graves/{grave.id}/funerals/{booking.id}"
+          aria-label="Change the funeral of {booking.name}"
+        >
+          "Change"
+        </a>
         <button
           class="small ghost"
           aria-label="Cancel the funeral of {booking.name}"

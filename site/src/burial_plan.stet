@@ -6,7 +6,7 @@ import ../../share/plot { Booking, Forecast, Plot }
 import ../../share/section
 import ../../share/spelling
 import ../../src/graves { ShownGrave }
-import ./burial_warning { BookingWarning, ClosingWarning, PromiseWarning }
+import ./burial_warning { BookingWarning, ClosingWarning, PromiseWarning, Purpose }
 import ./form_parts { Choice }
 import ./layout { Field }
 
@@ -18,40 +18,45 @@ fn as_booked(booking: Booking) -> Deceased {
 }
 
 // Whatever hasn't been chosen yet follows `booking`, if the form starts from one.
-pub helper burial_plan(plot: Plot, booking: Booking?, today: time.Date) {
+pub helper burial_plan(plot: Plot, booking: Booking?, today: time.Date, purpose: Purpose) {
   var chosen: Deceased? = none
   var picked: Place? = none
   var typed_name: Text? = none
   var typed_date: time.Date? = none
 
   pub live origin = booking
+  pub live aim = purpose
   pub live deceased = @chosen else booking.map(it => as_booked(it)) else :undecided
   pub live promise = plot.promises.first_where(it => @deceased == :promised(it.id))
   pub live name: Text = @typed_name else booking?.name else ""
   live kind = if @deceased is :other(other_kind) { some(other_kind) } else { @promise?.kind }
 
   // Each open place, with what a burial in it would do.
-  pub live options = (@kind.map(it => section.order_of_use(plot, it)) else []).map(place => Option {
-    place,
-    forecast: plot.forecast(trial(place)),
-  })
+  pub live options =
+    (@kind.map(it => section.order_of_use(plot, it)) else []).map(it => option_at(it))
 
-  pub live option = @options.first_where(it => it.place == (@picked else booking?.place))
+  pub live option = @options.first_where(it => it.trial.place == (@picked else booking?.place))
     else @options.first_where(it => it.forecast.stopped is none)
     else @options.first()
 
   pub live is_clear = @option is some(it) and it.forecast.is_clear()
 
-  // A burial to draw and to forecast from, before the form is complete.
-  fn trial(place: Place) -> Burial {
-    Burial {
-      id: 0,
+  fn option_at(place: Place) -> Option {
+    trial = Booking {
+      id: booking?.id else 0,
       name: @promise?.name else PersonName.of(@name) else "Name to come",
       date: @typed_date else booking?.date else today,
+      time: time.TimeOfDay.from_ms_since_midnight(0),
       place,
       promise: @promise,
-      booking_id: booking?.id,
     }
+
+    var forecast = plot.forecast(Burial { ..trial.burial(), booking_id: booking?.id })
+    if purpose is :book {
+      forecast.stopped = plot.without_booking(trial.id).clash_with(trial)
+    }
+
+    Option { trial, forecast }
   }
 
   pub fn choose(who: Deceased) { @chosen = who }
@@ -60,7 +65,8 @@ pub helper burial_plan(plot: Plot, booking: Booking?, today: time.Date) {
   pub fn set_date(date: time.Date?) { @typed_date = date }
 }
 
-pub data Option { place: Place, forecast: Forecast }
+// `trial` is a funeral to draw and to forecast from, before the form is complete.
+pub data Option { trial: Booking, forecast: Forecast }
 
 // The choices that go above the form, and the warning if they can't be accepted.
 pub view PlanChoices(grave: ShownGrave, plan: burial_plan) {
@@ -70,11 +76,16 @@ pub view PlanChoices(grave: ShownGrave, plan: burial_plan) {
     <WhoChoices plot={grave.plot} plan={plan}/>
   }
   if plan.option is some(option) {
-    <PlaceChoices plan={plan} kind={option.place.kind}/>
+    <PlaceChoices plan={plan} kind={option.trial.place.kind}/>
     if option.forecast.stopped is some(booking) {
-      <BookingWarning grave={grave} place={option.place} promise={plan.promise} booking={booking}/>
+      <BookingWarning grave={grave} trial={option.trial} booking={booking} purpose={plan.aim}/>
     } else if option.forecast.shortfall > 0 {
-      <PromiseWarning grave={grave} place={option.place} forecast={option.forecast}/>
+      <PromiseWarning
+        grave={grave}
+        place={option.trial.place}
+        forecast={option.forecast}
+        purpose={plan.aim}
+      />
     }
   }
 }
@@ -82,7 +93,11 @@ pub view PlanChoices(grave: ShownGrave, plan: burial_plan) {
 // The form's first fields, `accepts_closing` and `name`.
 pub view PlanFields(plot: Plot, plan: burial_plan, option: Option, fixed_name: PersonName?) {
   if plan.is_clear and not option.forecast.closed_levels.is_empty() {
-    <ClosingWarning key={option.place.number} place={option.place} forecast={option.forecast}/>
+    <ClosingWarning
+      key={option.trial.place.number}
+      place={option.trial.place}
+      forecast={option.forecast}
+    />
   }
   if fixed_name is some(name) {
     <input type="hidden" name="name" value={name}/>
@@ -101,7 +116,7 @@ pub view PlanFields(plot: Plot, plan: burial_plan, option: Option, fixed_name: P
 
 fn namesake_hint(plot: Plot, typed_name: Str) -> Str {
   if plot.bookings.any(it => spelling.is_same_name(it.name, typed_name)) {
-    "A funeral is booked under this name. Entering them here won't end that booking."
+    "A funeral is booked under this name. Entering them here won't use that booking."
   } else if plot.promises.any(it => spelling.is_same_name(it.name, typed_name)) {
     "A place is kept under this name. Entering them here won't use it."
   } else {
@@ -157,20 +172,20 @@ view KindChoices(plot: Plot, plan: burial_plan) {
 view PlaceChoices(plan: burial_plan, kind: Kind) {
   <fieldset class="choices places" class.compact={kind is :urn}>
     <legend>"Where?"</legend>
-    for option in plan.options key option.place.number {
+    for option in plan.options key option.trial.place.number {
       <Choice
-        label={option.place.title()}
+        label={option.trial.place.title()}
         detail={consequence(option)}
         name="place"
-        checked={option.place == plan.option?.place}
-        on.change={plan.pick(option.place)}
+        checked={option.trial.place == plan.option?.trial.place}
+        on.change={plan.pick(option.trial.place)}
       />
     }
   </fieldset>
 }
 
 fn consequence(option: Option) -> Text {
-  Option { place, forecast } = option
+  (place, forecast) = (option.trial.place, option.forecast)
   if forecast.stopped?.place == place { return "Booked" }
   if place.kind is :urn { return "" }
   if forecast.stopped is not none { return "Clashes with a booked funeral" }

@@ -54,10 +54,10 @@ view BookedBurialScreen(
 
 view BurialForm(grave: ShownGrave, booking: Booking?, today: time.Date) {
   live decision = calls.deciding_on(grave.revision)
-  live plan = burial_plan(grave.plot, booking, today)
+  live plan = burial_plan(grave.plot, booking, today, :record)
 
   fn record(name: PersonName, date: time.Date, accepts_closing: Bool = false) {
-    place = @plan.option?.place else return
+    place = @plan.option?.trial.place else return
     entered = NewBurial {
       name,
       date,
@@ -78,7 +78,7 @@ view BurialForm(grave: ShownGrave, booking: Booking?, today: time.Date) {
         <Drawing
           details={grave.details}
           plot={option.forecast.after}
-          planned={option.place}
+          planned={option.trial.place}
           closing={option.forecast.closed_levels}
         />
       } else {

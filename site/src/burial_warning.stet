@@ -1,13 +1,19 @@
 // What staff are told before a burial closes a level off, takes a promised place or stops a
 // booked funeral.
-import ../../share/ground { Place, Promise }
+import ../../share/ground { Place }
 import ../../share/plot { Booking, Forecast }
 import ../../src/graves { ShownGrave }
 import ./booking_list { counting, when }
 import ./request_parts { AskButton, request_about }
 
-// For a burial that can't be recorded until the holder has released a place.
-pub view PromiseWarning(grave: ShownGrave, place: Place, forecast: Forecast) {
+// What the form is for.
+pub table Purpose | done: Str {
+  record          | "recorded"
+  book            | "booked"
+}
+
+// For a burial that can't go ahead until the holder has released a place.
+pub view PromiseWarning(grave: ShownGrave, place: Place, forecast: Forecast, purpose: Purpose) {
   live waiting = forecast.after.as_booked().promises.filter(promise => promise.kind == place.kind)
   live left = forecast.after.left(place.kind)
   live funerals = forecast.after.bookings.filter(booking => booking.place.kind == place.kind)
@@ -19,7 +25,7 @@ pub view PromiseWarning(grave: ShownGrave, place: Place, forecast: Forecast) {
       "The grave would have {place.kind.counted(@left)} left{counting(@funerals)}, with {@waiting.size} still kept for {in_words(@waiting.map(it => Text(it.name)))}."
     </p>
     <p>
-      "It can't be recorded until {grave.holder else "a holder"} has released {forecast.shortfall.with_noun("place", "places")}."
+      "It can't be {purpose.done} until {grave.holder else "a holder"} has released {forecast.shortfall.with_noun("place", "places")}."
     </p>
     <div class="row">
       for promise in @waiting {
@@ -35,19 +41,21 @@ pub view PromiseWarning(grave: ShownGrave, place: Place, forecast: Forecast) {
 }
 
 // For a burial that can't go ahead while this funeral is booked.
-pub view BookingWarning(grave: ShownGrave, place: Place, promise: Promise?, booking: Booking) {
+pub view BookingWarning(grave: ShownGrave, trial: Booking, booking: Booking, purpose: Purpose) {
   <div class="alert danger warning-box" role="alert">
     <strong>"This clashes with a booked funeral"</strong>
     <p>
       "The funeral of {booking.name} is booked for {when(booking)}, in {booking.place.label()}."
     </p>
-    if promise is not none and promise == booking.promise {
+    if purpose is :book {
+      if trial.place.kind is :coffin { <p>"A grave can have only one coffin booked at a time."</p> }
+    } else if trial.promise is not none and trial.promise == booking.promise {
       <p>
         <a href="/graves/{grave.id}/funerals/{booking.id}/burial">
           "Record the burial from that booking."
         </a>
       </p>
-    } else if place.is_beneath(booking.place) {
+    } else if trial.place.is_beneath(booking.place) {
       <p>"A burial beneath it can't have a later date."</p>
     }
   </div>

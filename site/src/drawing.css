@@ -104,7 +104,8 @@ path { vector-effect: non-scaling-stroke }
 .closed .chamber { background: var(--closed) }
 .closing .chamber { background: var(--closing) }
 :is(.closed, .closing) .words { padding: 0.25rem 0.6rem; border-radius: 1rem; background: #efe9df }
-.planned path { fill: #2f5d43; stroke: #fff; stroke-width: 2 }
+.planned path { stroke: #fff; stroke-width: 2 }
+.planned.buried path { fill: #2f5d43 }
 .would-close .chamber { background: repeating-linear-gradient(135deg, #b5412f 0 2px, #e5b3a3 2px 7px) }
 .would-close .words { background: #fff; color: #942d1d }
 

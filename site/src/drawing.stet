@@ -6,8 +6,8 @@ import ../../share/plot { Plot }
 import ../../share/section { Slot }
 import ../../src/grave { Details }
 
-// `planned` is the place of a burial that hasn't been saved yet, and `closing` the levels that it
-// would close.
+// `planned` is the place of a burial or a booking that hasn't been saved yet, and `closing` the
+// levels that it would close.
 pub view Drawing(details: Details, plot: Plot, planned: Place? = none, closing: [Place] = []) {
   live levels = section.slots(plot, :coffin)
   live urns = section.slots(plot, :urn)
@@ -79,7 +79,11 @@ view Words(slot: Slot, is_planned: Bool) {
       :booked => {
         <small>"Booked for "</small>
         <b>{slot.name}</b>
-        if slot.date is some(date) { <small>" {locale.date(date)}"</small> }
+        if is_planned {
+          <small>" This funeral"</small>
+        } else if slot.date is some(date) {
+          <small>" {locale.date(date)}"</small>
+        }
       }
       :kept => {
         <small>"Kept for "</small>

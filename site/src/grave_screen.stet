@@ -90,6 +90,9 @@ view Toolbar(grave: ShownGrave) {
         if grave.holder is none { "Name the holder" } else { "Transfer" }
       </button>
     }
+    if grave.allowed.has(:book_funeral) and not grave.plot.ground.is_full() {
+      <a class="button" href="/graves/{grave.id}/funeral">"Book a funeral"</a>
+    }
     if grave.allowed.has(:record_burial) and not grave.plot.ground.is_full() {
       <a class="button primary" href="/graves/{grave.id}/burial">"Record a burial"</a>
     }

@@ -1,0 +1,122 @@
+// Where staff book a funeral, or change a booking.
+import calls
+import router
+import time
+import widgets/toasts
+import ../../share/ground { Note, PersonName }
+import ../../share/plot { Booking, Plot }
+import ../../src/burials
+import ../../src/funerals { Arrangements }
+import ../../src/graves { ShownGrave }
+import ./booking_list { NoLongerBooked, when }
+import ./burial_plan { PlanChoices, PlanFields, burial_plan }
+import ./drawing { Drawing }
+import ./form_parts { Buttons, NoteField }
+import ./layout { Field, Shell }
+
+view BookScreen(id: Text) at "/graves/{id}/funeral" in Shell {
+  live today = await Server.burials.today()
+  live grave = await Server.graves.one(id)
+
+  <title>"Book a funeral"</title>
+  <main class="flow">
+    <hgroup>
+      <h1>"Book a funeral"</h1>
+      <p>
+        "{@grave.details.family} family grave, plot {@grave.details.reference}. The place is held until the burial is recorded."
+      </p>
+    </hgroup>
+    <BookingForm key={id} grave={@grave} booking={none} today={@today}/>
+  </main>
+}
+
+view ChangeScreen(id: Text, booking_id: Int) at "/graves/{id}/funerals/{booking_id}" in Shell {
+  live today = await Server.burials.today()
+  live grave = await Server.graves.one(id)
+
+  <title>"Change a booking"</title>
+  <main class="flow">
+    if @grave.plot.bookings.first_where(it => it.id == booking_id) is some(booking) {
+      <hgroup>
+        <h1>"Change the funeral of {booking.name}"</h1>
+        <p>
+          "{@grave.details.family} family grave, plot {@grave.details.reference}. Booked for {when(booking)}, in {booking.place.label()}."
+        </p>
+      </hgroup>
+      <BookingForm key={booking_id} grave={@grave} booking={booking} today={@today}/>
+    } else {
+      <NoLongerBooked grave_id={id}/>
+    }
+  </main>
+}
+
+view BookingForm(grave: ShownGrave, booking: Booking?, today: time.Date) {
+  live decision = calls.deciding_on(grave.revision)
+  live plan = burial_plan(grave.plot, booking, today, :book)
+
+  fn save(
+    name: PersonName,
+    date: time.Date,
+    at: time.TimeOfDay,
+    note: Note,
+    accepts_closing: Bool = false,
+  ) {
+    place = @plan.option?.trial.place else return
+    entered = Arrangements { name, date, time: at, place, note, accepts_closing }
+    if booking is some(was) {
+      await Server.funerals.change(grave.id, @decision.seen, was.id, entered)
+    } else {
+      await Server.funerals.book(grave.id, @decision.seen, @plan.promise?.id, entered)
+    }
+
+    toasts.show("The funeral of {name} is booked.", kind: :success)
+    router.replace("/graves/{grave.id}")
+  }
+
+  <div class="beside-drawing">
+    <aside>
+      if @plan.option is some(option) and option.forecast.stopped is none {
+        <Drawing
+          details={grave.details}
+          plot={with_trial(grave.plot, option.trial)}
+          planned={option.trial.place}
+        />
+      } else {
+        <Drawing details={grave.details} plot={grave.plot}/>
+      }
+    </aside>
+    <div class="stack">
+      <PlanChoices grave={grave} plan={@plan}/>
+      // allow(unchecked-edit): The decision stops a save if the grave has changed.
+      <form on.submit={await save(form)}>
+        if @plan.option is some(option) {
+          <PlanFields
+            plot={grave.plot}
+            plan={@plan}
+            option={option}
+            fixed_name={@plan.promise?.name}
+          />
+          <div class="pair">
+            <Field label="Date" name="date" type="date" value={booking?.date} required/>
+            <Field label="Time" name="at" type="time" value={booking?.time} required/>
+          </div>
+          <NoteField
+            label="A note (optional). The holder and the diggers will read this."
+            name="note"
+            value={booking?.note else ""}
+          />
+        }
+        <Buttons
+          accept={if booking is none { "Book this funeral" } else { "Save the booking" }}
+          is_disabled={not @plan.is_clear}
+          on.cancel={router.return_to("/graves/{grave.id}")}
+        />
+      </form>
+    </div>
+  </div>
+}
+
+// A plot to draw, even if the booking would be refused.
+fn with_trial(plot: Plot, trial: Booking) -> Plot {
+  Plot { ..plot, bookings: plot.without_booking(trial.id).bookings + [trial] }
+}
