@@ -5,6 +5,7 @@ import ./layout { Layout, Lobby }
 import ./account_screen
 import ./booking_screen
 import ./burial_screen
+import ./diary_screen
 import ./grave_screen
 import ./home_screen
 import ./people_screen

@@ -36,6 +36,10 @@ pub view Shell(children: view()) in Layout {
           if @is_staff { "Register" } else { "Your graves" }
         </a>
         if @is_staff {
+          <a href="/diary" aria-current={if @section == "diary" { "page" }}>
+            <Icon name={icons.calendar_days}/>
+            "Diary"
+          </a>
           <a href="/people" aria-current={if @section == "people" { "page" }}>
             <Icon name={icons.users}/>
             "People"

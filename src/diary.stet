@@ -1,0 +1,54 @@
+// The staff's diary of every booked funeral.
+import fields
+import time
+import extra/data_table { Query, ServerPage }
+import extra/text_order
+import server/backend { Now, ServerZone, Staff }
+import ../share/plot { Booking }
+import ./access { Visible }
+import ./state { State }
+
+// `is_overdue` says that its day has passed, at the cemetery.
+pub data Row {
+  grave_id: Text,
+  booking_id: Int,
+  date: time.Date,
+  time: time.TimeOfDay,
+  name: Text,
+  reference: Text,
+  location: Text,
+  place: Text,
+  is_overdue: Bool,
+}
+
+pub Row is fields.Fields
+
+// The order is fixed, so `query` only chooses the page.
+export query list(
+  staff: Staff,
+  db: State,
+  now: Now,
+  zone: ServerZone,
+  query: Query,
+) -> ServerPage<Row> {
+  today = zone.to_local(now).date
+  var rows = access.all_graves(db, staff)
+    .flat_map(seen => seen.grave.plot.bookings.map(it => row_for(seen, it, today)))
+  text_order.sort_by(edit rows, row => row.reference)
+  rows.sort_by(row => (row.date, row.time))  // Rows that tie stay in the order of their plots.
+  query.page_of(rows)
+}
+
+fn row_for(seen: Visible, booking: Booking, today: time.Date) -> Row {
+  Row {
+    grave_id: seen.id,
+    booking_id: booking.id,
+    date: booking.date,
+    time: booking.time,
+    name: booking.name,
+    reference: seen.grave.reference,
+    location: seen.grave.location,
+    place: booking.place.title(),
+    is_overdue: booking.date < today,
+  }
+}

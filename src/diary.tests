@@ -1,0 +1,97 @@
+import test_tabs { css }
+import server/scenarios { becomes_true, kill, start }
+import ../share/ground { level, urn_place }
+import ./cemetery { Cemetery, as_booked, details, funeral_of, open_in_january, set_clock }
+import ./grave { Details }
+import ./main { play }
+
+with scenarios
+
+// It's 14 January, and the funeral in D 1 was two days ago.
+fn busy_week() -> Cemetery {
+  c = open_in_january(1)
+  _ = c.with_grave(details("B 10", 2, 0)).book(funeral_of("Joe", level(2)))
+  _ = c.with_grave(details("B 2", 0, 3)).book(funeral_of("Kit", urn_place(3)))
+  _ = c.with_grave(details("C 1", 1, 0)).book(funeral_of("Lou", level(1), at: "09:30"))
+  _ = c.with_grave(Details { ..details("D 1", 3, 0), location: "North terrace" })
+    .book(funeral_of("Ida", level(3), date: "2027-01-12"))
+  set_clock("2027-01-14T09:00:00Z")
+  c
+}
+
+fn rows(c: Cemetery) -> List<Row> { c.sam.send(Server.diary.list(Query {})).rows }
+
+test "the diary goes by date, time and plot, after a restart too, and marks a day that has passed" {
+  play(() => {
+    c = busy_week()
+    kill()
+    start([])
+    expect rows(c).map(row => row.reference) == ["D 1", "C 1", "B 2", "B 10"]
+    expect rows(c).map(row => row.is_overdue) == [true, false, false, false]
+    expect c.sam.send(Server.diary.list(Query { page: 2, page_size: 3 })).rows == rows(c)[3..]
+    expect c.ann.send(Server.diary.list(Query {})) fails e and e.kind is :forbidden
+  })
+}
+
+test "a funeral isn't overdue until its day has passed at the cemetery" {
+  play(() => {
+    c = open_in_january(1)
+    _ = c.book(funeral_of("Joe", level(1)))
+    set_clock("2027-01-15T23:30:00Z")
+    expect not rows(c)[0].is_overdue
+    start(["TZ=Europe/Berlin"])
+    expect rows(c)[0].is_overdue
+  })
+}
+
+test "a booking leaves the diary when it's recorded or cancelled" {
+  play(() => {
+    c = open_in_january(1, urn_places: 1)
+    (joe, kit) = (c.book(funeral_of("Joe", level(1))), c.book(funeral_of("Kit", urn_place(1))))
+    set_clock("2027-01-15T12:00:00Z")
+    c.sam.send(c.burying(as_booked(joe)))
+    expect rows(c).map(row => row.name) == ["Kit"]
+    c.sam.send(c.cancelling(kit))
+    expect rows(c).is_empty()
+  })
+}
+
+// ## Through the page
+
+test "each row of the diary has the funeral's details, and leads to its grave" with test_tabs {
+  play(() => {
+    tab = busy_week().sam.open_tab("/")
+    tab.click("Diary")
+    expect tab.texts(css("tbody td"))[..6] == [
+      "Tue, Jan 12, 2027 Not yet recorded",
+      "11:00 AM",
+      "Ida",
+      "D 1",
+      "North terrace",
+      "Level 3",
+    ]
+    expect tab.texts(css(".row-link")) == ["D 1", "C 1", "B 2", "B 10"]
+    expect tab.count(css("tbody .badge")) == 1
+    tab.click("B 2")
+    expect tab.is_visible("January 15, 2027 at 11:00 AM, in urn place 3")
+  })
+}
+
+test "an open diary begins empty, and gains a colleague's booking" with test_tabs {
+  play(() => {
+    c = open_in_january(1)
+    tab = c.admin.open_tab("/diary")
+    expect tab.is_visible("No funeral is booked.")
+    _ = c.book(funeral_of("Joe", level(1)))
+    expect becomes_true(15s, () => tab.is_visible("Joe"))
+  })
+}
+
+test "a holder isn't offered the diary, and can't open it" with test_tabs {
+  play(() => {
+    tab = busy_week().ann.open_tab("/")
+    expect not tab.is_visible("Diary")
+    tab.visit("/diary")
+    expect tab.is_visible("Go to the first page") and tab.count(css("table")) == 0
+  })
+}
