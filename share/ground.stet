@@ -192,6 +192,19 @@ pub fn Ground.burial_at(self, place: Place) -> Burial? {
   @burials.first_where(burial => burial.place == place)
 }
 
+// The first coffin that digging on down from this place would reach.
+pub fn Ground.burial_beneath(self, place: Place) -> Burial? {
+  claim if result is some(nearest) { @burials.has(nearest) and nearest.place.is_beneath(place) }
+
+  claim every burial in @burials {
+    if burial.place.is_beneath(place) {
+      result is some(nearest) and nearest.place.number <= burial.place.number
+    }
+  }
+
+  @burials.filter(it => it.place.is_beneath(place)).min_by(it => it.place.number)
+}
+
 // The empty levels that a burial in this place would put out of reach.
 pub fn Ground.levels_closed_by(self, place: Place) -> List<Place> {
   @open_places(:coffin).filter(level => level.is_beneath(place))

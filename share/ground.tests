@@ -22,6 +22,12 @@ test "a shallow burial closes the empty levels beneath it" {
   expect ground_with([level(1)]).remaining(:coffin) == 0
 }
 
+test "the burial beneath a level is the nearest coffin, and an urn has none" {
+  ground = ground_with([level(4), urn_place(2), level(3)])
+  expect ground.burial_beneath(level(1))?.place == level(3)
+  expect ground.burial_beneath(each(level(4), urn_place(1))) is none
+}
+
 test "urns and coffins don't take each other's places" {
   ground = ground_with([urn_place(2), level(3)])
   expect ground.open_places(:urn) == [urn_place(1), urn_place(3)]

@@ -59,6 +59,7 @@ fieldset[name=code] { display: contents }
 
 @media print {
   main :is(button, .button) { display: none }
+  .shell:has(> .one-sheet) > header { display: none }
 }
 
 /* Radio buttons that each have a name and a line of explanation. */

@@ -1,11 +1,14 @@
-// The staff's diary of every booked funeral.
+// The staff's diary of every booked funeral, and the digging order for each.
+import calls
 import fields
 import time
 import extra/data_table { Query, ServerPage }
 import extra/text_order
 import server/backend { Now, ServerZone, Staff }
-import ../share/plot { Booking }
+import ../share/ground { Burial }
+import ../share/plot { Booking, Plot }
 import ./access { Visible }
+import ./grave { Details }
 import ./state { State }
 
 // `is_overdue` says that its day has passed, at the cemetery.
@@ -50,5 +53,21 @@ fn row_for(seen: Visible, booking: Booking, today: time.Date) -> Row {
     location: seen.grave.location,
     place: booking.place.title(),
     is_overdue: booking.date < today,
+  }
+}
+
+// `beneath` is the nearest burial beneath a coffin.
+pub data DiggingOrder { details: Details, plot: Plot, booking: Booking, beneath: Burial? }
+
+export query order(staff: Staff, db: State, id: Text, booking_id: Int) -> DiggingOrder {
+  seen = access.visible(db, access.of_staff(staff), id)
+  plot = seen.grave.plot
+  booking = plot.bookings.first_where(it => it.id == booking_id)
+    else fail calls.not_found("That funeral is no longer booked.")
+  DiggingOrder {
+    details: seen.grave.details(),
+    plot,
+    beneath: plot.ground.burial_beneath(booking.place),
+    booking,
   }
 }

@@ -1,7 +1,10 @@
 import test_tabs { css }
 import server/scenarios { becomes_true, kill, start }
 import ../share/ground { level, urn_place }
-import ./cemetery { Cemetery, as_booked, details, funeral_of, open_in_january, set_clock }
+import ./cemetery {
+  Cemetery, as_booked, burial_of, details, funeral_of, open_in_january, set_clock,
+}
+import ./funerals { Arrangements }
 import ./grave { Details }
 import ./main { play }
 
@@ -93,5 +96,59 @@ test "a holder isn't offered the diary, and can't open it" with test_tabs {
     expect not tab.is_visible("Diary")
     tab.visit("/diary")
     expect tab.is_visible("Go to the first page") and tab.count(css("table")) == 0
+  })
+}
+
+// ## Digging orders
+
+test "a digging order has the details, the note, the drawing and the burial beneath"
+    with test_tabs {
+  play(() => {
+    c = open_in_january(1).with_grave(Details { ..details("B 2", 4, 0), location: "North terrace" })
+    c.sam.send(c.burying(burial_of("Edith", level(4), date: "1931-03-14")))
+    _ = c.book(Arrangements { ..funeral_of("Joe", level(2), date: "2027-01-12"), note: "Shore it" })
+    set_clock("2027-01-14T09:00:00Z")
+    c.sam.send(c.burying(burial_of("Walter", level(3), date: "1950-05-03")))
+
+    tab = c.sam.open_tab(each("/diary", "/graves/{c.id}"))
+    tab.click("Digging order for Joe")
+    expect tab.texts(css("dd")) == [
+      "Tuesday, January 12, 2027",
+      "11:00 AM",
+      "Joe",
+      "B 2",
+      "North terrace",
+      "Level 2, counting from the surface",
+      "Walter lies beneath, in level 3, buried on May 3, 1950.",
+      "Shore it",
+    ]
+    expect tab.texts(css(".level"))
+      == ["1 Free", "2 Booked for Joe Jan 12, 2027", "3 Walter 1950", "4 Edith 1931"]
+  })
+}
+
+test "an order says when nobody lies beneath a coffin, and nothing of that for an urn"
+    with test_tabs {
+  play(() => {
+    c = open_in_january(2, urn_places: 2)
+    c.sam.send(c.burying(burial_of("Edith", urn_place(2))))
+    (joe, kit) = (c.book(funeral_of("Joe", level(1))), c.book(funeral_of("Kit", urn_place(1))))
+    tab = c.sam.open_tab("/diary/{c.id}/{joe.id}")
+    expect tab.is_visible("No burial is recorded beneath.")
+    tab.visit("/diary/{c.id}/{kit.id}")
+    expect tab.texts(css("dt")) == ["Date", "Time", "Name", "Plot", "Place"]
+
+    c.sam.send(c.cancelling(kit))
+    expect becomes_true(15s, () => tab.is_visible("That funeral is no longer booked."))
+  })
+}
+
+test "a holder is refused the digging order, even for their own grave" with test_tabs {
+  play(() => {
+    c = open_in_january(1)
+    joe = c.book(funeral_of("Joe", level(1)))
+    expect c.ann.send(Server.diary.order(c.id, joe.id)) fails e and e.kind is :forbidden
+    tab = c.ann.open_tab("/diary/{c.id}/{joe.id}")
+    expect tab.is_visible("Go to the first page") and tab.count(css("dl")) == 0
   })
 }

@@ -2,8 +2,10 @@
 import calls { Edit }
 import test_tabs { browser_only, css }
 import server/scenarios
-import ../share/ground { level }
-import ./cemetery { burial_of, details, open_cemetery }
+import ../share/ground { level, urn_place }
+import ../share/plot { Booking }
+import ./cemetery { Cemetery, burial_of, details, funeral_of, open_cemetery, open_in_january }
+import ./funerals { Arrangements }
 import ./grave { Details }
 import ./graves
 import ./main { play }
@@ -69,5 +71,52 @@ test "a long name and address in the history don't run off a phone" {
     tab = clerk.open_tab("/graves/{c.id}")
     tab.resize(390, 800)
     expect not tab.overflows_horizontally(css("html"))
+  })
+}
+
+// The largest grave, with every urn place booked, and every text one word of the greatest length.
+fn crowded_grave() -> (Cemetery, Booking) {
+  word = "W".repeat(300)
+  longest = Details { ..details(word[..20], 6, 12), family: word[..60], location: word[..120] }
+  c = open_in_january(1).with_grave(longest)
+  c.sam.send(c.burying(burial_of(word[..80], level(6))))
+  for number in 1..=12 { _ = c.book(funeral_of(word[..80], urn_place(number))) }
+  for i in 0..4 { _ = c.keep(word[..79 - i], :coffin) }
+  (c, c.book(Arrangements { ..funeral_of(word[..80], level(5)), note: word }))
+}
+
+test "no screen about a funeral runs off a phone, even with the longest texts" {
+  browser_only()
+  play(() => {
+    (c, booking) = crowded_grave()
+    tab = c.sam.open_tab("/")
+    tab.resize(390, 800)
+    for path in [
+      "diary",
+      "diary/{c.id}/{booking.id}",
+      "graves/{c.id}",
+      "graves/{c.id}/funerals/{booking.id}",
+      "graves/{c.id}/funerals/{booking.id}/burial",
+      "graves/{c.id}/funeral",
+    ] {
+      tab.visit("/{path}")
+      if path.ends_with("funeral") { tab.click("Someone else, in a coffin level 0 free") }
+      expect not tab.overflows_horizontally(css("html"))
+    }
+  })
+}
+
+// With half-inch margins, this is as wide as A4 and as high as US Letter, the lesser of each.
+const sheet = (697, 960)
+
+test "the fullest digging order fits on one sheet of paper" {
+  browser_only()
+  play(() => {
+    (c, booking) = crowded_grave()
+    tab = c.sam.open_tab("/diary/{c.id}/{booking.id}")
+    tab.resize(sheet.0, sheet.1)
+    tab.set_printing(true)
+    page = tab.bounding_box(css("main"))
+    expect page.y + page.height <= F64(sheet.1) and not tab.overflows_horizontally(css("html"))
   })
 }

@@ -6,6 +6,7 @@ import ./account_screen
 import ./booking_screen
 import ./burial_screen
 import ./diary_screen
+import ./digging_order
 import ./grave_screen
 import ./home_screen
 import ./people_screen

@@ -51,7 +51,14 @@ view BookingRow(grave: ShownGrave, booking: Booking) {
           href="/graves/{grave.id}/funerals/{booking.id}/burial"
           aria-label="Record the burial of {booking.name}"
         >
-          "Record the burial"
+          "Record"
+        </a>
+        <a
+          class="button small ghost"
+          href="/diary/{grave.id}/{booking.id}"
+          aria-label="Digging order for {booking.name}"
+        >
+          "Digging order"
         </a>
         <a
           class="button small ghost"

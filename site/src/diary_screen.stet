@@ -36,19 +36,26 @@ fn columns() -> List<data_table.Column> {
     data_table.column("reference", "Plot", sortable: false),
     data_table.column("location", "Location", sortable: false, cell_class: "wrap"),
     data_table.column("place", "Place", sortable: false),
+    data_table.column("order", "For the diggers", has_data: false),
   ]
 }
 
 view Cell(row: Row, field: Str) {
   match field {
-    "date" => {
+    "date" => <div class="day">
       "{locale.weekday_name(row.date.weekday(), short: true)}, {locale.date(row.date)}"
       if row.is_overdue { " " <span class="badge warning">"Not yet recorded"</span> }
-    }
+    </div>
     "time" => "{locale.time(row.time)}"
     "name" => "{row.name}"
     "reference" => <a class="row-link" href="/graves/{row.grave_id}">{row.reference}</a>
     "location" => "{row.location}"
-    else => "{row.place}"
+    "place" => "{row.place}"
+    else => <a
+      href="/diary/{row.grave_id}/{row.booking_id}"
+      aria-label="Digging order for {row.name}"
+    >
+      "Digging order"
+    </a>
   }
 }
