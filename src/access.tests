@@ -1,13 +1,13 @@
 import calls { Seen }
 import server/access_test { Customer }
 import server/request_search
-import server/scenarios { anonymous }
+import server/scenarios { TestClient, anonymous }
 import server/two_worlds
-import ../share/ground { level, urn_place }
+import ../share/ground { PlaceNumber, level, urn_place }
 import ./account { joined, signed_in }
 import ./burials
 import ./cemetery { burial_of, details, funeral_of, open_cemetery }
-import ./funerals
+import ./funerals { Arrangements }
 import ./grave { Details }
 import ./main { play }
 import ./people { invited }
@@ -40,6 +40,7 @@ test "only staff can tell what a member's email address is" with scenarios {
     )
 
     expect bo.send(Server.requests.withdraw("a-grave", 1)) fails e and e.kind is :forbidden
+    try_to_book(bo, "a-grave")
   })
 }
 
@@ -59,6 +60,7 @@ test "another holder can't tell that a place has been kept in a grave" with scen
     expect bo.send(Server.promises.release(c.id, 3, "")) fails e and e.kind is :not_found
     expect bo.send(Server.requests.decline(c.id, 3)) fails e and e.kind is :not_found
     expect bo.send(Server.requests.withdraw(c.id, 3)) fails e and e.kind is :forbidden
+    try_to_book(bo, c.id)
   })
 }
 
@@ -74,6 +76,20 @@ const only_for_admins = """
   /_calls/people/set_disabled
   """
 
+fn funeral_in(name: Str, urn_number: PlaceNumber) -> Arrangements {
+  funeral_of(name, urn_place(urn_number), date: "2027-12-01")
+}
+
+// two_worlds can't make up these calls' arguments.
+fn try_to_book(outsider: TestClient, id: Str) {
+  for call in [
+    Server.funerals.book(id, Seen.of(3), 3, funeral_in("May", 1)),
+    Server.funerals.change(id, Seen.of(3), 3, funeral_in("May", 1)),
+  ] {
+    expect outsider.send(call) fails e and e.kind is :forbidden
+  }
+}
+
 // This is called for each of two users, on one server. If the test can't make an export work, it
 // prints a line to add here, and a release waits for that.
 fn set_up_users(name: Str) -> Customer {
@@ -85,13 +101,16 @@ fn set_up_users(name: Str) -> Customer {
   id = clerk.send(Server.graves.register(Details { ..details(name, 3, 2), family: name }))
   clerk.send(Server.holders.change(id, Seen.of(1), holder_id, ""))
   clerk.send(Server.burials.record(id, Seen.of(2), burial_of("Joe {name}", level(3))))
+  (first, second) = (funeral_in("Kit {name}", 1), funeral_in("Kit {name}", 2))
+  clerk.send(Server.funerals.book(id, Seen.of(3), none, first))
+  clerk.send(Server.funerals.change(id, Seen.of(4), 4, second))
+  clerk.send(Server.funerals.cancel(id, Seen.of(5), 4, "Put off by {name}"))
+  clerk.send(Server.funerals.book(id, Seen.of(6), none, second))
   holder.send(Server.promises.keep(id, "May {name}", "", :coffin))
   promise_id = holder.send(Server.graves.one(id)).plot.promises[0].id
   clerk.send(Server.requests.ask(id, promise_id, "For {name}"))
   holder.send(Server.requests.decline(id, holder.send(Server.graves.one(id)).requests[0].id))
   clerk.send(Server.requests.ask(id, promise_id, "Again for {name}"))
-  funeral = funeral_of("Kit {name}", urn_place(1), date: "2027-03-05")
-  clerk.send(Server.funerals.book(id, Seen.of(7), none, funeral))
 
   Customer {
     people: [holder],

@@ -3,9 +3,10 @@
 import calls { Edit, Seen }
 import time
 import server/scenarios { Reply, checkpoint, move_clock }
-import ../share/ground { Capacity, Kind, Place, Promise, day }
+import ../share/ground { Burial, Capacity, Kind, Place, Promise, day }
 import ./burials { NewBurial, Particulars }
-import ./cemetery { Cemetery, details, mail_to, open_cemetery }
+import ./cemetery { Cemetery, as_booked, details, funeral_of, mail_to, open_cemetery }
+import ./funerals { Arrangements }
 import ./grave { Details }
 import ./graves { ShownEntry }
 import ./main { play }
@@ -17,6 +18,10 @@ type Person = may | tom | ida
 type Number = Int where 1 <= it <= 3
 type PlaceCount = Int where 0 <= it <= 3
 type DaysAgo = Int where 0 <= it <= 2
+type DaysAhead = Int where -1 <= it <= 2
+type Which = Int where 1 <= it <= 2
+
+data Funeral { who: Person, kind: Kind, number: Number, days_ahead: DaysAhead, is_confirmed: Bool }
 
 type Step =
   | keep(Person, Kind)
@@ -27,6 +32,10 @@ type Step =
   | bury(who: Person, kind: Kind, number: Number, days_ago: DaysAgo, is_confirmed: Bool)
   | correct(which: Number, who: Person, days_ago: DaysAgo)
   | strike_out(which: Number)
+  | book(Funeral)
+  | rebook(which: Which, to: Funeral)
+  | cancel(which: Which)
+  | bury_booked(which: Which, kind: Kind, number: Number, days_ago: DaysAgo, is_confirmed: Bool)
   | resize(levels: PlaceCount, urn_places: PlaceCount)
   | relabel(reference: Number, location: Number)
   | next_day
@@ -36,7 +45,14 @@ type Steps = List<Step> where it.size <= 30
 type Asking = not_asked | waiting | declined
 
 // Days are counted from the one on which a scene starts.
-data Kept { who: Person, kind: Kind, since: Int, asking: Asking = :not_asked }
+data Kept {
+  who: Person,
+  kind: Kind,
+  since: Int,
+  asking: Asking = :not_asked,
+  is_booked: Bool = false,
+}
+
 data Buried { who: Person, kind: Kind, number: Int, on: Int, kept_since: Int? }
 
 data Model {
@@ -46,6 +62,7 @@ data Model {
   urn_places: Int = 2,
   kept: List<Kept> = [],
   buried: List<Buried> = [],
+  booked: List<Buried> = [],
 }
 
 fn Model.left(self, kind: Kind) -> Int {
@@ -71,6 +88,22 @@ fn Model.makes_sense(self) -> Bool {
     }
 }
 
+// It also has to make sense once every booked funeral has taken place.
+fn Model.holds_bookings(self) -> Bool {
+  later = Model { ..self, kept: @kept.filter(it => not it.is_booked), buried: @buried + @booked }
+  later.makes_sense() and @booked.count(it => it.kind is :coffin) <= 1
+}
+
+fn Model.closes_a_level(self, kind: Kind, number: Int) -> Bool {
+  kind is :coffin and number < @left(:coffin)
+}
+
+// Where the promise that a booking is for comes among those kept.
+fn Model.promise_of(self, booked: Buried) -> Size? {
+  if booked.kept_since is none { return none }
+  @kept.find_where(it => it.is_booked and it.who == booked.who and it.kind == booked.kind)
+}
+
 fn Model.position(self, who: Person) -> Size? { @kept.find_where(it => it.who == who) }
 
 // Returns none if the step has to be refused.
@@ -81,10 +114,10 @@ fn Model.after(self, step: Step, today: Int) -> Model? {
       if @position(who) is not none { return none }
       next.kept.push(Kept { who, kind, since: today })
     }
-    :release(who) => _ = next.kept.remove(try @position(who))
+    :release(who) => if next.kept.remove(try @position(who)).is_booked { return none }
     :ask(who) | :withdraw(who) | :decline(who) => {
       at = try @position(who)
-      if (@kept[at].asking is :waiting) == (step is :ask(_)) { return none }
+      if (@kept[at].asking is :waiting) == (step is :ask(_)) or @kept[at].is_booked { return none }
       next.kept[at].asking = match step {
         :ask(_) => :waiting
         :decline(_) => :declined
@@ -92,10 +125,10 @@ fn Model.after(self, step: Step, today: Int) -> Model? {
       }
     }
     :bury(who, kind, number, days_ago, is_confirmed) => {
-      if kind is :coffin and number < @left(:coffin) and not is_confirmed { return none }
+      if @closes_a_level(kind, number) and not is_confirmed { return none }
       at = @kept.find_where(it => it.who == who and it.kind == kind)
       kept_since = at.map(found => @kept[found].since)
-      if at is some(found) { _ = next.kept.remove(found) }
+      if at is some(found) and next.kept.remove(found).is_booked { return none }
       next.buried.push(Buried { who, kind, number, on: today - days_ago, kept_since })
     }
     :correct(which, who, days_ago) => {
@@ -111,23 +144,57 @@ fn Model.after(self, step: Step, today: Int) -> Model? {
         next.kept.push(Kept { who: was.who, kind: was.kind, since })
       }
     }
+    :book(Funeral { who, kind, number, days_ahead, is_confirmed }) => {
+      if days_ahead < 0 or (@closes_a_level(kind, number) and not is_confirmed) { return none }
+      at = @kept.find_where(it => it.who == who and it.kind == kind)
+      if at is some(found) {
+        if @kept[found].is_booked or @kept[found].asking is :waiting { return none }
+        next.kept[found].is_booked = true
+      }
+
+      kept_since = at.map(found => @kept[found].since)
+      next.booked.push(Buried { who, kind, number, on: today + days_ahead, kept_since })
+    }
+    :rebook(which, Funeral { who, kind, number, days_ahead, is_confirmed }) => {
+      was = try @booked.get(which - 1)
+      now = Buried { ..was, who, kind, number, on: today + days_ahead }
+      if now == was { return next }
+      if was.kept_since is not none and (who, kind) != (was.who, was.kind) { return none }
+      if now.on != was.on and days_ahead < 0 { return none }
+      if @closes_a_level(kind, number) and not is_confirmed { return none }
+      _ = next.booked.remove(which - 1)
+      next.booked.push(now)
+    }
+    :cancel(which) => {
+      if @promise_of(try @booked.get(which - 1)) is some(at) { next.kept[at].is_booked = false }
+      _ = next.booked.remove(which - 1)
+    }
+    :bury_booked(which, kind, number, days_ago, is_confirmed) => {
+      was = try @booked.get(which - 1)
+      if was.kept_since is not none and kind != was.kind { return none }
+      if @closes_a_level(kind, number) and not is_confirmed { return none }
+      if @promise_of(was) is some(at) { _ = next.kept.remove(at) }
+      _ = next.booked.remove(which - 1)
+      next.buried.push(Buried { ..was, kind, number, on: today - days_ago })
+    }
     :resize(levels, urn_places) => (next.levels, next.urn_places) = (levels, urn_places)
     :relabel(reference, location) => (next.reference, next.location) = (reference, location)
     :next_day => {}
   }
 
-  if next.makes_sense() { next } else { none }
+  if next.makes_sense() and next.holds_bookings() { next } else { none }
 }
 
 // The holder is mailed when any of this changes.
-fn Model.watched(self) -> (Int, Int, Int, List<Buried>) {
-  (@reference, @levels, @urn_places, @buried)
+fn Model.watched(self) -> (Int, Int, Int, List<Buried>, List<Buried>) {
+  (@reference, @levels, @urn_places, @buried, @booked)
 }
 
 // Sends a step as the person who has the right to it. Something that isn't there gets the id 0.
 fn send(c: Cemetery, step: Step, today: Int) -> Reply {
   shown = c.grave()
   (kept, buried, seen) = (shown.plot.promises, shown.plot.ground.burials, Seen.of(shown.revision))
+  booked = shown.plot.bookings
   (promise_id, request_id) = match step {
     :release(who) | :ask(who) | :withdraw(who) | :decline(who) => {
       id = kept.first_where(it => it.name == who.name)?.id else 0
@@ -160,6 +227,27 @@ fn send(c: Cemetery, step: Step, today: Int) -> Reply {
     :strike_out(which) => c.admin.post_call(
       Server.burials.strike_out(c.id, seen, buried.get(which - 1)?.id else 0, "A slip")
     )
+    :book(funeral) => {
+      promise = kept.first_where(it => it.name == funeral.who.name and it.kind == funeral.kind)
+      c.sam.post_call(Server.funerals.book(c.id, seen, promise?.id, arrangements(funeral, today)))
+    }
+    :rebook(which, to) => c.sam.post_call(
+      Server.funerals.change(c.id, seen, booked.get(which - 1)?.id else 0, arrangements(to, today))
+    )
+    :cancel(which) => c.sam.post_call(
+      Server.funerals.cancel(c.id, seen, booked.get(which - 1)?.id else 0, "Put off")
+    )
+    :bury_booked(which, kind, number, days_ago, is_confirmed) => {
+      booking = booked.get(which - 1)
+      c.sam.post_call(Server.burials.record(c.id, seen, NewBurial {
+        name: booking?.name else "may",
+        date: date_of(today - days_ago),
+        place: Place { kind, number },
+        promise_id: booking?.promise?.id,
+        booking_id: booking?.id else 0,
+        accepts_closing: is_confirmed,
+      }))
+    }
     :resize(levels, urn_places) => {
       resized = Details { ..shown.details, capacity: Capacity { levels, urn_places } }
       c.sam.post_call(Server.graves.amend(c.id, Edit.of(shown.details, resized)))
@@ -169,6 +257,14 @@ fn send(c: Cemetery, step: Step, today: Int) -> Reply {
       c.sam.post_call(Server.graves.amend(c.id, Edit.of(shown.details, relabeled)))
     }
     :next_day => panic("nobody sends that")
+  }
+}
+
+fn arrangements(funeral: Funeral, today: Int) -> Arrangements {
+  Arrangements {
+    ..funeral_of(funeral.who.name, Place { kind: funeral.kind, number: funeral.number }),
+    date: date_of(today + funeral.days_ahead),
+    accepts_closing: funeral.is_confirmed,
   }
 }
 
@@ -189,15 +285,8 @@ fn as_model(c: Cemetery) -> Model {
       kind: promise.kind,
       since: day_kept(entries, promise),
       asking,
+      is_booked: shown.plot.bookings.any(it => it.promise == promise),
     }
-  })
-
-  buried = shown.plot.ground.burials.map(it => Buried {
-    who: person(it.name),
-    kind: it.place.kind,
-    number: it.place.number,
-    on: time.days_between(date_of(0), it.date),
-    kept_since: it.promise.map(promise => day_kept(entries, promise)),
   })
 
   Model {
@@ -206,7 +295,18 @@ fn as_model(c: Cemetery) -> Model {
     levels: shown.details.capacity.levels,
     urn_places: shown.details.capacity.urn_places,
     kept,
-    buried,
+    buried: shown.plot.ground.burials.map(it => as_buried(entries, it)),
+    booked: shown.plot.bookings.map(it => as_buried(entries, it.burial())),
+  }
+}
+
+fn as_buried(entries: [ShownEntry], burial: Burial) -> Buried {
+  Buried {
+    who: person(burial.name),
+    kind: burial.place.kind,
+    number: burial.place.number,
+    on: time.days_between(date_of(0), burial.date),
+    kept_since: burial.promise.map(promise => day_kept(entries, promise)),
   }
 }
 
@@ -246,6 +346,11 @@ fn compare(steps: [Step]) -> (Model, Int) {
 
   // The history began with the grave's registration and its holder.
   expect c.ann.send(Server.graves.history_of(c.id)).size == 2 + changes
+
+  // Whatever the steps did, each funeral can be recorded as booked once its day has come.
+  move_clock(48h)
+  for booking in c.grave().plot.bookings { c.sam.send(c.burying(as_booked(booking))) }
+  expect as_model(c).kept == model.kept.filter(it => not it.is_booked)
   (model, changes)
 }
 
@@ -253,6 +358,36 @@ test "the server accepts and refuses the same steps as a plain model" (steps: St
     with scenarios {
   set_time_limit(5m)
   play(() => { _ = compare(steps) })
+}
+
+// Few bookings that are drawn at random get accepted, so this begins with three.
+test "it agrees with the model in a grave that has bookings, too" (steps: Steps) with scenarios {
+  set_time_limit(5m)
+  play(() => { _ = compare(three_bookings + steps) })
+}
+
+const mays = Funeral { who: :may, kind: :coffin, number: 2, days_ahead: 0, is_confirmed: true }
+
+const three_bookings: List<Step> = [
+  :keep(:may, :coffin),
+  :book(mays),
+  :book(Funeral { ..mays, who: :tom, kind: :urn, days_ahead: 1 }),
+  :book(Funeral { ..mays, who: :ida, kind: :urn, number: 1 }),
+  :next_day,
+]
+
+test "every kind of step with a booking is accepted" with scenarios {
+  play(() => {
+    (last, changes) = compare(
+      three_bookings + [
+        :rebook(which: 1, to: Funeral { ..mays, number: 3, days_ahead: -1 }),
+        :cancel(which: 1),
+        :bury_booked(which: 1, kind: :urn, number: 2, days_ago: 0, is_confirmed: false),
+      ]
+    )
+    expect changes == 7 and last.buried.map(it => it.who) == [:ida]
+    expect last.booked == [Buried { who: :may, kind: :coffin, number: 3, on: 0, kept_since: 0 }]
+  })
 }
 
 test "every kind of step is accepted, and a strike-out restores a promise beside a namesake's"

@@ -5,7 +5,9 @@ import server/scenarios { TestClient, anonymous }
 import server/two_worlds
 import ../share/ground { day, level }
 import ./burials { Particulars }
-import ./cemetery { Cemetery, burial_of, details, open_cemetery, promised_burial }
+import ./cemetery { Cemetery, burial_of, details, funeral_of, open_cemetery, promised_burial }
+import ./diary
+import ./funerals
 import ./holders
 import ./main { play }
 import ./people { invited }
@@ -21,7 +23,7 @@ fn neighbor(c: Cemetery) -> TestClient {
 }
 
 // two_worlds doesn't make up a write whose arguments have to agree, so this sends those. In each
-// scene the grave's promise has the id 3, and its burial or request has 4.
+// scene the grave's promise has the id 3, and its burial, booking or request has 4.
 fn try_to_change(outsider: TestClient, id: Text) {
   for call in [
     Server.promises.keep(id, "May", "", :coffin),
@@ -36,9 +38,14 @@ fn try_to_change(outsider: TestClient, id: Text) {
     Server.requests.withdraw(id, 4),
     Server.burials.record(id, Seen.of(4), burial_of("Joe", level(3))),
     Server.burials.strike_out(id, Seen.of(4), 4, "Why not"),
+    Server.funerals.book(id, Seen.of(4), 3, funeral_of("May", level(3), date: "2027-03-05")),
+    Server.funerals.change(id, Seen.of(4), 4, funeral_of("May", level(2), date: "2027-03-05")),
+    Server.funerals.cancel(id, Seen.of(4), 4, "Why not"),
   ] {
     expect outsider.send(call) fails e and e.kind is :forbidden
   }
+
+  expect outsider.send(Server.diary.order(id, 4)) fails e and e.kind is :forbidden
 
   may = Particulars { name: "May", date: day("2020-05-01") }
   expect outsider.send(Server.burials.correct(id, 4, Edit.of(may, may))) fails e
@@ -69,6 +76,37 @@ test "another holder can't tell that someone has been buried in a grave" {
     burying = c.burying(promised_burial(may, level(1)))
     _ = worlds.secretly(owner: c.sam, outsiders: [bo, anonymous()], () => c.sam.post_call(burying))
     try_to_change(bo, c.id)
+  })
+}
+
+test "another holder can't tell that a funeral has been booked" {
+  set_time_limit(5m)
+  two_worlds.run(play, worlds => {
+    c = open_cemetery()
+    (bo, _) = (neighbor(c), c.keep("May", :coffin))
+    booking = c.booking(funeral_of("May", level(2), date: "2027-03-05"))
+    _ = worlds.secretly(owner: c.sam, outsiders: [bo, anonymous()], () => c.sam.post_call(booking))
+    try_to_change(bo, c.id)
+  })
+}
+
+test "a former holder can't tell whether a funeral has since been moved or cancelled" {
+  set_time_limit(5m)
+  two_worlds.run(play, worlds => {
+    (c, (_, bo_id)) = (open_cemetery(), invited("bo"))
+    _ = c.keep("May", :coffin)
+    may = c.book(funeral_of("May", level(2), date: "2027-03-05"))
+    c.admin.send(c.giving_to(bo_id))
+    (moving, cancelling) =
+      (c.changing(may, funeral_of("May", level(3), date: "2027-03-06")), c.cancelling(may))
+    _ = worlds.secretly_either(
+      owner: c.sam,
+      outsiders: [c.ann, anonymous()],
+      () => c.sam.post_call(moving),
+      () => c.sam.post_call(cancelling),
+    )
+
+    try_to_change(c.ann, c.id)
   })
 }
 
