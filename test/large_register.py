@@ -1,5 +1,6 @@
 #!/usr/bin/env python3
-"""Fills the built server with a large cemetery's graves, and checks the register's answers."""
+"""Fills the built server with a large cemetery's graves, and checks the register and the diary."""
+import datetime
 import http.client
 import json
 import os
@@ -10,6 +11,7 @@ from concurrent.futures import ThreadPoolExecutor
 
 GRAVES = 10_000
 CLERKS = 8
+NEXT_WEEK = datetime.date.today() + datetime.timedelta(days=7)
 PORT = int(os.environ["PORT"])
 ADMIN = {"email": "admin@example.com", "password": "a-long-password"}
 
@@ -47,7 +49,17 @@ def register_share(cookie, first):
     for number in range(first, GRAVES, CLERKS):
         capacity = {"levels": 6, "urn_places": 12}
         details = {"reference": f"A {number}", "family": f"Family{number}x", "location": ""}
-        clerk.call("graves/register", details={**details, "capacity": capacity})
+        grave_id = clerk.call("graves/register", details={**details, "capacity": capacity})
+        if number % 2 == 0:
+            book(clerk, grave_id, number)
+
+
+def book(clerk, grave_id, number):
+    """Books level 5, which leaves four levels free. Every other booking is a day later."""
+    date = NEXT_WEEK + datetime.timedelta(days=number % 4 // 2)
+    funeral = {"name": f"Joe {number}", "date": str(date), "time": "11:00", "note": "", "accepts_closing": True}
+    entered = {**funeral, "place": {"kind": "coffin", "number": 5}}
+    clerk.call("funerals/book", id=grave_id, revision=1, promise_id=None, entered=entered)
 
 
 def check_register():
@@ -59,10 +71,17 @@ def check_register():
     listing = clerk.call("register/list", query={"sort": "-reference"})
     print(f"Listing {GRAVES} graves took {time.monotonic() - began:.2f} s.")
     assert listing["page"]["rows"][0]["reference"] == f"A {GRAVES - 1}"
-    assert listing["totals"]["free_levels"] == 6 * GRAVES
+    assert listing["totals"]["free_levels"] == (6 + 4) * GRAVES // 2
 
     found = clerk.call("register/list", query={"search": "family4321x"})
     assert [row["reference"] for row in found["page"]["rows"]] == ["A 4321"]
+
+    began = time.monotonic()
+    diary = clerk.call("diary/list", query={})
+    print(f"The diary of {diary['total']} funerals took {time.monotonic() - began:.2f} s.")
+    assert diary["total"] == GRAVES // 2
+    assert [row["reference"] for row in diary["rows"][:4]] == ["A 0", "A 4", "A 8", "A 12"]
+    assert clerk.call("diary/list", query={"page": GRAVES})["rows"][-1]["reference"] == f"A {GRAVES - 2}"
 
 
 with tempfile.TemporaryDirectory() as folder:
