@@ -156,6 +156,14 @@ pub fn Plot.with_booking(self, booking: Booking) -> Plot {
   Plot { ..self, bookings: @bookings + [booking] }.checked()
 }
 
+pub fn Plot.with_cancellation(self, booking: Booking) -> Plot {
+  claim result == @without_booking(booking.id)
+  claim if @can_record_all() { result.can_record_all() }
+
+  proof if @can_record_all() { cancelling_holds_the_rest(self, booking.id) }
+  @without_booking(booking.id)
+}
+
 pub fn Plot.without_booking(self, id: Int?) -> Plot {
   Plot { ..self, bookings: @bookings.filter(booking => some(booking.id) != id) }
 }

@@ -1,6 +1,7 @@
 // A grave's ground together with the promises and bookings that it has to honor. Each change gives
 // a new Plot, or is refused in words for the person who asked.
 part bookings
+part booking_proofs
 
 import calls
 import time
@@ -76,22 +77,23 @@ pub fn Plot.with_promise(self, promise: Promise) -> Plot {
 
   claim if succeeds { result.has_room_for_promises() and result.can_record_all() }
 
+  // It's accepted exactly when the bookings leave a place for it, beside the other promises.
+  spec has_room = @unbooked(promise.kind) < @left(promise.kind)
+  claim if succeeds { has_room }
+  claim if has_room and @can_record_all() and not @promises.has(promise) { succeeds }
+
   if @free(promise.kind) <= 0 {
     fail calls.invalid(
       "There's no {promise.kind.noun} left to promise in this grave{@counting_funerals(promise.kind)}."
     )
   }
 
-  Plot { ..self, promises: @promises + [promise] }.checked()
-}
+  after = Plot { ..self, promises: @promises + [promise] }
+  proof if @can_record_all() and not @promises.has(promise) {
+    promising_holds_bookings(self, promise, after)
+  }
 
-// A new promise is accepted exactly when the bookings leave a place for it beside the others.
-pub proof fn promise_needs_a_free_place(plot: Plot, promise: Promise) {
-  require plot.holds_bookings() and not plot.promises.has(promise)
-
-  spec has_room = plot.unbooked(promise.kind) < plot.left(promise.kind)
-  claim if has_room { plot.with_promise(promise).promises.has(promise) }
-  claim if plot.with_promise(promise) returns _ { has_room }
+  after.checked()
 }
 
 pub fn Plot.with_release(self, promise: Promise) -> Plot {
@@ -105,6 +107,7 @@ pub fn Plot.with_release(self, promise: Promise) -> Plot {
     )
   }
 
+  proof if @can_record_all() { releasing_holds_bookings(self, promise) }
   @without_promise(promise)
 }
 
@@ -155,11 +158,18 @@ fn Plot.is_as_named(self, burial: Burial) -> Bool {
 
 // Staff are warned exactly when a burial would leave no room for a promise, or stop a funeral.
 pub proof fn warning_is_exact(plot: Plot, burial: Burial) {
-  require plot.holds_bookings() and plot.is_as_named(burial)
+  require plot.holds_bookings()
 
   spec after = plot.after(burial)
   claim plot.forecast(burial).is_clear()
     == (after.has_room_for_promises() and after.holds_bookings())
+
+  other = if burial.place.kind is :coffin { Kind.urn } else { Kind.coffin }
+  rest = plot.without_booking(burial.booking_id)
+  cancelling_holds_the_rest(plot, burial.booking_id)
+  leaves_as_much(rest, after, other)
+  needs_no_more(rest, after, burial.promise, other)
+  if after.can_record_all() { bookings_leave_room(after) }
 }
 
 pub fn Plot.with_burial(self, burial: Burial) -> Plot {
@@ -167,6 +177,8 @@ pub fn Plot.with_burial(self, burial: Burial) -> Plot {
     result.ground.capacity == @ground.capacity
       and result.ground.burials == @ground.burials + [burial]
       and result.promises == @promises.filter(it => some(it) != burial.promise)
+      and result.bookings == @bookings.filter(it => some(it.id) != burial.booking_id)
+      and @is_as_named(burial)
   }
 
   claim if succeeds { result.has_room_for_promises() and result.can_record_all() }

@@ -1,7 +1,7 @@
 // What each of a grave's places is used for, as the drawings show it.
 import time
 import ./ground { Kind, Place, Promise }
-import ./plot { Plot }
+import ./plot { Plot, as_booked_is_what_is_left }
 
 pub table Use | label: Str {
   free        | "Free"
@@ -77,6 +77,7 @@ pub fn slots(plot: Plot, kind: Kind) -> List<Slot> {
   places = plot.ground.capacity.places(kind)
   drawn = places.map(place => slot_at(plot, usable, promises, place))
 
+  proof as_booked_is_what_is_left(plot, rest, kind)
   proof filter_is(rest.promises, promise => promise.kind == kind)
   prove every place in usable { places[place.number - 1] == place }
   spec kept = min(promises.size, usable.size)
@@ -95,6 +96,15 @@ pub fn slots(plot: Plot, kind: Kind) -> List<Slot> {
   prove every turn in 0..kept {
     drawn[usable[turn].number - 1]
       == Slot { place: usable[turn], use: :kept, name: promises[turn].name }
+  }
+
+  prove if plot.can_record_all() {
+    every booking in plot.bookings {
+      if booking.place.kind == kind {
+        drawn[booking.place.number - 1]
+          == Slot { place: booking.place, use: :booked, name: booking.name, date: booking.date }
+      }
+    }
   }
 
   drawn

@@ -3,6 +3,7 @@ import calls { Edit, Seen }
 import time
 import server/backend { Now, ServerZone, Staff, Tx }
 import ../share/ground { Burial, Ground, Note, PersonName, Place }
+import ../share/plot { Booking, Plot }
 import ./access
 import ./history { Event }
 import ./state { State }
@@ -159,6 +160,8 @@ pub fn check_promise_day(db: State, tx: Tx, zone: ServerZone, id: Str, burial: B
 
 // Coffins lie in the order that they were buried, so a date out of that order is a slip.
 fn check_date(ground: Ground, burial: Burial, today: time.Date) {
+  claim if is_in_order(ground, burial, today) { succeeds }
+
   if burial.date > today {
     fail calls.invalid(
       "That date is in the future. Record a burial once it has taken place.",
@@ -178,4 +181,23 @@ fn check_date(ground: Ground, burial: Burial, today: time.Date) {
       fail calls.invalid("That's after the burial of {other.name}, who lies above.", field: "date")
     }
   }
+}
+
+// It's opaque so that the proofs of the store's rules aren't slowed by it.
+spec fn is_in_order(ground: Ground, burial: Burial, today: time.Date) -> Bool {
+  opaque
+  burial.date <= today and every other in ground.burials {
+    if other.place.is_beneath(burial.place) { other.date <= burial.date }
+      and if burial.place.is_beneath(other.place) { burial.date <= other.date }
+  }
+}
+
+// Once its day has come, a booked funeral's date is accepted.
+pub proof fn booked_date_is_accepted(plot: Plot, booking: Booking, id: Int, today: time.Date) {
+  require plot.can_record_all() and plot.bookings.has(booking) and booking.date <= today
+
+  spec burial = Burial { ..booking.burial(), id }
+  claim check_date(plot.ground, burial, today) returns _
+
+  prove is_in_order(plot.ground, burial, today)
 }

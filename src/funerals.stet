@@ -6,6 +6,8 @@ import ../share/ground { Note, PersonName, Place, Promise }
 import ../share/plot { Booking }
 import ./access
 import ./burials { keeps_to_promise_day }
+import ./grave { Grave }
+import ./history { Event }
 import ./state { State }
 
 const most_days_ahead = 365
@@ -40,6 +42,8 @@ export mutation book(
     keeps_to_promise_day(old db, old tx, zone, grave_id, event)
   }
 
+  claim before State.save(_, _, _, grave, event) { is_confirmed(grave, event, entered) }
+
   saved = access.grave_to(:book_funeral, db, tx, id)
   revision.check_unchanged(saved.revision)
 
@@ -70,6 +74,8 @@ export mutation change(
   claim before State.save(_, _, grave_id, _, event) {
     keeps_to_promise_day(old db, old tx, zone, grave_id, event)
   }
+
+  claim before State.save(_, _, _, grave, event) { is_confirmed(grave, event, entered) }
 
   saved = access.grave_to(:book_funeral, db, tx, id)
   revision.check_unchanged(saved.revision)
@@ -105,8 +111,14 @@ export mutation cancel(
   }
 
   booking = saved.plot.booking(booking_id)
-  plot = saved.plot.without_booking(booking.id)
+  plot = saved.plot.with_cancellation(booking)
   db.save(edit tx, id, saved.with_plot(plot), :booking_cancelled(booking: booking, reason: reason))
+}
+
+// No funeral is booked over an empty level unless staff have confirmed that it will be lost.
+spec fn is_confirmed(grave: Grave, event: Event, entered: Arrangements) -> Bool {
+  (:booked(booking) | :booking_changed(_, booking)) = event else return false
+  grave.plot.ground.levels_closed_by(booking.place).is_empty() or entered.accepts_closing
 }
 
 fn check_notice(date: time.Date, today: time.Date) {

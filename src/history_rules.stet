@@ -127,12 +127,10 @@ fn tells_of_bookings(event: Event, was: Grave, now: Grave) -> Bool {
       and later == earlier.filter(it => it.id != former.id) + [booking]
     :booking_cancelled(booking, _) =>
       earlier.has(booking) and later == earlier.filter(it => it.id != booking.id)
-    :buried(burial, _) => if burial.booking_id is some(id) {
-      earlier.any(it => it.id == id and it.name == burial.name and it.promise == burial.promise)
-        and later == earlier.filter(it => it.id != id)
-    } else {
-      later == earlier
-    }
+    :buried(burial, _) => later == earlier.filter(it => some(it.id) != burial.booking_id)
+      and (burial.booking_id is none or earlier.any(it => {
+        burial.booking_id == it.id and it.name == burial.name and it.promise == burial.promise
+      }))
     else => later == earlier
   }
 }
