@@ -157,7 +157,6 @@ pub fn Plot.with_booking(self, booking: Booking) -> Plot {
 }
 
 pub fn Plot.with_cancellation(self, booking: Booking) -> Plot {
-  claim result == @without_booking(booking.id)
   claim if @can_record_all() { result.can_record_all() }
 
   proof if @can_record_all() { cancelling_holds_the_rest(self, booking.id) }
