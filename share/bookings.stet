@@ -115,10 +115,6 @@ pub spec fn Plot.can_record_all(self) -> Bool {
     and @unbooked(:urn) <= @left(:urn)
 }
 
-fn Plot.stopped_funeral(self) -> Booking? {
-  @bookings.first_where(booking => not @can_record(booking))
-}
-
 // Ends a refusal for lack of room, by naming any funerals that take some of it.
 fn Plot.counting_funerals(self, kind: Kind) -> Text {
   labels = @bookings.filter(booking => booking.place.kind == kind).map(booking => booking.label())
@@ -141,19 +137,23 @@ pub fn Plot.with_booking(self, booking: Booking) -> Plot {
 
   claim if succeeds { result.has_room_for_promises() and result.can_record_all() }
 
-  if @clash_with(booking) is some(other) {
-    fail calls.invalid(
-      if booking.place.kind is :coffin and other.place.kind is :coffin {
-        "A grave can have only one coffin booked, and this has {other.label()}."
-      } else {
-        "That clashes with {other.label()}."
-      }
-    )
+  @check_bookable(booking)
+  Plot { ..self, bookings: @bookings + [booking] }.checked()
+}
+
+// This only chooses a refusal's words, since `checked` has the last say.
+fn Plot.check_bookable(self, booking: Booking) {
+  for other in @bookings {
+    if booking.fits_with(other) { continue }
+    if booking.place.kind is :coffin and other.place.kind is :coffin {
+      fail calls.invalid("A grave can have only one coffin booked, and this has {other.label()}.")
+    }
+
+    fail calls.invalid("That clashes with {other.label()}.")
   }
 
-  // Its refusals are a burial's, counting the other bookings as buried.
+  // The other refusals are a burial's, counting the other bookings as buried.
   _ = @as_booked().with_burial(Burial { ..booking.burial(), booking_id: none })
-  Plot { ..self, bookings: @bookings + [booking] }.checked()
 }
 
 pub fn Plot.with_cancellation(self, booking: Booking) -> Plot {

@@ -52,9 +52,12 @@ fn Plot.checked(take self) -> Plot {
   self
 }
 
+// The loop keeps this out of the proofs of the store's rules, which it would slow past their limit.
 fn Plot.refusal(self) -> Text {
-  if @stopped_funeral() is some(booking) {
-    return "That would stop {booking.label()} from being recorded as it's booked."
+  for booking in @bookings {
+    if not @can_record(booking) {
+      return "That would stop {booking.label()} from being recorded as it's booked."
+    }
   }
 
   kind: Kind = if @free(:coffin) < 0 { :coffin } else { :urn }
@@ -137,7 +140,7 @@ pub fn Plot.forecast(self, burial: Burial) -> Forecast {
   Forecast {
     closed_levels: @ground.levels_closed_by(burial.place),
     shortfall: max(0, -after.free(burial.place.kind)),
-    stopped: after.stopped_funeral(),
+    stopped: after.bookings.first_where(booking => not after.can_record(booking)),
     after,
   }
 }
@@ -179,17 +182,16 @@ pub fn Plot.with_burial(self, burial: Burial) -> Plot {
       and result.promises == @promises.filter(it => some(it) != burial.promise)
       and result.bookings == @bookings.filter(it => some(it.id) != burial.booking_id)
       and @is_as_named(burial)
+      and @ground.is_open(burial.place)
+      and if burial.promise is some(promise) {
+        promise.name == burial.name and promise.kind == burial.place.kind
+      }
   }
 
   claim if succeeds { result.has_room_for_promises() and result.can_record_all() }
 
   claim if succeeds and ground.are_in_order(@ground.burials) {
     ground.are_in_order(result.ground.burials)
-  }
-
-  // Nobody else loses their place.
-  claim if succeeds {
-    result.honors(self, none) and result.ground.keeps_places_of(@ground)
   }
 
   if not @ground.is_open(burial.place) {
@@ -206,6 +208,14 @@ pub fn Plot.with_burial(self, burial: Burial) -> Plot {
   }
 
   @after(burial).checked()
+}
+
+// Nobody else loses their place. As a claim on with_burial, this would slow the proofs of the
+// store's rules.
+pub proof fn burial_costs_nobody_else(plot: Plot, burial: Burial) {
+  claim if plot.with_burial(burial) returns after {
+    after.honors(plot, none) and after.ground.keeps_places_of(plot.ground)
+  }
 }
 
 // A burial in an open place is accepted exactly when there's no warning, and then leaves

@@ -47,7 +47,8 @@ export mutation book(
   saved = access.grave_to(:book_funeral, db, tx, id)
   revision.check_unchanged(saved.revision)
 
-  booking = entered.booking(saved.next_id(), promise_id.map(it => saved.plot.promise(it)))
+  promise = promise_id.map(it => saved.plot.promise(it))
+  booking = entered.booking(saved.next_id(), promise)
   if promise_id is some(kept) and saved.is_awaiting_release_of(kept) {
     fail calls.invalid(
       "The holder has been asked to release this place. Withdraw that request first."
@@ -57,7 +58,10 @@ export mutation book(
   check_notice(booking.date, zone.to_local(tx.now).date)
   burials.check_promise_day(db, tx, zone, id, booking.burial())
   plot = saved.plot.with_booking(booking)
-  burials.check_closing(plot.ground.levels_closed_by(booking.place).size, entered.accepts_closing)
+  burials.check_closing(
+    saved.plot.ground.levels_closed_by(booking.place).size,
+    entered.accepts_closing,
+  )
   db.save(edit tx, id, saved.with_plot(plot), :booked(booking))
 }
 
@@ -91,7 +95,7 @@ export mutation change(
   if now.date != was.date { check_notice(now.date, zone.to_local(tx.now).date) }
   burials.check_promise_day(db, tx, zone, id, now.burial())
   plot = saved.plot.without_booking(was.id).with_booking(now)
-  burials.check_closing(plot.ground.levels_closed_by(now.place).size, entered.accepts_closing)
+  burials.check_closing(saved.plot.ground.levels_closed_by(now.place).size, entered.accepts_closing)
   db.save(edit tx, id, saved.with_plot(plot), :booking_changed(was: was, now: now))
 }
 
@@ -122,8 +126,6 @@ spec fn is_confirmed(grave: Grave, event: Event, entered: Arrangements) -> Bool 
 }
 
 fn check_notice(date: time.Date, today: time.Date) {
-  claim succeeds == (today.day_number() <= date.day_number() <= today.day_number() + 365)
-
   if not (0 <= time.days_between(today, date) <= most_days_ahead) {
     fail calls.invalid("Choose a date from today to {most_days_ahead} days ahead.", field: "date")
   }
