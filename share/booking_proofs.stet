@@ -36,7 +36,7 @@ pub proof fn bookings_leave_room(plot: Plot) {
     bookings_leave_room(plot.without_booking(booking.id))
   } else {
     nothing_booked_leaves_all(plot, :coffin)
-    nothing_booked_leaves_all(plot, :urn)
+    nothing_booked_leaves_all(plot, :urn)  // The argument is the same for both kinds.
   }
 }
 
@@ -51,11 +51,6 @@ pub proof fn nothing_booked_leaves_all(plot: Plot, kind: Kind) {
     number => plot.is_left(Place { kind, number }),
     number => plot.ground.is_open(Place { kind, number }),
   )
-  count_same(
-    plot.promises,
-    promise => promise.kind == kind and not plot.is_booked(promise),
-    promise => promise.kind == kind,
-  )
 }
 
 // What's left is what will remain once every booked funeral has taken place.
@@ -64,8 +59,6 @@ pub proof fn as_booked_is_what_is_left(plot: Plot, later: Plot, kind: Kind) {
   claim every place: Place { later.ground.is_open(place) == plot.is_left(place) }
   claim later.ground.remaining(kind) == plot.left(kind)
   claim later.promised(kind) == plot.unbooked(kind)
-
-  prove every place: Place { later.ground.is_open(place) == plot.is_left(place) }
 
   count_same(
     place_numbers,
@@ -97,12 +90,9 @@ proof fn cancelling_holds_the_rest(plot: Plot, id: Int?) {
   spec after = plot.without_booking(id)
   claim after.can_record_all()
 
-  prove every other in after.bookings { after.can_record(other) }
   if plot.bookings.first_where(it => some(it.id) == id) is some(booking) {
     cancelling_leaves_room(plot, booking, :coffin)
     cancelling_leaves_room(plot, booking, :urn)
-  } else {
-    filter_all(plot.bookings, booking => some(booking.id) != id)
   }
 }
 
@@ -120,16 +110,6 @@ proof fn cancelling_leaves_room(plot: Plot, booking: Booking, kind: Kind) {
     promise => booking.place.kind == kind and booking.promise == promise,
   )
   if booking.place.kind == kind {
-    if booking.promise is some(promise) {
-      count_same(
-        plot.promises,
-        it => booking.place.kind == kind and booking.promise == it,
-        it => it == promise,
-      )
-    } else {
-      count_range(plot.promises, it => booking.place.kind == kind and booking.promise == it)
-    }
-
     prove after.unbooked(kind) <= plot.unbooked(kind) + 1
     count_grows(
       place_numbers,
@@ -148,11 +128,6 @@ proof fn promising_holds_bookings(plot: Plot, promise: Promise, after: Plot) {
   require identical(after.ground, plot.ground) and identical(after.bookings, plot.bookings)
   claim after.can_record_all() and after.has_room_for_promises()
 
-  prove every booking in after.bookings { after.can_record(booking) }
-
-  leaves_as_much(plot, after, :coffin)
-  leaves_as_much(plot, after, :urn)
-  prove after.can_record_all()
   bookings_leave_room(after)
 }
 
@@ -164,9 +139,9 @@ proof fn releasing_holds_bookings(plot: Plot, promise: Promise) {
 
   prove every booking in after.bookings { after.can_record(booking) }
   leaves_as_much(plot, after, :coffin)
-  leaves_as_much(plot, after, :urn)
+  leaves_as_much(plot, after, :urn)  // A release takes no place of either kind.
   needs_no_more(plot, after, promise, :coffin)
-  needs_no_more(plot, after, promise, :urn)
+  needs_no_more(plot, after, promise, :urn)  // Nor does it add a promise.
 }
 
 // ## Counting

@@ -51,9 +51,7 @@ pub fn Plot.left(self, kind: Kind) -> Size {
   claim result == @left_count(kind)
 
   var count: Size = 0
-  for i, number in place_numbers {
-    invariant count == place_numbers[..i].count(it => @is_left(Place { kind, number: it }))
-
+  for number in place_numbers {
     if @is_left(Place { kind, number }) { count += 1 }
   }
 

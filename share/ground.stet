@@ -92,9 +92,7 @@ pub fn Ground.remaining(self, kind: Kind) -> Size {
   claim result == @open_count(kind)
 
   var count: Size = 0
-  for i, number in place_numbers {
-    invariant count == place_numbers[..i].count(it => @is_open(Place { kind, number: it }))
-
+  for number in place_numbers {
     if @is_open(Place { kind, number }) { count += 1 }
   }
 

@@ -198,6 +198,4 @@ pub proof fn booked_date_is_accepted(plot: Plot, booking: Booking, id: Int, toda
 
   spec burial = Burial { ..booking.burial(), id }
   claim check_date(plot.ground, burial, today) returns _
-
-  prove is_in_order(plot.ground, burial, today)
 }
