@@ -2,6 +2,7 @@ import calls { Edit }
 import tasks
 import server/scenarios { kill, start }
 import ../share/ground { level, urn_place }
+import ../share/section
 import ./burials { NewBurial, correcting }
 import ./cemetery {
   Cemetery, as_booked, burial_of, details, funeral_of, open_in_january, promised_burial, set_clock,
@@ -140,7 +141,8 @@ test "a strike-out is refused if its promise would have no room beside a booking
     c.sam.send(like.burying(burial_of("May", level(2), date: "2027-01-11")))
     still_booked = like.book(funeral_of("Joe", level(1)))
     c.admin.send(striking_out(like))
-    expect like.grave().plot.bookings == [still_booked] and like.grave().plot.free(:coffin) == 0
+    expect like.grave().plot.bookings == [still_booked]
+    expect section.slots(like.grave().plot, :coffin).map(slot => slot.use) == [:booked, :closing]
   })
 }
 
