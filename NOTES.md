@@ -2,14 +2,9 @@
 
 ## Open questions
 
-- **Can an overdue booking be changed without moving it?** For now it can: only a new date has to be
-  from today to 365 days ahead. Otherwise a misspelled name couldn't be put right on a funeral that
-  has taken place.
-- **Should lost depth be confirmed only once?** For now staff confirm it when they book, at each
-  change and again when they record. A strike-out or an amendment can open a level beneath a
-  booking, and nobody has then agreed to lose it.
-- **Does a grave whose last free place is booked need a status of its own?** For now the register
-  calls it "All promised", since it has no room and isn't full yet.
+- **Should a holder of both graves read about an overlap in the history?** For now only staff do.
+  Those words name a funeral in another grave, and a holder mustn't learn of one in anyone else's.
+  They're meant for colleagues, and either grave may change hands, so no holder is shown them.
 
 ## Rules that must always hold
 
@@ -22,6 +17,9 @@
 - Once its day has come, every booked funeral can be recorded as booked, with room left for every
   other promise.
 - Booking, changing or cancelling a funeral never costs anyone a promised place.
+- No funeral is booked or moved so that it overlaps another, unless staff were shown that one and
+  confirmed.
+- An overlap never holds up recording or cancelling a funeral.
 - Only a grave's holder names the people for whom places are kept, or declines to release one.
 - A grave's burials, size and reference never change without an email being queued for its holder,
   if it has one.
@@ -41,8 +39,8 @@
   places, release them, and may decline a request for a release.
 - **Staff** see every grave. They register and amend graves, name the holder of a grave that has no
   holder and no promises, book, change and cancel funerals, record and correct burials, ask
-  holders for releases, and invite and disable holders. Only they see the diary and the digging
-  orders.
+  holders for releases, and invite and disable holders. Only they see the diary, the digging
+  orders and anything about an overlap.
 - **An admin** is staff who may also transfer a grave, strike out a burial and give roles.
 - Someone on the staff may hold their own family's grave, if a colleague names them.
 - Only the holder, signed in as themselves, records a release. None is taken on paper, so a holder
@@ -65,6 +63,8 @@
   by "(another account)".
 - The register's totals count only free places, which aren't closed off, promised, booked or beneath
   a booked coffin. A booked promise still counts among the places promised.
+- A grave that isn't full and has no free place has the status "All promised or booked", unless a
+  request is waiting for its holder.
 - While someone holds a grave, their invitation can be sent again, but not deleted or put in another
   name. A disabled account can't be given a grave.
 
@@ -107,9 +107,11 @@
 
 ### Funerals
 - A funeral is booked for a promised person or someone else, with a place, a date, a time and an
-  optional note. The date is from today to 365 days ahead, at the cemetery.
+  optional note. The date is from today to 365 days ahead, at the cemetery. An overdue booking
+  may keep its date when it's changed.
 - A booking has a burial's warnings and refusals, counting the grave's other bookings as buried. A
-  grave may have one coffin booked, and several urns. Two funerals may be at the same time.
+  grave may have one coffin booked, and several urns.
+- Staff confirm lost depth when they book, at each change and again when they record.
 - Staff may change the date, time, place, note or an unpromised name, or cancel with a reason. An
   unpromised funeral may move between a coffin level and an urn place. A change that changes nothing
   has no entry in the history.
@@ -128,6 +130,20 @@
 - The diary has every booking, in order of date, time and then plot. One whose day has passed is
   marked "Not yet recorded".
 - A digging order prints on one page. For a coffin, it gives the nearest burial beneath.
+
+### Funerals that overlap
+- Two booked funerals overlap if they're in different graves, on the same date, and less than 60
+  minutes apart. An overdue one counts, and a recorded or cancelled one doesn't.
+- When staff book a funeral that would overlap, or change its date or time so that it would, the form
+  lists the others by name, plot and time, in the diary's order. It's refused unless they confirm
+  that all can be attended. No other change needs that.
+- If it would overlap one that they weren't shown, it's stopped and they're asked to look again. So
+  it is if one that they were shown has since been given another name, plot reference or time. One
+  that no longer overlaps stops nothing.
+- The form's confirmation is cleared whenever its date, its time or its list changes.
+- The history's entry goes on to give each confirmed funeral that it overlapped when it was saved,
+  and that stays as written. The other grave gets no entry, and no email tells of an overlap.
+- The diary marks a row "Overlaps" for as long as it does, whether or not anyone confirmed it.
 
 ### Email to a holder
 - A holder is emailed when a release is asked for, when they take over a grave with a request
