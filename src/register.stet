@@ -15,7 +15,7 @@ import ./state { State }
 pub table Status | label: Str {
   release_asked  | "Awaiting holder"
   has_room       | "Has room"
-  all_promised   | "All promised"
+  all_promised   | "All promised or booked"
   full           | "Full"
 }
 

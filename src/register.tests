@@ -1,3 +1,4 @@
+import calls { Edit }
 import test_tabs { css }
 import server/scenarios { becomes_true }
 import ../share/ground { level, urn_place }
@@ -86,6 +87,21 @@ test "staff see each grave's free places and the totals, and can search" with te
     tab.type(css("input[type=search]"), "marsh")
     expect becomes_true(5s, () => tab.texts(css("tbody a")) == ["A 1"])
     expect tab.is_visible("Zoë Marsh")
+  })
+}
+
+test "a grave with no free place is called all promised or booked, and found by that status"
+    with test_tabs {
+  play(() => {
+    c = open_in_january(2, urn_places: 2).with_grave(details("B 2", 2, 2))
+    _ = c.book(funeral_of("Joe Stranger", level(2)))
+    _ = c.sam.send(Server.graves.amend(c.id, Edit.of(c.grave().details, details("B 2", 2, 0))))
+    _ = c.keep("Tom", :coffin)
+    tab = c.sam.open_tab("/")
+    expect tab.texts(css("tbody .badge")) == ["Has room", "All promised or booked"]
+    tab.click("Filter by Status")
+    tab.click("All promised or booked")
+    expect becomes_true(5s, () => tab.texts(css("tbody a")) == ["B 2"])
   })
 }
 
