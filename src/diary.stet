@@ -9,6 +9,7 @@ import ../share/ground { Burial }
 import ../share/plot { Booking, Plot }
 import ./access { Visible }
 import ./grave { Details }
+import ./overlap { Appointment }
 import ./state { State }
 
 // `is_overdue` says that its day has passed, at the cemetery.
@@ -22,6 +23,7 @@ pub data Row {
   location: Text,
   place: Text,
   is_overdue: Bool,
+  overlaps: Bool = false,
 }
 
 pub Row is fields.Fields
@@ -39,7 +41,22 @@ export query list(
     .flat_map(seen => seen.grave.plot.bookings.map(it => row_for(seen, it, today)))
   text_order.sort_by(edit rows, row => row.reference)
   rows.sort_by(row => (row.date, row.time))  // Rows that tie stay in the order of their plots.
+  for i in 0..rows.size { rows[i].overlaps = has_overlap(rows, i) }
   query.page_of(rows)
+}
+
+// The rows are in order of time, so only the nearest from another grave, on each side, need
+// testing.
+fn has_overlap(rows: [Row], at: Size) -> Bool {
+  row = rows[at]
+  earlier = rows[..at].last_where(it => it.grave_id != row.grave_id)
+  later = rows[at + 1..].first_where(it => it.grave_id != row.grave_id)
+  (earlier is some(other) and row.appointment().overlaps(other.appointment()))
+    or (later is some(other) and row.appointment().overlaps(other.appointment()))
+}
+
+fn Row.appointment(self) -> Appointment {
+  Appointment { grave_id: @grave_id, date: @date, time: @time }
 }
 
 fn row_for(seen: Visible, booking: Booking, today: time.Date) -> Row {

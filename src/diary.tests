@@ -59,6 +59,19 @@ test "a booking leaves the diary when it's recorded or cancelled" {
   })
 }
 
+test "a row is marked if another grave's funeral is near it, even with its own grave's between" {
+  play(() => {
+    c = open_in_january(0, urn_places: 4)
+    for i, at in ["10:00", "10:20", "10:40", "12:00"] {
+      _ = c.book(funeral_of("Kit", urn_place(i + 1), at: at))
+    }
+
+    expect rows(c).all(row => not row.overlaps)
+    _ = c.with_grave(details("B 2", 2, 0)).book(funeral_of("Joe", level(2)))
+    expect rows(c).map(row => row.overlaps) == [false, true, true, true, false]
+  })
+}
+
 // ## Through the page
 
 test "each row of the diary has the funeral's details, and leads to its grave" with test_tabs {
@@ -74,9 +87,24 @@ test "each row of the diary has the funeral's details, and leads to its grave" w
       "Level 3",
     ]
     expect tab.texts(css(".row-link")) == ["D 1", "C 1", "B 2", "B 10"]
-    expect tab.count(css("tbody .badge")) == 1
+    expect tab.texts(css("tbody .badge")) == ["Not yet recorded", "Overlaps", "Overlaps"]
     tab.click("B 2")
     expect tab.is_visible("January 15, 2027 at 11:00 AM, in urn place 3")
+  })
+}
+
+test "two funerals that overlap are both marked, though they fall on two pages" with test_tabs {
+  play(() => {
+    c = busy_week()
+    for i in 0..7 {
+      _ = c.with_grave(details("E {i}", 1, 0))
+        .book(funeral_of("Tom", level(1), date: "2027-01-14", at: "1{i}:00"))
+    }
+
+    tab = c.sam.open_tab("/diary?page_size=10")
+    expect tab.texts(css("tbody td:nth-child(2)"))[8..] == ["9:30 AM", "11:00 AM Overlaps"]
+    tab.click("Next page")
+    expect tab.texts(css("tbody td:nth-child(2)")) == ["11:00 AM Overlaps"]
   })
 }
 

@@ -46,7 +46,10 @@ view Cell(row: Row, field: Str) {
       "{locale.weekday_name(row.date.weekday(), short: true)}, {locale.date(row.date)}"
       if row.is_overdue { " " <span class="badge warning">"Not yet recorded"</span> }
     </div>
-    "time" => "{locale.time(row.time)}"
+    "time" => <div class="day">
+      "{locale.time(row.time)}"
+      if row.overlaps { " " <span class="badge warning">"Overlaps"</span> }
+    </div>
     "name" => "{row.name}"
     "reference" => <a class="row-link" href="/graves/{row.grave_id}">{row.reference}</a>
     "location" => "{row.location}"

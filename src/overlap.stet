@@ -1,0 +1,12 @@
+// When two funerals overlap. The cemetery has one team to attend them all.
+import time
+
+const least_gap = 60m
+
+// Where and when a booked funeral needs the team.
+pub data Appointment { grave_id: Str, date: time.Date, time: time.TimeOfDay }
+
+pub fn Appointment.overlaps(self, other: Appointment) -> Bool {
+  gap_ms = (@time.ms_since_midnight() - other.time.ms_since_midnight()).abs()
+  @grave_id != other.grave_id and @date == other.date and gap_ms < least_gap.ms()
+}
