@@ -1,6 +1,7 @@
 // Who may see and do what. Queries and mutations get their graves from here, and don't test the
 // user themselves.
 import calls
+import time
 import server/backend { Staff, Tx, User }
 import server/private_rows { Reader }
 import ./grave { Grave }
@@ -68,6 +69,11 @@ pub fn all_graves(db: State, staff: Staff) -> List<Visible> {
 
   caller = of_staff(staff)
   db.graves.all().keys().map(id => visible(db, caller, id))
+}
+
+pub fn graves_with_funeral_on(db: State, staff: Staff, date: time.Date) -> List<Visible> {
+  caller = of_staff(staff)
+  db.graves.all_with_key(it => it.funeral_date, date).keys().map(id => visible(db, caller, id))
 }
 
 // ## Changing a grave

@@ -2,7 +2,7 @@
 import calls { ExportCall, Seen }
 import time
 import server/scenarios { Checkpoint, OutgoingCall, TestClient, checkpoint, move_clock, wait }
-import ../share/ground { Capacity, Kind, Place, Promise, day }
+import ../share/ground { Capacity, Kind, Place, Promise, day, level }
 import ../share/plot { Booking }
 import ./account { signed_in }
 import ./burials { NewBurial }
@@ -68,6 +68,17 @@ pub fn Cemetery.with_grave(self, grave: Details) -> Cemetery {
   other = Cemetery { ..self, id: @sam.send(Server.graves.register(grave)) }
   @sam.send(other.giving_to(@ann_id))
   other
+}
+
+// Three graves that Ann holds, each with two levels and two urn places. Pat is on the staff too.
+pub data Graves { a1: Cemetery, b2: Cemetery, c1: Cemetery, pat: TestClient, joe: Booking }
+
+// The scenes about overlaps begin with Joe Stranger booked in B 2, on 15 January at 11:00.
+pub fn joe_at_eleven() -> Graves {
+  a1 = open_in_january(2, urn_places: 2)
+  (b2, c1) = (a1.with_grave(details("B 2", 2, 2)), a1.with_grave(details("C 1", 2, 2)))
+  joe = b2.book(funeral_of("Joe Stranger", level(2)))
+  Graves { a1, b2, c1, pat: invited("pat", :staff).0, joe }
 }
 
 pub fn Cemetery.promise_to(self, name: Str) -> Promise {

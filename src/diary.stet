@@ -1,4 +1,4 @@
-// The staff's diary of every booked funeral, and the digging order for each.
+// The staff's diary of every booked funeral, which of them overlap, and the digging order for each.
 import calls
 import fields
 import time
@@ -9,7 +9,7 @@ import ../share/ground { Burial }
 import ../share/plot { Booking, Plot }
 import ./access { Visible }
 import ./grave { Details }
-import ./overlap { Appointment }
+import ./overlap { Appointment, Overlap }
 import ./state { State }
 
 // `is_overdue` says that its day has passed, at the cemetery.
@@ -70,6 +70,47 @@ fn row_for(seen: Visible, booking: Booking, today: time.Date) -> Row {
     location: seen.grave.location,
     place: booking.place.title(),
     is_overdue: booking.date < today,
+  }
+}
+
+// For the booking form, which asks about nothing until it has a date and a time.
+export query overlaps_at(
+  staff: Staff,
+  db: State,
+  id: Text,
+  start: (time.Date, time.TimeOfDay)?,
+) -> List<Overlap> {
+  (date, at) = start else return []
+  overlapping(db, staff, Appointment { grave_id: id, date, time: at })
+}
+
+// The funerals that this one would overlap, in the diary's order.
+pub fn overlapping(db: State, staff: Staff, wanted: Appointment) -> List<Overlap> {
+  var found = List<Overlap>()
+  for seen in access.graves_with_funeral_on(db, staff, wanted.date) {
+    for booking in seen.grave.plot.bookings {
+      if wanted.overlaps(Appointment {
+        grave_id: seen.id,
+        date: booking.date,
+        time: booking.time,
+      }) {
+        found.push(overlap_with(seen, booking))
+      }
+    }
+  }
+
+  found.sort_by(it => (it.time, text_order.sort_key(it.reference)))
+  found
+}
+
+fn overlap_with(seen: Visible, booking: Booking) -> Overlap {
+  Overlap {
+    grave_id: seen.id,
+    booking_id: booking.id,
+    name: booking.name,
+    reference: seen.grave.reference,
+    date: booking.date,
+    time: booking.time,
   }
 }
 

@@ -1,5 +1,7 @@
 // When two funerals overlap. The cemetery has one team to attend them all.
 import time
+import ../share/ground { PersonName }
+import ./grave { Reference }
 
 const least_gap = 60m
 
@@ -9,4 +11,14 @@ pub data Appointment { grave_id: Str, date: time.Date, time: time.TimeOfDay }
 pub fn Appointment.overlaps(self, other: Appointment) -> Bool {
   gap_ms = (@time.ms_since_midnight() - other.time.ms_since_midnight()).abs()
   @grave_id != other.grave_id and @date == other.date and gap_ms < least_gap.ms()
+}
+
+// A funeral that another overlaps, as staff are shown it.
+pub data Overlap {
+  grave_id: Text,
+  booking_id: Int,
+  name: PersonName,
+  reference: Reference,
+  date: time.Date,
+  time: time.TimeOfDay,
 }

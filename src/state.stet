@@ -4,6 +4,7 @@
 part state_rules
 part history_rules
 
+import time
 import server/members
 import server/private_rows { Private }
 import server/saved_state { Tx }
@@ -38,7 +39,7 @@ pub State is store.Tables
 
 pub fn State.empty() -> State { State {} }
 
-pub data GraveIndexes { reference: store.Index<Text> }
+pub data GraveIndexes { reference: store.Index<Text>, funeral_date: store.Index<time.Date> }
 
 // A rule keeps new references unique. With `add_unique`, the server wouldn't start if an earlier
 // build had saved two that now count as the same.
@@ -46,6 +47,9 @@ pub GraveIndexes is store.Indexes<Text, Private<Grave>> {
   fn add_keys(edit self, _id: Text, row: Private<Grave>) {
     key = grave.reference_key(row.read_for_index(@reference).reference)
     @reference.add(key)
+    for booking in row.read_for_index(@funeral_date).plot.bookings {
+      @funeral_date.add(booking.date)
+    }
   }
 }
 

@@ -6,6 +6,7 @@ import widgets/toasts
 import ../../share/ground { Note, PersonName }
 import ../../share/plot { Booking, Plot }
 import ../../src/burials
+import ../../src/diary
 import ../../src/funerals { Arrangements }
 import ../../src/graves { ShownGrave }
 import ./booking_list { NoLongerBooked, when }
@@ -13,6 +14,7 @@ import ./burial_plan { PlanChoices, PlanFields, burial_plan }
 import ./drawing { Drawing }
 import ./form_parts { Buttons, NoteField }
 import ./layout { Field, Shell }
+import ./overlap_warning { OverlapWarning }
 
 view BookScreen(id: Text) at "/graves/{id}/funeral" in Shell {
   live today = await Server.burials.today()
@@ -53,6 +55,13 @@ view ChangeScreen(id: Text, booking_id: Int) at "/graves/{id}/funerals/{booking_
 view BookingForm(grave: ShownGrave, booking: Booking?, today: time.Date) {
   live decision = calls.deciding_on(grave.revision)
   live plan = burial_plan(grave.plot, booking, today, :book)
+
+  var typed_date: time.Date? = none
+  var typed_time: time.TimeOfDay? = none
+
+  live start = new_start(booking, @typed_date, @typed_time)
+  live found = Server.diary.overlaps_at(grave.id, @start)
+  live overlaps = @found else []
 
   fn save(
     name: PersonName,
@@ -97,9 +106,24 @@ view BookingForm(grave: ShownGrave, booking: Booking?, today: time.Date) {
             fixed_name={@plan.promise?.name}
           />
           <div class="pair">
-            <Field label="Date" name="date" type="date" value={booking?.date} required/>
-            <Field label="Time" name="at" type="time" value={booking?.time} required/>
+            <Field
+              label="Date"
+              name="date"
+              type="date"
+              value={booking?.date}
+              on.input={@typed_date = value}
+              required
+            />
+            <Field
+              label="Time"
+              name="at"
+              type="time"
+              value={booking?.time}
+              on.input={@typed_time = value}
+              required
+            />
           </div>
+          if not @overlaps.is_empty() { <OverlapWarning overlaps={@overlaps}/> }
           <NoteField
             label="A note (optional). The holder and the diggers will read this."
             name="note"
@@ -119,4 +143,14 @@ view BookingForm(grave: ShownGrave, booking: Booking?, today: time.Date) {
 // A plot to draw, even if the booking would be refused.
 fn with_trial(plot: Plot, trial: Booking) -> Plot {
   Plot { ..plot, bookings: plot.without_booking(trial.id).bookings + [trial] }
+}
+
+// The date and time that the form has, or none if one is missing or the booking has both already.
+fn new_start(
+  booking: Booking?,
+  date: time.Date?,
+  at: time.TimeOfDay?,
+) -> (time.Date, time.TimeOfDay)? {
+  start = (try (date else booking?.date), try (at else booking?.time))
+  if booking is some(was) and start == (was.date, was.time) { none } else { start }
 }
