@@ -1,4 +1,5 @@
 import calls { Seen }
+import extra/data_table { Query }
 import server/access_test { Customer }
 import server/request_search
 import server/scenarios { TestClient, anonymous }
@@ -7,6 +8,7 @@ import ../share/ground { PlaceNumber, level, urn_place }
 import ./account { joined, signed_in }
 import ./burials
 import ./cemetery { burial_of, details, funeral_of, open_cemetery }
+import ./diary
 import ./funerals { Arrangements }
 import ./grave { Details }
 import ./main { play }
@@ -20,7 +22,7 @@ import ./requests
 // each export by itself.
 test "each route keeps users apart" with scenarios {
   set_time_limit(5m)
-  access_test.run(play, set_up_users, [
+  access_test.run(play, name => set_up_users(name, leaves_booking: true), [
     :shared("/_calls/account/join"),
     :shared("/_calls/reset/*"),
   ])
@@ -67,7 +69,9 @@ test "another holder can't tell that a place has been kept in a grave" with scen
 test "no request breaks a rule, or makes the server panic" (seed: request_search.Seed)
     with scenarios {
   set_time_limit(10m)
-  request_search.run(play, seed, set_up_users)
+
+  // The search replays the set-up's bookings, which would overlap one that it had left.
+  request_search.run(play, seed, name => set_up_users(name, leaves_booking: false))
 }
 
 // List what a lower role may use after `except`, so that a route that's added later is refused too.
@@ -76,8 +80,8 @@ const only_for_admins = """
   /_calls/people/set_disabled
   """
 
-fn funeral_in(name: Str, urn_number: PlaceNumber) -> Arrangements {
-  funeral_of(name, urn_place(urn_number), date: "2027-12-01")
+fn funeral_in(name: Str, urn_number: PlaceNumber, hour: Int = 11) -> Arrangements {
+  funeral_of(name, urn_place(urn_number), date: "2027-12-01", at: "{hour}:00")
 }
 
 // two_worlds can't make up these calls' arguments.
@@ -92,7 +96,7 @@ fn try_to_book(outsider: TestClient, id: Str) {
 
 // This is called for each of two users, on one server. If the test can't make an export work, it
 // prints a line to add here, and a release waits for that.
-fn set_up_users(name: Str) -> Customer {
+fn set_up_users(name: Str, leaves_booking: Bool) -> Customer {
   ((holder, holder_id), signed_out, admin) =
     (invited(name), joined("old-{name}"), signed_in("admin"))
   expect signed_out.post("/_calls/sign_out", "").status() == 204
@@ -101,7 +105,12 @@ fn set_up_users(name: Str) -> Customer {
   id = clerk.send(Server.graves.register(Details { ..details(name, 3, 2), family: name }))
   clerk.send(Server.holders.change(id, Seen.of(1), holder_id, ""))
   clerk.send(Server.burials.record(id, Seen.of(2), burial_of("Joe {name}", level(3))))
-  (first, second) = (funeral_in("Kit {name}", 1), funeral_in("Kit {name}", 2))
+
+  // Both users have to send the same kinds of request, so their funerals can't overlap.
+  hour = 11 + clerk.send(Server.diary.list(Query {})).total
+  (first, second) =
+    (funeral_in("Kit {name}", 1, hour: hour), funeral_in("Kit {name}", 2, hour: hour))
+  _ = clerk.send(Server.diary.overlaps_at(id, (first.date, first.time)))
   clerk.send(Server.funerals.book(id, Seen.of(3), none, first))
   clerk.send(Server.funerals.change(id, Seen.of(4), 4, second))
   clerk.send(Server.funerals.cancel(id, Seen.of(5), 4, "Put off by {name}"))
@@ -111,6 +120,9 @@ fn set_up_users(name: Str) -> Customer {
   clerk.send(Server.requests.ask(id, promise_id, "For {name}"))
   holder.send(Server.requests.decline(id, holder.send(Server.graves.one(id)).requests[0].id))
   clerk.send(Server.requests.ask(id, promise_id, "Again for {name}"))
+  if not leaves_booking {
+    clerk.send(Server.funerals.cancel(id, Seen.of(11), 7, "Put off again"))
+  }
 
   Customer {
     people: [holder],

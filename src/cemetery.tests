@@ -6,6 +6,7 @@ import ../share/ground { Capacity, Kind, Place, Promise, day, level }
 import ../share/plot { Booking }
 import ./account { signed_in }
 import ./burials { NewBurial }
+import ./diary
 import ./funerals { Arrangements }
 import ./grave { Details }
 import ./graves { ShownGrave }
@@ -100,6 +101,12 @@ pub fn Cemetery.booking(self, funeral: Arrangements) -> ExportCall<()> {
   grave = @grave()
   promise_id = grave.plot.promises.first_where(it => it.name == funeral.name)?.id
   Server.funerals.book(@id, Seen.of(grave.revision), promise_id, funeral)
+}
+
+// Has Sam look at what this funeral would overlap just now, and confirm it.
+pub fn Cemetery.confirmed(self, funeral: Arrangements) -> Arrangements {
+  shown_overlaps = @sam.send(Server.diary.overlaps_at(@id, (funeral.date, funeral.time)))
+  Arrangements { ..funeral, shown_overlaps, accepts_overlaps: true }
 }
 
 // Has Sam book a funeral.

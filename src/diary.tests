@@ -14,7 +14,8 @@ with scenarios
 fn busy_week() -> Cemetery {
   c = open_in_january(1)
   _ = c.with_grave(details("B 10", 2, 0)).book(funeral_of("Joe", level(2)))
-  _ = c.with_grave(details("B 2", 0, 3)).book(funeral_of("Kit", urn_place(3)))
+  b2 = c.with_grave(details("B 2", 0, 3))
+  _ = b2.book(b2.confirmed(funeral_of("Kit", urn_place(3))))
   _ = c.with_grave(details("C 1", 1, 0)).book(funeral_of("Lou", level(1), at: "09:30"))
   _ = c.with_grave(Details { ..details("D 1", 3, 0), location: "North terrace" })
     .book(funeral_of("Ida", level(3), date: "2027-01-12"))
@@ -67,7 +68,8 @@ test "a row is marked if another grave's funeral is near it, even with its own g
     }
 
     expect rows(c).all(row => not row.overlaps)
-    _ = c.with_grave(details("B 2", 2, 0)).book(funeral_of("Joe", level(2)))
+    b2 = c.with_grave(details("B 2", 2, 0))
+    _ = b2.book(b2.confirmed(funeral_of("Joe", level(2))))
     expect rows(c).map(row => row.overlaps) == [false, true, true, true, false]
   })
 }

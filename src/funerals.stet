@@ -6,14 +6,16 @@ import ../share/ground { Note, PersonName, Place, Promise }
 import ../share/plot { Booking }
 import ./access
 import ./burials { keeps_to_promise_day }
+import ./diary
 import ./grave { Grave }
 import ./history { Event }
+import ./overlap { Appointment, Overlap }
 import ./state { State }
 
 const most_days_ahead = 365
 
 // `accepts_closing` says that staff have been warned of the empty levels that the burial will
-// close.
+// close. `accepts_overlaps` says that they can attend this funeral and those in `shown_overlaps`.
 pub data Arrangements {
   name: PersonName,
   date: time.Date,
@@ -21,6 +23,8 @@ pub data Arrangements {
   place: Place,
   note: Note,
   accepts_closing: Bool,
+  shown_overlaps: List<Overlap> = [],
+  accepts_overlaps: Bool = false,
 }
 
 fn Arrangements.booking(self, id: Int, promise: Promise?) -> Booking {
@@ -29,7 +33,7 @@ fn Arrangements.booking(self, id: Int, promise: Promise?) -> Booking {
 
 // `promise_id` is the promise that the burial will fulfill, if there is one.
 export mutation book(
-  _: Staff,
+  staff: Staff,
   edit db: State,
   edit tx: Tx,
   zone: ServerZone,
@@ -62,11 +66,12 @@ export mutation book(
     saved.plot.ground.levels_closed_by(booking.place).size,
     entered.accepts_closing,
   )
+  check_overlaps(db, staff, id, entered)
   db.save(edit tx, id, saved.with_plot(plot), :booked(booking))
 }
 
 export mutation change(
-  _: Staff,
+  staff: Staff,
   edit db: State,
   edit tx: Tx,
   zone: ServerZone,
@@ -96,6 +101,7 @@ export mutation change(
   burials.check_promise_day(db, tx, zone, id, now.burial())
   plot = saved.plot.without_booking(was.id).with_booking(now)
   burials.check_closing(saved.plot.ground.levels_closed_by(now.place).size, entered.accepts_closing)
+  if (now.date, now.time) != (was.date, was.time) { check_overlaps(db, staff, id, entered) }
   db.save(edit tx, id, saved.with_plot(plot), :booking_changed(was: was, now: now))
 }
 
@@ -123,6 +129,28 @@ export mutation cancel(
 spec fn is_confirmed(grave: Grave, event: Event, entered: Arrangements) -> Bool {
   (:booked(booking) | :booking_changed(_, booking)) = event else return false
   grave.plot.ground.levels_closed_by(booking.place).is_empty() or entered.accepts_closing
+}
+
+// A funeral that was shown and no longer overlaps is no reason to stop.
+fn check_overlaps(db: State, staff: Staff, id: Str, entered: Arrangements) {
+  overlaps = diary.overlapping(db, staff, Appointment {
+    grave_id: id,
+    date: entered.date,
+    time: entered.time,
+  })
+
+  if not overlaps.all(other => entered.shown_overlaps.has(other)) {
+    fail calls.invalid(
+      "This would overlap a funeral that you hadn't been shown. Please look again."
+    )
+  }
+
+  if not overlaps.is_empty() and not entered.accepts_overlaps {
+    fail calls.invalid(
+      "Choose another time, or confirm that we can attend them all.",
+      field: "accepts_overlaps",
+    )
+  }
 }
 
 fn check_notice(date: time.Date, today: time.Date) {

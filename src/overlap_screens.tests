@@ -1,6 +1,6 @@
 // What staff see of funerals that overlap.
 import test_tabs { BrowserTab, css }
-import server/scenarios { becomes_true }
+import server/scenarios { becomes_true, wait }
 import ../share/ground { level, urn_place }
 import ./cemetery { Cemetery, funeral_of, joe_at_eleven }
 import ./main { play }
@@ -67,12 +67,106 @@ test "the form lists the others by time and then plot, and follows a colleague's
 test "the form that changes a booking warns only once its date or time is changed" {
   play(() => {
     g = joe_at_eleven()
-    may = g.a1.book(funeral_of("May", level(2), at: "11:30"))
+    may = g.a1.book(g.a1.confirmed(funeral_of("May", level(2), at: "11:30")))
     tab = g.a1.sam.open_tab("/graves/{g.a1.id}/funerals/{may.id}")
     expect listed(tab).is_empty()
     tab.type("Time", "11:45")
     expect listed(tab) == [joes]
     tab.type("Time", "11:30")
     expect listed(tab).is_empty()
+  })
+}
+
+test "a reload brings back the time that was typed, and its warning" {
+  play(() => {
+    g = joe_at_eleven()
+    may = g.a1.book(funeral_of("May", level(2), at: "09:00"))
+    tab = g.a1.sam.open_tab("/graves/{g.a1.id}/funerals/{may.id}")
+    for at in ["14:00", "11:30"] { tab.type("Time", at) }
+    tab.reload()
+    expect tab.value("Time") == "11:30" and listed(tab) == [joes]
+  })
+}
+
+// ## Confirming
+
+const tick = "We can attend them all"
+
+test "a booking that overlaps is refused until staff confirm, and again when they move it" {
+  play(() => {
+    c = joe_at_eleven().a1
+    tab = form_for_may(c, "11:30")
+    expect listed(tab) == [joes]
+    tab.click("Book this funeral")
+    expect tab.has_text(css("form"), "Choose another time, or confirm that we can attend them all.")
+    expect c.grave().plot.bookings.is_empty()
+    tab.click(tick)
+    tab.click("Book this funeral")
+
+    tab.click("Change the funeral of May")
+    tab.type(css("textarea"), "Wicker coffin")
+    tab.click("Save the booking")
+    tab.click("Change the funeral of May")
+    tab.type("Time", "11:45")
+    tab.click("Save the booking")
+    expect tab.has_text(css("form"), "confirm that we can attend them all.")
+    tab.click(tick)
+    tab.click("Save the booking")
+    expect tab.texts(css(".bookings :is(small, q)"))
+      == ["January 15, 2027 at 11:45 AM, in level 2", "Wicker coffin"]
+  })
+}
+
+test "staff who are refused can choose another time instead" {
+  play(() => {
+    tab = form_for_may(joe_at_eleven().a1, "11:30")
+    tab.click("Book this funeral")
+    tab.type("Time", "12:00")
+    tab.click("Book this funeral")
+    expect tab.is_visible("January 15, 2027 at 12:00 PM, in level 2")
+  })
+}
+
+test "a booking that a colleague's overtakes is stopped, until staff confirm both funerals" {
+  play(() => {
+    g = joe_at_eleven()
+    (tab, grave) = (form_for_may(g.a1, "11:30"), g.a1.grave())
+    tab.click(tick)
+    tab.set_network(:late_request(1500ms))
+    tab.click("Book this funeral")
+    g.pat.send(g.c1.booking(funeral_of("Kit", level(2), at: "12:15")))
+    tab.set_network(:ok)
+    expect becomes_true(15s, () => tab.has_text(css("form"), "Please look again."))
+    expect g.a1.grave() == grave
+    expect listed(tab) == [joes, "Kit (C 1, 12:15 PM)"] and not tab.is_checked(tick)
+
+    tab.click(tick)
+    tab.click("Book this funeral")
+    expect tab.is_visible("January 15, 2027 at 11:30 AM, in level 2")
+  })
+}
+
+test "a tick doesn't carry over to another time or a longer list, however the form comes back" {
+  play(() => {
+    g = joe_at_eleven()
+    may = g.a1.book(funeral_of("May", level(2), at: "09:00"))
+    tab = g.a1.sam.open_tab("/graves/{g.a1.id}/funerals/{may.id}")
+    tab.type("Time", "11:30")
+    tab.click(tick)
+    tab.type("Time", "11:45")
+    expect not tab.is_checked(tick)
+    tab.click(tick)
+    tab.type("Their full name", "May Hale")
+    wait(15s)
+    expect tab.is_checked(tick)
+
+    way = each("stay", "reload", "back")
+    if way == "back" { tab.click("Diary") }
+    g.pat.send(g.c1.booking(funeral_of("Kit", level(2), at: "12:15")))
+    if way == "back" { tab.back() }
+    if way == "reload" { tab.reload() }
+    wait(15s)
+    if way != "stay" { tab.type("Time", "11:45") }  // A form that was ticked isn't refilled.
+    expect listed(tab) == [joes, "Kit (C 1, 12:15 PM)"] and not tab.is_checked(tick)
   })
 }

@@ -11,6 +11,7 @@ from concurrent.futures import ThreadPoolExecutor
 
 GRAVES = 10_000
 CLERKS = 8
+ROUND = 50 * CLERKS  # Graves that are this far apart have their funerals at the same time.
 NEXT_WEEK = datetime.date.today() + datetime.timedelta(days=7)
 PORT = int(os.environ["PORT"])
 ADMIN = {"email": "admin@example.com", "password": "a-long-password"}
@@ -55,10 +56,13 @@ def register_share(cookie, first):
 
 
 def book(clerk, grave_id, number):
-    """Books level 5, which leaves four levels free. Every other booking is a day later."""
-    date = NEXT_WEEK + datetime.timedelta(days=number % 4 // 2)
-    funeral = {"name": f"Joe {number}", "date": str(date), "time": "11:00", "note": "", "accepts_closing": True}
-    entered = {**funeral, "place": {"kind": "coffin", "number": 5}}
+    """Books level 5, which leaves four levels free. Only one clerk's funerals share each hour."""
+    day, hour = divmod(number % ROUND // 2, 24)
+    date, at = str(NEXT_WEEK + datetime.timedelta(days=day)), f"{hour:02}:00"
+    shown = clerk.call("diary/overlaps_at", id=grave_id, start=[date, at])
+    assert [other["reference"] for other in shown] == [f"A {n}" for n in range(number % ROUND, number, ROUND)]
+    funeral = {"name": f"Joe {number}", "date": date, "time": at, "note": "", "accepts_closing": True}
+    entered = {**funeral, "place": {"kind": "coffin", "number": 5}, "shown_overlaps": shown, "accepts_overlaps": True}
     clerk.call("funerals/book", id=grave_id, revision=1, promise_id=None, entered=entered)
 
 
@@ -80,7 +84,8 @@ def check_register():
     diary = clerk.call("diary/list", query={})
     print(f"The diary of {diary['total']} funerals took {time.monotonic() - began:.2f} s.")
     assert diary["total"] == GRAVES // 2
-    assert [row["reference"] for row in diary["rows"][:4]] == ["A 0", "A 4", "A 8", "A 12"]
+    assert [row["reference"] for row in diary["rows"][:4]] == [f"A {i * ROUND}" for i in range(4)]
+    assert all(row["overlaps"] for row in diary["rows"])
     assert clerk.call("diary/list", query={"page": GRAVES})["rows"][-1]["reference"] == f"A {GRAVES - 2}"
 
 

@@ -56,8 +56,9 @@ view BookingForm(grave: ShownGrave, booking: Booking?, today: time.Date) {
   live decision = calls.deciding_on(grave.revision)
   live plan = burial_plan(grave.plot, booking, today, :book)
 
-  var typed_date: time.Date? = none
-  var typed_time: time.TimeOfDay? = none
+  // These are text, since the page won't refill a form after a reload if its fields set records.
+  var typed_date = ""
+  var typed_time = ""
 
   live start = new_start(booking, @typed_date, @typed_time)
   live found = Server.diary.overlaps_at(grave.id, @start)
@@ -69,9 +70,10 @@ view BookingForm(grave: ShownGrave, booking: Booking?, today: time.Date) {
     at: time.TimeOfDay,
     note: Note,
     accepts_closing: Bool = false,
+    accepts_overlaps: Bool = false,
   ) {
     place = @plan.option?.trial.place else return
-    entered = Arrangements { name, date, time: at, place, note, accepts_closing }
+    entered = Arrangements { name, date, time: at, place, note, accepts_closing, shown_overlaps: @overlaps, accepts_overlaps }
     if booking is some(was) {
       await Server.funerals.change(grave.id, @decision.seen, was.id, entered)
     } else {
@@ -111,7 +113,7 @@ view BookingForm(grave: ShownGrave, booking: Booking?, today: time.Date) {
               name="date"
               type="date"
               value={booking?.date}
-              on.input={@typed_date = value}
+              on.input={@typed_date = value?.text() else ""}
               required
             />
             <Field
@@ -119,11 +121,12 @@ view BookingForm(grave: ShownGrave, booking: Booking?, today: time.Date) {
               name="at"
               type="time"
               value={booking?.time}
-              on.input={@typed_time = value}
+              on.input={@typed_time = value?.text() else ""}
               required
             />
           </div>
-          if not @overlaps.is_empty() { <OverlapWarning overlaps={@overlaps}/> }
+          // The key clears the tick, so that it only stands for the time and list that it was given to.
+          if not @overlaps.is_empty() { <OverlapWarning key={(@start, @overlaps)} overlaps={@overlaps}/> }
           <NoteField
             label="A note (optional). The holder and the diggers will read this."
             name="note"
@@ -148,9 +151,9 @@ fn with_trial(plot: Plot, trial: Booking) -> Plot {
 // The date and time that the form has, or none if one is missing or the booking has both already.
 fn new_start(
   booking: Booking?,
-  date: time.Date?,
-  at: time.TimeOfDay?,
+  date: Str,
+  at: Str,
 ) -> (time.Date, time.TimeOfDay)? {
-  start = (try (date else booking?.date), try (at else booking?.time))
+  start = (try (time.Date.parse(date) else booking?.date), try (time.TimeOfDay.parse(at) else booking?.time))
   if booking is some(was) and start == (was.date, was.time) { none } else { start }
 }

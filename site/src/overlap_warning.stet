@@ -20,5 +20,6 @@ pub view OverlapWarning(overlaps: [Overlap]) {
         <li>{funeral_label(other)}</li>
       }
     </ul>
+    <label><input type="checkbox" name="accepts_overlaps"/>"We can attend them all"</label>
   </div>
 }
