@@ -21,7 +21,7 @@ fn Caller.is_at_least(self, role: Role) -> Bool { @rank >= role.rank() }
 // ## Seeing a grave
 
 // A grave that the caller may see, and with it the means to read its history.
-pub check Visible { pub readonly id: Text, pub readonly grave: Grave, reader: Reader }
+pub check Visible { pub readonly id: Text, pub readonly grave: Grave, reader: Reader, is_for_staff: Bool }
 
 // Someone else's grave gets the same answer as one that doesn't exist.
 pub fn visible(db: State, caller: Caller, id: Str) -> Visible {
@@ -35,17 +35,18 @@ pub fn visible(db: State, caller: Caller, id: Str) -> Visible {
   stored = db.graves.get(id) else fail no_such_grave()
   key = private_rows.read_as(id)
   grave = stored.read(key) else panic("a grave's row is owned by its id")
-  Visible { id, grave, reader: key }
+  Visible { id, grave, reader: key, is_for_staff: caller.is_at_least(:staff) }
 }
 
 fn no_such_grave() -> calls.CallError {
   calls.not_found("That grave isn't in the register, or isn't one of yours.")
 }
 
-// The entry for the change that made this revision.
+// The entry for the change that made this revision. A holder's has nothing about other graves.
 pub fn Visible.entry(self, db: State, revision: Int) -> Entry? {
   row = try db.history.get((@id, revision))
-  copy row.read(@reader)
+  entry = try row.read(@reader)
+  if @is_for_staff { copy entry } else { Entry { ..entry, overlaps: [] } }
 }
 
 // Gives a page of entries with their revisions, newest first, after leaving out the `skipped`

@@ -66,8 +66,8 @@ export mutation book(
     saved.plot.ground.levels_closed_by(booking.place).size,
     entered.accepts_closing,
   )
-  check_overlaps(db, staff, id, entered)
-  db.save(edit tx, id, saved.with_plot(plot), :booked(booking))
+  overlaps = confirmed_overlaps(db, staff, id, entered)
+  db.save(edit tx, id, saved.with_plot(plot), :booked(booking), overlaps: overlaps)
 }
 
 export mutation change(
@@ -101,8 +101,9 @@ export mutation change(
   burials.check_promise_day(db, tx, zone, id, now.burial())
   plot = saved.plot.without_booking(was.id).with_booking(now)
   burials.check_closing(saved.plot.ground.levels_closed_by(now.place).size, entered.accepts_closing)
-  if (now.date, now.time) != (was.date, was.time) { check_overlaps(db, staff, id, entered) }
-  db.save(edit tx, id, saved.with_plot(plot), :booking_changed(was: was, now: now))
+  is_moved = (now.date, now.time) != (was.date, was.time)
+  overlaps: List<Overlap> = if is_moved { confirmed_overlaps(db, staff, id, entered) } else { [] }
+  db.save(edit tx, id, saved.with_plot(plot), :booking_changed(was: was, now: now), overlaps: overlaps)
 }
 
 export mutation cancel(
@@ -131,8 +132,9 @@ spec fn is_confirmed(grave: Grave, event: Event, entered: Arrangements) -> Bool 
   grave.plot.ground.levels_closed_by(booking.place).is_empty() or entered.accepts_closing
 }
 
-// A funeral that was shown and no longer overlaps is no reason to stop.
-fn check_overlaps(db: State, staff: Staff, id: Str, entered: Arrangements) {
+// Gives the funerals that this one would overlap, and fails unless staff have confirmed them all.
+// One that was shown and no longer overlaps is left out.
+fn confirmed_overlaps(db: State, staff: Staff, id: Str, entered: Arrangements) -> List<Overlap> {
   overlaps = diary.overlapping(db, staff, Appointment {
     grave_id: id,
     date: entered.date,
@@ -151,6 +153,8 @@ fn check_overlaps(db: State, staff: Staff, id: Str, entered: Arrangements) {
       field: "accepts_overlaps",
     )
   }
+
+  overlaps
 }
 
 fn check_notice(date: time.Date, today: time.Date) {

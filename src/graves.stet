@@ -7,6 +7,7 @@ import ./access { Action, Visible }
 import ./account
 import ./grave { Details, Grave, Request }
 import ./history { Event }
+import ./overlap { Overlap }
 import ./state { database, State }
 
 pub data ShownGrave {
@@ -21,7 +22,7 @@ pub data ShownGrave {
 
 // Two accounts can have one name, so `is_own` says that the reader's made this entry, and staff can
 // ask for the author's address.
-pub data ShownEntry { revision: Int, at: Moment, author: Text, is_own: Bool, event: Event }
+pub data ShownEntry { revision: Int, at: Moment, author: Text, is_own: Bool, event: Event, overlaps: List<Overlap> }
 
 fn shown(db: State, user: User, seen: Visible) -> ShownGrave {
   ShownGrave {
@@ -52,6 +53,7 @@ export query history_of(user: User, db: State, id: Text, skipped: Size = 0) -> L
       author: entry.author,
       is_own: entry.author_id == user.id,
       event: entry.event,
+      overlaps: entry.overlaps,
     })
 }
 

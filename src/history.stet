@@ -2,6 +2,7 @@
 import ../share/ground { Burial, Note, Promise }
 import ../share/plot { Booking }
 import ./grave { Details }
+import ./overlap { Overlap }
 
 // An ordinary grave's whole history fits on one page.
 pub const entries_per_page = 200
@@ -22,7 +23,15 @@ pub type Event =
   | booking_changed(was: Booking, now: Booking)
   | booking_cancelled(booking: Booking, reason: Note)
 
-pub data Entry { at: Moment, author_id: Text, author: Text, event: Event }
+// `overlaps` has the funerals that staff confirmed as they booked or moved this one. Those are in
+// other graves, so only staff may read them.
+pub data Entry {
+  at: Moment,
+  author_id: Text,
+  author: Text,
+  event: Event,
+  overlaps: List<Overlap> = [],
+}
 
 // Whether it changes a grave's burials, size or reference. A false one could get round a promise.
 pub fn Event.changes_record(self) -> Bool {

@@ -1,9 +1,11 @@
 // What staff see of funerals that overlap.
 import test_tabs { BrowserTab, css }
-import server/scenarios { becomes_true, wait }
+import server/scenarios { TestClient, becomes_true, checkpoint, kill, start, wait }
 import ../share/ground { level, urn_place }
-import ./cemetery { Cemetery, funeral_of, joe_at_eleven }
+import ./cemetery { Cemetery, funeral_of, joe_at_eleven, mail_to }
+import ./funerals { Arrangements }
 import ./main { play }
+import ./people { invited }
 
 with scenarios, test_tabs
 
@@ -168,5 +170,84 @@ test "a tick doesn't carry over to another time or a longer list, however the fo
     wait(15s)
     if way != "stay" { tab.type("Time", "11:45") }  // A form that was ticked isn't refilled.
     expect listed(tab) == [joes, "Kit (C 1, 12:15 PM)"] and not tab.is_checked(tick)
+  })
+}
+
+// ## The history
+
+const may_booked = "A funeral was booked for May in level 2 on Jan 15, 2027 at 11:30 AM."
+
+fn history_for(who: TestClient, c: Cemetery) -> List<Text> {
+  who.open_tab("/graves/{c.id}").texts(css(".history p"))
+}
+
+fn may_at(at: Str) -> Arrangements { funeral_of("May", level(2), at: at) }
+
+test "a colleague reads of the overlap in that grave alone, and the holder gets the usual email" {
+  play(() => {
+    g = joe_at_eleven()
+    wait(5s)
+    (since, joes_history) = (checkpoint(), history_for(g.pat, g.b2))
+    tab = form_for_may(g.a1, "11:30")
+    tab.click(tick)
+    tab.click("Book this funeral")
+
+    expect history_for(g.pat, g.a1)[0]
+      == "{may_booked} Overlaps the funeral of Joe Stranger (B 2, 11:00 AM)."
+    expect history_for(g.pat, g.b2) == joes_history
+    tab.click("Diary")
+    expect tab.texts(css("tbody td:nth-child(2)")) == ["11:00 AM Overlaps", "11:30 AM Overlaps"]
+    expect mail_to("ann", since) is [mail]
+      and mail.body.contains("has booked a funeral")
+      and mail.body.contains(g.a1.id)
+      and not mail.body.contains("verlap")
+  })
+}
+
+test "the entry gives each confirmed funeral, apart from one that had just been cancelled" {
+  play(() => {
+    g = joe_at_eleven()
+    (ida, _) = (
+      g.c1.book(funeral_of("Ida", urn_place(1), at: "12:10")),
+      g.c1.book(funeral_of("Kit", level(2), at: "12:00")),
+    )
+    may = g.a1.confirmed(may_at("11:30"))
+    expect may.shown_overlaps.size == 3
+    g.pat.send(g.c1.cancelling(ida))
+    _ = g.a1.book(may)
+    expect history_for(g.pat, g.a1)[0]
+      == "{may_booked} Overlaps the funeral of {joes}. Overlaps the funeral of Kit (C 1, 12:00 PM)."
+  })
+}
+
+test "an entry stays as written when the other funeral moves, and a new note's gives no overlap" {
+  play(() => {
+    g = joe_at_eleven()
+    c = g.a1
+    may = c.book(c.confirmed(may_at("11:30")))
+    c.sam.send(c.changing(may, Arrangements {
+      ..c.confirmed(may_at("11:30")),
+      note: "Wicker coffin",
+    }))
+
+    c.sam.send(c.changing(may, c.confirmed(may_at("11:45"))))
+    c.sam.send(g.b2.changing(g.joe, funeral_of("Joe Stranger", level(2), at: "14:00")))
+    kill()
+    start([])
+    expect history_for(g.pat, c)[..3] == [
+      "The funeral of May in level 2 on Jan 15, 2027 at 11:30 AM was changed to May in level 2 on Jan 15, 2027 at 11:45 AM. Overlaps the funeral of {joes}.",
+      "The note about the funeral of May was changed.",
+      "{may_booked} Overlaps the funeral of {joes}.",
+    ]
+  })
+}
+
+test "a holder reads the entry without its overlaps" {
+  play(() => {
+    (g, (bo, bo_id)) = (joe_at_eleven(), invited("bo"))
+    _ = g.a1.book(g.a1.confirmed(may_at("11:30")))
+    expect history_for(g.a1.ann, g.a1)[0] == may_booked
+    g.a1.admin.send(g.a1.giving_to(bo_id))
+    expect history_for(bo, g.a1)[1] == may_booked
   })
 }

@@ -8,6 +8,7 @@ import ./burials { Particulars }
 import ./cemetery { Cemetery, burial_of, details, funeral_of, open_cemetery, promised_burial }
 import ./diary
 import ./funerals
+import ./graves
 import ./holders
 import ./main { play }
 import ./people { invited }
@@ -46,6 +47,9 @@ fn try_to_change(outsider: TestClient, id: Text) {
   }
 
   expect outsider.send(Server.diary.order(id, 4)) fails e and e.kind is :forbidden
+  funeral = funeral_of("May", level(2), date: "2027-03-05")
+  expect outsider.send(Server.diary.overlaps_at("any", (funeral.date, funeral.time))) fails e
+    and e.kind is :forbidden
 
   may = Particulars { name: "May", date: day("2020-05-01") }
   expect outsider.send(Server.burials.correct(id, 4, Edit.of(may, may))) fails e
@@ -87,6 +91,25 @@ test "another holder can't tell that a funeral has been booked" {
     booking = c.booking(funeral_of("May", level(2), date: "2027-03-05"))
     _ = worlds.secretly(owner: c.sam, outsiders: [bo, anonymous()], () => c.sam.post_call(booking))
     try_to_change(bo, c.id)
+  })
+}
+
+test "a holder can't tell that their own funeral overlaps one in another grave" {
+  set_time_limit(5m)
+  two_worlds.run(play, worlds => {
+    (c, (_, bo_id), visitor) = (open_cemetery(), invited("bo"), anonymous())
+    other = Cemetery { ..c, id: c.sam.send(Server.graves.register(details("B 1", 2, 0))) }
+    c.sam.send(other.giving_to(bo_id))
+    booking = other.booking(funeral_of("Joe", level(2), date: "2027-03-05"))
+    _ = worlds.secretly(owner: c.sam, outsiders: [c.ann, visitor], () => c.sam.post_call(booking))
+
+    may = c.book(c.confirmed(funeral_of("May", level(3), date: "2027-03-05")))
+    c.sam.send(
+      c.changing(may, c.confirmed(funeral_of("May", level(3), date: "2027-03-05", at: "11:30")))
+    )
+    _ = c.ann.send(Server.graves.history_of(c.id))
+    expect visitor.send(Server.diary.overlaps_at(c.id, (may.date, may.time))) fails _
+    try_to_change(c.ann, other.id)
   })
 }
 

@@ -6,6 +6,7 @@ import ../../share/spelling
 import ../../src/grave { Details }
 import ../../src/graves { ShownEntry }
 import ../../src/history { Event }
+import ./overlap_warning { funeral_label }
 
 // Only staff are shown each author's address.
 pub view StaffHistory(grave_id: Text, entries: [ShownEntry], edit skipped: Size) {
@@ -22,7 +23,10 @@ pub view History(entries: [ShownEntry], emails: Map<Int, Text>? = none, edit ski
     <ol class="history">
       for entry in entries key entry.revision {
         <li>
-          <p>{sentence(entry.event)}</p>
+          <p>
+            {sentence(entry.event)}
+            {entry.overlaps.map(other => " Overlaps the funeral of {funeral_label(other)}.").join("")}
+          </p>
           if remark(entry.event) is some(words) and not words.is_blank() { <q>{words}</q> }
           <Byline entry={entry} author_email={emails?.get(entry.revision)}/>
         </li>
