@@ -89,11 +89,7 @@ pub fn overlapping(db: State, staff: Staff, wanted: Appointment) -> List<Overlap
   var found = List<Overlap>()
   for seen in access.graves_with_funeral_on(db, staff, wanted.date) {
     for booking in seen.grave.plot.bookings {
-      if wanted.overlaps(Appointment {
-        grave_id: seen.id,
-        date: booking.date,
-        time: booking.time,
-      }) {
+      if wanted.overlaps(overlap.appointment(seen.id, booking)) {
         found.push(overlap_with(seen, booking))
       }
     }

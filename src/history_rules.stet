@@ -135,6 +135,30 @@ fn tells_of_bookings(event: Event, was: Grave, now: Grave) -> Bool {
   }
 }
 
+// An entry only has overlaps if it gives a funeral its date or time, and then it leaves none out.
+fn tells_of_overlaps(before: State, after: State) -> Bool {
+  after.history.all_changes(before.history, (key, _, row) => {
+    entry = opened(row) else return true
+    booking = match entry.event {
+      :booked(now) => now
+      :booking_changed(was, now) if (was.date, was.time) != (now.date, now.time) => now
+      else => return entry.overlaps.is_empty()
+    }
+
+    gives_all(after, overlap.appointment(key.0, booking), entry.overlaps)
+  })
+}
+
+fn gives_all(db: State, booked: Appointment, given: [Overlap]) -> Bool {
+  db.graves.all_with_key(it => it.funeral_date, booked.date).keys().all(id => {
+    grave = opened(db.graves.get(id)) else return true
+    grave.plot.bookings.all(other => {
+      not booked.overlaps(overlap.appointment(id, other))
+        or given.any(it => it.grave_id == id and it.booking_id == other.id)
+    })
+  })
+}
+
 // The entry that this change has added for a grave's latest revision.
 fn new_entry(before: State, after: State, id: Str) -> Entry? {
   revision = (try opened(after.graves.get(id))).revision

@@ -1,12 +1,17 @@
 // When two funerals overlap. The cemetery has one team to attend them all.
 import time
 import ../share/ground { PersonName }
+import ../share/plot { Booking }
 import ./grave { Reference }
 
 const least_gap = 60m
 
 // Where and when a booked funeral needs the team.
 pub data Appointment { grave_id: Str, date: time.Date, time: time.TimeOfDay }
+
+pub fn appointment(grave_id: Str, booking: Booking) -> Appointment {
+  Appointment { grave_id, date: booking.date, time: booking.time }
+}
 
 pub fn Appointment.overlaps(self, other: Appointment) -> Bool {
   gap_ms = (@time.ms_since_midnight() - other.time.ms_since_midnight()).abs()

@@ -14,7 +14,7 @@ import ../share/plot { Plot }
 import ./grave { Grave, Request }
 import ./history { Entry, Event }
 import ./holder_mail
-import ./overlap { Overlap }
+import ./overlap { Appointment, Overlap }
 import ./roles { Role }
 
 // A form shows the message that follows the `where`.
@@ -80,7 +80,14 @@ pub fn State.is_holder(self, user_id: Str, grave_id: Str) -> Bool {
 
 // Saves a grave as its next revision, with an entry in its history that says what happened. If
 // the holder has to hear of that, it queues their mail.
-pub fn State.save(edit self, edit tx: Tx, id: Str, changed: Grave, event: Event, overlaps: [Overlap] = []) {
+pub fn State.save(
+  edit self,
+  edit tx: Tx,
+  id: Str,
+  changed: Grave,
+  event: Event,
+  overlaps: [Overlap] = [],
+) {
   revision = changed.revision + 1
   author = @names.get(tx.user_id) else ""
   @graves.put(id, Private(id, Grave { ..changed, revision }))

@@ -441,6 +441,41 @@ test "no request waits on a place whose funeral is booked" {
   expect broken_between(was, both, event).contains("no request waits")
 }
 
+test "no funeral is booked or moved over another unless its entry gives that one" {
+  (lous, later) = (booking_of(2, "Lou", level(1)), Booking { ..kits, date: day("2027-02-01") })
+  var before = sample_state(), setup = saved_state.fake_tx("sam", Moment.epoch())
+  spare = stored(before, "spare")
+  before.save(edit setup, "spare", spare.with_plot(spare.plot.with_booking(lous)), any_event)
+
+  (was, event, is_new_time) = each(
+    (Contents {}, Event.booked(kits), true),
+    (Contents { bookings: [later] }, Event.booking_changed(was: later, now: kits), true),
+    (Contents { bookings: [kits] }, Event.booking_changed(was: kits, now: kits), false),
+  )
+  fill(edit before, edit setup, was, any_event)
+
+  lou = Overlap {
+    grave_id: "spare",
+    booking_id: 2,
+    name: "Lou",
+    reference: "A 2",
+    date: lous.date,
+    time: lous.time,
+  }
+
+  overlaps: List<Overlap> =
+    each([], [copy lou], [Overlap { ..lou, booking_id: 9 }], [Overlap { ..lou, grave_id: "hale" }])
+  var hale = stored(before, "hale")
+  hale.plot.bookings = [kits]
+  rule = broken_from(
+    before,
+    "sam",
+    (current, tx) => current.save(edit tx, "hale", hale, event, overlaps: overlaps),
+  )
+  is_true = if is_new_time { overlaps == [lou] } else { overlaps.is_empty() }
+  expect if is_true { rule == "" } else { rule.contains("moved to overlap") }
+}
+
 // ## What the history says
 
 test "the history says how the bookings changed, so none ends unless it's cancelled or buried" {

@@ -161,6 +161,12 @@ pub State is saved_state.Stored {
     )
     proved require told_bookings
 
+    told_overlaps = tx.keeps_rule(
+      "the history gives every funeral that one is booked or moved to overlap",
+      tells_of_overlaps(before, after),
+    )
+    proved require told_overlaps
+
     unaltered = tx.keeps_rule(
       "the history is never altered",
       history.all_old_rows(before.history, _ => false),
