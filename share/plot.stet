@@ -239,6 +239,12 @@ pub fn Plot.with_correction(self, was: Burial, now: Burial) -> Plot {
     result.ground.keeps_places_of(@ground) and result.ground.moves_nobody_in(@ground)
   }
 
+  claim if succeeds {
+    result.ground.burials.size == @ground.burials.size and every i, it in @ground.burials {
+      if it == was { result.ground.burials[i] == now } else { result.ground.burials[i] == it }
+    }
+  }
+
   claim if succeeds { result.has_room_for_promises() and result.can_record_all() }
   claim if succeeds and @ground.has_place_for_each() { result.ground.has_place_for_each() }
   claim if succeeds and ground.are_in_order(@ground.burials) {

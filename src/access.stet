@@ -21,7 +21,12 @@ fn Caller.is_at_least(self, role: Role) -> Bool { @rank >= role.rank() }
 // ## Seeing a grave
 
 // A grave that the caller may see, and with it the means to read its history.
-pub check Visible { pub readonly id: Text, pub readonly grave: Grave, reader: Reader, is_for_staff: Bool }
+pub check Visible {
+  pub readonly id: Text,
+  pub readonly grave: Grave,
+  reader: Reader,
+  is_for_staff: Bool,
+}
 
 // Someone else's grave gets the same answer as one that doesn't exist.
 pub fn visible(db: State, caller: Caller, id: Str) -> Visible {
@@ -42,23 +47,22 @@ fn no_such_grave() -> calls.CallError {
   calls.not_found("That grave isn't in the register, or isn't one of yours.")
 }
 
-// The entry for the change that made this revision. A holder's has nothing about other graves.
+// The entry for the change that made this revision. To show one, get it from `history`.
 pub fn Visible.entry(self, db: State, revision: Int) -> Entry? {
   row = try db.history.get((@id, revision))
-  entry = try row.read(@reader)
-  if @is_for_staff { copy entry } else { Entry { ..entry, overlaps: [] } }
+  copy row.read(@reader)
 }
 
 // Gives a page of entries with their revisions, newest first, after leaving out the `skipped`
-// newest.
+// newest. An entry's overlaps are in other graves, so only staff are given them.
 pub fn Visible.history(self, db: State, skipped: Size) -> List<(Int, Entry)> {
   claim result.size <= history.entries_per_page
 
   newest = @grave.revision - skipped
-  List.filled_by(
-    newest.clamp(0, history.entries_per_page),
-    i => (newest - i, @entry(db, newest - i) else panic("each revision has an entry")),
-  )
+  List.filled_by(newest.clamp(0, history.entries_per_page), i => {
+    entry = @entry(db, newest - i) else panic("each revision has an entry")
+    (newest - i, if @is_for_staff { entry } else { Entry { ..entry, overlaps: [] } })
+  })
 }
 
 pub fn own_graves(db: State, caller: Caller) -> List<Visible> {
@@ -73,6 +77,14 @@ pub fn all_graves(db: State, staff: Staff) -> List<Visible> {
 }
 
 pub fn graves_with_funeral_on(db: State, staff: Staff, date: time.Date) -> List<Visible> {
+  claim if succeeds {
+    every id: Text {
+      if db.saved_grave(id) is some(grave) and any it in grave.plot.bookings { it.date == date } {
+        any seen in result { seen.id == id and identical(seen.grave, grave) }
+      }
+    }
+  }
+
   caller = of_staff(staff)
   db.graves.all_with_key(it => it.funeral_date, date).keys().map(id => visible(db, caller, id))
 }

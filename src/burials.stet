@@ -6,6 +6,7 @@ import ../share/ground { Burial, Ground, Note, PersonName, Place }
 import ../share/plot { Booking, Plot }
 import ./access
 import ./history { Event }
+import ./overlap { Appointment }
 import ./state { State }
 
 // `promise_id` is the promise that the burial fulfills, if there is one, and `booking_id` the
@@ -44,6 +45,8 @@ export mutation record(
   claim before State.save(_, _, grave_id, _, event) {
     keeps_to_promise_day(old db, old tx, zone, grave_id, event)
   }
+
+  claim never uses Appointment.overlaps
 
   saved = access.grave_to(:record_burial, db, tx, id)
   revision.check_unchanged(saved.revision)
@@ -136,6 +139,12 @@ pub spec fn keeps_to_promise_day(
     else => return true
   }
 
+  is_from_promise_day(db, tx, zone, id, burial)
+}
+
+// It's opaque so that the proofs of the store's rules aren't slowed by it.
+spec fn is_from_promise_day(db: State, tx: Tx, zone: ServerZone, id: Str, burial: Burial) -> Bool {
+  opaque
   promise = burial.promise else return true
   access.visible(db, access.writer(tx), id) returns seen
     and seen.entry(db, promise.id) is some(made)
@@ -146,6 +155,8 @@ pub spec fn keeps_to_promise_day(
 // Nobody keeps a place for someone who is already buried, so an earlier burial is a namesake's. A
 // promise's id is the revision that made it, which a strike-out doesn't change.
 pub fn check_promise_day(db: State, tx: Tx, zone: ServerZone, id: Str, burial: Burial) {
+  claim if succeeds { is_from_promise_day(db, tx, zone, id, burial) }
+
   promise = burial.promise else return
   made = access.visible(db, access.writer(tx), id).entry(db, promise.id)
     else panic("each revision has an entry")

@@ -48,6 +48,14 @@ export query list(
 // The rows are in order of time, so only the nearest from another grave, on each side, need
 // testing.
 fn has_overlap(rows: [Row], at: Size) -> Bool {
+  spec is_sorted = every i in 0..rows.size {
+    every j in i..rows.size { (rows[i].date, rows[i].time) <= (rows[j].date, rows[j].time) }
+  }
+
+  claim if is_sorted {
+    result == any other in rows { rows[at].appointment().overlaps(other.appointment()) }
+  }
+
   row = rows[at]
   earlier = rows[..at].last_where(it => it.grave_id != row.grave_id)
   later = rows[at + 1..].first_where(it => it.grave_id != row.grave_id)
@@ -86,17 +94,24 @@ export query overlaps_at(
 
 // The funerals that this one would overlap, in the diary's order.
 pub fn overlapping(db: State, staff: Staff, wanted: Appointment) -> List<Overlap> {
-  var found = List<Overlap>()
-  for seen in access.graves_with_funeral_on(db, staff, wanted.date) {
-    for booking in seen.grave.plot.bookings {
-      if wanted.overlaps(overlap.appointment(seen.id, booking)) {
-        found.push(overlap_with(seen, booking))
-      }
+  claim if succeeds { db.has_no_overlap_but(wanted, result) }
+
+  var found = access.graves_with_funeral_on(db, staff, wanted.date)
+    .flat_map(seen => overlaps_in(seen, wanted))
+  found.sort_by(it => (it.time, text_order.sort_key(it.reference)))
+  found
+}
+
+fn overlaps_in(seen: Visible, wanted: Appointment) -> List<Overlap> {
+  claim every booking in seen.grave.plot.bookings {
+    if wanted.overlaps(overlap.appointment(seen.id, booking)) {
+      any it in result { it.grave_id == seen.id and it.booking_id == booking.id }
     }
   }
 
-  found.sort_by(it => (it.time, text_order.sort_key(it.reference)))
-  found
+  seen.grave.plot.bookings
+    .filter(booking => wanted.overlaps(overlap.appointment(seen.id, booking)))
+    .map(booking => overlap_with(seen, booking))
 }
 
 fn overlap_with(seen: Visible, booking: Booking) -> Overlap {

@@ -47,26 +47,20 @@ export mutation book(
   }
 
   claim before State.save(_, _, _, grave, event) { is_confirmed(grave, event, entered) }
+  claim before State.save(_, _, _, _, _, overlaps) { are_confirmed(overlaps, entered) }
 
   saved = access.grave_to(:book_funeral, db, tx, id)
   revision.check_unchanged(saved.revision)
 
-  promise = promise_id.map(it => saved.plot.promise(it))
-  booking = entered.booking(saved.next_id(), promise)
-  if promise_id is some(kept) and saved.is_awaiting_release_of(kept) {
-    fail calls.invalid(
-      "The holder has been asked to release this place. Withdraw that request first."
-    )
-  }
-
-  check_notice(booking.date, zone.to_local(tx.now).date)
+  booking = entered.booking(saved.next_id(), promise_to_book(saved, promise_id))
+  check_notice(booking.date, zone, tx.now)
   burials.check_promise_day(db, tx, zone, id, booking.burial())
   plot = saved.plot.with_booking(booking)
   burials.check_closing(
     saved.plot.ground.levels_closed_by(booking.place).size,
     entered.accepts_closing,
   )
-  overlaps = confirmed_overlaps(db, staff, id, entered)
+  overlaps = confirmed_overlaps(db, staff, id, booking, entered)
   db.save(edit tx, id, saved.with_plot(plot), :booked(booking), overlaps: overlaps)
 }
 
@@ -85,6 +79,7 @@ export mutation change(
   }
 
   claim before State.save(_, _, _, grave, event) { is_confirmed(grave, event, entered) }
+  claim before State.save(_, _, _, _, _, overlaps) { are_confirmed(overlaps, entered) }
 
   saved = access.grave_to(:book_funeral, db, tx, id)
   revision.check_unchanged(saved.revision)
@@ -97,13 +92,24 @@ export mutation change(
   }
 
   // A booking never lapses, so it may keep a date that has passed.
-  if now.date != was.date { check_notice(now.date, zone.to_local(tx.now).date) }
+  if now.date != was.date { check_notice(now.date, zone, tx.now) }
   burials.check_promise_day(db, tx, zone, id, now.burial())
   plot = saved.plot.without_booking(was.id).with_booking(now)
   burials.check_closing(saved.plot.ground.levels_closed_by(now.place).size, entered.accepts_closing)
   is_moved = (now.date, now.time) != (was.date, was.time)
-  overlaps: List<Overlap> = if is_moved { confirmed_overlaps(db, staff, id, entered) } else { [] }
-  db.save(edit tx, id, saved.with_plot(plot), :booking_changed(was: was, now: now), overlaps: overlaps)
+  overlaps: List<Overlap> = if is_moved {
+    confirmed_overlaps(db, staff, id, now, entered)
+  } else {
+    []
+  }
+
+  db.save(
+    edit tx,
+    id,
+    saved.with_plot(plot),
+    :booking_changed(was: was, now: now),
+    overlaps: overlaps,
+  )
 }
 
 export mutation cancel(
@@ -115,6 +121,8 @@ export mutation cancel(
   booking_id: Int,
   reason: Note,
 ) {
+  claim never uses Appointment.overlaps
+
   saved = access.grave_to(:book_funeral, db, tx, id)
   revision.check_unchanged(saved.revision)
   if reason.is_blank() {
@@ -126,25 +134,55 @@ export mutation cancel(
   db.save(edit tx, id, saved.with_plot(plot), :booking_cancelled(booking: booking, reason: reason))
 }
 
+fn promise_to_book(grave: Grave, promise_id: Int?) -> Promise? {
+  claim if succeeds and result is some(it) { not grave.is_awaiting_release_of(it.id) }
+
+  promise = grave.plot.promise(try promise_id)
+  if grave.is_awaiting_release_of(promise.id) {
+    fail calls.invalid(
+      "The holder has been asked to release this place. Withdraw that request first."
+    )
+  }
+
+  promise
+}
+
 // No funeral is booked over an empty level unless staff have confirmed that it will be lost.
 spec fn is_confirmed(grave: Grave, event: Event, entered: Arrangements) -> Bool {
   (:booked(booking) | :booking_changed(_, booking)) = event else return false
   grave.plot.ground.levels_closed_by(booking.place).is_empty() or entered.accepts_closing
 }
 
+// Staff were shown each of these, and confirmed. The store's rules see that none is left out.
+spec fn are_confirmed(overlaps: [Overlap], entered: Arrangements) -> Bool {
+  opaque
+  every other in overlaps {
+    entered.shown_overlaps.has(other) and entered.accepts_overlaps
+  }
+}
+
 // Gives the funerals that this one would overlap, and fails unless staff have confirmed them all.
 // One that was shown and no longer overlaps is left out.
-fn confirmed_overlaps(db: State, staff: Staff, id: Str, entered: Arrangements) -> List<Overlap> {
-  overlaps = diary.overlapping(db, staff, Appointment {
-    grave_id: id,
-    date: entered.date,
-    time: entered.time,
-  })
+fn confirmed_overlaps(
+  db: State,
+  staff: Staff,
+  id: Str,
+  booking: Booking,
+  entered: Arrangements,
+) -> List<Overlap> {
+  claim if succeeds {
+    db.has_no_overlap_but(overlap.appointment(id, booking), result)
+  }
 
-  if not overlaps.all(other => entered.shown_overlaps.has(other)) {
-    fail calls.invalid(
-      "This would overlap a funeral that you hadn't been shown. Please look again."
-    )
+  claim if succeeds { are_confirmed(result, entered) }
+
+  overlaps = diary.overlapping(db, staff, overlap.appointment(id, booking))
+  for other in overlaps {
+    if not entered.shown_overlaps.has(other) {
+      fail calls.invalid(
+        "This would overlap a funeral that you hadn't been shown. Please look again."
+      )
+    }
   }
 
   if not overlaps.is_empty() and not entered.accepts_overlaps {
@@ -157,7 +195,16 @@ fn confirmed_overlaps(db: State, staff: Staff, id: Str, entered: Arrangements) -
   overlaps
 }
 
-fn check_notice(date: time.Date, today: time.Date) {
+// `opaque` keeps the calendar out of the proofs of the store's rules.
+spec fn is_in_range(date: time.Date, zone: ServerZone, now: Moment) -> Bool {
+  opaque
+  0 <= time.days_between(zone.to_local(now).date, date) <= 365
+}
+
+fn check_notice(date: time.Date, zone: ServerZone, now: Moment) {
+  claim succeeds == is_in_range(date, zone, now)
+
+  today = zone.to_local(now).date
   if not (0 <= time.days_between(today, date) <= most_days_ahead) {
     fail calls.invalid("Choose a date from today to {most_days_ahead} days ahead.", field: "date")
   }

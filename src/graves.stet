@@ -22,7 +22,14 @@ pub data ShownGrave {
 
 // Two accounts can have one name, so `is_own` says that the reader's made this entry, and staff can
 // ask for the author's address.
-pub data ShownEntry { revision: Int, at: Moment, author: Text, is_own: Bool, event: Event, overlaps: List<Overlap> }
+pub data ShownEntry {
+  revision: Int,
+  at: Moment,
+  author: Text,
+  is_own: Bool,
+  event: Event,
+  overlaps: List<Overlap>,
+}
 
 fn shown(db: State, user: User, seen: Visible) -> ShownGrave {
   ShownGrave {

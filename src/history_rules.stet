@@ -145,11 +145,13 @@ fn tells_of_overlaps(before: State, after: State) -> Bool {
       else => return entry.overlaps.is_empty()
     }
 
-    gives_all(after, overlap.appointment(key.0, booking), entry.overlaps)
+    gives_all(before, overlap.appointment(key.0, booking), entry.overlaps)
   })
 }
 
 fn gives_all(db: State, booked: Appointment, given: [Overlap]) -> Bool {
+  claim result == db.has_no_overlap_but(booked, given)
+
   db.graves.all_with_key(it => it.funeral_date, booked.date).keys().all(id => {
     grave = opened(db.graves.get(id)) else return true
     grave.plot.bookings.all(other => {
@@ -157,6 +159,20 @@ fn gives_all(db: State, booked: Appointment, given: [Overlap]) -> Bool {
         or given.any(it => it.grave_id == id and it.booking_id == other.id)
     })
   })
+}
+
+// The same test for claims, with no index. `opaque` keeps it out of the other rules' proofs.
+pub spec fn State.has_no_overlap_but(self, booked: Appointment, given: [Overlap]) -> Bool {
+  opaque
+  every id: Text {
+    if @saved_grave(id) is some(grave) {
+      every other in grave.plot.bookings {
+        if booked.overlaps(overlap.appointment(id, other)) {
+          any it in given { it.grave_id == id and it.booking_id == other.id }
+        }
+      }
+    }
+  }
 }
 
 // The entry that this change has added for a grave's latest revision.

@@ -14,6 +14,11 @@ pub fn appointment(grave_id: Str, booking: Booking) -> Appointment {
 }
 
 pub fn Appointment.overlaps(self, other: Appointment) -> Bool {
+  // The calls, the diary and the rules all go by this, so only this claim would notice a mistake.
+  spec apart_ms = @time.ms_since_midnight() - other.time.ms_since_midnight()
+  claim result
+    == (@grave_id != other.grave_id and @date == other.date and -3_600_000 < apart_ms < 3_600_000)
+
   gap_ms = (@time.ms_since_midnight() - other.time.ms_since_midnight()).abs()
   @grave_id != other.grave_id and @date == other.date and gap_ms < least_gap.ms()
 }

@@ -7,7 +7,6 @@ import ../share/plot { Booking }
 import ./burials { NewBurial }
 import ./cemetery { Cemetery, as_booked, details, funeral_of, open_in_january }
 import ./diary
-import ./funerals { Arrangements }
 import ./graves
 import ./main { play }
 

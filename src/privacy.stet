@@ -107,6 +107,15 @@ spec fn agree_on_history(db: State, other: State, id: Str) -> Bool {
   }
 }
 
+// An entry's overlaps tell of other graves, so nobody outside the staff is sent any.
+pub fn history_gives_no_overlap(db: State, user: User, id: Text, skipped: Size) -> ProofOnly<Bool>
+    fails nothing {
+  claim result
+
+  entries = graves.history_of(user, db, id, skipped) catch _ { return proof_only(true) }
+  proof_only(user.role >= 1 or every entry in entries { entry.overlaps.is_empty() })
+}
+
 // What someone who isn't on the staff can ask to have done to a grave.
 pub type Write =
   | keep(name: PersonName, note: Note, kind: Kind)

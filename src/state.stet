@@ -46,6 +46,12 @@ pub data GraveIndexes { reference: store.Index<Text>, funeral_date: store.Index<
 // build had saved two that now count as the same.
 pub GraveIndexes is store.Indexes<Text, Private<Grave>> {
   fn add_keys(edit self, _id: Text, row: Private<Grave>) {
+    claim every date: time.Date {
+      @funeral_date.has(date)
+        == ((old @funeral_date).has(date)
+          or any it in row.read_for_index(@funeral_date).plot.bookings { it.date == date })
+    }
+
     key = grave.reference_key(row.read_for_index(@reference).reference)
     @reference.add(key)
     for booking in row.read_for_index(@funeral_date).plot.bookings {
@@ -77,6 +83,8 @@ pub fn State.is_holder(self, user_id: Str, grave_id: Str) -> Bool {
 
   @holders.get(grave_id) == user_id
 }
+
+pub spec fn State.saved_grave(self, id: Str) -> Grave? { opened(@graves.row(id)) }
 
 // Saves a grave as its next revision, with an entry in its history that says what happened. If
 // the holder has to hear of that, it queues their mail.

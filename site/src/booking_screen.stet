@@ -73,7 +73,17 @@ view BookingForm(grave: ShownGrave, booking: Booking?, today: time.Date) {
     accepts_overlaps: Bool = false,
   ) {
     place = @plan.option?.trial.place else return
-    entered = Arrangements { name, date, time: at, place, note, accepts_closing, shown_overlaps: @overlaps, accepts_overlaps }
+    entered = Arrangements {
+      name,
+      date,
+      time: at,
+      place,
+      note,
+      accepts_closing,
+      shown_overlaps: @overlaps,
+      accepts_overlaps,
+    }
+
     if booking is some(was) {
       await Server.funerals.change(grave.id, @decision.seen, was.id, entered)
     } else {
@@ -125,8 +135,11 @@ view BookingForm(grave: ShownGrave, booking: Booking?, today: time.Date) {
               required
             />
           </div>
-          // The key clears the tick, so that it only stands for the time and list that it was given to.
-          if not @overlaps.is_empty() { <OverlapWarning key={(@start, @overlaps)} overlaps={@overlaps}/> }
+          // The key clears the tick, so that it only stands for the time and list that it was given
+          // to.
+          if not @overlaps.is_empty() {
+            <OverlapWarning key={(@start, @overlaps)} overlaps={@overlaps}/>
+          }
           <NoteField
             label="A note (optional). The holder and the diggers will read this."
             name="note"
@@ -149,11 +162,10 @@ fn with_trial(plot: Plot, trial: Booking) -> Plot {
 }
 
 // The date and time that the form has, or none if one is missing or the booking has both already.
-fn new_start(
-  booking: Booking?,
-  date: Str,
-  at: Str,
-) -> (time.Date, time.TimeOfDay)? {
-  start = (try (time.Date.parse(date) else booking?.date), try (time.TimeOfDay.parse(at) else booking?.time))
+fn new_start(booking: Booking?, date: Str, at: Str) -> (time.Date, time.TimeOfDay)? {
+  start = (
+    try (time.Date.parse(date) else booking?.date),
+    try (time.TimeOfDay.parse(at) else booking?.time),
+  )
   if booking is some(was) and start == (was.date, was.time) { none } else { start }
 }

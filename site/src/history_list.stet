@@ -25,7 +25,9 @@ pub view History(entries: [ShownEntry], emails: Map<Int, Text>? = none, edit ski
         <li>
           <p>
             {sentence(entry.event)}
-            {entry.overlaps.map(other => " Overlaps the funeral of {funeral_label(other)}.").join("")}
+            {entry.overlaps
+              .map(other => " Overlaps the funeral of {funeral_label(other)}.")
+              .join("")}
           </p>
           if remark(entry.event) is some(words) and not words.is_blank() { <q>{words}</q> }
           <Byline entry={entry} author_email={emails?.get(entry.revision)}/>
