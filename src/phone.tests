@@ -106,6 +106,22 @@ test "no screen about a funeral runs off a phone, even with the longest texts" {
   })
 }
 
+test "no warning, mark or entry about an overlap runs off a phone, even with the longest texts" {
+  browser_only()
+  play(() => {
+    (crowded, _) = crowded_grave()
+    c = crowded.with_grave(details("B 2", 2, 0))
+    joe = c.book(c.confirmed(funeral_of("Joe", level(2))))
+    tab = c.sam.open_tab("/")
+    tab.resize(390, 800)
+    for path in ["diary", "graves/{c.id}", "graves/{c.id}/funerals/{joe.id}"] {
+      tab.visit("/{path}")
+      if path.contains("funerals") { tab.type("Time", "11:30") }
+      expect tab.screen().contains("verlaps") and not tab.overflows_horizontally(css("html"))
+    }
+  })
+}
+
 // With half-inch margins, this is as wide as A4 and as high as US Letter, the lesser of each.
 const sheet = (697, 960)
 

@@ -7,7 +7,7 @@ pub fn funeral_label(other: Overlap) -> Text {
 }
 
 pub view OverlapWarning(overlaps: [Overlap]) {
-  <div class="alert warning warning-box overlaps" role="alert">
+  <div class="alert warning overlaps" role="alert">
     <strong>
       if overlaps.size == 1 {
         "This overlaps another funeral"
