@@ -1,6 +1,6 @@
 # Places in the Family Grave
 
-A cemetery's register of the places promised in family graves. Staff record graves and burials, and each grave's holder names the people for whom places are kept. The app draws every grave in section and shows what remains. Before a shallow burial, it shows which levels would be closed off. If a promise needs one of them, the burial waits until the holder has released it. A booked funeral holds its place until the burial is recorded, and staff have a diary of them, with a digging order for each.
+A cemetery's register of the places promised in family graves. Staff record graves and burials, and each grave's holder names the people for whom places are kept. The app draws every grave in section and shows what remains. Before a shallow burial, it shows which levels would be closed off. If a promise needs one of them, the burial waits until the holder has released it. A booked funeral holds its place until the burial is recorded, and staff have a diary of them, with a digging order for each. Staff are warned before they book two funerals that overlap.
 
 NOTES.md has the rules, and who may do what.
 
@@ -37,6 +37,15 @@ These are proved of a grave that passes the rule about bookings, which is under 
 
 The first is proved of the checks that recording runs, and not of the whole call. That the call then succeeds is only tested, by recording every funeral that's still booked after each of the model's runs.
 
+### Funerals that overlap
+Two funerals overlap if they're in different graves, on the same date and less than 60 minutes apart. These are proved:
+- When a funeral is booked, or given another date or time, its entry in the history gives every booked funeral that it overlaps. No other entry gives any. This is also checked as each change is saved.
+- Booking or changing a funeral only saves such an entry if the call said that staff were shown each funeral in it, and confirmed. This is proved of those two calls, and a new one would need the same claim.
+- Recording and cancelling never test for an overlap.
+- Given the diary's rows in order of date and time, a row is marked exactly when another overlaps it.
+
+It's only tested that the form sends just the list that it showed and the tick that was given to it, that the list has nothing extra and is in the diary's order, that its names, plots and times are right, and that a confirmed booking is accepted. So is building and sorting the diary's rows.
+
 ### Every change
 These are proved for every change that the server can make, and checked again as each is saved:
 - No grave comes to have more places promised than remain. Promises, bookings, burials, corrections, strike-outs and amendments keep this by testing their own result, so for those it's a check on every call.
@@ -65,15 +74,16 @@ These are proved, but aren't checked again as a change is saved:
 These are proved of the calls that a holder can make about graves, for anyone who isn't on the staff:
 - Asking for someone else's grave or its history gets exactly the refusal that an empty register would give. So does trying to keep, release or decline a place in it. That goes for a former holder too.
 - A holder's list has each grave that they hold, and no other.
-- What they're shown of their own grave and its history doesn't depend on any other grave, and so not on a funeral there.
+- What they're shown of their own grave and its history depends only on what's saved for that grave, and not on any other.
+- An entry saves the funerals that it overlapped, which are in other graves, and the history that they're sent has none of those. That nothing else in it hints at one is only tested.
 - The history that they're sent doesn't depend on the accounts, which is where email addresses are kept.
 
-Apart from the store's rules and its index of references, only one function can open a saved grave, and it's proved to refuse anyone but its holder and staff.
+Apart from the store's rules and its indexes of references and funeral dates, only one function can open a saved grave, and it's proved to refuse anyone but its holder and staff.
 
-src/privacy.stet names the calls that these proofs cover, so a new one has to be added there. Each proof covers the whole of its call. Staff get the addresses in a history by a call of their own. That no other route gives anything away, including the diary and the staff's other calls, is only tested: by playing scenes with and without a grave, a promise, a booking, a burial, a request or a release, with two different transfers, and with a funeral moved or cancelled. Nothing checks what the timing of a reply gives away. An open screen is refreshed by running the same queries as its user, which is left to Stet.
+src/privacy.stet names the calls that these proofs cover, so a new one has to be added there. Each proof covers the whole of its call. Staff get the addresses in a history by a call of their own. That no other route gives anything away, including the diary and the staff's other calls, is only tested: by playing scenes with and without a grave, a promise, a booking, a burial, a request or a release, with two different transfers, with a funeral moved or cancelled, and with and without another funeral for theirs to overlap. Nothing checks what the timing of a reply gives away. An open screen is refreshed by running the same queries as its user, which is left to Stet.
 
 ### Only tested
-The rest is only tested: that fair requests succeed and do what was asked, the other rules about dates and namesakes, the words of a refusal, the warning about a second coffin, the diary's rows and order, which references count as the same, the daily limit on promises, that the history's pages leave nothing out, its "(you)" and the addresses that staff see there, that coffins are struck out from the top, the register's search and statuses, accounts, the rest of the mail, and all of the page. That a digging order fits on one sheet is measured in Chromium, for A4 and US Letter with half-inch margins. The tests compare the server with a plain model, and include races, lost replies, crashes and 10,000 graves. The proofs trust Stet's store and its sign-in.
+The rest is only tested: that fair requests succeed and do what was asked, the other rules about dates and namesakes, the words of a refusal, the warning about a second coffin, the diary's rows and order, which references count as the same, the daily limit on promises, that the history's pages leave nothing out, its "(you)" and the addresses that staff see there, that coffins are struck out from the top, the register's search and statuses, accounts, the rest of the mail, and all of the page. That a digging order fits on one sheet is measured in Chromium, for A4 and US Letter with half-inch margins. The tests compare the server with plain models, and include races, lost replies, crashes and 10,000 graves. The proofs trust Stet's store and its sign-in.
 
 ### What the app can't know
 The proofs are about the register, and not the ground. Staff who record a false size, reference, burial or date can get round a promise. That's in the history, and the holder is emailed, but the app can't know that they've read it. An email is given up if the relay refuses it or is down for three days, and a crash can send one twice.
@@ -87,7 +97,7 @@ Any admin can demote or disable another. The first is called "Admin" in the hist
 ## Where things are
 
 - share/ has the counting: ground.stet for places and burials, plot.stet for promises, bookings.stet for funerals, and section.stet for the drawing. spelling.stet says when two names are the same.
-- src/ is the server. state.stet has the data, state_rules.stet and history_rules.stet the rules, and access.stet who may do what. privacy.stet has the proofs of who sees what.
+- src/ is the server. state.stet has the data, state_rules.stet and history_rules.stet the rules, and access.stet who may do what. overlap.stet says when two funerals overlap, and diary.stet finds them. privacy.stet has the proofs of who sees what.
 - site/ is the page, which starts in site/src/app.stet. burial_plan.stet has what the forms for a burial and a booking share. The page uses Stet's look, data tables, dialogs, toasts and searchable select. It leaves out the tabs, so that a grave reads and prints as one page.
 
 ## Putting it online
