@@ -4,7 +4,8 @@
 
 - **Should a holder of both graves read about an overlap in the history?** For now only staff do.
   Those words name a funeral in another grave, and a holder mustn't learn of one in anyone else's.
-  They're meant for colleagues, and either grave may change hands, so no holder is shown them.
+  They're meant for colleagues, and either grave may change hands, so no holder is shown them. A
+  grave's page has them when staff print it.
 
 ## Rules that must always hold
 
