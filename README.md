@@ -16,74 +16,84 @@ Open http://127.0.0.1:8081 and sign in as that admin. Register a grave, invite a
     stet accept                           # records the saved types, after they change
 
 ## What's proved, and what's only tested
+Two gaps apply throughout:
+- **The page is only tested.** The proofs cover the server, and the counting that the page shares with it. They don't cover which grave the page counts, or the words and shapes that it draws.
+- **"Confirmed" means that the request says so.** It's only tested that a form shows the warning, and sends just the tick and the list that staff saw.
 
 ### What remains in a grave
-These are proved of the counting that the server and the page share:
+These are proved:
 - A level beneath a recorded burial is never counted as remaining. A coffin leaves exactly the levels above it, and an urn takes one urn place and no level.
-- There's room for a new promise exactly when the booked funerals leave more places of its kind than the other promises need. With no bookings, that's when fewer are promised than remain.
-- The drawing is given every place once, and just those that remain as free, kept, booked or to be closed off. Only those that the bookings leave are free or kept, and it has as many of each as the figures say. It has every promise and booking by name.
-- The burial form is given exactly the places that remain, deepest level first, and that one closes nothing off.
-- The forecast behind the warning names exactly the levels that a burial would close, and how many releases it needs. If it needs none and stops no booked funeral, the grave has room for that burial, and ends up as forecast.
-- The burial that a digging order gives as beneath a coffin is the nearest one, and there's none only if nobody lies beneath.
-
-On the server, it's proved that recording a burial closes no level unless staff have confirmed it, and that no funeral is booked or changed over an empty level unless they have. The register's rows have the drawing's places, and its totals add up the free and promised places of every grave.
-
-These proofs stop at the values. That the page passes in the right grave, and turns the answers into the right words and shapes, is only tested.
+- There's room for a new promise exactly when a place of its kind is left over, after the booked funerals and the other promises.
+- The drawing has every place once, and every promise and booking by name. A place is drawn as free or kept only if it remains and no booking takes or closes it. There are as many free and kept places as the figures say.
+- The burial form lists exactly the places that remain, with the deepest level first. A burial in that level closes nothing off.
+- The warning before a burial has exactly the levels that it would close, and the number of releases that it needs. If it needs none and stops no booked funeral, the grave has room for it, and ends up as forecast.
+- No burial is recorded over an empty level, and no funeral is booked or changed over one, unless staff have confirmed it.
+- A digging order gives the nearest burial beneath a coffin, and gives none only if nobody lies beneath.
+- A grave's row in the register is made from the same places as its drawing. The totals add up the free and promised places of every grave.
 
 ### Booked funerals
-These are proved of a grave that passes the rule about bookings, which is under the next heading:
-- The grave accepts each booked funeral's burial in its place, and its date passes the check against today and the other burials once that day has come. Every other promise is then still kept, with room for it, and every other funeral can still be recorded.
-- Cancelling a funeral, or releasing a place that isn't booked, never stops another funeral or leaves a promise without room. A booked promise's release is refused.
-
-The first is proved of the checks that recording runs, and not of the whole call. That the call then succeeds is only tested, by recording every funeral that's still booked after each of the model's runs.
+These are proved:
+- Once its day has come, a booked funeral's place and date are accepted for its burial. Every other promise is then still kept, with room for it, and every other funeral can still be recorded. Recording makes other checks too, so that it succeeds as a whole is only tested.
+- Cancelling a funeral, or releasing a place, never stops another funeral or leaves a promise without room.
+- A place can't be released while its funeral is booked.
 
 ### Funerals that overlap
-Two funerals overlap if they're in different graves, on the same date and less than 60 minutes apart. These are proved:
-- When a funeral is booked, or given another date or time, its entry in the history gives every booked funeral that it overlaps. No other entry gives any. This is also checked as each change is saved.
-- Booking or changing a funeral only saves such an entry if the call said that staff were shown each funeral in it, and confirmed. This is proved of those two calls, and a new one would need the same claim.
-- Recording and cancelling never test for an overlap.
-- Given the diary's rows in order of date and time, a row is marked exactly when another overlaps it.
-
-It's only tested that the form sends just the list that it showed and the tick that was given to it, that the list has nothing extra and is in the diary's order, that its names, plots and times are right, and that a confirmed booking is accepted. So is building and sorting the diary's rows.
+Two funerals overlap if they're in different graves, on the same date and less than 60 minutes apart.
+- No funeral is booked or moved so that it overlaps another, unless staff confirmed that one. This is proved of booking and changing, and a new call would need the same claim. That a confirmed booking is accepted is only tested.
+- The history's entry for that booking or move has every funeral that it overlaps, and no other kind of entry has any. This is proved, and checked again as it's saved. It's only tested that the entry and the form list nothing extra, have the right names, plots and times, and are in the diary's order.
+- An overlap never holds up recording or cancelling. It's proved that neither calls the test for an overlap, and the rest is only tested.
+- The diary marks a row exactly when another overlaps it. The test for that is proved, for rows in order of date and time. Gathering and sorting the rows, and marking them on every page, are only tested.
 
 ### Every change
 These are proved for every change that the server can make, and checked again as each is saved:
-- No grave comes to have more places promised than remain. Promises, bookings, burials, corrections, strike-outs and amendments keep this by testing their own result, so for those it's a check on every call.
-- Every booked funeral stays one that could be recorded: its place is open and its own, no coffin beneath has a later date, its promise is still kept, and there's room for the other promises once all have taken place. No grave has two coffins booked. The same changes keep this by testing their own result.
+- No grave comes to have more places promised than remain.
+- Every booked funeral can still be recorded in its place and on its date, with room for the other promises. No grave has two coffins booked.
 - Booking, changing or cancelling a funeral leaves the promises as they were, and only staff do those. A booking ends only by a cancellation, or by a burial in its name.
 - No request for a release waits on a promise whose funeral is booked.
 - A place stops being kept only when a new burial is recorded in that person's name, or when the holder's own release goes in the history.
-- Someone who was buried as promised keeps their name and their place in the register. If that entry is struck out, their promise comes back.
+- Someone who was buried as promised keeps their name and their place in the register. If that burial is struck out, their promise comes back.
 - Only the holder promises a place, though an admin's strike-out restores one. A burial can only fulfill a promise that was being kept.
 - No burial is added in a place that's taken, or beneath another, and none is moved. No two people come to share a place, and nobody to lie in one that the grave doesn't have.
-- Only staff register or amend a grave or record a burial, and only an admin strikes one out.
+- Only staff register or amend a grave or record a burial, and only an admin strikes one out. But any staff can correct a burial that wasn't promised, even into another person's name.
 - Only staff ask for a release or withdraw a request, and only the holder declines one. A refusal stands until staff ask again, or the promise ends.
 - A disabled account is never asked for a release, or given a grave.
 - Only an admin takes a grave from its holder, and nobody makes their own account the holder. A holder's name doesn't change.
-- Every change to a grave adds one entry to its history, with its author and time, and there are no other entries. The entry says what happened to the grave's details, holder, promises, bookings, burials and requests, and nothing else happened to them. That it has the reason or note that was typed is only tested.
-- No entry is altered, and no grave is deleted.
+- Every change to a grave adds one entry to its history, with its author and time, and there are no other entries. No entry is altered, and no grave is deleted.
+- Each entry saves exactly what happened to the grave's details, holder, promises, bookings, burials and requests. That it has the reason or note that was typed is only tested. The page shows less than is saved: it doesn't say whether a burial used up a promise, or a strike-out restored one.
 
-That only staff set someone else's name, and that no grave is given another's reference, are checked as each change is saved, and aren't proved. The proofs are about this build's changes. Graves that an earlier build saved are checked when this one first starts, but only for their room for promises and bookings, and where their burials lie.
+The first two hold because a promise, booking, burial, correction, strike-out or amendment tests its own result, and is refused if it fails. So for those changes they're checked on every call.
+
+Two more rules are checked as each change is saved, but aren't proved: only staff set someone else's name, and no grave is given another's reference.
+
+Graves that an earlier build saved are checked when this one first starts, but only for their room for promises and bookings, and where their burials lie.
 
 ### Dates and mail
 These are proved, but aren't checked again as a change is saved:
-- Recording or correcting a burial, or booking or changing a funeral, never saves one that's dated before the day, in the server's time zone, when the history says that its promise was made. The store's rules can't see the zone, so this is proved of those four calls, and a new one would need the same claim. That the same day is accepted is only tested.
-- A grave's burials, size and reference never change without the email about it being queued for its holder, if it has one. Nor do its bookings without an email about a funeral, unless a burial ends one. This is proved of the one function that saves a grave, and no other module can write one. That there's just one email, that other changes get none, that a new holder is told of the bookings, what it says and that it's delivered are only tested.
+- A promised burial or funeral is never saved with a date before the day of its promise, in the server's time zone. This is proved of recording, correcting, booking and changing, and a new call would need the same claim. That the same day is accepted is only tested.
+- A grave's burials, size, reference and bookings never change without an email being queued for its holder, if it has one. The proof stops at the call that queues it. It's only tested that the email is stored and delivered, what it says, that there's just one, that other changes get none, and that a new holder is told of the bookings.
 
 ### Who sees what
-These are proved of the calls that a holder can make about graves, for anyone who isn't on the staff:
-- Asking for someone else's grave or its history gets exactly the refusal that an empty register would give. So does trying to keep, release or decline a place in it. That goes for a former holder too.
+These are proved for anyone who isn't on the staff, of each call that a holder can make about graves:
+- Someone else's grave gets the same refusal as one that doesn't exist, whether they ask for it or its history, or try to keep, release or decline a place in it. That goes for a former holder too.
 - A holder's list has each grave that they hold, and no other.
-- What they're shown of their own grave and its history depends only on what's saved for that grave, and not on any other.
-- An entry saves the funerals that it overlapped, which are in other graves, and the history that they're sent has none of those. That nothing else in it hints at one is only tested.
-- The history that they're sent doesn't depend on the accounts, which is where email addresses are kept.
+- What they're sent of their own grave and its history depends only on what's saved for that grave.
+- The history that they're sent leaves out the funerals that an entry overlapped. That nothing else in it hints at one is only tested.
+- That history takes nothing from the accounts, where email addresses are kept.
 
-Apart from the store's rules and its indexes of references and funeral dates, only one function can open a saved grave, and it's proved to refuse anyone but its holder and staff.
+Apart from the store's rules and indexes, only one function can open a saved grave, and it's proved to refuse anyone but its holder and staff.
 
-src/privacy.stet names the calls that these proofs cover, so a new one has to be added there. Each proof covers the whole of its call. Staff get the addresses in a history by a call of their own. That no other route gives anything away, including the diary and the staff's other calls, is only tested: by playing scenes with and without a grave, a promise, a booking, a burial, a request or a release, with two different transfers, with a funeral moved or cancelled, and with and without another funeral for theirs to overlap. Nothing checks what the timing of a reply gives away. An open screen is refreshed by running the same queries as its user, which is left to Stet.
+src/privacy.stet names the calls that these proofs cover, so a new one has to be added there. That no other call gives anything away, including the diary and the staff's other calls, is only tested. Nothing checks what the timing of a reply gives away, and keeping an open screen up to date is left to Stet.
 
 ### Only tested
-The rest is only tested: that fair requests succeed and do what was asked, the other rules about dates and namesakes, the words of a refusal, the warning about a second coffin, the diary's rows and order, which references count as the same, the daily limit on promises, that the history's pages leave nothing out, its "(you)" and the addresses that staff see there, that coffins are struck out from the top, the register's search and statuses, accounts, the rest of the mail, and all of the page. That a digging order fits on one sheet is measured in Chromium, for A4 and US Letter with half-inch margins. The tests compare the server with plain models, and include races, lost replies, crashes and 10,000 graves. The proofs trust Stet's store and its sign-in.
+The rest is only tested:
+- that fair requests succeed and do what was asked, and the words of a refusal
+- which names and references count as the same, the other rules about dates, and the daily limit on promises
+- the booking form's warning about another funeral in the same grave, and that coffins are struck out from the top
+- that the history's pages leave nothing out, its "(you)", and the addresses that staff see there
+- the register's search and statuses, accounts, and the rest of the mail
+- that a digging order fits on one sheet, which is measured in Chromium for A4 and US Letter with half-inch margins
+
+The tests compare the server with plain models, and include races, lost replies, crashes and 10,000 graves. The proofs trust Stet's store and its sign-in.
 
 ### What the app can't know
 The proofs are about the register, and not the ground. Staff who record a false size, reference, burial or date can get round a promise. That's in the history, and the holder is emailed, but the app can't know that they've read it. An email is given up if the relay refuses it or is down for three days, and a crash can send one twice.
