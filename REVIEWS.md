@@ -37,3 +37,33 @@ Gaps that README.md or NOTES.md already names:
 10. **Staff can correct an unpromised burial into another person's,** with no admin and no reason.
 11. **A shallow burial that has already happened can't be recorded** until the holder releases a place. Until then the register counts the level beneath it as remaining.
 12. **A strike-out can leave one person with two places,** and an email address that's typed in its reason is shown to the holder.
+
+## 9 January 2027, second review, at commit 830e265
+
+One small bug, in what's drawn. I found no wrong count, no lost data and no leak. The code hasn't changed since the review above, so its bug and its points still stand, and I looked where it didn't.
+
+### What I tried
+- **Upgrades:** the data, sessions and open forms of three earlier builds (6117298, c66eebd and e395822), and an email that e395822 had queued. No saved data was lost, and old bookings are marked and warned of.
+- **The page's own counting, in Chromium:** 150 graves after 1,609 random changes, with 2,868 choices of person and place in the two forms. The server's answers, the drawings and which choices are blocked or need a tick all agreed with a separate model.
+- **Accounts:** repeated, disabled and expired invitations, odd addresses, staff acting on an admin, two admins demoting each other at once, a demotion or an ended session under an open screen, Back after signing out, and posts from another site.
+- **Running it:** writes that fail for lack of room, two servers on one folder, a missing folder, a misspelt TZ, one mailbox that keeps deferring among others, and a relay that defers, wants a login or is over its quota.
+- **The rest of the page:** double clicks, two people amending at once, jumping between graves with a dialog open, two-digit years, other locales, names with control characters or in other scripts, searching for accented names, and printing to PDF in dark mode.
+- **Not tried:** the Dockerfile and out/backup, since this copy of the toolchain can't run `stet deploy docker`.
+
+### Bugs
+**1. After a name in Arabic or Hebrew, an overlap's plot and time change places, if the plot has no letters.**
+- Input: book `محمد علي` in plot `12` at 11:15. Then fill in a booking for another grave at 11:30 that day, and look at the warning in Chromium. It only shows in a picture, since the page's text is in the right order.
+- Right answer: the name, and then "(12, 11:15 AM)". The ticket has each funeral listed by name, plot and time, as in "Joe Stranger (B 2, 11:00 AM)", and staff confirm from that list.
+- What it did: it drew "(11:15 ,12 AM)", which reads as a funeral at 12 AM. `שרה כהן` in plot `4/17` at 11:20 was drawn with "(11:20 ,4/17 AM)". The history's entry is drawn the same way. Plot `B 2` was right.
+
+### For the owner to decide
+I saw each of these. No rule clearly forbids them, and none is in the list above.
+
+1. **Any staff can shut a holder out, and leave no sign on the grave.** Sam disabled a holder, and then recorded a burial in the promised name. The disabling made no entry and sent no email. The holder got the usual email about the burial, but couldn't sign in to see what had changed. That weakens the safeguard in point 7 of the first review.
+2. **A request can wait on someone who can't answer, and the grave doesn't say so.** It still reads "Waiting for the holder" if they're disabled after being asked. A holder whose invitation has expired can be asked too. Their email's link needs a sign-in, "Forgot your password?" sends them nothing, and People still says just "Invited".
+3. **The invitation doesn't mention the cemetery or a grave.** Its subject is "You're invited", and it has only a link, a line about choosing a password, and "If you didn't expect this email, ignore it." A relative who does so can't keep or release a place.
+4. **A promised burial keeps the name that the holder typed.** A place kept for "Mum" is recorded as the burial of "Mum", and not even an admin can correct that without striking it out. A misspelling is the same. NOTES.md has this rule.
+5. **The form that changes a booking can forget its place.** Kit is booked in urn place 3. Choose "Coffin level", then "Level 2", and then "Urn place" again. The form now has urn place 1, and saving a new note moves the funeral there. The choice is on the screen, but nothing points it out.
+6. **The email about a transfer doesn't say which grave was taken.** It has no plot and no link, and the former holder can no longer see that grave.
+7. **Plots sort by their spaces, though spaces don't tell two plots apart.** The diary and the overlap warning put " Z 9", pasted with a space in front, before "Q 3", and "Q2" after "Q 10".
+8. **A full mailbox can lose a holder's email for good.** When the relay answered "552 5.2.2 Mailbox full", it was given up after one try, as with the 550 in point 7 of the first review. A deferral, a missing login and a spent quota were all tried again, and delivered within five minutes.
