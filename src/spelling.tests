@@ -1,5 +1,6 @@
 // A reference or a name that reads the same as a saved one is refused, however it was typed.
 import calls { Edit }
+import test_tabs { css }
 import unicode
 import server/scenarios
 import ./cemetery { details, open_cemetery }
@@ -8,6 +9,58 @@ import ./main { play }
 import ./promises
 
 with scenarios
+
+test "a second place isn't kept under the same name, and the burial form knows the name"
+    with test_tabs {
+  play(() => {
+    (first, second) = each(
+      ("J. R. Hale", "J.R. Hale"),
+      ("Margaret 'Peggy' Hale", "Margaret ‘Peggy’ Hale"),
+      ("Gerard 't Hooft", "Gerard ‘t Hooft"),
+      (`Margaret "Peggy" Hale`, "Margaret “Peggy” Hale"),
+      ("Ayşe Yılmaz", "AYŞE YILMAZ"),
+      ("İpek Kaya", "ipek kaya"),
+      ("Mary Smith-Hale", "Mary Smith – Hale"),
+      ("Jo Anne Hale", "Joanne Hale"),
+    )
+    c = open_cemetery(grave: details("A 1", 2, 0))
+    _ = c.keep(first, :coffin)
+    expect c.ann.send(Server.promises.keep(c.id, second, "", :coffin)) fails e
+      and e.message.starts_with("A place is already kept for that name")
+
+    tab = c.sam.open_tab("/graves/{c.id}/burial")
+    tab.click("Someone else, in a coffin level 1 free")
+    tab.type("Their full name", second)
+    expect tab.has_text(css("form"), "A place is kept under this name.")
+  })
+}
+
+test "other accents and punctuation tell two names apart" {
+  play(() => {
+    (first, second) = each(("Zoë Hale", "Zoe Hale"), ("J. R. Hale", "J R Hale"))
+    c = open_cemetery()
+    (_, _) = (c.keep(first, :coffin), c.keep(second, :coffin))
+    expect c.promised_names() == [first, second]
+  })
+}
+
+test "another shape of dash doesn't make a reference new, though a grave's own can be respelled" {
+  play(() => {
+    b2 = open_cemetery(grave: details("B-2", 2, 0))
+    c1 = b2.with_grave(details("C 1", 2, 0))
+    for reference in ["b - 2", "B\u{2011}2", "B\u{2013}2", "B\u{2212}2"] {
+      twin = details(reference, 2, 0)
+      expect c1.sam.send(Server.graves.register(twin)) fails e
+        and e.message == "Another grave has that reference."
+      expect c1.sam.send(Server.graves.amend(c1.id, Edit.of(c1.grave().details, twin))) fails e
+        and e.message == "Another grave has that reference."
+    }
+
+    for reference in ["B2", "B/2"] { _ = b2.with_grave(details(reference, 2, 0)) }
+    _ = b2.sam.send(Server.graves.amend(b2.id, Edit.of(b2.grave().details, details("B–2", 2, 0))))
+    expect b2.grave().details.reference == "B–2"
+  })
+}
 
 // Each number picks a character. `space` parts two words, and `hidden` goes inside a word.
 data Disguise { space: u16, hidden: u16, is_doubled: Bool, is_in_capitals: Bool }
