@@ -3,6 +3,7 @@ import calls { Edit }
 import test_tabs { css }
 import unicode
 import server/scenarios
+import ../share/spelling
 import ./cemetery { details, open_cemetery }
 import ./graves
 import ./main { play }
@@ -97,4 +98,77 @@ test "no space or invisible character makes a reference or a name new" (disguise
     _ = c.sam.send(Server.graves.register(details(disguises[0].of("Yew 13"), 3, 2)))
     _ = c.keep(disguises[0].of("May Hall"), :urn)
   })
+}
+
+// ## Every way to write a name
+
+// What a reader sees. Two names are the same exactly when they have the same signs.
+type Sign = i | i_acute | e | e_acute | one | stop | stroke | apostrophe | quotation_mark | dash
+
+// Unicode doesn't say which of its quotation marks are single.
+const single_quotes = "'‘’‚‛‹›＇"
+
+fn Sign.shapes(self) -> List<Text> {
+  match self {
+    :i => ["i", "I", "ı", "İ", "I\u{307}", unicode.lower("İ")]
+    :i_acute => ["í", "Í", "ı\u{301}"]
+    :e => ["e", "E"]
+    :e_acute => ["é", "É", "e\u{301}", "E\u{200d}\u{301}"]
+    :one => ["1"]
+    :stop => ["."]
+    :stroke => ["/"]
+    :apostrophe => "{single_quotes}`´ʹʻʼʽʾʿ՚׳′".chars.list().map(c => "{c}")
+    :quotation_mark => all_with("Quotation_Mark").filter(it => not single_quotes.contains(it))
+      + ["\u{02ba}", "\u{02ee}", "\u{05f4}", "\u{2033}"]
+    :dash => all_with("Dash")
+  }
+}
+
+fn all_with(property: Str) -> List<Text> {
+  ends = unicode.property_ranges(property) else panic("Unicode has that property")
+  var found = List<Text>()
+  for range in ends.chunks(2) {
+    for code in range[0]..=range[1] {
+      found.push("{Char.of(u32(code)) else panic("a range has only characters")}")
+    }
+  }
+
+  found
+}
+
+test "two shapes are the same exactly when they're of one sign" {
+  shapes = Sign.all.flat_map(sign => sign.shapes().map(shape => (sign, Text(shape))))
+  for (sign, shape) in shapes {
+    for (other_sign, other_shape) in shapes {
+      expect spelling.is_same_name("A{shape}B", "A{other_shape}B") == (sign == other_sign)
+    }
+  }
+}
+
+// What may come between two signs. Each number picks a character.
+type Gap = nothing | space(u16) | hidden(u16) | control(u16)
+
+data Written { sign: Sign, shape: u16, gap: Gap }
+
+fn Written.typed(self) -> Text {
+  shapes = @sign.shapes()
+  gap: Text = match @gap {
+    :nothing => ""
+    :space(number) => "{pick("White_Space", number)}"
+    :hidden(number) => "{pick("Default_Ignorable_Code_Point", number)}"
+    :control(number) => "{pick("Control", number)}"
+  }
+
+  "{shapes[Int(@shape) % shapes.size]}{gap}"
+}
+
+fn are_same(first: [Written], second: [Written]) -> Bool {
+  spelling.is_same_name(first.map(it => it.typed()).join(""), second.map(it => it.typed()).join(""))
+}
+
+test "two names are the same exactly when their signs are" (pairs: List<(Written, Written)>) {
+  (first, second) = (pairs.map(it => it.0), pairs.map(it => it.1))
+  expect are_same(first, pairs.map(it => Written { ..it.1, sign: it.0.sign }))
+  expect are_same(first, second) == pairs.all(it => it.0.sign == it.1.sign)
+  expect are_same(first, first + second) == second.is_empty()
 }
