@@ -2,6 +2,11 @@
 
 ## Open questions
 
+- **Should a strike-out restore a promise whose name has since been kept again?** For now it does,
+  since no promise may be lost without a release. The grave then has two places under one name,
+  though the holder couldn't have kept the second while the first stood.
+- **Are single and double quotation marks the same?** For now they're two marks, each with its own
+  shapes. So `Margaret 'Peggy' Hale` and `Margaret "Peggy" Hale` can both have a place.
 - **Should a holder of both graves read about an overlap in the history?** For now only staff do.
   Those words name a funeral in another grave, and a holder mustn't learn of one in anyone else's.
   They're meant for colleagues, and either grave may change hands, so no holder is shown them. A
@@ -11,6 +16,8 @@
 
 - A level beneath a recorded burial is never counted as available, and nobody is buried in it.
 - No two people are buried in the same place, and nobody in a place that the grave doesn't have.
+- No grave is given another's reference, and no holder keeps a second place in a grave under the
+  same name.
 - A grave never has more places promised than remain, for coffins or for urns.
 - A promised place is only lost when that person is buried, or when the holder releases it and the
   release is recorded. No shallow burial, change of size, correction or strike-out gets round that.
@@ -48,12 +55,21 @@
   needs an email address.
 - Nobody joins by themselves. A visitor sees only the sign-in form.
 
+### Names and references
+- Two names, or two plot references, are the same if they differ only in capitals, spaces, invisible
+  characters, or the shape of an apostrophe, a quotation mark or a dash. The letters i, I, ı and İ
+  count as one. Every refusal of a double goes by that rule, and so do the forms' hints.
+- So "A 1 11" and "A 11 1" count as one, and a row and plot are written "A 1/11".
+- A single quotation mark is a shape of the apostrophe, and so is a ` or a ´ that stands by itself.
+- A name or a reference is shown as it was typed. A promised burial or funeral keeps the holder's
+  very spelling.
+- Doubles that are already saved stay, and can be amended, booked, buried and released. Two graves
+  that share a reference may keep it as it's written, and can only change it to one that's unused.
+
 ### Graves
 - A grave has up to 6 coffin levels and up to 12 urn places, and at least one place in all.
 - Levels are numbered from the surface down, so level 1 is the shallowest.
 - An urn closes no level. Urn places are counted separately, and a level is never traded for them.
-- No two graves have the same plot reference, whatever its capitals, spaces or invisible
-  characters. So "A 1 11" and "A 11 1" count as one, and a row and plot are written "A 1/11".
 - A grave's size can be amended, but not so that a burial, a booking or a promise loses its place.
 - A grave has one holder, or none on record. A transfer needs a reason, but no second person and no
   wait. The promises and bookings stay, as does a waiting request or a refusal. The new holder sees
@@ -72,10 +88,8 @@
 ### Promises
 - A promise is for a coffin level or an urn place, and not for a particular one. The drawing puts
   promises in the deepest levels that the bookings leave open, in the order that they're listed.
-- A holder can't keep a second place in a grave under the same name, whatever its capitals, spacing
-  or apostrophes. A namesake is told apart by a middle name or a year of birth. A strike-out
-  restores its promise even if that name is in use, so one person can have two places until the
-  holder releases one.
+- A namesake is told apart by a middle name or a year of birth. A strike-out restores its promise
+  even if that name is in use, so one person can have two places until the holder releases one.
 - No place can be kept in a grave that has changed 200 times in the last 24 hours, so that nobody
   can fill the server with history. That never holds up a release or a burial.
 - A promise is only fulfilled by the kind of burial that it was for. If someone who was promised a

@@ -100,13 +100,15 @@ The proofs are about the register, and not the ground. Staff who record a false 
 
 Nor can the app tell that two accounts are one person. A dishonest admin could transfer a grave to a second account of their own, and release its places. They could give that account the real holder's name. The former holder is emailed, and if they get the grave back, the release has no "(you)" beside it. Staff see the other account's address. All of that needs someone to look.
 
+Nor can it always tell that two names are one person, or two references one plot. It ignores capitals, spaces, invisible characters and the shape of an apostrophe, a quotation mark or a dash, and counts i, I, ı and İ as one letter. Other accents and punctuation still tell two apart. So "Zoë Hale" and "Zoe Hale" can each have a place, as can "J. R. Hale" and "J R Hale", and "B-2", "B2" and "B/2" are three plots. Doubles that an earlier build saved stay, and nothing points them out.
+
 Nor does it look for email addresses in what people type. One that's put in a name, a note or a reason is shown to the holder as it was written.
 
 Any admin can demote or disable another. The first is called "Admin" in the history, so use it to invite the others by name.
 
 ## Where things are
 
-- share/ has the counting: ground.stet for places and burials, plot.stet for promises, bookings.stet for funerals, and section.stet for the drawing. spelling.stet says when two names are the same.
+- share/ has the counting: ground.stet for places and burials, plot.stet for promises, bookings.stet for funerals, and section.stet for the drawing. spelling.stet says when two names or references are the same.
 - src/ is the server. state.stet has the data, state_rules.stet and history_rules.stet the rules, and access.stet who may do what. overlap.stet says when two funerals overlap, and diary.stet finds them. privacy.stet has the proofs of who sees what.
 - site/ is the page, which starts in site/src/app.stet. burial_plan.stet has what the forms for a burial and a booking share. The page uses Stet's look, data tables, dialogs, toasts and searchable select. It leaves out the tabs, so that a grave reads and prints as one page.
 

@@ -1,7 +1,6 @@
 // A grave as the register has it.
 import ../share/ground { Capacity, Note }
 import ../share/plot { Plot }
-import ../share/spelling
 
 // A form shows the message that follows each `where`.
 pub type Reference = Text
@@ -75,6 +74,3 @@ pub fn Grave.with_details(self, details: Details) -> Grave {
   Details { reference, family, location, capacity } = details
   Grave { ..self, reference, family, location, plot: @plot.with_capacity(capacity) }
 }
-
-// References are the same if they differ only in capitals and spaces, as "B 12" and "b12" do.
-pub fn reference_key(reference: Str) -> Text { spelling.name_key(reference).replace(" ", "") }

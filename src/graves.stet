@@ -3,6 +3,7 @@ import calls { Edit }
 import server/backend { Staff, Tx, User }
 import server/http
 import ../share/plot { Plot }
+import ../share/spelling
 import ./access { Action, Visible }
 import ./account
 import ./grave { Details, Grave, Request }
@@ -102,7 +103,8 @@ export mutation amend(
   saved = access.grave_to(:amend, db, tx, id)
   details = change.over(saved.details())
   if details != saved.details() {
-    check_reference(db, id, details.reference)
+    // An earlier build may have saved this reference twice, and both graves may keep it.
+    if details.reference != saved.reference { check_reference(db, id, details.reference) }
     db.save(edit tx, id, saved.with_details(details), :amended(was: saved.details(), now: details))
   }
 
@@ -110,7 +112,7 @@ export mutation amend(
 }
 
 fn check_reference(db: State, id: Str, reference: Str) {
-  sharing = db.graves.all_with_key(it => it.reference, grave.reference_key(reference)).keys()
+  sharing = db.graves.all_with_key(it => it.reference, spelling.name_key(reference)).keys()
   if sharing.any(other_id => other_id != id) {
     fail calls.invalid("Another grave has that reference.", field: "reference")
   }

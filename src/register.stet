@@ -7,6 +7,7 @@ import server/backend { Staff }
 import ../share/ground { Kind }
 import ../share/plot { Plot }
 import ../share/section { Use }
+import ../share/spelling
 import ./access { Visible }
 import ./account
 import ./grave { Grave }
@@ -109,7 +110,7 @@ fn free_in(places: [Use]) -> Int { places.count(use => use is :free) }
 
 fn has_words(row: Row, words: [Text]) -> Bool {
   if words.is_empty() { return true }
-  compact = grave.reference_key(row.reference)
+  compact = spelling.name_key(row.reference)
   text = text_search.fold(
     "{row.reference} {compact} {row.family} {row.location} {row.holder} {row.people.join(" ")}"
   )

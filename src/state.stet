@@ -11,6 +11,7 @@ import server/saved_state { Tx }
 import server/store
 import ../share/ground
 import ../share/plot { Plot }
+import ../share/spelling
 import ./grave { Grave, Request }
 import ./history { Entry, Event }
 import ./holder_mail
@@ -52,7 +53,7 @@ pub GraveIndexes is store.Indexes<Text, Private<Grave>> {
           or any it in row.read_for_index(@funeral_date).plot.bookings { it.date == date })
     }
 
-    key = grave.reference_key(row.read_for_index(@reference).reference)
+    key = spelling.name_key(row.read_for_index(@reference).reference)
     @reference.add(key)
     for booking in row.read_for_index(@funeral_date).plot.bookings {
       @funeral_date.add(booking.date)

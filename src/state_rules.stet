@@ -205,8 +205,8 @@ pub State is saved_state.Stored {
 fn has_own_references(before: State, after: State) -> Bool {
   after.graves.all_new_values(
     before.graves,
-    row => grave.reference_key(opened(row)?.reference else ""),
-    key => after.graves.count_by(it => it.reference, key) == 1,
+    row => Text(opened(row)?.reference else ""),
+    reference => after.graves.count_by(it => it.reference, spelling.name_key(reference)) == 1,
   )
 }
 

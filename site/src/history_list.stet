@@ -53,7 +53,7 @@ view Byline(entry: ShownEntry, author_email: Text?) {
     if entry.is_own {
       " "
       <strong class="badge">"(you)"</strong>
-    } else if spelling.name_key(entry.author).replace(" ", "").contains("(you)") {
+    } else if spelling.name_key(entry.author).contains("(you)") {
       " (another account)"
     }
     if author_email is some(email) { ", {email}" }
