@@ -52,6 +52,7 @@ These are proved for every change that the server can make, and checked again as
 - No request for a release waits on a promise whose funeral is booked.
 - A place stops being kept only when a new burial is recorded in that person's name, or when the holder's own release goes in the history.
 - Someone who was buried as promised keeps their name and their place in the register. If that burial is struck out, their promise comes back.
+- No holder keeps a second place in a grave under the same name, though a strike-out can restore one. Which names count as the same is only tested.
 - Only the holder promises a place, though an admin's strike-out restores one. A burial can only fulfill a promise that was being kept.
 - No burial is added in a place that's taken, or beneath another, and none is moved. No two people come to share a place, and nobody to lie in one that the grave doesn't have.
 - Only staff register or amend a grave or record a burial, and only an admin strikes one out. But any staff can correct a burial that wasn't promised, even into another person's name.

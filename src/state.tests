@@ -138,6 +138,15 @@ test "only the holder promises a place" {
   expect rule == if user_id == "ann" { "" } else { "only the holder promises a place" }
 }
 
+test "no holder keeps a second place under the same name" {
+  double = Promise { ..may, id: 2, name: "M AY", kind: each(:coffin, :urn) }
+  rule = broken_by(
+    "ann",
+    (current, tx) => set_promises(edit current, edit tx, [may, double], :promised(double)),
+  )
+  expect rule == "no holder keeps a second place under the same name"
+}
+
 test "a promised place isn't given away without the holder's recorded release" {
   release = Event.released(promise: may, note: "")
   expect broken_by("ann", (current, tx) => set_promises(edit current, edit tx, [], release)) == ""
@@ -371,7 +380,7 @@ test "the history is never altered" {
 }
 
 test "no more places are promised than remain" {
-  four = [1, 2, 3, 4].map(id => Promise { ..may, id })
+  four = [1, 2, 3, 4].map(id => Promise { ..may, id, name: "Child {id}" })
   var before = sample_state()
   var setup = saved_state.fake_tx("ann", Moment.epoch())
   set_promises(edit before, edit setup, four[..3], any_event)

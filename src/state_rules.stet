@@ -28,6 +28,12 @@ pub State is saved_state.Stored {
     made = tx.keeps_rule("only the holder promises a place", has_fair_promises(before, after, tx))
     proved require made
 
+    single = tx.keeps_rule(
+      "no holder keeps a second place under the same name",
+      every_entry(before, after, (event, was, _) => promises_no_double(event, was)),
+    )
+    proved require single
+
     kept = tx.keeps_rule(
       "a promised place isn't given away without the holder's recorded release",
       keeps_promises(before, after, tx),
@@ -236,6 +242,12 @@ fn has_fair_promises(before: State, after: State, tx: Tx) -> Bool {
         or (is_admin(tx) and was.plot.ground.burials.any(it => it.promise == promise))
     })
   })
+}
+
+// A strike-out may still restore a promise beside one in the same name.
+fn promises_no_double(event: Event, was: Grave) -> Bool {
+  :promised(added) = event else return true
+  was.plot.promises.all(it => not spelling.is_same_name(it.name, added.name))
 }
 
 fn keeps_promises(before: State, after: State, tx: Tx) -> Bool {
