@@ -2,7 +2,10 @@ import tasks
 import test_tabs { css }
 import server/scenarios { becomes_true, wait }
 import ../share/ground { day, level, urn_place }
-import ./cemetery { burial_of, open_cemetery, promised_burial, set_clock }
+import ./cemetery {
+  Cemetery, as_booked, burial_of, details, funeral_of, open_cemetery, open_in_january,
+  promised_burial, set_clock,
+}
 import ./main { play }
 import ./promises
 import ./graves
@@ -276,4 +279,35 @@ test "staff correct a burial, and an admin strikes it out" with test_tabs {
       "The burial of Jo on May 1, 2020 was corrected to Joe on May 1, 2002.",
     ]
   })
+}
+
+test "the history says when a burial uses a kept place, and when a strike-out restores it"
+    with test_tabs {
+  play(() => {
+    a1 = open_in_january(2, kept: ["May"])
+    (b1, c1) = (a1.with_grave(details("B 1", 2, 0)), a1.with_grave(details("C 1", 2, 0)))
+    (_, _) = (b1.keep("May", :coffin), c1.keep("May", :coffin))
+    a1.sam.send(a1.burying(promised_burial(a1.promise_to("May"), level(2), date: "2027-01-11")))
+    b1.sam.send(b1.burying(burial_of("May", level(2), date: "2027-01-11")))
+    c1.sam.send(c1.burying(as_booked(c1.book(funeral_of("May", level(1), date: "2027-01-11")))))
+    both_read(a1, "May was buried in level 2 on Jan 11, 2027. This used the place kept for them.")
+    both_read(b1, "May was buried in level 2 on Jan 11, 2027.")
+    both_read(
+      c1,
+      "May was buried in level 1 on Jan 11, 2027, which closed off 1 level. This used the place kept for them.",
+    )
+
+    for c in [a1, b1] { c.strike_out_latest() }
+    both_read(a1, "The burial of May in level 2 was struck out. The place is kept for them again.")
+    both_read(b1, "The burial of May in level 2 was struck out.")
+  })
+}
+
+// Expects this to be the newest entry, for the holder and for staff.
+fn both_read(c: Cemetery, words: Str) {
+  for reader in [c.ann, c.sam] {
+    tab = reader.open_tab("/graves/{c.id}")
+    expect tab.texts(css(".history p"))[0] == words
+    tab.close()
+  }
 }

@@ -56,6 +56,12 @@ pub fn Cemetery.burying(self, burial: NewBurial) -> ExportCall<()> {
   Server.burials.record(@id, Seen.of(@grave().revision), burial)
 }
 
+pub fn Cemetery.strike_out_latest(self) {
+  shown = @grave()
+  burial = shown.plot.ground.burials.last() else panic("nobody is buried")
+  @admin.send(Server.burials.strike_out(@id, Seen.of(shown.revision), burial.id, "A slip"))
+}
+
 // The scenes about funerals begin on Monday 11 January 2027, with a level kept for each of `kept`.
 pub fn open_in_january(levels: Int, kept: [Str] = [], urn_places: Int = 0) -> Cemetery {
   set_clock("2027-01-11T09:00:00Z")

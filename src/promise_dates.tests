@@ -1,13 +1,10 @@
 // A burial can't fulfill a promise that was made on a later day.
-import calls { Seen }
 import test_tabs
 import time
 import server/scenarios { checkpoint, start }
 import ../share/ground { day, level, urn_place }
 import ./burials { correcting }
-import ./cemetery {
-  Cemetery, burial_of, details, mail_to, open_cemetery, promised_burial, set_clock,
-}
+import ./cemetery { burial_of, details, mail_to, open_cemetery, promised_burial, set_clock }
 import ./graves
 import ./main { play }
 
@@ -50,7 +47,7 @@ test "neither a correction nor a strike-out changes a promise's first day" {
     _ = c.sam.send(correcting(c.id, burial, "Mary Hale", "2027-01-11"))
 
     set_clock("2027-01-20T09:00:00Z")
-    strike_out_latest(c)
+    c.strike_out_latest()
     c.sam.send(c.burying(on_first_day))
     expect mail_to("ann", since).size == 4
   })
@@ -105,7 +102,7 @@ test "a promised burial can be dated from the day of its promise, however it get
       c.sam.send(c.burying(promised_burial(may, urn_place(1), date: "2027-07-05")))
     }
 
-    if route is :recorded_again { strike_out_latest(c) }
+    if route is :recorded_again { c.strike_out_latest() }
     for date in ["2027-07-01", "2027-07-02"] {
       reply = if route is :corrected {
         c.sam.post_call(correcting(c.id, c.grave().plot.ground.burials[0], "May", date))
@@ -116,12 +113,6 @@ test "a promised burial can be dated from the day of its promise, however it get
       expect reply.status() == if date == "2027-07-02" { 200 } else { 400 }
     }
   })
-}
-
-fn strike_out_latest(c: Cemetery) {
-  shown = c.grave()
-  burial = shown.plot.ground.burials.last() else panic("nobody is buried")
-  c.admin.send(Server.burials.strike_out(c.id, Seen.of(shown.revision), burial.id, "A slip"))
 }
 
 // ## Through the page
