@@ -1,6 +1,7 @@
 // The store's rules would also hold of a server that refused everything. So this plays generated
 // steps against the real server and a plain model of NOTES.md, and expects the same answers.
 import calls { Edit, Seen }
+import test_tabs { css }
 import time
 import server/scenarios { Reply, checkpoint, move_clock }
 import ../share/ground { Burial, Capacity, Kind, Place, Promise, day }
@@ -418,5 +419,49 @@ test "every kind of step is accepted, and a strike-out restores a promise beside
       urn_places: 0,
       kept: [Kept { ..may, since: 1 }, may],
     } and changes == 14
+  })
+}
+
+// ## The history, as the holder reads it
+
+// How many more places an entry's words say are kept.
+fn gain_told_by(entry: Str) -> Int {
+  if entry.starts_with("The holder kept") or entry.ends_with("The place is kept for them again.") {
+    1
+  } else if entry.starts_with("The holder released")
+      or entry.ends_with("This used the place kept for them.") {
+    -1
+  } else {
+    0
+  }
+}
+
+// Few burials that are drawn at random fulfill a promise, so these leave one to strike out, a
+// namesake's beside it, a booked promise and an unbooked one.
+const promises_under_way: List<Step> = [
+  :keep(:ida, :urn),
+  :bury(who: :ida, kind: :urn, number: 1, days_ago: 0, is_confirmed: true),
+  :bury(who: :ida, kind: :urn, number: 2, days_ago: 0, is_confirmed: true),
+  :keep(:may, :coffin),
+  :book(mays),
+  :keep(:tom, :coffin),
+]
+
+test "an entry says that a kept place has come or gone exactly when one has" (steps: Steps)
+    with scenarios, test_tabs {
+  set_time_limit(5m)
+  play(() => {
+    c = open_cemetery()
+    var gains: List<Int> = [0, 0]  // for the registration and the holder
+    for step in promises_under_way + steps {
+      if step is :next_day { continue }
+      was = c.grave()
+      _ = send(c, step, 0)
+      now = c.grave()
+      if now != was { gains.push(now.plot.promises.size - was.plot.promises.size) }
+    }
+
+    entries = c.ann.open_tab("/graves/{c.id}").texts(css(".history p"))
+    expect entries.reversed().map(entry => gain_told_by(entry)) == gains
   })
 }
