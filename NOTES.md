@@ -39,6 +39,9 @@
 - A person's name doesn't change while they hold a grave.
 - Every change to a grave is in its history, which says what changed, who did it and when. The
   history is never altered, and a grave is never deleted.
+- A grave's history tells its holder each time that a burial uses a kept place, or a strike-out
+  restores one.
+- Everything that an earlier build saved still opens, with no promise lost.
 
 ## Other rules
 

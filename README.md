@@ -60,7 +60,7 @@ These are proved for every change that the server can make, and checked again as
 - A disabled account is never asked for a release, or given a grave.
 - Only an admin takes a grave from its holder, and nobody makes their own account the holder. A holder's name doesn't change.
 - Every change to a grave adds one entry to its history, with its author and time, and there are no other entries. No entry is altered, and no grave is deleted.
-- Each entry saves exactly what happened to the grave's details, holder, promises, bookings, burials and requests. That it has the reason or note that was typed is only tested. The page shows less than is saved: it doesn't say whether a burial used up a promise, or a strike-out restored one.
+- Each entry saves exactly what happened to the grave's details, holder, promises, bookings, burials and requests. That it has the reason or note that was typed is only tested. So is what the page says of it, including that a burial used a kept place, or a strike-out restored one.
 
 The first two hold because a promise, booking, burial, correction, strike-out or amendment tests its own result, and is refused if it fails. So for those changes they're checked on every call.
 
@@ -94,7 +94,7 @@ The rest is only tested:
 - the register's search and statuses, accounts, and the rest of the mail
 - that a digging order fits on one sheet, which is measured in Chromium for A4 and US Letter with half-inch margins
 
-The tests compare the server with plain models, and include races, lost replies, crashes and 10,000 graves. The proofs trust Stet's store and its sign-in.
+The tests compare the server with plain models, and include races, lost replies, crashes, 10,000 graves and a data folder that an earlier build wrote. The proofs trust Stet's store and its sign-in.
 
 ### What the app can't know
 The proofs are about the register, and not the ground. Staff who record a false size, reference, burial or date can get round a promise. That's in the history, and the holder is emailed, but the app can't know that they've read it. An email is given up if the relay refuses it or is down for three days, and a crash can send one twice.

@@ -1,5 +1,6 @@
 // What an earlier build saved still opens and can be used, even if it would now be refused.
 import calls { Edit }
+import test_tabs { css }
 import server/scenarios
 import ../share/ground { level }
 import ./account { signed_in }
@@ -67,5 +68,15 @@ test "a reference that's saved twice isn't given again, and either grave can tak
     expect c.sam.send(amending(c, details("B-2", 2, 0))) fails e
       and e.message == "Another grave has that reference."
     _ = c.sam.send(amending(c, details("B-2 (void)", 2, 0)))
+  })
+}
+
+test "saved entries say that a kept place was used, and then restored" with test_tabs {
+  play_earlier(() => {
+    c = saved_grave("A 1")
+    expect c.ann.open_tab("/graves/{c.id}").texts(css(".history p"))[..2] == [
+      "The burial of May in level 2 was struck out. The place is kept for them again.",
+      "May was buried in level 2 on Jan 11, 2027. This used the place kept for them.",
+    ]
   })
 }

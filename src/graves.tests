@@ -84,7 +84,7 @@ test "a grave's drawing, figures, lists and history say what has happened" with 
       "The holder kept an urn place for Ida.",
       "The holder kept a coffin level for Tom.",
       "Lou was buried in urn place 1 on Jan 31, 1999.",
-      "May was buried in level 3 on Mar 1, 2027, which closed off 1 level.",
+      "May was buried in level 3 on Mar 1, 2027, which closed off 1 level. This used the place kept for them.",
       "The holder kept a coffin level for May.",
       "Joe was buried in level 5 on Nov 2, 1988.",
       "Amended from A 1 (Hale, 3 coffin levels and 2 urn places) to A 1 (Hale, 5 coffin levels and 3 urn places).",

@@ -25,6 +25,7 @@ pub view History(entries: [ShownEntry], emails: Map<Int, Text>? = none, edit ski
         <li>
           <p>
             {sentence(entry.event)}
+            {effect_on_promise(entry.event)}
             {entry.overlaps
               .map(other => " Overlaps the funeral of {funeral_label(other)}.")
               .join("")}
@@ -87,6 +88,14 @@ fn sentence(event: Event) -> Text {
       "The funeral of {funeral(was)} was changed to {funeral(now)}."
     }
     :booking_cancelled(booking, _) => "The funeral of {funeral(booking)} was cancelled."
+  }
+}
+
+fn effect_on_promise(event: Event) -> Str {
+  match event {
+    :buried(burial, _) if burial.promise is not none => " This used the place kept for them."
+    :struck_out(burial, _) if burial.promise is not none => " The place is kept for them again."
+    else => ""
   }
 }
 
