@@ -1,6 +1,6 @@
 import calls { Edit }
 import test_tabs { css }
-import server/scenarios { becomes_true }
+import server/scenarios { becomes_true, wait }
 import ../share/ground { level, urn_place }
 import ./cemetery { Cemetery, burial_of, details, funeral_of, open_cemetery, open_in_january }
 import ./grave { Details }
@@ -36,6 +36,31 @@ test "the register is searched by any name in a grave, filtered, sorted and page
     expect references(c, Query { sort: "-urns" }) == ["A 1", "A 10", "A 2"]
     expect references(c, Query { page: 2, page_size: 2 }) == ["A 10"]
     expect c.ann.send(Server.register.list(Query {})) fails e and e.kind is :forbidden
+  })
+}
+
+test "among 2,000 graves, the plot that's searched for comes first" {
+  set_time_limit(5m)
+  play(() => {
+    c = open_cemetery(grave: Details { ..details("A 1", 2, 0), family: "Carter" })
+    c.admin.send(c.giving_to(none))
+    for letter in "ABCDEFGHIJKLMNOPQRST".chars {
+      for number in 1..=100 {
+        grave = Details { ..details("{letter} {number}", 2, 0), family: "Carter" }
+        if grave.reference != "A 1" { _ = c.sam.send(Server.graves.register(grave)) }
+      }
+    }
+
+    expect c.sam.send(Server.register.list(Query { search: "R 1" })).page.total == 400
+    found =
+      [1, 2, 3, 4].flat_map(page => references(c, Query { search: "R 1", page, page_size: 100 }))
+    expect found.size == 400 and found[..3] == ["R 1", "A 1", "A 10"] and not found[1..].has("R 1")
+    expect references(c, Query { search: "R 1", sort: "-reference" })[..2] == ["R 1", "T 100"]
+    twelves = references(c, Query { search: "r 12" })
+    expect twelves.size == 20 and twelves[..2] == ["R 12", "A 12"]
+    expect references(c, Query { search: "R 1", filter: "status:full" }).is_empty()
+    carters = c.sam.send(Server.register.list(Query { search: "Carter" })).page
+    expect carters.total == 2_000 and carters.rows[0].reference == "A 1"
   })
 }
 
@@ -88,6 +113,29 @@ test "staff see each grave's free places and the totals, and can search" with te
     expect becomes_true(5s, () => tab.texts(css("tbody a")) == ["A 1"])
     expect tab.is_visible("Zoë Marsh")
   })
+}
+
+test "a search finds anyone whose funeral is booked, and the row names them once" with test_tabs {
+  play(() => {
+    a1 = open_in_january(2, kept: ["May Wren"])
+    b2 = a1.with_grave(details("B 2", 2, 0))
+    joe = b2.book(funeral_of("Joe Stranger", level(2)))
+    _ = a1.book(funeral_of("May Wren", level(2), date: "2027-01-18"))
+    expect found_by(a1, "stranger") == ["B 2", "Joe Stranger"]
+    expect found_by(a1, "wren") == ["A 1", "May Wren"]
+    b2.sam.send(b2.cancelling(joe))
+    expect found_by(a1, "stranger").is_empty()
+  })
+}
+
+// Gives the plot of each row that Sam's search finds, and then whom that row names.
+fn found_by(c: Cemetery, search: Str) -> List<Text> {
+  tab = c.sam.open_tab("/")
+  tab.type(css("input[type=search]"), search)
+  wait(5s)
+  found = tab.texts(css("tbody a, .family small"))
+  tab.close()
+  found
 }
 
 test "a grave with no free place is called all promised or booked, and found by that status"
