@@ -6,6 +6,7 @@ import ./cemetery { Cemetery, burial_of, details, funeral_of, open_cemetery, ope
 import ./grave { Details }
 import ./graves
 import ./main { play }
+import ./promises
 
 with scenarios
 
@@ -61,6 +62,46 @@ test "among 2,000 graves, the plot that's searched for comes first" {
     expect references(c, Query { search: "R 1", filter: "status:full" }).is_empty()
     carters = c.sam.send(Server.register.list(Query { search: "Carter" })).page
     expect carters.total == 2_000 and carters.rows[0].reference == "A 1"
+  })
+}
+
+// These references and families have each other's words in them, so most searches match several.
+const similar_plots: List<Text> = ["A-1", "A-11", "R-1", "R-10", "R-11", "RR-1", "T-1"]
+type Family = carter | hale | abbot
+data Filling { family: Family, has_urn_place: Bool, is_buried_in: Bool }
+type Fillings = List<Filling> where it.size == 7
+type Column = reference | family | holder | levels | urns | status
+
+test "a plot comes first however it's typed, sorted or filtered, and nothing else moves" (
+  fillings: Fillings,
+  column: Column,
+  is_descending: Bool,
+  status: Status,
+) {
+  set_time_limit(2m)
+  play(() => {
+    c = open_cemetery()
+    for i, filling in fillings {
+      plain = details(similar_plots[i], 1, if filling.has_urn_place { 1 } else { 0 })
+      added = c.with_grave(Details { ..plain, family: filling.family.name })
+      if filling.is_buried_in { c.sam.send(added.burying(burial_of("Joe", level(1)))) }
+    }
+
+    sort: Text = "{if is_descending { "-" } else { "" }}{column.name}"
+    filters: List<Text> = ["", "status:{status.name}"]
+    for filter in filters {
+      listed = references(c, Query { sort, filter })
+      for wanted in similar_plots {
+        for dash in ["-", " – ", "\u{200b}-"] {
+          search = wanted.replace("R", "r").replace("-", dash)
+
+          // Typed twice, it has the same words but is no grave's reference.
+          by_words = references(c, Query { search: "{search} {search}", sort, filter })
+          expect references(c, Query { search, sort, filter })
+            == listed.filter(it => it == wanted) + by_words.filter(it => it != wanted)
+        }
+      }
+    }
   })
 }
 
@@ -125,6 +166,36 @@ test "a search finds anyone whose funeral is booked, and the row names them once
     expect found_by(a1, "wren") == ["A 1", "May Wren"]
     b2.sam.send(b2.cancelling(joe))
     expect found_by(a1, "stranger").is_empty()
+  })
+}
+
+// The office may book someone before the holder keeps their place, and spell them differently.
+type Turn = keep | book | cancel | release
+type Turns = List<Turn> where 1 <= it.size <= 6
+
+test "someone is found and named once, for just as long as they have a place or a funeral" (
+  turns: Turns,
+) with test_tabs {
+  set_time_limit(5m)
+  play(() => {
+    c = open_in_january(2)
+    for turn in [Turn.book] + turns {
+      plot = copy c.grave().plot
+      match (turn, plot.promises.first(), plot.bookings.first()) {
+        (:keep, none, _) => _ = c.keep("Jo Anne Wren", :coffin)
+        (:book, kept, none) => _ = c.book(funeral_of(kept?.name else "Joanne Wren", level(2)))
+        (:cancel, _, some(booking)) => c.sam.send(c.cancelling(booking))
+        (:release, some(kept), _) if not plot.is_booked(kept) =>
+          c.ann.send(Server.promises.release(c.id, kept.id, ""))
+        else => continue
+      }
+
+      names = c.promised_names() + c.grave().plot.bookings.map(it => Text(it.name))
+      for search in ["Wren", "Joanne"] {
+        name = names.first_where(it => it.contains(search))
+        expect found_by(c, search).join(": ") == if name is some(it) { "A 1: {it}" } else { "" }
+      }
+    }
   })
 }
 
