@@ -81,6 +81,10 @@
 - The history puts "(you)" after the author of each entry that the reader's own account made, and
   shows staff each author's email address. If someone else's name has "(you)" in it, it's followed
   by "(another account)".
+- The register's search finds a grave by its details, its holder, and anyone who is buried, kept a
+  place or booked there. A row names a booked person once, even if a place is kept under that name.
+- If the whole search is the same as a grave's reference, that grave comes first, however the
+  register is sorted. So do both of a saved double. The status filter still applies.
 - The register's totals count only free places, which aren't closed off, promised, booked or beneath
   a booked coffin. A booked promise still counts among the places promised.
 - A grave that isn't full and has no free place has the status "All promised or booked", unless a

@@ -20,7 +20,8 @@ pub table Status | label: Str {
   full           | "Full"
 }
 
-// `people` is everyone who lies in the grave or has a place kept there.
+// `people` is everyone who lies in the grave or has a place kept there, and `booked` is everyone
+// whose funeral is booked there, with or without a promise.
 pub data Row {
   id: Text,
   reference: Text,
@@ -28,6 +29,7 @@ pub data Row {
   location: Text,
   holder: Text,
   people: List<Text>,
+  booked: List<Text>,
   levels: List<Use>,
   urns: List<Use>,
   promised: Size,
@@ -46,12 +48,9 @@ export query list(staff: Staff, db: State, query: Query) -> Listing {
 
   var (rows, totals) = survey(db, access.all_graves(db, staff))
 
-  (words, statuses) = (query.search_words(), query.filter_values("status"))
-  rows.retain(
-    row => has_words(row, words) and (statuses.is_empty() or statuses.has(row.status.name))
-  )
-  sort(edit rows, query.order("reference"))
-  Listing { page: query.page_of(rows), totals }
+  statuses = query.filter_values("status")
+  rows.retain(row => statuses.is_empty() or statuses.has(row.status.name))
+  Listing { page: query.page_of(matches_in_order(rows, query)), totals }
 }
 
 // Gives a row for each of these graves, and their totals.
@@ -84,6 +83,7 @@ fn row_for(db: State, seen: Visible) -> Row {
     location: seen.grave.location,
     holder: account.holder_name(db, seen.id) else "",
     people: plot.ground.burials.map(it => Text(it.name)) + plot.promises.map(it => Text(it.name)),
+    booked: plot.bookings.map(it => Text(it.name)),
     levels: section.slots(plot, :coffin).map(slot => slot.use),
     urns: section.slots(plot, :urn).map(slot => slot.use),
     promised: plot.promises.size,
@@ -108,17 +108,35 @@ fn totals_of(rows: [Row]) -> Totals {
 
 fn free_in(places: [Use]) -> Int { places.count(use => use is :free) }
 
-fn has_words(row: Row, words: [Text]) -> Bool {
-  if words.is_empty() { return true }
-  compact = spelling.name_key(row.reference)
-  text = text_search.fold(
-    "{row.reference} {compact} {row.family} {row.location} {row.holder} {row.people.join(" ")}"
-  )
+// A grave whose reference is the whole search comes first, whatever the order.
+fn matches_in_order(take rows: List<Row>, query: Query) -> List<Row> {
+  (words, order) = (query.search_words(), query.order("reference"))
+  if words.is_empty() { return sorted(rows, order) }
+
+  wanted = spelling.name_key(query.search)
+  var exact = List<Row>(), others = List<Row>()
+  for row in take rows {
+    compact = spelling.name_key(row.reference)
+    if compact == wanted {
+      exact.push(row)
+    } else if has_words(row, compact, words) {
+      others.push(row)
+    }
+  }
+
+  sorted(exact, order) + sorted(others, order)
+}
+
+// `compact` is the row's reference without its spaces.
+fn has_words(row: Row, compact: Str, words: [Text]) -> Bool {
+  names: Text = "{row.people.join(" ")} {row.booked.join(" ")}"
+  text =
+    text_search.fold("{row.reference} {compact} {row.family} {row.location} {row.holder} {names}")
   words.all(word => text.contains(word))
 }
 
 // Rows that tie go by their references, in the same direction.
-fn sort(edit rows: List<Row>, order: data_table.Sort) {
+fn sorted(take rows: List<Row>, order: data_table.Sort) -> List<Row> {
   text_order.sort_by(edit rows, row => row.reference)
   match order.field {
     "family" => text_order.sort_by(edit rows, row => row.family)
@@ -130,4 +148,5 @@ fn sort(edit rows: List<Row>, order: data_table.Sort) {
   }
 
   if order.is_descending { rows.reverse() }
+  rows
 }

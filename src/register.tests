@@ -199,6 +199,14 @@ test "someone is found and named once, for just as long as they have a place or 
   })
 }
 
+test "the table draws the plot that's searched for first" with test_tabs {
+  play(() => {
+    c = open_cemetery(grave: Details { ..details("A 1", 2, 0), location: "North" })
+    _ = c.with_grave(Details { ..details("R 1", 2, 0), location: "South" })
+    expect found_by(c, "R 1") == ["R 1", "South", "A 1", "North"]
+  })
+}
+
 // Gives the plot of each row that Sam's search finds, and then whom that row names.
 fn found_by(c: Cemetery, search: Str) -> List<Text> {
   tab = c.sam.open_tab("/")

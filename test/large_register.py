@@ -81,6 +81,12 @@ def check_register():
     assert [row["reference"] for row in found["page"]["rows"]] == ["A 4321"]
 
     began = time.monotonic()
+    found = clerk.call("register/list", query={"search": "a 1", "sort": "-reference"})
+    print(f"A search with {found['page']['total']} matches took {time.monotonic() - began:.2f} s.")
+    assert [row["reference"] for row in found["page"]["rows"][:2]] == ["A 1", "A 9991"]
+    assert clerk.call("register/list", query={"search": "joe"})["page"]["total"] == GRAVES // 2
+
+    began = time.monotonic()
     diary = clerk.call("diary/list", query={})
     print(f"The diary of {diary['total']} funerals took {time.monotonic() - began:.2f} s.")
     assert diary["total"] == GRAVES // 2

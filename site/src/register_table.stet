@@ -4,6 +4,7 @@ import icons { Icon }
 import text_search
 import extra/data_table { DataTable, FilterOption, Query }
 import ../../share/section { Use }
+import ../../share/spelling
 import ../../src/register { Row, Status, Totals }
 import ./grave_forms { NewGraveDialog }
 import ./marks { Legend, Mark }
@@ -85,9 +86,7 @@ view Cell(row: Row, field: Str, words: [Text]) {
 
 // When a search has found the grave by someone in it, this says who.
 view Family(row: Row, words: [Text]) {
-  live found = row.people.filter(
-    name => not words.is_empty() and words.all(word => text_search.contains(name, word))
-  )
+  live found = people_found(row, words)
 
   <div class="family">
     {row.family}
@@ -95,6 +94,22 @@ view Family(row: Row, words: [Text]) {
       if @found.is_empty() { {row.location} } else { {@found.join(", ")} }
     </small>
   </div>
+}
+
+// Someone whose funeral is booked may have a place kept too, and is only named once.
+fn people_found(row: Row, words: [Text]) -> List<Text> {
+  var found = row.people.filter(name => is_found(name, words))
+  for name in row.booked {
+    if is_found(name, words) and not found.any(it => spelling.is_same_name(it, name)) {
+      found.push(name)
+    }
+  }
+
+  found
+}
+
+fn is_found(name: Str, words: [Text]) -> Bool {
+  not words.is_empty() and words.all(word => text_search.contains(name, word))
 }
 
 view Places(uses: [Use], is_stacked: Bool) {
