@@ -1,9 +1,9 @@
 import tasks
 import test_tabs { css }
-import server/scenarios { becomes_true, wait }
+import server/scenarios { becomes_true, checkpoint, wait }
 import ../share/ground { day, level, urn_place }
 import ./cemetery {
-  Cemetery, as_booked, burial_of, details, funeral_of, open_cemetery, open_in_january,
+  Cemetery, as_booked, burial_of, details, funeral_of, mail_to, open_cemetery, open_in_january,
   promised_burial, set_clock,
 }
 import ./main { play }
@@ -63,6 +63,31 @@ test "a burial isn't dated in the future, or before the one beneath it" {
       and e.message == "That's before the burial of Joe, who lies beneath."
     c.sam.send(c.burying(burial_of("Lou", urn_place(1), date: "1950-01-01")))
     c.sam.send(c.burying(burial_of("Kit", level(2), date: each("2001-06-15", "2027-03-01"))))
+  })
+}
+
+const too_long_ago = "That date is too long ago. Check the year."
+
+test "a burial isn't recorded or corrected to a date before 1500" {
+  play(() => {
+    c = open_in_january(2, kept: ["May"])
+    wait(5s)
+    (grave, since) = (c.grave(), checkpoint())
+    for date in ["0026-05-01", "1499-12-31"] {
+      expect c.sam.send(c.burying(burial_of("Joe", level(2), date: date))) fails e
+        and e.message == too_long_ago
+      expect c.sam.send(
+        c.burying(promised_burial(c.promise_to("May"), level(2), date: date))
+      ) fails e and e.message == too_long_ago
+    }
+
+    expect c.grave() == grave and mail_to("ann", since).is_empty()
+    c.sam.send(c.burying(burial_of("Joe", level(2), date: "1500-01-01")))
+    joe = copy c.grave().plot.ground.burials[0]
+    expect c.sam.send(correcting(c.id, joe, "Joe", "0202-05-01")) fails e
+      and e.message == too_long_ago
+    _ = c.sam.send(correcting(c.id, joe, "Joe", "1887-03-02"))
+    expect c.grave().plot.ground.burials[0].date == day("1887-03-02")
   })
 }
 
@@ -244,6 +269,27 @@ test "staff who type a promised person's name are told that it won't use their p
     expect not tab.has_text(css("form"), "A place is kept under this name.")
     tab.type("Their full name", "may o'neill")
     expect tab.has_text(css("form"), "A place is kept under this name.")
+  })
+}
+
+test "both forms say at the date that it's too long ago" with test_tabs {
+  play(() => {
+    c = open_cemetery()
+    tab = c.sam.open_tab("/graves/{c.id}/burial")
+    tab.click("Someone else, in a coffin level 3 free")
+    tab.type("Their full name", "Joe")
+    tab.type("Date of burial", "0026-05-01")
+    tab.click("Record this burial")
+    expect tab.is_visible(too_long_ago)
+      and tab.attribute("Date of burial", "aria-invalid") == "true"
+
+    tab.type("Date of burial", "2026-05-01")
+    tab.click("Record this burial")
+    tab.click("Correct the burial of Joe")
+    tab.type("Date of burial", "0202-05-01")
+    tab.click("Save")
+    expect tab.is_visible(too_long_ago)
+      and tab.attribute("Date of burial", "aria-invalid") == "true"
   })
 }
 
