@@ -224,6 +224,16 @@ test "a correction can't give a promised burial another name, or drop its promis
     .contains("buried as promised")
 }
 
+test "no burial is recorded or corrected with a date before 1500, but a saved one can be put right" {
+  rule = "no burial is recorded or corrected with a date before 1500"
+  slip = Burial { ..joe, date: day("1499-12-31") }
+  (wrong, right) = (Contents { burials: [slip] }, Contents { burials: [joe] })
+  expect broken_between(Contents {}, wrong, :buried(burial: slip, levels_closed: 0)) == rule
+  expect broken_between(right, wrong, :corrected(was: joe, now: slip)) == rule
+  expect broken_between(wrong, right, :corrected(was: slip, now: joe)) == ""
+  expect broken_between(wrong, Contents {}, :struck_out(burial: slip, reason: "")) == ""
+}
+
 test "a strike-out has to restore the promise" {
   (was, event) =
     (Contents { burials: [may_buried] }, Event.struck_out(burial: may_buried, reason: ""))

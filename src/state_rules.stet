@@ -62,6 +62,12 @@ pub State is saved_state.Stored {
       tx.keeps_rule("a burial's place and promise never change", moves_no_burial(before, after))
     proved require unmoved
 
+    dated = tx.keeps_rule(
+      "no burial is recorded or corrected with a date before 1500",
+      every_entry(before, after, (event, _, _) => buries_from_1500(event)),
+    )
+    proved require dated
+
     recorders =
       tx.keeps_rule("only staff record a burial", is_staff(tx) or keeps_ground(before, after))
     proved require recorders
@@ -295,6 +301,12 @@ fn moves_no_burial(before: State, after: State) -> Bool {
     (earlier, later) = (was.plot.ground, now.plot.ground)
     later.burials.size > earlier.burials.size or later.moves_nobody_in(earlier)
   })
+}
+
+// One that an earlier build saved may stay, or be struck out.
+fn buries_from_1500(event: Event) -> Bool {
+  (:buried(burial, _) | :corrected(_, burial)) = event else return true
+  burial.date.year >= 1500
 }
 
 fn keeps_ground(before: State, after: State) -> Bool {
