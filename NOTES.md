@@ -114,6 +114,8 @@
 - The holder is told of a burial in a free place, or of an amendment, and needn't agree to it.
 - A burial can't be dated in the future, nor a coffin before the one beneath it. So old burials are
   entered deepest first.
+- A burial can't be recorded or corrected with a date before 1 January 1500. One that's already saved
+  stays, and can be struck out. Any correction of it, even of the name, needs an allowed date.
 - A promised burial can be dated the day of its promise, at the cemetery, or later. The refusal
   gives that day, and says to enter a namesake as someone else. A promise that a strike-out restores
   keeps its first day.

@@ -33,7 +33,7 @@ These are proved:
 
 ### Booked funerals
 These are proved:
-- Once its day has come, a booked funeral's place and date are accepted for its burial. Every other promise is then still kept, with room for it, and every other funeral can still be recorded. Recording makes other checks too, so that it succeeds as a whole is only tested.
+- Once its day has come, a booked funeral's place and date are accepted for its burial, if that date is in 1500 or later. Every other promise is then still kept, with room for it, and every other funeral can still be recorded. Recording makes other checks too, so that it succeeds as a whole is only tested.
 - Cancelling a funeral, or releasing a place, never stops another funeral or leaves a promise without room.
 - A place can't be released while its funeral is booked.
 
@@ -55,6 +55,7 @@ These are proved for every change that the server can make, and checked again as
 - No holder keeps a second place in a grave under the same name, though a strike-out can restore one. Which names count as the same is only tested.
 - Only the holder promises a place, though an admin's strike-out restores one. A burial can only fulfill a promise that was being kept.
 - No burial is added in a place that's taken, or beneath another, and none is moved. No two people come to share a place, and nobody to lie in one that the grave doesn't have.
+- No burial is recorded or corrected with a date before 1500. One that's already saved may stay.
 - Only staff register or amend a grave or record a burial, and only an admin strikes one out. But any staff can correct a burial that wasn't promised, even into another person's name.
 - Only staff ask for a release or withdraw a request, and only the holder declines one. A refusal stands until staff ask again, or the promise ends.
 - A disabled account is never asked for a release, or given a grave.

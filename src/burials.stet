@@ -9,6 +9,8 @@ import ./history { Event }
 import ./overlap { Appointment }
 import ./state { State }
 
+const earliest_year = 1500
+
 // `promise_id` is the promise that the burial fulfills, if there is one, and `booking_id` the
 // booking that it ends. `accepts_closing` says that staff have been warned of the empty levels that
 // it closes.
@@ -54,6 +56,7 @@ export mutation record(
   NewBurial { name, date, place, promise_id, booking_id, accepts_closing } = entered
   promise = promise_id.map(it => saved.plot.promise(it))
   burial = Burial { id: saved.next_id(), name, date, place, promise, booking_id }
+  check_year(date)
   check_promise_day(db, tx, zone, id, burial)
   plot = saved.plot.with_burial(burial)
   check_date(saved.plot.ground, burial, zone.to_local(tx.now).date)
@@ -85,6 +88,7 @@ export mutation correct(
 
   now = Burial { ..was, name: typed.name, date: typed.date }
   if now != was {
+    check_year(now.date)
     check_promise_day(db, tx, zone, id, now)
     check_date(saved.plot.ground, now, zone.to_local(tx.now).date)
     plot = saved.plot.with_correction(was, now)
@@ -120,6 +124,13 @@ pub fn check_closing(levels_closed: Int, accepts_closing: Bool) {
       "Confirm that the empty levels beneath this one will be lost.",
       field: "accepts_closing",
     )
+  }
+}
+
+// Call this before check_promise_day, which would take such a slip for a namesake's burial.
+fn check_year(date: time.Date) {
+  if date.year < earliest_year {
+    fail calls.invalid("That date is too long ago. Check the year.", field: "date")
   }
 }
 
@@ -209,4 +220,5 @@ pub proof fn booked_date_is_accepted(plot: Plot, booking: Booking, id: Int, toda
 
   spec burial = Burial { ..booking.burial(), id }
   claim check_date(plot.ground, burial, today) returns _
+  claim if booking.date.year >= 1500 { check_year(burial.date) returns _ }
 }

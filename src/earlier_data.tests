@@ -80,3 +80,26 @@ test "saved entries say that a kept place was used, and then restored" with test
     ]
   })
 }
+
+test "a burial that's saved in the year 26 is shown, and can be corrected or struck out"
+    with test_tabs {
+  play_earlier(() => {
+    c = saved_grave("C 1")
+    _ = c.keep("May", :coffin)
+    tab = c.sam.open_tab("/graves/{c.id}")
+    expect tab.is_visible("Buried on May 1, 26 in level 2")
+    tab.click("Correct the burial of Joe")
+    tab.type("Their full name", "Joe Hale")
+    tab.click("Save")
+    expect tab.is_visible("That date is too long ago. Check the year.")
+
+    if each(false, true) {
+      c.strike_out_latest()
+      expect c.grave().plot.ground.burials.is_empty()
+    } else {
+      tab.type("Date of burial", "2026-05-01")
+      tab.click("Save")
+      expect tab.is_visible("Buried on May 1, 2026 in level 2")
+    }
+  })
+}

@@ -5,7 +5,7 @@ import widgets/dialog
 import ../../share/ground { Burial }
 import ../../src/burials { Particulars }
 import ../../src/graves { ShownGrave }
-import ./form_parts { Buttons, NoteField }
+import ./form_parts { BurialDateField, Buttons, NoteField }
 import ./layout { Field }
 
 pub view CorrectDialog(grave_id: Text, burial: Burial, on.close) {
@@ -27,7 +27,7 @@ pub view CorrectDialog(grave_id: Text, burial: Burial, on.close) {
         readonly={burial.promise is not none}
         required
       />
-      <Field label="Date of burial" type="date" value={edit @draft.date} required/>
+      <BurialDateField value={edit @draft.date}/>
       <p class="muted">
         "If the place or the person is wrong, an admin can strike this entry out."
       </p>

@@ -10,8 +10,8 @@ import ../../src/graves { ShownGrave }
 import ./booking_list { NoLongerBooked, when }
 import ./burial_plan { PlanChoices, PlanFields, burial_plan }
 import ./drawing { Drawing }
-import ./form_parts { Buttons }
-import ./layout { Field, Shell }
+import ./form_parts { BurialDateField, Buttons }
+import ./layout { Shell }
 
 view BurialScreen(id: Text) at "/graves/{id}/burial" in Shell {
   live today = await Server.burials.today()
@@ -96,13 +96,10 @@ view BurialForm(grave: ShownGrave, booking: Booking?, today: time.Date) {
             option={option}
             fixed_name={booking?.name else @plan.promise?.name}
           />
-          <Field
-            label="Date of burial"
+          <BurialDateField
             name="date"
-            type="date"
             value={booking?.date else today}
             on.input={@plan.set_date(value)}
-            required
           />
         }
         <Buttons
