@@ -66,6 +66,7 @@
 - A single quotation mark is a shape of the apostrophe, and so is a ` or a ´ that stands by itself.
 - A name or a reference is shown as it was typed. A promised burial or funeral keeps the holder's
   very spelling.
+- A name in Arabic or Hebrew reads from right to left, and doesn't move what follows it on the page.
 - Doubles that are already saved stay, and can be amended, booked, buried and released. Two graves
   that share a reference may keep it as it's written, and can only change it to one that's unused.
 

@@ -10,10 +10,11 @@ NOTES.md has the rules, and who may do what.
 
 Open http://127.0.0.1:8081 and sign in as that admin. Register a grave, invite a relative under People, and name them as its holder. `stet run` prints each email, so you can follow the invitation's link yourself. With no settings the server starts too, but nobody can sign in. It needs Node 22.15 or later.
 
-    stet prove                            # proves the claims, in a few minutes
-    stet test --scripts                   # runs the tests, and the scripts in test/, one of which needs Python 3
-    stet test --browser src/phone.tests   # checks the layout on a phone and on paper, in Chromium
-    stet accept                           # records the saved types, after they change
+    stet prove                                    # proves the claims, in a few minutes
+    stet test --scripts                           # runs the tests, and the scripts in test/, one of which needs Python 3
+    stet test --browser src/phone.tests           # checks the layout on a phone and on paper, in Chromium
+    stet test --browser src/right_to_left.tests   # checks what's drawn after a name in Arabic or Hebrew
+    stet accept                                   # records the saved types, after they change
 
 ## What's proved, and what's only tested
 Two gaps apply throughout:
@@ -93,6 +94,7 @@ The rest is only tested:
 - the booking form's warning about another funeral in the same grave, and that coffins are struck out from the top
 - that the history's pages leave nothing out, its "(you)", and the addresses that staff see there
 - the register's search and statuses, accounts, and the rest of the mail
+- that text in Arabic or Hebrew doesn't turn round what follows it on a screen
 - that a digging order fits on one sheet, which is measured in Chromium for A4 and US Letter with half-inch margins
 
 The tests compare the server with plain models, and include races, lost replies, crashes, 10,000 graves and a data folder that an earlier build wrote. The proofs trust Stet's store and its sign-in.

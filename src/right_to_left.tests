@@ -43,7 +43,7 @@ test "an overlap's name and plot are each set apart, in the warning and in the h
       == ["{muhammad} (12, 11:15 AM)", "{sarah} (4/17, 11:20 AM)"]
     expect tab.texts(css(".overlaps bdi")) == [muhammad, "12", sarah, "4/17"]
     confirm(tab)
-    expect tab.texts(css(".history p bdi")) == [muhammad, "12", sarah, "4/17"]
+    expect tab.texts(css(".history li:first-child p bdi")) == ["May", muhammad, "12", sarah, "4/17"]
   })
 }
 

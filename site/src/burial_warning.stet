@@ -4,6 +4,7 @@ import ../../share/ground { Place }
 import ../../share/plot { Booking, Forecast }
 import ../../src/graves { ShownGrave }
 import ./booking_list { counting, when }
+import ./names { Names }
 import ./request_parts { AskButton, request_about }
 
 // What the form is for.
@@ -22,7 +23,8 @@ pub view PromiseWarning(grave: ShownGrave, place: Place, forecast: Forecast, pur
     <strong>"This would break a promise"</strong>
     <p>
       if not forecast.closed_levels.is_empty() { "{closes_off(place, forecast)} " }
-      "The grave would have {place.kind.counted(@left)} left{counting(@funerals)}, with {@waiting.size} still kept for {in_words(@waiting.map(it => Text(it.name)))}."
+      "The grave would have {place.kind.counted(@left)} left{counting(@funerals)}, with {@waiting.size} still kept for "
+      <Names names={@waiting.map(it => Text(it.name))} before_last=" and "/> "."
     </p>
     <p>
       "It can't be {purpose.done} until {grave.holder else "a holder"} has released {forecast.shortfall.with_noun("place", "places")}."

@@ -64,9 +64,9 @@ view GraveTitle(grave: ShownGrave) {
   <hgroup>
     <h1>"{grave.details.family} family grave"</h1>
     <p>
-      "Plot {grave.details.reference} · "
-      if not grave.details.location.is_blank() { "{grave.details.location} · " }
-      if grave.holder is some(name) { "Held by {name}" } else { "No holder on record" }
+      "Plot " <bdi>{grave.details.reference}</bdi> " · "
+      if not grave.details.location.is_blank() { <bdi>{grave.details.location}</bdi> " · " }
+      if grave.holder is some(name) { "Held by " <bdi>{name}</bdi> } else { "No holder on record" }
     </p>
   </hgroup>
 }

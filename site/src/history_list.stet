@@ -6,7 +6,7 @@ import ../../share/spelling
 import ../../src/grave { Details }
 import ../../src/graves { ShownEntry }
 import ../../src/history { Event }
-import ./overlap_warning { funeral_label }
+import ./overlap_warning { FuneralLabel }
 
 // Only staff are shown each author's address.
 pub view StaffHistory(grave_id: Text, entries: [ShownEntry], edit skipped: Size) {
@@ -24,11 +24,11 @@ pub view History(entries: [ShownEntry], emails: Map<Int, Text>? = none, edit ski
       for entry in entries key entry.revision {
         <li>
           <p>
-            {sentence(entry.event)}
+            <Sentence event={entry.event}/>
             {effect_on_promise(entry.event)}
-            {entry.overlaps
-              .map(other => " Overlaps the funeral of {funeral_label(other)}.")
-              .join("")}
+            for i, other in entry.overlaps key i {
+              " Overlaps the funeral of " <FuneralLabel other={other}/> "."
+            }
           </p>
           if remark(entry.event) is some(words) and not words.is_blank() { <q>{words}</q> }
           <Byline entry={entry} author_email={emails?.get(entry.revision)}/>
@@ -62,32 +62,52 @@ view Byline(entry: ShownEntry, author_email: Text?) {
   </small>
 }
 
-fn sentence(event: Event) -> Text {
+view Sentence(event: Event) {
   match event {
     :registered(details) => "Registered with {size_of(details)}."
-    :amended(was, now) => "Amended from {summary(was)} to {summary(now)}."
-    :holder_changed(some(name), _) => "{name} became the holder."
-    :holder_changed(none, _) => "The grave was left with no holder on record."
-    :promised(promise) => "The holder kept {promise.kind.one} for {promise.name}."
-    :released(promise, _) => "The holder released the {promise.kind.noun} kept for {promise.name}."
-    :release_asked(promise, _) =>
-      "The holder was asked to release the place kept for {promise.name}."
-    :request_withdrawn(promise) =>
-      "The request about the place kept for {promise.name} was withdrawn."
-    :request_declined(promise) =>
-      "The holder declined to release the place kept for {promise.name}."
-    :buried(burial, 0) => "{burial.name} was buried in {where_and_when(burial)}."
-    :buried(burial, closed) => "{burial.name} was buried in {where_and_when(burial)}, which closed off {closed.with_noun("level", "levels")}."
-    :corrected(was, now) => "The burial of {was.name} on {locale.date(was.date)} was corrected to {now.name} on {locale.date(now.date)}."
-    :struck_out(burial, _) =>
-      "The burial of {burial.name} in {burial.place.label()} was struck out."
-    :booked(booking) => "A funeral was booked for {funeral(booking)}."
-    :booking_changed(was, now) => if funeral(was) == funeral(now) {
-      "The note about the funeral of {now.name} was changed."
-    } else {
-      "The funeral of {funeral(was)} was changed to {funeral(now)}."
+    :amended(was, now) => {
+      "Amended from " <Summary details={was}/> " to " <Summary details={now}/> "."
     }
-    :booking_cancelled(booking, _) => "The funeral of {funeral(booking)} was cancelled."
+    :holder_changed(some(name), _) => { <bdi>{name}</bdi> " became the holder." }
+    :holder_changed(none, _) => "The grave was left with no holder on record."
+    :promised(promise) => {
+      "The holder kept {promise.kind.one} for " <bdi>{promise.name}</bdi> "."
+    }
+    :released(promise, _) => {
+      "The holder released the {promise.kind.noun} kept for " <bdi>{promise.name}</bdi> "."
+    }
+    :release_asked(promise, _) => {
+      "The holder was asked to release the place kept for " <bdi>{promise.name}</bdi> "."
+    }
+    :request_withdrawn(promise) => {
+      "The request about the place kept for " <bdi>{promise.name}</bdi> " was withdrawn."
+    }
+    :request_declined(promise) => {
+      "The holder declined to release the place kept for " <bdi>{promise.name}</bdi> "."
+    }
+    :buried(burial, closed) => {
+      <bdi>{burial.name}</bdi> " was buried in {where_and_when(burial)}"
+      if closed == 0 { "." } else { ", which closed off {closed.with_noun("level", "levels")}." }
+    }
+    :corrected(was, now) => {
+      "The burial of " <bdi>{was.name}</bdi> " on {locale.date(was.date)}"
+      " was corrected to " <bdi>{now.name}</bdi> " on {locale.date(now.date)}."
+    }
+    :struck_out(burial, _) => {
+      "The burial of " <bdi>{burial.name}</bdi> " in {burial.place.label()} was struck out."
+    }
+    :booked(booking) => {
+      "A funeral was booked for " <Funeral booking={booking}/> "."
+    }
+    :booking_changed(was, now) => if was.name == now.name
+        and place_and_time(was) == place_and_time(now) {
+      "The note about the funeral of " <bdi>{now.name}</bdi> " was changed."
+    } else {
+      "The funeral of " <Funeral booking={was}/> " was changed to " <Funeral booking={now}/> "."
+    }
+    :booking_cancelled(booking, _) => {
+      "The funeral of " <Funeral booking={booking}/> " was cancelled."
+    }
   }
 }
 
@@ -116,13 +136,16 @@ fn size_of(details: Details) -> Text {
   "{Kind.coffin.counted(details.capacity.levels)} and {Kind.urn.counted(details.capacity.urn_places)}"
 }
 
-fn summary(details: Details) -> Text {
-  place = if details.location.is_blank() { "" } else { ", {details.location}" }
-  "{details.reference} ({details.family}{place}, {size_of(details)})"
+view Summary(details: Details) {
+  <bdi>{details.reference}</bdi> " (" <bdi>{details.family}</bdi>
+  if not details.location.is_blank() { ", " <bdi>{details.location}</bdi> }
+  ", {size_of(details)})"
 }
 
 fn where_and_when(burial: Burial) -> Text { "{burial.place.label()} on {locale.date(burial.date)}" }
 
-fn funeral(booking: Booking) -> Text {
-  "{booking.name} in {where_and_when(booking.burial())} at {locale.time(booking.time)}"
+fn place_and_time(booking: Booking) -> Text {
+  "{where_and_when(booking.burial())} at {locale.time(booking.time)}"
 }
+
+view Funeral(booking: Booking) { <bdi>{booking.name}</bdi> " in {place_and_time(booking)}" }

@@ -2,8 +2,9 @@
 import locale
 import ../../src/overlap { Overlap }
 
-pub fn funeral_label(other: Overlap) -> Text {
-  "{other.name} ({other.reference}, {locale.time(other.time)})"
+// Without <bdi>, a name or a plot in Arabic or Hebrew would turn round the numbers that follow it.
+pub view FuneralLabel(other: Overlap) {
+  <bdi>{other.name}</bdi> " (" <bdi>{other.reference}</bdi> ", {locale.time(other.time)})"
 }
 
 pub view OverlapWarning(overlaps: [Overlap]) {
@@ -17,7 +18,7 @@ pub view OverlapWarning(overlaps: [Overlap]) {
     </strong>
     <ul>
       for other in overlaps key "{other.grave_id} {other.booking_id}" {
-        <li>{funeral_label(other)}</li>
+        <li><FuneralLabel other={other}/></li>
       }
     </ul>
     <label><input type="checkbox" name="accepts_overlaps"/>"We can attend them all"</label>

@@ -1,6 +1,7 @@
 // The graves that the signed-in person holds.
 import ../../src/graves { ShownGrave }
 import ./drawing { Drawing }
+import ./names { Names }
 import ./remains { Remains }
 import ./request_parts { is_awaiting_holder }
 
@@ -14,7 +15,7 @@ pub view OwnGraves(graves: [ShownGrave]) {
 }
 
 view GraveCard(grave: ShownGrave) {
-  live names = grave.plot.promises.map(promise => promise.name)
+  live kept_for = grave.plot.promises.map(promise => Text(promise.name))
 
   <article class="card beside-drawing">
     <Drawing details={grave.details} plot={grave.plot}/>
@@ -22,8 +23,8 @@ view GraveCard(grave: ShownGrave) {
       <hgroup>
         <h2>"{grave.details.family} family grave"</h2>
         <p>
-          "Plot {grave.details.reference}"
-          if not grave.details.location.is_blank() { " · {grave.details.location}" }
+          "Plot " <bdi>{grave.details.reference}</bdi>
+          if not grave.details.location.is_blank() { " · " <bdi>{grave.details.location}</bdi> }
         </p>
       </hgroup>
       if is_awaiting_holder(grave) {
@@ -33,10 +34,10 @@ view GraveCard(grave: ShownGrave) {
       }
       <Remains plot={grave.plot}/>
       <p>
-        if @names.is_empty() {
+        if @kept_for.is_empty() {
           "No place is being kept for anyone."
         } else {
-          "Kept for: {@names.join(", ")}."
+          "Kept for: " <Names names={@kept_for}/> "."
         }
       </p>
       <div>

@@ -8,6 +8,7 @@ import ../../share/spelling
 import ../../src/register { Row, Status, Totals }
 import ./grave_forms { NewGraveDialog }
 import ./marks { Legend, Mark }
+import ./names { Names }
 
 pub view Register(query: Query, on.query: Query) {
   live latest = Server.register.list(query)
@@ -91,7 +92,7 @@ view Family(row: Row, words: [Text]) {
   <div class="family">
     {row.family}
     <small class="muted">
-      if @found.is_empty() { {row.location} } else { {@found.join(", ")} }
+      if @found.is_empty() { {row.location} } else { <Names names={@found}/> }
     </small>
   </div>
 }
