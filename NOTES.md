@@ -7,10 +7,6 @@
   though the holder couldn't have kept the second while the first stood.
 - **Are single and double quotation marks the same?** For now they're two marks, each with its own
   shapes. So `Margaret 'Peggy' Hale` and `Margaret "Peggy" Hale` can both have a place.
-- **Should a holder of both graves read about an overlap in the history?** For now only staff do.
-  Those words name a funeral in another grave, and a holder mustn't learn of one in anyone else's.
-  They're meant for colleagues, and either grave may change hands, so no holder is shown them. A
-  grave's page has them when staff print it.
 
 ## Rules that must always hold
 
@@ -168,6 +164,7 @@
 - The form's confirmation is cleared whenever its date, its time or its list changes.
 - The history's entry goes on to give each confirmed funeral that it overlapped when it was saved,
   and that stays as written. The other grave gets no entry, and no email tells of an overlap.
+- Only staff read about an overlap, even if one person holds both graves.
 - The diary marks a row "Overlaps" for as long as it does, whether or not anyone confirmed it.
 
 ### Email to a holder

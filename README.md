@@ -2,6 +2,8 @@
 
 A cemetery's register of the places promised in family graves. Staff record graves and burials, and each grave's holder names the people for whom places are kept. The app draws every grave in section and shows what remains. Before a shallow burial, it shows which levels would be closed off. If a promise needs one of them, the burial waits until the holder has released it. A booked funeral holds its place until the burial is recorded, and staff have a diary of them, with a digging order for each. Staff are warned before they book two funerals that overlap.
 
+A staff printout is for the office's own use. A grave's history there names the funerals that it overlapped in other graves, and has each author's email address. A holder can print their own page, which has neither.
+
 NOTES.md has the rules, and who may do what.
 
 ## Starting it
