@@ -150,6 +150,40 @@ test "staff correct a name or a date, but can't give a promised burial another n
   })
 }
 
+test "a coffin can be corrected to the day of the one above it, and no later" {
+  play(() => {
+    c = open_in_january(2)
+    c.sam.send(c.burying(burial_of("Joe", level(2), date: "1990-03-01")))
+    c.sam.send(c.burying(burial_of("Kit", level(1), date: "2005-06-01")))
+    joe = copy c.grave().plot.ground.burials[0]
+    expect c.sam.send(correcting(c.id, joe, "Joe", "2005-06-02")) fails e
+      and e.field == "date"
+      and e.message == "That's after the burial of Kit, who lies above."
+    _ = c.sam.send(correcting(c.id, joe, "Joe", "2005-06-01"))
+    expect c.grave().plot.ground.burials[0].date == day("2005-06-01")
+  })
+}
+
+test "a promised person's name is checked first, then the year, and then the promise's day" {
+  play(() => {
+    c = open_in_january(2, kept: ["May"])
+    booking = c.book(funeral_of("May", level(2), date: "2027-01-11"))
+    no_renaming = "This place was promised to May, so the name can't change."
+    expect c.sam.send(c.changing(booking, funeral_of("Mary", level(2), date: "2027-01-11"))) fails e
+      and e.message == no_renaming
+
+    c.sam.send(c.burying(as_booked(booking)))
+    may = copy c.grave().plot.ground.burials[0]
+    expect c.sam.send(correcting(c.id, may, "Mary", "1499-01-01")) fails e
+      and e.message == no_renaming
+    expect c.sam.send(correcting(c.id, may, "May", "1499-01-01")) fails e
+      and e.message == too_long_ago
+    expect c.sam.send(correcting(c.id, may, "May", "2027-01-10")) fails e
+      and e.message
+        == "That's before this place was promised, on 11 January 2027. If this is a namesake, enter them as someone else."
+  })
+}
+
 pub fn correcting(id: Str, burial: Burial, name: Str, date: Str) -> calls.ExportCall<Particulars> {
   was = Particulars { name: burial.name, date: burial.date }
   Server.burials.correct(id, burial.id, Edit.of(was, Particulars { name, date: day(date) }))

@@ -63,9 +63,14 @@ pub fn Cemetery.strike_out_latest(self) {
 }
 
 // The scenes about funerals begin on Monday 11 January 2027, with a level kept for each of `kept`.
-pub fn open_in_january(levels: Int, kept: [Str] = [], urn_places: Int = 0) -> Cemetery {
+pub fn open_in_january(
+  levels: Int,
+  kept: [Str] = [],
+  urn_places: Int = 0,
+  holder_name: Str = "ann",
+) -> Cemetery {
   set_clock("2027-01-11T09:00:00Z")
-  c = open_cemetery(grave: details("A 1", levels, urn_places))
+  c = open_cemetery(grave: details("A 1", levels, urn_places), holder_name: holder_name)
   for name in kept { _ = c.keep(name, :coffin) }
   c
 }

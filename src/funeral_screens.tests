@@ -2,7 +2,7 @@
 import test_tabs { css }
 import server/scenarios { becomes_true, wait }
 import ../share/ground { level, urn_place }
-import ./cemetery { funeral_of, open_in_january, set_clock }
+import ./cemetery { burial_of, funeral_of, open_in_january, set_clock }
 import ./funerals { Arrangements }
 import ./main { play }
 import ./promises
@@ -89,6 +89,20 @@ test "staff cancel a funeral with a reason, and the history tells of each step" 
   })
 }
 
+test "a full grave offers neither form, and each says so if it's opened by its address" {
+  play(() => {
+    c = open_in_january(1)
+    c.sam.send(c.burying(burial_of("Joe", level(1))))
+    tab = c.sam.open_tab("/graves/{c.id}")
+    expect tab.is_visible("Amend")
+    expect not tab.is_visible("Record a burial") and not tab.is_visible("Book a funeral")
+    for (path, button) in [("burial", "Record this burial"), ("funeral", "Book this funeral")] {
+      tab.visit("/graves/{c.id}/{path}")
+      expect tab.is_visible("This grave has no place left.") and tab.is_disabled(button)
+    }
+  })
+}
+
 // ## Booking
 
 test "staff book a funeral, and see it in the drawing first" {
@@ -146,6 +160,42 @@ test "a shallow booking offers to ask for a release, needs confirming, and can b
     tab.click("Level 2 Deepest, so nothing is lost")
     tab.click("Save the booking")
     expect tab.texts(css(".level")) == ["1 Free", "2 Booked for May Jan 15, 2027"]
+  })
+}
+
+test "an urn with no name yet is drawn in the first free place, and can't take a booked one" {
+  play(() => {
+    c = open_in_january(2, urn_places: 2)
+    _ = c.book(funeral_of("Kit", urn_place(1)))
+    tab = c.sam.open_tab("/graves/{c.id}/funeral")
+    tab.click("Someone else, in an urn place 1 free")
+    expect tab.texts(css(".urn"))
+      == ["1 Booked for Kit Jan 15, 2027", "2 Booked for Name to come This funeral"]
+
+    tab.click("Urn place 1 Booked")
+    expect tab.texts(css(".alert p"))
+      == ["The funeral of Kit is booked for January 15, 2027 at 11:00 AM, in urn place 1."]
+    expect tab.is_disabled("Book this funeral")
+    expect c.sam.send(c.booking(funeral_of("Lou", urn_place(1)))) fails e
+      and e.message == "That clashes with the funeral of Kit (urn place 1, 15 January 2027)."
+  })
+}
+
+test "the form that changes a booking says what's booked, and gives way once it's cancelled" {
+  play(() => {
+    c = open_in_january(2)
+    joe = c.book(funeral_of("Joe", level(2)))
+    tab = c.sam.open_tab("/graves/{c.id}/funerals/{joe.id}")
+    expect tab.texts(css("main hgroup > *")) == [
+      "Change the funeral of Joe",
+      "Hale family grave, plot A 1. Booked for January 15, 2027 at 11:00 AM, in level 2.",
+    ]
+    expect not tab.is_visible("Kind of place")
+
+    c.admin.send(c.cancelling(joe))
+    expect becomes_true(15s, () => tab.count(css("form")) == 0)
+    expect tab.texts(css("main > *"))
+      == ["That funeral is no longer booked", "It has been recorded or cancelled. Go to the grave."]
   })
 }
 

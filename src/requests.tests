@@ -2,7 +2,9 @@ import test_tabs { css }
 import server/scenarios { anonymous, checkpoint, becomes_true, last_as_reply, wait }
 import ../share/ground { Promise, level }
 import ./account { joined, signed_in }
-import ./cemetery { Cemetery, burial_of, details, mail_to, open_cemetery, promised_burial }
+import ./cemetery {
+  Cemetery, burial_of, details, mail_to, open_cemetery, open_in_january, promised_burial,
+}
 import ./graves
 import ./main { play }
 import ./people { id_of, invited }
@@ -187,6 +189,40 @@ test "staff ask from the warning, the holder releases, and the burial goes ahead
     office.click("Record this burial")
     office.click("Record this burial")
     expect office.texts(css(".level")) == ["1 May 2027", "2 Closed off", "3 Closed off"]
+  })
+}
+
+test "the warning offers to ask about each place that no request is waiting on" with test_tabs {
+  play(() => {
+    c = open_in_january(4, kept: ["May", "Tom", "Ida"], holder_name: "Ann")
+    c.ann.send(Server.requests.decline(c.id, asked(c, c.promise_to("May"))))
+    _ = asked(c, c.promise_to("Tom"))
+    tab = c.sam.open_tab("/graves/{c.id}/burial")
+    tab.click("Someone else, in a coffin level 1 free")
+    tab.click("Level 1 Needs the holder's release")
+    expect tab.texts(css(".alert p")) == [
+      "A burial in level 1 closes off levels 2, 3 and 4. The grave would have 0 coffin levels left, with 3 still kept for May, Tom and Ida.",
+      "It can't be recorded until Ann has released 3 places.",
+    ]
+    expect tab.texts(css(".alert button")) == ["Ask about May", "Ask about Ida"]
+    expect tab.texts(css(".alert .badge")) == ["Declined for May", "Asked about Tom"]
+  })
+}
+
+test "a grave with no holder keeps its promises, and there's nobody to ask" with test_tabs {
+  play(() => {
+    c = open_in_january(2, kept: ["May"])
+    c.admin.send(c.giving_to(none))
+    tab = c.sam.open_tab("/graves/{c.id}")
+    expect tab.texts(css(".history p"))[0] == "The grave was left with no holder on record."
+
+    tab.click("Record a burial")
+    tab.click("Someone else, in a coffin level 1 free")
+    tab.click("Level 1 Needs the holder's release")
+    expect tab.is_visible("It can't be recorded until a holder has released 1 place.")
+    expect tab.count(css(".alert button")) == 0
+    expect c.sam.send(Server.requests.ask(c.id, c.promise_to("May").id, "Rock")) fails e
+      and e.message == "This grave has no holder to ask."
   })
 }
 
