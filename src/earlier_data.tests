@@ -7,7 +7,7 @@ import ./account { signed_in }
 import ./cemetery { Cemetery, as_booked, details, funeral_of, promised_burial }
 import ./grave { Details }
 import ./graves
-import ./main { play }
+import ./main { play_with_files }
 import ./people { id_of }
 import ./promises
 
@@ -23,7 +23,7 @@ const saved_files = embed "earlier_data/"
 
 fn play_earlier(scene: fn()) {
   paths = saved_files.map(file => "data/{file.0}")
-  play(files: List.filled_by(paths.size, i => (paths[i][..], saved_files[i].1)), scene)
+  play_with_files(List.filled_by(paths.size, i => (paths[i][..], saved_files[i].1)), scene)
 }
 
 fn saved_grave(reference: Str) -> Cemetery {

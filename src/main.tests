@@ -7,8 +7,12 @@ import ./cemetery { details, open_cemetery, promised_burial }
 import ./requests
 import ./graves
 
-// Starts the server and runs a scene. Put any settings that the server needs here, as in "LIMIT=5".
-pub fn play(files: [(Str, [u8])] = [], scene: fn()) {
+// Starts the server and runs a scene. `stet eval` starts its lines with this too, but only while
+// the scene is its one parameter.
+pub fn play(scene: fn()) { play_with_files([], scene) }
+
+// Each file is a path on the server's disk, and its bytes.
+pub fn play_with_files(files: [(Str, [u8])], scene: fn()) {
   settings: [Str] = [
     "ADMIN_EMAIL=admin@example.com",
     "ADMIN_PASSWORD=a-password",
