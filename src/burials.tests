@@ -3,8 +3,8 @@ import test_tabs { css }
 import server/scenarios { becomes_true, checkpoint, wait }
 import ../share/ground { day, level, urn_place }
 import ./cemetery {
-  Cemetery, as_booked, burial_of, details, funeral_of, mail_to, open_cemetery, open_in_january,
-  promised_burial, set_clock,
+  Cemetery, booked_burial, burial_of, details, funeral_of, history_in, mail_to, open_cemetery,
+  open_in_january, promised_burial, set_clock,
 }
 import ./main { play }
 import ./promises
@@ -84,9 +84,8 @@ test "a burial isn't recorded or corrected to a date before 1500" {
     expect c.grave() == grave and mail_to("ann", since).is_empty()
     c.sam.send(c.burying(burial_of("Joe", level(2), date: "1500-01-01")))
     joe = copy c.grave().plot.ground.burials[0]
-    expect c.sam.send(correcting(c.id, joe, "Joe", "0202-05-01")) fails e
-      and e.message == too_long_ago
-    _ = c.sam.send(correcting(c.id, joe, "Joe", "1887-03-02"))
+    expect c.sam.send(c.correcting(joe, "Joe", "0202-05-01")) fails e and e.message == too_long_ago
+    _ = c.sam.send(c.correcting(joe, "Joe", "1887-03-02"))
     expect c.grave().plot.ground.burials[0].date == day("1887-03-02")
   })
 }
@@ -139,12 +138,12 @@ test "staff correct a name or a date, but can't give a promised burial another n
     [joe, may] = c.grave().plot.ground.burials else panic("there are two")
     set_clock("2027-03-02T09:00:00Z")
 
-    expect c.ann.send(correcting(c.id, joe, "Joe", "1999-01-01")) fails e and e.kind is :forbidden
-    expect c.sam.send(correcting(c.id, joe, "Joe", "2027-03-02")) fails e
+    expect c.ann.send(c.correcting(joe, "Joe", "1999-01-01")) fails e and e.kind is :forbidden
+    expect c.sam.send(c.correcting(joe, "Joe", "2027-03-02")) fails e
       and e.message.contains("who lies above")
-    expect c.sam.send(correcting(c.id, may, "Kit", "2027-03-01")) fails e
+    expect c.sam.send(c.correcting(may, "Kit", "2027-03-01")) fails e
       and e.message.contains("promised to May")
-    _ = c.sam.send(correcting(c.id, joe, "Joe", "1999-01-01"))
+    _ = c.sam.send(c.correcting(joe, "Joe", "1999-01-01"))
     expect c.grave().plot.ground.burials
       == [Burial { ..joe, name: "Joe", date: day("1999-01-01") }, may]
   })
@@ -156,10 +155,10 @@ test "a coffin can be corrected to the day of the one above it, and no later" {
     c.sam.send(c.burying(burial_of("Joe", level(2), date: "1990-03-01")))
     c.sam.send(c.burying(burial_of("Kit", level(1), date: "2005-06-01")))
     joe = copy c.grave().plot.ground.burials[0]
-    expect c.sam.send(correcting(c.id, joe, "Joe", "2005-06-02")) fails e
+    expect c.sam.send(c.correcting(joe, "Joe", "2005-06-02")) fails e
       and e.field == "date"
       and e.message == "That's after the burial of Kit, who lies above."
-    _ = c.sam.send(correcting(c.id, joe, "Joe", "2005-06-01"))
+    _ = c.sam.send(c.correcting(joe, "Joe", "2005-06-01"))
     expect c.grave().plot.ground.burials[0].date == day("2005-06-01")
   })
 }
@@ -172,33 +171,23 @@ test "a promised person's name is checked first, then the year, and then the pro
     expect c.sam.send(c.changing(booking, funeral_of("Mary", level(2), date: "2027-01-11"))) fails e
       and e.message == no_renaming
 
-    c.sam.send(c.burying(as_booked(booking)))
+    c.sam.send(c.burying(booked_burial(booking)))
     may = copy c.grave().plot.ground.burials[0]
-    expect c.sam.send(correcting(c.id, may, "Mary", "1499-01-01")) fails e
-      and e.message == no_renaming
-    expect c.sam.send(correcting(c.id, may, "May", "1499-01-01")) fails e
-      and e.message == too_long_ago
-    expect c.sam.send(correcting(c.id, may, "May", "2027-01-10")) fails e
+    expect c.sam.send(c.correcting(may, "Mary", "1499-01-01")) fails e and e.message == no_renaming
+    expect c.sam.send(c.correcting(may, "May", "1499-01-01")) fails e and e.message == too_long_ago
+    expect c.sam.send(c.correcting(may, "May", "2027-01-10")) fails e
       and e.message
         == "That's before this place was promised, on 11 January 2027. If this is a namesake, enter them as someone else."
   })
-}
-
-pub fn correcting(id: Str, burial: Burial, name: Str, date: Str) -> calls.ExportCall<Particulars> {
-  was = Particulars { name: burial.name, date: burial.date }
-  Server.burials.correct(id, burial.id, Edit.of(was, Particulars { name, date: day(date) }))
 }
 
 test "only an admin strikes a burial out, which reopens the levels and restores the promise" {
   play(() => {
     c = open_cemetery()
     c.sam.send(c.burying(promised_burial(c.keep("May", :coffin), level(1))))
-    (seen, burial_id) = (Seen.of(c.grave().revision), c.grave().plot.ground.burials[0].id)
-    striking = Server.burials.strike_out(c.id, seen, burial_id, "Wrong grave")
-
+    striking = c.striking_out_latest()
     expect c.sam.send(striking) fails e and e.message == "Only an admin can do that."
-    expect c.admin.send(Server.burials.strike_out(c.id, seen, burial_id, "")) fails e
-      and e.message.contains("Say why")
+    expect c.admin.send(c.striking_out_latest(reason: "")) fails e and e.message.contains("Say why")
     c.admin.send(striking)
     expect c.promised_names() == ["May"] and c.grave().plot.ground.remaining(:coffin) == 3
   })
@@ -354,7 +343,7 @@ test "staff correct a burial, and an admin strikes it out" with test_tabs {
     office.type(css("textarea"), "He is in A 11")
     office.click("Strike it out")
     expect office.texts(css(".level")) == ["1 Free", "2 Free", "3 Free"]
-    expect office.texts(css(".history p"))[..2] == [
+    expect history_in(office)[..2] == [
       "The burial of Joe in level 1 was struck out.",
       "The burial of Jo on May 1, 2020 was corrected to Joe on May 1, 2002.",
     ]
@@ -369,7 +358,7 @@ test "the history says when a burial uses a kept place, and when a strike-out re
     (_, _) = (b1.keep("May", :coffin), c1.keep("May", :coffin))
     a1.sam.send(a1.burying(promised_burial(a1.promise_to("May"), level(2), date: "2027-01-11")))
     b1.sam.send(b1.burying(burial_of("May", level(2), date: "2027-01-11")))
-    c1.sam.send(c1.burying(as_booked(c1.book(funeral_of("May", level(1), date: "2027-01-11")))))
+    c1.sam.send(c1.burying(booked_burial(c1.book(funeral_of("May", level(1), date: "2027-01-11")))))
     both_read(a1, "May was buried in level 2 on Jan 11, 2027. This used the place kept for them.")
     both_read(b1, "May was buried in level 2 on Jan 11, 2027.")
     both_read(
@@ -377,7 +366,7 @@ test "the history says when a burial uses a kept place, and when a strike-out re
       "May was buried in level 1 on Jan 11, 2027, which closed off 1 level. This used the place kept for them.",
     )
 
-    for c in [a1, b1] { c.strike_out_latest() }
+    for c in [a1, b1] { c.admin.send(c.striking_out_latest()) }
     both_read(a1, "The burial of May in level 2 was struck out. The place is kept for them again.")
     both_read(b1, "The burial of May in level 2 was struck out.")
   })
@@ -385,9 +374,5 @@ test "the history says when a burial uses a kept place, and when a strike-out re
 
 // Expects this to be the newest entry, for the holder and for staff.
 fn both_read(c: Cemetery, words: Str) {
-  for reader in [c.ann, c.sam] {
-    tab = reader.open_tab("/graves/{c.id}")
-    expect tab.texts(css(".history p"))[0] == words
-    tab.close()
-  }
+  for reader in [c.ann, c.sam] { expect c.history_for(reader)[0] == words }
 }

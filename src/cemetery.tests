@@ -1,11 +1,13 @@
-// The people and the grave that most scenes begin with, and the calls that they make.
-import calls { ExportCall, Seen }
+// The people and the grave that most scenes begin with, and the calls that they make. A method in
+// -ing, such as `amending`, gives a call for anyone to send. One such as `amend` sends it too.
+import calls { Edit, ExportCall, Seen }
+import test_tabs { BrowserTab, css }
 import time
 import server/scenarios { Checkpoint, OutgoingCall, TestClient, checkpoint, move_clock, wait }
-import ../share/ground { Capacity, Kind, Place, Promise, day, level }
+import ../share/ground { Burial, Capacity, Kind, Place, Promise, day, level }
 import ../share/plot { Booking }
 import ./account { signed_in }
-import ./burials { NewBurial }
+import ./burials { NewBurial, Particulars }
 import ./diary
 import ./funerals { Arrangements }
 import ./grave { Details }
@@ -30,6 +32,13 @@ pub fn details(reference: Str, levels: Int, urn_places: Int) -> Details {
 }
 
 pub fn Cemetery.grave(self) -> ShownGrave { @sam.send(Server.graves.one(@id)) }
+
+pub fn Cemetery.amending(self, to: Details) -> ExportCall<Details> {
+  Server.graves.amend(@id, Edit.of(@grave().details, to))
+}
+
+// Has Sam amend the grave.
+pub fn Cemetery.amend(self, to: Details) { _ = @sam.send(@amending(to)) }
 
 pub fn Cemetery.giving_to(self, holder_id: Text?, reason: Str = "By deed") -> ExportCall<()> {
   Server.holders.change(@id, Seen.of(@grave().revision), holder_id, reason)
@@ -56,10 +65,26 @@ pub fn Cemetery.burying(self, burial: NewBurial) -> ExportCall<()> {
   Server.burials.record(@id, Seen.of(@grave().revision), burial)
 }
 
-pub fn Cemetery.strike_out_latest(self) {
+pub fn Cemetery.correcting(self, burial: Burial, name: Str, date: Str) -> ExportCall<Particulars> {
+  was = Particulars { name: burial.name, date: burial.date }
+  Server.burials.correct(@id, burial.id, Edit.of(was, Particulars { name, date: day(date) }))
+}
+
+pub fn Cemetery.striking_out_latest(self, reason: Str = "A slip") -> ExportCall<()> {
   shown = @grave()
   burial = shown.plot.ground.burials.last() else panic("nobody is buried")
-  @admin.send(Server.burials.strike_out(@id, Seen.of(shown.revision), burial.id, "A slip"))
+  Server.burials.strike_out(@id, Seen.of(shown.revision), burial.id, reason)
+}
+
+// The sentences of the history that this tab shows, newest first.
+pub fn history_in(tab: BrowserTab) -> List<Text> { tab.texts(css(".history p")) }
+
+// Has someone open the grave's page, and read its history.
+pub fn Cemetery.history_for(self, reader: TestClient) -> List<Text> {
+  tab = reader.open_tab("/graves/{@id}")
+  sentences = history_in(tab)
+  tab.close()
+  sentences
 }
 
 // The scenes about funerals begin on Monday 11 January 2027, with a level kept for each of `kept`.
@@ -107,6 +132,8 @@ pub fn funeral_of(
   Arrangements { name, date: day(date), time: of_day, place, note: "", accepts_closing: true }
 }
 
+pub fn may_at(at: Str) -> Arrangements { funeral_of("May", level(2), at: at) }
+
 // It's for the promise in that name, if there is one.
 pub fn Cemetery.booking(self, funeral: Arrangements) -> ExportCall<()> {
   grave = @grave()
@@ -130,7 +157,7 @@ pub fn Cemetery.changing(self, booking: Booking, to: Arrangements) -> ExportCall
   Server.funerals.change(@id, Seen.of(@grave().revision), booking.id, to)
 }
 
-pub fn as_booked(booking: Booking) -> NewBurial {
+pub fn booked_burial(booking: Booking) -> NewBurial {
   NewBurial {
     ..burial_of(booking.name, booking.place, date: "{booking.date}"),
     promise_id: booking.promise?.id,

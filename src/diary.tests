@@ -2,7 +2,7 @@ import test_tabs { css }
 import server/scenarios { becomes_true, kill, start }
 import ../share/ground { level, urn_place }
 import ./cemetery {
-  Cemetery, as_booked, burial_of, details, funeral_of, open_in_january, set_clock,
+  Cemetery, booked_burial, burial_of, details, funeral_of, open_in_january, set_clock,
 }
 import ./funerals { Arrangements }
 import ./grave { Details }
@@ -53,7 +53,7 @@ test "a booking leaves the diary when it's recorded or cancelled" {
     c = open_in_january(1, urn_places: 1)
     (joe, kit) = (c.book(funeral_of("Joe", level(1))), c.book(funeral_of("Kit", urn_place(1))))
     set_clock("2027-01-15T12:00:00Z")
-    c.sam.send(c.burying(as_booked(joe)))
+    c.sam.send(c.burying(booked_burial(joe)))
     expect rows(c).map(row => row.name) == ["Kit"]
     c.sam.send(c.cancelling(kit))
     expect rows(c).is_empty()

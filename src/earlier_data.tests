@@ -1,10 +1,9 @@
 // What an earlier build saved still opens and can be used, even if it would now be refused.
-import calls { Edit }
-import test_tabs { css }
+import test_tabs
 import server/scenarios
 import ../share/ground { level }
 import ./account { signed_in }
-import ./cemetery { Cemetery, as_booked, details, funeral_of, promised_burial }
+import ./cemetery { Cemetery, booked_burial, details, funeral_of, promised_burial }
 import ./grave { Details }
 import ./graves
 import ./main { play_with_files }
@@ -33,22 +32,18 @@ fn saved_grave(reference: Str) -> Cemetery {
   Cemetery { ann_id: id_of(admin, "ann"), admin, sam, ann, id: grave.id }
 }
 
-fn amending(c: Cemetery, to: Details) -> calls.ExportCall<Details> {
-  Server.graves.amend(c.id, Edit.of(c.grave().details, to))
-}
-
 test "doubles that are already saved can be amended, booked, buried and released" {
   play_earlier(() => {
     (first, second) = (saved_grave("B-2"), saved_grave("B–2"))
     expect first.promised_names() == ["J. R. Hale", "J.R. Hale"]
     for c in [first, second] {
       deeper = Details { ..details(c.grave().details.reference, 3, 0), location: "By the yew" }
-      _ = c.sam.send(amending(c, deeper))
+      c.amend(deeper)
       expect c.grave().details == deeper
     }
 
     burial = if each(false, true) {
-      as_booked(first.book(funeral_of("J. R. Hale", level(3), date: "2027-03-01")))
+      booked_burial(first.book(funeral_of("J. R. Hale", level(3), date: "2027-03-01")))
     } else {
       promised_burial(first.promise_to("J. R. Hale"), level(3))
     }
@@ -65,16 +60,16 @@ test "a reference that's saved twice isn't given again, and either grave can tak
     c = saved_grave("B–2")
     expect c.sam.send(Server.graves.register(details("B—2", 2, 0))) fails e
       and e.message == "Another grave has that reference."
-    expect c.sam.send(amending(c, details("B-2", 2, 0))) fails e
+    expect c.sam.send(c.amending(details("B-2", 2, 0))) fails e
       and e.message == "Another grave has that reference."
-    _ = c.sam.send(amending(c, details("B-2 (void)", 2, 0)))
+    c.amend(details("B-2 (void)", 2, 0))
   })
 }
 
 test "saved entries say that a kept place was used, and then restored" with test_tabs {
   play_earlier(() => {
     c = saved_grave("A 1")
-    expect c.ann.open_tab("/graves/{c.id}").texts(css(".history p"))[..2] == [
+    expect c.history_for(c.ann)[..2] == [
       "The burial of May in level 2 was struck out. The place is kept for them again.",
       "May was buried in level 2 on Jan 11, 2027. This used the place kept for them.",
     ]
@@ -94,7 +89,7 @@ test "a burial that's saved in the year 26 is shown, and can be corrected or str
     expect tab.is_visible("That date is too long ago. Check the year.")
 
     if each(false, true) {
-      c.strike_out_latest()
+      c.admin.send(c.striking_out_latest())
       expect c.grave().plot.ground.burials.is_empty()
     } else {
       tab.type("Date of burial", "2026-05-01")

@@ -2,7 +2,7 @@
 import test_tabs { css }
 import server/scenarios { becomes_true, wait }
 import ../share/ground { level, urn_place }
-import ./cemetery { burial_of, funeral_of, open_in_january, set_clock }
+import ./cemetery { burial_of, funeral_of, history_in, open_in_january, set_clock }
 import ./funerals { Arrangements }
 import ./main { play }
 import ./promises
@@ -79,7 +79,7 @@ test "staff cancel a funeral with a reason, and the history tells of each step" 
     expect tab.texts(css(".level")) == ["1 Free", "2 Kept for May"]
     expect not tab.is_visible("Funerals booked")
       and tab.is_visible("Ask to release the place for May")
-    expect tab.texts(css(".history p"))[..4] == [
+    expect history_in(tab)[..4] == [
       "The funeral of May in level 1 on Jan 15, 2027 at 2:00 PM was cancelled.",
       "The funeral of May in level 2 on Jan 15, 2027 at 11:00 AM was changed to May in level 1 on Jan 15, 2027 at 2:00 PM.",
       "The note about the funeral of May was changed.",

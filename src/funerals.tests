@@ -1,11 +1,10 @@
-import calls { Edit }
 import tasks
 import server/scenarios { kill, start }
 import ../share/ground { level, urn_place }
 import ../share/section
-import ./burials { NewBurial, correcting }
+import ./burials { NewBurial }
 import ./cemetery {
-  Cemetery, as_booked, burial_of, details, funeral_of, open_in_january, promised_burial, set_clock,
+  booked_burial, burial_of, details, funeral_of, open_in_january, promised_burial, set_clock,
 }
 import ./graves
 import ./main { play }
@@ -21,9 +20,7 @@ test "a booking holds its level against a promise, an amendment and a burial" {
     (grave, joes) = (c.grave(), "the funeral of Joe Stranger (level 2, 15 January 2027)")
     expect c.ann.send(Server.promises.keep(c.id, "Tom", "", :coffin)) fails e
       and e.message == "There's no coffin level left to promise in this grave, counting {joes}."
-    expect c.sam.send(
-      Server.graves.amend(c.id, Edit.of(grave.details, details("A 1", 1, 0)))
-    ) fails e and e.message.contains(joes)
+    expect c.sam.send(c.amending(details("A 1", 1, 0))) fails e and e.message.contains(joes)
     for place in [level(1), level(2)] {
       may = promised_burial(c.promise_to("May"), place, date: "2027-01-11")
       expect c.sam.send(c.burying(may)) fails e and e.message.contains(joes)
@@ -123,24 +120,20 @@ test "only staff book, change or cancel, and not from a screen that's out of dat
   })
 }
 
-fn striking_out(c: Cemetery) -> calls.ExportCall<()> {
-  grave = c.grave()
-  Server.burials.strike_out(c.id, Seen.of(grave.revision), grave.plot.ground.burials[0].id, "Slip")
-}
-
 test "a strike-out is refused if its promise would have no room beside a booking" {
   play(() => {
     c = open_in_january(2, kept: ["May"])
     c.sam.send(c.burying(promised_burial(c.promise_to("May"), level(2), date: "2027-01-11")))
     joe = c.book(funeral_of("Joe", level(1)))
-    expect c.admin.send(striking_out(c)) fails e and e.message.contains("the funeral of Joe")
+    expect c.admin.send(c.striking_out_latest()) fails e
+      and e.message.contains("the funeral of Joe")
     c.sam.send(c.cancelling(joe))
-    c.admin.send(striking_out(c))
+    c.admin.send(c.striking_out_latest())
 
     like = c.with_grave(details("A 2", 2, 0))
     c.sam.send(like.burying(burial_of("May", level(2), date: "2027-01-11")))
     still_booked = like.book(funeral_of("Joe", level(1)))
-    c.admin.send(striking_out(like))
+    c.admin.send(like.striking_out_latest())
     expect like.grave().plot.bookings == [still_booked]
     expect section.slots(like.grave().plot, :coffin).map(slot => slot.use) == [:booked, :closing]
   })
@@ -155,9 +148,9 @@ test "a coffin beneath an overdue booking can't be dated after it" {
       and e.message.contains("the funeral of Joe")
     c.sam.send(c.burying(burial_of("Walter", level(3), date: "1950-05-03")))
     walter = copy c.grave().plot.ground.burials[0]
-    expect c.sam.send(correcting(c.id, walter, "Walter", "2027-01-13")) fails e
+    expect c.sam.send(c.correcting(walter, "Walter", "2027-01-13")) fails e
       and e.message.contains("the funeral of Joe")
-    _ = c.sam.send(correcting(c.id, walter, "Walter", "2027-01-12"))
+    _ = c.sam.send(c.correcting(walter, "Walter", "2027-01-12"))
   })
 }
 
@@ -225,16 +218,17 @@ test "a funeral is recorded from its booking once its day has come, which ends t
     c = open_in_january(2, kept: ["May"])
     booking = c.book(funeral_of(each("Joe Stranger", "May"), level(2)))
     set_clock("2027-01-14T23:59:00Z")
-    expect c.sam.send(c.burying(as_booked(booking))) fails e and e.message.contains("in the future")
+    expect c.sam.send(c.burying(booked_burial(booking))) fails e
+      and e.message.contains("in the future")
 
     set_clock("2027-01-15T00:01:00Z")
-    expect c.sam.send(c.burying(NewBurial { ..as_booked(booking), booking_id: none })) fails e
+    expect c.sam.send(c.burying(NewBurial { ..booked_burial(booking), booking_id: none })) fails e
       and e.message.contains("the funeral of {booking.name}")
-    c.sam.send(c.burying(as_booked(booking)))
+    c.sam.send(c.burying(booked_burial(booking)))
     plot = copy c.grave().plot
     expect plot.bookings.is_empty() and plot.ground.burials.map(it => it.name) == [booking.name]
     expect plot.promises.is_empty() == (booking.name == "May")
-    expect c.sam.send(c.burying(NewBurial { ..as_booked(booking), place: level(1) })) fails _
+    expect c.sam.send(c.burying(NewBurial { ..booked_burial(booking), place: level(1) })) fails _
   })
 }
 
@@ -243,7 +237,7 @@ test "a burial that's moved to a shallower level follows the usual rules, or the
     c = open_in_january(3, kept: ["May", "Tom"])
     joe = c.book(funeral_of("Joe", level(3)))
     set_clock("2027-01-15T11:00:00Z")
-    shallower = NewBurial { ..as_booked(joe), place: level(2) }
+    shallower = NewBurial { ..booked_burial(joe), place: level(2) }
     expect c.sam.send(c.burying(shallower)) fails e and e.message.contains("release it first")
     expect c.grave().plot.bookings == [joe]
 
@@ -259,7 +253,7 @@ test "a burial that's moved to a shallower level follows the usual rules, or the
 test "a crash never leaves a funeral both booked and buried, or neither" {
   play(() => {
     c = open_in_january(2, kept: ["May"])
-    burying = c.burying(as_booked(c.book(funeral_of("May", level(2), date: "2027-01-11"))))
+    burying = c.burying(booked_burial(c.book(funeral_of("May", level(2), date: "2027-01-11"))))
     _ = simulate(() => c.sam.post_call(burying))
     plot = copy c.grave().plot
     expect plot.bookings.size + plot.ground.burials.size == 1

@@ -2,7 +2,7 @@ import test_tabs { css }
 import server/scenarios { anonymous }
 import ../share/ground { level, urn_place }
 import ./account { joined }
-import ./cemetery { burial_of, details, open_cemetery, promised_burial }
+import ./cemetery { burial_of, details, history_in, open_cemetery, promised_burial }
 import ./main { play }
 
 with scenarios
@@ -29,10 +29,10 @@ test "staff amend a grave, but not over a colleague's change" {
   play(() => {
     c = open_cemetery()
     (was, deeper) = (details("A 1", 3, 2), details("A 1", 4, 2))
-    expect c.ann.send(Server.graves.amend(c.id, Edit.of(was, deeper))) fails e
-      and e.kind is :forbidden
-    _ = c.sam.send(Server.graves.amend(c.id, Edit.of(was, deeper)))
-    expect c.admin.send(Server.graves.amend(c.id, Edit.of(was, details("A 9", 3, 2)))) fails _
+    from_old_screen = c.amending(details("A 9", 3, 2))
+    expect c.ann.send(c.amending(deeper)) fails e and e.kind is :forbidden
+    c.amend(deeper)
+    expect c.admin.send(from_old_screen) fails _
 
     latest = copy c.ann.send(Server.graves.history_of(c.id))[0]
     expect latest.author == "sam" and latest.event == :amended(was: was, now: deeper)
@@ -60,7 +60,7 @@ test "a holder sees their own graves, and can't tell another from one that doesn
 test "a grave's drawing, figures, lists and history say what has happened" with test_tabs {
   play(() => {
     c = open_cemetery()
-    _ = c.sam.send(Server.graves.amend(c.id, Edit.of(details("A 1", 3, 2), details("A 1", 5, 3))))
+    c.amend(details("A 1", 5, 3))
     c.sam.send(c.burying(burial_of("Joe", level(5), date: "1988-11-02")))
     c.sam.send(c.burying(promised_burial(c.keep("May", :coffin), level(3))))
     c.sam.send(c.burying(burial_of("Lou", urn_place(1), date: "1999-01-31")))
@@ -80,7 +80,7 @@ test "a grave's drawing, figures, lists and history say what has happened" with 
       "Buried on January 31, 1999 in urn place 1",
       "Buried on March 1, 2027 in level 3, as promised",
     ]
-    expect tab.texts(css(".history p")) == [
+    expect history_in(tab) == [
       "The holder kept an urn place for Ida.",
       "The holder kept a coffin level for Tom.",
       "Lou was buried in urn place 1 on Jan 31, 1999.",

@@ -1,9 +1,8 @@
 // The history is never shortened, so these see that nobody can make it a burden.
-import calls { Edit }
 import test_tabs { css }
 import server/scenarios { wait }
 import ../share/ground { Kind, level }
-import ./cemetery { Cemetery, burial_of, details, open_cemetery }
+import ./cemetery { Cemetery, burial_of, details, history_in, open_cemetery }
 import ./graves
 import ./main { play }
 import ./promises
@@ -55,7 +54,7 @@ test "whatever a holder does, the history grows slowly and a reply stays small" 
 test "the largest grave can be promised, released and promised again in a day" {
   play(() => {
     c = open_cemetery()
-    _ = c.sam.send(Server.graves.amend(c.id, Edit.of(details("A 1", 3, 2), details("A 1", 6, 12))))
+    c.amend(details("A 1", 6, 12))
     for _ in 0..3 {
       for i in 0..18 {
         _ = c.keep("Child {i}", if i < 6 { :coffin } else { :urn })
@@ -100,15 +99,15 @@ test "a long history is read a page at a time, back to its first entry" with tes
     c = busy_cemetery()
     expect c.ann.send(Server.graves.history_of(c.id, 5_000)).is_empty()
     tab = c.ann.open_tab("/graves/{c.id}")
-    newest = tab.texts(css(".history p"))
+    newest = history_in(tab)
     expect newest.size == 200 and newest[199] == "ann became the holder."
     expect newest[0] == "The holder declined to release the place kept for Tom."
 
     tab.click("Earlier entries")
-    expect tab.texts(css(".history p")) == ["Registered with 3 coffin levels and 2 urn places."]
+    expect history_in(tab) == ["Registered with 3 coffin levels and 2 urn places."]
     expect tab.is_disabled("Earlier entries")
     tab.click("Newest entries")
-    expect tab.texts(css(".history p")) == newest
+    expect history_in(tab) == newest
   })
 }
 

@@ -1,10 +1,8 @@
-import calls { Edit }
 import tasks
 import server/scenarios { checkpoint, kill, set_peer, start, wait }
 import ../share/ground { level, urn_place }
-import ./burials { correcting }
 import ./cemetery {
-  Cemetery, as_booked, burial_of, details, funeral_of, mail_to, open_cemetery, open_in_january,
+  Cemetery, booked_burial, burial_of, details, funeral_of, mail_to, open_cemetery, open_in_january,
   set_clock,
 }
 import ./grave { Details }
@@ -14,17 +12,13 @@ import ./people { invited }
 
 with scenarios
 
-fn amend(c: Cemetery, to: Details) {
-  _ = c.sam.send(Server.graves.amend(c.id, Edit.of(c.grave().details, to)))
-}
-
 test "a holder is mailed about a new size, a burial and a new reference, with no names" {
   play(() => {
     c = open_cemetery(grave: details("B 5", 1, 0))
     (_, since) = (c.keep("Mary", :coffin), checkpoint())
-    amend(c, details("B 5", 2, 0))
+    c.amend(details("B 5", 2, 0))
     c.sam.send(c.burying(burial_of("Joe Stranger", level(2))))
-    amend(c, details("B 50", 2, 0))
+    c.amend(details("B 50", 2, 0))
     mails = mail_to("ann", since)
     expect mails.size == 3
     for sent in mails {
@@ -34,10 +28,10 @@ test "a holder is mailed about a new size, a burial and a new reference, with no
       expect ["Mary", "Joe", "Stranger", "Hale"].all(name => not sent.contains(name))
     }
 
-    amend(c, Details { ..details("B 50", 2, 0), location: "North terrace" })
-    amend(c, Details { ..c.grave().details, family: "Hall" })
+    c.amend(Details { ..details("B 50", 2, 0), location: "North terrace" })
+    c.amend(Details { ..c.grave().details, family: "Hall" })
     joe = copy c.grave().plot.ground.burials[0]
-    _ = c.sam.send(correcting(c.id, joe, joe.name, "{joe.date}"))
+    _ = c.sam.send(c.correcting(joe, joe.name, "{joe.date}"))
     unheld = Cemetery { ..c, id: c.sam.send(Server.graves.register(details("B 6", 2, 0))) }
     c.sam.send(unheld.burying(burial_of("Kit", level(2))))
     expect mail_to("ann", since).size == 3 and since.outgoing_calls("MAIL").size == 3
@@ -128,7 +122,7 @@ test "recording a booked funeral sends only the usual mail" {
     wait(5s)
     set_clock("2027-01-15T12:00:00Z")
     since = checkpoint()
-    c.sam.send(c.burying(as_booked(joe)))
+    c.sam.send(c.burying(booked_burial(joe)))
     expect mail_to("ann", since).map(it => it.header("subject"))
       == ["The record of your family grave has changed"]
   })

@@ -1,12 +1,12 @@
 // The store's rules would also hold of a server that refused everything. So this plays generated
 // steps against the real server and a plain model of NOTES.md, and expects the same answers.
 import calls { Edit, Seen }
-import test_tabs { css }
+import test_tabs
 import time
 import server/scenarios { Reply, checkpoint, move_clock }
 import ../share/ground { Burial, Capacity, Kind, Place, Promise, day }
 import ./burials { NewBurial, Particulars }
-import ./cemetery { Cemetery, as_booked, details, funeral_of, mail_to, open_cemetery }
+import ./cemetery { Cemetery, booked_burial, details, funeral_of, mail_to, open_cemetery }
 import ./funerals { Arrangements }
 import ./grave { Details }
 import ./graves { ShownEntry }
@@ -251,11 +251,11 @@ fn send(c: Cemetery, step: Step, today: Int) -> Reply {
     }
     :resize(levels, urn_places) => {
       resized = Details { ..shown.details, capacity: Capacity { levels, urn_places } }
-      c.sam.post_call(Server.graves.amend(c.id, Edit.of(shown.details, resized)))
+      c.sam.post_call(c.amending(resized))
     }
     :relabel(reference, location) => {
       relabeled = Details { ..shown.details, reference: "{reference}", location: "{location}" }
-      c.sam.post_call(Server.graves.amend(c.id, Edit.of(shown.details, relabeled)))
+      c.sam.post_call(c.amending(relabeled))
     }
     :next_day => panic("nobody sends that")
   }
@@ -350,7 +350,7 @@ fn compare(steps: [Step]) -> (Model, Int) {
 
   // Whatever the steps did, each funeral can be recorded as booked once its day has come.
   move_clock(48h)
-  for booking in c.grave().plot.bookings { c.sam.send(c.burying(as_booked(booking))) }
+  for booking in c.grave().plot.bookings { c.sam.send(c.burying(booked_burial(booking))) }
   expect as_model(c).kept == model.kept.filter(it => not it.is_booked)
   (model, changes)
 }
@@ -461,7 +461,7 @@ test "an entry says that a kept place has come or gone exactly when one has" (st
       if now != was { gains.push(now.plot.promises.size - was.plot.promises.size) }
     }
 
-    entries = c.ann.open_tab("/graves/{c.id}").texts(css(".history p"))
+    entries = c.history_for(c.ann)
     expect entries.reversed().map(entry => gain_told_by(entry)) == gains
   })
 }

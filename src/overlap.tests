@@ -1,12 +1,10 @@
-import calls { Edit }
 import tasks
 import extra/data_table { Query }
 import server/scenarios
 import ../share/ground { day, level, urn_place }
-import ./cemetery { Cemetery, as_booked, details, funeral_of, joe_at_eleven, set_clock }
+import ./cemetery { Cemetery, booked_burial, details, funeral_of, joe_at_eleven, may_at, set_clock }
 import ./diary
 import ./funerals { Arrangements }
-import ./graves
 import ./main { play }
 
 fn at(grave_id: Str, of_day: Str, date: Str = "2027-01-15") -> Appointment {
@@ -31,8 +29,6 @@ const look_again = "This would overlap a funeral that you hadn't been shown. Ple
 fn marked(c: Cemetery) -> List<Text> {
   c.sam.send(Server.diary.list(Query {})).rows.filter(row => row.overlaps).map(row => row.name)
 }
-
-fn may_at(of_day: Str) -> Arrangements { funeral_of("May", level(2), at: of_day) }
 
 test "an overlap is refused unless it was both shown and confirmed" with scenarios {
   play(() => {
@@ -103,9 +99,7 @@ test "a confirmation doesn't cover a funeral that has since been booked, moved o
       0 => g.pat.send(g.c1.booking(funeral_of("Kit", level(2), at: "12:15")))
       1 => g.pat.send(g.b2.changing(g.joe, funeral_of("Joe Stranger", level(2), at: "11:30")))
       2 => g.pat.send(g.b2.changing(g.joe, funeral_of("Lou", level(2))))
-      else => _ = g.pat.send(
-        Server.graves.amend(g.b2.id, Edit.of(g.b2.grave().details, details("Z 9", 2, 2)))
-      )
+      else => _ = g.pat.send(g.b2.amending(details("Z 9", 2, 2)))
     }
 
     grave = c.grave()
@@ -120,7 +114,7 @@ test "an overlap doesn't hold up a burial, and a recorded funeral no longer coun
     g = joe_at_eleven()
     _ = g.a1.book(g.a1.confirmed(may_at("11:30")))
     set_clock("2027-01-15T09:00:00Z")
-    g.b2.sam.send(g.b2.burying(as_booked(g.joe)))
+    g.b2.sam.send(g.b2.burying(booked_burial(g.joe)))
     expect marked(g.a1).is_empty()
     d1 = g.a1.with_grave(details("D 1", 2, 2))
     lou = funeral_of("Lou", level(2), at: "10:30")

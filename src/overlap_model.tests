@@ -5,7 +5,7 @@ import server/scenarios
 import ../share/ground { day, urn_place }
 import ../share/plot { Booking }
 import ./burials { NewBurial }
-import ./cemetery { Cemetery, as_booked, details, funeral_of, open_in_january }
+import ./cemetery { Cemetery, booked_burial, details, funeral_of, open_in_january }
 import ./diary
 import ./graves
 import ./main { play }
@@ -105,7 +105,7 @@ test "the server warns of, refuses and marks the same overlaps as a plain model"
         :cancel(which) | :record(which) => {
           was = booked.get(which) else continue
           c = scenes[Int(was.grave)]
-          burial = NewBurial { ..as_booked(saved(c, was)), date: day("2027-01-11") }
+          burial = NewBurial { ..booked_burial(saved(c, was)), date: day("2027-01-11") }
           c.sam.send(
             if step is :cancel(_) { c.cancelling(saved(c, was)) } else { c.burying(burial) }
           )

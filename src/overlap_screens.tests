@@ -1,8 +1,8 @@
 // What staff see of funerals that overlap.
 import test_tabs { BrowserTab, css }
-import server/scenarios { TestClient, becomes_true, checkpoint, kill, start, wait }
+import server/scenarios { becomes_true, checkpoint, kill, start, wait }
 import ../share/ground { level, urn_place }
-import ./cemetery { Cemetery, funeral_of, joe_at_eleven, mail_to }
+import ./cemetery { Cemetery, funeral_of, joe_at_eleven, mail_to, may_at }
 import ./funerals { Arrangements }
 import ./main { play }
 import ./people { invited }
@@ -69,7 +69,7 @@ test "the form lists the others by time and then plot, and follows a colleague's
 test "the form that changes a booking warns only once its date or time is changed" {
   play(() => {
     g = joe_at_eleven()
-    may = g.a1.book(g.a1.confirmed(funeral_of("May", level(2), at: "11:30")))
+    may = g.a1.book(g.a1.confirmed(may_at("11:30")))
     tab = g.a1.sam.open_tab("/graves/{g.a1.id}/funerals/{may.id}")
     expect listed(tab).is_empty()
     tab.type("Time", "11:45")
@@ -82,7 +82,7 @@ test "the form that changes a booking warns only once its date or time is change
 test "a reload brings back the time that was typed, and its warning" {
   play(() => {
     g = joe_at_eleven()
-    may = g.a1.book(funeral_of("May", level(2), at: "09:00"))
+    may = g.a1.book(may_at("09:00"))
     tab = g.a1.sam.open_tab("/graves/{g.a1.id}/funerals/{may.id}")
     for at in ["14:00", "11:30"] { tab.type("Time", at) }
     tab.reload()
@@ -151,7 +151,7 @@ test "a booking that a colleague's overtakes is stopped, until staff confirm bot
 test "a tick doesn't carry over to another time or a longer list, however the form comes back" {
   play(() => {
     g = joe_at_eleven()
-    may = g.a1.book(funeral_of("May", level(2), at: "09:00"))
+    may = g.a1.book(may_at("09:00"))
     tab = g.a1.sam.open_tab("/graves/{g.a1.id}/funerals/{may.id}")
     tab.type("Time", "11:30")
     tab.click(tick)
@@ -177,24 +177,18 @@ test "a tick doesn't carry over to another time or a longer list, however the fo
 
 const may_booked = "A funeral was booked for May in level 2 on Jan 15, 2027 at 11:30 AM."
 
-fn history_for(who: TestClient, c: Cemetery) -> List<Text> {
-  who.open_tab("/graves/{c.id}").texts(css(".history p"))
-}
-
-fn may_at(at: Str) -> Arrangements { funeral_of("May", level(2), at: at) }
-
 test "a colleague reads of the overlap in that grave alone, and the holder gets the usual email" {
   play(() => {
     g = joe_at_eleven()
     wait(5s)
-    (since, joes_history) = (checkpoint(), history_for(g.pat, g.b2))
+    (since, joes_history) = (checkpoint(), g.b2.history_for(g.pat))
     tab = form_for_may(g.a1, "11:30")
     tab.click(tick)
     tab.click("Book this funeral")
 
-    expect history_for(g.pat, g.a1)[0]
+    expect g.a1.history_for(g.pat)[0]
       == "{may_booked} Overlaps the funeral of Joe Stranger (B 2, 11:00 AM)."
-    expect history_for(g.pat, g.b2) == joes_history
+    expect g.b2.history_for(g.pat) == joes_history
     tab.click("Diary")
     expect tab.texts(css("tbody td:nth-child(2)")) == ["11:00 AM Overlaps", "11:30 AM Overlaps"]
     expect mail_to("ann", since) is [mail]
@@ -215,7 +209,7 @@ test "the entry gives each confirmed funeral, apart from one that had just been 
     expect may.shown_overlaps.size == 3
     g.pat.send(g.c1.cancelling(ida))
     _ = g.a1.book(may)
-    expect history_for(g.pat, g.a1)[0]
+    expect g.a1.history_for(g.pat)[0]
       == "{may_booked} Overlaps the funeral of {joes}. Overlaps the funeral of Kit (C 1, 12:00 PM)."
   })
 }
@@ -234,7 +228,7 @@ test "an entry stays as written when the other funeral moves, and a new note's g
     c.sam.send(g.b2.changing(g.joe, funeral_of("Joe Stranger", level(2), at: "14:00")))
     kill()
     start([])
-    expect history_for(g.pat, c)[..3] == [
+    expect c.history_for(g.pat)[..3] == [
       "The funeral of May in level 2 on Jan 15, 2027 at 11:30 AM was changed to May in level 2 on Jan 15, 2027 at 11:45 AM. Overlaps the funeral of {joes}.",
       "The note about the funeral of May was changed.",
       "{may_booked} Overlaps the funeral of {joes}.",
@@ -246,8 +240,8 @@ test "a holder reads the entry without its overlaps" {
   play(() => {
     (g, (bo, bo_id)) = (joe_at_eleven(), invited("bo"))
     _ = g.a1.book(g.a1.confirmed(may_at("11:30")))
-    expect history_for(g.a1.ann, g.a1)[0] == may_booked
+    expect g.a1.history_for(g.a1.ann)[0] == may_booked
     g.a1.admin.send(g.a1.giving_to(bo_id))
-    expect history_for(bo, g.a1)[1] == may_booked
+    expect g.a1.history_for(bo)[1] == may_booked
   })
 }

@@ -1,5 +1,4 @@
 // These need a real browser's layout, so they only run with `stet test --browser`.
-import calls { Edit }
 import test_tabs { browser_only, css }
 import server/scenarios
 import ../share/ground { level, urn_place }
@@ -7,7 +6,6 @@ import ../share/plot { Booking }
 import ./cemetery { Cemetery, burial_of, details, funeral_of, open_cemetery, open_in_january }
 import ./funerals { Arrangements }
 import ./grave { Details }
-import ./graves
 import ./main { play }
 import ./people { invited }
 import ./promises
@@ -42,7 +40,7 @@ test "no screen runs off a phone, even if every text is one word of the greatest
   play(() => {
     (c, word) = (open_cemetery(), "W".repeat(300))
     longest = Details { ..details(word[..20], 3, 2), family: word[..60], location: word[..120] }
-    _ = c.sam.send(Server.graves.amend(c.id, Edit.of(c.grave().details, longest)))
+    c.amend(longest)
     c.sam.send(c.burying(burial_of(word[..80], level(3))))
     c.ann.send(Server.promises.keep(c.id, word[..80], word, :coffin))
     c.sam.send(Server.requests.ask(c.id, c.grave().plot.promises[0].id, word))

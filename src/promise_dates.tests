@@ -3,7 +3,6 @@ import test_tabs
 import time
 import server/scenarios { checkpoint, start }
 import ../share/ground { day, level, urn_place }
-import ./burials { correcting }
 import ./cemetery { burial_of, details, mail_to, open_cemetery, promised_burial, set_clock }
 import ./graves
 import ./main { play }
@@ -42,12 +41,12 @@ test "neither a correction nor a strike-out changes a promise's first day" {
     since = checkpoint()
     c.sam.send(c.burying(on_first_day))
     burial = copy c.grave().plot.ground.burials[0]
-    expect c.sam.send(correcting(c.id, burial, "Mary Hale", "2027-01-09")) fails e
+    expect c.sam.send(c.correcting(burial, "Mary Hale", "2027-01-09")) fails e
       and e.message.contains("10 January 2027")
-    _ = c.sam.send(correcting(c.id, burial, "Mary Hale", "2027-01-11"))
+    _ = c.sam.send(c.correcting(burial, "Mary Hale", "2027-01-11"))
 
     set_clock("2027-01-20T09:00:00Z")
-    c.strike_out_latest()
+    c.admin.send(c.striking_out_latest())
     c.sam.send(c.burying(on_first_day))
     expect mail_to("ann", since).size == 4
   })
@@ -75,10 +74,10 @@ test "a burial that's already before its promise stays, and can only be correcte
     early = copy c.grave().plot.ground.burials[0]
     start(["TZ=Europe/London"])
     c.sam.send(c.burying(burial_of("Joe", urn_place(1))))
-    _ = c.sam.send(correcting(c.id, early, "May", "2027-07-01"))
-    expect c.sam.send(correcting(c.id, early, "May", "2027-06-30")) fails e and e.field == "date"
+    _ = c.sam.send(c.correcting(early, "May", "2027-07-01"))
+    expect c.sam.send(c.correcting(early, "May", "2027-06-30")) fails e and e.field == "date"
     expect c.grave().plot.ground.burials[0] == early
-    _ = c.sam.send(correcting(c.id, early, "May", "2027-07-02"))
+    _ = c.sam.send(c.correcting(early, "May", "2027-07-02"))
   })
 }
 
@@ -102,10 +101,10 @@ test "a promised burial can be dated from the day of its promise, however it get
       c.sam.send(c.burying(promised_burial(may, urn_place(1), date: "2027-07-05")))
     }
 
-    if route is :recorded_again { c.strike_out_latest() }
+    if route is :recorded_again { c.admin.send(c.striking_out_latest()) }
     for date in ["2027-07-01", "2027-07-02"] {
       reply = if route is :corrected {
-        c.sam.post_call(correcting(c.id, c.grave().plot.ground.burials[0], "May", date))
+        c.sam.post_call(c.correcting(c.grave().plot.ground.burials[0], "May", date))
       } else {
         c.sam.post_call(c.burying(promised_burial(may, urn_place(1), date: date)))
       }

@@ -1,4 +1,3 @@
-import calls { Edit }
 import test_tabs { css }
 import server/scenarios { becomes_true, wait }
 import ../share/ground { level, urn_place }
@@ -222,7 +221,7 @@ test "a grave with no free place is called all promised or booked, and found by 
   play(() => {
     c = open_in_january(2, urn_places: 2).with_grave(details("B 2", 2, 2))
     _ = c.book(funeral_of("Joe Stranger", level(2)))
-    _ = c.sam.send(Server.graves.amend(c.id, Edit.of(c.grave().details, details("B 2", 2, 0))))
+    c.amend(details("B 2", 2, 0))
     _ = c.keep("Tom", :coffin)
     tab = c.sam.open_tab("/")
     expect tab.texts(css("tbody .badge")) == ["Has room", "All promised or booked"]

@@ -3,7 +3,8 @@ import server/scenarios { anonymous, checkpoint, becomes_true, last_as_reply, wa
 import ../share/ground { Promise, level }
 import ./account { joined, signed_in }
 import ./cemetery {
-  Cemetery, burial_of, details, mail_to, open_cemetery, open_in_january, promised_burial,
+  Cemetery, burial_of, details, history_in, mail_to, open_cemetery, open_in_january,
+  promised_burial,
 }
 import ./graves
 import ./main { play }
@@ -214,7 +215,7 @@ test "a grave with no holder keeps its promises, and there's nobody to ask" with
     c = open_in_january(2, kept: ["May"])
     c.admin.send(c.giving_to(none))
     tab = c.sam.open_tab("/graves/{c.id}")
-    expect tab.texts(css(".history p"))[0] == "The grave was left with no holder on record."
+    expect history_in(tab)[0] == "The grave was left with no holder on record."
 
     tab.click("Record a burial")
     tab.click("Someone else, in a coffin level 1 free")
@@ -242,7 +243,7 @@ test "a holder declines, and staff can ask again and then withdraw" with test_ta
     office.click("Send the request")
     office.click("Withdraw the request about May")
     expect office.count(css(".request")) == 0 and c.promised_names() == ["May"]
-    expect office.texts(css(".history p"))[..3] == [
+    expect history_in(office)[..3] == [
       "The request about the place kept for May was withdrawn.",
       "The holder was asked to release the place kept for May.",
       "The holder declined to release the place kept for May.",

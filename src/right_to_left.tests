@@ -1,13 +1,11 @@
 // A name in Arabic or Hebrew mustn't turn round what's drawn after it. The page's text is in the
 // right order either way, so these look at what a <bdi> sets apart, and where that's drawn.
-import calls { Edit }
 import test_tabs { BrowserTab, browser_only, css }
 import server/scenarios { wait }
 import ../share/ground { level, urn_place }
 import ./cemetery { burial_of, details, funeral_of, open_cemetery, open_in_january }
 import ./funerals { Arrangements }
 import ./grave { Details }
-import ./graves
 import ./main { play }
 import ./promises
 import ./requests
@@ -67,11 +65,7 @@ test "nothing that's typed from right to left runs into a number or another such
     word = List.filled_by(8, i => letter.repeat(i + 1))
     plain = Details { ..details(word[0], 4, 2), family: word[1] }
     c = open_cemetery(grave: plain, holder_name: word[2])
-    _ = c.sam.send(Server.graves.amend(c.id, Edit.of(plain, Details {
-      ..plain,
-      location: word[3],
-    })))
-
+    c.amend(Details { ..plain, location: word[3] })
     c.sam.send(c.burying(burial_of(word[4], level(4))))
     for name in word[5..] {
       c.ann.send(Server.promises.keep(c.id, name, word[0], :coffin))

@@ -1,5 +1,4 @@
 // A reference or a name that reads the same as a saved one is refused, however it was typed.
-import calls { Edit }
 import test_tabs { css }
 import unicode
 import server/scenarios
@@ -53,12 +52,12 @@ test "another shape of dash doesn't make a reference new, though a grave's own c
       twin = details(reference, 2, 0)
       expect c1.sam.send(Server.graves.register(twin)) fails e
         and e.message == "Another grave has that reference."
-      expect c1.sam.send(Server.graves.amend(c1.id, Edit.of(c1.grave().details, twin))) fails e
+      expect c1.sam.send(c1.amending(twin)) fails e
         and e.message == "Another grave has that reference."
     }
 
     for reference in ["B2", "B/2"] { _ = b2.with_grave(details(reference, 2, 0)) }
-    _ = b2.sam.send(Server.graves.amend(b2.id, Edit.of(b2.grave().details, details("B–2", 2, 0))))
+    b2.amend(details("B–2", 2, 0))
     expect b2.grave().details.reference == "B–2"
   })
 }
@@ -88,8 +87,7 @@ test "no space or invisible character makes a reference or a name new" (disguise
     for disguise in disguises {
       twin = details(disguise.of("Yew 12"), 3, 2)
       expect c.sam.send(Server.graves.register(twin)) fails e and e.message.contains("reference")
-      expect c.sam.send(Server.graves.amend(c.id, Edit.of(c.grave().details, twin))) fails e
-        and e.message.contains("reference")
+      expect c.sam.send(c.amending(twin)) fails e and e.message.contains("reference")
       expect c.ann.send(Server.promises.keep(c.id, disguise.of("May Hale"), "", :urn)) fails e
         and e.message.contains("already kept")
     }
