@@ -5,7 +5,7 @@ import server/request_search
 import server/scenarios { TestClient, anonymous }
 import server/two_worlds
 import ../share/ground { PlaceNumber, level, urn_place }
-import ./account { joined, signed_in }
+import ./account { signed_in }
 import ./burials
 import ./cemetery { burial_of, details, funeral_of, open_cemetery }
 import ./diary
@@ -97,8 +97,8 @@ fn try_to_book(outsider: TestClient, id: Str) {
 // This is called for each of two users, on one server. If the test can't make an export work, it
 // prints a line to add here, and a release waits for that.
 fn set_up_users(name: Str, leaves_booking: Bool) -> Customer {
-  ((holder, holder_id), signed_out, admin) =
-    (invited(name), joined("old-{name}"), signed_in("admin"))
+  ((holder, holder_id), (signed_out, _), admin) =
+    (invited(name), invited("old-{name}"), signed_in("admin"))
   expect signed_out.post("/_calls/sign_out", "").status() == 204
   ((clerk, _), (leaver, leaver_id)) =
     (invited("clerk-{name}", :staff), invited("left-{name}", :staff))

@@ -1,9 +1,9 @@
 import test_tabs { css }
 import server/scenarios { anonymous }
 import ../share/ground { level, urn_place }
-import ./account { joined }
 import ./cemetery { burial_of, details, history_in, open_cemetery, promised_burial }
 import ./main { play }
+import ./people { invited }
 
 with scenarios
 
@@ -42,7 +42,7 @@ test "staff amend a grave, but not over a colleague's change" {
 
 test "a holder sees their own graves, and can't tell another from one that doesn't exist" {
   play(() => {
-    (c, bo) = (open_cemetery(), joined("bo"))
+    (c, (bo, _)) = (open_cemetery(), invited("bo"))
     _ = c.sam.send(Server.graves.register(details("A 2", 1, 0)))
     expect c.ann.send(Server.graves.mine()).map(it => it.id) == [c.id]
     expect bo.send(Server.graves.mine()).is_empty()
@@ -96,7 +96,7 @@ test "a grave's drawing, figures, lists and history say what has happened" with 
 
 test "someone who holds no grave is told so, and can't open another's" with test_tabs {
   play(() => {
-    (c, tab) = (open_cemetery(), joined("bo").open_tab("/"))
+    (c, tab) = (open_cemetery(), invited("bo").0.open_tab("/"))
     expect tab.has_text(css("main"), "No grave is in your name yet.")
     tab.visit("/graves/{c.id}")
     expect tab.is_visible("That grave isn't in the register, or isn't one of yours.")

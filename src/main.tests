@@ -2,8 +2,8 @@
 import test_tabs { open_tab }
 import server/scenarios
 import ../share/ground { level }
-import ./account { joined }  // so that stet eval has it
 import ./cemetery { details, open_cemetery, promised_burial }
+import ./people { invited }  // so that stet eval has it
 import ./requests
 import ./graves
 

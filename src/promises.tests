@@ -2,7 +2,6 @@ import tasks
 import test_tabs { css }
 import server/scenarios { becomes_true, kill, start, wait }
 import ../share/ground { level }
-import ./account { joined }
 import ./cemetery { burial_of, open_cemetery }
 import ./main { play }
 import ./people { invited }
@@ -50,7 +49,7 @@ test "a doubled space or a phone's apostrophe doesn't make a new name" {
 
 test "neither staff nor a stranger can keep or release a place" {
   play(() => {
-    (c, bo) = (open_cemetery(), joined("bo"))
+    (c, (bo, _)) = (open_cemetery(), invited("bo"))
     may = c.keep("May", :coffin)
     for call in [
       Server.promises.keep(c.id, "Tom", "", :urn),

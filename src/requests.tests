@@ -1,7 +1,7 @@
 import test_tabs { css }
 import server/scenarios { anonymous, checkpoint, becomes_true, last_as_reply, wait }
 import ../share/ground { Promise, level }
-import ./account { joined, signed_in }
+import ./account { signed_in }
 import ./cemetery {
   Cemetery, burial_of, details, history_in, mail_to, open_cemetery, open_in_january,
   promised_burial,
@@ -36,7 +36,7 @@ test "a request takes nothing away, and is mailed to the holder with no names in
 
 test "only the holder declines a request, and only staff make or withdraw one" {
   play(() => {
-    (c, bo) = (open_cemetery(), joined("bo"))
+    (c, (bo, _)) = (open_cemetery(), invited("bo"))
     may = c.keep("May", :coffin)
     expect c.ann.send(Server.requests.ask(c.id, may.id, "Why not")) fails e and e.kind is :forbidden
     expect c.sam.send(Server.requests.ask(c.id, may.id, " ")) fails e
