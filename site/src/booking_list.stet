@@ -1,22 +1,12 @@
 // The funerals that are booked in a grave.
 import calls
-import locale
 import widgets/dialog
 import widgets/toasts
 import ../../share/plot { Booking }
 import ../../src/funerals
 import ../../src/graves { ShownGrave }
 import ./form_parts { NoteField }
-
-pub fn when(booking: Booking) -> Text {
-  "{locale.date(booking.date, :long)} at {locale.time(booking.time)}"
-}
-
-// Ends a sentence about the room that's left, by naming any funerals that take some of it.
-pub fn counting(bookings: [Booking]) -> Text {
-  funerals = bookings.map(booking => "the funeral of {booking.name}")
-  if funerals.is_empty() { "" } else { ", counting {funerals.join(" and ")}" }
-}
+import ./funeral_words { date_time_and_place }
 
 // Most graves have none, and then this draws nothing.
 pub view Bookings(grave: ShownGrave) {
@@ -39,7 +29,7 @@ view BookingRow(grave: ShownGrave, booking: Booking) {
     <div>
       {booking.name}
       <small>
-        "{when(booking)}, in {booking.place.label()}"
+        "{date_time_and_place(booking)}"
         if booking.promise is not none { ", as promised" }
       </small>
       if not booking.note.is_blank() { <q>{booking.note}</q> }
@@ -95,7 +85,7 @@ view CancelDialog(grave: ShownGrave, booking: Booking, on.close) {
     >
       <h2>"Cancel the funeral of {booking.name}?"</h2>
       <p>
-        "It's booked for {when(booking)}, in {booking.place.label()}."
+        "It's booked for {date_time_and_place(booking)}."
         if booking.promise is not none { " A place will still be kept for them." }
       </p>
       <NoteField

@@ -9,10 +9,11 @@ import ../../src/burials
 import ../../src/diary
 import ../../src/funerals { Arrangements }
 import ../../src/graves { ShownGrave }
-import ./booking_list { NoLongerBooked, when }
+import ./booking_list { NoLongerBooked }
 import ./burial_plan { PlanChoices, PlanFields, burial_plan }
 import ./drawing { Drawing }
 import ./form_parts { Buttons, NoteField }
+import ./funeral_words { date_time_and_place }
 import ./layout { Field, Shell }
 import ./overlap_warning { OverlapWarning }
 
@@ -42,7 +43,7 @@ view ChangeScreen(id: Text, booking_id: Int) at "/graves/{id}/funerals/{booking_
       <hgroup>
         <h1>"Change the funeral of {booking.name}"</h1>
         <p>
-          "{@grave.details.family} family grave, plot {@grave.details.reference}. Booked for {when(booking)}, in {booking.place.label()}."
+          "{@grave.details.family} family grave, plot {@grave.details.reference}. Booked for {date_time_and_place(booking)}."
         </p>
       </hgroup>
       <BookingForm key={booking_id} grave={@grave} booking={booking} today={@today}/>

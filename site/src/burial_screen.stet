@@ -7,10 +7,11 @@ import ../../share/ground { PersonName }
 import ../../share/plot { Booking }
 import ../../src/burials { NewBurial }
 import ../../src/graves { ShownGrave }
-import ./booking_list { NoLongerBooked, when }
+import ./booking_list { NoLongerBooked }
 import ./burial_plan { PlanChoices, PlanFields, burial_plan }
 import ./drawing { Drawing }
 import ./form_parts { BurialDateField, Buttons }
+import ./funeral_words { date_time_and_place }
 import ./layout { Shell }
 
 view BurialScreen(id: Text) at "/graves/{id}/burial" in Shell {
@@ -42,7 +43,7 @@ view BookedBurialScreen(
       <hgroup>
         <h1>"Record the burial of {booking.name}"</h1>
         <p>
-          "{@grave.details.family} family grave, plot {@grave.details.reference}. Booked for {when(booking)}, in {booking.place.label()}."
+          "{@grave.details.family} family grave, plot {@grave.details.reference}. Booked for {date_time_and_place(booking)}."
         </p>
       </hgroup>
       <BurialForm key={booking_id} grave={@grave} booking={booking} today={@today}/>

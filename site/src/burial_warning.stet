@@ -3,7 +3,7 @@
 import ../../share/ground { Place }
 import ../../share/plot { Booking, Forecast }
 import ../../src/graves { ShownGrave }
-import ./booking_list { counting, when }
+import ./funeral_words { counting_funerals, date_time_and_place }
 import ./names { Names }
 import ./request_parts { AskButton, request_about }
 
@@ -23,7 +23,7 @@ pub view PromiseWarning(grave: ShownGrave, place: Place, forecast: Forecast, pur
     <strong>"This would break a promise"</strong>
     <p>
       if not forecast.closed_levels.is_empty() { "{closes_off(place, forecast)} " }
-      "The grave would have {place.kind.counted(@left)} left{counting(@funerals)}, with {@waiting.size} still kept for "
+      "The grave would have {place.kind.counted(@left)} left{counting_funerals(@funerals)}, with {@waiting.size} still kept for "
       <Names names={@waiting.map(it => Text(it.name))} before_last=" and "/> "."
     </p>
     <p>
@@ -46,9 +46,7 @@ pub view PromiseWarning(grave: ShownGrave, place: Place, forecast: Forecast, pur
 pub view BookingWarning(grave: ShownGrave, trial: Booking, booking: Booking, purpose: Purpose) {
   <div class="alert danger warning-box" role="alert">
     <strong>"This clashes with a booked funeral"</strong>
-    <p>
-      "The funeral of {booking.name} is booked for {when(booking)}, in {booking.place.label()}."
-    </p>
+    <p>"The funeral of {booking.name} is booked for {date_time_and_place(booking)}."</p>
     if purpose is :book {
       if trial.place.kind is :coffin { <p>"A grave can have only one coffin booked at a time."</p> }
     } else if trial.promise is not none and trial.promise == booking.promise {

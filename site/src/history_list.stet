@@ -6,7 +6,7 @@ import ../../share/spelling
 import ../../src/grave { Details }
 import ../../src/graves { ShownEntry }
 import ../../src/history { Event }
-import ./overlap_warning { FuneralLabel }
+import ./funeral_words { FuneralLabel }
 
 // Only staff are shown each author's address.
 pub view StaffHistory(grave_id: Text, entries: [ShownEntry], edit skipped: Size) {

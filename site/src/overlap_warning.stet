@@ -1,11 +1,6 @@
 // What staff are told before they book a funeral that would overlap others.
-import locale
 import ../../src/overlap { Overlap }
-
-// Without <bdi>, a name or a plot in Arabic or Hebrew would turn round the numbers that follow it.
-pub view FuneralLabel(other: Overlap) {
-  <bdi>{other.name}</bdi> " (" <bdi>{other.reference}</bdi> ", {locale.time(other.time)})"
-}
+import ./funeral_words { FuneralLabel }
 
 pub view OverlapWarning(overlaps: [Overlap]) {
   <div class="alert warning overlaps" role="alert">

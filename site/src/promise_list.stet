@@ -2,7 +2,7 @@
 import icons { Icon }
 import ../../share/ground { Promise }
 import ../../src/graves { ShownGrave }
-import ./booking_list { counting }
+import ./funeral_words { counting_funerals }
 import ./promise_forms { KeepDialog, ReleaseDialog }
 import ./request_parts { AskButton, RequestNote, request_about }
 
@@ -27,7 +27,9 @@ pub view Promises(grave: ShownGrave) {
       </ul>
     }
     if grave.allowed.has(:promise) and not @has_room {
-      <p class="muted">"There's no free place left to promise{counting(grave.plot.bookings)}."</p>
+      <p class="muted">
+        "There's no free place left to promise{counting_funerals(grave.plot.bookings)}."
+      </p>
     }
     if @is_keeping {
       <KeepDialog key={grave.id} grave={grave} on.close={@is_keeping = false}/>
