@@ -10,7 +10,7 @@ import ../../src/diary
 import ../../src/funerals { Arrangements }
 import ../../src/graves { ShownGrave }
 import ./booking_list { NoLongerBooked }
-import ./burial_plan { PlanChoices, PlanFields, burial_plan }
+import ./burial_plan { PlanChoices, PlanFields, burial_plan, trial_booking }
 import ./drawing { Drawing }
 import ./form_parts { Buttons, NoteField }
 import ./funeral_words { date_time_and_place }
@@ -97,10 +97,10 @@ view BookingForm(grave: ShownGrave, booking: Booking?, today: time.Date) {
 
   <div class="beside-drawing">
     <aside>
-      if @plan.option is some(option) and option.forecast.stopped is none {
+      if @plan.option is some(option) and option.obstacle is none {
         <Drawing
           details={grave.details}
-          plot={with_trial(grave.plot, option.trial)}
+          plot={with_trial(grave.plot, trial_booking(option.trial))}
           planned={option.trial.place}
         />
       } else {
@@ -108,12 +108,13 @@ view BookingForm(grave: ShownGrave, booking: Booking?, today: time.Date) {
       }
     </aside>
     <div class="stack">
-      <PlanChoices grave={grave} plan={@plan}/>
+      <PlanChoices grave={grave} booking={booking} plan={@plan} purpose={:book}/>
       // allow(unchecked-edit): The decision stops a save if the grave has changed.
       <form on.submit={await save(form)}>
         if @plan.option is some(option) {
           <PlanFields
             plot={grave.plot}
+            booking={booking}
             plan={@plan}
             option={option}
             fixed_name={@plan.promise?.name}

@@ -1,7 +1,7 @@
 // Choosing who goes in which place, and seeing what that would do. The forms that record a burial
 // and book a funeral share this.
 import time
-import ../../share/ground { Burial, Kind, PersonName, Place, Promise }
+import ../../share/ground { Burial, Kind, PersonName, Place }
 import ../../share/plot { Booking, Forecast, Plot }
 import ../../share/section
 import ../../share/spelling
@@ -13,7 +13,7 @@ import ./layout { Field }
 // Someone who has a place kept is known by their promise's id.
 type Deceased = undecided | promised(Int) | other(Kind)
 
-fn as_booked(booking: Booking) -> Deceased {
+fn deceased_in(booking: Booking) -> Deceased {
   if booking.promise is some(promise) { :promised(promise.id) } else { :other(booking.place.kind) }
 }
 
@@ -24,39 +24,31 @@ pub helper burial_plan(plot: Plot, booking: Booking?, today: time.Date, purpose:
   var typed_name: Text? = none
   var typed_date: time.Date? = none
 
-  pub live origin = booking
-  pub live aim = purpose
-  pub live deceased = @chosen else booking.map(it => as_booked(it)) else :undecided
+  pub live deceased = @chosen else booking.map(it => deceased_in(it)) else :undecided
   pub live promise = plot.promises.first_where(it => @deceased == :promised(it.id))
   pub live name: Text = @typed_name else booking?.name else ""
   live kind = if @deceased is :other(other_kind) { some(other_kind) } else { @promise?.kind }
 
   // Each open place, with what a burial in it would do.
-  pub live options =
-    (@kind.map(it => section.order_of_use(plot, it)) else []).map(it => option_at(it))
+  pub live options = (@kind.map(it => section.order_of_use(plot, it)) else []).map(
+    it => option_for(plot, trial_in(it), purpose)
+  )
 
   pub live option = @options.first_where(it => it.trial.place == (@picked else booking?.place))
-    else @options.first_where(it => it.forecast.stopped is none)
+    else @options.first_where(it => it.obstacle is none)
     else @options.first()
 
-  pub live is_clear = @option is some(it) and it.forecast.is_clear()
+  pub live is_clear = @option is some(it) and it.obstacle is none and it.forecast.shortfall == 0
 
-  fn option_at(place: Place) -> Option {
-    trial = Booking {
+  fn trial_in(place: Place) -> Burial {
+    Burial {
       id: booking?.id else 0,
       name: @promise?.name else PersonName.of(@name) else "Name to come",
       date: @typed_date else booking?.date else today,
-      time: time.TimeOfDay.from_ms_since_midnight(0),
       place,
       promise: @promise,
+      booking_id: booking?.id,
     }
-
-    var forecast = plot.forecast(Burial { ..trial.burial(), booking_id: booking?.id })
-    if purpose is :book {
-      forecast.stopped = plot.without_booking(trial.id).clash_with(trial)
-    }
-
-    Option { trial, forecast }
   }
 
   pub fn choose(who: Deceased) { @chosen = who }
@@ -65,33 +57,57 @@ pub helper burial_plan(plot: Plot, booking: Booking?, today: time.Date, purpose:
   pub fn set_date(date: time.Date?) { @typed_date = date }
 }
 
-// `trial` is a funeral to draw and to forecast from, before the form is complete.
-pub data Option { trial: Booking, forecast: Forecast }
+// `trial` is the burial as far as the form has it, and `obstacle` a booked funeral that rules it
+// out.
+pub data Option { trial: Burial, forecast: Forecast, obstacle: Booking? }
+
+// A coffin can be recorded beneath a booked one, but not booked there, so the two forms differ.
+fn option_for(plot: Plot, trial: Burial, purpose: Purpose) -> Option {
+  forecast = plot.forecast(trial)
+  obstacle = match purpose {
+    :record => copy forecast.stopped
+    :book => plot.without_booking(trial.booking_id).clash_with(trial_booking(trial))
+  }
+
+  Option { trial, forecast, obstacle }
+}
+
+// Any time will do, since neither a clash nor the drawing depends on it.
+pub fn trial_booking(trial: Burial) -> Booking {
+  Burial { id, name, date, place, promise, booking_id: _ } = trial
+  Booking { id, name, date, time: time.TimeOfDay.from_ms_since_midnight(0), place, promise }
+}
 
 // The choices that go above the form, and the warning if they can't be accepted.
-pub view PlanChoices(grave: ShownGrave, plan: burial_plan) {
-  if plan.origin is some(booking) {
-    if booking.promise is none { <KindChoices plot={grave.plot} plan={plan}/> }
-  } else {
+pub view PlanChoices(grave: ShownGrave, booking: Booking?, plan: burial_plan, purpose: Purpose) {
+  if booking is none {
     <WhoChoices plot={grave.plot} plan={plan}/>
+  } else if booking?.promise is none {
+    <KindChoices plot={grave.plot} plan={plan}/>
   }
   if plan.option is some(option) {
     <PlaceChoices plan={plan} kind={option.trial.place.kind}/>
-    if option.forecast.stopped is some(booking) {
-      <BookingWarning grave={grave} trial={option.trial} booking={booking} purpose={plan.aim}/>
+    if option.obstacle is some(obstacle) {
+      <BookingWarning grave={grave} trial={option.trial} booking={obstacle} purpose={purpose}/>
     } else if option.forecast.shortfall > 0 {
       <PromiseWarning
         grave={grave}
         place={option.trial.place}
         forecast={option.forecast}
-        purpose={plan.aim}
+        purpose={purpose}
       />
     }
   }
 }
 
 // The form's first fields, `accepts_closing` and `name`.
-pub view PlanFields(plot: Plot, plan: burial_plan, option: Option, fixed_name: PersonName?) {
+pub view PlanFields(
+  plot: Plot,
+  booking: Booking?,
+  plan: burial_plan,
+  option: Option,
+  fixed_name: PersonName?,
+) {
   if plan.is_clear and not option.forecast.closed_levels.is_empty() {
     <ClosingWarning
       key={option.trial.place.number}
@@ -107,7 +123,7 @@ pub view PlanFields(plot: Plot, plan: burial_plan, option: Option, fixed_name: P
       name="name"
       value={plan.name}
       on.input={plan.set_name(value)}
-      hint={namesake_hint(plot.without_booking(plan.origin?.id), plan.name)}
+      hint={namesake_hint(plot.without_booking(booking?.id), plan.name)}
       required
       autocomplete="off"
     />
@@ -186,9 +202,9 @@ view PlaceChoices(plan: burial_plan, kind: Kind) {
 
 fn consequence(option: Option) -> Text {
   (place, forecast) = (option.trial.place, option.forecast)
-  if forecast.stopped?.place == place { return "Booked" }
+  if option.obstacle?.place == place { return "Booked" }
   if place.kind is :urn { return "" }
-  if forecast.stopped is not none { return "Clashes with a booked funeral" }
+  if option.obstacle is not none { return "Clashes with a booked funeral" }
   if forecast.shortfall > 0 { return "Needs the holder's release" }
   closed = forecast.closed_levels.size
   if closed == 0 {

@@ -75,7 +75,7 @@ view BurialForm(grave: ShownGrave, booking: Booking?, today: time.Date) {
 
   <div class="beside-drawing">
     <aside>
-      if @plan.option is some(option) and option.forecast.stopped is none {
+      if @plan.option is some(option) and option.obstacle is none {
         <Drawing
           details={grave.details}
           plot={option.forecast.after}
@@ -87,12 +87,13 @@ view BurialForm(grave: ShownGrave, booking: Booking?, today: time.Date) {
       }
     </aside>
     <div class="stack">
-      <PlanChoices grave={grave} plan={@plan}/>
+      <PlanChoices grave={grave} booking={booking} plan={@plan} purpose={:record}/>
       // allow(unchecked-edit): This adds a burial, and only suggests a name and a date.
       <form on.submit={await record(form)}>
         if @plan.option is some(option) {
           <PlanFields
             plot={grave.plot}
+            booking={booking}
             plan={@plan}
             option={option}
             fixed_name={booking?.name else @plan.promise?.name}

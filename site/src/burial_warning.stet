@@ -1,6 +1,6 @@
 // What staff are told before a burial closes a level off, takes a promised place or stops a
 // booked funeral.
-import ../../share/ground { Place }
+import ../../share/ground { Burial, Place }
 import ../../share/plot { Booking, Forecast }
 import ../../src/graves { ShownGrave }
 import ./funeral_words { counting_funerals, date_time_and_place }
@@ -43,7 +43,7 @@ pub view PromiseWarning(grave: ShownGrave, place: Place, forecast: Forecast, pur
 }
 
 // For a burial that can't go ahead while this funeral is booked.
-pub view BookingWarning(grave: ShownGrave, trial: Booking, booking: Booking, purpose: Purpose) {
+pub view BookingWarning(grave: ShownGrave, trial: Burial, booking: Booking, purpose: Purpose) {
   <div class="alert danger warning-box" role="alert">
     <strong>"This clashes with a booked funeral"</strong>
     <p>"The funeral of {booking.name} is booked for {date_time_and_place(booking)}."</p>
