@@ -4,18 +4,18 @@ import router
 import time
 import widgets/toasts
 import ../../share/ground { Note, PersonName }
-import ../../share/plot { Booking, Plot }
+import ../../share/plot { Booking }
 import ../../src/burials
 import ../../src/diary
 import ../../src/funerals { Arrangements }
 import ../../src/graves { ShownGrave }
 import ./booking_list { NoLongerBooked }
-import ./burial_plan { PlanChoices, PlanFields, burial_plan, trial_booking }
-import ./drawing { Drawing }
-import ./form_parts { Buttons, NoteField }
+import ./burial_plan { burial_plan }
+import ./form_parts { NoteField }
 import ./funeral_words { date_time_and_place }
 import ./layout { Field, Shell }
 import ./overlap_warning { OverlapWarning }
+import ./plan_form { PlanForm }
 
 view BookScreen(id: Text) at "/graves/{id}/funeral" in Shell {
   live today = await Server.burials.today()
@@ -95,72 +95,44 @@ view BookingForm(grave: ShownGrave, booking: Booking?, today: time.Date) {
     router.replace("/graves/{grave.id}")
   }
 
-  <div class="beside-drawing">
-    <aside>
-      if @plan.option is some(option) and option.obstacle is none {
-        <Drawing
-          details={grave.details}
-          plot={with_trial(grave.plot, trial_booking(option.trial))}
-          planned={option.trial.place}
-        />
-      } else {
-        <Drawing details={grave.details} plot={grave.plot}/>
-      }
-    </aside>
-    <div class="stack">
-      <PlanChoices grave={grave} booking={booking} plan={@plan} purpose={:book}/>
-      // allow(unchecked-edit): The decision stops a save if the grave has changed.
-      <form on.submit={await save(form)}>
-        if @plan.option is some(option) {
-          <PlanFields
-            plot={grave.plot}
-            booking={booking}
-            plan={@plan}
-            option={option}
-            fixed_name={@plan.promise?.name}
-          />
-          <div class="pair">
-            <Field
-              label="Date"
-              name="date"
-              type="date"
-              value={booking?.date}
-              on.input={@typed_date = value?.text() else ""}
-              required
-            />
-            <Field
-              label="Time"
-              name="at"
-              type="time"
-              value={booking?.time}
-              on.input={@typed_time = value?.text() else ""}
-              required
-            />
-          </div>
-          // The key clears the tick, so that it only stands for the time and list that it was given
-          // to.
-          if not @overlaps.is_empty() {
-            <OverlapWarning key={(@start, @overlaps)} overlaps={@overlaps}/>
-          }
-          <NoteField
-            label="A note (optional). The holder and the diggers will read this."
-            name="note"
-            value={booking?.note else ""}
-          />
-        }
-        <Buttons
-          accept={if booking is none { "Book this funeral" } else { "Save the booking" }}
-          is_disabled={not @plan.is_clear}
-          on.cancel={router.return_to("/graves/{grave.id}")}
-        />
-      </form>
+  // allow(unchecked-edit): The decision stops a save if the grave has changed.
+  <PlanForm
+    grave={grave}
+    booking={booking}
+    purpose={:book}
+    plan={@plan}
+    fixed_name={@plan.promise?.name}
+    accept={if booking is none { "Book this funeral" } else { "Save the booking" }}
+    on.submit={await save(form)}
+  >
+    <div class="pair">
+      <Field
+        label="Date"
+        name="date"
+        type="date"
+        value={booking?.date}
+        on.input={@typed_date = value?.text() else ""}
+        required
+      />
+      <Field
+        label="Time"
+        name="at"
+        type="time"
+        value={booking?.time}
+        on.input={@typed_time = value?.text() else ""}
+        required
+      />
     </div>
-  </div>
-}
-
-// A plot to draw, even if the booking would be refused.
-fn with_trial(plot: Plot, trial: Booking) -> Plot {
-  Plot { ..plot, bookings: plot.without_booking(trial.id).bookings + [trial] }
+    // The key clears the tick, so that it only stands for the time and list that it was given to.
+    if not @overlaps.is_empty() {
+      <OverlapWarning key={(@start, @overlaps)} overlaps={@overlaps}/>
+    }
+    <NoteField
+      label="A note (optional). The holder and the diggers will read this."
+      name="note"
+      value={booking?.note else ""}
+    />
+  </PlanForm>
 }
 
 // The date and time that the form has, or none if one is missing or the booking has both already.

@@ -1,17 +1,17 @@
-// Choosing who goes in which place, and seeing what that would do. The forms that record a burial
-// and book a funeral share this.
+// Who is to go in which place, and what that would do. plan_form.stet draws it.
 import time
 import ../../share/ground { Burial, Kind, PersonName, Place }
 import ../../share/plot { Booking, Forecast, Plot }
 import ../../share/section
-import ../../share/spelling
-import ../../src/graves { ShownGrave }
-import ./burial_warning { BookingWarning, ClosingWarning, PromiseWarning, Purpose }
-import ./form_parts { Choice }
-import ./layout { Field }
+
+// What the form is for.
+pub table Purpose | done: Str {
+  record          | "recorded"
+  book            | "booked"
+}
 
 // Someone who has a place kept is known by their promise's id.
-type Deceased = undecided | promised(Int) | other(Kind)
+pub type Deceased = undecided | promised(Int) | other(Kind)
 
 fn deceased_in(booking: Booking) -> Deceased {
   if booking.promise is some(promise) { :promised(promise.id) } else { :other(booking.place.kind) }
@@ -57,8 +57,7 @@ pub helper burial_plan(plot: Plot, booking: Booking?, today: time.Date, purpose:
   pub fn set_date(date: time.Date?) { @typed_date = date }
 }
 
-// `trial` is the burial as far as the form has it, and `obstacle` a booked funeral that rules it
-// out.
+// `trial` is the burial as far as it's been entered. `obstacle` is a funeral that rules it out.
 pub data Option { trial: Burial, forecast: Forecast, obstacle: Booking? }
 
 // A coffin can be recorded beneath a booked one, but not booked there, so the two forms differ.
@@ -73,143 +72,15 @@ fn option_for(plot: Plot, trial: Burial, purpose: Purpose) -> Option {
 }
 
 // Any time will do, since neither a clash nor the drawing depends on it.
-pub fn trial_booking(trial: Burial) -> Booking {
+fn trial_booking(trial: Burial) -> Booking {
   Burial { id, name, date, place, promise, booking_id: _ } = trial
   Booking { id, name, date, time: time.TimeOfDay.from_ms_since_midnight(0), place, promise }
 }
 
-// The choices that go above the form, and the warning if they can't be accepted.
-pub view PlanChoices(grave: ShownGrave, booking: Booking?, plan: burial_plan, purpose: Purpose) {
-  if booking is none {
-    <WhoChoices plot={grave.plot} plan={plan}/>
-  } else if booking?.promise is none {
-    <KindChoices plot={grave.plot} plan={plan}/>
-  }
-  if plan.option is some(option) {
-    <PlaceChoices plan={plan} kind={option.trial.place.kind}/>
-    if option.obstacle is some(obstacle) {
-      <BookingWarning grave={grave} trial={option.trial} booking={obstacle} purpose={purpose}/>
-    } else if option.forecast.shortfall > 0 {
-      <PromiseWarning
-        grave={grave}
-        place={option.trial.place}
-        forecast={option.forecast}
-        purpose={purpose}
-      />
-    }
-  }
-}
-
-// The form's first fields, `accepts_closing` and `name`.
-pub view PlanFields(
-  plot: Plot,
-  booking: Booking?,
-  plan: burial_plan,
-  option: Option,
-  fixed_name: PersonName?,
-) {
-  if plan.is_clear and not option.forecast.closed_levels.is_empty() {
-    <ClosingWarning
-      key={option.trial.place.number}
-      place={option.trial.place}
-      forecast={option.forecast}
-    />
-  }
-  if fixed_name is some(name) {
-    <input type="hidden" name="name" value={name}/>
-  } else {
-    <Field
-      label="Their full name"
-      name="name"
-      value={plan.name}
-      on.input={plan.set_name(value)}
-      hint={namesake_hint(plot.without_booking(booking?.id), plan.name)}
-      required
-      autocomplete="off"
-    />
-  }
-}
-
-fn namesake_hint(plot: Plot, typed_name: Str) -> Str {
-  if plot.bookings.any(it => spelling.is_same_name(it.name, typed_name)) {
-    "A funeral is booked under this name. Entering them here won't use that booking."
-  } else if plot.promises.any(it => spelling.is_same_name(it.name, typed_name)) {
-    "A place is kept under this name. Entering them here won't use it."
-  } else {
-    ""
-  }
-}
-
-view WhoChoices(plot: Plot, plan: burial_plan) {
-  <fieldset class="choices">
-    <legend>"Who is being buried?"</legend>
-    if plot.ground.is_full() { <p class="muted">"This grave has no place left."</p> }
-    for promise in plot.promises {
-      <Choice
-        label={promise.name}
-        detail={
-          if plot.is_booked(promise) { "Funeral booked" } else { "{promise.kind.title} kept" }
-        }
-        name="who"
-        checked={plan.deceased == :promised(promise.id)}
-        on.change={plan.choose(:promised(promise.id))}
-      />
-    }
-    for kind in Kind.all if plot.ground.remaining(kind) > 0 {
-      <Choice
-        label="Someone else, in {kind.one}"
-        detail="{plot.free(kind)} free"
-        name="who"
-        checked={plan.deceased == :other(kind)}
-        on.change={plan.choose(:other(kind))}
-      />
-    }
-  </fieldset>
-}
-
-// A funeral that fulfills no promise may move between a coffin level and an urn place.
-view KindChoices(plot: Plot, plan: burial_plan) {
-  if Kind.all.all(kind => plot.ground.remaining(kind) > 0) {
-    <fieldset class="choices">
-      <legend>"Kind of place"</legend>
-      for kind in Kind.all {
-        <Choice
-          label={kind.title}
-          detail=""
-          name="who"
-          checked={plan.deceased == :other(kind)}
-          on.change={plan.choose(:other(kind))}
-        />
-      }
-    </fieldset>
-  }
-}
-
-view PlaceChoices(plan: burial_plan, kind: Kind) {
-  <fieldset class="choices places" class.compact={kind is :urn}>
-    <legend>"Where?"</legend>
-    for option in plan.options key option.trial.place.number {
-      <Choice
-        label={option.trial.place.title()}
-        detail={consequence(option)}
-        name="place"
-        checked={option.trial.place == plan.option?.trial.place}
-        on.change={plan.pick(option.trial.place)}
-      />
-    }
-  </fieldset>
-}
-
-fn consequence(option: Option) -> Text {
-  (place, forecast) = (option.trial.place, option.forecast)
-  if option.obstacle?.place == place { return "Booked" }
-  if place.kind is :urn { return "" }
-  if option.obstacle is not none { return "Clashes with a booked funeral" }
-  if forecast.shortfall > 0 { return "Needs the holder's release" }
-  closed = forecast.closed_levels.size
-  if closed == 0 {
-    "Deepest, so nothing is lost"
-  } else {
-    "Closes off {closed.with_noun("spare level", "spare levels")}"
+// A plot for the booking form to draw, even if the booking would be refused.
+pub fn with_trial_booking(plot: Plot, trial: Burial) -> Plot {
+  Plot {
+    ..plot,
+    bookings: plot.without_booking(trial.booking_id).bookings + [trial_booking(trial)],
   }
 }

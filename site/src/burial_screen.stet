@@ -8,11 +8,11 @@ import ../../share/plot { Booking }
 import ../../src/burials { NewBurial }
 import ../../src/graves { ShownGrave }
 import ./booking_list { NoLongerBooked }
-import ./burial_plan { PlanChoices, PlanFields, burial_plan }
-import ./drawing { Drawing }
-import ./form_parts { BurialDateField, Buttons }
+import ./burial_plan { burial_plan }
+import ./form_parts { BurialDateField }
 import ./funeral_words { date_time_and_place }
 import ./layout { Shell }
+import ./plan_form { PlanForm }
 
 view BurialScreen(id: Text) at "/graves/{id}/burial" in Shell {
   live today = await Server.burials.today()
@@ -73,43 +73,16 @@ view BurialForm(grave: ShownGrave, booking: Booking?, today: time.Date) {
     router.replace("/graves/{grave.id}")
   }
 
-  <div class="beside-drawing">
-    <aside>
-      if @plan.option is some(option) and option.obstacle is none {
-        <Drawing
-          details={grave.details}
-          plot={option.forecast.after}
-          planned={option.trial.place}
-          closing={option.forecast.closed_levels}
-        />
-      } else {
-        <Drawing details={grave.details} plot={grave.plot}/>
-      }
-    </aside>
-    <div class="stack">
-      <PlanChoices grave={grave} booking={booking} plan={@plan} purpose={:record}/>
-      // allow(unchecked-edit): This adds a burial, and only suggests a name and a date.
-      <form on.submit={await record(form)}>
-        if @plan.option is some(option) {
-          <PlanFields
-            plot={grave.plot}
-            booking={booking}
-            plan={@plan}
-            option={option}
-            fixed_name={booking?.name else @plan.promise?.name}
-          />
-          <BurialDateField
-            name="date"
-            value={booking?.date else today}
-            on.input={@plan.set_date(value)}
-          />
-        }
-        <Buttons
-          accept="Record this burial"
-          is_disabled={not @plan.is_clear}
-          on.cancel={router.return_to("/graves/{grave.id}")}
-        />
-      </form>
-    </div>
-  </div>
+  // allow(unchecked-edit): This adds a burial, and only suggests a name and a date.
+  <PlanForm
+    grave={grave}
+    booking={booking}
+    purpose={:record}
+    plan={@plan}
+    fixed_name={booking?.name else @plan.promise?.name}
+    accept="Record this burial"
+    on.submit={await record(form)}
+  >
+    <BurialDateField name="date" value={booking?.date else today} on.input={@plan.set_date(value)}/>
+  </PlanForm>
 }

@@ -3,15 +3,10 @@
 import ../../share/ground { Burial, Place }
 import ../../share/plot { Booking, Forecast }
 import ../../src/graves { ShownGrave }
+import ./burial_plan { Purpose }
 import ./funeral_words { counting_funerals, date_time_and_place }
 import ./names { Names }
 import ./request_parts { AskButton, request_about }
-
-// What the form is for.
-pub table Purpose | done: Str {
-  record          | "recorded"
-  book            | "booked"
-}
 
 // For a burial that can't go ahead until the holder has released a place.
 pub view PromiseWarning(grave: ShownGrave, place: Place, forecast: Forecast, purpose: Purpose) {
