@@ -102,9 +102,3 @@ view CancelDialog(grave: ShownGrave, booking: Booking, on.close) {
     </form>
   </dialog.Dialog>
 }
-
-// This takes a form's place once its booking has ended.
-pub view NoLongerBooked(grave_id: Text) {
-  <h1>"That funeral is no longer booked"</h1>
-  <p>"It has been recorded or cancelled. " <a href="/graves/{grave_id}">"Go to the grave."</a></p>
-}

@@ -9,48 +9,40 @@ import ../../src/burials
 import ../../src/diary
 import ../../src/funerals { Arrangements }
 import ../../src/graves { ShownGrave }
-import ./booking_list { NoLongerBooked }
 import ./burial_plan { burial_plan }
 import ./form_parts { NoteField }
-import ./funeral_words { date_time_and_place }
 import ./layout { Field, Shell }
 import ./overlap_warning { OverlapWarning }
 import ./plan_form { PlanForm }
+import ./plan_page { BookedPlanPage, NewPlanPage }
 
 view BookScreen(id: Text) at "/graves/{id}/funeral" in Shell {
   live today = await Server.burials.today()
   live grave = await Server.graves.one(id)
 
-  <title>"Book a funeral"</title>
-  <main class="flow">
-    <hgroup>
-      <h1>"Book a funeral"</h1>
-      <p>
-        "{@grave.details.family} family grave, plot {@grave.details.reference}. The place is held until the burial is recorded."
-      </p>
-    </hgroup>
+  <NewPlanPage
+    title="Book a funeral"
+    remark="The place is held until the burial is recorded."
+    grave={@grave}
+  >
     <BookingForm key={id} grave={@grave} booking={none} today={@today}/>
-  </main>
+  </NewPlanPage>
 }
 
 view ChangeScreen(id: Text, booking_id: Int) at "/graves/{id}/funerals/{booking_id}" in Shell {
   live today = await Server.burials.today()
   live grave = await Server.graves.one(id)
 
-  <title>"Change a booking"</title>
-  <main class="flow">
-    if @grave.plot.bookings.first_where(it => it.id == booking_id) is some(booking) {
-      <hgroup>
-        <h1>"Change the funeral of {booking.name}"</h1>
-        <p>
-          "{@grave.details.family} family grave, plot {@grave.details.reference}. Booked for {date_time_and_place(booking)}."
-        </p>
-      </hgroup>
+  <BookedPlanPage
+    title="Change a booking"
+    heading="Change the funeral of"
+    grave={@grave}
+    booking_id={booking_id}
+  >
+    view form_for(booking) {
       <BookingForm key={booking_id} grave={@grave} booking={booking} today={@today}/>
-    } else {
-      <NoLongerBooked grave_id={id}/>
     }
-  </main>
+  </BookedPlanPage>
 }
 
 view BookingForm(grave: ShownGrave, booking: Booking?, today: time.Date) {

@@ -7,27 +7,23 @@ import ../../share/ground { PersonName }
 import ../../share/plot { Booking }
 import ../../src/burials { NewBurial }
 import ../../src/graves { ShownGrave }
-import ./booking_list { NoLongerBooked }
 import ./burial_plan { burial_plan }
 import ./form_parts { BurialDateField }
-import ./funeral_words { date_time_and_place }
 import ./layout { Shell }
 import ./plan_form { PlanForm }
+import ./plan_page { BookedPlanPage, NewPlanPage }
 
 view BurialScreen(id: Text) at "/graves/{id}/burial" in Shell {
   live today = await Server.burials.today()
   live grave = await Server.graves.one(id)
 
-  <title>"Record a burial"</title>
-  <main class="flow">
-    <hgroup>
-      <h1>"Record a burial"</h1>
-      <p>
-        "{@grave.details.family} family grave, plot {@grave.details.reference}. You can check a level here before it's dug."
-      </p>
-    </hgroup>
+  <NewPlanPage
+    title="Record a burial"
+    remark="You can check a level here before it's dug."
+    grave={@grave}
+  >
     <BurialForm key={id} grave={@grave} booking={none} today={@today}/>
-  </main>
+  </NewPlanPage>
 }
 
 view BookedBurialScreen(
@@ -37,20 +33,16 @@ view BookedBurialScreen(
   live today = await Server.burials.today()
   live grave = await Server.graves.one(id)
 
-  <title>"Record a burial"</title>
-  <main class="flow">
-    if @grave.plot.bookings.first_where(it => it.id == booking_id) is some(booking) {
-      <hgroup>
-        <h1>"Record the burial of {booking.name}"</h1>
-        <p>
-          "{@grave.details.family} family grave, plot {@grave.details.reference}. Booked for {date_time_and_place(booking)}."
-        </p>
-      </hgroup>
+  <BookedPlanPage
+    title="Record a burial"
+    heading="Record the burial of"
+    grave={@grave}
+    booking_id={booking_id}
+  >
+    view form_for(booking) {
       <BurialForm key={booking_id} grave={@grave} booking={booking} today={@today}/>
-    } else {
-      <NoLongerBooked grave_id={id}/>
     }
-  </main>
+  </BookedPlanPage>
 }
 
 view BurialForm(grave: ShownGrave, booking: Booking?, today: time.Date) {
