@@ -7,12 +7,12 @@ part of plot
 // A booked funeral is accepted just as it was booked. Every other promise is then still kept, with
 // room for it, and every other funeral can still be recorded.
 pub proof fn booked_funeral_can_be_recorded(plot: Plot, booking: Booking, id: Int) {
-  require plot.can_record_all() and plot.bookings.has(booking)
+  require plot.holds_bookings_spec() and plot.bookings.has(booking)
 
   spec burial = Burial { ..booking.burial(), id }
   claim plot.with_burial(burial).ground.burials == plot.ground.burials + [burial]
   claim plot.with_burial(burial).has_room_for_promises()
-    and plot.with_burial(burial).can_record_all()
+    and plot.with_burial(burial).holds_bookings_spec()
   claim every promise in plot.promises {
     booking.promise == promise or plot.with_burial(burial).promises.has(promise)
   }
@@ -27,7 +27,7 @@ pub proof fn booked_funeral_can_be_recorded(plot: Plot, booking: Booking, id: In
 
 // No promise is counted on a place that a booking takes or closes, and each has one that remains.
 pub proof fn bookings_leave_room(plot: Plot) {
-  require plot.can_record_all()
+  require plot.holds_bookings_spec()
   claim plot.has_room_for_promises()
   decreases plot.bookings.size
 
@@ -70,11 +70,11 @@ pub proof fn as_booked_is_what_is_left(plot: Plot, later: Plot, kind: Kind) {
 // ## Each change
 
 proof fn recording_holds_the_rest(plot: Plot, booking: Booking, burial: Burial) {
-  require plot.can_record_all() and plot.bookings.has(booking)
+  require plot.holds_bookings_spec() and plot.bookings.has(booking)
   require burial == Burial { ..booking.burial(), id: burial.id }
 
   spec after = plot.after(burial)
-  claim after.can_record_all()
+  claim after.holds_bookings_spec()
 
   prove every other in after.bookings { after.can_record(other) }
   prove every place: Place { after.is_left(place) == plot.is_left(place) }
@@ -85,10 +85,10 @@ proof fn recording_holds_the_rest(plot: Plot, booking: Booking, burial: Burial) 
 }
 
 proof fn cancelling_holds_the_rest(plot: Plot, id: Int?) {
-  require plot.can_record_all()
+  require plot.holds_bookings_spec()
 
   spec after = plot.without_booking(id)
-  claim after.can_record_all()
+  claim after.holds_bookings_spec()
 
   if plot.bookings.first_where(it => some(it.id) == id) is some(booking) {
     cancelling_leaves_room(plot, booking, :coffin)
@@ -123,19 +123,21 @@ proof fn cancelling_leaves_room(plot: Plot, booking: Booking, kind: Kind) {
 }
 
 proof fn promising_holds_bookings(plot: Plot, promise: Promise, after: Plot) {
-  require plot.can_record_all() and not plot.promises.has(promise) and plot.free(promise.kind) > 0
+  require plot.holds_bookings_spec()
+    and not plot.promises.has(promise)
+    and plot.free(promise.kind) > 0
   require after.promises == plot.promises + [promise]
   require identical(after.ground, plot.ground) and identical(after.bookings, plot.bookings)
-  claim after.can_record_all() and after.has_room_for_promises()
+  claim after.holds_bookings_spec() and after.has_room_for_promises()
 
   bookings_leave_room(after)
 }
 
 proof fn releasing_holds_bookings(plot: Plot, promise: Promise) {
-  require plot.can_record_all() and not plot.is_booked(promise)
+  require plot.holds_bookings_spec() and not plot.is_booked(promise)
 
   spec after = plot.without_promise(promise)
-  claim after.can_record_all()
+  claim after.holds_bookings_spec()
 
   prove every booking in after.bookings { after.can_record(booking) }
   leaves_as_much(plot, after, :coffin)

@@ -96,7 +96,7 @@ fn Plot.can_record(self, booking: Booking) -> Bool {
 
 // Whether every booked funeral can be recorded as booked, with room for every other promise.
 pub fn Plot.holds_bookings(self) -> Bool {
-  claim result == @can_record_all()
+  claim result == @holds_bookings_spec()
 
   for booking in @bookings {
     if not @can_record(booking) { return false }
@@ -106,7 +106,7 @@ pub fn Plot.holds_bookings(self) -> Bool {
 }
 
 // The same rule for claims, which `opaque` and the loop above keep out of the server's proofs.
-pub spec fn Plot.can_record_all(self) -> Bool {
+pub spec fn Plot.holds_bookings_spec(self) -> Bool {
   opaque
   every booking in @bookings { @can_record(booking) }
     and @unbooked(:coffin) <= @left(:coffin)
@@ -133,7 +133,9 @@ pub fn Plot.with_booking(self, booking: Booking) -> Plot {
       and result.ground == @ground
   }
 
-  claim if succeeds { result.has_room_for_promises() and result.can_record_all() }
+  claim if succeeds {
+    result.has_room_for_promises() and result.holds_bookings_spec()
+  }
 
   @check_bookable(booking)
   Plot { ..self, bookings: @bookings + [booking] }.checked()
@@ -155,9 +157,9 @@ fn Plot.check_bookable(self, booking: Booking) {
 }
 
 pub fn Plot.with_cancellation(self, booking: Booking) -> Plot {
-  claim if @can_record_all() { result.can_record_all() }
+  claim if @holds_bookings_spec() { result.holds_bookings_spec() }
 
-  proof if @can_record_all() { cancelling_holds_the_rest(self, booking.id) }
+  proof if @holds_bookings_spec() { cancelling_holds_the_rest(self, booking.id) }
   @without_booking(booking.id)
 }
 

@@ -165,7 +165,7 @@ pub fn Ground.has_place_for_each(self) -> Bool { @burials.all(it => @capacity.ha
 
 // Whether each burial is in a place of its own, and not beneath one that was recorded before it.
 pub fn lie_in_order(burials: [Burial]) -> Bool {
-  claim result == are_in_order(burials)
+  claim result == lie_in_order_spec(burials)
 
   for i, later in burials {
     if burials[..i].any(it => later.place == it.place or later.place.is_beneath(it.place)) {
@@ -177,7 +177,7 @@ pub fn lie_in_order(burials: [Burial]) -> Bool {
 }
 
 // The same rule for claims. As with open_count, `opaque` and the loop above keep proofs small.
-pub spec fn are_in_order(burials: [Burial]) -> Bool {
+pub spec fn lie_in_order_spec(burials: [Burial]) -> Bool {
   opaque
   every i, later in burials {
     every j in 0..i {

@@ -45,7 +45,7 @@ pub fn Plot.honors(self, earlier: Plot, released: Promise?) -> Bool {
 
 // Refuses a plot that has no room for its promises, or would stop a booked funeral.
 fn Plot.checked(take self) -> Plot {
-  claim succeeds == (@has_room_for_promises() and @can_record_all())
+  claim succeeds == (@has_room_for_promises() and @holds_bookings_spec())
   claim if succeeds { identical(result, self) }
 
   if not (@has_room_for_promises() and @holds_bookings()) { fail calls.invalid(@refusal()) }
@@ -78,12 +78,14 @@ pub fn Plot.with_promise(self, promise: Promise) -> Plot {
       and result.bookings == @bookings
   }
 
-  claim if succeeds { result.has_room_for_promises() and result.can_record_all() }
+  claim if succeeds {
+    result.has_room_for_promises() and result.holds_bookings_spec()
+  }
 
   // It's accepted exactly when the bookings leave a place for it, beside the other promises.
   spec has_room = @unbooked(promise.kind) < @left(promise.kind)
   claim if succeeds { has_room }
-  claim if has_room and @can_record_all() and not @promises.has(promise) { succeeds }
+  claim if has_room and @holds_bookings_spec() and not @promises.has(promise) { succeeds }
 
   if @free(promise.kind) <= 0 {
     fail calls.invalid(
@@ -92,7 +94,7 @@ pub fn Plot.with_promise(self, promise: Promise) -> Plot {
   }
 
   after = Plot { ..self, promises: @promises + [promise] }
-  proof if @can_record_all() and not @promises.has(promise) {
+  proof if @holds_bookings_spec() and not @promises.has(promise) {
     promising_holds_bookings(self, promise, after)
   }
 
@@ -102,7 +104,7 @@ pub fn Plot.with_promise(self, promise: Promise) -> Plot {
 pub fn Plot.with_release(self, promise: Promise) -> Plot {
   claim succeeds == not @is_booked(promise)
   claim if succeeds { result == @without_promise(promise) }
-  claim if succeeds and @can_record_all() { result.can_record_all() }
+  claim if succeeds and @holds_bookings_spec() { result.holds_bookings_spec() }
 
   if @is_booked(promise) {
     fail calls.invalid(
@@ -110,7 +112,7 @@ pub fn Plot.with_release(self, promise: Promise) -> Plot {
     )
   }
 
-  proof if @can_record_all() { releasing_holds_bookings(self, promise) }
+  proof if @holds_bookings_spec() { releasing_holds_bookings(self, promise) }
   @without_promise(promise)
 }
 
@@ -172,7 +174,7 @@ pub proof fn warning_is_exact(plot: Plot, burial: Burial) {
   cancelling_holds_the_rest(plot, burial.booking_id)
   leaves_as_much(rest, after, other)
   needs_no_more(rest, after, burial.promise, other)
-  if after.can_record_all() { bookings_leave_room(after) }
+  if after.holds_bookings_spec() { bookings_leave_room(after) }
 }
 
 pub fn Plot.with_burial(self, burial: Burial) -> Plot {
@@ -188,10 +190,12 @@ pub fn Plot.with_burial(self, burial: Burial) -> Plot {
       }
   }
 
-  claim if succeeds { result.has_room_for_promises() and result.can_record_all() }
+  claim if succeeds {
+    result.has_room_for_promises() and result.holds_bookings_spec()
+  }
 
-  claim if succeeds and ground.are_in_order(@ground.burials) {
-    ground.are_in_order(result.ground.burials)
+  claim if succeeds and ground.lie_in_order_spec(@ground.burials) {
+    ground.lie_in_order_spec(result.ground.burials)
   }
 
   if not @ground.is_open(burial.place) {
@@ -245,10 +249,13 @@ pub fn Plot.with_correction(self, was: Burial, now: Burial) -> Plot {
     }
   }
 
-  claim if succeeds { result.has_room_for_promises() and result.can_record_all() }
+  claim if succeeds {
+    result.has_room_for_promises() and result.holds_bookings_spec()
+  }
+
   claim if succeeds and @ground.has_place_for_each() { result.ground.has_place_for_each() }
-  claim if succeeds and ground.are_in_order(@ground.burials) {
-    ground.are_in_order(result.ground.burials)
+  claim if succeeds and ground.lie_in_order_spec(@ground.burials) {
+    ground.lie_in_order_spec(result.ground.burials)
   }
 
   burials = @ground.burials.map(burial => if burial == was { copy now } else { copy burial })
@@ -257,8 +264,8 @@ pub fn Plot.with_correction(self, was: Burial, now: Burial) -> Plot {
 
 // Undoes a burial that was recorded in error, and restores the promise that it had fulfilled.
 pub fn Plot.without_burial(self, struck: Burial) -> Plot {
-  claim if succeeds and ground.are_in_order(@ground.burials) {
-    ground.are_in_order(result.ground.burials)
+  claim if succeeds and ground.lie_in_order_spec(@ground.burials) {
+    ground.lie_in_order_spec(result.ground.burials)
   }
 
   if @ground.burials.any(other => struck.place.is_beneath(other.place)) {

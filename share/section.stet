@@ -53,7 +53,7 @@ pub fn slots(plot: Plot, kind: Kind) -> List<Slot> {
   }
 
   // No booking or promise is left out of the drawing.
-  claim if plot.can_record_all() {
+  claim if plot.holds_bookings_spec() {
     every booking in plot.bookings {
       if booking.place.kind == kind {
         any slot in result {
@@ -63,7 +63,7 @@ pub fn slots(plot: Plot, kind: Kind) -> List<Slot> {
     }
   }
 
-  claim if plot.can_record_all() {
+  claim if plot.holds_bookings_spec() {
     every promise in plot.promises {
       if promise.kind == kind {
         any slot in result { slot.use is :kept | :booked and slot.name == promise.name }
@@ -98,7 +98,7 @@ pub fn slots(plot: Plot, kind: Kind) -> List<Slot> {
       == Slot { place: usable[turn], use: :kept, name: promises[turn].name }
   }
 
-  prove if plot.can_record_all() {
+  prove if plot.holds_bookings_spec() {
     every booking in plot.bookings {
       if booking.place.kind == kind {
         drawn[booking.place.number - 1]

@@ -216,7 +216,7 @@ spec fn is_in_order(ground: Ground, burial: Burial, today: time.Date) -> Bool {
 
 // Once its day has come, a booked funeral's date is accepted.
 pub proof fn booked_date_is_accepted(plot: Plot, booking: Booking, id: Int, today: time.Date) {
-  require plot.can_record_all() and plot.bookings.has(booking) and booking.date <= today
+  require plot.holds_bookings_spec() and plot.bookings.has(booking) and booking.date <= today
 
   spec burial = Burial { ..booking.burial(), id }
   claim check_date(plot.ground, burial, today) returns _

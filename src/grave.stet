@@ -37,7 +37,7 @@ pub fn Grave.new(details: Details) -> Grave {
   Grave { reference, family, location, plot: Plot(capacity) }
 }
 
-// A promise, a burial or a request takes its id from the revision that adds it.
+// A promise, a burial, a booking or a request takes its id from the revision that adds it.
 pub fn Grave.next_id(self) -> Int { @revision + 1 }
 
 pub fn Grave.details(self) -> Details {

@@ -116,10 +116,10 @@ fn matches_in_order(take rows: List<Row>, query: Query) -> List<Row> {
   wanted = spelling.name_key(query.search)
   var exact = List<Row>(), others = List<Row>()
   for row in take rows {
-    compact = spelling.name_key(row.reference)
-    if compact == wanted {
+    reference_key = spelling.name_key(row.reference)
+    if reference_key == wanted {
       exact.push(row)
-    } else if has_words(row, compact, words) {
+    } else if has_words(row, reference_key, words) {
       others.push(row)
     }
   }
@@ -127,11 +127,12 @@ fn matches_in_order(take rows: List<Row>, query: Query) -> List<Row> {
   sorted(exact, order) + sorted(others, order)
 }
 
-// `compact` is the row's reference without its spaces.
-fn has_words(row: Row, compact: Str, words: [Text]) -> Bool {
+// `reference_key` is the row's reference as `spelling.name_key` gives it, so "b-2" finds "B – 2".
+fn has_words(row: Row, reference_key: Str, words: [Text]) -> Bool {
   names: Text = "{row.people.join(" ")} {row.booked.join(" ")}"
-  text =
-    text_search.fold("{row.reference} {compact} {row.family} {row.location} {row.holder} {names}")
+  text = text_search.fold(
+    "{row.reference} {reference_key} {row.family} {row.location} {row.holder} {names}"
+  )
   words.all(word => text.contains(word))
 }
 
