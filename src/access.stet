@@ -1,6 +1,7 @@
 // Who may see and do what. Queries and mutations get their graves from here, and don't test the
 // user themselves.
 import calls
+import json { Json }
 import time
 import server/backend { Staff, Tx, User }
 import server/private_rows { Reader }
@@ -93,23 +94,29 @@ pub fn graves_with_funeral_on(db: State, staff: Staff, date: time.Date) -> List<
 
 pub type Action =
   | promise
-  | release
+  | release_or_decline
   | amend
   | change_holder
   | record_burial
   | correct_burial
   | strike_out
   | ask_for_release
-  | book_funeral
+  | arrange_funeral  // to book, change or cancel one
+
+// A page that an earlier build served knows these two by their old names.
+pub Action is Json {
+  release_or_decline as "release"
+  arrange_funeral as "book_funeral"
+}
 
 // Who has the right to an action.
 type Right = holder | staff | admin
 
 // A grave is unclaimed if it has no holder and no promises.
 table right_to(action: Action, is_unclaimed: Bool) -> Right {
-  :promise or :release                        | _     => :holder
+  :promise or :release_or_decline             | _     => :holder
   :amend or :record_burial or :correct_burial | _     => :staff
-  :ask_for_release or :book_funeral           | _     => :staff
+  :ask_for_release or :arrange_funeral        | _     => :staff
   :strike_out                                 | _     => :admin
   :change_holder                              | true  => :staff
   :change_holder                              | false => :admin

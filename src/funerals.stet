@@ -49,7 +49,7 @@ export mutation book(
   claim before State.save(_, _, _, grave, event) { is_confirmed(grave, event, entered) }
   claim before State.save(_, _, _, _, _, overlaps) { are_confirmed(overlaps, entered) }
 
-  saved = access.grave_to(:book_funeral, db, tx, id)
+  saved = access.grave_to(:arrange_funeral, db, tx, id)
   revision.check_unchanged(saved.revision)
 
   booking = entered.booking(saved.next_id(), promise_to_book(saved, promise_id))
@@ -81,7 +81,7 @@ export mutation change(
   claim before State.save(_, _, _, grave, event) { is_confirmed(grave, event, entered) }
   claim before State.save(_, _, _, _, _, overlaps) { are_confirmed(overlaps, entered) }
 
-  saved = access.grave_to(:book_funeral, db, tx, id)
+  saved = access.grave_to(:arrange_funeral, db, tx, id)
   revision.check_unchanged(saved.revision)
 
   was = saved.plot.booking(booking_id)
@@ -123,7 +123,7 @@ export mutation cancel(
 ) {
   claim never uses Appointment.overlaps
 
-  saved = access.grave_to(:book_funeral, db, tx, id)
+  saved = access.grave_to(:arrange_funeral, db, tx, id)
   revision.check_unchanged(saved.revision)
   if reason.is_blank() {
     fail calls.invalid("Say why the funeral is cancelled.", field: "reason")

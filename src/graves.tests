@@ -55,6 +55,15 @@ test "a holder sees their own graves, and can't tell another from one that doesn
   })
 }
 
+test "a grave's actions are sent under the names that an earlier build's page knows" {
+  play(() => {
+    c = open_cemetery()
+    asking = Server.graves.one(c.id)
+    expect c.ann.post_call(asking).contains(`"release"`)
+    expect c.sam.post_call(asking).contains(`"book_funeral"`)
+  })
+}
+
 // ## Through the page
 
 test "a grave's drawing, figures, lists and history say what has happened" with test_tabs {

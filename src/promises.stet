@@ -41,7 +41,7 @@ fn check_pace(db: State, tx: Tx, id: Str) {
 
 // A promise is never edited, so its id is enough to say which one the holder saw.
 export mutation release(edit db: State, edit tx: Tx, id: Text, promise_id: Int, note: Note) {
-  saved = access.grave_to(:release, db, tx, id)
+  saved = access.grave_to(:release_or_decline, db, tx, id)
   promise = saved.plot.promise(promise_id)
   plot = saved.plot.with_release(promise)
   db.save(edit tx, id, saved.with_plot(plot), :released(promise: promise, note: note))

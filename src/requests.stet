@@ -50,7 +50,7 @@ export mutation withdraw(_: Staff, edit db: State, edit tx: Tx, id: Text, reques
 }
 
 export mutation decline(edit db: State, edit tx: Tx, id: Text, request_id: Int) {
-  var changed = access.grave_to(:release, db, tx, id)
+  var changed = access.grave_to(:release_or_decline, db, tx, id)
   at = find_waiting(changed, request_id)
   spec asked = changed.requests
   changed.requests[at].is_declined = true

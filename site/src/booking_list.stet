@@ -34,7 +34,7 @@ view BookingRow(grave: ShownGrave, booking: Booking) {
       </small>
       if not booking.note.is_blank() { <q>{booking.note}</q> }
     </div>
-    if grave.allowed.has(:book_funeral) {
+    if grave.allowed.has(:arrange_funeral) {
       <div class="row">
         <a
           class="button small"

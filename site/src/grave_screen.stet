@@ -27,7 +27,7 @@ view GraveScreen(id: Text, edit skipped: Size = 0) at "/graves/{id}" in Shell {
       <Toolbar grave={@grave}/>
     </header>
     // A holder who follows the email's link on a phone would otherwise see only the drawing.
-    if @grave.allowed.has(:release) and is_awaiting_holder(@grave) {
+    if @grave.allowed.has(:release_or_decline) and is_awaiting_holder(@grave) {
       <p class="alert warning">
         <span>
           "The cemetery office has asked you to release a place. "
@@ -90,7 +90,7 @@ view Toolbar(grave: ShownGrave) {
         if grave.holder is none { "Name the holder" } else { "Transfer" }
       </button>
     }
-    if grave.allowed.has(:book_funeral) and not grave.plot.ground.is_full() {
+    if grave.allowed.has(:arrange_funeral) and not grave.plot.ground.is_full() {
       <a class="button" href="/graves/{grave.id}/funeral">"Book a funeral"</a>
     }
     if grave.allowed.has(:record_burial) and not grave.plot.ground.is_full() {

@@ -51,11 +51,13 @@ view PromiseRow(grave: ShownGrave, promise: Promise) {
       if @is_booked {
         <small>
           "Their funeral is booked, so this place can't be released."
-          if grave.allowed.has(:release) { " Please contact the office if that's wrong." }
+          if grave.allowed.has(:release_or_decline) {
+            " Please contact the office if that's wrong."
+          }
         </small>
       }
     </div>
-    if grave.allowed.has(:release) and not @is_booked {
+    if grave.allowed.has(:release_or_decline) and not @is_booked {
       <button
         class="small"
         aria-label="Release the place for {promise.name}"

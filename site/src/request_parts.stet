@@ -63,7 +63,7 @@ view AskDialog(grave: ShownGrave, promise: Promise, on.close) {
 }
 
 pub view RequestNote(grave: ShownGrave, request: Request, name: Str) {
-  live is_holder = grave.allowed.has(:release)
+  live is_holder = grave.allowed.has(:release_or_decline)
 
   <aside class="alert request" class.warning={not request.is_declined}>
     <p>
