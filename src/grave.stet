@@ -1,6 +1,7 @@
 // A grave as the register has it.
-import ../share/ground { Capacity, Note }
+import ../share/ground { Capacity }
 import ../share/plot { Plot }
+import ../share/release_request { Request }
 
 // A form shows the message that follows each `where`.
 pub type Reference = Text
@@ -18,9 +19,6 @@ pub data Details {
   location: Location,
   capacity: Capacity,
 }
-
-// The staff's request that the holder release a promise. A promise has one at most.
-pub data Request { key id: Int, promise_id: Int, reason: Note, is_declined: Bool = false }
 
 // `revision` is the number of entries in the grave's history.
 pub data Grave {
@@ -52,8 +50,6 @@ pub fn Grave.details(self) -> Details {
 pub fn Grave.with_plot(self, plot: Plot) -> Grave {
   Grave { ..self, plot, requests: @requests_left_by(plot) }
 }
-
-pub fn Grave.is_awaiting_holder(self) -> Bool { @requests.any(request => not request.is_declined) }
 
 pub fn Grave.is_awaiting_release_of(self, promise_id: Int) -> Bool {
   @requests.any(request => request.promise_id == promise_id and not request.is_declined)

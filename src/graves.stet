@@ -3,10 +3,11 @@ import calls { Edit }
 import server/backend { Staff, Tx, User }
 import server/http
 import ../share/plot { Plot }
+import ../share/release_request { Request }
 import ../share/spelling
 import ./access { Action, Visible }
 import ./account
-import ./grave { Details, Grave, Request }
+import ./grave { Details, Grave }
 import ./history { Event }
 import ./overlap { Overlap }
 import ./state { database, State }

@@ -2,6 +2,7 @@
 import calls { Seen }
 import server/backend { Staff, Tx }
 import ../share/ground { Note }
+import ../share/release_request { is_awaiting_holder }
 import ./access
 import ./account
 import ./holder_mail
@@ -39,7 +40,7 @@ export mutation change(
   name = holder_id.map(new_holder => account.name_of(db, new_holder))
   db.save(edit tx, id, grave, :holder_changed(name: name, reason: reason))
   if former_id is some(former) { holder_mail.queue(edit tx, former, id, :transferred) }
-  if holder_id is some(successor) and grave.is_awaiting_holder() {
+  if holder_id is some(successor) and is_awaiting_holder(grave.requests) {
     holder_mail.queue(edit tx, successor, id, :release_asked)
   }
 

@@ -6,6 +6,7 @@ import extra/text_order
 import server/backend { Staff }
 import ../share/ground { Kind }
 import ../share/plot { Plot }
+import ../share/release_request { is_awaiting_holder }
 import ../share/section { Use }
 import ../share/spelling
 import ./access { Visible }
@@ -92,7 +93,7 @@ fn row_for(db: State, seen: Visible) -> Row {
 }
 
 fn status_of(grave: Grave) -> Status {
-  if grave.is_awaiting_holder() { return :release_asked }
+  if is_awaiting_holder(grave.requests) { return :release_asked }
   if grave.plot.free(:coffin) + grave.plot.free(:urn) > 0 { return :has_room }
   if grave.plot.ground.is_full() { :full } else { :all_promised }
 }

@@ -3,8 +3,9 @@
 import calls
 import server/backend { Staff, Tx }
 import ../share/ground { Note }
+import ../share/release_request { Request }
 import ./access
-import ./grave { Grave, Request }
+import ./grave { Grave }
 import ./holder_mail
 import ./state { State }
 

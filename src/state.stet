@@ -11,8 +11,9 @@ import server/saved_state { Tx }
 import server/store
 import ../share/ground
 import ../share/plot { Plot }
+import ../share/release_request { Request }
 import ../share/spelling
-import ./grave { Grave, Request }
+import ./grave { Grave }
 import ./history { Entry, Event }
 import ./holder_mail
 import ./overlap { Appointment, Overlap }

@@ -1,5 +1,6 @@
 // One grave: its drawing, what remains, its bookings, its promises, its burials and its history.
 import icons { Icon }
+import ../../share/release_request { is_awaiting_holder }
 import ../../src/account
 import ../../src/graves { ShownGrave }
 import ./booking_list { Bookings }
@@ -12,7 +13,6 @@ import ./layout { Shell }
 import ./marks { Legend }
 import ./promise_list { Promises }
 import ./remains { Remains }
-import ./request_parts { is_awaiting_holder }
 
 // `skipped` is how many of the history's newest entries to leave out.
 view GraveScreen(id: Text, edit skipped: Size = 0) at "/graves/{id}" in Shell {
@@ -27,7 +27,7 @@ view GraveScreen(id: Text, edit skipped: Size = 0) at "/graves/{id}" in Shell {
       <Toolbar grave={@grave}/>
     </header>
     // A holder who follows the email's link on a phone would otherwise see only the drawing.
-    if @grave.allowed.has(:release_or_decline) and is_awaiting_holder(@grave) {
+    if @grave.allowed.has(:release_or_decline) and is_awaiting_holder(@grave.requests) {
       <p class="alert warning">
         <span>
           "The cemetery office has asked you to release a place. "

@@ -1,9 +1,9 @@
 // The graves that the signed-in person holds.
+import ../../share/release_request { is_awaiting_holder }
 import ../../src/graves { ShownGrave }
 import ./drawing { Drawing }
 import ./names { Names }
 import ./remains { Remains }
-import ./request_parts { is_awaiting_holder }
 
 pub view OwnGraves(graves: [ShownGrave]) {
   if graves.is_empty() {
@@ -27,7 +27,7 @@ view GraveCard(grave: ShownGrave) {
           if not grave.details.location.is_blank() { " · " <bdi>{grave.details.location}</bdi> }
         </p>
       </hgroup>
-      if is_awaiting_holder(grave) {
+      if is_awaiting_holder(grave.requests) {
         <p class="alert warning">
           "The cemetery office has asked you to release a place. Open this grave to read why, and to answer."
         </p>

@@ -2,17 +2,13 @@
 import widgets/dialog
 import widgets/toasts
 import ../../share/ground { Promise }
-import ../../src/grave { Request }
+import ../../share/release_request { Request }
 import ../../src/graves { ShownGrave }
 import ../../src/requests
 import ./form_parts { Buttons, NoteField }
 
 pub fn request_about(grave: ShownGrave, promise: Promise) -> Request? {
   grave.requests.first_where(request => request.promise_id == promise.id)
-}
-
-pub fn is_awaiting_holder(grave: ShownGrave) -> Bool {
-  grave.requests.any(request => not request.is_declined)
 }
 
 // This draws nothing if the person can't ask, if the holder has yet to answer, or if the funeral is
