@@ -143,8 +143,7 @@ pub fn Plot.with_booking(self, booking: Booking) -> Plot {
 
 // This only chooses a refusal's words, since `checked` has the last say.
 fn Plot.check_bookable(self, booking: Booking) {
-  for other in @bookings {
-    if booking.fits_with(other) { continue }
+  if @clash_with(booking) is some(other) {
     if booking.place.kind is :coffin and other.place.kind is :coffin {
       fail calls.invalid("A grave can have only one coffin booked, and this has {other.label()}.")
     }
