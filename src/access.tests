@@ -131,7 +131,7 @@ fn set_up_users(name: Str, leaves_booking: Bool) -> Customer {
       "/_calls/people/*", "/_calls/graves/register", "/_calls/graves/amend", "/_calls/holders/*",
       "/_calls/burials/*", "/_calls/register/*", "/_calls/requests/ask",
       "/_calls/requests/withdraw", "/_calls/graves/author_emails", "/_calls/funerals/*",
-      "/_calls/diary/*",
+      "/_calls/diary/*", "/_calls/dates/*",
     ],
     refused: [(signed_out, "/_calls/account/my_name"), (clerk, only_for_admins)],
     leavers: [(leaver, admin.new_call(Server.people.set_disabled(leaver_id, true)))],

@@ -5,14 +5,13 @@ import server/backend { ServerZone, Staff, Tx }
 import ../share/ground { Note, PersonName, Place, Promise }
 import ../share/plot { Booking }
 import ./access
-import ./burials { keeps_to_promise_day }
+import ./burial_checks { check_keeps_promised_name, check_lost_depth_is_confirmed }
+import ./dates { keeps_to_promise_day }
 import ./diary
 import ./grave { Grave }
 import ./history { Event }
 import ./overlap { Appointment, Overlap }
 import ./state { State }
-
-const most_days_ahead = 365
 
 // `accepts_closing` says that staff have been warned of the empty levels that the burial will
 // close. `accepts_overlaps` says that they can attend this funeral and those in `shown_overlaps`.
@@ -46,17 +45,17 @@ export mutation book(
     keeps_to_promise_day(old db, old tx, zone, grave_id, event)
   }
 
-  claim before State.save(_, _, _, grave, event) { is_confirmed(grave, event, entered) }
-  claim before State.save(_, _, _, _, _, overlaps) { are_confirmed(overlaps, entered) }
+  claim before State.save(_, _, _, grave, event) { lost_depth_is_confirmed(grave, event, entered) }
+  claim before State.save(_, _, _, _, _, overlaps) { overlaps_are_confirmed(overlaps, entered) }
 
   saved = access.grave_to(:arrange_funeral, db, tx, id)
   revision.check_unchanged(saved.revision)
 
   booking = entered.booking(saved.next_id(), promise_to_book(saved, promise_id))
-  check_notice(booking.date, zone, tx.now)
-  burials.check_promise_day(db, tx, zone, id, booking.burial())
+  dates.check_in_booking_range(booking.date, zone, tx.now)
+  dates.check_not_before_promise(db, tx, zone, id, booking.burial())
   plot = saved.plot.with_booking(booking)
-  burials.check_closing(
+  check_lost_depth_is_confirmed(
     saved.plot.ground.levels_closed_by(booking.place).size,
     entered.accepts_closing,
   )
@@ -78,8 +77,8 @@ export mutation change(
     keeps_to_promise_day(old db, old tx, zone, grave_id, event)
   }
 
-  claim before State.save(_, _, _, grave, event) { is_confirmed(grave, event, entered) }
-  claim before State.save(_, _, _, _, _, overlaps) { are_confirmed(overlaps, entered) }
+  claim before State.save(_, _, _, grave, event) { lost_depth_is_confirmed(grave, event, entered) }
+  claim before State.save(_, _, _, _, _, overlaps) { overlaps_are_confirmed(overlaps, entered) }
 
   saved = access.grave_to(:arrange_funeral, db, tx, id)
   revision.check_unchanged(saved.revision)
@@ -87,15 +86,16 @@ export mutation change(
   was = saved.plot.booking(booking_id)
   now = entered.booking(was.id, was.promise)
   if now == was { return }
-  if was.promise is not none and now.name != was.name {
-    fail calls.invalid("This place was promised to {was.name}, so the name can't change.")
-  }
+  check_keeps_promised_name(was.promise, was.name, now.name)
 
   // A booking never lapses, so it may keep a date that has passed.
-  if now.date != was.date { check_notice(now.date, zone, tx.now) }
-  burials.check_promise_day(db, tx, zone, id, now.burial())
+  if now.date != was.date { dates.check_in_booking_range(now.date, zone, tx.now) }
+  dates.check_not_before_promise(db, tx, zone, id, now.burial())
   plot = saved.plot.without_booking(was.id).with_booking(now)
-  burials.check_closing(saved.plot.ground.levels_closed_by(now.place).size, entered.accepts_closing)
+  check_lost_depth_is_confirmed(
+    saved.plot.ground.levels_closed_by(now.place).size,
+    entered.accepts_closing,
+  )
   is_moved = (now.date, now.time) != (was.date, was.time)
   overlaps: List<Overlap> = if is_moved {
     confirmed_overlaps(db, staff, id, now, entered)
@@ -148,13 +148,13 @@ fn promise_to_book(grave: Grave, promise_id: Int?) -> Promise? {
 }
 
 // No funeral is booked over an empty level unless staff have confirmed that it will be lost.
-spec fn is_confirmed(grave: Grave, event: Event, entered: Arrangements) -> Bool {
+spec fn lost_depth_is_confirmed(grave: Grave, event: Event, entered: Arrangements) -> Bool {
   (:booked(booking) | :booking_changed(_, booking)) = event else return false
   grave.plot.ground.levels_closed_by(booking.place).is_empty() or entered.accepts_closing
 }
 
 // Staff were shown each of these, and confirmed. The store's rules see that none is left out.
-spec fn are_confirmed(overlaps: [Overlap], entered: Arrangements) -> Bool {
+spec fn overlaps_are_confirmed(overlaps: [Overlap], entered: Arrangements) -> Bool {
   opaque
   every other in overlaps {
     entered.shown_overlaps.has(other) and entered.accepts_overlaps
@@ -174,7 +174,7 @@ fn confirmed_overlaps(
     db.has_no_overlap_but(overlap.appointment(id, booking), result)
   }
 
-  claim if succeeds { are_confirmed(result, entered) }
+  claim if succeeds { overlaps_are_confirmed(result, entered) }
 
   overlaps = diary.overlapping(db, staff, overlap.appointment(id, booking))
   for other in overlaps {
@@ -193,19 +193,4 @@ fn confirmed_overlaps(
   }
 
   overlaps
-}
-
-// `opaque` keeps the calendar out of the proofs of the store's rules.
-spec fn is_in_range(date: time.Date, zone: ServerZone, now: Moment) -> Bool {
-  opaque
-  0 <= time.days_between(zone.to_local(now).date, date) <= 365
-}
-
-fn check_notice(date: time.Date, zone: ServerZone, now: Moment) {
-  claim succeeds == is_in_range(date, zone, now)
-
-  today = zone.to_local(now).date
-  if not (0 <= time.days_between(today, date) <= most_days_ahead) {
-    fail calls.invalid("Choose a date from today to {most_days_ahead} days ahead.", field: "date")
-  }
 }

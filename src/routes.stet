@@ -4,6 +4,7 @@ import server/http
 import ./account
 import ./account_mail
 import ./burials
+import ./dates
 import ./diary
 import ./funerals
 import ./graves
@@ -26,6 +27,7 @@ pub fn config() -> http.Config {
 pub fn add(edit router: backend.Router) {
   account.add_routes(edit router)
   burials.add_routes(edit router)
+  dates.add_routes(edit router)
   diary.add_routes(edit router)
   funerals.add_routes(edit router)
   graves.add_routes(edit router)

@@ -5,7 +5,7 @@ import time
 import widgets/toasts
 import ../../share/ground { Note, PersonName }
 import ../../share/plot { Booking }
-import ../../src/burials
+import ../../src/dates
 import ../../src/diary
 import ../../src/funerals { Arrangements }
 import ../../src/graves { ShownGrave }
@@ -17,7 +17,7 @@ import ./plan_form { PlanForm }
 import ./plan_page { BookedPlanPage, NewPlanPage }
 
 view BookScreen(id: Text) at "/graves/{id}/funeral" in Shell {
-  live today = await Server.burials.today()
+  live today = await Server.dates.today()
   live grave = await Server.graves.one(id)
 
   <NewPlanPage
@@ -30,7 +30,7 @@ view BookScreen(id: Text) at "/graves/{id}/funeral" in Shell {
 }
 
 view ChangeScreen(id: Text, booking_id: Int) at "/graves/{id}/funerals/{booking_id}" in Shell {
-  live today = await Server.burials.today()
+  live today = await Server.dates.today()
   live grave = await Server.graves.one(id)
 
   <BookedPlanPage

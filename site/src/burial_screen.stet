@@ -6,6 +6,7 @@ import widgets/toasts
 import ../../share/ground { PersonName }
 import ../../share/plot { Booking }
 import ../../src/burials { NewBurial }
+import ../../src/dates
 import ../../src/graves { ShownGrave }
 import ./burial_plan { burial_plan }
 import ./form_parts { BurialDateField }
@@ -14,7 +15,7 @@ import ./plan_form { PlanForm }
 import ./plan_page { BookedPlanPage, NewPlanPage }
 
 view BurialScreen(id: Text) at "/graves/{id}/burial" in Shell {
-  live today = await Server.burials.today()
+  live today = await Server.dates.today()
   live grave = await Server.graves.one(id)
 
   <NewPlanPage
@@ -30,7 +31,7 @@ view BookedBurialScreen(
   id: Text,
   booking_id: Int,
 ) at "/graves/{id}/funerals/{booking_id}/burial" in Shell {
-  live today = await Server.burials.today()
+  live today = await Server.dates.today()
   live grave = await Server.graves.one(id)
 
   <BookedPlanPage
