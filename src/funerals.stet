@@ -3,7 +3,7 @@ import calls { Seen }
 import time
 import server/backend { ServerZone, Staff, Tx }
 import ../share/ground { Note, PersonName, Place, Promise }
-import ../share/plot { Booking }
+import ../share/plot { Booking, Plot }
 import ./access
 import ./burial_checks { check_keeps_promised_name, check_lost_depth_is_confirmed }
 import ./dates { keeps_to_promise_day }
@@ -53,12 +53,7 @@ export mutation book(
 
   booking = entered.booking(saved.next_id(), promise_to_book(saved, promise_id))
   dates.check_in_booking_range(booking.date, zone, tx.now)
-  dates.check_not_before_promise(db, tx, zone, id, booking.burial())
-  plot = saved.plot.with_booking(booking)
-  check_lost_depth_is_confirmed(
-    saved.plot.ground.levels_closed_by(booking.place).size,
-    entered.accepts_closing,
-  )
+  plot = with_funeral(db, tx, zone, id, saved.plot, booking, entered)
   overlaps = confirmed_overlaps(db, staff, id, booking, entered)
   db.save(edit tx, id, saved.with_plot(plot), :booked(booking), overlaps: overlaps)
 }
@@ -90,12 +85,7 @@ export mutation change(
 
   // A booking never lapses, so it may keep a date that has passed.
   if now.date != was.date { dates.check_in_booking_range(now.date, zone, tx.now) }
-  dates.check_not_before_promise(db, tx, zone, id, now.burial())
-  plot = saved.plot.without_booking(was.id).with_booking(now)
-  check_lost_depth_is_confirmed(
-    saved.plot.ground.levels_closed_by(now.place).size,
-    entered.accepts_closing,
-  )
+  plot = with_funeral(db, tx, zone, id, saved.plot.without_booking(was.id), now, entered)
   is_moved = (now.date, now.time) != (was.date, was.time)
   overlaps: List<Overlap> = if is_moved {
     confirmed_overlaps(db, staff, id, now, entered)
@@ -145,6 +135,25 @@ fn promise_to_book(grave: Grave, promise_id: Int?) -> Promise? {
   }
 
   promise
+}
+
+// Adds a new or changed booking to a plot, after the checks that any burial has to pass.
+fn with_funeral(
+  db: State,
+  tx: Tx,
+  zone: ServerZone,
+  id: Str,
+  plot: Plot,
+  booking: Booking,
+  entered: Arrangements,
+) -> Plot {
+  dates.check_not_before_promise(db, tx, zone, id, booking.burial())
+  booked = plot.with_booking(booking)
+  check_lost_depth_is_confirmed(
+    plot.ground.levels_closed_by(booking.place).size,
+    entered.accepts_closing,
+  )
+  booked
 }
 
 // No funeral is booked over an empty level unless staff have confirmed that it will be lost.
