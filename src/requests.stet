@@ -55,18 +55,17 @@ export mutation decline(edit db: State, edit tx: Tx, id: Text, request_id: Int) 
   at = find_waiting(changed, request_id)
   spec asked = changed.requests
   changed.requests[at].is_declined = true
+  promise = changed.plot.promise(changed.requests[at].promise_id)
 
-  // The proofs of the store's rules need to be told that the other requests stay as they were.
+  // The proofs of the store's rules need to be told that only this promise's request has changed.
+  prove changed.requests != asked
   prove every i, request in asked {
-    changed.requests[i] == if i == at { Request { ..request, is_declined: true } } else { request }
+    changed.requests[i] == request
+      or (request.promise_id == promise.id
+        and changed.requests[i] == Request { ..request, is_declined: true })
   }
 
-  db.save(
-    edit tx,
-    id,
-    changed,
-    :request_declined(changed.plot.promise(changed.requests[at].promise_id)),
-  )
+  db.save(edit tx, id, changed, :request_declined(promise))
 }
 
 fn find_waiting(grave: Grave, request_id: Int) -> Size {
