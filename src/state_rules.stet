@@ -1,5 +1,8 @@
 // The rules that run after every change, whichever mutation or job made it. If one is broken,
 // nothing is saved. Each `proved require` shows that no mutation can break its rule.
+//
+// The rules go by subject, and the functions that they call follow under the same headings. Keep
+// each rule in `rules` or `invariants` itself, since `stet review` doesn't see one in a helper.
 part of state
 
 pub State is saved_state.Stored {
@@ -11,101 +14,118 @@ pub State is saved_state.Stored {
     // A new table won't compile until it's listed here.
     State { names, graves: _, holders: _, history } = after
 
-    only_own_name = names.all_changes(before.names, (member_id, _, _) => member_id == tx.user_id)
-    tx.guard_rule("only staff can set someone else's name", only_own_name or is_staff(tx))
+    // ## A grave's details
 
     tx.guard_rule("no grave is given another's reference", has_own_references(before, after))
 
-    details = tx.keeps_rule(
+    only_staff_amend = tx.keeps_rule(
       "only staff register or amend a grave",
       is_staff(tx) or keeps_details(before, after),
     )
-    proved require details
+    proved require only_staff_amend
 
-    empty = tx.keeps_rule("a new grave is empty", begins_empty(before, after))
-    proved require empty
+    new_graves_are_empty = tx.keeps_rule("a new grave is empty", begins_empty(before, after))
+    proved require new_graves_are_empty
 
-    made = tx.keeps_rule("only the holder promises a place", has_fair_promises(before, after, tx))
-    proved require made
+    // ## Promises
+    // `invariants` also checks that there's room for them.
 
-    single = tx.keeps_rule(
+    only_holder_promises =
+      tx.keeps_rule("only the holder promises a place", has_fair_promises(before, after, tx))
+    proved require only_holder_promises
+
+    no_name_is_kept_twice = tx.keeps_rule(
       "no holder keeps a second place under the same name",
       every_entry(before, after, (event, was, _) => promises_no_double(event, was)),
     )
-    proved require single
+    proved require no_name_is_kept_twice
 
-    kept = tx.keeps_rule(
+    no_promise_is_lost = tx.keeps_rule(
       "a promised place isn't given away without the holder's recorded release",
       keeps_promises(before, after, tx),
     )
-    proved require kept
+    proved require no_promise_is_lost
 
-    fulfilled = tx.keeps_rule(
+    fulfilled_promises_last = tx.keeps_rule(
       "someone buried as promised keeps their place, or gets their promise back",
       keeps_fulfilled_promises(before, after),
     )
-    proved require fulfilled
+    proved require fulfilled_promises_last
 
-    claimed = tx.keeps_rule(
+    only_kept_promises_are_fulfilled = tx.keeps_rule(
       "a burial only fulfills a promise that was being kept for that person",
       fulfills_kept_promises(before, after),
     )
-    proved require claimed
+    proved require only_kept_promises_are_fulfilled
 
-    placed = tx.keeps_rule(
+    // ## Burials
+    // `invariants` also checks where they lie.
+
+    only_open_places_are_used = tx.keeps_rule(
       "nobody is buried in a place that's taken, or beneath a burial",
       uses_open_places(before, after),
     )
-    proved require placed
+    proved require only_open_places_are_used
 
-    unmoved =
+    no_burial_moves =
       tx.keeps_rule("a burial's place and promise never change", moves_no_burial(before, after))
-    proved require unmoved
+    proved require no_burial_moves
 
-    dated = tx.keeps_rule(
+    no_date_is_before_1500 = tx.keeps_rule(
       "no burial is recorded or corrected with a date before 1500",
       every_entry(before, after, (event, _, _) => buries_from_1500(event)),
     )
-    proved require dated
+    proved require no_date_is_before_1500
 
-    recorders =
+    only_staff_record =
       tx.keeps_rule("only staff record a burial", is_staff(tx) or keeps_ground(before, after))
-    proved require recorders
+    proved require only_staff_record
 
-    in_place = tx.keeps_rule(
+    only_admins_strike_out = tx.keeps_rule(
       "only an admin strikes a burial out",
       is_admin(tx) or keeps_burials_in_place(before, after),
     )
-    proved require in_place
+    proved require only_admins_strike_out
 
-    bookers = tx.keeps_rule(
+    // ## Funerals
+    // `invariants` also checks that each can be recorded.
+
+    only_staff_book = tx.keeps_rule(
       "only staff book, change or cancel a funeral",
       is_staff(tx) or keeps_bookings(before, after),
     )
-    proved require bookers
+    proved require only_staff_book
 
-    transfers = tx.keeps_rule(
+    // ## Holders and names
+
+    only_own_name = names.all_changes(before.names, (member_id, _, _) => member_id == tx.user_id)
+    tx.guard_rule("only staff can set someone else's name", only_own_name or is_staff(tx))
+
+    only_admins_transfer = tx.keeps_rule(
       "only an admin transfers a grave, and nobody takes one for themselves",
       has_fair_transfers(before, after, tx),
     )
-    proved require transfers
+    proved require only_admins_transfer
 
-    named = tx.keeps_rule("a holder's name doesn't change", keeps_holders_names(before, after))
-    proved require named
+    holders_keep_their_names =
+      tx.keeps_rule("a holder's name doesn't change", keeps_holders_names(before, after))
+    proved require holders_keep_their_names
 
-    asked = tx.keeps_rule(
+    // ## Requests for a release
+
+    only_staff_ask = tx.keeps_rule(
       "only staff ask for a release, and only the holder declines",
       has_fair_requests(before, after, tx),
     )
-    proved require asked
+    proved require only_staff_ask
 
-    answerable = tx.keeps_rule(
+    nobody_disabled_is_asked = tx.keeps_rule(
       "a disabled account is never asked for a release, or given a grave",
       asks_nobody_disabled(before, after, tx),
     )
-    proved require answerable
+    proved require nobody_disabled_is_asked
 
-    unasked = tx.keeps_rule(
+    no_request_waits_on_a_booking = tx.keeps_rule(
       "no request waits on a place whose funeral is booked",
       every_edit(
         before,
@@ -113,107 +133,115 @@ pub State is saved_state.Stored {
         (_, was, now) => asks_about_no_booking(now) or not asks_about_no_booking(was),
       ),
     )
-    proved require unasked
+    proved require no_request_waits_on_a_booking
 
-    standing = tx.keeps_rule(
+    requests_stand = tx.keeps_rule(
       "a request stands until it's answered or withdrawn, and a refusal until staff ask again",
       keeps_requests(before, after, tx),
     )
-    proved require standing
+    proved require requests_stand
 
-    recorded = tx.keeps_rule(
+    // ## The history
+    // history_rules.stet has the functions that these call.
+
+    every_change_has_an_entry = tx.keeps_rule(
       "every change to a grave is in its history, and no grave is deleted",
       is_recorded(before, after, tx),
     )
-    proved require recorded
+    proved require every_change_has_an_entry
 
-    genuine = tx.keeps_rule(
+    entries_are_genuine = tx.keeps_rule(
       "each entry is of a change, with its real author and time",
       has_genuine_entries(before, after, tx),
     )
-    proved require genuine
+    proved require entries_are_genuine
 
-    told_new = tx.keeps_rule(
+    registration_is_told = tx.keeps_rule(
       "a grave's history begins with what was registered",
       tells_of_new_graves(before, after),
     )
-    proved require told_new
+    proved require registration_is_told
 
-    told_details = tx.keeps_rule(
+    details_are_told = tx.keeps_rule(
       "the history says how the details changed",
       every_entry(before, after, tells_of_details),
     )
-    proved require told_details
+    proved require details_are_told
 
-    told_holders =
+    holders_are_told =
       tx.keeps_rule("the history names each new holder", tells_of_holders(before, after))
-    proved require told_holders
+    proved require holders_are_told
 
-    told_promises = tx.keeps_rule(
+    promises_are_told = tx.keeps_rule(
       "the history says how the promises changed",
       every_entry(before, after, tells_of_promises),
     )
-    proved require told_promises
+    proved require promises_are_told
 
-    told_burials = tx.keeps_rule(
+    burials_are_told = tx.keeps_rule(
       "the history says how the burials changed",
       every_entry(before, after, tells_of_burials),
     )
-    proved require told_burials
+    proved require burials_are_told
 
-    told_requests = tx.keeps_rule(
+    requests_are_told = tx.keeps_rule(
       "the history says how the requests changed",
       every_entry(before, after, tells_of_requests),
     )
-    proved require told_requests
+    proved require requests_are_told
 
-    told_bookings = tx.keeps_rule(
+    bookings_are_told = tx.keeps_rule(
       "the history says how the bookings changed",
       every_entry(before, after, tells_of_bookings),
     )
-    proved require told_bookings
+    proved require bookings_are_told
 
-    told_overlaps = tx.keeps_rule(
+    overlaps_are_told = tx.keeps_rule(
       "the history gives every funeral that one is booked or moved to overlap",
       tells_of_overlaps(before, after),
     )
-    proved require told_overlaps
+    proved require overlaps_are_told
 
-    unaltered = tx.keeps_rule(
+    history_is_unaltered = tx.keeps_rule(
       "the history is never altered",
       history.all_old_rows(before.history, _ => false),
     )
-    proved require unaltered
+    proved require history_is_unaltered
   }
 
   // These are true of every grave, so a release also tests them on the rows that it starts with.
   fn invariants(before: State, after: State, edit checks: saved_state.Checks) {
-    room = checks.keeps_rule(
+    promises_have_room = checks.keeps_rule(
       "no more places are promised than remain",
       stays_true(before, after, plot => plot.has_room_for_promises()),
     )
-    proved require room
+    proved require promises_have_room
 
-    inside = checks.keeps_rule(
+    burials_are_inside_the_grave = checks.keeps_rule(
       "every burial is in a place that the grave has",
       stays_true(before, after, plot => plot.ground.has_place_for_each()),
     )
-    proved require inside
+    proved require burials_are_inside_the_grave
 
-    apart = checks.keeps_rule(
+    burials_lie_in_order = checks.keeps_rule(
       "no two people lie in one place, and nobody beneath an earlier burial",
       stays_true(before, after, plot => ground.lie_in_order(plot.ground.burials)),
     )
-    proved require apart
+    proved require burials_lie_in_order
 
-    held = checks.keeps_rule(
+    bookings_can_be_recorded = checks.keeps_rule(
       "every booked funeral can be recorded as booked, with room for the other promises",
       stays_true(before, after, plot => plot.holds_bookings()),
     )
-    proved require held
+    proved require bookings_can_be_recorded
   }
 }
 
+// ## A grave's details
+
+// `all_new_values` only tests a reference that's new, or has changed as it's written. So two graves
+// that an earlier build gave the same one may keep it, and can still be changed in other ways. The
+// index already has the grave that's being tested, so a count of 1 means that no other shares it.
 fn has_own_references(before: State, after: State) -> Bool {
   after.graves.all_new_values(
     before.graves,
@@ -239,6 +267,8 @@ fn begins_empty(before: State, after: State) -> Bool {
       and grave.requests.is_empty(),
   )
 }
+
+// ## Promises
 
 // A promise also comes back when the burial that had fulfilled it is struck out.
 fn has_fair_promises(before: State, after: State, tx: Tx) -> Bool {
@@ -286,6 +316,8 @@ fn fulfills_kept_promises(before: State, after: State) -> Bool {
   })
 }
 
+// ## Burials
+
 // A change that adds a burial adds just one, in a place that was open, and leaves the rest alone.
 fn uses_open_places(before: State, after: State) -> Bool {
   every_edit(before, after, (_, was, now) => {
@@ -317,9 +349,13 @@ fn keeps_burials_in_place(before: State, after: State) -> Bool {
   every_edit(before, after, (_, was, now) => now.plot.ground.keeps_places_of(was.plot.ground))
 }
 
+// ## Funerals
+
 fn keeps_bookings(before: State, after: State) -> Bool {
   every_edit(before, after, (_, was, now) => was.plot.bookings == now.plot.bookings)
 }
+
+// ## Holders and names
 
 fn has_fair_transfers(before: State, after: State, tx: Tx) -> Bool {
   after.holders.all_changes(before.holders, (id, was, now) => {
@@ -334,6 +370,8 @@ fn keeps_holders_names(before: State, after: State) -> Bool {
     was is none or was == now or before.holders.count_by(it => it.holder, member_id) == 0
   })
 }
+
+// ## Requests for a release
 
 fn has_fair_requests(before: State, after: State, tx: Tx) -> Bool {
   every_edit(before, after, (id, was, now) => now.requests.all(request => {
