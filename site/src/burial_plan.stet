@@ -38,7 +38,7 @@ pub helper burial_plan(plot: Plot, booking: Booking?, today: time.Date, purpose:
     else @options.first_where(it => it.obstacle is none)
     else @options.first()
 
-  pub live is_clear = @option is some(it) and it.obstacle is none and it.forecast.shortfall == 0
+  pub live is_clear = @option is some(it) and it.is_clear
 
   fn trial_in(place: Place) -> Burial {
     Burial {
@@ -58,17 +58,18 @@ pub helper burial_plan(plot: Plot, booking: Booking?, today: time.Date, purpose:
 }
 
 // `trial` is the burial as far as it's been entered. `obstacle` is a funeral that rules it out.
-pub data Option { trial: Burial, forecast: Forecast, obstacle: Booking? }
+pub data Option { trial: Burial, forecast: Forecast, obstacle: Booking?, is_clear: Bool }
 
 // A coffin can be recorded beneath a booked one, but not booked there, so the two forms differ.
 fn option_for(plot: Plot, trial: Burial, purpose: Purpose) -> Option {
   forecast = plot.forecast(trial)
-  obstacle = match purpose {
-    :record => copy forecast.stopped
-    :book => plot.without_booking(trial.booking_id).clash_with(trial_booking(trial))
+  match purpose {
+    :record => Option { trial, forecast, obstacle: forecast.stopped, is_clear: forecast.is_clear() }
+    :book => {
+      obstacle = plot.without_booking(trial.booking_id).clash_with(trial_booking(trial))
+      Option { trial, forecast, obstacle, is_clear: obstacle is none and forecast.shortfall == 0 }
+    }
   }
-
-  Option { trial, forecast, obstacle }
 }
 
 // Any time will do, since neither a clash nor the drawing depends on it.

@@ -62,7 +62,7 @@ pub view PlanForm(
 
 // The grave as the chosen option would leave it, or else as it is.
 view PlanDrawing(grave: ShownGrave, purpose: Purpose, option: Option?) {
-  if option is some(Option { trial, forecast, obstacle: none }) {
+  if option is some(Option { trial, forecast, obstacle: none, is_clear: _ }) {
     match purpose {
       :record => <Drawing
         details={grave.details}
