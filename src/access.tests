@@ -7,7 +7,7 @@ import server/two_worlds
 import ../share/ground { PlaceNumber, level, urn_place }
 import ./account { signed_in }
 import ./burials
-import ./cemetery { burial_of, details, funeral_of, open_cemetery }
+import ./cemetery { Cemetery, burial_of, details, funeral_of, open_cemetery }
 import ./diary
 import ./funerals { Arrangements }
 import ./grave { Details }
@@ -123,6 +123,9 @@ fn set_up_users(name: Str, leaves_booking: Bool) -> Customer {
   if not leaves_booking {
     clerk.send(Server.funerals.cancel(id, Seen.of(11), 7, "Put off again"))
   }
+
+  c = Cemetery { admin, sam: clerk, ann: holder, ann_id: holder_id, id }
+  _ = clerk.send(c.correcting(c.grave().plot.ground.burials[0], "Joseph {name}", "2020-05-02"))
 
   Customer {
     people: [holder],
